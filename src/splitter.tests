@@ -1,0 +1,106 @@
+// These tests call the real C routine, in its sandbox.
+import random
+import sim
+import tasks
+import ./samples { Millivolts }
+import ./waves { interrupted, sampled }
+
+fn cycles_in(millivolts: [Int]) -> List<Cycle> { find_cycles(sampled(millivolts), 400ms) }
+fn off_edges(millivolts: [Int]) -> List<Int> { cycles_in(millivolts).map(cycle => cycle.off_edge) }
+
+fn with_noise(millivolts: [Int], seed: u8, peak: Int) -> List<Int> {
+  var rng = random.new(seed)
+  millivolts.map(level => level + rng.below(2 * peak + 1) - peak)
+}
+
+test "each whole cycle is found, even under a spike far larger than the step" {
+  expect cycles_in(interrupted([300, 100, 300, 100, 50], spike: each(0, 400, 3000))) == [
+    Cycle { start: 0, on: 224, off_edge: 300, off: 340, next_edge: 400 },
+    Cycle { start: 400, on: 624, off_edge: 700, off: 740, next_edge: 800 },
+  ]
+}
+
+test "the off sample is the first at or past the delay, but in the period's first three quarters" {
+  (delay, off) = each((0ms, 301), (100ms, 310), (101ms, 311), (740ms, 374), (1h, 374))
+  expect find_cycles(sampled(interrupted([300, 100, 50])), delay).map(cycle => cycle.off) == [off]
+}
+
+test "an off period that either end of the record cuts isn't a cycle" {
+  expect off_edges(interrupted([0, 60, 300, 100, 300, 60])) == [360]
+}
+
+test "an off period needs two samples, so that one can come after the edge" {
+  length = each(1, 2)
+  record =
+    sampled(interrupted([6, length, 6])).map(sample => Sample { ..sample, time: sample.time * 50 })
+  expected: List<Int> = if length == 2 { [7] } else { [] }
+  expect find_cycles(record, 400ms).map(cycle => cycle.off) == expected
+}
+
+test "ringing makes no cycles, and the edge is where it ends" {
+  expect cycles_in(interrupted([300, 2, 2, 2, 2, 100, 3, 3, 100]))
+    == [Cycle { start: 0, on: 224, off_edge: 308, off: 348, next_edge: 414 }]
+}
+
+test "neither reading is taken from a glitch, or across one from the edge" {
+  expect cycles_in(interrupted([224, 1, 75, 39, 2, 59, 50]))
+    == [Cycle { start: 225, on: 280, off_edge: 300, off: 328, next_edge: 400 }]
+}
+
+test "noise doesn't move the edges, whichever period is longer" (seed: u8) {
+  (on, off) = each((300, 100), (100, 300), (380, 20))
+  expect off_edges(with_noise(interrupted([on, off, on, off, on]), seed, 60)) == [on, 400 + on]
+}
+
+test "a record with no interrupter has no cycles" (seed: u8) {
+  expect cycles_in(List.filled(each(0, 1, 2, 1000), -1000)) == []
+  expect cycles_in(with_noise(List.filled(1000, -1000), seed, 100)) == []
+  expect cycles_in(List.filled_by(1000, i => -1000 + (i % 200 - 100).abs())) == []
+}
+
+test "a step has to be 5 mV" {
+  step = each(4, 5)
+  millivolts = interrupted([300, 100, 50]).map(level => if level == -900 { step } else { 0 })
+  expect cycles_in(millivolts).size == step - 4
+}
+
+type Period = Int where 6 <= it <= 60
+
+test "the edges are where the interrupter switched" (pairs: List<(Period, Period)>) {
+  var periods = List<Int>(), expected = List<(Int, Int, Int)>(), at = 0
+  for (on, off) in pairs {
+    periods.extend([on, off])
+    expected.push((at, at + on, at + on + off))
+    at += on + off
+  }
+
+  found = cycles_in(interrupted(periods + [6]))
+  expect found.map(cycle => (cycle.start, cycle.off_edge, cycle.next_edge)) == expected
+}
+
+test "the routine keeps its contract on any potentials" (
+  runs: List<(Millivolts, Period)>,
+  off_delay: Duration,
+) {
+  potentials = runs.flat_map(((potential, length)) => List.filled(length - 5, potential))
+  record = List.filled_by(potentials.size, i => Sample { time: i * 50ms, potential: potentials[i] })
+  expect find_cycles(record, off_delay).all(cycle => cycle.lies_in(0, record.size))
+}
+
+test "a wrong answer from the routine panics" {
+  right = Cycle { start: 0, on: 2, off_edge: 4, off: 6, next_edge: 8 }
+  Splitter.next_cycle.answer_next(
+    each(
+      Cycle { ..right, start: -1 },
+      Cycle { ..right, on: 4 },
+      Cycle { ..right, off: 4 },
+      Cycle { ..right, off: 8 },
+      Cycle { ..right, next_edge: 10 },
+    )
+  )
+  sim.allow_panics(1)
+  expect tasks.isolated(() => cycles_in(List.filled(10, -1000))) fails tasks.StopReport {
+    reason: :panic,
+    ..,
+  }
+}
