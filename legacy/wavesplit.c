@@ -6,8 +6,9 @@
 #include <stdlib.h>
 #include <string.h>
 
-#define MIN_STEP 5000.0 /* microvolts between the two levels */
-#define MIN_HOLD 50000  /* microseconds; a shorter run is ringing or noise */
+#define MIN_STEP 5000.0      /* microvolts between the two levels */
+#define MIN_HOLD 50000       /* microseconds; a shorter run is ringing or noise */
+#define MIN_STRETCH 30000000 /* microseconds; long enough to hold both levels */
 #define MAX_ROUNDS 32
 
 /* The step has to be this many times the median distance from a sample to its level. With no
@@ -74,23 +75,49 @@ static int find_threshold(const double *sorted, size_t count, double *threshold)
   return settle_threshold(sorted, count, threshold);
 }
 
-/* Marks one or more samples. Protection current makes the pipe more negative, so low is on.
+/* Protection current makes the pipe more negative, so low is on. */
+static enum state state_of(int64_t potential, double threshold) {
+  return (double)potential <= threshold ? ON : OFF;
+}
+
+/* Marks the samples from `first` up to `end`, which are one or more, by their own two levels.
  * Returns 0 if memory runs out. */
-static int mark_states(const int64_t *potentials, size_t count, unsigned char *states) {
+static int mark_stretch(const int64_t *potentials, size_t first, size_t end, unsigned char *states) {
+  size_t count = end - first, i;
   double *sorted = malloc(count * sizeof *sorted), threshold;
-  size_t i;
 
   if (!sorted) return 0;
-  for (i = 0; i < count; i++) sorted[i] = (double)potentials[i];
+  for (i = 0; i < count; i++) sorted[i] = (double)potentials[first + i];
   qsort(sorted, count, sizeof *sorted, compare_doubles);
 
   if (find_threshold(sorted, count, &threshold)) {
-    for (i = 0; i < count; i++) states[i] = (double)potentials[i] <= threshold ? ON : OFF;
+    for (i = first; i < end; i++) states[i] = state_of(potentials[i], threshold);
+
+    /* A change of state that comes only from the change of threshold must not pass for an edge. */
+    if (first > 0 && states[first - 1] != state_of(potentials[first - 1], threshold)) {
+      states[first - 1] = UNKNOWN;
+    }
   } else {
-    memset(states, UNKNOWN, count);
+    memset(states + first, UNKNOWN, count);
   }
 
   free(sorted);
+  return 1;
+}
+
+/* Both levels drift, so they are found afresh for each stretch. The last stretch takes in whatever
+ * is too short to be one. Returns 0 if memory runs out. */
+static int mark_states(const int64_t *times, const int64_t *potentials, size_t count,
+                       unsigned char *states) {
+  size_t first, end;
+
+  for (first = 0; first < count; first = end) {
+    end = first + 1;
+    while (end < count && times[end] - times[first] < MIN_STRETCH) end++;
+    if (end < count && times[count - 1] - times[end] < MIN_STRETCH) end = count;
+    if (!mark_stretch(potentials, first, end, states)) return 0;
+  }
+
   return 1;
 }
 
@@ -101,7 +128,8 @@ ws_waveform *ws_open(const int64_t *times, const int64_t *potentials, size_t cou
   waveform->count = count;
   waveform->times = malloc(count * sizeof *times);
   waveform->states = malloc(count);
-  if (!waveform->times || !waveform->states || !mark_states(potentials, count, waveform->states)) {
+  if (!waveform->times || !waveform->states ||
+      !mark_states(times, potentials, count, waveform->states)) {
     ws_close(waveform);
     return NULL;
   }
@@ -117,13 +145,15 @@ void ws_close(ws_waveform *waveform) {
 }
 
 /* Finds the next run that holds for MIN_HOLD, and so has two samples or more, and moves `at` past
- * it. Returns 0 if there is none. */
+ * it. An unknown run counts however short it is, so that no cycle spans one. Returns 0 if there is
+ * none. */
 static int next_steady_run(const ws_waveform *waveform, size_t *at, size_t end, run *found) {
   while (*at < end) {
     found->first = *at;
     found->state = (enum state)waveform->states[*at];
     while (*at < end && waveform->states[*at] == found->state) ++*at;
     found->last = *at - 1;
+    if (found->state == UNKNOWN) return 1;
     if (waveform->times[found->last] - waveform->times[found->first] >= MIN_HOLD) return 1;
   }
 

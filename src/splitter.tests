@@ -64,6 +64,30 @@ test "a step has to be 5 mV" {
   expect cycles_in(millivolts).size == step - 4
 }
 
+fn steady_cycles(count: Size) -> List<Int> {
+  interrupted(List.filled_by(2 * count + 1, i => if i % 2 == 0 { 300 } else { 100 }))
+}
+
+test "levels that drift by more than the step are followed" {
+  millivolts = steady_cycles(100)
+  direction = each(1, -1)
+  drifting = List.filled_by(millivolts.size, i => millivolts[i] + direction * i / 50)
+  expect off_edges(drifting) == List.filled_by(100, i => 300 + 400 * i)
+}
+
+test "no cycle spans a stretch in which the interrupter stood still" {
+  millivolts = steady_cycles(7) + List.filled(5900, -900) + steady_cycles(8)
+  expect off_edges(millivolts)
+    == List.filled_by(7, i => 300 + 400 * i) + List.filled_by(8, i => 9300 + 400 * i)
+}
+
+test "a change of threshold between two stretches isn't an edge" {
+  // From 28 s on, the old on level is the new off level. Nothing switches at 30 s.
+  before = steady_cycles(7)[..3000]
+  after = interrupted([0, 100, 300, 100, 300, 100, 2200]).map(level => level - 300)
+  expect off_edges(before + after) == List.filled_by(7, i => 300 + 400 * i) + [3400, 3800]
+}
+
 type Period = Int where 6 <= it <= 60
 
 test "the edges are where the interrupter switched" (pairs: List<(Period, Period)>) {
