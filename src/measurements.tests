@@ -1,0 +1,44 @@
+import ./waves { interrupted, sampled }
+
+fn verdicts(periods: [Int], spike_window: Duration) -> List<Verdict> {
+  measure_record(sampled(interrupted(periods)), Timing { spike_window, off_delay: 400ms })
+    .map(measured => measured.verdict)
+}
+
+test "a short off period's reading is in the spike, and is rejected" {
+  record = sampled(interrupted([300, 100, 300, 9, 50], spike: 400))
+  on = Reading { potential: -1200, delay: 2240ms }
+  expect measure_record(record, Timing { spike_window: 200ms, off_delay: 400ms }) == [
+    Measurement {
+      off_edge_time: 3s,
+      on,
+      off: Reading { potential: -900, delay: 400ms },
+      verdict: :accepted,
+    },
+    Measurement {
+      off_edge_time: 7s,
+      on,
+      off: Reading { potential: -830, delay: 60ms },
+      verdict: :off_in_spike,
+    },
+  ]
+}
+
+test "the window includes its last instant" {
+  expect verdicts([300, 100, 50], 400ms - 1us) == [:accepted]
+  expect verdicts([300, 100, 50], 400ms) == [:off_in_spike]
+}
+
+test "a window of zero rejects nothing, and a huge one everything" {
+  expect verdicts([6, 6, 6], 0ms) == [:accepted]
+  expect verdicts([300, 100, 50], 1_000_000h) == [:off_in_spike]
+}
+
+test "an on reading in the spike is rejected too, but the off reading is named first" {
+  expect verdicts([300, 100, 10, 100, 10, 10, 50], 200ms)
+    == [:accepted, :on_in_spike, :off_in_spike]
+}
+
+test "a record may have begun just after a switch, so its start counts as an edge" {
+  expect verdicts([20, 100, 50], 200ms) == [:on_in_spike]
+}
