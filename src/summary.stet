@@ -1,0 +1,52 @@
+// Counts a station's cycles, and averages the accepted ones.
+
+import ./measurements { Measurement }
+import ./samples { Millivolts }
+
+pub data Averages { on: Millivolts, off: Millivolts }
+pub data Summary { accepted: Size, rejected: Size, averages: Averages? }
+
+// Whether `mean` is within half a microvolt of the exact mean.
+spec fn is_mean(mean: Millivolts, total_microvolts: Int, count: Int) -> Bool {
+  -count <= 2 * (mean.units * count - total_microvolts) <= count
+}
+
+fn mean(potentials: [Millivolts]) -> Millivolts {
+  require not potentials.is_empty()
+  claim is_mean(result, potentials.sum(potential => potential.units), potentials.size)
+
+  total = potentials.sum(potential => i128(potential.units))
+  rounded = total.div_round(potentials.size, :half_even) else never
+  Millivolts.units(Int(rounded))
+}
+
+pub fn summarize(cycles: [Measurement]) -> Summary {
+  spec kept = cycles.filter(cycle => cycle.verdict is :accepted)
+  claim result.accepted == kept.size
+  claim result.rejected == cycles.count(cycle => cycle.verdict is not :accepted)
+  claim result.accepted + result.rejected == cycles.size
+  claim (result.averages is none) == kept.is_empty()
+  claim if result.averages is some(averages) {
+    is_mean(averages.on, kept.sum(cycle => cycle.on.potential.units), kept.size)
+      and is_mean(averages.off, kept.sum(cycle => cycle.off.potential.units), kept.size)
+  }
+
+  accepted = cycles.filter(cycle => cycle.is_accepted())
+  averages: Averages? = if accepted.is_empty() {
+    none
+  } else {
+    Averages {
+      on: mean(accepted.map(cycle => cycle.on.potential)),
+      off: mean(accepted.map(cycle => cycle.off.potential)),
+    }
+  }
+
+  Summary { accepted: accepted.size, rejected: cycles.size - accepted.size, averages }
+}
+
+// However many cycles are rejected, and however wild their readings are, they move no average.
+pub proof fn rejected_cycles_move_no_average(cycles: [Measurement]) {
+  require cycles.size <= Size.max_items()  // That's as many as any list holds.
+  claim summarize(cycles).averages
+    == summarize(cycles.filter(cycle => cycle.verdict is :accepted)).averages
+}
