@@ -1,0 +1,42 @@
+import ./summary { Averages }
+import ./waves { interrupted, sampled }
+
+const timing = Timing { spike_window: 200ms, off_delay: 400ms }
+
+fn record_sizes(milliseconds: [Int]) -> List<Int> {
+  samples = milliseconds.map(time => Sample { time: time * 1ms, potential: 0 })
+  split_at_pauses(samples).map(record => Int(record.size))
+}
+
+test "a pause begins a new record" {
+  expect record_sizes([]) == [] and record_sizes([0]) == [1]
+  expect record_sizes([0, 100, 200, 401, 500]) == [3, 2]
+  expect record_sizes([0, 5000, 5010, 5020, 9000]) == [1, 3, 1]
+  expect record_sizes([0, 10, 5000, 9000, 9010]) == [2, 1, 2]
+}
+
+test "a dropped sample, an uneven clock or a slower second visit makes no extra record" {
+  expect record_sizes([0, 100, 200, 400, 500]) == [5]
+  expect record_sizes([0, 1, 2, 52, 53, 54]) == [6]
+  expect record_sizes([0, 10, 20, 30, 9000, 9200, 9400]) == [4, 3]
+}
+
+test "every sample is in one record" (gaps: List<u8>) {
+  var samples = List<Sample>(), time = 0ms
+  for gap in gaps {
+    time += (Int(gap) + 1) * 1ms
+    samples.push(Sample { time, potential: 0 })
+  }
+
+  expect split_at_pauses(samples).flat_map(record => copy record) == samples
+}
+
+test "a pause doesn't make a later edge's spike look like a settled reading" {
+  // The log stops 100 ms after the edge at 7 s, and goes on 10 ms after the one at 11 s.
+  whole = sampled(interrupted([300, 100, 300, 100, 300, 100, 300, 100, 50], spike: 400))
+  station = Station("TS-1", whole[..710] + whole[1101..], timing)
+  expect station.record_count == 2
+  expect station.cycles.map(cycle => cycle.off_edge_time) == [3s, 15s]
+  expect station.summary
+    == Summary { accepted: 2, rejected: 0, averages: Averages { on: -1200, off: -900 } }
+}
