@@ -35,10 +35,10 @@ const expected_report = """
   TS-2         1         3000  off sample 60 ms after its edge
 
   Stations
-  station  records  accepted  rejected  mean on mV  mean off mV
-  TS-1           1         2         2   -1200.000     -897.000
-  TS-2           1         0         1         n/a          n/a
-  TS-3           1         0         0         n/a          n/a
+  station  records  in cycles  accepted  rejected  mean on mV  mean off mV
+  TS-1           1        95%         2         2   -1200.000     -897.000
+  TS-2           1        86%         0         1         n/a          n/a
+  TS-3           1         0%         0         0         n/a          n/a
 
   2 accepted, 3 rejected, with a spike window of 120 ms
 

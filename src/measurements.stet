@@ -13,7 +13,13 @@ pub data Reading { potential: Millivolts, delay: Duration }
 
 pub type Verdict = accepted | off_in_spike | on_in_spike
 
-pub data Measurement { off_edge_time: Duration, on: Reading, off: Reading, verdict: Verdict }
+pub data Measurement {
+  off_edge_time: Duration,
+  sample_count: Size,
+  on: Reading,
+  off: Reading,
+  verdict: Verdict,
+}
 
 pub fn Measurement.is_accepted(self) -> Bool { @verdict is :accepted }
 
@@ -36,6 +42,7 @@ fn measure(record: [Sample], cycle: Cycle, spike_window: Duration) -> Measuremen
   off = reading(record[cycle.off], record[cycle.off_edge])
   Measurement {
     off_edge_time: record[cycle.off_edge].time,
+    sample_count: cycle.next_edge - cycle.start,
     on,
     off,
     verdict: judge(on, off, spike_window),

@@ -11,12 +11,14 @@ test "a short off period's reading is in the spike, and is rejected" {
   expect measure_record(record, Timing { spike_window: 200ms, off_delay: 400ms }) == [
     Measurement {
       off_edge_time: 3s,
+      sample_count: 400,
       on,
       off: Reading { potential: -900, delay: 400ms },
       verdict: :accepted,
     },
     Measurement {
       off_edge_time: 7s,
+      sample_count: 309,
       on,
       off: Reading { potential: -830, delay: 60ms },
       verdict: :off_in_spike,

@@ -54,13 +54,14 @@ fn rejected_section(stations: [Station]) -> Text {
 
 fn station_section(stations: [Station]) -> Text {
   var rows: List<List<Text>> = [
-    ["station", "records", "accepted", "rejected", "mean on mV", "mean off mV"],
+    ["station", "records", "in cycles", "accepted", "rejected", "mean on mV", "mean off mV"],
   ]
   for station in stations {
     summary = station.summary
     rows.push([
       station.name,
       "{station.record_count}",
+      "{station.percent_in_cycles()}%",
       "{summary.accepted}",
       "{summary.rejected}",
       summary.averages.map(mean => "{mean.on}") else "n/a",
@@ -68,7 +69,7 @@ fn station_section(stations: [Station]) -> Text {
     ])
   }
 
-  section("Stations", rows, [:left, :right, :right, :right, :right, :right])
+  section("Stations", rows, [:left, :right, :right, :right, :right, :right, :right])
 }
 
 fn totals(stations: [Station], spike_window: Duration) -> Text {

@@ -9,6 +9,7 @@ const harmless_gap = 50ms
 
 pub type Station {
   pub readonly name: Text,
+  pub readonly sample_count: Size,
   pub readonly record_count: Size,
   pub readonly cycles: List<Measurement>,
   pub readonly summary: Summary,
@@ -51,5 +52,18 @@ pub fn Station.new(name: Str, samples: [Sample], timing: Timing) -> Station {
   var cycles = List<Measurement>()
   for record in records { cycles.append(measure_record(record, timing)) }
 
-  Station { name, record_count: records.size, summary: summarize(cycles), cycles }
+  Station {
+    name,
+    sample_count: samples.size,
+    record_count: records.size,
+    summary: summarize(cycles),
+    cycles,
+  }
+}
+
+// How much of the log lies in a cycle, rounded down. A low share means that the interrupter stood
+// still, or that the routine couldn't tell on from off.
+pub fn Station.percent_in_cycles(self) -> Int {
+  if @cycles.is_empty() { return 0 }
+  100 * @cycles.sum(cycle => cycle.sample_count) / @sample_count
 }

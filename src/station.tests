@@ -40,3 +40,9 @@ test "a pause doesn't make a later edge's spike look like a settled reading" {
   expect station.summary
     == Summary { accepted: 2, rejected: 0, averages: Averages { on: -1200, off: -900 } }
 }
+
+test "a stretch that couldn't be split shows in the share of the log that's in cycles" {
+  clear = interrupted(List.filled_by(15, i => if i % 2 == 0 { 300 } else { 100 }))
+  station = Station("TS-1", sampled(clear + List.filled(3900, -1000)), timing)
+  expect station.cycles.size == 7 and station.percent_in_cycles() == 40
+}

@@ -3,6 +3,7 @@ import ./measurements { Reading, Verdict }
 fn cycle(on: Millivolts, off: Millivolts, verdict: Verdict = :accepted) -> Measurement {
   Measurement {
     off_edge_time: 0s,
+    sample_count: 400,
     on: Reading { potential: on, delay: 1s },
     off: Reading { potential: off, delay: 1s },
     verdict,

@@ -29,7 +29,7 @@ awk 'BEGIN {
 
 expect_exit 0 "$PROGRAM" --spike-window 200ms survey.csv
 expect_text out 'TS-1         2         7000  off sample 60 ms after its edge'
-expect_text out 'TS-1           1         1         1   -1200.000     -900.000'
+expect_text out 'TS-1           1        88%         1         1   -1200.000     -900.000'
 
 printf 'station,time_ms,potential_mv\nTS-\377,0,-900\n' > latin1.csv
 expect_exit 1 "$PROGRAM" --spike-window 200ms latin1.csv
