@@ -46,3 +46,32 @@ test "a stretch that couldn't be split shows in the share of the log that's in c
   station = Station("TS-1", sampled(clear + List.filled(3900, -1000)), timing)
   expect station.cycles.size == 7 and station.percent_in_cycles() == 40
 }
+
+type Period = Int where 6 <= it <= 80
+type Window = Int where 0 <= it <= 450
+
+// The model works from the interrupter's schedule, and never looks at the waveform.
+test "a station matches a model of its interrupter" (
+  schedule: List<(Period, Period)>,
+  window: Window,
+) {
+  var millivolts = List<Int>(), kept = List<Int>()
+  for i, (on, off) in schedule {
+    level = i % 7  // Cycles differ, so that averaging the wrong ones would show.
+    millivolts.append(List.filled(on, -1200 - level) + List.filled(off, -900 + 2 * level))
+
+    on_delay = (on - 1) * 3 / 4 * 10
+    off_delay = min(400, (off - 1) * 3 / 4 * 10)
+    if on_delay > window and off_delay > window { kept.push(level) }
+  }
+
+  samples = sampled(millivolts + List.filled(6, -1200))
+  found = Station("TS-1", samples, Timing { ..timing, spike_window: window * 1ms }).summary
+  expect found.accepted == kept.size and found.rejected == schedule.size - kept.size
+  expect (found.averages is none) == kept.is_empty()
+  if found.averages is some(averages) {
+    mean_level = F64(kept.sum()) / F64(kept.size)
+    expect (F64(averages.on) - (-1200.0 - mean_level)).abs() < 0.000501
+    expect (F64(averages.off) - (-900.0 + 2.0 * mean_level)).abs() < 0.000501
+  }
+}
