@@ -128,3 +128,118 @@ test "a wrong answer from the routine panics" {
     ..,
   }
 }
+
+// A logger and an interrupter. The periods are in samples.
+table Rig | gap: Duration | on: Size | off: Size {
+  fast    | 10ms          | 80       | 20
+  brisk   | 20ms          | 80       | 20
+  common  | 100ms         | 30       | 10
+  dense   | 10ms          | 300      | 100
+  resting | 50ms          | 20       | 60
+  slow    | 250ms         | 48       | 12
+  even    | 100ms         | 100      | 100
+}
+
+type Flaw = clean | spike | ringing | sloped_edges | glitch | noise
+
+data Recording { rig: Rig, flaw: Flaw, starts_off: Bool, cycle_count: CycleCount, seed: u8 }
+type CycleCount = Int where 1 <= it <= 12
+
+fn Recording.periods(self) -> List<Int> {
+  lead: List<Int> = if @starts_off { [0, @rig.off] } else { [] }
+  lead + List.filled_by(2 * @cycle_count + 1, i => if i % 2 == 0 { @rig.on } else { @rig.off })
+}
+
+// What would be logged with no wander. The step is 300 mV.
+fn Recording.millivolts(self) -> List<Int> {
+  plain = interrupted(@periods())
+  earlier = List.filled(2, plain[0]) + plain
+  match @flaw {
+    :clean => plain
+    :spike => interrupted(@periods(), spike: 400)
+    :ringing => List.filled_by(plain.size, i => plain[i] + earlier[i] - earlier[i + 1])
+    :sloped_edges => List.filled_by(plain.size, i => (plain[i] + earlier[i] + earlier[i + 1]) / 3)
+    :glitch => List.filled_by(plain.size, i => {
+      is_glitch = i % (@rig.on + @rig.off) == (if @starts_off { @rig.off } else { 0 }) + @rig.on / 2
+      if is_glitch { -900 } else { plain[i] }
+    })
+    :noise => with_noise(plain, @seed, 30)
+  }
+}
+
+// The edges of each whole cycle, from the interrupter's schedule alone.
+fn Recording.switches(self) -> List<(Int, Int)> {
+  // A sloped edge is past halfway at its second sample, and ringing has ended by its third.
+  settling = if @flaw is :sloped_edges { 1 } else if @flaw is :ringing { 2 } else { 0 }
+  first = (if @starts_off { @rig.off } else { 0 }) + settling
+  List.filled_by(@cycle_count, i => {
+    start = first + i * (@rig.on + @rig.off)
+    (start + @rig.on, start + @rig.on + @rig.off)
+  })
+}
+
+// A time in which both levels move at one pace, which is in percent of the step each second.
+data Leg { percent: Percent, seconds: Seconds }
+type Percent = Int where -10 <= it <= 10
+type Seconds = Int where 2 <= it <= 30
+type Legs = List<Leg> where it.size > 0
+
+// The legs repeat for as long as the record lasts, `speed` times as fast as they say.
+fn with_wander(millivolts: [Int], gap: Duration, legs: [Leg], speed: Int = 1) -> List<Sample> {
+  paces = legs.flat_map(leg => List.filled(leg.seconds, Int(leg.percent)))
+  var record = List<Sample>(), microvolts = 0
+  for i, level in millivolts {
+    time = i * gap
+    record.push(Sample { time, potential: Millivolts(level) + Millivolts.units(microvolts) })
+    microvolts += 3 * speed * paces[time.ms() / 1000 % paces.size] * gap.ms()
+  }
+
+  record
+}
+
+fn switches_of(cycles: [Cycle]) -> List<(Int, Int)> {
+  cycles.map(cycle => (cycle.off_edge, cycle.next_edge))
+}
+
+test "wander within the limit changes no cycle, no edge and no choice of sample" (
+  recording: Recording,
+  legs: Legs,
+) {
+  millivolts = recording.millivolts()
+  still = find_cycles(with_wander(millivolts, recording.rig.gap, legs, speed: 0), 400ms)
+  expect switches_of(still) == recording.switches()
+  expect find_cycles(with_wander(millivolts, recording.rig.gap, legs), 400ms) == still
+}
+
+test "a burst of faster wander may cost cycles, but is no edge and hides none" {
+  recording = Recording {
+    rig: each(Rig.common, Rig.dense, Rig.resting),
+    flaw: each(Flaw.clean, Flaw.spike),
+    starts_off: false,
+    cycle_count: 12,
+    seed: 0,
+  }
+
+  (percent, calm) = (each(10, -10), each(17, 18, 19, 20))
+  legs = [
+    Leg { percent: 0, seconds: calm },
+    Leg { percent, seconds: 4 },
+    Leg { percent: -percent, seconds: 4 },
+    Leg { percent: 0, seconds: 30 },
+  ]
+
+  record = with_wander(recording.millivolts(), recording.rig.gap, legs, speed: each(3, 5))
+  found = switches_of(find_cycles(record, 400ms))
+  expect found.all(edges => recording.switches().has(edges))
+
+  // The cycles of the first and last 12 s are well clear of the burst.
+  expect found.first_items(3) == recording.switches().first_items(3)
+  expect found.last_items(3) == recording.switches().last_items(3)
+}
+
+type Speed = Int where 1 <= it <= 5
+
+test "wander alone makes no cycle, however fast" (rig: Rig, legs: Legs, speed: Speed) {
+  millivolts = List.filled(70_000 / rig.gap.ms(), -900)
+  expect find_cycles(with_wander(millivolts, rig.gap, legs, speed), 400ms) == []
+}
