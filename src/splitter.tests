@@ -243,3 +243,20 @@ test "wander alone makes no cycle, however fast" (rig: Rig, legs: Legs, speed: S
   millivolts = List.filled(70_000 / rig.gap.ms(), -900)
   expect find_cycles(with_wander(millivolts, rig.gap, legs, speed), 400ms) == []
 }
+
+test "a quick sawtooth in a slow log isn't a switch" {
+  legs = [9, -7, 2].map(percent => Leg { percent, seconds: 2 })
+  expect find_cycles(with_wander(List.filled(280, -900), 250ms, legs, speed: 2), 400ms) == []
+}
+
+test "an edge may take five samples, but a slope that takes two seconds is wander" {
+  (length, expected) = each((5, 1), (20, 0))
+  slope = List.filled_by(length, i => -1200 + 300 * (i + 1) / length)
+  millivolts = List.filled(60, -1200)
+    + slope
+    + List.filled(60, -900)
+    + slope.reversed()
+    + List.filled(60, -1200)
+  record = sampled(millivolts).map(sample => Sample { ..sample, time: sample.time * 10 })
+  expect find_cycles(record, 400ms).size == expected
+}
