@@ -2,8 +2,9 @@
  * than the step itself. Opening a waveform marks each sample as on or off, and a cycle is then
  * read from the runs of those marks.
  *
- * If wander carries the potential from one level to the other, it does so gradually, and the run
- * that follows is marked as unknown. */
+ * Wander moves both levels together, so it is followed and taken away before the samples are
+ * marked. If it still carries the potential from one level to the other, it does so gradually, and
+ * the run that follows is marked as unknown. */
 #include "wavesplit.h"
 
 #include <math.h>
@@ -26,6 +27,28 @@
 #define EDGE_SAMPLES 3
 #define MAX_EDGE_TIME 400000
 #define MIN_EDGE_SHARE 0.4
+
+/* A window is short enough that wander of a tenth of the step each second can't mix the two levels
+ * in it. That wander does blur them, so less contrast is asked of a window. */
+#define WINDOW 4000000 /* microseconds */
+#define MIN_WINDOW_SAMPLES 6
+#define MIN_WINDOW_CONTRAST 6.0
+#define WINDOW_HOP 1000000 /* microseconds */
+#define MAX_WINDOWS (2 * MIN_STRETCH / WINDOW_HOP) /* The last stretch may take in another. */
+
+/* The fastest wander that is followed, in steps each second. It leaves room above the tenth that is
+ * promised, since spikes and noise hold the following back. */
+#define MAX_WANDER 0.25
+#define SMOOTHING 0.1 /* seconds */
+
+/* How long the potential may be away from its level, in microseconds: just after an edge, and at
+ * any other time. In a slow log, the second also takes more than MIN_STRAY_SAMPLES. */
+#define MAX_SPIKE 2000000
+#define MAX_STRAY 400000
+#define MIN_STRAY_SAMPLES 4
+
+/* A step that is measured under wander is less exact, so it is rounded to a millivolt. */
+#define MIN_WANDERING_STEP (MIN_STEP - 500)
 
 enum state { UNKNOWN, ON, OFF };
 
@@ -55,6 +78,13 @@ typedef struct {
 typedef struct {
   double threshold, step;
 } levels;
+
+/* A window that has a switch in it. */
+typedef struct {
+  levels found;
+  size_t middle; /* an index into the stretch */
+  double held;   /* the share of the window that is spent at its rarer level */
+} anchor;
 
 static span part_of(span whole, size_t first, size_t end) {
   span part = {end - first, whole.times + first, whole.potentials + first, whole.states + first};
@@ -127,7 +157,7 @@ static int settle_levels(const double *sorted, size_t count, double guess, doubl
     if (fabs(offset_of(sorted[i], *found)) <= found->step / contrast) close++;
   }
 
-  return found->step >= MIN_STEP && close > count / 2;
+  return found->step >= MIN_WANDERING_STEP && close > count / 2;
 }
 
 /* Finds two levels from a first guess at the threshold, and returns 0 if that leads to none. */
@@ -203,17 +233,261 @@ static int is_gradual_change(span samples, run before, run after, double step) {
          MIN_EDGE_SHARE * fmax(step, change_between(samples, before, after, 4));
 }
 
+/* The share of a marked span that is spent at its rarer level, or 0 if any change is gradual. */
+static double share_held(span samples, double step) {
+  run before = {0, 0, UNKNOWN}, next;
+  size_t held[] = {0, 0, 0}, at = 0;
+
+  while (next_steady_run(samples.times, samples.states, &at, samples.count, &next)) {
+    if (is_gradual_change(samples, before, next, step)) return 0;
+    held[next.state] += next.last - next.first;
+    before = next;
+  }
+
+  return (double)(held[ON] < held[OFF] ? held[ON] : held[OFF]) / samples.count;
+}
+
+/* Whether a stretch has no part in which most samples lie to one side of their level. Noise lies to
+ * both sides, and a spike is too brief. */
+static int levels_hold_still(span stretch, levels at) {
+  size_t first, end = 0, i;
+
+  for (first = 0; end < stretch.count; first = index_after(stretch, first, WINDOW_HOP / 2)) {
+    size_t above = 0, below = 0;
+    end = index_after(stretch, first, WINDOW / 2);
+    for (i = first; i < end; i++) {
+      double offset = offset_of((double)stretch.potentials[i], at);
+      if (offset > at.step / 32) above++;
+      if (offset < -at.step / 32) below++;
+    }
+
+    if ((above > below ? above : below) > 0.7 * (end - first)) return 0;
+  }
+
+  return 1;
+}
+
+/* Finds a window's levels, and returns their share_held, or 0 if the window has no switch. */
+static double find_switch(span window, levels *found) {
+  double sorted[256], held = 0;
+  size_t taken = sort_some(window.potentials, window.count, sorted, sizeof sorted / sizeof *sorted);
+  enum guess guess;
+
+  for (guess = MEAN; guess <= MIDRANGE && held == 0; guess++) {
+    if (!find_levels(sorted, taken, guess, MIN_WINDOW_CONTRAST, found)) continue;
+    mark(window, *found);
+    held = share_held(window, found->step);
+  }
+
+  return held;
+}
+
+/* Lists the windows that have a switch in them, and returns how many there are. It leaves the
+ * stretch's marks in any state. */
+static size_t find_anchors(span stretch, anchor *anchors) {
+  size_t count = 0, first, end = 0;
+
+  for (first = 0; end < stretch.count; first = index_after(stretch, first, WINDOW_HOP)) {
+    anchor next;
+    end = index_after(stretch, first, WINDOW);
+    while (end < stretch.count && end - first < MIN_WINDOW_SAMPLES) end++;
+
+    next.middle = (first + end) / 2;
+    next.held = find_switch(part_of(stretch, first, end), &next.found);
+    if (next.held > 0) anchors[count++] = next;
+  }
+
+  return count;
+}
+
+/* A window can mistake a spike for a level, which is then brief, or noise for a step, which is then
+ * small. Either has little say in what the step is. A level that lasts an eighth of the window
+ * counts in full, or noise, which splits evenly, would outweigh a short off period. */
+static double weight_of(anchor window) { return fmin(window.held, 0.125) * window.found.step; }
+
+/* The weighted median of the steps of one anchor or more. */
+static double median_step(const anchor *anchors, size_t count) {
+  double least = INFINITY;
+  size_t i, other;
+
+  for (i = 0; i < count; i++) {
+    double step = anchors[i].found.step, balance = 0;
+    for (other = 0; other < count; other++) {
+      balance += (anchors[other].found.step <= step ? 1 : -1) * weight_of(anchors[other]);
+    }
+
+    if (balance >= 0) least = fmin(least, step);
+  }
+
+  return least;
+}
+
+/* Wander can make one window's step a quarter too large, and another's a quarter too small. */
+static int has_step(anchor window, double step) {
+  return 0.6 * step <= window.found.step && window.found.step <= 1.6 * step;
+}
+
+/* The mean of the steps that are like the median. Wander adds to the step at one edge what it takes
+ * away at the next, so the median itself won't do. */
+static double usual_step(const anchor *anchors, size_t count) {
+  double middle = median_step(anchors, count), total = 0, held = 0;
+  size_t i;
+
+  for (i = 0; i < count; i++) {
+    if (!has_step(anchors[i], middle)) continue;
+    total += anchors[i].held * anchors[i].found.step;
+    held += anchors[i].held;
+  }
+
+  return total / held;
+}
+
+/* Writes the threshold at the middle of each anchor that shows the step well, and NAN elsewhere. */
+static void place_anchors(const anchor *anchors, size_t count, double step, span stretch,
+                          double *anchored) {
+  double best = 0;
+  size_t i;
+
+  for (i = 0; i < stretch.count; i++) anchored[i] = NAN;
+  for (i = 0; i < count; i++) {
+    if (has_step(anchors[i], step)) best = fmax(best, anchors[i].held);
+  }
+  for (i = 0; i < count; i++) {
+    if (has_step(anchors[i], step) && anchors[i].held >= 0.4 * best) {
+      anchored[anchors[i].middle] = anchors[i].found.threshold;
+    }
+  }
+}
+
+/* Goes through a stretch in one direction, and moves the levels a little toward each sample. Writes
+ * the threshold that each sample met, and leaves `at` where the levels ended. */
+static void follow(span stretch, const double *anchored, int is_backward, levels *at,
+                   double *thresholds) {
+  size_t done, previous = is_backward ? stretch.count - 1 : 0;
+
+  for (done = 0; done < stretch.count; done++) {
+    size_t i = is_backward ? stretch.count - 1 - done : done;
+    double seconds = fabs((double)(stretch.times[i] - stretch.times[previous])) / 1e6;
+    double most = MAX_WANDER * at->step * seconds, offset;
+
+    /* Faster wander can leave on taken for off, until an anchor shows where the levels went. */
+    if (fabs(anchored[i] - at->threshold) > at->step / 2) at->threshold = anchored[i];
+    thresholds[i] = at->threshold;
+
+    /* A sample that is far from both levels is a spike, and says nothing of them. */
+    offset = offset_of((double)stretch.potentials[i], *at);
+    if (fabs(offset) <= at->step / 2) {
+      at->threshold += fmax(-most, fmin(most, offset * seconds / (seconds + SMOOTHING)));
+    }
+
+    previous = i;
+  }
+}
+
+/* Writes each potential with its wander taken away, or NAN where the wander was too fast to follow,
+ * and finds the levels of those. Returns 0 if there aren't two. `work` has room for three times the
+ * stretch's samples. */
+static int remove_wander(span stretch, double *work, double *steadied, levels *found) {
+  size_t count = stretch.count, anchor_count, kept = 0, i;
+  double *anchored = work, *forward = work + count, *backward = work + 2 * count, *sorted = work;
+  anchor anchors[MAX_WINDOWS];
+  levels at;
+
+  anchor_count = find_anchors(stretch, anchors);
+  if (anchor_count == 0) return 0;
+  at = anchors[0].found;
+  at.step = usual_step(anchors, anchor_count);
+  place_anchors(anchors, anchor_count, at.step, stretch, anchored);
+
+  /* Each pass starts where the last one ended, so the first only finds where to start. */
+  follow(stretch, anchored, 0, &at, forward);
+  follow(stretch, anchored, 1, &at, backward);
+  follow(stretch, anchored, 0, &at, forward);
+
+  /* A pass lags behind the wander, and errs after each edge if the step is a little off. The two
+   * directions do so in opposite ways, so their mean is true, unless one is a whole step out. */
+  for (i = 0; i < count; i++) {
+    steadied[i] = NAN;
+    if (fabs(forward[i] - backward[i]) > 0.6 * at.step) continue;
+    steadied[i] = (double)stretch.potentials[i] - (forward[i] + backward[i]) / 2;
+    sorted[kept++] = steadied[i];
+  }
+
+  qsort(sorted, kept, sizeof *sorted, compare_doubles);
+  return settle_levels(sorted, kept, 0, MIN_CONTRAST, found);
+}
+
+/* Marks a stretch by its steadied potentials. Where those stray from their level for longer than a
+ * glitch, and not in the spike after an edge, the wander got away and a switch could be missed or
+ * misplaced. So that part is unknown, from a little before it shows. */
+static void mark_steadied(span stretch, const double *steadied, levels at) {
+  size_t edge = 0, doubted = 0, i;
+  double stray_time = 0; /* the time away from the levels, less the time at them */
+  int in_spike = 0;
+
+  for (i = 0; i < stretch.count; i++) {
+    size_t previous = i == 0 ? 0 : i - 1;
+    enum state state = state_of(steadied[i], at);
+    double gap = fmin(stretch.times[i] - stretch.times[previous], MAX_STRAY / MIN_STRAY_SAMPLES);
+    int is_away = isnan(steadied[i]) || fabs(offset_of(steadied[i], at)) > at.step / 4;
+    int overshoots = fabs(steadied[i] - at.threshold) > at.step / 2;
+
+    stretch.states[i] = isnan(steadied[i]) ? UNKNOWN : state;
+    if (i == 0 || state != state_of(steadied[previous], at)) {
+      /* A spike dies away, so what lasts all through a longer period is wander. */
+      if (in_spike && stretch.times[i] - stretch.times[edge] > 2 * MAX_STRAY) {
+        memset(stretch.states + edge, UNKNOWN, i - edge);
+      }
+
+      edge = i;
+      in_spike = 1;
+    }
+
+    in_spike = in_spike && is_away && stretch.times[i] - stretch.times[edge] <= MAX_SPIKE;
+    if (in_spike && overshoots) continue;
+
+    stray_time += is_away ? gap : -gap;
+    if (stray_time > MAX_STRAY) {
+      memset(stretch.states + doubted, UNKNOWN, i + 1 - doubted);
+      stray_time = MAX_STRAY;
+      doubted = i;
+    } else if (stray_time <= 0) {
+      stray_time = 0;
+      while (stretch.times[i] - stretch.times[doubted] > MAX_STRAY) doubted++;
+    }
+  }
+}
+
 /* Marks a stretch of one sample or more by its own two levels, and returns their step. Returns 0
- * if there aren't two. `work` has room for the stretch's samples. */
+ * if there aren't two. `work` has room for four times the stretch's samples. */
 static double mark_stretch(span stretch, double *work) {
   size_t count = stretch.count, i;
-  levels fixed;
+  double *steadied = work + 3 * count;
+  levels fixed, moving;
+  int has_fixed;
 
   for (i = 0; i < count; i++) work[i] = (double)stretch.potentials[i];
   qsort(work, count, sizeof *work, compare_doubles);
-  if (find_levels(work, count, MEAN, MIN_CONTRAST, &fixed) ||
-      find_levels(work, count, MIDRANGE, MIN_CONTRAST, &fixed)) {
+  has_fixed = find_levels(work, count, MEAN, MIN_CONTRAST, &fixed) ||
+              find_levels(work, count, MIDRANGE, MIN_CONTRAST, &fixed);
+
+  /* Levels that hold still are known exactly, and following them would only add error. */
+  if (has_fixed) {
     mark(stretch, fixed);
+    if (levels_hold_still(stretch, fixed) && share_held(stretch, fixed.step) > 0) {
+      return fixed.step >= MIN_STEP ? fixed.step : 0;
+    }
+  }
+
+  if (remove_wander(stretch, work, steadied, &moving)) {
+    mark_steadied(stretch, steadied, moving);
+    return moving.step;
+  }
+
+  /* Long spikes can hide the levels from every window, though the whole stretch shows them. */
+  if (has_fixed && fixed.step >= MIN_STEP) {
+    for (i = 0; i < count; i++) steadied[i] = (double)stretch.potentials[i];
+    mark_steadied(stretch, steadied, fixed);
     return fixed.step;
   }
 
@@ -235,7 +509,7 @@ static void unmark_gradual_changes(span record, const float *steps) {
   }
 }
 
-/* Both levels drift, so they are found afresh for each stretch. The last stretch takes in
+/* The step can change, so the levels are found afresh for each stretch. The last stretch takes in
  * whatever is too short to be one. Returns 0 if memory runs out. */
 static int mark_states(span record) {
   size_t count = record.count, first, end, i;
@@ -247,7 +521,7 @@ static int mark_states(span record) {
     end = index_after(record, first, MIN_STRETCH);
     if (end < count && record.times[count - 1] - record.times[end] < MIN_STRETCH) end = count;
 
-    work = malloc((end - first) * sizeof *work);
+    work = malloc(4 * (end - first) * sizeof *work);
     if (!work) {
       free(steps);
       return 0;

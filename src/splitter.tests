@@ -260,3 +260,20 @@ test "an edge may take five samples, but a slope that takes two seconds is wande
   record = sampled(millivolts).map(sample => Sample { ..sample, time: sample.time * 10 })
   expect find_cycles(record, 400ms).size == expected
 }
+
+test "a step has to be 5 mV under wander too" {
+  (step, direction) = (each(4, 5), each(1, -1))
+  record = sampled(steady_cycles(10).map(level => if level == -900 { step } else { 0 }))
+  wandering = record.map(sample => Sample {
+    ..sample,
+    potential: sample.potential + Millivolts.units(direction * step * sample.time.ms() / 10),
+  })
+
+  expect find_cycles(wandering, 400ms).size == (step - 4) * 10
+}
+
+test "noise under wander that's too fast to follow doesn't move an edge" {
+  recording = Recording { rig: :dense, flaw: :noise, starts_off: true, cycle_count: 7, seed: 0 }
+  record = with_wander(recording.millivolts(), 10ms, [Leg { percent: 7, seconds: 2 }], speed: 5)
+  expect switches_of(find_cycles(record, 400ms)).all(edges => recording.switches().has(edges))
+}

@@ -47,6 +47,16 @@ test "a stretch that couldn't be split shows in the share of the log that's in c
   expect station.cycles.size == 7 and station.percent_in_cycles() == 40
 }
 
+test "cycles that are lost to fast wander show in that share too" {
+  // Both levels fall by twice the step each second, from 13 s to 27 s.
+  level = interrupted(List.filled_by(21, i => if i % 2 == 0 { 300 } else { 100 }))
+  falling = List.filled_by(level.size, i => level[i] - 6 * (i - 1300).clamp(0, 1400))
+  station = Station("TS-1", sampled(falling), timing)
+  expect station.cycles.all(cycle => cycle.off_edge_time.ms() % 4000 == 3000)
+  expect station.cycles.all(cycle => not (13s < cycle.off_edge_time < 27s))
+  expect station.percent_in_cycles() <= 100 * 400 * station.cycles.size / 4300
+}
+
 type Period = Int where 6 <= it <= 80
 type Window = Int where 0 <= it <= 450
 
