@@ -1,23 +1,25 @@
 # Notes
 
 ## Open questions about the spec
-- **Is a cycle rejected when its *on* sample is inside the spike window?** The spec only rejects for
-  the off sample, but it calls the readings after *each* edge worthless. The program takes the safer
-  side: it rejects that cycle too, and lists it with a reason of its own.
-- **Is a sample exactly at the end of the window inside it?** The program says yes, and rejects it.
-- **Which level is "on"?** The program takes the more negative one, as it is with the meter's
-  positive lead on the pipe. A log taken with the leads swapped has to be negated first, or its on
-  and off potentials change places.
+- **How slow may an edge be, and still be sudden?** "A few samples" is a long time in a slow log, and
+  quick wander looks the same. The program takes the safer side, and calls it wander if it takes over
+  about a second. So at two samples a second or fewer, an edge of three samples makes no cycle.
 
 ## Rules that always hold
 1. Every sample that the C routine points to is inside the record.
 2. An off reading is taken after its own switch-off edge, and before the next edge.
-3. A cycle whose off reading is inside the spike window is rejected, and a cycle with both readings
-   clear of the window is accepted.
+3. A cycle whose off reading or on reading is inside the spike window is rejected, and a cycle with
+   both clear of it is accepted. The window's very end is inside it.
 4. A station's averages come from all of its accepted cycles, and from nothing else. A station
    without any has no average.
 5. Every cycle found is reported, and counted once, as accepted or as rejected.
 6. A log that can't be read in full gives an error, and no report.
+7. The more negative level is on. A log taken with the leads swapped has to be negated first.
+8. A switch is a sudden step, and wander is never an edge. Within the limits that README.md gives,
+   each reported edge is a real switch, and each reading comes from its own period.
+9. Wander of up to a tenth of the step each second, however far it goes, changes neither which
+   cycles are found nor which are accepted.
+10. A reading is the logged sample, with no correction for wander.
 
 ## Other rules that a user would notice
 - A cycle is an on period, an off period and the next switch-on edge. An off period that either end
@@ -26,12 +28,17 @@
   or a glitch. An edge is the first sample that holds, and delays count from there.
 - The on reading is three quarters of the way through its period. The off reading is the first
   sample that's at least the off delay after its edge, but no later than three quarters through.
-- A record's first sample counts as a switch-on edge, and so does the end of a glitch in an on
-  period. A glitch in an off period ends the part that the reading may come from.
+- A record's first sample counts as a switch-on edge, and so does the end of a glitch or of fast
+  wander in an on period. A glitch in an off period ends the part that the reading may come from.
 - If both readings are in the window, the cycle is listed for its off reading.
 - The two levels are found afresh for every 30 s, so each such stretch has to include both. It has
   no cycles unless they're 5 mV apart, and half of its samples are within an eighth of that step of
-  their level.
+  their level, once the wander is taken away. Under wander the step is rounded to a millivolt.
+- An edge is sudden if two fifths of the step come within about 200 ms, or three samples if that's
+  longer, and the change then slows. Below five samples a second, fewer samples are allowed. The
+  period after a gradual change is in no cycle.
+- Where the levels wander, a potential that's a quarter of the step from its level for over 400 ms
+  is in no cycle, unless that's the spike after an edge, which may last up to 2 s.
 - A gap begins a new record if it's over 50 ms, and over twice a gap beside it. A station's records
   share one average.
 - Stations are listed in the order they first appear, and their rows may be mixed. Their names are

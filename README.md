@@ -37,11 +37,21 @@ Each station's times have to rise.
 - `--off-delay` is how long after its edge the routine aims to take an off reading, 400ms by default.
   It takes the reading sooner in a short off period. Keep it longer than the spike window.
 - `records` counts a station's unbroken runs of logging, and `in cycles` is the share of its samples
-  that lie in a cycle. A low share means that the interrupter stood still, or that noise or drift
-  hid the step. Only whole cycles count, so a little is left over at the ends of each record.
+  that lie in a cycle. A low share means that the interrupter stood still, or that noise or fast
+  wander hid the step. Only whole cycles count, so a little is left over at each record's ends.
 
 It exits with 0 after a report, even if cycles were rejected, with 1 for an invalid log, 2 for a bad
 option or an unreadable file, and 3 if the report couldn't be written.
+
+## Wander
+Earth currents and stray currents move the on and off levels together. The routine follows that, and
+takes only a sudden step for a switch. The readings are still the logged samples, uncorrected. There
+are two limits:
+
+- **The levels may wander by up to a tenth of the step each second,** however far. With a step of
+  100 mV, that's 10 mV a second. Faster wander may cost cycles, and `in cycles` shows that.
+- **A sudden jump of stray current can't be told from a switch.** Sudden means within about half a
+  second, or a few samples, so log at least four samples a second where there's stray current.
 
 ## How far to trust it
 **Checked on every call of the C routine,** which runs in a sandbox: each index is inside the record,
@@ -55,5 +65,13 @@ breaks that, the program stops and prints no report.
   move them, and a station with no accepted cycle has none.
 - A station's two counts are the numbers of its accepted and its rejected cycles.
 
-**Only tested,** on made-up waveforms: that the routine finds the true edges, reading the log,
-splitting it at pauses, gathering all of a station's records, and printing the report with its totals.
+**Only tested,** on made-up waveforms: that the routine finds the true edges, with wander and without,
+reading the log, splitting it at pauses, gathering all of a station's records, and printing the
+report with its totals.
+
+**Known to go wrong,** on a small share of made-up waveforms:
+- Wander within the limit can cost cycles if spikes, ringing or noise leave little of each period at
+  its level. It can also move an edge by a sample, if that sample is near halfway between the levels.
+- A spike that stays flat for 300 ms or more can be taken for a level.
+- Wander of several times the limit can misplace or hide an edge, mostly beside a spike. So distrust
+  the cycles next to a gap in the list.
