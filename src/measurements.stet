@@ -1,6 +1,6 @@
 // Takes each cycle's two readings from a record, and applies the spike window to them.
 
-import ./samples { Millivolts, Sample }
+import ./samples { Millivolts, Sample, times_rise }
 import ./splitter { Cycle, find_cycles }
 
 pub data Timing {
@@ -63,10 +63,16 @@ spec fn describes(measured: Measurement, record: [Sample], cycle: Cycle, window:
 }
 
 pub fn measure_record(record: [Sample], timing: Timing) -> List<Measurement> {
+  proved require times_rise(record)
+
   // Each cycle that the routine found is measured once, in order.
   claim last find_cycles returned cycles
     and result.size == cycles.size
     and every i, cycle in cycles { describes(result[i], record, cycle, timing.spike_window) }
+
+  // Each reading was taken later than its edge, and the cycles are in order of time.
+  claim every measured in result { measured.on.delay > 0s and measured.off.delay > 0s }
+  claim every i in 1..result.size { result[i - 1].off_edge_time < result[i].off_edge_time }
 
   // An accepted off potential was really logged, after the spike had passed.
   claim every measured in result {

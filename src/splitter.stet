@@ -1,6 +1,6 @@
 // Splits a record into cycles, using the older C routine in legacy/. splitter.c answers the port.
 
-import ./samples { Sample }
+import ./samples { Sample, times_rise }
 
 // Indices into a record. An edge is the first sample that holds at the new level.
 pub data Cycle {
@@ -22,13 +22,17 @@ pub foreign type Waveform
 pub port Splitter {
   Waveform.load(times: [Duration], microvolts: [Int]) -> Waveform
     require times.size == microvolts.size
+    // The routine sizes a buffer by how many seconds a run of samples can span.
+    proved require every i in 1..times.size { times[i - 1] < times[i] }
 
   Waveform.next_cycle(self, from: Size, end: Size, off_delay: Duration) readonly -> Cycle?
     guarded claim if result is some(cycle) { cycle.lies_in(from, end) }
 }
 
-// The routine aims to take each off reading `off_delay` after its edge. The times have to rise.
+// The routine aims to take each off reading `off_delay` after its edge.
 pub fn find_cycles(record: [Sample], off_delay: Duration) -> List<Cycle> {
+  proved require times_rise(record)
+
   claim every cycle in result {
     [cycle.start, cycle.on, cycle.off_edge, cycle.off, cycle.next_edge].all(
       index => 0 <= index < record.size

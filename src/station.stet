@@ -1,7 +1,7 @@
 // Works out all that the report says about one test station.
 
 import ./measurements { Measurement, Timing, measure_record }
-import ./samples { Sample }
+import ./samples { Sample, times_rise }
 import ./summary { Summary, summarize }
 
 // A gap this short can't hide a period, since the routine needs a level to hold for as long.
@@ -30,6 +30,10 @@ fn follows_pause(samples: [Sample], at: Size) -> Bool {
 
 // A pause may hide any number of edges, so the samples on its two sides are separate records.
 fn split_at_pauses(samples: [Sample]) -> List<[Sample]> {
+  claim if times_rise(samples) {
+    every record in result { times_rise(record) }
+  }
+
   var records = List<[Sample]>(), first: Size = 0
   for end in 1..=samples.size {
     if end == samples.size or follows_pause(samples, end) {
@@ -42,6 +46,8 @@ fn split_at_pauses(samples: [Sample]) -> List<[Sample]> {
 }
 
 pub fn Station.new(name: Str, samples: [Sample], timing: Timing) -> Station {
+  proved require times_rise(samples)
+
   // Whatever the routine answered, the accepted cycles are those that are clear of this window.
   claim every cycle in result.cycles {
     (cycle.verdict is :accepted)

@@ -1,7 +1,7 @@
 // Reads a survey's log, which is CSV with a row for each sample.
 
 import csv
-import ./samples { Millivolts, Sample }
+import ./samples { Millivolts, Sample, times_rise }
 
 pub table Problem | message: Str {
   missing_column  | "the header needs the columns station, time_ms and potential_mv"
@@ -38,9 +38,12 @@ fn find_column(rows: csv.Reader, name: Str) -> Size {
   rows.names.find_where(column => column == name) else fail invalid(rows, :missing_column)
 }
 
-// Returns each station's samples, whose times rise, with the stations in the order they first
-// appear.
+// Returns each station's samples, with the stations in the order they first appear.
 pub fn parse(text: Str) -> Map<Text, List<Sample>> {
+  claim if succeeds {
+    every _, samples in result { times_rise(samples) }
+  }
+
   var rows = csv.named_reader(text, ',')
   rows.rename_columns(name => name.trim().lower_ascii())
   station_column = find_column(rows, "station")
