@@ -33,6 +33,22 @@ pub port Splitter {
 pub fn find_cycles(record: [Sample], off_delay: Duration) -> List<Cycle> {
   proved require times_rise(record)
 
+  // The routine is given this very record. It's asked about all of it, each time from where its
+  // last cycle ended, until it has no more. Every answer is kept.
+  claim Splitter.load.calls.size == 1
+  claim before Splitter.load(times, microvolts) {
+    times == record.map(sample => sample.time)
+      and microvolts == record.map(sample => sample.potential.units)
+  }
+
+  claim before Splitter.next_cycle(_, _, end, delay) { end == record.size and delay == off_delay }
+  claim Splitter.next_cycle.calls.size == result.size + 1
+  claim every i, call in Splitter.next_cycle.calls {
+    call.args.from == (if i == 0 { 0 } else { result[i - 1].next_edge })
+      and call.result is some(answer)
+      and answer == result.get(i)
+  }
+
   claim every cycle in result {
     [cycle.start, cycle.on, cycle.off_edge, cycle.off, cycle.next_edge].all(
       index => 0 <= index < record.size
@@ -51,6 +67,14 @@ pub fn find_cycles(record: [Sample], off_delay: Duration) -> List<Cycle> {
 
   var cycles = List<Cycle>(), from: Size = 0
   while waveform.next_cycle(from, record.size, off_delay) is some(cycle) {
+    invariant from == (if cycles.is_empty() { 0 } else { cycles[cycles.size - 1].next_edge })
+    invariant Splitter.next_cycle.calls.size == cycles.size
+    invariant every i, call in Splitter.next_cycle.calls {
+      call.args.from == (if i == 0 { 0 } else { cycles[i - 1].next_edge })
+        and call.result is some(answer)
+        and answer == cycles[i]
+    }
+
     cycles.push(cycle)
     from = cycle.next_edge
   }
