@@ -23,19 +23,53 @@ fn gap_before(samples: [Sample], at: Int) -> Duration? {
 // Whether the logger stopped just before this sample. A gap is compared with the two beside it, and
 // not with the whole log's, since the rate may differ from one visit to the next.
 fn follows_pause(samples: [Sample], at: Size) -> Bool {
+  claim if at > 0 { result == starts_record(samples, at) }
+
   gap = gap_before(samples, at) else return false
   gap > harmless_gap
     and [at - 1, at + 1].any(other => gap_before(samples, other) is some(usual) and gap > usual * 2)
 }
 
+// Whether a gap of over 50 ms is also over twice the gap `beside` it.
+spec fn is_pause(gap: Duration, beside: Duration) -> Bool { gap > 50ms and gap > beside * 2 }
+
+spec fn starts_record(samples: [Sample], at: Int) -> Bool {
+  if not (0 < at < samples.size) { return at == 0 }
+  gap = samples[at].time - samples[at - 1].time
+  (at >= 2 and is_pause(gap, samples[at - 1].time - samples[at - 2].time))
+    or (at + 1 < samples.size and is_pause(gap, samples[at + 1].time - samples[at].time))
+}
+
+spec fn are_cut_at_pauses(records: [[Sample]], samples: [Sample]) -> Bool {
+  every i, record in records {
+    first = records[..i].sum(earlier => earlier.size)
+    every at in first..first + record.size { starts_record(samples, at) == (at == first) }
+  }
+}
+
 // A pause may hide any number of edges, so the samples on its two sides are separate records.
 fn split_at_pauses(samples: [Sample]) -> List<[Sample]> {
+  // Every sample is in one record, in order.
+  claim result.flat_map(record => record) == samples
+  claim every record in result { not record.is_empty() }
+
+  // A record begins at each pause, and nowhere else.
+  claim are_cut_at_pauses(result, samples)
+
   claim if times_rise(samples) {
     every record in result { times_rise(record) }
   }
 
   var records = List<[Sample]>(), first: Size = 0
-  for end in 1..=samples.size {
+  for end in 1..samples.size + 1 {
+    invariant first < end and (first < samples.size) == (end <= samples.size)
+    invariant records.flat_map(record => record) == samples[..first]
+    invariant records.sum(record => record.size) == first
+    invariant are_cut_at_pauses(records, samples)
+    invariant every at in first..min(end, samples.size) {
+      starts_record(samples, at) == (at == first)
+    }
+
     if end == samples.size or follows_pause(samples, end) {
       records.push(samples[first..end])
       first = end
@@ -47,6 +81,20 @@ fn split_at_pauses(samples: [Sample]) -> List<[Sample]> {
 
 pub fn Station.new(name: Str, samples: [Sample], timing: Timing) -> Station {
   proved require times_rise(samples)
+
+  claim result.name == name
+
+  // Each of the station's records is measured once, and its cycles are those of them all, in order.
+  claim before split_at_pauses(whole) { whole == samples }
+  claim before measure_record(record, used) {
+    used == timing
+      and last split_at_pauses returned records
+      and records.get(measure_record.calls.size) == record
+  }
+
+  claim last split_at_pauses returned records and result.record_count == records.size
+  claim measure_record.calls.size == result.record_count
+  claim result.cycles == measure_record.calls.flat_map(call => call.result else [])
 
   // Whatever the routine answered, the accepted cycles are those that are clear of this window.
   claim every cycle in result.cycles {
