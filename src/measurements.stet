@@ -1,7 +1,7 @@
 // Takes each cycle's two readings from a record, and applies the spike window to them.
 
 import ./samples { Millivolts, Sample, times_rise }
-import ./splitter { Cycle, find_cycles }
+import ./splitter { Cycle, are_apart, find_cycles }
 
 pub data Timing {
   spike_window: Duration,  // how long after an edge the samples are worthless
@@ -56,19 +56,63 @@ spec fn describes(measured: Measurement, record: [Sample], cycle: Cycle, window:
   off_delay = record[cycle.off].time - record[cycle.off_edge].time
 
   measured.off_edge_time == record[cycle.off_edge].time
+    and measured.sample_count == cycle.next_edge - cycle.start
     and measured.on == Reading { potential: record[cycle.on].potential, delay: on_delay }
     and measured.off == Reading { potential: record[cycle.off].potential, delay: off_delay }
     and (measured.verdict is :off_in_spike) == (off_delay <= window)
     and (measured.verdict is :accepted) == (off_delay > window and on_delay > window)
 }
 
+spec fn is_in_a_cycle(cycles: [Cycle], at: Int) -> Bool {
+  any cycle in cycles { cycle.start <= at < cycle.next_edge }
+}
+
+// How many of the samples in `from..end` lie in some cycle.
+spec fn samples_in(cycles: [Cycle], from: Int, end: Int) -> Int {
+  range_list(from, end).count(at => is_in_a_cycle(cycles, at))
+}
+
+proof fn lengths_add_up(cycles: [Cycle], end: Int) {
+  require end >= 0, are_apart(cycles)
+  require every cycle in cycles { 0 <= cycle.start < cycle.next_edge <= end }
+  claim samples_in(cycles, 0, end) == cycles.sum(cycle => cycle.next_edge - cycle.start)
+
+  if cycles.last() is some(last) {
+    earlier = cycles[..cycles.size - 1]
+    lengths_add_up(earlier, last.start)
+    prove every at in 0..last.start { is_in_a_cycle(cycles, at) == is_in_a_cycle(earlier, at) }
+    prove samples_in(cycles, 0, last.start) == samples_in(earlier, 0, last.start)
+    prove every at in last.start..last.next_edge { is_in_a_cycle(cycles, at) }
+    prove samples_in(cycles, last.start, last.next_edge) == last.next_edge - last.start
+    prove every at in last.next_edge..end { not is_in_a_cycle(cycles, at) }
+    prove samples_in(cycles, last.next_edge, end) == 0
+    prove samples_in(cycles, 0, last.next_edge)
+      == samples_in(cycles, 0, last.start) + samples_in(cycles, last.start, last.next_edge)
+    prove samples_in(cycles, 0, end)
+      == samples_in(cycles, 0, last.next_edge) + samples_in(cycles, last.next_edge, end)
+  }
+}
+
+// Whether a cycle is accepted exactly if both of its readings are clear of the window.
+pub spec fn Measurement.is_judged_by(self, window: Duration) -> Bool {
+  (@verdict is :accepted) == (@off.delay > window and @on.delay > window)
+}
+
 pub fn measure_record(record: [Sample], timing: Timing) -> List<Measurement> {
   proved require times_rise(record)
 
-  // Each cycle that the routine found is measured once, in order.
+  // Each cycle that the routine found in this record is measured once, in order.
+  claim before find_cycles(given, off_delay) { given == record and off_delay == timing.off_delay }
   claim last find_cycles returned cycles
     and result.size == cycles.size
     and every i, cycle in cycles { describes(result[i], record, cycle, timing.spike_window) }
+
+  claim every measured in result { measured.is_judged_by(timing.spike_window) }
+
+  // The samples that are counted are just those in a cycle, so one that the routine skips shows.
+  claim last find_cycles returned cycles
+    and result.sum(measured => measured.sample_count) == samples_in(cycles, 0, record.size)
+  claim result.sum(measured => measured.sample_count) <= record.size
 
   // Each reading was taken later than its edge, and the cycles are in order of time.
   claim every measured in result { measured.on.delay > 0s and measured.off.delay > 0s }
@@ -84,5 +128,7 @@ pub fn measure_record(record: [Sample], timing: Timing) -> List<Measurement> {
     }
   }
 
-  find_cycles(record, timing.off_delay).map(cycle => measure(record, cycle, timing.spike_window))
+  found = find_cycles(record, timing.off_delay)
+  proof lengths_add_up(found, record.size)
+  found.map(cycle => measure(record, cycle, timing.spike_window))
 }

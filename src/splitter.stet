@@ -16,6 +16,13 @@ pub fn Cycle.lies_in(self, from: Int, end: Int) -> Bool {
   from <= @start < @on < @off_edge < @off < @next_edge < end
 }
 
+// Whether each cycle ends before any later one starts.
+pub spec fn are_apart(cycles: [Cycle]) -> Bool {
+  every later in 0..cycles.size {
+    every earlier in 0..later { cycles[earlier].next_edge <= cycles[later].start }
+  }
+}
+
 // The routine's own copy of a record, which is freed when the handle is dropped.
 pub foreign type Waveform
 
@@ -60,7 +67,7 @@ pub fn find_cycles(record: [Sample], off_delay: Duration) -> List<Cycle> {
   }
 
   // No cycle is found twice.
-  claim every i in 1..result.size { result[i - 1].next_edge <= result[i].start }
+  claim are_apart(result)
 
   waveform =
     Waveform.load(record.map(sample => sample.time), record.map(sample => sample.potential.units))

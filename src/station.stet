@@ -15,6 +15,7 @@ pub type Station {
   pub readonly summary: Summary,
 }
   claim @summary == summarize(@cycles)
+  claim @cycles.sum(cycle => cycle.sample_count) <= @sample_count
 
 fn gap_before(samples: [Sample], at: Int) -> Duration? {
   (try samples.get(at)).time - (try samples.get(at - 1)).time
@@ -51,6 +52,7 @@ spec fn are_cut_at_pauses(records: [[Sample]], samples: [Sample]) -> Bool {
 fn split_at_pauses(samples: [Sample]) -> List<[Sample]> {
   // Every sample is in one record, in order.
   claim result.flat_map(record => record) == samples
+  claim result.sum(record => record.size) == samples.size
   claim every record in result { not record.is_empty() }
 
   // A record begins at each pause, and nowhere else.
@@ -82,7 +84,7 @@ fn split_at_pauses(samples: [Sample]) -> List<[Sample]> {
 pub fn Station.new(name: Str, samples: [Sample], timing: Timing) -> Station {
   proved require times_rise(samples)
 
-  claim result.name == name
+  claim result.name == name and result.sample_count == samples.size
 
   // Each of the station's records is measured once, and its cycles are those of them all, in order.
   claim before split_at_pauses(whole) { whole == samples }
@@ -97,14 +99,16 @@ pub fn Station.new(name: Str, samples: [Sample], timing: Timing) -> Station {
   claim result.cycles == measure_record.calls.flat_map(call => call.result else [])
 
   // Whatever the routine answered, the accepted cycles are those that are clear of this window.
-  claim every cycle in result.cycles {
-    (cycle.verdict is :accepted)
-      == (cycle.off.delay > timing.spike_window and cycle.on.delay > timing.spike_window)
-  }
+  claim every cycle in result.cycles { cycle.is_judged_by(timing.spike_window) }
 
   records = split_at_pauses(samples)
   var cycles = List<Measurement>()
-  for record in records { cycles.append(measure_record(record, timing)) }
+  for i, record in records {
+    invariant every cycle in cycles { cycle.is_judged_by(timing.spike_window) }
+    invariant cycles.sum(cycle => cycle.sample_count) <= records[..i].sum(done => done.size)
+
+    cycles.append(measure_record(record, timing))
+  }
 
   Station {
     name,
@@ -118,6 +122,12 @@ pub fn Station.new(name: Str, samples: [Sample], timing: Timing) -> Station {
 // How much of the log lies in a cycle, rounded down. A low share means that the interrupter stood
 // still, or that the routine couldn't tell on from off.
 pub fn Station.percent_in_cycles(self) -> Int {
+  spec in_cycles = @cycles.sum(cycle => cycle.sample_count)
+  claim 0 <= result <= 100
+  claim if @sample_count > 0 {
+    result * @sample_count <= 100 * in_cycles < (result + 1) * @sample_count
+  }
+
   if @cycles.is_empty() { return 0 }
   100 * @cycles.sum(cycle => cycle.sample_count) / @sample_count
 }
