@@ -1,88 +1,200 @@
 // Lays out the report as plain text.
 
 import unicode
+import ./measurements { Measurement }
 import ./station { Station }
 
 type Milliseconds = Decimal(3)
+type Row = List<Text>
+
+// The first row has the columns' names.
+data Section { title: Text, rows: List<Row>, alignments: List<unicode.Align> }
 
 fn milliseconds(time: Duration) -> Text {
   Milliseconds.units(time.micros()).text().without_trailing_zeros()
 }
 
-fn section(title: Str, rows: [List<Text>], alignments: [unicode.Align]) -> Text {
-  body = if rows.size == 1 { "none\n" } else { unicode.format_table(rows, alignments) }
-  "{title}\n{body}"
-}
-
-fn cycle_section(stations: [Station]) -> Text {
-  var rows: List<List<Text>> = [
-    ["station", "cycle", "off edge ms", "on mV", "off mV", "off delay ms", "result"],
-  ]
-  for station in stations {
-    for i, cycle in station.cycles {
-      rows.push([
-        station.name,
-        "{i + 1}",
-        milliseconds(cycle.off_edge_time),
-        "{cycle.on.potential}",
-        "{cycle.off.potential}",
-        milliseconds(cycle.off.delay),
-        if cycle.is_accepted() { "accepted" } else { "rejected" },
-      ])
-    }
+fn Section.format(self) -> Text {
+  claim if @rows.size > 1 {
+    result == "{@title}\n{unicode.format_table(@rows, @alignments)}"
   }
 
-  section("Cycles", rows, [:left, :right, :right, :right, :right, :right])
+  body = if @rows.size == 1 { "none\n" } else { unicode.format_table(@rows, @alignments) }
+  "{@title}\n{body}"
 }
 
-fn rejected_section(stations: [Station]) -> Text {
-  var rows: List<List<Text>> = [["station", "cycle", "off edge ms", "reason"]]
-  for station in stations {
-    for i, cycle in station.cycles {
-      reason = match cycle.verdict {
-        :accepted => continue
-        :off_in_spike => "off sample {milliseconds(cycle.off.delay)} ms after its edge"
-        :on_in_spike => "on sample {milliseconds(cycle.on.delay)} ms into its period"
-      }
-
-      rows.push([station.name, "{i + 1}", milliseconds(cycle.off_edge_time), reason])
-    }
-  }
-
-  section("Rejected cycles", rows, [:left, :right, :right])
+spec fn shows_cycle(row: [Text], name: Str, index: Int, cycle: Measurement) -> Bool {
+  row.size == 7
+    and row[0] == name
+    and row[1] == "{index + 1}"
+    and row[2] == milliseconds(cycle.off_edge_time)
+    and row[3] == "{cycle.on.potential}"
+    and row[4] == "{cycle.off.potential}"
+    and row[5] == milliseconds(cycle.off.delay)
+    and row[6] == (if cycle.verdict is :accepted { "accepted" } else { "rejected" })
 }
 
-fn station_section(stations: [Station]) -> Text {
-  var rows: List<List<Text>> = [
-    ["station", "records", "in cycles", "accepted", "rejected", "mean on mV", "mean off mV"],
-  ]
-  for station in stations {
-    summary = station.summary
+fn cycle_rows(station: Station) -> List<Row> {
+  // Each cycle has one row, and as many say "accepted" as the station counts.
+  claim result.size == station.cycles.size
+  claim every i, cycle in station.cycles { shows_cycle(result[i], station.name, i, cycle) }
+  claim result.count(row => row.last() == "accepted") == station.summary.accepted
+
+  var rows = List<Row>()
+  for i, cycle in station.cycles {
     rows.push([
       station.name,
-      "{station.record_count}",
-      "{station.percent_in_cycles()}%",
-      "{summary.accepted}",
-      "{summary.rejected}",
-      summary.averages.map(mean => "{mean.on}") else "n/a",
-      summary.averages.map(mean => "{mean.off}") else "n/a",
+      "{i + 1}",
+      milliseconds(cycle.off_edge_time),
+      "{cycle.on.potential}",
+      "{cycle.off.potential}",
+      milliseconds(cycle.off.delay),
+      if cycle.is_accepted() { "accepted" } else { "rejected" },
     ])
   }
 
-  section("Stations", rows, [:left, :right, :right, :right, :right, :right, :right])
+  rows
+}
+
+spec fn shows_rejection(row: [Text], name: Str, index: Int, cycle: Measurement) -> Bool {
+  row.size == 4
+    and row[0] == name
+    and row[1] == "{index + 1}"
+    and row[2] == milliseconds(cycle.off_edge_time)
+    and match cycle.verdict {
+      :accepted => false
+      :off_in_spike => row[3] == "off sample {milliseconds(cycle.off.delay)} ms after its edge"
+      :on_in_spike => row[3] == "on sample {milliseconds(cycle.on.delay)} ms into its period"
+    }
+}
+
+spec fn count_rejected(cycles: [Measurement]) -> Int {
+  cycles.count(cycle => cycle.verdict is not :accepted)
+}
+
+spec fn lists_rejected(rows: [Row], name: Str, cycles: [Measurement]) -> Bool {
+  every i, cycle in cycles {
+    at = count_rejected(cycles[..i])
+    cycle.verdict is :accepted
+      or (0 <= at < rows.size and shows_rejection(rows[at], name, i, cycle))
+  }
+}
+
+fn rejected_rows(station: Station) -> List<Row> {
+  // Each rejected cycle has one row, in order, with its own number and reason. No other has.
+  claim result.size == station.summary.rejected
+  claim lists_rejected(result, station.name, station.cycles)
+
+  var rows = List<Row>()
+  for i, cycle in station.cycles {
+    invariant rows.size == count_rejected(station.cycles[..i])
+    invariant lists_rejected(rows, station.name, station.cycles[..i])
+
+    reason = match cycle.verdict {
+      :accepted => continue
+      :off_in_spike => "off sample {milliseconds(cycle.off.delay)} ms after its edge"
+      :on_in_spike => "on sample {milliseconds(cycle.on.delay)} ms into its period"
+    }
+
+    rows.push([station.name, "{i + 1}", milliseconds(cycle.off_edge_time), reason])
+  }
+
+  rows
+}
+
+fn station_row(station: Station) -> Row {
+  claim result.size == 7
+    and result[0] == station.name
+    and result[1] == "{station.record_count}"
+    and result[2] == "{station.percent_in_cycles()}%"
+    and result[3] == "{station.summary.accepted}"
+    and result[4] == "{station.summary.rejected}"
+  claim match station.summary.averages {
+    some(mean) => result[5] == "{mean.on}" and result[6] == "{mean.off}"
+    none => result[5] == "n/a" and result[6] == "n/a"
+  }
+
+  summary = station.summary
+  [
+    station.name,
+    "{station.record_count}",
+    "{station.percent_in_cycles()}%",
+    "{summary.accepted}",
+    "{summary.rejected}",
+    summary.averages.map(mean => "{mean.on}") else "n/a",
+    summary.averages.map(mean => "{mean.off}") else "n/a",
+  ]
+}
+
+fn cycle_section(stations: [Station]) -> Section {
+  claim result.rows.size > 0
+    and result.rows[1..] == stations.flat_map(station => cycle_rows(station))
+
+  names: Row = ["station", "cycle", "off edge ms", "on mV", "off mV", "off delay ms", "result"]
+  Section {
+    title: "Cycles",
+    rows: [names] + stations.flat_map(station => cycle_rows(station)),
+    alignments: [:left, :right, :right, :right, :right, :right],
+  }
+}
+
+fn rejected_section(stations: [Station]) -> Section {
+  claim result.rows.size > 0
+    and result.rows[1..] == stations.flat_map(station => rejected_rows(station))
+
+  names: Row = ["station", "cycle", "off edge ms", "reason"]
+  Section {
+    title: "Rejected cycles",
+    rows: [names] + stations.flat_map(station => rejected_rows(station)),
+    alignments: [:left, :right, :right],
+  }
+}
+
+fn station_section(stations: [Station]) -> Section {
+  claim result.rows.size > 0 and result.rows[1..] == stations.map(station => station_row(station))
+
+  names: Row = [
+    "station", "records", "in cycles", "accepted", "rejected", "mean on mV", "mean off mV",
+  ]
+  Section {
+    title: "Stations",
+    rows: [names] + stations.map(station => station_row(station)),
+    alignments: [:left, :right, :right, :right, :right, :right, :right],
+  }
 }
 
 fn totals(stations: [Station], spike_window: Duration) -> Text {
+  spec all_accepted =
+    stations.sum(station => station.cycles.count(cycle => cycle.verdict is :accepted))
+  spec all_rejected = stations.sum(station => count_rejected(station.cycles))
+  claim result
+    == "{all_accepted} accepted, {all_rejected} rejected, with a spike window of {milliseconds(spike_window)} ms\n"
+
   accepted = stations.sum(station => station.summary.accepted)
   rejected = stations.sum(station => station.summary.rejected)
+  prove every station in stations { station.summary.rejected == count_rejected(station.cycles) }
+  prove every station in stations {
+    station.summary.accepted == station.cycles.count(cycle => cycle.verdict is :accepted)
+  }
+
+  prove accepted == all_accepted and rejected == all_rejected
   "{accepted} accepted, {rejected} rejected, with a spike window of {milliseconds(spike_window)} ms\n"
 }
 
 pub fn format(stations: [Station], spike_window: Duration) -> Text {
+  claim result
+    == cycle_section(stations).format()
+      + "\n"
+      + rejected_section(stations).format()
+      + "\n"
+      + station_section(stations).format()
+      + "\n"
+      + totals(stations, spike_window)
+
   [
-    cycle_section(stations),
-    rejected_section(stations),
-    station_section(stations),
+    cycle_section(stations).format(),
+    rejected_section(stations).format(),
+    station_section(stations).format(),
     totals(stations, spike_window),
   ].join("\n")
 }
