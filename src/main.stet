@@ -10,6 +10,13 @@ import ./report
 import ./station { Station }
 import ./survey_log
 
+// A log that can't be read in full gives no report.
+claim before io.with_stdout(_) {
+  read_stations returned _ and io.Reader.read_all never failed and survey_log.parse never failed
+}
+
+claim never uses Stdout except [io.with_stdout, cli.read, cli.report]
+
 type Delay = Duration where it >= 0s, "can't be negative"
 
 // Splits logged waveforms into on and instant-off potentials, and averages them for each station.
@@ -31,6 +38,26 @@ fn invalid_log(line: Int, message: Str) -> Failure {
 
 // Reads standard input if there's no file.
 fn read_stations(file: cli.File?, timing: Timing) -> List<Station> {
+  // The whole input is parsed, and each station in it is assessed once, from its own samples.
+  claim before survey_log.parse(text) {
+    last io.Reader.read_all returned bytes and text.bytes == bytes
+  }
+
+  claim before Station.new(name, samples, used) {
+    used == timing
+      and last survey_log.parse returned logs
+      and logs.entry_list().get(Station.new.calls.size) is some(log)
+      and log.key == name
+      and log.value == samples
+  }
+
+  claim if succeeds {
+    last survey_log.parse returned logs
+      and result.size == logs.size
+      and Station.new.calls.size == logs.size
+      and every i, call in Station.new.calls { call.result == result[i] }
+  }
+
   bytes = io.reader_or_stdin(file?.path()).read_all() catch e {
     fail Failure { exit_code: 2, message: "{e}" }
   }
@@ -47,6 +74,15 @@ fn read_stations(file: cli.File?, timing: Timing) -> List<Station> {
 }
 
 fn run(options: Options) {
+  claim before read_stations(_, timing) {
+    timing.spike_window == options.spike_window and timing.off_delay == options.off_delay
+  }
+
+  claim if succeeds {
+    last read_stations returned stations
+      and io.printed() == report.format(stations, options.spike_window).bytes
+  }
+
   timing = Timing { spike_window: options.spike_window, off_delay: options.off_delay }
   stations = read_stations(options.file, timing)
   io.with_stdout(print => print(report.format(stations, timing.spike_window))) catch e {
@@ -61,6 +97,8 @@ fn run(options: Options) {
 }
 
 fn main() -> u8 {
+  claim if run failed _ { result != 0 }
+
   options = cli.read<Options>("wavesplit") catch e { return cli.report(e) }
   run(options) catch failure {
     return io.report(failure.exit_code, "wavesplit: {system.unquoted_line(failure.message)}")

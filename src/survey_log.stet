@@ -44,6 +44,14 @@ pub fn parse(text: Str) -> Map<Text, List<Sample>> {
     every _, samples in result { times_rise(samples) }
   }
 
+  // No row is passed over: the log is read to its end, and each row adds one sample. The two
+  // other calls read the header and find the end.
+  claim if succeeds {
+    csv.Reader.next never failed
+      and last csv.Reader.next returned false
+      and result.values().sum(samples => samples.size) == csv.Reader.next.calls.size - 2
+  }
+
   var rows = csv.named_reader(text, ',')
   rows.rename_columns(name => name.trim().lower_ascii())
   station_column = find_column(rows, "station")
@@ -52,6 +60,8 @@ pub fn parse(text: Str) -> Map<Text, List<Sample>> {
 
   var stations = Map<Text, List<Sample>>()
   while rows.next() {
+    invariant stations.values().sum(samples => samples.size) == csv.Reader.next.calls.size - 1
+
     name = rows.row[station_column].trim()
     if name.is_empty() { fail invalid(rows, :blank_station) }
     time = parse_time(rows.row[time_column]) else fail invalid(rows, :bad_time)
