@@ -34,6 +34,8 @@
 - The two levels are found afresh for every 30 s, so each such stretch has to include both. It has
   no cycles unless they're 5 mV apart, and half of its samples are within an eighth of that step of
   their level, once the wander is taken away. Under wander the step is rounded to a millivolt.
+- A stretch of under 200 samples also has no cycles if noise could fit its two levels by chance. The
+  fewer its samples and the shorter its periods, the cleaner it has to be.
 - An edge is sudden if two fifths of the step come within about 200 ms, or three samples if that's
   longer, and the change then slows. Below five samples a second, fewer samples are allowed. The
   period after a gradual change is in no cycle.

@@ -20,6 +20,13 @@
  * interrupter, plain noise gives about 3.5, a steady drift 4, and mains hum 6. */
 #define MIN_CONTRAST 8.0
 
+/* Among fewer samples than FEW_SAMPLES, noise can have that contrast by chance, so the levels also
+ * need evidence. MIN_EVIDENCE is a natural logarithm of odds. It and RUN_COST come from trials on
+ * Gaussian noise. Raising either loses real cycles in short, slow and noisy records. */
+#define FEW_SAMPLES 200
+#define MIN_EVIDENCE 8.0
+#define RUN_COST 1.5
+
 /* The potential beside an edge is the median over EDGE_TIME. In a slower log it is the median of
  * EDGE_SAMPLES, as far as MAX_EDGE_TIME allows. Both times are in microseconds. A switch moves that
  * potential by MIN_EDGE_SHARE of the step, even if it takes a few samples. */
@@ -172,6 +179,32 @@ static int find_levels(const double *sorted, size_t count, enum guess guess, dou
   }
 
   return settle_levels(sorted, count, threshold, contrast, found);
+}
+
+/* Whether two levels explain the potentials too well to be chance. Each sample is evidence if it is
+ * much closer to its level than to the mean. Each run at one level counts against that, since any
+ * noise fits two levels if it may change between them at will. Ignores a NAN. */
+static int beats_chance(const double *potentials, size_t count, levels at) {
+  double used = 0, sum = 0, squares = 0, misfit = 0, runs = 1, spread;
+  size_t i;
+
+  if (count >= FEW_SAMPLES) return 1;
+  for (i = 0; i < count; i++) {
+    double height = potentials[i] - at.threshold, offset = offset_of(potentials[i], at);
+    if (isnan(height)) continue;
+    if (i > 0 && state_of(potentials[i], at) != state_of(potentials[i - 1], at)) runs++;
+
+    /* A sample that is far from both levels is a spike, and says nothing of them. */
+    if (fabs(offset) > at.step / 2) continue;
+    used++;
+    sum += height;
+    squares += height * height;
+    misfit += offset * offset;
+  }
+
+  if (misfit == 0) return 1;
+  spread = squares - sum * sum / used;
+  return used / 2 * log(spread / misfit) - RUN_COST * runs * (1 + log(count / runs)) > MIN_EVIDENCE;
 }
 
 static void mark(span samples, levels at) {
@@ -466,10 +499,11 @@ static double mark_stretch(span stretch, double *work) {
   levels fixed, moving;
   int has_fixed;
 
-  for (i = 0; i < count; i++) work[i] = (double)stretch.potentials[i];
+  for (i = 0; i < count; i++) work[i] = steadied[i] = (double)stretch.potentials[i];
   qsort(work, count, sizeof *work, compare_doubles);
   has_fixed = find_levels(work, count, MEAN, MIN_CONTRAST, &fixed) ||
               find_levels(work, count, MIDRANGE, MIN_CONTRAST, &fixed);
+  has_fixed = has_fixed && beats_chance(steadied, count, fixed);
 
   /* Levels that hold still are known exactly, and following them would only add error. */
   if (has_fixed) {
@@ -479,7 +513,7 @@ static double mark_stretch(span stretch, double *work) {
     }
   }
 
-  if (remove_wander(stretch, work, steadied, &moving)) {
+  if (remove_wander(stretch, work, steadied, &moving) && beats_chance(steadied, count, moving)) {
     mark_steadied(stretch, steadied, moving);
     return moving.step;
   }

@@ -277,3 +277,43 @@ test "noise under wander that's too fast to follow doesn't move an edge" {
   record = with_wander(recording.millivolts(), 10ms, [Leg { percent: 7, seconds: 2 }], speed: 5)
   expect switches_of(find_cycles(record, 400ms)).all(edges => recording.switches().has(edges))
 }
+
+fn noise_alone(count: Size, gap: Duration, seed: Int) -> List<Sample> {
+  var rng = random.new(u64(seed))
+  List.filled_by(count, i => Sample {
+    time: i * gap,
+    potential: Millivolts.units((-900_000.0 + 8000.0 * rng.normal()).to_int() else panic("finite")),
+  })
+}
+
+// Noise can look like anything, so this counts logs with fixed seeds and doesn't draw them.
+test "noise alone makes no cycle in a slow log, or in a short one" {
+  (count, gap, logs) = each(
+    (60, 1s, 4000),
+    (120, 1s, 1000),
+    (60, 2s, 1000),
+    (300, 500ms, 1000),
+    (12, 100ms, 1000),
+    (30, 250ms, 1000),
+  )
+
+  var fooled = List<Int>()
+  for seed in 0..logs {
+    if find_cycles(noise_alone(count, gap, seed), 400ms) != [] { fooled.push(seed) }
+  }
+
+  expect fooled == []
+}
+
+test "an interrupter is still found under that noise" (seed: u8) {
+  (gap, on, off) = each((1s, 12, 3), (1s, 8, 4), (2s, 6, 3), (100ms, 8, 2))
+  levels = interrupted([on, off, on, off, on, off, on])
+  record = noise_alone(levels.size, gap, seed)
+  switched = List.filled_by(levels.size, i => Sample {
+    ..record[i],
+    potential: record[i].potential + Millivolts(levels[i] + 900),
+  })
+
+  expect find_cycles(switched, 400ms).map(cycle => cycle.off_edge)
+    == [on, 2 * on + off, 3 * on + 2 * off]
+}
