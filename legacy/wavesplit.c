@@ -25,6 +25,7 @@
  * Gaussian noise. Raising either loses real cycles in short, slow and noisy records. */
 #define FEW_SAMPLES 200
 #define MIN_EVIDENCE 8.0
+#define MIN_MOVING_EVIDENCE 12.0 /* Levels that may move fit noise more easily. */
 #define RUN_COST 1.5
 
 /* The potential beside an edge is the median over EDGE_TIME. In a slower log it is the median of
@@ -42,6 +43,11 @@
 #define MIN_WINDOW_CONTRAST 6.0
 #define WINDOW_HOP 1000000 /* microseconds */
 #define MAX_WINDOWS (2 * MIN_STRETCH / WINDOW_HOP) /* The last stretch may take in another. */
+
+/* Wander within the limit can't move a window's levels faster than this, in the window's own steps
+ * each second, or change that step by more than this share. More is a spike or noise. */
+#define MAX_WINDOW_PACE 0.15
+#define MAX_WINDOW_SHARE 0.45
 
 /* The fastest wander that is followed, in steps each second. It leaves room above the tenth that is
  * promised, since spikes and noise hold the following back. */
@@ -104,6 +110,8 @@ static size_t index_after(span samples, size_t first, int64_t time) {
   while (end < samples.count && samples.times[end] - samples.times[first] < time) end++;
   return end;
 }
+
+static double limit(double value, double most) { return fmax(-most, fmin(most, value)); }
 
 static int compare_doubles(const void *a, const void *b) {
   double x = *(const double *)a, y = *(const double *)b;
@@ -184,7 +192,7 @@ static int find_levels(const double *sorted, size_t count, enum guess guess, dou
 /* Whether two levels explain the potentials too well to be chance. Each sample is evidence if it is
  * much closer to its level than to the mean. Each run at one level counts against that, since any
  * noise fits two levels if it may change between them at will. Ignores a NAN. */
-static int beats_chance(const double *potentials, size_t count, levels at) {
+static int beats_chance(const double *potentials, size_t count, levels at, double needed) {
   double used = 0, sum = 0, squares = 0, misfit = 0, runs = 1, spread;
   size_t i;
 
@@ -204,7 +212,7 @@ static int beats_chance(const double *potentials, size_t count, levels at) {
 
   if (misfit == 0) return 1;
   spread = squares - sum * sum / used;
-  return used / 2 * log(spread / misfit) - RUN_COST * runs * (1 + log(count / runs)) > MIN_EVIDENCE;
+  return used / 2 * log(spread / misfit) - RUN_COST * runs * (1 + log(count / runs)) > needed;
 }
 
 static void mark(span samples, levels at) {
@@ -300,6 +308,37 @@ static int levels_hold_still(span stretch, levels at) {
   return 1;
 }
 
+/* How fast the potential moves within a run, in microvolts each second, or 0 if the run is too
+ * short to tell. The first sample is left out, since it may be a spike. */
+static double pace_in(span samples, run period) {
+  size_t half = (period.last - period.first) / 2;
+  size_t early = period.first + 1, late = period.last + 1 - half;
+
+  if (half == 0) return 0;
+  return (median(samples.potentials + late, half) - median(samples.potentials + early, half)) /
+         ((double)(samples.times[late] - samples.times[early]) / 1e6);
+}
+
+/* How much of a marked window's step is really wander. Its two levels are seen at different times,
+ * which in a slow log are seconds apart. The longest run shows how fast they move meanwhile. */
+static double wander_in_step(span window, double step) {
+  run longest = {0, 0, UNKNOWN}, next;
+  double counts[] = {0, 0, 0}, seconds[] = {0, 0, 0}, pace, apart;
+  size_t at = 0, i;
+
+  while (next_steady_run(window.times, window.states, &at, window.count, &next)) {
+    if (next.last - next.first > longest.last - longest.first) longest = next;
+  }
+  for (i = 0; i < window.count; i++) {
+    counts[window.states[i]]++;
+    seconds[window.states[i]] += (double)(window.times[i] - window.times[0]) / 1e6;
+  }
+
+  pace = limit(pace_in(window, longest), MAX_WINDOW_PACE * step);
+  apart = seconds[OFF] / counts[OFF] - seconds[ON] / counts[ON];
+  return limit(pace * apart, MAX_WINDOW_SHARE * step);
+}
+
 /* Finds a window's levels, and returns their share_held, or 0 if the window has no switch. */
 static double find_switch(span window, levels *found) {
   double sorted[256], held = 0;
@@ -312,6 +351,7 @@ static double find_switch(span window, levels *found) {
     held = share_held(window, found->step);
   }
 
+  if (held > 0) found->step -= wander_in_step(window, found->step);
   return held;
 }
 
@@ -355,7 +395,7 @@ static double median_step(const anchor *anchors, size_t count) {
   return least;
 }
 
-/* Wander can make one window's step a quarter too large, and another's a quarter too small. */
+/* Wander that turns can make one window's step too large, and another's too small. */
 static int has_step(anchor window, double step) {
   return 0.6 * step <= window.found.step && window.found.step <= 1.6 * step;
 }
@@ -410,7 +450,7 @@ static void follow(span stretch, const double *anchored, int is_backward, levels
     /* A sample that is far from both levels is a spike, and says nothing of them. */
     offset = offset_of((double)stretch.potentials[i], *at);
     if (fabs(offset) <= at->step / 2) {
-      at->threshold += fmax(-most, fmin(most, offset * seconds / (seconds + SMOOTHING)));
+      at->threshold += limit(offset * seconds / (seconds + SMOOTHING), most);
     }
 
     previous = i;
@@ -503,7 +543,7 @@ static double mark_stretch(span stretch, double *work) {
   qsort(work, count, sizeof *work, compare_doubles);
   has_fixed = find_levels(work, count, MEAN, MIN_CONTRAST, &fixed) ||
               find_levels(work, count, MIDRANGE, MIN_CONTRAST, &fixed);
-  has_fixed = has_fixed && beats_chance(steadied, count, fixed);
+  has_fixed = has_fixed && beats_chance(steadied, count, fixed, MIN_EVIDENCE);
 
   /* Levels that hold still are known exactly, and following them would only add error. */
   if (has_fixed) {
@@ -513,7 +553,8 @@ static double mark_stretch(span stretch, double *work) {
     }
   }
 
-  if (remove_wander(stretch, work, steadied, &moving) && beats_chance(steadied, count, moving)) {
+  if (remove_wander(stretch, work, steadied, &moving) &&
+      beats_chance(steadied, count, moving, MIN_MOVING_EVIDENCE)) {
     mark_steadied(stretch, steadied, moving);
     return moving.step;
   }
