@@ -178,7 +178,8 @@ static int settle_levels(const double *sorted, size_t count, double guess, doubl
 /* Finds two levels from a first guess at the threshold, and returns 0 if that leads to none. */
 static int find_levels(const double *sorted, size_t count, enum guess guess, double contrast,
                        levels *found) {
-  size_t trimmed = count / 50, i; /* The extremes are spikes. */
+  /* The extremes are spikes. Even the smallest window may have one. */
+  size_t trimmed = count < MIN_WINDOW_SAMPLES ? 0 : count < 50 ? 1 : count / 50, i;
   double threshold = (sorted[trimmed] + sorted[count - 1 - trimmed]) / 2, total = 0;
 
   if (guess == MEAN) {
@@ -457,6 +458,21 @@ static void follow(span stretch, const double *anchored, int is_backward, levels
   }
 }
 
+/* Copies the potentials, but where one overshoots a sudden change, writes the next in its place. */
+static void flatten_spikes(span stretch, double step, int64_t *flattened) {
+  const int64_t *potentials = stretch.potentials;
+  size_t i;
+
+  memcpy(flattened, potentials, stretch.count * sizeof *flattened);
+  for (i = 1; i + 1 < stretch.count; i++) {
+    double rise = (double)potentials[i + 1] - (double)flattened[i - 1];
+    double excess = (double)potentials[i] - (double)potentials[i + 1];
+    if (fabs(rise) > MIN_EDGE_SHARE * step && (rise > 0 ? excess : -excess) > step / 6) {
+      flattened[i] = potentials[i + 1];
+    }
+  }
+}
+
 /* Writes each potential with its wander taken away, or NAN where the wander was too fast to follow,
  * and finds the levels of those. Returns 0 if there aren't two. `work` has room for three times the
  * stretch's samples. */
@@ -464,9 +480,19 @@ static int remove_wander(span stretch, double *work, double *steadied, levels *f
   size_t count = stretch.count, anchor_count, kept = 0, i;
   double *anchored = work, *forward = work + count, *backward = work + 2 * count, *sorted = work;
   anchor anchors[MAX_WINDOWS];
+  int64_t flattened[FEW_SAMPLES];
   levels at;
 
   anchor_count = find_anchors(stretch, anchors);
+
+  /* Among few samples, one spike can sway a window's levels, or make a pass lose them. The rough
+   * step is enough to tell the spikes by, and the rest of the work is done without them. */
+  if (anchor_count > 0 && count < FEW_SAMPLES) {
+    flatten_spikes(stretch, usual_step(anchors, anchor_count), flattened);
+    stretch.potentials = flattened;
+    anchor_count = find_anchors(stretch, anchors);
+  }
+
   if (anchor_count == 0) return 0;
   at = anchors[0].found;
   at.step = usual_step(anchors, anchor_count);

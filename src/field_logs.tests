@@ -135,3 +135,50 @@ test "a steady slope in a slow log isn't counted as part of the step" {
 
   expect_every_cycle(site, [Leg { percent: each(10, -10), seconds: 2 }])
 }
+
+test "a spike in a slow log isn't taken for a level, under a steady slope" {
+  site = Site { rig: each(Rig.one_a_second, Rig.sparse), spike: each(150, 400) }
+  expect_every_cycle(site, [Leg { percent: each(10, -10), seconds: 2 }])
+}
+
+// A site with every fault drawn from its whole range, and wander that's often at the limit.
+fn rough_site(rig: Rig, seed: Int) -> (Site, List<Leg>) {
+  var rng = random.new(u64(seed))
+  site = Site {
+    rig,
+    step_mv: rng.between(10, 1000),
+    starts_off: rng.chance(0.5),
+    polarisation: rng.between(0, 20),
+    polarisation_ms: rng.between(300, 3000),
+    spike: rng.between(0, 400),
+    noise: rng.between(0, 5),
+    hum: rng.between(0, 5),
+    jitter: rng.between(0, 20),
+    seed: u8.wrap(seed),
+  }
+
+  legs = List.filled_by(4, _ => Leg {
+    percent: rng.between(-20, 20).clamp(-10, 10),
+    seconds: rng.between(2, 30),
+  })
+
+  (site, legs)
+}
+
+// These logs do lose cycles, though the wander is within the limit, as NOTES.md says.
+test "at one sample a second, with every fault, each edge is real and few cycles are lost" {
+  rig = each(Rig.one_a_second, Rig.sparse)
+  var found = 0
+  for seed in 0..200 {
+    (site, legs) = rough_site(rig, seed)
+    for cycle in find_cycles(site.record(legs), 400ms) {
+      expect site.switches().any(((start, off_edge, next_edge)) => {
+        start <= cycle.start and (cycle.off_edge, cycle.next_edge) == (off_edge, next_edge)
+      })
+
+      found += 1
+    }
+  }
+
+  expect found >= 200 * 12 * 99 / 100
+}
