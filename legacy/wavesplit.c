@@ -52,7 +52,8 @@
 /* The fastest wander that is followed, in steps each second. It leaves room above the tenth that is
  * promised, since spikes and noise hold the following back. */
 #define MAX_WANDER 0.25
-#define SMOOTHING 0.1 /* seconds */
+#define SMOOTHING 0.1    /* seconds */
+#define MAX_PAIR_GAP 0.4 /* seconds */
 
 /* How long the potential may be away from its level, in microseconds: just after an edge, and at
  * any other time. In a slow log, the second also takes more than MIN_STRAY_SAMPLES. */
@@ -147,32 +148,50 @@ static double offset_of(double potential, levels at) {
   return potential - at.threshold + (state_of(potential, at) == ON ? at.step : -at.step) / 2;
 }
 
+/* Whether the step is large enough, and most of the potentials are close to their level. */
+static int are_distinct(const double *potentials, size_t count, levels at, double contrast) {
+  size_t close = 0, i;
+
+  for (i = 0; i < count; i++) {
+    if (fabs(offset_of(potentials[i], at)) <= at.step / contrast) close++;
+  }
+
+  return at.step >= MIN_WANDERING_STEP && close > count / 2;
+}
+
+static levels levels_at(double low, double high) {
+  levels at = {(low + high) / 2, high - low};
+  return at;
+}
+
+/* Halfway between the values a little below the median and a little above it. */
+static double broad_median(const double *sorted, size_t count) {
+  return (sorted[count * 7 / 16] + sorted[count * 9 / 16]) / 2;
+}
+
 /* Moves a guess at the threshold to halfway between the medians on its two sides, until it stays
  * put. Returns whether those medians are two distinct levels. */
 static int settle_levels(const double *sorted, size_t count, double guess, double contrast,
                          levels *found) {
-  size_t i, close = 0;
+  size_t below = 0;
   int round;
 
   for (round = 0; round < MAX_ROUNDS; round++) {
-    size_t below = 0;
-    double low, high;
+    below = 0;
     while (below < count && sorted[below] <= guess) below++;
     if (below == 0 || below == count) return 0;
 
-    low = sorted[below / 2];
-    high = sorted[below + (count - below) / 2];
-    found->threshold = (low + high) / 2;
-    found->step = high - low;
+    *found = levels_at(sorted[below / 2], sorted[below + (count - below) / 2]);
     if (guess == found->threshold) break;
     guess = found->threshold;
   }
 
-  for (i = 0; i < count; i++) {
-    if (fabs(offset_of(sorted[i], *found)) <= found->step / contrast) close++;
-  }
+  if (are_distinct(sorted, count, *found, contrast)) return 1;
 
-  return found->step >= MIN_WANDERING_STEP && close > count / 2;
+  /* Hum can put half the samples well above their level and half well below. A median is then in
+   * one of those halves, and the level is between them. */
+  *found = levels_at(broad_median(sorted, below), broad_median(sorted + below, count - below));
+  return are_distinct(sorted, count, *found, contrast);
 }
 
 /* Finds two levels from a first guess at the threshold, and returns 0 if that leads to none. */
@@ -438,6 +457,7 @@ static void place_anchors(const anchor *anchors, size_t count, double step, span
 static void follow(span stretch, const double *anchored, int is_backward, levels *at,
                    double *thresholds) {
   size_t done, previous = is_backward ? stretch.count - 1 : 0;
+  double last_offset = 0;
 
   for (done = 0; done < stretch.count; done++) {
     size_t i = is_backward ? stretch.count - 1 - done : done;
@@ -451,7 +471,11 @@ static void follow(span stretch, const double *anchored, int is_backward, levels
     /* A sample that is far from both levels is a spike, and says nothing of them. */
     offset = offset_of((double)stretch.potentials[i], *at);
     if (fabs(offset) <= at->step / 2) {
-      at->threshold += limit(offset * seconds / (seconds + SMOOTHING), most);
+      /* In a log that is quick enough to afford the lag, two offsets are averaged. Otherwise hum
+       * that alternates would move the levels away from each next sample. */
+      double pull = seconds < MAX_PAIR_GAP ? (offset + last_offset) / 2 : offset;
+      at->threshold += limit(pull * seconds / (seconds + SMOOTHING), most);
+      last_offset = offset;
     }
 
     previous = i;

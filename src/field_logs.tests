@@ -182,3 +182,20 @@ test "at one sample a second, with every fault, each edge is real and few cycles
 
   expect found >= 200 * 12 * 99 / 100
 }
+
+// At these rates, 50 Hz puts the samples above and below their level by turns.
+test "hum of a tenth of the step, at half the logger's rate, doesn't hide the levels" {
+  site = Site {
+    rig: each(Rig.quick, Rig.resting, Rig.four_a_second),
+    starts_off: each(false, true),
+  }
+
+  (percent, seconds) = (each(0, 3, 10), each(7, 30))
+  plain = site.record([Leg { percent, seconds }, Leg { percent: -percent, seconds }])
+  humming = List.filled_by(plain.size, i => Sample {
+    ..plain[i],
+    potential: plain[i].potential + Millivolts(if i % 2 == 0 { 10 } else { -10 }),
+  })
+
+  expect edges_of(find_cycles(humming, 400ms)) == site.switches()
+}
