@@ -37,8 +37,8 @@
 - A stretch of under 200 samples also has no cycles if noise could fit its two levels by chance. The
   fewer its samples and the shorter its periods, the cleaner it has to be.
 - An edge is sudden if two fifths of the step come within about 200 ms, or three samples if that's
-  longer, and the change then slows. Below five samples a second, fewer samples are allowed. The
-  period after a gradual change is in no cycle.
+  longer, and the change then slows. Below five samples a second, fewer samples are allowed, and
+  where they're over 150 ms apart, half of the step is needed. The period after a gradual change is in no cycle.
 - Where the levels wander, a potential that's a quarter of the step from its level for over 400 ms
   is in no cycle, unless that's the spike after an edge, which may last up to 2 s.
 - A gap begins a new record if it's over 50 ms, and over twice a gap beside it. A station's records

@@ -36,6 +36,11 @@
 #define MAX_EDGE_TIME 400000
 #define MIN_EDGE_SHARE 0.4
 
+/* Samples further apart than SLOW_GAP microseconds span enough time for a quick swell to make that
+ * share, so more is asked of them. */
+#define SLOW_GAP 150000
+#define SLOW_EDGE_SHARE 0.5
+
 /* A window is short enough that wander of a tenth of the step each second can't mix the two levels
  * in it. That wander does blur them, so less contrast is asked of a window. */
 #define WINDOW 4000000 /* microseconds */
@@ -289,9 +294,15 @@ static double change_between(span samples, run before, run after, int reach) {
 /* Whether two runs differ in state with no switch between them. A switch makes much of its step at
  * once, and then stops. Wander makes little of it, or else goes on at the same pace. */
 static int is_gradual_change(span samples, run before, run after, double step) {
+  double share = MIN_EDGE_SHARE;
+
   if (before.state == UNKNOWN || after.state == UNKNOWN || before.state == after.state) return 0;
+  if (samples.times[after.first] - samples.times[after.first - 1] > SLOW_GAP) {
+    share = SLOW_EDGE_SHARE;
+  }
+
   return change_between(samples, before, after, 1) <
-         MIN_EDGE_SHARE * fmax(step, change_between(samples, before, after, 4));
+         share * fmax(step, change_between(samples, before, after, 4));
 }
 
 /* The share of a marked span that is spent at its rarer level, or 0 if any change is gradual. */

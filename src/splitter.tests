@@ -317,3 +317,30 @@ test "an interrupter is still found under that noise" (seed: u8) {
   expect find_cycles(switched, 400ms).map(cycle => cycle.off_edge)
     == [on, 2 * on + off, 3 * on + 2 * off]
 }
+
+test "a swell isn't a switch at four samples a second or more" {
+  gap = each(100ms, 200ms, 250ms)
+  (rise, fall, seconds) = (each(1..=10), each(1..=10), each(2..=5))
+  legs = [
+    Leg { percent: rise, seconds },
+    Leg { percent: -fall, seconds },
+    Leg { percent: 0, seconds: 30 },
+  ]
+
+  expect find_cycles(with_wander(List.filled(70_000 / gap.ms(), -900), gap, legs, speed: 3), 400ms)
+    == []
+}
+
+test "an edge of three samples is still a switch at three samples a second or more" {
+  gap = each(100ms, 200ms, 250ms, 333ms)
+  recording = Recording {
+    rig: :slow,
+    flaw: :sloped_edges,
+    starts_off: false,
+    cycle_count: 3,
+    seed: 0,
+  }
+
+  record = with_wander(recording.millivolts(), gap, [Leg { percent: 0, seconds: 2 }])
+  expect switches_of(find_cycles(record, 400ms)) == recording.switches()
+}
