@@ -24,6 +24,8 @@
 ## Other rules that a user would notice
 - A cycle is an on period, an off period and the next switch-on edge. An off period that either end
   of a record cuts isn't a cycle, so it's neither accepted nor rejected.
+- It isn't a cycle either if its potentials contradict its edges, whatever the C routine says.
+  README.md gives that check. Its samples then count as outside any cycle.
 - A level has to hold for 50 ms, and so for two samples, to be a period. Anything shorter is ringing
   or a glitch. An edge is the first sample that holds, and delays count from there.
 - The on reading is three quarters of the way through its period. The off reading is the first

@@ -1,5 +1,6 @@
 // Splits a record into cycles, using the older C routine in legacy/. splitter.c answers the port.
 
+import ./edge_check { is_borne_out, shows_switches }
 import ./samples { Sample, times_rise }
 
 // Indices into a record. An edge is the first sample that holds at the new level.
@@ -36,8 +37,7 @@ pub port Splitter {
     guarded claim if result is some(cycle) { cycle.lies_in(from, end) }
 }
 
-// The routine aims to take each off reading `off_delay` after its edge.
-pub fn find_cycles(record: [Sample], off_delay: Duration) -> List<Cycle> {
+fn propose_cycles(record: [Sample], off_delay: Duration) -> List<Cycle> {
   proved require times_rise(record)
 
   // The routine is given this very record. It's asked about all of it, each time from where its
@@ -56,17 +56,7 @@ pub fn find_cycles(record: [Sample], off_delay: Duration) -> List<Cycle> {
       and answer == result.get(i)
   }
 
-  claim every cycle in result {
-    [cycle.start, cycle.on, cycle.off_edge, cycle.off, cycle.next_edge].all(
-      index => 0 <= index < record.size
-    )
-  }
-
-  claim every cycle in result {
-    cycle.start < cycle.on < cycle.off_edge < cycle.off < cycle.next_edge
-  }
-
-  // No cycle is found twice.
+  claim every cycle in result { cycle.lies_in(0, record.size) }
   claim are_apart(result)
 
   waveform =
@@ -87,4 +77,31 @@ pub fn find_cycles(record: [Sample], off_delay: Duration) -> List<Cycle> {
   }
 
   cycles
+}
+
+// The routine aims to take each off reading `off_delay` after its edge. It can be fooled, so an
+// answer that the potentials contradict is no cycle, and its samples count as lost.
+pub fn find_cycles(record: [Sample], off_delay: Duration) -> List<Cycle> {
+  proved require times_rise(record)
+
+  claim before propose_cycles(given, delay) { given == record and delay == off_delay }
+  claim last propose_cycles returned proposed
+    and result
+      == proposed.filter(cycle => cycle.lies_in(0, record.size) and is_borne_out(record, cycle))
+  claim every cycle in result { shows_switches(record, cycle) }
+
+  claim every cycle in result {
+    [cycle.start, cycle.on, cycle.off_edge, cycle.off, cycle.next_edge].all(
+      index => 0 <= index < record.size
+    )
+  }
+
+  claim every cycle in result {
+    cycle.start < cycle.on < cycle.off_edge < cycle.off < cycle.next_edge
+  }
+
+  // No cycle is found twice.
+  claim are_apart(result)
+
+  propose_cycles(record, off_delay).filter(cycle => is_borne_out(record, cycle))
 }
