@@ -344,3 +344,69 @@ test "an edge of three samples is still a switch at three samples a second or mo
   record = with_wander(recording.millivolts(), gap, [Leg { percent: 0, seconds: 2 }])
   expect switches_of(find_cycles(record, 400ms)) == recording.switches()
 }
+
+// Gaps at each of the routine's own limits, and far to either side of them.
+table Gap | length: Duration {
+  instant | 1us
+  brief   | 10ms
+  hold    | 50ms
+  edge    | 200ms
+  stray   | 400ms
+  hop     | 1s
+  window  | 4s
+  stretch | 30s
+  day     | 24h
+}
+
+// Samples at one rate, with an interrupter whose periods are this many samples.
+data Burst { gap: Gap, nudge: Nudge, count: u8, on: Length, off: Length, level: i16, pace: i8 }
+type Nudge = Int where -1 <= it <= 1
+type Length = Int where 1 <= it <= 12
+
+fn uneven_record(bursts: [Burst], start: Duration) -> List<Sample> {
+  var record = List<Sample>(), time = start
+  for burst in bursts {
+    for i in 0..Int(burst.count) {
+      time += max(burst.gap.length + burst.nudge * 1us, 1us)
+      step = if i % (burst.on + burst.off) < burst.on { 0 } else { 300 }
+      record.push(Sample { time, potential: Millivolts(step + burst.level + i * burst.pace / 8) })
+    }
+  }
+
+  record
+}
+
+test "the routine keeps its contract on any rising times, wherever they start" (
+  bursts: List<Burst>,
+  off_delay: Duration,
+) {
+  record = uneven_record(bursts, 0s)
+  proposed = propose_cycles(record, off_delay)
+  expect proposed.all(cycle => cycle.lies_in(0, record.size))
+
+  start = each(-45s, 1us, 500_000h, -300_000_000h)
+  expect propose_cycles(uneven_record(bursts, start), off_delay) == proposed
+}
+
+type Tick = Int where 20 <= it <= 140
+
+test "the edges are where the interrupter switched, on an uneven clock" (
+  pairs: List<(Period, Period)>,
+  ticks: List<Tick>,
+) {
+  var periods = List<Int>(), expected = List<(Int, Int)>(), at = 0
+  for (on, off) in pairs {
+    periods.extend([on, off])
+    expected.push((at + on, at + on + off))
+    at += on + off
+  }
+
+  gaps = ticks.map(tick => tick * 1ms) + [20ms]
+  var record = sampled(interrupted(periods + [6])), time = -10s
+  for i in 0..record.size {
+    time += gaps[i % gaps.size]
+    record[i].time = time
+  }
+
+  expect switches_of(find_cycles(record, 400ms)) == expected
+}
