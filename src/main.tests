@@ -349,3 +349,64 @@ test "a spike's recovery isn't an edge, though it's sudden and larger than the s
       """,
   )
 }
+
+type Period = Int where 6 <= it <= 80
+type Visit = List<(Period, Period)> where 1 <= it.size <= 4
+type Visits = List<Visit> where 1 <= it.size <= 3
+type Window = Int where 0 <= it <= 399
+
+// Two stations are logged together, a quarter of a millisecond apart, with a minute between visits.
+// The model works from the schedule alone, and so covers reading the numbers and writing them.
+test "the report matches a model of the survey" (visits: Visits, window: Window) with scenarios {
+  var log: Text = header, time = 0, near = List<Text>(), far = List<Text>(), accepted = 0
+  for visit in visits {
+    for (on, off) in visit + [(6, 6)] {
+      for i in 0..on + off {
+        log.add("near,{time + 10 * i},{if i < on { "-1200.5" } else { "-900.25" }}\n")
+        log.add("far,{time + 10 * i}.25,{if i < on { "-80" } else { "0.001" }}\n")
+      }
+
+      time += 10 * (on + off)
+    }
+
+    var edge = time - 10 * (visit.sum(((on, off)) => on + off) + 12)
+    for (on, off) in visit {
+      edge += 10 * on
+      delay = min(400, (off - 1) * 3 / 4 * 10)
+      is_clear = delay > window and (on - 1) * 3 / 4 * 10 > window
+      if is_clear { accepted += 2 }
+      ending = "{delay} {if is_clear { "accepted" } else { "rejected" }}"
+      near.push("near {near.size + 1} {edge} -1200.500 -900.250 {ending}")
+      far.push("far {far.size + 1} {edge}.25 -80.000 0.001 {ending}")
+      edge += 10 * off
+    }
+
+    time += 60_000
+  }
+
+  with_tool(() => {
+    report = run_command("--spike-window {window}ms", input: log).stdout
+    lines = report.lines().map(line => line.words().list().join(" "))
+    expect lines[2..].first_items(2 * near.size + 1) == near + far + [""]
+    expect lines.last()
+      == "{accepted} accepted, {2 * near.size - accepted} rejected, with a spike window of {window} ms"
+  })
+}
+
+test "the earliest and latest times, and the largest potentials, are read" with scenarios {
+  rows = [-1, 1].map(sign => {
+    List
+      .filled_by(
+        18,
+        i => "A,{sign * 1_152_921_504_606_000 + 50 * i - 450},{if i / 6 == 1 { 9 } else { -9 }}e15\n",
+      )
+      .join("")
+  })
+
+  with_tool(() => {
+    outcome = run_command("--spike-window 0ms", input: header + rows.join(""))
+    expect outcome.stdout.contains(
+      "-9000000000000000.000  9000000000000000.000\n\n2 accepted, 0 rejected"
+    )
+  })
+}
