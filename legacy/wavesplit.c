@@ -117,7 +117,10 @@ static size_t index_after(span samples, size_t first, int64_t time) {
   return end;
 }
 
-static double limit(double value, double most) { return fmax(-most, fmin(most, value)); }
+/* This runs for every sample, and fmin and fmax are calls. */
+static double limit(double value, double most) {
+  return value < -most ? -most : value > most ? most : value;
+}
 
 static int compare_doubles(const void *a, const void *b) {
   double x = *(const double *)a, y = *(const double *)b;
