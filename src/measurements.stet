@@ -80,16 +80,12 @@ proof fn lengths_add_up(cycles: [Cycle], end: Int) {
   if cycles.last() is some(last) {
     earlier = cycles[..cycles.size - 1]
     lengths_add_up(earlier, last.start)
+
+    // Before the last cycle only the earlier ones count. In it every sample does, and after it
+    // none.
     prove every at in 0..last.start { is_in_a_cycle(cycles, at) == is_in_a_cycle(earlier, at) }
-    prove samples_in(cycles, 0, last.start) == samples_in(earlier, 0, last.start)
-    prove every at in last.start..last.next_edge { is_in_a_cycle(cycles, at) }
     prove samples_in(cycles, last.start, last.next_edge) == last.next_edge - last.start
-    prove every at in last.next_edge..end { not is_in_a_cycle(cycles, at) }
     prove samples_in(cycles, last.next_edge, end) == 0
-    prove samples_in(cycles, 0, last.next_edge)
-      == samples_in(cycles, 0, last.start) + samples_in(cycles, last.start, last.next_edge)
-    prove samples_in(cycles, 0, end)
-      == samples_in(cycles, 0, last.next_edge) + samples_in(cycles, last.next_edge, end)
   }
 }
 

@@ -88,7 +88,6 @@ fn rejected_rows(station: Station) -> List<Row> {
   var rows = List<Row>()
   for i, cycle in station.cycles {
     invariant rows.size == count_rejected(station.cycles[..i])
-    invariant lists_rejected(rows, station.name, station.cycles[..i])
 
     reason = match cycle.verdict {
       :accepted => continue
@@ -172,11 +171,6 @@ fn totals(stations: [Station], spike_window: Duration) -> Text {
 
   accepted = stations.sum(station => station.summary.accepted)
   rejected = stations.sum(station => station.summary.rejected)
-  prove every station in stations { station.summary.rejected == count_rejected(station.cycles) }
-  prove every station in stations {
-    station.summary.accepted == station.cycles.count(cycle => cycle.verdict is :accepted)
-  }
-
   prove accepted == all_accepted and rejected == all_rejected
   "{accepted} accepted, {rejected} rejected, with a spike window of {milliseconds(spike_window)} ms\n"
 }

@@ -66,11 +66,6 @@ fn propose_cycles(record: [Sample], off_delay: Duration) -> List<Cycle> {
   while waveform.next_cycle(from, record.size, off_delay) is some(cycle) {
     invariant from == (if cycles.is_empty() { 0 } else { cycles[cycles.size - 1].next_edge })
     invariant Splitter.next_cycle.calls.size == cycles.size
-    invariant every i, call in Splitter.next_cycle.calls {
-      call.args.from == (if i == 0 { 0 } else { cycles[i - 1].next_edge })
-        and call.result is some(answer)
-        and answer == cycles[i]
-    }
 
     cycles.push(cycle)
     from = cycle.next_edge

@@ -104,7 +104,6 @@ pub fn Station.new(name: Str, samples: [Sample], timing: Timing) -> Station {
   records = split_at_pauses(samples)
   var cycles = List<Measurement>()
   for i, record in records {
-    invariant every cycle in cycles { cycle.is_judged_by(timing.spike_window) }
     invariant cycles.sum(cycle => cycle.sample_count) <= records[..i].sum(done => done.size)
 
     cycles.append(measure_record(record, timing))
