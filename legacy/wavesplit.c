@@ -357,19 +357,24 @@ static double pace_in(span samples, run period) {
  * which in a slow log are seconds apart. The longest run shows how fast they move meanwhile. */
 static double wander_in_step(span window, double step) {
   run longest = {0, 0, UNKNOWN}, next;
-  double counts[] = {0, 0, 0}, seconds[] = {0, 0, 0}, pace, apart;
-  size_t at = 0, i;
+  double on_time = 0, off_time = 0, pace, apart;
+  size_t off_count = 0, at = 0, i;
 
   while (next_steady_run(window.times, window.states, &at, window.count, &next)) {
     if (next.last - next.first > longest.last - longest.first) longest = next;
   }
   for (i = 0; i < window.count; i++) {
-    counts[window.states[i]]++;
-    seconds[window.states[i]] += (double)(window.times[i] - window.times[0]) / 1e6;
+    double time = (double)(window.times[i] - window.times[0]);
+    if (window.states[i] == OFF) {
+      off_time += time;
+      off_count++;
+    } else {
+      on_time += time;
+    }
   }
 
   pace = limit(pace_in(window, longest), MAX_WINDOW_PACE * step);
-  apart = seconds[OFF] / counts[OFF] - seconds[ON] / counts[ON];
+  apart = (off_time / off_count - on_time / (window.count - off_count)) / 1e6;
   return limit(pace * apart, MAX_WINDOW_SHARE * step);
 }
 
