@@ -97,6 +97,14 @@ fn run(options: Options) {
 }
 
 fn main() -> u8 {
+  // Valid options are always run as they were given, and a failure shows in the exit code.
+  claim cli.read<Options> failed _ or run called
+  claim before run(used) {
+    last cli.read<Options> returned given
+      and used.spike_window == given.spike_window
+      and used.off_delay == given.off_delay
+  }
+
   claim if run failed _ { result != 0 }
 
   options = cli.read<Options>("wavesplit") catch e { return cli.report(e) }
