@@ -4,6 +4,10 @@
 - **How slow may an edge be, and still be sudden?** "A few samples" is a long time in a slow log, and
   quick wander looks the same. The program takes the safer side, and calls it wander if it takes over
   about a second. So at two samples a second or fewer, an edge of three samples makes no cycle.
+- **Should a log of under four samples a second be refused, or warned about?** Rules 8 and 9 name no
+  rate, but a few such logs break them, as README.md lists. The program still reports on them.
+- **Is a lost cycle better than a false one?** In a short, slow and noisy record the two can't both be
+  avoided. The program loses the cycle, since `in cycles` shows that, and nothing shows a false one.
 
 ## Rules that always hold
 1. Every sample that the C routine points to is inside the record.
@@ -24,8 +28,8 @@
 ## Other rules that a user would notice
 - A cycle is an on period, an off period and the next switch-on edge. An off period that either end
   of a record cuts isn't a cycle, so it's neither accepted nor rejected.
-- It isn't a cycle either if its potentials contradict its edges, whatever the C routine says.
-  README.md gives that check. Its samples then count as outside any cycle.
+- An answer of the C routine that fails README.md's check of the potentials isn't a cycle either, so
+  it's neither accepted nor rejected.
 - A level has to hold for 50 ms, and so for two samples, to be a period. Anything shorter is ringing
   or a glitch. An edge is the first sample that holds, and delays count from there.
 - The on reading is three quarters of the way through its period. The off reading is the first
@@ -40,7 +44,8 @@
   fewer its samples and the shorter its periods, the cleaner it has to be.
 - An edge is sudden if two fifths of the step come within about 200 ms, or three samples if that's
   longer, and the change then slows. Below five samples a second, fewer samples are allowed, and
-  where they're over 150 ms apart, half of the step is needed. The period after a gradual change is in no cycle.
+  where they're over 150 ms apart, half of the step is needed. The period after a gradual change is
+  in no cycle.
 - Where the levels wander, a potential that's a quarter of the step from its level for over 400 ms
   is in no cycle, unless that's the spike after an edge, which may last up to 2 s.
 - A gap begins a new record if it's over 50 ms, and over twice a gap beside it. A station's records

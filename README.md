@@ -54,24 +54,63 @@ are two limits:
   second, or a few samples, so log at least four samples a second where there's stray current.
 
 ## How far to trust it
-**Checked on every call of the C routine,** which runs in a sandbox: each index is inside the record,
-each reading is after its own edge and before the next, and no two cycles overlap. If an answer
-breaks that, the program stops and prints no report.
+Nothing is proved about the C routine. It runs in a sandbox, and its answers are checked.
 
-**Proved,** for any answers that pass that check:
-- Each cycle found in a record is measured once, from the very samples that the routine chose.
+**Checked on every call of the routine:**
+- Each index is inside the record, each reading is after its own edge and before the next, and no two
+  cycles overlap. If an answer breaks that, the program stops and prints no report.
+- The potentials bear the answer out. If they don't, it's no cycle, and `in cycles` is lower.
+  - From the off edge to the off reading, every sample is at least 1 mV, and about an eighth of the
+    step, less negative than the level before the edge. That level is taken from half of the samples
+    in the last 400 ms.
+  - At the next edge, the potential is more negative than the level before it.
+  - The off reading is less negative than the on reading.
+
+  Wander may close the step in time, so the first of these stops 2 s after the edge, and the last
+  only applies to readings within 4 s of each other. An on period can still pass for off if wander or
+  depolarisation has lifted it by an eighth of the step. Nothing is checked between the off reading
+  and the next edge, and no check can tell that the routine skipped a cycle.
+
+**Proved,** whatever the routine answers, for a run that ends with a report:
+- Each row that the CSV reader gives adds one sample, and each station's times rise. If reading fails
+  anywhere, nothing is printed, and the exit code isn't 0.
+- A station's records are all of its samples, cut at each pause and nowhere else.
+- The routine is given each record, and asked for cycles until it has no more. Every answer that
+  passes the checks is one of the station's cycles, and no other is. A flat cycle with a step of 5 mV
+  or more always passes the check of its potentials.
+- Each cycle is measured once, from the very samples that the routine chose.
 - A cycle is accepted exactly when both readings come later than the spike window after their edges.
 - A station's means are those of its accepted cycles, to the nearest microvolt. Rejected cycles can't
   move them, and a station with no accepted cycle has none.
 - A station's two counts are the numbers of its accepted and its rejected cycles.
+- `in cycles` is the share of a station's samples that lie in one of its cycles, rounded down. So a
+  skipped cycle doesn't count toward it, unless the routine took it for part of another's period.
+- What's printed has a row for each cycle, one with its reason for each rejected cycle, and one for
+  each station, in order and with their own figures. The totals are those of all the stations.
 
-**Only tested,** on made-up waveforms: that the routine finds the true edges, with wander and without,
-reading the log, splitting it at pauses, gathering all of a station's records, and printing the
-report with its totals.
+**Only tested:**
+- That the routine finds every cycle, at its true edges, and chooses the samples as NOTES.md says.
+  The waveforms are made up. They have from 1 to 1,000 samples a second, and wander up to the limit.
+  Some combine steps of 10 mV to 1 V, polarisation of up to 20% of the step, spikes of 400%, noise and
+  hum of 5% each, and an uneven clock.
+- That noise or wander alone makes no cycle, and that the check of the potentials keeps real ones that
+  aren't flat. Its eighth of the step is only tested too.
+- That the routine stays inside its memory, on uneven and extreme times. test/memory.sh does that
+  with the C compiler's sanitizers, and is skipped where there are none.
+- Reading a row's cells as a station, a time and a potential, and the report's headings, layout and
+  way of writing a time.
 
-**Known to go wrong,** on a small share of made-up waveforms:
+**Known to go wrong,** on made-up waveforms:
 - Wander within the limit can cost cycles if spikes, ringing or noise leave little of each period at
-  its level. It can also move an edge by a sample, if that sample is near halfway between the levels.
-- A spike that stays flat for 300 ms or more can be taken for a level.
+  its level. At one sample a second, with all the faults above, under 1 record in 100 loses some, and
+  more do with more noise. If such a log's off periods have only two samples, a spike often hides
+  them, and noise or polarisation may hide a short record's.
+- An edge can move by a sample, if that sample is near halfway between the levels. That takes a
+  sloped edge with noise, or polarisation as large as the sudden step.
+- A spike that stays flat for 300 ms or more, or that fills most of a short period, can be taken for a
+  level. The next edge may then be placed early.
+- At one sample a second, noise alone makes a cycle about once in 100 hours of logging, and more often
+  in a slower log.
+- Below four samples a second, wander that turns every 2 or 3 s can make a cycle.
 - Wander of several times the limit can misplace or hide an edge, mostly beside a spike. So distrust
   the cycles next to a gap in the list.

@@ -286,7 +286,8 @@ fn noise_alone(count: Size, gap: Duration, seed: Int) -> List<Sample> {
   })
 }
 
-// Noise can look like anything, so this counts logs with fixed seeds and doesn't draw them.
+// Noise can look like anything, so these logs have fixed seeds. About 3 in 10,000 of the second and
+// third kinds still make a cycle, so measure that rate again if a change makes one of these fail.
 test "noise alone makes no cycle in a slow log, or in a short one" {
   (count, gap, logs) = each(
     (60, 1s, 4000),
