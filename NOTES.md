@@ -6,8 +6,9 @@
   about a second. So at two samples a second or fewer, an edge of three samples makes no cycle.
 - **Should a log of under four samples a second be refused, or warned about?** Rules 8 and 9 name no
   rate, but a few such logs break them, as README.md lists. The program still reports on them.
-- **Is a lost cycle better than a false one?** In a short, slow and noisy record the two can't both be
-  avoided. The program loses the cycle, since `in cycles` shows that, and nothing shows a false one.
+- **Is a lost cycle better than a false one?** In a short, slow and noisy record the two can't both
+  be avoided. The program loses the cycle, since `in cycles` shows that, and nothing shows a false
+  one.
 
 ## Rules that always hold
 1. Every sample that the C routine points to is inside the record.
@@ -52,6 +53,7 @@
   share one average.
 - Stations are listed in the order they first appear, and their rows may be mixed. Their names are
   trimmed, and case matters.
-- Columns may come in any order and any case, and others are ignored. A log with no samples is invalid.
+- Columns may come in any order and any case, and others are ignored. A log with no samples is
+  invalid.
 - Times are rounded to a microsecond, and potentials and means to a microvolt, with ties to even.
 - If the off delay is inside the spike window, a warning on standard error follows the report.

@@ -91,10 +91,10 @@ Nothing is proved about the C routine. It runs in a sandbox, and its answers are
 **Only tested:**
 - That the routine finds every cycle, at its true edges, and chooses the samples as NOTES.md says.
   The waveforms are made up. They have from 1 to 1,000 samples a second, and wander up to the limit.
-  Some combine steps of 10 mV to 1 V, polarisation of up to 20% of the step, spikes of 400%, noise and
-  hum of 5% each, and an uneven clock.
-- That noise or wander alone makes no cycle, and that the check of the potentials keeps real ones that
-  aren't flat. Its eighth of the step is only tested too.
+  Some combine steps of 10 mV to 1 V, polarisation of up to 20% of the step, spikes of 400%, noise
+  and hum of 5% each, and an uneven clock.
+- That noise or wander alone makes no cycle, and that the check of the potentials keeps real ones
+  that aren't flat. Its eighth of the step is only tested too.
 - That the routine stays inside its memory, on uneven and extreme times. test/memory.sh does that
   with the C compiler's sanitizers, and is skipped where there are none.
 - Reading a row's cells as a station, a time and a potential, and the report's headings, layout and
@@ -107,10 +107,12 @@ Nothing is proved about the C routine. It runs in a sandbox, and its answers are
   them, and noise or polarisation may hide a short record's.
 - An edge can move by a sample, if that sample is near halfway between the levels. That takes a
   sloped edge with noise, or polarisation as large as the sudden step.
-- A spike that stays flat for 300 ms or more, or that fills most of a short period, can be taken for a
-  level. The next edge may then be placed early.
-- At one sample a second, noise alone makes a cycle about once in 100 hours of logging, and more often
-  in a slower log.
+- A spike that stays flat for 300 ms or more, or that fills most of a short period, can be taken for
+  a level. The next edge may then be placed early.
+- In a record of a few seconds, wander near the limit now and then has its one short off period taken
+  for a spike, and the cycle is lost.
+- At one sample a second, noise alone makes a cycle about once in 100 hours of logging, and more
+  often in a slower log.
 - Below four samples a second, wander that turns every 2 or 3 s can make a cycle.
 - Wander of several times the limit can misplace or hide an edge, mostly beside a spike. So distrust
   the cycles next to a gap in the list.

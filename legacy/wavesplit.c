@@ -353,16 +353,11 @@ static double pace_in(span samples, run period) {
          ((double)(samples.times[late] - samples.times[early]) / 1e6);
 }
 
-/* How much of a marked window's step is really wander. Its two levels are seen at different times,
- * which in a slow log are seconds apart. The longest run shows how fast they move meanwhile. */
-static double wander_in_step(span window, double step) {
-  run longest = {0, 0, UNKNOWN}, next;
-  double on_time = 0, off_time = 0, pace, apart;
-  size_t off_count = 0, at = 0, i;
+/* How many seconds later a marked window's off samples are than its on samples, on average. */
+static double time_between_levels(span window) {
+  double on_time = 0, off_time = 0;
+  size_t off_count = 0, i;
 
-  while (next_steady_run(window.times, window.states, &at, window.count, &next)) {
-    if (next.last - next.first > longest.last - longest.first) longest = next;
-  }
   for (i = 0; i < window.count; i++) {
     double time = (double)(window.times[i] - window.times[0]);
     if (window.states[i] == OFF) {
@@ -373,25 +368,60 @@ static double wander_in_step(span window, double step) {
     }
   }
 
+  return (off_time / off_count - on_time / (window.count - off_count)) / 1e6;
+}
+
+/* How much of a marked window's step is really wander. Its two levels are seen at different times,
+ * which in a slow log are seconds apart. The longest run shows how fast they move meanwhile. */
+static double wander_in_step(span window, double step) {
+  run longest = {0, 0, UNKNOWN}, next;
+  size_t at = 0;
+  double pace;
+
+  while (next_steady_run(window.times, window.states, &at, window.count, &next)) {
+    if (next.last - next.first > longest.last - longest.first) longest = next;
+  }
+
   pace = limit(pace_in(window, longest), MAX_WINDOW_PACE * step);
-  apart = (off_time / off_count - on_time / (window.count - off_count)) / 1e6;
-  return limit(pace * apart, MAX_WINDOW_SHARE * step);
+  return limit(pace * time_between_levels(window), MAX_WINDOW_SHARE * step);
+}
+
+/* Whether a long run slopes enough to make most of a marked window's step. The two levels may then
+ * be the same one, before and after a short period that was taken for a spike. */
+static int may_be_one_level(span window, double step) {
+  double apart = time_between_levels(window);
+  size_t at = 0;
+  run next;
+
+  while (next_steady_run(window.times, window.states, &at, window.count, &next)) {
+    if (next.last - next.first < window.count / 3) continue;
+    if (pace_in(window, next) * apart > 0.6 * step) return 1;
+  }
+
+  return 0;
 }
 
 /* Finds a window's levels, and returns their share_held, or 0 if the window has no switch. */
 static double find_switch(span window, levels *found) {
-  double sorted[256], held = 0;
+  double sorted[256];
   size_t taken = sort_some(window.potentials, window.count, sorted, sizeof sorted / sizeof *sorted);
   enum guess guess;
 
-  for (guess = MEAN; guess <= MIDRANGE && held == 0; guess++) {
+  for (guess = MEAN; guess <= MIDRANGE; guess++) {
+    double held;
     if (!find_levels(sorted, taken, guess, MIN_WINDOW_CONTRAST, found)) continue;
     mark(window, *found);
     held = share_held(window, found->step);
+    if (held == 0) continue;
+    if (sorted[taken - 1] - sorted[0] > 3 * found->step && may_be_one_level(window, found->step)) {
+      continue;
+    }
+
+    found->step -= wander_in_step(window, found->step);
+    return held;
   }
 
-  if (held > 0) found->step -= wander_in_step(window, found->step);
-  return held;
+  return 0;
 }
 
 /* Lists the windows that have a switch in them, and returns how many there are. It leaves the

@@ -199,3 +199,8 @@ test "hum of a tenth of the step, at half the logger's rate, doesn't hide the le
 
   expect edges_of(find_cycles(humming, 400ms)) == site.switches()
 }
+
+test "a slope isn't taken for the step, and a short record's only off period for its spike" {
+  site = Site { rig: :quick, step_mv: 29, cycle_count: 1, polarisation: 13, polarisation_ms: 336 }
+  expect_every_cycle(site, [Leg { percent: 8, seconds: 2 }])
+}
