@@ -1,4 +1,5 @@
 // These tests call the real C routine, in its sandbox.
+import math { tau }
 import random
 import sim
 import tasks
@@ -410,4 +411,22 @@ test "the edges are where the interrupter switched, on an uneven clock" (
   }
 
   expect switches_of(find_cycles(record, 400ms)) == expected
+}
+
+// A passing train's 16.7 Hz, at twice the step, in the samples `from..end`.
+fn with_train(millivolts: [Int], from: Int, end: Int) -> List<Int> {
+  List.filled_by(millivolts.size, i => {
+    hum = (600.0 * (tau * 0.167 * F64(i)).sin()).round().to_int() else panic("finite")
+    millivolts[i] + (if from <= i < end { hum } else { 0 })
+  })
+}
+
+test "the end of a burst of hum isn't a switch-off edge" {
+  // The burst hides the switch-offs at 3 s and 7 s, and ends at 7.3 s.
+  expect off_edges(with_train(steady_cycles(7), 250, 730)) == [1100, 1500, 1900, 2300, 2700]
+}
+
+test "no cycle spans a burst of hum that hides another" {
+  // The burst lasts from the first off period until the third on period.
+  expect off_edges(with_train(steady_cycles(7), 360, 850)) == [1100, 1500, 1900, 2300, 2700]
 }
