@@ -430,3 +430,44 @@ test "no cycle spans a burst of hum that hides another" {
   // The burst lasts from the first off period until the third on period.
   expect off_edges(with_train(steady_cycles(7), 360, 850)) == [1100, 1500, 1900, 2300, 2700]
 }
+
+table Supply | hertz: F64 {
+  railway    | 16.7
+  european   | 50.0
+  american   | 60.0
+}
+
+// Hum that comes and goes. `from` and `length` are in samples of 10 ms.
+data Hum { supply: Supply, peak_mv: HumPeak, from: HumStart, length: HumLength }
+type HumPeak = Int where 150 <= it <= 1500
+type HumStart = Int where 0 <= it <= 4000
+type HumLength = Int where 1 <= it <= 800
+
+fn with_hum(millivolts: [Int], hum: Hum) -> List<Int> {
+  List.filled_by(millivolts.size, i => {
+    swing = F64(hum.peak_mv) * (tau * hum.supply.hertz * F64(i) / 100.0 + 1.0).sin()
+    is_humming = hum.from <= i < hum.from + hum.length
+    millivolts[i] + (if is_humming { swing.round().to_int() else panic("finite") } else { 0 })
+  })
+}
+
+test "under any burst of hum, each cycle is one of the interrupter's, to about half a second" (
+  hum: Hum,
+) {
+  (on, off, count) = each((80, 20, 50), (300, 100, 12), (100, 300, 12), (1200, 300, 3))
+  period = on + off
+  plain = interrupted(List.filled_by(2 * count + 1, i => if i % 2 == 0 { on } else { off }))
+  found = cycles_in(with_hum(plain, hum))
+  for cycle in found {
+    start = cycle.on / period * period
+    expect (cycle.off_edge - (start + on)).abs() <= 55
+    expect (cycle.next_edge - (start + period)).abs() <= 55
+  }
+
+  // The cycles that are a second clear of the burst are all found.
+  for start in 0..count * period by period {
+    if start + period + 100 < hum.from or hum.from + hum.length + 100 < start {
+      expect switches_of(found).has((start + on, start + period))
+    }
+  }
+}
