@@ -33,6 +33,8 @@
   it's neither accepted nor rejected.
 - A level has to hold for 50 ms, and so for two samples, to be a period. Anything shorter is ringing
   or a glitch. An edge is the first sample that holds, and delays count from there.
+- Ringing or hum that lets no level hold for over 500 ms, and over four samples, is in no cycle,
+  since it may hide a switch.
 - The on reading is three quarters of the way through its period. The off reading is the first
   sample that's at least the off delay after its edge, but no later than three quarters through.
 - A record's first sample counts as a switch-on edge, and so does the end of a glitch or of fast

@@ -16,6 +16,10 @@
 #define MIN_STRETCH 30000000 /* microseconds; long enough to hold both levels */
 #define MAX_ROUNDS 32
 
+/* Runs that don't hold are ringing, unless they go on for over this many microseconds and samples. */
+#define MAX_RINGING 500000
+#define MIN_RINGING_SAMPLES 4
+
 /* The step has to be this many times the median distance from a sample to its level. With no
  * interrupter, plain noise gives about 3.5, a steady drift 4, and mains hum 6. */
 #define MIN_CONTRAST 8.0
@@ -668,13 +672,24 @@ static double mark_stretch(span stretch, double *work) {
   return 0;
 }
 
-/* A run that was reached gradually may well be the same period as the run before it. This also
+/* Whether no level holds between two runs for so long that a switch could be hidden there. */
+static int is_long_ringing(span record, run before, run after) {
+  return after.first > before.last + 1 + MIN_RINGING_SAMPLES &&
+         record.times[after.first] - record.times[before.last + 1] > MAX_RINGING;
+}
+
+/* Leaves only those changes of state that are one switch at a known time.
+ *
+ * A run that was reached gradually may well be the same period as the run before it. This also
  * covers a change of state that comes only from the change of levels between two stretches. */
-static void unmark_gradual_changes(span record, const float *steps) {
+static void unmark_doubtful_changes(span record, const float *steps) {
   run before = {0, 0, UNKNOWN}, next;
   size_t at = 0;
 
   while (next_steady_run(record.times, record.states, &at, record.count, &next)) {
+    if (is_long_ringing(record, before, next)) {
+      memset(record.states + before.last + 1, UNKNOWN, next.first - before.last - 1);
+    }
     if (is_gradual_change(record, before, next, steps[next.first])) {
       memset(record.states + next.first, UNKNOWN, next.last + 1 - next.first);
     }
@@ -707,7 +722,7 @@ static int mark_states(span record) {
     free(work);
   }
 
-  unmark_gradual_changes(record, steps);
+  unmark_doubtful_changes(record, steps);
   free(steps);
   return 1;
 }
