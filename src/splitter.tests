@@ -471,3 +471,21 @@ test "under any burst of hum, each cycle is one of the interrupter's, to about h
     }
   }
 }
+
+// Seven cycles, with the current left on for this many samples before them and after them.
+fn cycles_between(lead: Int, tail: Int) -> List<Int> {
+  List.filled(lead, -1200) + steady_cycles(7) + List.filled(tail, -1200)
+}
+
+test "an interrupter that starts late has its first cycle, with a settled on reading" {
+  // The first switch-off is at 30 s, or 100 ms later.
+  lead = each(2700, 2710)
+  found = cycles_in(cycles_between(lead, 1000))
+  expect found.map(cycle => cycle.off_edge) == List.filled_by(7, i => lead + 300 + 400 * i)
+  expect found[0].on - found[0].start >= 224
+}
+
+test "an interrupter that stops early has its last cycle" {
+  // The last switch-on is at 30 s.
+  expect off_edges(cycles_between(200, 3000)) == List.filled_by(7, i => 500 + 400 * i)
+}
