@@ -489,3 +489,30 @@ test "an interrupter that stops early has its last cycle" {
   // The last switch-on is at 30 s.
   expect off_edges(cycles_between(200, 3000)) == List.filled_by(7, i => 500 + 400 * i)
 }
+
+// What the same logger records while the current stays on.
+fn Recording.idle(self, count: Size) -> List<Int> {
+  with_noise(List.filled(count, -1200), @seed, if @flaw is :noise { 30 } else { 0 })
+}
+
+// A number of samples.
+type Shift = Int where -60 <= it <= 60
+
+test "how long the current stays on, before the cycles and after, changes none of them" (
+  recording: Recording,
+  legs: Legs,
+  shift: Shift,
+) {
+  running = Recording { ..recording, starts_off: false, cycle_count: max(recording.cycle_count, 3) }
+  (switches, half_minute) = (running.switches(), 30_000 / running.rig.gap.ms())
+
+  // The first switch or the last comes near a whole number of half minutes.
+  near = each(switches[0].0, switches[switches.size - 1].1)
+  lead = half_minute + (shift - near).floor_mod(half_minute)
+  millivolts = running.idle(lead) + running.millivolts() + running.idle(2 * half_minute)
+
+  record = with_wander(millivolts, running.rig.gap, legs, speed: each(0, 1))
+  found = find_cycles(record, 400ms)
+  expect switches_of(found) == switches.map(((off, on)) => (lead + off, lead + on))
+  if running.flaw is not :glitch { expect found[0].start <= lead }
+}
