@@ -40,9 +40,11 @@
 - A record's first sample counts as a switch-on edge, and so does the end of a glitch or of fast
   wander in an on period. A glitch in an off period ends the part that the reading may come from.
 - If both readings are in the window, the cycle is listed for its off reading.
-- The two levels are found afresh for every 30 s, so each such stretch has to include both. It has
-  no cycles unless they're 5 mV apart, and half of its samples are within an eighth of that step of
-  their level, once the wander is taken away. Under wander the step is rounded to a millivolt.
+- The two levels are found afresh for every 30 s. Such a stretch has no cycles unless they're 5 mV
+  apart, and half of its samples are within an eighth of that step of their level, once the wander
+  is taken away. Under wander the step is rounded to a millivolt.
+- Where the switching starts or stops, a cycle may reach 15 s into a stretch that has no switch. A
+  longer on period counts from there, and a longer off period is in no cycle.
 - A stretch of under 200 samples also has no cycles if noise could fit its two levels by chance. The
   fewer its samples and the shorter its periods, the cleaner it has to be.
 - An edge is sudden if two fifths of the step come within about 200 ms, or three samples if that's

@@ -97,6 +97,11 @@ typedef struct {
   enum state state;
 } run;
 
+/* The samples of a record from `first` up to `end`, and how many switches their levels showed. */
+typedef struct {
+  size_t first, end, switches;
+} part;
+
 /* The potential halfway between on and off, and the distance from one to the other. */
 typedef struct {
   double threshold, step;
@@ -110,8 +115,7 @@ typedef struct {
 } anchor;
 
 static span part_of(span whole, size_t first, size_t end) {
-  span part = {end - first, whole.times + first, whole.potentials + first, whole.states + first};
-  return part;
+  return (span){end - first, whole.times + first, whole.potentials + first, whole.states + first};
 }
 
 /* The first sample that is `time` or more after `first`, or the span's count if there is none. */
@@ -298,12 +302,16 @@ static double change_between(span samples, run before, run after, int reach) {
   return after.state == OFF ? rise : -rise;
 }
 
+static int is_change(run before, run after) {
+  return before.state != UNKNOWN && after.state != UNKNOWN && before.state != after.state;
+}
+
 /* Whether two runs differ in state with no switch between them. A switch makes much of its step at
  * once, and then stops. Wander makes little of it, or else goes on at the same pace. */
 static int is_gradual_change(span samples, run before, run after, double step) {
   double share = MIN_EDGE_SHARE;
 
-  if (before.state == UNKNOWN || after.state == UNKNOWN || before.state == after.state) return 0;
+  if (!is_change(before, after)) return 0;
   if (samples.times[after.first] - samples.times[after.first - 1] > SLOW_GAP) {
     share = SLOW_EDGE_SHARE;
   }
@@ -680,8 +688,8 @@ static int is_long_ringing(span record, run before, run after) {
 
 /* Leaves only those changes of state that are one switch at a known time.
  *
- * A run that was reached gradually may well be the same period as the run before it. This also
- * covers a change of state that comes only from the change of levels between two stretches. */
+ * A run that was reached gradually may well be the same period as the run before it. Where the two
+ * were marked by different levels, that is the cause, and the later run only lacks an edge. */
 static void unmark_doubtful_changes(span record, const float *steps) {
   run before = {0, 0, UNKNOWN}, next;
   size_t at = 0;
@@ -691,35 +699,84 @@ static void unmark_doubtful_changes(span record, const float *steps) {
       memset(record.states + before.last + 1, UNKNOWN, next.first - before.last - 1);
     }
     if (is_gradual_change(record, before, next, steps[next.first])) {
-      memset(record.states + next.first, UNKNOWN, next.last + 1 - next.first);
+      int has_new_levels = steps[next.first] != steps[before.last];
+      memset(record.states + next.first, UNKNOWN, has_new_levels ? 1 : next.last + 1 - next.first);
     }
 
     before = next;
   }
 }
 
+/* How many times a marked span changes suddenly from one level to the other. */
+static size_t count_switches(span samples, double step) {
+  run before = {0, 0, UNKNOWN}, next;
+  size_t count = 0, at = 0;
+
+  while (next_steady_run(samples.times, samples.states, &at, samples.count, &next)) {
+    count += is_change(before, next) && !is_gradual_change(samples, before, next, step);
+    before = next;
+  }
+
+  return count;
+}
+
+/* Marks a part of the record by the levels of the samples `around` it, and writes their step for
+ * each of its samples. It does neither unless those levels show more switches than the ones that
+ * the part was marked by. Returns 0 if memory runs out. */
+static int mark_part(span record, part *marked, part around, float *steps) {
+  span stretch = part_of(record, around.first, around.end);
+  double *work = malloc(4 * stretch.count * sizeof *work + stretch.count), step;
+  size_t switches, i;
+
+  if (!work) return 0;
+  stretch.states = (unsigned char *)(work + 4 * stretch.count);
+  step = mark_stretch(stretch, work);
+  switches = step == 0 ? 0 : count_switches(stretch, step);
+
+  if (switches > marked->switches) {
+    marked->switches = switches;
+    for (i = marked->first; i < marked->end; i++) {
+      record.states[i] = stretch.states[i - around.first];
+      steps[i] = (float)step;
+    }
+  }
+
+  free(work);
+  return 1;
+}
+
+/* Where the switching starts or stops, a cycle may reach into a stretch that has no whole period,
+ * and so shows its levels poorly or not at all. The nearer half of that stretch is marked again, by
+ * the samples on both sides of the border. Returns 0 if memory runs out. */
+static int mark_border(span record, part before, part after, float *steps) {
+  part *weaker = before.switches < after.switches ? &before : &after;
+
+  if (before.switches == after.switches || weaker->switches >= 2) return 1;
+  before.first = index_after(part_of(record, 0, before.end), before.first, MIN_STRETCH / 2);
+  after.end = index_after(record, after.first, MIN_STRETCH / 2);
+  return mark_part(record, weaker, (part){before.first, after.end, 0}, steps);
+}
+
 /* The step can change, so the levels are found afresh for each stretch. The last stretch takes in
  * whatever is too short to be one. Returns 0 if memory runs out. */
 static int mark_states(span record) {
-  size_t count = record.count, first, end, i;
-  float *steps = malloc(count * sizeof *steps);
+  size_t count = record.count;
+  float *steps = calloc(count, sizeof *steps);
+  part before = {0, 0, 0}, next;
 
   if (!steps) return 0;
-  for (first = 0; first < count; first = end) {
-    double *work, step;
-    end = index_after(record, first, MIN_STRETCH);
-    if (end < count && record.times[count - 1] - record.times[end] < MIN_STRETCH) end = count;
+  memset(record.states, UNKNOWN, count);
+  for (; before.end < count; before = next) {
+    next = (part){before.end, index_after(record, before.end, MIN_STRETCH), 0};
+    if (next.end < count && record.times[count - 1] - record.times[next.end] < MIN_STRETCH) {
+      next.end = count;
+    }
 
-    work = malloc(4 * (end - first) * sizeof *work);
-    if (!work) {
+    if (!mark_part(record, &next, next, steps) ||
+        (next.first > 0 && !mark_border(record, before, next, steps))) {
       free(steps);
       return 0;
     }
-
-    step = mark_stretch(part_of(record, first, end), work);
-    if (step == 0) memset(record.states + first, UNKNOWN, end - first);
-    for (i = first; i < end; i++) steps[i] = (float)step;
-    free(work);
   }
 
   unmark_doubtful_changes(record, steps);
