@@ -85,3 +85,8 @@ test "a station matches a model of its interrupter" (
     expect (F64(averages.off) - (-900.0 + 2.0 * mean_level)).abs() < 0.000501
   }
 }
+
+test "a sample that's a fifth of a gap late, or a dropped one on a real clock, is no pause" {
+  expect record_sizes([0, 120, 180, 320, 400, 500]) == [6]
+  expect record_sizes([0, 101, 200, 401, 500, 600]) == [6]
+}
