@@ -3,7 +3,9 @@
 import math { tau }
 import random
 import ./samples { Millivolts, Sample }
+import ./measurements { Timing }
 import ./splitter { Cycle, find_cycles }
+import ./station { Station }
 
 // A logger and an interrupter. The periods are in samples.
 table Rig        | gap: Duration | on: Size | off: Size {
@@ -203,4 +205,23 @@ test "hum of a tenth of the step, at half the logger's rate, doesn't hide the le
 test "a slope isn't taken for the step, and a short record's only off period for its spike" {
   site = Site { rig: :quick, step_mv: 29, cycle_count: 1, polarisation: 13, polarisation_ms: 336 }
   expect_every_cycle(site, [Leg { percent: 8, seconds: 2 }])
+}
+
+test "a station that was logged without a pause has every cycle, however uneven its clock" (
+  site: Site,
+) {
+  clean = Site {
+    ..site,
+    polarisation: 0,
+    spike: 0,
+    noise: 0,
+    hum: 0,
+    jitter: each(site.jitter, 20),
+  }
+
+  record = clean.record(no_wander)
+  station = Station("TS-1", record, Timing { spike_window: 200ms, off_delay: 400ms })
+  expect station.cycles.map(cycle => cycle.off_edge_time)
+    == clean.switches().map(((_, off_edge, _)) => record[off_edge].time)
+  expect station.record_count == 1
 }
