@@ -53,8 +53,8 @@
   in no cycle.
 - Where the levels wander, a potential that's a quarter of the step from its level for over 400 ms
   is in no cycle, unless that's the spike after an edge, which may last up to 2 s.
-- A gap begins a new record if it's over 50 ms, and over twice a gap beside it. A station's records
-  share one average.
+- A gap begins a new record if it's over 50 ms, and over 2.5 times a gap beside it. A station's
+  records share one average.
 - Stations are listed in the order they first appear, and their rows may be mixed. Their names are
   trimmed, and case matters.
 - Columns may come in any order and any case, and others are ignored. A log with no samples is

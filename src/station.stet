@@ -22,17 +22,20 @@ fn gap_before(samples: [Sample], at: Int) -> Duration? {
 }
 
 // Whether the logger stopped just before this sample. A gap is compared with the two beside it, and
-// not with the whole log's, since the rate may differ from one visit to the next.
+// not with the whole log's, since the rate may differ from one visit to the next. The ratio lies
+// between one dropped sample and two, so that an uneven clock doesn't tip either over it.
 fn follows_pause(samples: [Sample], at: Size) -> Bool {
   claim if at > 0 { result == starts_record(samples, at) }
 
   gap = gap_before(samples, at) else return false
   gap > harmless_gap
-    and [at - 1, at + 1].any(other => gap_before(samples, other) is some(usual) and gap > usual * 2)
+    and [at - 1, at + 1].any(
+      other => gap_before(samples, other) is some(usual) and gap > usual * 5 / 2
+    )
 }
 
-// Whether a gap of over 50 ms is also over twice the gap `beside` it.
-spec fn is_pause(gap: Duration, beside: Duration) -> Bool { gap > 50ms and gap > beside * 2 }
+// Whether a gap of over 50 ms is also over 2.5 times the gap `beside` it.
+spec fn is_pause(gap: Duration, beside: Duration) -> Bool { gap > 50ms and gap > beside * 5 / 2 }
 
 spec fn starts_record(samples: [Sample], at: Int) -> Bool {
   if not (0 < at < samples.size) { return at == 0 }

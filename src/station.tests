@@ -10,7 +10,8 @@ fn record_sizes(milliseconds: [Int]) -> List<Int> {
 
 test "a pause begins a new record" {
   expect record_sizes([]) == [] and record_sizes([0]) == [1]
-  expect record_sizes([0, 100, 200, 401, 500]) == [3, 2]
+  expect record_sizes([0, 100, 200, 451, 551]) == [3, 2]
+  expect record_sizes([0, 100, 200, 450, 550]) == [5]
   expect record_sizes([0, 5000, 5010, 5020, 9000]) == [1, 3, 1]
   expect record_sizes([0, 10, 5000, 9000, 9010]) == [2, 1, 2]
 }
