@@ -48,3 +48,8 @@ test "a log needs its columns, and a sample" {
 
   expect parse(header) fails InvalidLog { problem: :no_samples, .. }
 }
+
+test "a name is trimmed of a spreadsheet's no-break spaces too" {
+  expect parse("{header}A,0,-900\nA\u{a0},10,-900\n\u{3000}A,20,-900\n").keys() == ["A"]
+  expect parse("{header}\u{a0},0,-900\n") fails InvalidLog { line: 2, problem: :blank_station }
+}
