@@ -1,6 +1,7 @@
 // Reads a survey's log, which is CSV with a row for each sample.
 
 import csv
+import unicode
 import ./samples { Millivolts, Sample, times_rise }
 
 pub table Problem | message: Str {
@@ -62,7 +63,7 @@ pub fn parse(text: Str) -> Map<Text, List<Sample>> {
   while rows.next() {
     invariant stations.values().sum(samples => samples.size) == csv.Reader.next.calls.size - 1
 
-    name = rows.row[station_column].trim()
+    name = unicode.trim(rows.row[station_column])
     if name.is_empty() { fail invalid(rows, :blank_station) }
     time = parse_time(rows.row[time_column]) else fail invalid(rows, :bad_time)
     potential = parse_potential(rows.row[potential_column]) else fail invalid(rows, :bad_potential)
