@@ -1,6 +1,17 @@
 # Notes
 
 ## Open questions about the spec
+- **Should a wild reading be rejected?** If the lead slips and the logger writes 0 mV just as a
+  reading is taken, that's accepted: one such among seven offs of -900 mV makes their mean -771 mV.
+  Rule 10 keeps the logged sample. The alternative is a third reason to reject, for a reading that's
+  far from the samples around it.
+- **Should the survey give its interrupter's timing, or its smallest step?** The program knows
+  neither, so any sudden step of 5 mV is a switch. With no interrupter running, a burst of noise or
+  a coarse logger can then make accepted cycles, which give an on potential as the instant-off. The
+  timing would also show a logger that's too slow, or a spike that was taken for a period.
+- **When is the instant-off, if the interrupters are out of step?** The program counts from the
+  change that crosses halfway, so another rectifier may still be on at the reading. The alternative
+  is to count from the last change, or to reject the cycle.
 - **How slow may an edge be, and still be sudden?** "A few samples" is a long time in a slow log, and
   quick wander looks the same. The program takes the safer side, and calls it wander if it takes over
   about a second. So at two samples a second or fewer, an edge of three samples makes no cycle.
@@ -57,7 +68,7 @@
   records share one average.
 - Stations are listed in the order they first appear, and their rows may be mixed. Their names are
   trimmed, and case matters.
-- Columns may come in any order and any case, and others are ignored. A log with no samples is
-  invalid.
+- Columns may come in any order and any case, and others are ignored, but no two may have the same
+  name. A log with no samples is invalid.
 - Times are rounded to a microsecond, and potentials and means to a microvolt, with ties to even.
 - If the off delay is inside the spike window, a warning on standard error follows the report.

@@ -92,15 +92,28 @@ Nothing is proved about the C routine. It runs in a sandbox, and its answers are
 - That the routine finds every cycle, at its true edges, and chooses the samples as NOTES.md says.
   The waveforms are made up. They have from 1 to 1,000 samples a second, and wander up to the limit.
   Some combine steps of 10 mV to 1 V, polarisation of up to 20% of the step, spikes of 400%, noise
-  and hum of 5% each, and an uneven clock.
-- That noise or wander alone makes no cycle, and that the check of the potentials keeps real ones
+  and hum of 5% each, and samples up to a fifth of a gap early or late. Others have a burst of strong
+  hum, or an interrupter that starts late and stops early.
+- That steady noise or wander alone makes no cycle, and that the check of the potentials keeps real ones
   that aren't flat. Its eighth of the step is only tested too.
 - That the routine stays inside its memory, on uneven and extreme times. test/memory.sh does that
   with the C compiler's sanitizers, and is skipped where there are none.
-- Reading a row's cells as a station, a time and a potential, and the report's headings, layout and
-  way of writing a time.
+- That the log is the file that was named, reading a row's cells as a station, a time and a
+  potential, and the report's headings, layout and way of writing a time.
 
-**Known to go wrong,** on made-up waveforms:
+**Known to go wrong,** on made-up waveforms. These give a wrong average with no warning:
+- A wild value, as from a slipped lead, is accepted if it falls on a reading. One that's less
+  negative, and lasts, makes a cycle of its own.
+- With no interrupter running, a burst of noise in a quiet log often makes cycles. So does wander,
+  if the logger rounds to 5 mV or more. Distrust a cycle whose step is unusually small.
+- At one sample a second, steady noise makes a cycle about once in 100 hours of logging, and more
+  often in a slower log.
+- Below four samples a second, wander that turns every 2 or 3 s can make a cycle.
+- If the interrupters are out of step by more than the off delay, the off reading may be taken
+  while a rectifier is still on.
+- A logger that takes about one sample in each cycle can show a slow cycle that isn't there.
+
+These lose cycles, or misplace an edge:
 - Wander within the limit can cost cycles if spikes, ringing or noise leave little of each period at
   its level. At one sample a second, with all the faults above, under 1 record in 100 loses some, and
   more do with more noise. If such a log's off periods have only two samples, a spike often hides
@@ -108,11 +121,10 @@ Nothing is proved about the C routine. It runs in a sandbox, and its answers are
 - An edge can move by a sample, if that sample is near halfway between the levels. That takes a
   sloped edge with noise, or polarisation as large as the sudden step.
 - A spike that stays flat for 300 ms or more, or that fills most of a short period, can be taken for
-  a level. The next edge may then be placed early.
+  a level. An edge is then misplaced, and the cycle rejected, if the spike window covers the spike.
+  Spikes of ten times the step can hide every short off period.
+- If the step changes suddenly, as when a rectifier is adjusted, up to a minute's cycles may be lost.
 - In a record of a few seconds, wander near the limit now and then has its one short off period taken
   for a spike, and the cycle is lost.
-- At one sample a second, noise alone makes a cycle about once in 100 hours of logging, and more
-  often in a slower log.
-- Below four samples a second, wander that turns every 2 or 3 s can make a cycle.
 - Wander of several times the limit can misplace or hide an edge, mostly beside a spike. So distrust
   the cycles next to a gap in the list.
