@@ -16,8 +16,8 @@
 #define MIN_STRETCH 30000000 /* microseconds; long enough to hold both levels */
 #define MAX_ROUNDS 32
 
-/* Runs that don't hold are ringing, unless they go on for over this many microseconds and samples. */
-#define MAX_RINGING 500000
+/* Runs that don't hold are ringing, unless they go on for longer than both of these. */
+#define MAX_RINGING 500000 /* microseconds */
 #define MIN_RINGING_SAMPLES 4
 
 /* The step has to be this many times the median distance from a sample to its level. With no

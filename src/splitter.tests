@@ -516,3 +516,8 @@ test "how long the current stays on, before the cycles and after, changes none o
   expect switches_of(found) == switches.map(((off, on)) => (lead + off, lead + on))
   if running.flaw is not :glitch { expect found[0].start <= lead }
 }
+
+test "a jump of stray current, long before the interrupter starts, doesn't cost the first cycle" {
+  millivolts = List.filled(1000, -1250) + cycles_between(2500, 0)
+  expect off_edges(millivolts) == List.filled_by(7, i => 3800 + 400 * i)
+}
