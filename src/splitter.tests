@@ -521,3 +521,14 @@ test "a jump of stray current, long before the interrupter starts, doesn't cost 
   millivolts = List.filled(1000, -1250) + cycles_between(2500, 0)
   expect off_edges(millivolts) == List.filled_by(7, i => 3800 + 400 * i)
 }
+
+test "noise under wander makes no cycle, where the levels can be followed in only a few samples" {
+  recording = Recording { rig: :even, flaw: :noise, starts_off: false, cycle_count: 3, seed: 63 }
+  legs = [
+    Leg { percent: 0, seconds: 6 },
+    Leg { percent: 7, seconds: 20 },
+    Leg { percent: 0, seconds: 4 },
+  ]
+  idle = recording.millivolts()[600..] + recording.idle(200)
+  expect find_cycles(with_wander(idle, 100ms, legs), 400ms) == []
+}
