@@ -532,3 +532,22 @@ test "noise under wander makes no cycle, where the levels can be followed in onl
   idle = recording.millivolts()[600..] + recording.idle(200)
   expect find_cycles(with_wander(idle, 100ms, legs), 400ms) == []
 }
+
+// These logs have fixed seeds too. Each has just too many samples to count as a short one.
+test "noise and wander together make no cycle" {
+  gap = each(140ms, 125ms, 100ms)
+  var fooled = List<Int>()
+  for seed in 0..4000 {
+    var rng = random.new(u64(seed))
+    legs = List.filled_by(4, _ => Leg {
+      percent: if rng.chance(0.5) { 0 } else { rng.between(-10, 10) },
+      seconds: rng.between(2, 30),
+    })
+
+    millivolts =
+      with_noise(List.filled(30_000 / gap.ms(), -900), u8.wrap(seed), rng.between(15, 40))
+    if find_cycles(with_wander(millivolts, gap, legs), 400ms) != [] { fooled.push(seed) }
+  }
+
+  expect fooled == []
+}
