@@ -57,7 +57,8 @@
 - Where the switching starts or stops, a cycle may reach 15 s into a stretch that has no switch. A
   longer on period counts from there, and a longer off period is in no cycle.
 - A stretch of under 200 samples also has no cycles if noise could fit its two levels by chance. The
-  fewer its samples and the shorter its periods, the cleaner it has to be.
+  fewer its samples and the shorter its periods, the cleaner it has to be. Samples in which the
+  levels were lost don't count.
 - An edge is sudden if two fifths of the step come within about 200 ms, or three samples if that's
   longer, and the change then slows. Below five samples a second, fewer samples are allowed, and
   where they're over 150 ms apart, half of the step is needed. The period after a gradual change is

@@ -94,7 +94,7 @@ Nothing is proved about the C routine. It runs in a sandbox, and its answers are
   Some combine steps of 10 mV to 1 V, polarisation of up to 20% of the step, spikes of 400%, noise
   and hum of 5% each, and samples up to a fifth of a gap early or late. Others have a burst of strong
   hum, or an interrupter that starts late and stops early.
-- That steady noise or wander alone makes no cycle, and that the check of the potentials keeps real ones
+- That steady noise and wander make no cycle, and that the check of the potentials keeps real ones
   that aren't flat. Its eighth of the step is only tested too.
 - That the routine stays inside its memory, on uneven and extreme times. test/memory.sh does that
   with the C compiler's sanitizers, and is skipped where there are none.

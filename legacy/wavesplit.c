@@ -230,9 +230,11 @@ static int find_levels(const double *sorted, size_t count, enum guess guess, dou
  * noise fits two levels if it may change between them at will. Ignores a NAN. */
 static int beats_chance(const double *potentials, size_t count, levels at, double needed) {
   double used = 0, sum = 0, squares = 0, misfit = 0, runs = 1, spread;
-  size_t i;
+  size_t known = 0, i;
 
-  if (count >= FEW_SAMPLES) return 1;
+  for (i = 0; i < count && known < FEW_SAMPLES; i++) known += !isnan(potentials[i]);
+  if (known == FEW_SAMPLES) return 1;
+
   for (i = 0; i < count; i++) {
     double height = potentials[i] - at.threshold, offset = offset_of(potentials[i], at);
     if (isnan(height)) continue;
