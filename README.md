@@ -123,6 +123,7 @@ These lose cycles, or misplace an edge:
 - A spike that stays flat for 300 ms or more, or that fills most of a short period, can be taken for
   a level. An edge is then misplaced, and the cycle rejected, if the spike window covers the spike.
   Spikes of ten times the step can hide every short off period.
+- A burst of hum of half the step or more costs the cycles in it, and perhaps those within 4 s.
 - If the step changes suddenly, as when a rectifier is adjusted, up to a minute's cycles may be lost.
 - In a record of a few seconds, wander near the limit now and then has its one short off period taken
   for a spike, and the cycle is lost.

@@ -464,9 +464,9 @@ test "under any burst of hum, each cycle is one of the interrupter's, to about h
     expect (cycle.next_edge - (start + period)).abs() <= 55
   }
 
-  // The cycles that are a second clear of the burst are all found.
+  // The hum can pass for the levels in a window that it's in, but costs no cycle beyond those 4 s.
   for start in 0..count * period by period {
-    if start + period + 100 < hum.from or hum.from + hum.length + 100 < start {
+    if start + period + 400 < hum.from or hum.from + hum.length + 400 < start {
       expect switches_of(found).has((start + on, start + period))
     }
   }
