@@ -1,41 +1,34 @@
 # Notes
 
 ## Open questions about the spec
-- **Should a wild reading be rejected?** If the lead slips and the logger writes 0 mV just as a
-  reading is taken, that's accepted: one such among seven offs of -900 mV makes their mean -771 mV.
-  Rule 10 keeps the logged sample. The alternative is a third reason to reject, for a reading that's
-  far from the samples around it.
-- **Should the survey give its interrupter's timing, or its smallest step?** The program knows
-  neither, so any sudden step of 5 mV is a switch. With no interrupter running, a burst of noise or
-  a coarse logger can then make accepted cycles, which give an on potential as the instant-off. The
-  timing would also show a logger that's too slow, or a spike that was taken for a period.
-- **When is the instant-off, if the interrupters are out of step?** The program counts from the
-  change that crosses halfway, so another rectifier may still be on at the reading. The alternative
-  is to count from the last change, or to reject the cycle.
-- **How slow may an edge be, and still be sudden?** "A few samples" is a long time in a slow log, and
-  quick wander looks the same. The program takes the safer side, and calls it wander if it takes over
-  about a second. So at two samples a second or fewer, an edge of three samples makes no cycle.
-- **Should a log of under four samples a second be refused, or warned about?** Rules 8 and 9 name no
-  rate, but a few such logs break them, as README.md lists. The program still reports on them.
-- **Is a lost cycle better than a false one?** In a short, slow and noisy record the two can't both
-  be avoided. The program loses the cycle, since `in cycles` shows that, and nothing shows a false
-  one.
+None.
 
 ## Rules that always hold
 1. Every sample that the C routine points to is inside the record.
 2. An off reading is taken after its own switch-off edge, and before the next edge.
-3. A cycle whose off reading or on reading is inside the spike window is rejected, and a cycle with
-   both clear of it is accepted. The window's very end is inside it.
+3. A cycle is rejected for the first of these that applies, and accepted if none does. README.md
+   defines them.
+   - Its off reading or its on reading is inside the spike window, whose very end is inside it.
+   - Its off period doesn't fit `--off-period`, if that's given.
+   - Its step is under `--min-step`, if that's given.
+   - Its off reading is wild, or else its on reading is.
 4. A station's averages come from all of its accepted cycles, and from nothing else. A station
    without any has no average.
 5. Every cycle found is reported, and counted once, as accepted or as rejected.
 6. A log that can't be read in full gives an error, and no report.
 7. The more negative level is on. A log taken with the leads swapped has to be negated first.
-8. A switch is a sudden step, and wander is never an edge. Within the limits that README.md gives,
-   each reported edge is a real switch, and each reading comes from its own period.
-9. Wander of up to a tenth of the step each second, however far it goes, changes neither which
-   cycles are found nor which are accepted.
+8. A switch is a sudden step, and wander is never an edge. From four samples a second, and within the
+   limits that README.md gives, each reported edge is a real switch, and each reading comes from its
+   own period.
+9. From four samples a second, wander of up to a tenth of the step each second, however far it goes,
+   changes neither which cycles are found nor which are accepted. But it may tip a cycle that's near
+   the limit on its off period, its step or a wild reading.
 10. A reading is the logged sample, with no correction for wander.
+11. `--off-period` and `--min-step` never change which cycles are found, or their readings.
+12. With interrupters out of step, the off edge is the change that crosses halfway.
+13. A change that takes over about a second is wander.
+14. A log of under four samples a second is reported on, and never refused.
+15. A lost cycle is better than a false one.
 
 ## Other rules that a user would notice
 - A cycle is an on period, an off period and the next switch-on edge. An off period that either end
