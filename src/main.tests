@@ -1,11 +1,12 @@
 // These tests run the real main on a simulated machine, with the real C routine.
 import server/scenarios { CommandResult, run_command, start_command }
+import ./samples { Millivolts }
 import ./waves { interrupted }
 
 const header = "station,time_ms,potential_mv\n"
 
-fn log_rows(station: Str, millivolts: [Int]) -> Text {
-  List.filled_by(millivolts.size, i => "{station},{i * 10},{millivolts[i]}\n").join("")
+fn log_rows<T: Shown>(station: Str, millivolts: [T], gap_ms: Int = 10) -> Text {
+  List.filled_by(millivolts.size, i => "{station},{i * gap_ms},{millivolts[i]}\n").join("")
 }
 
 fn survey() -> Text {
@@ -129,12 +130,20 @@ fn with_swell(millivolts: [Int], peak: Int, height: Int) -> List<Int> {
   )
 }
 
-fn expect_report<T: Shown>(station: Str, gap_ms: Int, millivolts: [T], window: Str, expected: Str) {
-  rows = List.filled_by(millivolts.size, i => "{station},{i * gap_ms},{millivolts[i]}\n")
+fn expect_output(rows: Str, options: Str, expected: Str) {
   with_tool(() => {
-    expect run_command("--spike-window {window}", input: header + rows.join(""))
-      == CommandResult { stdout: expected }
+    expect run_command(options, input: header + rows) == CommandResult { stdout: expected }
   })
+}
+
+fn expect_report<T: Shown>(
+  station: Str,
+  gap_ms: Int,
+  millivolts: [T],
+  options: Str,
+  expected: Str,
+) {
+  expect_output(log_rows(station, millivolts, gap_ms), options, expected)
 }
 
 const seven_cycles: List<Int> = [30, 10, 30, 10, 30, 10, 30, 10, 30, 10, 30, 10, 30, 10, 10]
@@ -145,7 +154,7 @@ test "an on level that wanders up isn't a switch-off" with scenarios {
     "TS-1",
     100,
     millivolts,
-    "200ms",
+    "--spike-window 200ms",
     """
       Cycles
       station  cycle  off edge ms      on mV    off mV  off delay ms  result
@@ -176,7 +185,7 @@ test "an off level that wanders down doesn't hide its cycle" with scenarios {
     "TS-2",
     100,
     millivolts,
-    "200ms",
+    "--spike-window 200ms",
     """
       Cycles
       station  cycle  off edge ms      on mV    off mV  off delay ms  result
@@ -208,7 +217,7 @@ test "wander doesn't get a cycle past the spike window" with scenarios {
     "TS-3",
     100,
     millivolts,
-    "200ms",
+    "--spike-window 200ms",
     """
       Cycles
       station  cycle  off edge ms      on mV    off mV  off delay ms  result
@@ -240,7 +249,7 @@ test "wander with no interrupter makes no cycle" with scenarios {
     "TS-4",
     100,
     millivolts,
-    "200ms",
+    "--spike-window 200ms",
     """
       Cycles
       none
@@ -298,7 +307,7 @@ test "long cycles are found under wander that's larger than the step" with scena
     "TS-5",
     250,
     millivolts,
-    "300ms",
+    "--spike-window 300ms",
     """
       Cycles
       station  cycle  off edge ms      on mV     off mV  off delay ms  result
@@ -329,7 +338,7 @@ test "a spike's recovery isn't an edge, though it's sudden and larger than the s
     "TS-6",
     50,
     millivolts,
-    "200ms",
+    "--spike-window 200ms",
     """
       Cycles
       station  cycle  off edge ms      on mV    off mV  off delay ms  result
@@ -409,4 +418,79 @@ test "the earliest and latest times, and the largest potentials, are read" with 
       "-9000000000000000.000  9000000000000000.000\n\n2 accepted, 0 rejected"
     )
   })
+}
+
+// On is -1150 mV, and off is -900 mV.
+fn square(periods: [Int]) -> List<Millivolts> {
+  switched(periods, []).map(level => Millivolts(if level == -900 { -900 } else { -1150 }))
+}
+
+test "a lead that slips on an off reading doesn't move the average" with scenarios {
+  var millivolts = square(seven_cycles)
+  millivolts[114] = 0
+  expect_report(
+    "TS-1",
+    100,
+    millivolts,
+    "--spike-window 200ms",
+    """
+      Cycles
+      station  cycle  off edge ms      on mV    off mV  off delay ms  result
+      TS-1         1         3000  -1150.000  -900.000           400  accepted
+      TS-1         2         7000  -1150.000  -900.000           400  accepted
+      TS-1         3        11000  -1150.000     0.000           400  rejected
+      TS-1         4        15000  -1150.000  -900.000           400  accepted
+      TS-1         5        19000  -1150.000  -900.000           400  accepted
+      TS-1         6        23000  -1150.000  -900.000           400  accepted
+      TS-1         7        27000  -1150.000  -900.000           400  accepted
+
+      Rejected cycles
+      station  cycle  off edge ms  reason
+      TS-1         3        11000  off sample is wild
+
+      Stations
+      station  records  in cycles  accepted  rejected  mean on mV  mean off mV
+      TS-1           1        96%         6         1   -1150.000     -900.000
+
+      6 accepted, 1 rejected, with a spike window of 200 ms
+
+      """,
+  )
+}
+
+test "a reading is wild only if it's over half of the step from its level" with scenarios {
+  var millivolts = square(seven_cycles)
+  millivolts[34] = -775
+  millivolts[114] = -774.9
+  millivolts[181] = -1275.1
+  millivolts[261] = -1275
+  expect_report(
+    "TS-2",
+    100,
+    millivolts,
+    "--spike-window 200ms",
+    """
+      Cycles
+      station  cycle  off edge ms      on mV    off mV  off delay ms  result
+      TS-2         1         3000  -1150.000  -775.000           400  accepted
+      TS-2         2         7000  -1150.000  -900.000           400  accepted
+      TS-2         3        11000  -1150.000  -774.900           400  rejected
+      TS-2         4        15000  -1150.000  -900.000           400  accepted
+      TS-2         5        19000  -1275.100  -900.000           400  rejected
+      TS-2         6        23000  -1150.000  -900.000           400  accepted
+      TS-2         7        27000  -1275.000  -900.000           400  accepted
+
+      Rejected cycles
+      station  cycle  off edge ms  reason
+      TS-2         3        11000  off sample is wild
+      TS-2         5        19000  on sample is wild
+
+      Stations
+      station  records  in cycles  accepted  rejected  mean on mV  mean off mV
+      TS-2           1        96%         5         2   -1175.000     -875.000
+
+      5 accepted, 2 rejected, with a spike window of 200 ms
+
+      """,
+  )
 }
