@@ -44,3 +44,22 @@ test "an on reading in the spike is rejected too, but the off reading is named f
 test "a record may have begun just after a switch, so its start counts as an edge" {
   expect verdicts([20, 100, 50], 200ms) == [:on_in_spike]
 }
+
+// In millivolts. Any potential at all is tried too.
+type Slip = Int where -400 <= it <= 400
+
+test "whatever is logged in place of a reading, what's averaged is within half a step of the truth" (
+  slip: Slip,
+  anything: Millivolts,
+) {
+  var record = sampled(interrupted([300, 100, 300, 100, 300, 100, 50]))
+  at = each(624, 740)  // The second cycle's readings.
+  record[at].potential = each(record[at].potential + Millivolts(slip), anything)
+
+  cycles = measure_record(record, Timing { spike_window: 100ms, off_delay: 400ms })
+  expect cycles.count(cycle => cycle.is_accepted()) >= 2
+  for cycle in cycles {
+    is_sound = -1350 <= cycle.on.potential <= -1050 and -1050 <= cycle.off.potential <= -750
+    expect cycle.is_accepted() == is_sound
+  }
+}
