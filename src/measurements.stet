@@ -1,5 +1,6 @@
-// Takes each cycle's two readings from a record, and applies the spike window to them.
+// Takes each cycle's two readings from a record, and judges whether they can be trusted.
 
+import ./levels { HalfMicrovolts, in_half_microvolts, is_in_spike, level_of, step_of }
 import ./samples { Millivolts, Sample, times_rise }
 import ./splitter { Cycle, are_apart, find_cycles }
 
@@ -11,7 +12,7 @@ pub data Timing {
 // The switch itself came just before its edge's sample, so the true delay is never shorter.
 pub data Reading { potential: Millivolts, delay: Duration }
 
-pub type Verdict = accepted | off_in_spike | on_in_spike
+pub type Verdict = accepted | off_in_spike | on_in_spike | off_wild | on_wild
 
 pub data Measurement {
   off_edge_time: Duration,
@@ -27,25 +28,63 @@ fn reading(sample: Sample, edge: Sample) -> Reading {
   Reading { potential: sample.potential, delay: sample.time - edge.time }
 }
 
-fn Reading.is_in_spike(self, spike_window: Duration) -> Bool { @delay <= spike_window }
+fn is_wild(sample: Sample, period: [Sample], step: HalfMicrovolts, spike_window: Duration) -> Bool {
+  level = levels.level_at(period, sample.time, spike_window)
+  2 * (in_half_microvolts(sample.potential) - level).abs() > step
+}
 
-fn judge(on: Reading, off: Reading, spike_window: Duration) -> Verdict {
-  if off.is_in_spike(spike_window) { return :off_in_spike }
-  if on.is_in_spike(spike_window) { return :on_in_spike }
+// Whether a sample is more than half of the step from the level at it.
+spec fn strays(sample: Sample, period: [Sample], step: Int, window: Duration) -> Bool {
+  height = 2 * sample.potential.units - level_of(period, sample.time, window)
+  not (-step <= 2 * height <= step)
+}
+
+// Whether a cycle is rejected for the first reason that applies, and accepted if none does.
+spec fn is_fair(verdict: Verdict, record: [Sample], cycle: Cycle, window: Duration) -> Bool {
+  if not cycle.lies_in(0, record.size) { return false }
+  on_period = record[cycle.start..cycle.off_edge]
+  off_period = record[cycle.off_edge..cycle.next_edge]
+  step = step_of(on_period, off_period, window)
+
+  off_is_clear = record[cycle.off].time - off_period[0].time > window
+  are_clear = off_is_clear and record[cycle.on].time - on_period[0].time > window
+  off_strays = strays(record[cycle.off], off_period, step, window)
+  on_strays = strays(record[cycle.on], on_period, step, window)
+
+  match verdict {
+    :off_in_spike => not off_is_clear
+    :on_in_spike => off_is_clear and not are_clear
+    :off_wild => are_clear and off_strays
+    :on_wild => are_clear and not off_strays and on_strays
+    :accepted => are_clear and not off_strays and not on_strays
+  }
+}
+
+fn judge(record: [Sample], cycle: Cycle, spike_window: Duration) -> Verdict {
+  require cycle.lies_in(0, record.size)
+  claim is_fair(result, record, cycle, spike_window)
+
+  (on, off) = (record[cycle.on], record[cycle.off])
+  on_period = record[cycle.start..cycle.off_edge]
+  off_period = record[cycle.off_edge..cycle.next_edge]
+  if is_in_spike(off.time - off_period[0].time, spike_window) { return :off_in_spike }
+  if is_in_spike(on.time - on_period[0].time, spike_window) { return :on_in_spike }
+
+  step = levels.step_between(on_period, off_period, spike_window)
+  if is_wild(off, off_period, step, spike_window) { return :off_wild }
+  if is_wild(on, on_period, step, spike_window) { return :on_wild }
   :accepted
 }
 
 fn measure(record: [Sample], cycle: Cycle, spike_window: Duration) -> Measurement {
   require cycle.lies_in(0, record.size)
 
-  on = reading(record[cycle.on], record[cycle.start])
-  off = reading(record[cycle.off], record[cycle.off_edge])
   Measurement {
     off_edge_time: record[cycle.off_edge].time,
     sample_count: cycle.next_edge - cycle.start,
-    on,
-    off,
-    verdict: judge(on, off, spike_window),
+    on: reading(record[cycle.on], record[cycle.start]),
+    off: reading(record[cycle.off], record[cycle.off_edge]),
+    verdict: judge(record, cycle, spike_window),
   }
 }
 
@@ -59,8 +98,7 @@ spec fn describes(measured: Measurement, record: [Sample], cycle: Cycle, window:
     and measured.sample_count == cycle.next_edge - cycle.start
     and measured.on == Reading { potential: record[cycle.on].potential, delay: on_delay }
     and measured.off == Reading { potential: record[cycle.off].potential, delay: off_delay }
-    and (measured.verdict is :off_in_spike) == (off_delay <= window)
-    and (measured.verdict is :accepted) == (off_delay > window and on_delay > window)
+    and is_fair(measured.verdict, record, cycle, window)
 }
 
 spec fn is_in_a_cycle(cycles: [Cycle], at: Int) -> Bool {
@@ -89,9 +127,9 @@ proof fn lengths_add_up(cycles: [Cycle], end: Int) {
   }
 }
 
-// Whether a cycle is accepted exactly if both of its readings are clear of the window.
+// Whether a cycle is rejected for the spike window exactly if one of its readings is inside it.
 pub spec fn Measurement.is_judged_by(self, window: Duration) -> Bool {
-  (@verdict is :accepted) == (@off.delay > window and @on.delay > window)
+  (@verdict is :off_in_spike | :on_in_spike) == (@off.delay <= window or @on.delay <= window)
 }
 
 pub fn measure_record(record: [Sample], timing: Timing) -> List<Measurement> {

@@ -101,7 +101,7 @@ pub fn Station.new(name: Str, samples: [Sample], timing: Timing) -> Station {
   claim measure_record.calls.size == result.record_count
   claim result.cycles == measure_record.calls.flat_map(call => call.result else [])
 
-  // Whatever the routine answered, the accepted cycles are those that are clear of this window.
+  // Whatever the routine answered, every cycle with a reading in this window is rejected.
   claim every cycle in result.cycles { cycle.is_judged_by(timing.spike_window) }
 
   records = split_at_pauses(samples)
