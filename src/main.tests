@@ -494,3 +494,148 @@ test "a reading is wild only if it's over half of the step from its level" with 
       """,
   )
 }
+
+test "a slip in an on period is rejected for its length" with scenarios {
+  var millivolts = square(seven_cycles)
+  for at in 90..96 { millivolts[at] = 0 }
+  expect_report(
+    "TS-3",
+    100,
+    millivolts,
+    "--spike-window 200ms --off-period 1s",
+    """
+      Cycles
+      station  cycle  off edge ms      on mV    off mV  off delay ms  result
+      TS-3         1         3000  -1150.000  -900.000           400  accepted
+      TS-3         2         7000  -1150.000  -900.000           400  accepted
+      TS-3         3         9000  -1150.000     0.000           300  rejected
+      TS-3         4        11000  -1150.000  -900.000           400  accepted
+      TS-3         5        15000  -1150.000  -900.000           400  accepted
+      TS-3         6        19000  -1150.000  -900.000           400  accepted
+      TS-3         7        23000  -1150.000  -900.000           400  accepted
+      TS-3         8        27000  -1150.000  -900.000           400  accepted
+
+      Rejected cycles
+      station  cycle  off edge ms  reason
+      TS-3         3         9000  off period of 600 ms
+
+      Stations
+      station  records  in cycles  accepted  rejected  mean on mV  mean off mV
+      TS-3           1        96%         7         1   -1150.000     -900.000
+
+      7 accepted, 1 rejected, with a spike window of 200 ms
+
+      """,
+  )
+}
+
+test "an off period may be out by a tenth and one gap, and the spike window is named first"
+    with scenarios {
+  millivolts = square([30, 10, 30, 8, 30, 7, 30, 12, 30, 13, 30, 3, 30, 10, 10])
+  expect_report(
+    "TS-4",
+    100,
+    millivolts,
+    "--spike-window 200ms --off-period 1s",
+    """
+      Cycles
+      station  cycle  off edge ms      on mV    off mV  off delay ms  result
+      TS-4         1         3000  -1150.000  -900.000           400  accepted
+      TS-4         2         7000  -1150.000  -900.000           400  accepted
+      TS-4         3        10800  -1150.000  -900.000           400  rejected
+      TS-4         4        14500  -1150.000  -900.000           400  accepted
+      TS-4         5        18700  -1150.000  -900.000           400  rejected
+      TS-4         6        23000  -1150.000  -900.000           100  rejected
+      TS-4         7        26300  -1150.000  -900.000           400  accepted
+
+      Rejected cycles
+      station  cycle  off edge ms  reason
+      TS-4         3        10800  off period of 700 ms
+      TS-4         5        18700  off period of 1300 ms
+      TS-4         6        23000  off sample 100 ms after its edge
+
+      Stations
+      station  records  in cycles  accepted  rejected  mean on mV  mean off mV
+      TS-4           1        96%         4         3   -1150.000     -900.000
+
+      4 accepted, 3 rejected, with a spike window of 200 ms
+
+      """,
+  )
+}
+
+test "a coarse logger's jumps are too small, and a step of just the minimum isn't" with scenarios {
+  coarse = square([30, 15, 30, 25, 10]).map(level => if level == -900 { -1000 } else { -1005 })
+  real = square([30, 10, 30, 10, 10]).map(level => if level == -900 { -900 } else { -920 })
+  expect_output(
+    log_rows("TS-5", coarse, 100) + log_rows("TS-6", real, 100),
+    "--spike-window 200ms --min-step 20",
+    """
+      Cycles
+      station  cycle  off edge ms      on mV     off mV  off delay ms  result
+      TS-5         1         3000  -1005.000  -1000.000           400  rejected
+      TS-5         2         7500  -1005.000  -1000.000           400  rejected
+      TS-6         1         3000   -920.000   -900.000           400  accepted
+      TS-6         2         7000   -920.000   -900.000           400  accepted
+
+      Rejected cycles
+      station  cycle  off edge ms  reason
+      TS-5         1         3000  step too small
+      TS-5         2         7500  step too small
+
+      Stations
+      station  records  in cycles  accepted  rejected  mean on mV  mean off mV
+      TS-5           1        90%         0         2         n/a          n/a
+      TS-6           1        88%         2         0    -920.000     -900.000
+
+      2 accepted, 2 rejected, with a spike window of 200 ms
+
+      """,
+  )
+}
+
+test "the step is taken at the edge, so wander between the readings doesn't shrink it"
+    with scenarios {
+  level = switched([108, 12, 108, 12, 108, 12, 8], [])
+  millivolts = List.filled_by(level.size, i => Millivolts(level[i]) - Millivolts.units(2250 * i))
+  expect_report(
+    "TS-8",
+    250,
+    millivolts,
+    "--spike-window 200ms --off-period 3s --min-step 50",
+    """
+      Cycles
+      station  cycle  off edge ms      on mV     off mV  off delay ms  result
+      TS-8         1        27000  -1180.000  -1147.500           500  accepted
+      TS-8         2        57000  -1450.000  -1417.500           500  accepted
+      TS-8         3        87000  -1720.000  -1687.500           500  accepted
+
+      Rejected cycles
+      none
+
+      Stations
+      station  records  in cycles  accepted  rejected  mean on mV  mean off mV
+      TS-8           1        97%         3         0   -1450.000    -1417.500
+
+      3 accepted, 0 rejected, with a spike window of 200 ms
+
+      """,
+  )
+}
+
+test "the off period and the least step have to be above zero" with scenarios {
+  (option, value) = each(
+    ("--off-period", "0s"),
+    ("--off-period", "-1s"),
+    ("--off-period", "1"),
+    ("--min-step", "0"),
+    ("--min-step", "-12.5"),
+    ("--min-step", "20mV"),
+  )
+
+  with_tool(() => {
+    outcome = run_command("--spike-window 200ms {option} {value} survey.csv")
+    expect outcome.exit_code == 2 and outcome.stdout == ""
+    expect outcome.stderr.contains(option)
+  })
+}
