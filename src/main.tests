@@ -639,3 +639,51 @@ test "the off period and the least step have to be above zero" with scenarios {
     expect outcome.stderr.contains(option)
   })
 }
+
+// A jump of the potential, from the interrupter or not, which lasts this many samples of 100 ms.
+type JumpLength = Int where 5 <= it <= 25
+type Jumps = List<JumpLength> where 1 <= it.size <= 6
+type JumpHeight = Int where 5 <= it <= 40
+type OffPeriod = Int where 1 <= it <= 3000
+type LeastStep = Int where 1 <= it <= 400  // in tenths of a millivolt
+
+test "each option rejects just the jumps that don't fit it, and changes nothing else in a row" (
+  jumps: Jumps,
+  height: JumpHeight,
+  off_ms: OffPeriod,
+  least: LeastStep,
+) with scenarios {
+  millivolts = switched(jumps.flat_map(length => [30, Int(length)]) + [10], [])
+    .map(level => if level == -900 { height - 1000 } else { level })
+  (has_period, has_step) = (each(false, true), each(false, true))
+  options = (if has_period { " --off-period {off_ms}ms" } else { "" })
+    + (if has_step { " --min-step {least / 10}.{least % 10}" } else { "" })
+
+  var cycles = List<Text>(), rejected = List<Text>(), edge = 0
+  for i, length in jumps {
+    edge += 3000
+    reason: Text? = if has_period and 10 * ((100 * length - off_ms).abs() - 100) > off_ms {
+      "off period of {100 * length} ms"
+    } else if has_step and 10 * height < least {
+      "step too small"
+    } else {
+      none
+    }
+
+    readings = "-1000.000 {height - 1000}.000 {min(400, (length - 1) * 3 / 4 * 100)}"
+    cycles.push(
+      "A {i + 1} {edge} {readings} {if reason is none { "accepted" } else { "rejected" }}"
+    )
+    if reason is some(text) { rejected.push("A {i + 1} {edge} {text}") }
+    edge += 100 * length
+  }
+
+  with_tool(() => {
+    log = header + log_rows("A", millivolts, 100)
+    report = run_command("--spike-window 200ms{options}", input: log).stdout
+    lines = report.lines().map(line => line.words().list().join(" "))
+    rows = lines.filter(line => line.starts_with("A "))
+    expect rows.size == cycles.size + rejected.size + 1
+    expect rows[..rows.size - 1] == cycles + rejected
+  })
+}
