@@ -5,7 +5,7 @@ import cli
 import csv
 import io
 import system
-import ./measurements { Timing }
+import ./measurements { Settings }
 import ./report
 import ./station { Station }
 import ./survey_log
@@ -37,14 +37,14 @@ fn invalid_log(line: Int, message: Str) -> Failure {
 }
 
 // Reads standard input if there's no file.
-fn read_stations(file: cli.File?, timing: Timing) -> List<Station> {
+fn read_stations(file: cli.File?, settings: Settings) -> List<Station> {
   // The whole input is parsed, and each station in it is assessed once, from its own samples.
   claim before survey_log.parse(text) {
     last io.Reader.read_all returned bytes and text.bytes == bytes
   }
 
   claim before Station.new(name, samples, used) {
-    used == timing
+    used == settings
       and last survey_log.parse returned logs
       and logs.entry_list().get(Station.new.calls.size) is some(log)
       and log.key == name
@@ -70,12 +70,12 @@ fn read_stations(file: cli.File?, timing: Timing) -> List<Station> {
     }
   }
 
-  logs.map((name, samples) => Station(name, samples, timing))
+  logs.map((name, samples) => Station(name, samples, settings))
 }
 
 fn run(options: Options) {
-  claim before read_stations(_, timing) {
-    timing.spike_window == options.spike_window and timing.off_delay == options.off_delay
+  claim before read_stations(_, settings) {
+    settings.spike_window == options.spike_window and settings.off_delay == options.off_delay
   }
 
   claim if succeeds {
@@ -83,15 +83,15 @@ fn run(options: Options) {
       and io.printed() == report.format(stations, options.spike_window).bytes
   }
 
-  timing = Timing { spike_window: options.spike_window, off_delay: options.off_delay }
-  stations = read_stations(options.file, timing)
-  io.with_stdout(print => print(report.format(stations, timing.spike_window))) catch e {
+  settings = Settings { spike_window: options.spike_window, off_delay: options.off_delay }
+  stations = read_stations(options.file, settings)
+  io.with_stdout(print => print(report.format(stations, settings.spike_window))) catch e {
     fail Failure { exit_code: 3, message: "the report is incomplete: {e}" }
   }
 
-  if timing.off_delay <= timing.spike_window {
+  if settings.off_delay <= settings.spike_window {
     io.print_error(
-      "wavesplit: the off delay of {timing.off_delay} is inside the spike window; raise --off-delay"
+      "wavesplit: the off delay of {settings.off_delay} is inside the spike window; raise --off-delay"
     )
   }
 }

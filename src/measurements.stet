@@ -4,7 +4,7 @@ import ./levels { HalfMicrovolts, in_half_microvolts, is_in_spike, level_of, ste
 import ./samples { Millivolts, Sample, times_rise }
 import ./splitter { Cycle, are_apart, find_cycles }
 
-pub data Timing {
+pub data Settings {
   spike_window: Duration,  // how long after an edge the samples are worthless
   off_delay: Duration,     // how long after its edge the routine aims to take an off reading
 }
@@ -132,16 +132,16 @@ pub spec fn Measurement.is_judged_by(self, window: Duration) -> Bool {
   (@verdict is :off_in_spike | :on_in_spike) == (@off.delay <= window or @on.delay <= window)
 }
 
-pub fn measure_record(record: [Sample], timing: Timing) -> List<Measurement> {
+pub fn measure_record(record: [Sample], settings: Settings) -> List<Measurement> {
   proved require times_rise(record)
 
   // Each cycle that the routine found in this record is measured once, in order.
-  claim before find_cycles(given, off_delay) { given == record and off_delay == timing.off_delay }
+  claim before find_cycles(given, off_delay) { given == record and off_delay == settings.off_delay }
   claim last find_cycles returned cycles
     and result.size == cycles.size
-    and every i, cycle in cycles { describes(result[i], record, cycle, timing.spike_window) }
+    and every i, cycle in cycles { describes(result[i], record, cycle, settings.spike_window) }
 
-  claim every measured in result { measured.is_judged_by(timing.spike_window) }
+  claim every measured in result { measured.is_judged_by(settings.spike_window) }
 
   // The samples that are counted are just those in a cycle, so one that the routine skips shows.
   claim last find_cycles returned cycles
@@ -157,12 +157,12 @@ pub fn measure_record(record: [Sample], timing: Timing) -> List<Measurement> {
     if measured.is_accepted() {
       any sample in record {
         sample.potential == measured.off.potential
-          and sample.time - measured.off_edge_time > timing.spike_window
+          and sample.time - measured.off_edge_time > settings.spike_window
       }
     }
   }
 
-  found = find_cycles(record, timing.off_delay)
+  found = find_cycles(record, settings.off_delay)
   proof lengths_add_up(found, record.size)
-  found.map(cycle => measure(record, cycle, timing.spike_window))
+  found.map(cycle => measure(record, cycle, settings.spike_window))
 }

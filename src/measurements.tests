@@ -1,14 +1,14 @@
 import ./waves { interrupted, sampled }
 
 fn verdicts(periods: [Int], spike_window: Duration) -> List<Verdict> {
-  measure_record(sampled(interrupted(periods)), Timing { spike_window, off_delay: 400ms })
+  measure_record(sampled(interrupted(periods)), Settings { spike_window, off_delay: 400ms })
     .map(measured => measured.verdict)
 }
 
 test "a short off period's reading is in the spike, and is rejected" {
   record = sampled(interrupted([300, 100, 300, 9, 50], spike: 400))
   on = Reading { potential: -1200, delay: 2240ms }
-  expect measure_record(record, Timing { spike_window: 200ms, off_delay: 400ms }) == [
+  expect measure_record(record, Settings { spike_window: 200ms, off_delay: 400ms }) == [
     Measurement {
       off_edge_time: 3s,
       sample_count: 400,
@@ -56,7 +56,7 @@ test "whatever is logged in place of a reading, what's averaged is within half a
   at = each(624, 740)  // The second cycle's readings.
   record[at].potential = each(record[at].potential + Millivolts(slip), anything)
 
-  cycles = measure_record(record, Timing { spike_window: 100ms, off_delay: 400ms })
+  cycles = measure_record(record, Settings { spike_window: 100ms, off_delay: 400ms })
   expect cycles.count(cycle => cycle.is_accepted()) >= 2
   for cycle in cycles {
     is_sound = -1350 <= cycle.on.potential <= -1050 and -1050 <= cycle.off.potential <= -750

@@ -1,6 +1,6 @@
 // Works out all that the report says about one test station.
 
-import ./measurements { Measurement, Timing, measure_record }
+import ./measurements { Measurement, Settings, measure_record }
 import ./samples { Sample, times_rise }
 import ./summary { Summary, summarize }
 
@@ -84,7 +84,7 @@ fn split_at_pauses(samples: [Sample]) -> List<[Sample]> {
   records
 }
 
-pub fn Station.new(name: Str, samples: [Sample], timing: Timing) -> Station {
+pub fn Station.new(name: Str, samples: [Sample], settings: Settings) -> Station {
   proved require times_rise(samples)
 
   claim result.name == name and result.sample_count == samples.size
@@ -92,7 +92,7 @@ pub fn Station.new(name: Str, samples: [Sample], timing: Timing) -> Station {
   // Each of the station's records is measured once, and its cycles are those of them all, in order.
   claim before split_at_pauses(whole) { whole == samples }
   claim before measure_record(record, used) {
-    used == timing
+    used == settings
       and last split_at_pauses returned records
       and records.get(measure_record.calls.size) == record
   }
@@ -102,14 +102,14 @@ pub fn Station.new(name: Str, samples: [Sample], timing: Timing) -> Station {
   claim result.cycles == measure_record.calls.flat_map(call => call.result else [])
 
   // Whatever the routine answered, every cycle with a reading in this window is rejected.
-  claim every cycle in result.cycles { cycle.is_judged_by(timing.spike_window) }
+  claim every cycle in result.cycles { cycle.is_judged_by(settings.spike_window) }
 
   records = split_at_pauses(samples)
   var cycles = List<Measurement>()
   for i, record in records {
     invariant cycles.sum(cycle => cycle.sample_count) <= records[..i].sum(done => done.size)
 
-    cycles.append(measure_record(record, timing))
+    cycles.append(measure_record(record, settings))
   }
 
   Station {

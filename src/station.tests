@@ -1,7 +1,7 @@
 import ./summary { Averages }
 import ./waves { interrupted, sampled }
 
-const timing = Timing { spike_window: 200ms, off_delay: 400ms }
+const settings = Settings { spike_window: 200ms, off_delay: 400ms }
 
 fn record_sizes(milliseconds: [Int]) -> List<Int> {
   samples = milliseconds.map(time => Sample { time: time * 1ms, potential: 0 })
@@ -35,7 +35,7 @@ test "every sample is in one record" (gaps: List<u8>) {
 test "a pause doesn't make a later edge's spike look like a settled reading" {
   // The log stops 100 ms after the edge at 7 s, and goes on 10 ms after the one at 11 s.
   whole = sampled(interrupted([300, 100, 300, 100, 300, 100, 300, 100, 50], spike: 400))
-  station = Station("TS-1", whole[..710] + whole[1101..], timing)
+  station = Station("TS-1", whole[..710] + whole[1101..], settings)
   expect station.record_count == 2
   expect station.cycles.map(cycle => cycle.off_edge_time) == [3s, 15s]
   expect station.summary
@@ -44,7 +44,7 @@ test "a pause doesn't make a later edge's spike look like a settled reading" {
 
 test "a stretch that couldn't be split shows in the share of the log that's in cycles" {
   clear = interrupted(List.filled_by(15, i => if i % 2 == 0 { 300 } else { 100 }))
-  station = Station("TS-1", sampled(clear + List.filled(3900, -1000)), timing)
+  station = Station("TS-1", sampled(clear + List.filled(3900, -1000)), settings)
   expect station.cycles.size == 7 and station.percent_in_cycles() == 40
 }
 
@@ -52,7 +52,7 @@ test "cycles that are lost to fast wander show in that share too" {
   // Both levels fall by twice the step each second, from 13 s to 27 s.
   level = interrupted(List.filled_by(21, i => if i % 2 == 0 { 300 } else { 100 }))
   falling = List.filled_by(level.size, i => level[i] - 6 * (i - 1300).clamp(0, 1400))
-  station = Station("TS-1", sampled(falling), timing)
+  station = Station("TS-1", sampled(falling), settings)
   expect station.cycles.all(cycle => cycle.off_edge_time.ms() % 4000 == 3000)
   expect station.cycles.all(cycle => not (13s < cycle.off_edge_time < 27s))
   expect station.percent_in_cycles() <= 100 * 400 * station.cycles.size / 4300
@@ -77,7 +77,7 @@ test "a station matches a model of its interrupter" (
   }
 
   samples = sampled(millivolts + List.filled(6, -1200))
-  found = Station("TS-1", samples, Timing { ..timing, spike_window: window * 1ms }).summary
+  found = Station("TS-1", samples, Settings { ..settings, spike_window: window * 1ms }).summary
   expect found.accepted == kept.size and found.rejected == schedule.size - kept.size
   expect (found.averages is none) == kept.is_empty()
   if found.averages is some(averages) {
