@@ -44,6 +44,8 @@ None.
 - A record's first sample counts as a switch-on edge, and so does the end of a glitch or of fast
   wander in an on period. A glitch in an off period ends the part that the reading may come from.
 - If both readings are in the window, the cycle is listed for its off reading.
+- `--min-step` takes up to three decimal places. Levels and steps are compared exactly, unrounded.
+- If a cycle's step is below zero, any off reading is wild.
 - The two levels are found afresh for every 30 s. Such a stretch has no cycles unless they're 5 mV
   apart, and half of its samples are within an eighth of that step of their level, once the wander
   is taken away. Under wander the step is rounded to a millivolt.

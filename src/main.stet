@@ -1,4 +1,4 @@
-// wavesplit --spike-window TIME [--off-delay TIME] [FILE]
+// wavesplit --spike-window TIME [--off-delay TIME] [--off-period TIME] [--min-step MV] [FILE]
 //
 // Reads a survey's log, and prints its cycles, the rejected ones, and each station's averages.
 import cli
@@ -7,6 +7,7 @@ import io
 import system
 import ./measurements { Settings }
 import ./report
+import ./samples { Millivolts }
 import ./station { Station }
 import ./survey_log
 
@@ -18,16 +19,24 @@ claim before io.with_stdout(_) {
 claim never uses Stdout except [io.with_stdout, cli.read, cli.report]
 
 type Delay = Duration where it >= 0s, "can't be negative"
+type OffPeriod = Duration where it > 0s, "has to be above zero"
+type Step = Millivolts where it > 0, "has to be above zero"
 
 // Splits logged waveforms into on and instant-off potentials, and averages them for each station.
 data Options {
   file: cli.File?,           // CSV with the columns station, time_ms and potential_mv
   spike_window: Delay,       // reject a reading this soon after its edge, such as 200ms
   off_delay: Delay = 400ms,  // aim to take each off reading this long after its edge
+  off_period: OffPeriod?,    // reject a cycle that isn't off for about this long, such as 1s
+  min_step: Step?,           // reject a cycle whose step is under this many millivolts, such as 20
 }
 
 Options is cli.Cli {
-  file as "FILE", spike_window as "--spike-window TIME", off_delay as "--off-delay TIME"
+  file as "FILE",
+  spike_window as "--spike-window TIME",
+  off_delay as "--off-delay TIME",
+  off_period as "--off-period TIME",
+  min_step as "--min-step MV"
 }
 
 type Failure { exit_code: u8, message: Text }
@@ -75,7 +84,10 @@ fn read_stations(file: cli.File?, settings: Settings) -> List<Station> {
 
 fn run(options: Options) {
   claim before read_stations(_, settings) {
-    settings.spike_window == options.spike_window and settings.off_delay == options.off_delay
+    settings.spike_window == options.spike_window
+      and settings.off_delay == options.off_delay
+      and settings.off_period == options.off_period
+      and settings.min_step == options.min_step
   }
 
   claim if succeeds {
@@ -83,7 +95,13 @@ fn run(options: Options) {
       and io.printed() == report.format(stations, options.spike_window).bytes
   }
 
-  settings = Settings { spike_window: options.spike_window, off_delay: options.off_delay }
+  settings = Settings {
+    spike_window: options.spike_window,
+    off_delay: options.off_delay,
+    off_period: options.off_period,
+    min_step: options.min_step,
+  }
+
   stations = read_stations(options.file, settings)
   io.with_stdout(print => print(report.format(stations, settings.spike_window))) catch e {
     fail Failure { exit_code: 3, message: "the report is incomplete: {e}" }
@@ -103,6 +121,8 @@ fn main() -> u8 {
     last cli.read<Options> returned given
       and used.spike_window == given.spike_window
       and used.off_delay == given.off_delay
+      and used.off_period == given.off_period
+      and used.min_step == given.min_step
   }
 
   claim if run failed _ { result != 0 }

@@ -644,13 +644,13 @@ test "the off period and the least step have to be above zero" with scenarios {
 type JumpLength = Int where 5 <= it <= 25
 type Jumps = List<JumpLength> where 1 <= it.size <= 6
 type JumpHeight = Int where 5 <= it <= 40
-type OffPeriod = Int where 1 <= it <= 3000
+type OffSetting = Int where 1 <= it <= 3000
 type LeastStep = Int where 1 <= it <= 400  // in tenths of a millivolt
 
 test "each option rejects just the jumps that don't fit it, and changes nothing else in a row" (
   jumps: Jumps,
   height: JumpHeight,
-  off_ms: OffPeriod,
+  off_ms: OffSetting,
   least: LeastStep,
 ) with scenarios {
   millivolts = switched(jumps.flat_map(length => [30, Int(length)]) + [10], [])

@@ -5,14 +5,23 @@ import ./samples { Millivolts, Sample, times_rise }
 import ./splitter { Cycle, are_apart, find_cycles }
 
 pub data Settings {
-  spike_window: Duration,  // how long after an edge the samples are worthless
-  off_delay: Duration,     // how long after its edge the routine aims to take an off reading
+  spike_window: Duration,        // how long after an edge the samples are worthless
+  off_delay: Duration,           // how long after its edge the routine aims to take an off reading
+  off_period: Duration? = none,  // how long the interrupter is set to stay off
+  min_step: Millivolts? = none,  // the least step that a real cycle has
 }
 
 // The switch itself came just before its edge's sample, so the true delay is never shorter.
 pub data Reading { potential: Millivolts, delay: Duration }
 
-pub type Verdict = accepted | off_in_spike | on_in_spike | off_wild | on_wild
+pub type Verdict =
+  | accepted
+  | off_in_spike
+  | on_in_spike
+  | wrong_off_period(length: Duration)
+  | step_too_small
+  | off_wild
+  | on_wild
 
 pub data Measurement {
   off_edge_time: Duration,
@@ -28,6 +37,14 @@ fn reading(sample: Sample, edge: Sample) -> Reading {
   Reading { potential: sample.potential, delay: sample.time - edge.time }
 }
 
+fn gap_before(record: [Sample], at: Int) -> Duration { record[at].time - record[at - 1].time }
+
+// Each switch came at some time in the gap before its edge, so a length may be out by that much.
+fn fits(length: Duration, gap: Duration, setting: Duration) -> Bool {
+  error = (i128(length.micros()) - setting.micros()).abs()
+  10 * (error - gap.micros()) <= setting.micros()
+}
+
 fn is_wild(sample: Sample, period: [Sample], step: HalfMicrovolts, spike_window: Duration) -> Bool {
   level = levels.level_at(period, sample.time, spike_window)
   2 * (in_half_microvolts(sample.potential) - level).abs() > step
@@ -39,44 +56,74 @@ spec fn strays(sample: Sample, period: [Sample], step: Int, window: Duration) ->
   not (-step <= 2 * height <= step)
 }
 
-// Whether a cycle is rejected for the first reason that applies, and accepted if none does.
-spec fn is_fair(verdict: Verdict, record: [Sample], cycle: Cycle, window: Duration) -> Bool {
+// Whether an off period is out by more than a tenth of the setting, plus the longer of the gaps
+// before its two edges.
+spec fn is_mistimed(record: [Sample], cycle: Cycle, setting: Duration) -> Bool {
   if not cycle.lies_in(0, record.size) { return false }
+  excess = (record[cycle.next_edge].time - record[cycle.off_edge].time).micros() - setting.micros()
+  [cycle.off_edge, cycle.next_edge].all(edge => {
+    allowed = setting.micros() + 10 * (record[edge].time - record[edge - 1].time).micros()
+    not (-allowed <= 10 * excess <= allowed)
+  })
+}
+
+// Whether a cycle is rejected for the first reason that applies, and accepted if none does.
+spec fn is_fair(verdict: Verdict, record: [Sample], cycle: Cycle, settings: Settings) -> Bool {
+  if not cycle.lies_in(0, record.size) { return false }
+  window = settings.spike_window
   on_period = record[cycle.start..cycle.off_edge]
   off_period = record[cycle.off_edge..cycle.next_edge]
   step = step_of(on_period, off_period, window)
 
+  // Each of these includes those above it.
   off_is_clear = record[cycle.off].time - off_period[0].time > window
   are_clear = off_is_clear and record[cycle.on].time - on_period[0].time > window
-  off_strays = strays(record[cycle.off], off_period, step, window)
-  on_strays = strays(record[cycle.on], on_period, step, window)
+  is_timely =
+    are_clear and not (settings.off_period is some(setting) and is_mistimed(record, cycle, setting))
+  is_large = is_timely and not (settings.min_step is some(least) and step < 2 * least.units)
+  off_is_sound = is_large and not strays(record[cycle.off], off_period, step, window)
+  are_sound = off_is_sound and not strays(record[cycle.on], on_period, step, window)
 
   match verdict {
     :off_in_spike => not off_is_clear
     :on_in_spike => off_is_clear and not are_clear
-    :off_wild => are_clear and off_strays
-    :on_wild => are_clear and not off_strays and on_strays
-    :accepted => are_clear and not off_strays and not on_strays
+    :wrong_off_period(length) =>
+      are_clear and not is_timely and length == record[cycle.next_edge].time - off_period[0].time
+    :step_too_small => is_timely and not is_large
+    :off_wild => is_large and not off_is_sound
+    :on_wild => off_is_sound and not are_sound
+    :accepted => are_sound
   }
 }
 
-fn judge(record: [Sample], cycle: Cycle, spike_window: Duration) -> Verdict {
+fn judge(record: [Sample], cycle: Cycle, settings: Settings) -> Verdict {
   require cycle.lies_in(0, record.size)
-  claim is_fair(result, record, cycle, spike_window)
+  claim is_fair(result, record, cycle, settings)
 
+  spike_window = settings.spike_window
   (on, off) = (record[cycle.on], record[cycle.off])
   on_period = record[cycle.start..cycle.off_edge]
   off_period = record[cycle.off_edge..cycle.next_edge]
   if is_in_spike(off.time - off_period[0].time, spike_window) { return :off_in_spike }
   if is_in_spike(on.time - on_period[0].time, spike_window) { return :on_in_spike }
 
+  if settings.off_period is some(setting) {
+    length = record[cycle.next_edge].time - record[cycle.off_edge].time
+    gap = max(gap_before(record, cycle.off_edge), gap_before(record, cycle.next_edge))
+    if not fits(length, gap, setting) { return :wrong_off_period(length) }
+  }
+
   step = levels.step_between(on_period, off_period, spike_window)
+  if settings.min_step is some(least) and step < in_half_microvolts(least) {
+    return :step_too_small
+  }
+
   if is_wild(off, off_period, step, spike_window) { return :off_wild }
   if is_wild(on, on_period, step, spike_window) { return :on_wild }
   :accepted
 }
 
-fn measure(record: [Sample], cycle: Cycle, spike_window: Duration) -> Measurement {
+fn measure(record: [Sample], cycle: Cycle, settings: Settings) -> Measurement {
   require cycle.lies_in(0, record.size)
 
   Measurement {
@@ -84,12 +131,17 @@ fn measure(record: [Sample], cycle: Cycle, spike_window: Duration) -> Measuremen
     sample_count: cycle.next_edge - cycle.start,
     on: reading(record[cycle.on], record[cycle.start]),
     off: reading(record[cycle.off], record[cycle.off_edge]),
-    verdict: judge(record, cycle, spike_window),
+    verdict: judge(record, cycle, settings),
   }
 }
 
 // What a cycle's measurement has to say, in terms of the record alone.
-spec fn describes(measured: Measurement, record: [Sample], cycle: Cycle, window: Duration) -> Bool {
+spec fn describes(
+  measured: Measurement,
+  record: [Sample],
+  cycle: Cycle,
+  settings: Settings,
+) -> Bool {
   if not cycle.lies_in(0, record.size) { return false }
   on_delay = record[cycle.on].time - record[cycle.start].time
   off_delay = record[cycle.off].time - record[cycle.off_edge].time
@@ -98,7 +150,7 @@ spec fn describes(measured: Measurement, record: [Sample], cycle: Cycle, window:
     and measured.sample_count == cycle.next_edge - cycle.start
     and measured.on == Reading { potential: record[cycle.on].potential, delay: on_delay }
     and measured.off == Reading { potential: record[cycle.off].potential, delay: off_delay }
-    and is_fair(measured.verdict, record, cycle, window)
+    and is_fair(measured.verdict, record, cycle, settings)
 }
 
 spec fn is_in_a_cycle(cycles: [Cycle], at: Int) -> Bool {
@@ -139,7 +191,7 @@ pub fn measure_record(record: [Sample], settings: Settings) -> List<Measurement>
   claim before find_cycles(given, off_delay) { given == record and off_delay == settings.off_delay }
   claim last find_cycles returned cycles
     and result.size == cycles.size
-    and every i, cycle in cycles { describes(result[i], record, cycle, settings.spike_window) }
+    and every i, cycle in cycles { describes(result[i], record, cycle, settings) }
 
   claim every measured in result { measured.is_judged_by(settings.spike_window) }
 
@@ -164,5 +216,5 @@ pub fn measure_record(record: [Sample], settings: Settings) -> List<Measurement>
 
   found = find_cycles(record, settings.off_delay)
   proof lengths_add_up(found, record.size)
-  found.map(cycle => measure(record, cycle, settings.spike_window))
+  found.map(cycle => measure(record, cycle, settings))
 }

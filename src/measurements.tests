@@ -63,3 +63,31 @@ test "whatever is logged in place of a reading, what's averaged is within half a
     expect cycle.is_accepted() == is_sound
   }
 }
+
+fn verdict_of(record: [Sample], off_period: Duration?, min_step: Millivolts?) -> Verdict {
+  settings = Settings { spike_window: 200ms, off_delay: 400ms, off_period, min_step }
+  [cycle] = measure_record(record, settings) else panic("the record has one cycle")
+  cycle.verdict
+}
+
+test "a cycle is rejected for the first reason that applies" {
+  var record = sampled(interrupted([300, 100, 50]))
+  record[224].potential = -1400
+  expect verdict_of(record, 1s, 300) == :on_wild
+
+  record[340].potential = 0
+  expect verdict_of(record, 1s, 300) == :off_wild
+  expect verdict_of(record, 1s, 300.001) == :step_too_small
+  expect verdict_of(record, 2s, 300.001) == :wrong_off_period(1s)
+  expect verdict_of(record[290..], 2s, 300.001) == :on_in_spike
+}
+
+test "an off period is allowed the longer of the gaps before its edges, to the microsecond" {
+  // The gap before one edge is 20 ms, and the off period lasts 1,010 ms.
+  var record = sampled(interrupted([300, 101, 50]))
+  record.remove(each(299, 400))
+  expect verdict_of(record, 900ms, none) == :accepted
+  expect verdict_of(record, 900ms - 1us, none) == :wrong_off_period(1010ms)
+  expect verdict_of(record, 1_144_444us, none) == :accepted
+  expect verdict_of(record, 1_144_445us, none) == :wrong_off_period(1010ms)
+}

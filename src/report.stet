@@ -65,6 +65,8 @@ spec fn shows_rejection(row: [Text], name: Str, index: Int, cycle: Measurement) 
       :accepted => false
       :off_in_spike => row[3] == "off sample {milliseconds(cycle.off.delay)} ms after its edge"
       :on_in_spike => row[3] == "on sample {milliseconds(cycle.on.delay)} ms into its period"
+      :wrong_off_period(length) => row[3] == "off period of {milliseconds(length)} ms"
+      :step_too_small => row[3] == "step too small"
       :off_wild => row[3] == "off sample is wild"
       :on_wild => row[3] == "on sample is wild"
     }
@@ -95,6 +97,8 @@ fn rejected_rows(station: Station) -> List<Row> {
       :accepted => continue
       :off_in_spike => "off sample {milliseconds(cycle.off.delay)} ms after its edge"
       :on_in_spike => "on sample {milliseconds(cycle.on.delay)} ms into its period"
+      :wrong_off_period(length) => "off period of {milliseconds(length)} ms"
+      :step_too_small => "step too small"
       :off_wild => "off sample is wild"
       :on_wild => "on sample is wild"
     }
