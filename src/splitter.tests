@@ -551,3 +551,71 @@ test "noise and wander together make no cycle" {
 
   expect fooled == []
 }
+
+// A slow logger and an interrupter. The periods are in samples.
+table SlowRig  | gap: Duration | on: Size | off: Size {
+  one_a_second | 1s            | 12       | 3
+  sparse       | 1s            | 8        | 4
+  brief        | 1s            | 8        | 2
+  two_a_second | 500ms         | 24       | 6
+  long         | 500ms         | 54       | 6
+  short        | 500ms         | 6        | 2
+  hurried      | 250ms         | 6        | 3
+}
+
+// How far through its edge a sample is, in percent.
+type Progress = Int where 30 <= it <= 70
+type Progresses = List<Progress> where it.size > 0
+
+// The first sample of each period is caught partway through its edge. The progresses repeat.
+fn SlowRig.millivolts(self, cycle_count: Int, progresses: [Progress]) -> List<Int> {
+  periods = List.filled_by(2 * cycle_count + 1, i => if i % 2 == 0 { @on } else { @off })
+  var millivolts = interrupted(periods), edge = 0
+  for i in 0..2 * cycle_count {
+    edge += periods[i]
+    (before, after) = (millivolts[edge - 1], millivolts[edge])
+    millivolts[edge] = before + (after - before) * progresses[i % progresses.size] / 100
+  }
+
+  millivolts
+}
+
+test "a sample partway through each edge costs no cycle, and is never a reading" (
+  cycle_count: CycleCount,
+  progresses: Progresses,
+  legs: Legs,
+  seed: u8,
+) {
+  rig = each(SlowRig.all)
+
+  // The noise is 1% of the step. Several cycles also get wander, of up to 2.5% in each gap.
+  millivolts = with_noise(rig.millivolts(cycle_count, progresses), seed, 3)
+  slowed = legs.map(leg => Leg { ..leg, percent: leg.percent * 250 / rig.gap.ms() })
+  record = with_wander(millivolts, rig.gap, slowed, speed: if cycle_count > 1 { 1 } else { 0 })
+
+  found = find_cycles(record, 400ms)
+  expect found.size == cycle_count
+  for i, cycle in found {
+    start = i * (rig.on + rig.off)
+    (off_edge, next_edge) = (start + rig.on, start + rig.on + rig.off)
+    expect cycle.off_edge - off_edge is 0 | 1 and cycle.next_edge - next_edge is 0 | 1
+    expect start < cycle.on < off_edge < cycle.off < next_edge
+  }
+}
+
+// Each sample keeps most of the last one's noise, so it's often halfway between its neighbors. That
+// fools the routine now and then, and these logs have fixed seeds to show if it does so more often.
+test "noise that drifts in a slow log seldom makes a cycle" {
+  (count, gap, most) = each((20, 1s, 5), (120, 1s, 7), (30, 500ms, 13))
+  var found = 0
+  for seed in 0..200_000 / count {
+    var record = noise_alone(count, gap, seed)
+    for i in 1..count {
+      record[i].potential += Millivolts.units((record[i - 1].potential.units + 900_000) * 9 / 10)
+    }
+
+    found += find_cycles(record, 400ms).size
+  }
+
+  expect found <= most
+}
