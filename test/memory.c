@@ -55,16 +55,18 @@ static size_t fullest_stretch(int64_t *times) {
   return 2 * half;
 }
 
-/* An interrupter under wander, spikes and noise, with a few potentials at the ends of the range. */
+/* An interrupter with spikes or sloped edges, under wander and noise. A few potentials are at the
+ * ends of the range. */
 static void draw_potentials(int64_t *potentials, size_t count) {
   int64_t step = steps[below(COUNT_OF(steps))], noise = step >> below(12), wander = 0, pace = 0;
   size_t on = 1 + below(below(2) ? 8 : 80), off = 1 + below(below(2) ? 8 : 30), i;
-  int spikes = below(2), wanders = below(3), is_wild = below(8) == 0;
+  int spikes = below(2), wanders = below(3), is_wild = below(8) == 0, slopes = below(2);
 
   for (i = 0; i < count; i++) {
     size_t phase = i % (on + off);
     int64_t level = phase < on ? 0 : step;
     if (spikes && (phase == 0 || phase == on)) level += phase == 0 ? -step : step;
+    else if (slopes && (phase == 0 || phase == on)) level = step / 2;
     if (wanders && below(40) == 0) pace = step / 1000 * ((int64_t)below(41) - 20);
     if (llabs(wander + pace) < INT64_MAX / 4) wander += pace;
 
