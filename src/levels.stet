@@ -28,12 +28,38 @@ spec fn twice_median(values: [Int]) -> Int {
   ranked(values, (values.size - 1) / 2) + ranked(values, values.size / 2)
 }
 
+proof fn sorting_ranks(ordered: [Int], values: [Int], place: Int) {
+  require is_permutation(ordered, values), ordered.sorted((a, b) => a < b)
+  require 0 <= place < ordered.size
+  claim ranked(values, place) == ordered[place]
+
+  value = ordered[place]
+  prove ordered[place..].count(other => other < value) == 0
+  prove ordered[..place + 1].count(other => other <= value) == place + 1
+  prove is_ranked(ordered, place, value)
+  prove is_ranked(values, place, value)
+  prove values.has(value)
+
+  // No other value has that place.
+  found = ranked(values, place)
+  prove is_ranked(values, place, found)
+  prove if found < value {
+    values.count(other => other <= found) <= values.count(other => other < value)
+  }
+
+  prove if value < found {
+    values.count(other => other <= value) <= values.count(other => other < found)
+  }
+}
+
 fn median(microvolts: [Int]) -> HalfMicrovolts {
   require not microvolts.is_empty()
   claim result == twice_median(microvolts)
 
   var ordered = copy microvolts
   ordered.sort_by_int(value => value)
+  proof sorting_ranks(ordered, microvolts, (ordered.size - 1) / 2)
+  proof sorting_ranks(ordered, microvolts, ordered.size / 2)
   i128(ordered[(ordered.size - 1) / 2]) + ordered[ordered.size / 2]
 }
 
