@@ -1,6 +1,6 @@
 #!/bin/sh
 # A long survey: two stations, logged together at 1 kHz for 1,000 cycles. Each edge has a spike,
-# and every tenth off period lasts only 100 ms.
+# and every tenth off period lasts only 100 ms. In another tenth, a lead slips on the off reading.
 set -eu
 
 awk 'BEGIN {
@@ -10,17 +10,19 @@ awk 'BEGIN {
     off_ends = int(t / 2000) % 10 == 9 ? 1600 : 2000
     if (phase >= 1500 && phase < off_ends) level = phase < 1580 ? -400 : -900
     else level = phase < 80 ? -1700 : -1200
+    if (int(t / 2000) % 10 == 4 && phase == 1874) level = 0
     print "near," t "," level
     print "far," t "," level / 2
   }
-}' | "$PROGRAM" --spike-window 200ms > report
+}' | "$PROGRAM" --spike-window 200ms --off-period 500ms --min-step 150 > report
 
 cat > expected <<'END'
 station  records  in cycles  accepted  rejected  mean on mV  mean off mV
-near           1        99%       900       100   -1200.000     -900.000
-far            1        99%       900       100    -600.000     -450.000
+near           1        99%       800       200   -1200.000     -900.000
+far            1        99%       800       200    -600.000     -450.000
 
-1800 accepted, 200 rejected, with a spike window of 200 ms
+1600 accepted, 400 rejected, with a spike window of 200 ms
 END
 tail -n 5 report | diff expected -
 test "$(grep -c 'off sample 74 ms after its edge' report)" = 200
+test "$(grep -c 'off sample is wild' report)" = 200
