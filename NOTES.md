@@ -1,7 +1,10 @@
 # Notes
 
 ## Open questions about the spec
-None.
+- **Should a lone cycle count, if a slow log has a halfway sample in each of its edges?** A burst of
+  noise or a swell can have that very shape, so such cycles can't be won back with strictly no more
+  false ones. It counts if its record is clean and lies within a minute of it, and may otherwise be
+  lost. The alternative is to ask for two cycles, which costs most such records of one.
 
 ## Rules that always hold
 1. Every sample that the C routine points to is inside the record.
@@ -58,6 +61,9 @@ None.
   longer, and the change then slows. Below five samples a second, fewer samples are allowed, and
   where they're over 150 ms apart, half of the step is needed. The period after a gradual change is
   in no cycle.
+- From one to about six samples a second, a single sample partway through an edge counts with the
+  nearer level, if the log plainly switches within a minute of it. If a period has just one sample at
+  its level, between two halfway ones, all three are that period, and the middle one is its reading.
 - Where the levels wander, a potential that's a quarter of the step from its level for over 400 ms
   is in no cycle, unless that's the spike after an edge, which may last up to 2 s.
 - A gap begins a new record if it's over 50 ms, and over 2.5 times a gap beside it. A station's

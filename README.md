@@ -1,13 +1,13 @@
 # Interrupter Waveform Splitter
 Splits the pipe potentials that were logged in an interrupted survey into an on and an instant-off
 reading for each cycle. An older C routine, in legacy/, finds the switching edges and chooses the
-samples. The command rejects each cycle that has a reading inside the survey's spike window, and
-averages the rest for each test station.
+samples. The command rejects each cycle that has a reading inside the survey's spike window, has a
+wild reading, or doesn't fit the survey's limits, and averages the rest for each test station.
 
 ## Running it
 Build it with `stet build`, which needs a C compiler. Keep tmp/main.foreign beside the program.
 
-    tmp/main --spike-window 250ms examples/survey.csv
+    tmp/main --spike-window 250ms --off-period 1s --min-step 20 examples/survey.csv
 
 ```text
 Cycles
@@ -36,6 +36,10 @@ Each station's times have to rise.
 - `--spike-window` is how long after an edge the samples are worthless. It has no default.
 - `--off-delay` is how long after its edge the routine aims to take an off reading, 400ms by default.
   It takes the reading sooner in a short off period. Keep it longer than the spike window.
+- `--off-period` is how long the interrupter is set to stay off, and `--min-step` is the least step
+  that a real cycle has, in millivolts, such as 20 or 12.5. Each may be given alone, and has to be
+  above zero. **Give both.** Without them, a slipped lead or any sudden jump of 5 mV can be accepted
+  as a cycle. They never change which cycles are found, or their readings.
 - `records` counts a station's unbroken runs of logging, and `in cycles` is the share of its samples
   that lie in a cycle. A low share means that the interrupter stood still, or that noise or fast
   wander hid the step. Only whole cycles count, so a little is left over at each record's ends.
@@ -43,13 +47,39 @@ Each station's times have to rise.
 It exits with 0 after a report, even if cycles were rejected, with 1 for an invalid log, 2 for a bad
 option or an unreadable file, and 3 if the report couldn't be written.
 
+## Why a cycle is rejected
+The *level* at a sample is the median of the samples of its own period that are within a second of
+it, inclusive, and clear of the spike window. A cycle's *step* is the level at its off period's first
+clear sample, less the level at its on period's last sample. The first reason that applies is listed:
+
+1. `off sample 100 ms after its edge`, or `on sample 60 ms into its period`. The reading is inside
+   the spike window.
+2. `off period of 600 ms`. The time from the off edge to the next edge differs from `--off-period` by
+   more than a tenth of that, plus the longer of the sample gaps just before those two edges.
+3. `step too small`. The step is under `--min-step`.
+4. `off sample is wild`, and then `on sample is wild`. The reading is more than half of the step from
+   the level at it. This needs no option.
+
+A rejected cycle keeps its number and its logged readings, and counts toward `in cycles`.
+
+## Setting up a survey
+- **Set the off delay longer than the interrupters' spread.** If they're out of step, the off edge is
+  the change that crosses halfway, and a rectifier may still be on after it.
+- **Log at least four samples a second.** A slower log is reported on, and never refused, but wander
+  may then make a cycle or cost one.
+- **A change that takes over about a second is wander.** One sample partway through an edge is fine,
+  down to one sample a second. But at two a second or fewer, an edge with two makes no cycle.
+- **A lost cycle is better than a false one,** since `in cycles` shows the loss. So a short, slow and
+  noisy record may lose some, above all if its off periods are two samples at one a second.
+
 ## Wander
 Earth currents and stray currents move the on and off levels together. The routine follows that, and
 takes only a sudden step for a switch. The readings are still the logged samples, uncorrected. There
 are two limits:
 
 - **The levels may wander by up to a tenth of the step each second,** however far. With a step of
-  100 mV, that's 10 mV a second. Faster wander may cost cycles, and `in cycles` shows that.
+  100 mV, that's 10 mV a second. Faster wander may cost cycles, and `in cycles` shows that. Even
+  slower wander may tip a cycle that's near the limit on its off period, its step or a wild reading.
 - **A sudden jump of stray current can't be told from a switch.** Sudden means within about half a
   second, or a few samples, so log at least four samples a second where there's stray current.
 
@@ -79,7 +109,10 @@ Nothing is proved about the C routine. It runs in a sandbox, and its answers are
   passes the checks is one of the station's cycles, and no other is. A flat cycle with a step of 5 mV
   or more always passes the check of its potentials.
 - Each cycle is measured once, from the very samples that the routine chose.
-- A cycle is accepted exactly when both readings come later than the spike window after their edges.
+- A cycle is rejected for the first of the four reasons above that applies, by the options that were
+  given, and is accepted exactly when none does. Its levels and its step are exact.
+- `--off-period` and `--min-step` play no part in what the routine is asked, in which of its answers
+  are kept, or in their readings.
 - A station's means are those of its accepted cycles, to the nearest microvolt. Rejected cycles can't
   move them, and a station with no accepted cycle has none.
 - A station's two counts are the numbers of its accepted and its rejected cycles.
@@ -93,7 +126,7 @@ Nothing is proved about the C routine. It runs in a sandbox, and its answers are
   The waveforms are made up. They have from 1 to 1,000 samples a second, and wander up to the limit.
   Some combine steps of 10 mV to 1 V, polarisation of up to 20% of the step, spikes of 400%, noise
   and hum of 5% each, and samples up to a fifth of a gap early or late. Others have a burst of strong
-  hum, or an interrupter that starts late and stops early.
+  hum, an interrupter that starts late and stops early, or a sample partway through each edge.
 - That steady noise and wander make no cycle, and that the check of the potentials keeps real ones
   that aren't flat. Its eighth of the step is only tested too.
 - That the routine stays inside its memory, on uneven and extreme times. test/memory.sh does that
@@ -102,10 +135,14 @@ Nothing is proved about the C routine. It runs in a sandbox, and its answers are
   potential, and the report's headings, layout and way of writing a time.
 
 **Known to go wrong,** on made-up waveforms. These give a wrong average with no warning:
-- A wild value, as from a slipped lead, is accepted if it falls on a reading. One that's less
-  negative, and lasts, makes a cycle of its own.
-- With no interrupter running, a burst of noise in a quiet log often makes cycles. So does wander,
-  if the logger rounds to 5 mV or more. Distrust a cycle whose step is unusually small.
+- A slip that fills most of a second around a reading, or half of the samples that give its level,
+  becomes that level, and so isn't wild. Nor is a reading that's out by half of the step or less.
+- A slow log has few samples for a level. With two, a slip has to be over twice the step to be sure
+  of being wild. With one, as where samples are over a second apart, no slip is.
+- A slip just before an edge that has a partway sample can make that sample a reading.
+- A slip in an on period, or a burst of noise in a quiet log, makes a cycle that's accepted if it
+  happens to fit both options. Without them that's common, and so are cycles from wander, if the
+  logger rounds to 5 mV or more.
 - At one sample a second, steady noise makes a cycle about once in 100 hours of logging, and more
   often in a slower log.
 - Below four samples a second, wander that turns every 2 or 3 s can make a cycle.
@@ -118,6 +155,9 @@ These lose cycles, or misplace an edge:
   its level. At one sample a second, with all the faults above, under 1 record in 100 loses some, and
   more do with more noise. If such a log's off periods have only two samples, a spike often hides
   them, and noise or polarisation may hide a short record's.
+- In a slow log, a sample partway through each edge can still cost cycles: under wander near the
+  limit, under strong polarisation, or if there's only one cycle and it's noisy or in a long record.
+- At one sample a second, a slip may cost the cycles in its 30 s.
 - An edge can move by a sample, if that sample is near halfway between the levels. That takes a
   sloped edge with noise, or polarisation as large as the sudden step.
 - A spike that stays flat for 300 ms or more, or that fills most of a short period, can be taken for
