@@ -34,19 +34,16 @@ proof fn sorting_ranks(ordered: [Int], values: [Int], place: Int) {
   claim ranked(values, place) == ordered[place]
 
   value = ordered[place]
-  prove ordered[place..].count(other => other < value) == 0
-  prove ordered[..place + 1].count(other => other <= value) == place + 1
   prove is_ranked(ordered, place, value)
-  prove is_ranked(values, place, value)
-  prove values.has(value)
 
-  // No other value has that place.
+  // No smaller value has that place.
   found = ranked(values, place)
   prove is_ranked(values, place, found)
   prove if found < value {
     values.count(other => other <= found) <= values.count(other => other < value)
   }
 
+  // The same goes for a larger one.
   prove if value < found {
     values.count(other => other <= value) <= values.count(other => other < found)
   }
@@ -58,6 +55,8 @@ fn median(microvolts: [Int]) -> HalfMicrovolts {
 
   var ordered = copy microvolts
   ordered.sort_by_int(value => value)
+
+  // Each of the middle two is where its rank says.
   proof sorting_ranks(ordered, microvolts, (ordered.size - 1) / 2)
   proof sorting_ranks(ordered, microvolts, ordered.size / 2)
   i128(ordered[(ordered.size - 1) / 2]) + ordered[ordered.size / 2]
