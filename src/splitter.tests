@@ -619,3 +619,10 @@ test "noise that drifts in a slow log seldom makes a cycle" {
 
   expect found <= most
 }
+
+test "the on level, before and after some wander, isn't taken for both levels" {
+  recording = Recording { rig: :common, flaw: :spike, starts_off: false, cycle_count: 1, seed: 0 }
+  legs = [0, -7, -9].map(percent => Leg { percent, seconds: 2 })
+  record = with_wander(recording.millivolts(), 100ms, legs)
+  expect switches_of(find_cycles(record, 400ms)) == recording.switches()
+}
