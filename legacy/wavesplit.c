@@ -659,6 +659,28 @@ static void mark_steadied(span stretch, const double *steadied, levels at) {
   }
 }
 
+/* How many times a marked span changes suddenly from one level to the other. */
+static size_t count_switches(span samples, double step) {
+  run before = {0, 0, UNKNOWN}, next;
+  size_t count = 0, at = 0;
+
+  while (next_steady_run(samples.times, samples.states, &at, samples.count, &next)) {
+    count += is_change(before, next) && !is_gradual_change(samples, before, next, step);
+    before = next;
+  }
+
+  return count;
+}
+
+/* Whether a marked stretch's two levels may both be the on level, before and after some wander. It
+ * then shows a single switch, and the real off period lies far above, like a long spike. */
+static int may_hide_off_period(span stretch, const double *sorted, levels at) {
+  size_t high = stretch.count / 16;
+
+  return high >= MIN_STRAY_SAMPLES && sorted[stretch.count - high] > at.threshold + 2 * at.step &&
+         count_switches(stretch, at.step) == 1;
+}
+
 /* Marks a stretch of one sample or more by its own two levels, and returns their step. Returns 0
  * if there aren't two. `work` has room for four times the stretch's samples. */
 static double mark_stretch(span stretch, double *work) {
@@ -676,7 +698,8 @@ static double mark_stretch(span stretch, double *work) {
   /* Levels that hold still are known exactly, and following them would only add error. */
   if (has_fixed) {
     mark(stretch, fixed);
-    if (levels_hold_still(stretch, fixed) && share_held(stretch, fixed.step) > 0) {
+    if (levels_hold_still(stretch, fixed) && share_held(stretch, fixed.step) > 0 &&
+        !may_hide_off_period(stretch, work, fixed)) {
       return fixed.step >= MIN_STEP ? fixed.step : 0;
     }
   }
@@ -722,19 +745,6 @@ static void unmark_doubtful_changes(span record, const float *steps) {
 
     before = next;
   }
-}
-
-/* How many times a marked span changes suddenly from one level to the other. */
-static size_t count_switches(span samples, double step) {
-  run before = {0, 0, UNKNOWN}, next;
-  size_t count = 0, at = 0;
-
-  while (next_steady_run(samples.times, samples.states, &at, samples.count, &next)) {
-    count += is_change(before, next) && !is_gradual_change(samples, before, next, step);
-    before = next;
-  }
-
-  return count;
 }
 
 /* Marks a part of the record by the levels of the samples `around` it, and writes their step for
