@@ -1,10 +1,7 @@
 # Notes
 
 ## Open questions about the spec
-- **Should a lone cycle count, if a slow log has a halfway sample in each of its edges?** A burst of
-  noise or a swell can have that very shape, so such cycles can't be won back with strictly no more
-  false ones. It counts if its record is clean and lies within a minute of it, and may otherwise be
-  lost. The alternative is to ask for two cycles, which costs most such records of one.
+None.
 
 ## Rules that always hold
 1. Every sample that the C routine points to is inside the record.
@@ -12,6 +9,9 @@
 3. A cycle is rejected for the first of these that applies, and accepted if none does. README.md
    defines them.
    - Its off reading or its on reading is inside the spike window, whose very end is inside it.
+     With `--mains`, the window is 25 ms longer than was given, here and wherever else it's used.
+   - With `--mains`, a gap of over 5 ms overlaps either reading's mains period.
+   - With `--mains`, either reading is 25 ms or less before the edge that ends its period.
    - Its off period doesn't fit `--off-period`, if that's given.
    - Its step is under `--min-step`, if that's given.
    - Its off reading is wild, or else its on reading is.
@@ -26,12 +26,19 @@
 9. From four samples a second, wander of up to a tenth of the step each second, however far it goes,
    changes neither which cycles are found nor which are accepted. But it may tip a cycle that's near
    the limit on its off period, its step or a wild reading.
-10. A reading is the logged sample, with no correction for wander.
+10. A reading is the logged sample, or with `--mains` that sample's smoothed potential. It has no
+    correction for wander.
 11. `--off-period` and `--min-step` never change which cycles are found, or their readings.
 12. With interrupters out of step, the off edge is the change that crosses halfway.
 13. A change that takes over about a second is wander.
 14. A log of under four samples a second is reported on, and never refused.
 15. A lost cycle is better than a false one.
+16. With `--mains`, no sample from inside the spike window that was given, or from outside the
+    reading's own on or off period, has any share in an accepted reading.
+17. With `--mains`, from 1,000 evenly spaced samples a second, a steady sine wave at that frequency,
+    of up to twenty times the step, neither hides nor makes a cycle. Rounding aside, under a
+    thousandth of it is left in a reading.
+18. Without `--mains`, nothing is smoothed, and neither the report nor its speed depends on it.
 
 ## Other rules that a user would notice
 - A cycle is an on period, an off period and the next switch-on edge. An off period that either end
@@ -46,6 +53,7 @@
   sample that's at least the off delay after its edge, but no later than three quarters through.
 - A record's first sample counts as a switch-on edge, and so does the end of a glitch or of fast
   wander in an on period. A glitch in an off period ends the part that the reading may come from.
+- With `--mains`, it's a record's first smoothed sample that counts as that edge.
 - If both readings are in the window, the cycle is listed for its off reading.
 - `--min-step` takes up to three decimal places. Levels and steps are compared exactly, unrounded.
 - If a cycle's step is below zero, any off reading is wild.
@@ -64,6 +72,9 @@
 - From one to about six samples a second, a single sample partway through an edge counts with the
   nearer level, if the log plainly switches within a minute of it. If a period has just one sample at
   its level, between two halfway ones, all three are that period, and the middle one is its reading.
+- A lone cycle with a halfway sample in each of its edges counts if its record is clean and lies
+  within a minute of it, though a burst of noise or a swell can have that very shape. Otherwise it
+  may be lost.
 - Where the levels wander, a potential that's a quarter of the step from its level for over 400 ms
   is in no cycle, unless that's the spike after an edge, which may last up to 2 s.
 - A gap begins a new record if it's over 50 ms, and over 2.5 times a gap beside it. A station's
