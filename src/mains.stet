@@ -1,0 +1,64 @@
+// Takes the mains hum out of a record, by averaging over one mains period.
+
+import ./samples { Millivolts, Sample, times_rise }
+
+pub type Mains = Int where it == 50 or it == 60, "has to be 50 or 60"
+
+fn period_of(mains: Mains) -> Duration {
+  if mains == 50 { 20ms } else { 16_667us }
+}
+
+// Twice the area under the line between two samples, in microvolts times microseconds.
+fn trapezoid(from: Sample, to: Sample) -> i128 {
+  (i128(from.potential.units) + to.potential.units) * (to.time.micros() - from.time.micros())
+}
+
+// The mean over a period that starts on the line from `before` to `after`, `width` ahead of
+// `after`. `rest` is the sum of the trapezoids from there on.
+fn mean(
+  before: Sample,
+  after: Sample,
+  width: Duration,
+  rest: i128,
+  period: Duration,
+) -> Millivolts {
+  require before.time < after.time, period > 0s
+
+  // The line's share is a rectangle less a triangle, and only the triangle can have a fraction.
+  gap = after.time.micros() - before.time.micros()
+  rectangle = 2 * i128(after.potential.units) * width.micros()
+  scaled = (i128(after.potential.units) - before.potential.units) * width.micros() * width.micros()
+  triangle = scaled.floor_div(gap)
+
+  // Any fraction rounds as a half would. Multiplying through by the gap instead could overflow.
+  halves = 2 * (rest + rectangle - triangle) - (if triangle * gap == scaled { 0 } else { 1 })
+  Millivolts.units(Int(halves.div_round(4 * period.micros(), :half_even) else never))
+}
+
+// Gives each sample the mean over the mains period that ends at it, with the samples joined by
+// straight lines. Those that are less than a period after the first are left out.
+pub fn smooth(record: [Sample], mains: Mains) -> List<Sample> {
+  proved require times_rise(record)
+
+  period = period_of(mains)
+  var smoothed = List<Sample>()
+  smoothed.reserve(record.size)
+
+  // The first sample after the period's start, and the sum of the trapezoids from it to the end.
+  var inside = 0, area: i128 = 0
+  for at in 1..record.size {
+    time = record[at].time
+    area += trapezoid(record[at - 1], record[at])
+    while time - record[inside].time >= period {
+      area -= trapezoid(record[inside], record[inside + 1])
+      inside += 1
+    }
+
+    if inside == 0 { continue }
+    width = period - (time - record[inside].time)
+    potential = mean(record[inside - 1], record[inside], width, area, period)
+    smoothed.push(Sample { time, potential })
+  }
+
+  smoothed
+}
