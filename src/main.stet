@@ -1,10 +1,12 @@
-// wavesplit --spike-window TIME [--off-delay TIME] [--off-period TIME] [--min-step MV] [FILE]
+// wavesplit --spike-window TIME [--off-delay TIME] [--off-period TIME] [--min-step MV]
+//   [--mains HZ] [FILE]
 //
 // Reads a survey's log, and prints its cycles, the rejected ones, and each station's averages.
 import cli
 import csv
 import io
 import system
+import ./mains { Mains }
 import ./measurements { Settings }
 import ./report
 import ./samples { Millivolts }
@@ -29,6 +31,7 @@ data Options {
   off_delay: Delay = 400ms,  // aim to take each off reading this long after its edge
   off_period: OffPeriod?,    // reject a cycle that isn't off for about this long, such as 1s
   min_step: Step?,           // reject a cycle whose step is under this many millivolts, such as 20
+  mains: Mains?,             // take out hum at this frequency, which is 50 or 60
 }
 
 Options is cli.Cli {
@@ -36,7 +39,8 @@ Options is cli.Cli {
   spike_window as "--spike-window TIME",
   off_delay as "--off-delay TIME",
   off_period as "--off-period TIME",
-  min_step as "--min-step MV"
+  min_step as "--min-step MV",
+  mains as "--mains HZ"
 }
 
 type Failure { exit_code: u8, message: Text }
@@ -88,11 +92,13 @@ fn run(options: Options) {
       and settings.off_delay == options.off_delay
       and settings.off_period == options.off_period
       and settings.min_step == options.min_step
+      and settings.mains == options.mains
   }
 
   claim if succeeds {
+    window = options.spike_window + (if options.mains is none { 0ms } else { 25ms })
     last read_stations returned stations
-      and io.printed() == report.format(stations, options.spike_window).bytes
+      and io.printed() == report.format(stations, window, options.mains).bytes
   }
 
   settings = Settings {
@@ -100,14 +106,17 @@ fn run(options: Options) {
     off_delay: options.off_delay,
     off_period: options.off_period,
     min_step: options.min_step,
+    mains: options.mains,
   }
 
   stations = read_stations(options.file, settings)
-  io.with_stdout(print => print(report.format(stations, settings.spike_window))) catch e {
+  io.with_stdout(
+    print => print(report.format(stations, settings.window(), settings.mains))
+  ) catch e {
     fail Failure { exit_code: 3, message: "the report is incomplete: {e}" }
   }
 
-  if settings.off_delay <= settings.spike_window {
+  if settings.off_delay <= settings.window() {
     io.print_error(
       "wavesplit: the off delay of {settings.off_delay} is inside the spike window; raise --off-delay"
     )
@@ -123,6 +132,7 @@ fn main() -> u8 {
       and used.off_delay == given.off_delay
       and used.off_period == given.off_period
       and used.min_step == given.min_step
+      and used.mains == given.mains
   }
 
   claim if run failed _ { result != 0 }

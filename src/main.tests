@@ -5,8 +5,10 @@ import ./waves { interrupted }
 
 const header = "station,time_ms,potential_mv\n"
 
-fn log_rows<T: Shown>(station: Str, millivolts: [T], gap_ms: Int = 10) -> Text {
-  List.filled_by(millivolts.size, i => "{station},{i * gap_ms},{millivolts[i]}\n").join("")
+fn log_rows<T: Shown>(station: Str, millivolts: [T], gap_ms: Int = 10, start_ms: Int = 0) -> Text {
+  List
+    .filled_by(millivolts.size, i => "{station},{start_ms + i * gap_ms},{millivolts[i]}\n")
+    .join("")
 }
 
 fn survey() -> Text {
@@ -731,4 +733,170 @@ test "a sample near halfway through each edge costs a slow log no cycle" with sc
 
       """,
   )
+}
+
+// The hum repeats for as long as the log lasts.
+fn with_hum(millivolts: [Millivolts], hum: [Int]) -> List<Millivolts> {
+  List.filled_by(millivolts.size, i => millivolts[i] + Millivolts(hum[i % hum.size]))
+}
+
+test "hum doesn't make an off reading pass the criterion" with scenarios {
+  millivolts = square([140, 60, 140, 60, 40]).map(level => if level == -900 { -830 } else { level })
+  expect_output(
+    log_rows("TS-1", with_hum(millivolts, [-23, 33, 23, -33]), 5),
+    "--spike-window 100ms --off-delay 200ms --mains 50",
+    """
+      Cycles
+      station  cycle  off edge ms      on mV    off mV  off delay ms  result
+      TS-1         1          710  -1150.000  -830.000           200  accepted
+      TS-1         2         1710  -1150.000  -830.000           200  accepted
+
+      Rejected cycles
+      none
+
+      Stations
+      station  records  in cycles  accepted  rejected  mean on mV  mean off mV
+      TS-1           1        90%         2         0   -1150.000     -830.000
+
+      2 accepted, 0 rejected, with a spike window of 125 ms and 50 Hz mains
+
+      """,
+  )
+}
+
+// 500 mV at 60 Hz, logged every 4 ms at two stations.
+const first_hum: List<Int> = [
+  322, 402, -272, -436, 217, 463, -159, -483, 98, 495, -36, -500, -27, 497, 89, -485, -150, 466,
+  209, -440, -264, 407, 315, -367, -361,
+]
+
+const second_hum: List<Int> = [
+  472, 552, -122, -286, 367, 613, -9, -333, 248, 645, 114, -350, 123, 647, 239, -335, 0, 616, 359,
+  -290, -114, 557, 465, -217, -211,
+]
+
+test "a 60 Hz period needn't start on a sample" with scenarios {
+  var millivolts = square([100, 50, 100, 50, 25])
+  for (edge, spike) in [(100, 200), (150, -200), (250, 200), (300, -200)] {
+    for at in edge + 8..edge + 15 { millivolts[at] += Millivolts(spike) }
+  }
+
+  expect_output(
+    log_rows("TS-1", with_hum(millivolts, first_hum), 4)
+      + log_rows("TS-2", with_hum(square([150]), second_hum), 4),
+    "--spike-window 100ms --mains 60",
+    """
+      Cycles
+      station  cycle  off edge ms      on mV    off mV  off delay ms  result
+      TS-1         1          408  -1151.972  -897.595           144  accepted
+      TS-1         2         1008  -1148.487  -897.595           144  accepted
+
+      Rejected cycles
+      none
+
+      Stations
+      station  records  in cycles  accepted  rejected  mean on mV  mean off mV
+      TS-1           1        91%         2         0   -1150.230     -897.595
+      TS-2           1         0%         0         0         n/a          n/a
+
+      2 accepted, 0 rejected, with a spike window of 125 ms and 60 Hz mains
+
+      """,
+  )
+}
+
+test "the spike window is 25 ms longer, under hum of several volts" with scenarios {
+  expect_output(
+    log_rows("TS-1", with_hum(square([100, 40, 100, 42, 30]), [3221, 3824, -3221, -3824]), 5),
+    "--spike-window 120ms --mains 50",
+    """
+      Cycles
+      station  cycle  off edge ms      on mV    off mV  off delay ms  result
+      TS-1         1          510  -1150.000  -900.000           145  rejected
+      TS-1         2         1210  -1150.000  -900.000           150  accepted
+
+      Rejected cycles
+      station  cycle  off edge ms  reason
+      TS-1         1          510  off sample 145 ms after its edge
+
+      Stations
+      station  records  in cycles  accepted  rejected  mean on mV  mean off mV
+      TS-1           1        89%         1         1   -1150.000     -900.000
+
+      1 accepted, 1 rejected, with a spike window of 145 ms and 50 Hz mains
+
+      """,
+  )
+}
+
+test "the older reasons to reject apply to the smoothed potentials" with scenarios {
+  var millivolts = square([100, 60, 100, 60, 100, 90, 100, 60, 30])
+  for at in 298..303 { millivolts[at] = 0 }
+  expect_output(
+    log_rows("TS-1", with_hum(millivolts, [193, 229, -193, -229]), 5),
+    "--spike-window 100ms --off-delay 200ms --off-period 300ms --min-step 100 --mains 50",
+    """
+      Cycles
+      station  cycle  off edge ms      on mV    off mV  off delay ms  result
+      TS-1         1          510  -1150.000  -900.000           200  accepted
+      TS-1         2         1310  -1150.000     0.000           200  rejected
+      TS-1         3         2110  -1150.000  -900.000           200  rejected
+      TS-1         4         3060  -1150.000  -900.000           200  accepted
+
+      Rejected cycles
+      station  cycle  off edge ms  reason
+      TS-1         2         1310  off sample is wild
+      TS-1         3         2110  off period of 450 ms
+
+      Stations
+      station  records  in cycles  accepted  rejected  mean on mV  mean off mV
+      TS-1           1        95%         2         2   -1150.000     -900.000
+
+      2 accepted, 2 rejected, with a spike window of 125 ms and 50 Hz mains
+
+      """,
+  )
+}
+
+test "each record is smoothed alone" with scenarios {
+  first = with_hum(square([100, 60, 30]), [64, 76, -64, -76])
+  lower = square([100, 60, 30]).map(level => if level == -900 { -1000 } else { level - 250 })
+  second = with_hum(lower, [387, 459, -387, -459])
+  expect_output(
+    log_rows("TS-1", first, 5) + log_rows("TS-1", second, 5, start_ms: 60_000),
+    "--spike-window 100ms --off-delay 200ms --mains 50",
+    """
+      Cycles
+      station  cycle  off edge ms      on mV     off mV  off delay ms  result
+      TS-1         1          510  -1150.000   -900.000           200  accepted
+      TS-1         2        60510  -1400.000  -1000.000           200  accepted
+
+      Rejected cycles
+      none
+
+      Stations
+      station  records  in cycles  accepted  rejected  mean on mV  mean off mV
+      TS-1           2        83%         2         0   -1275.000     -950.000
+
+      2 accepted, 0 rejected, with a spike window of 125 ms and 50 Hz mains
+
+      """,
+  )
+}
+
+test "the mains frequency has to be 50 or 60" with scenarios {
+  value = each("55", "0", "-50", "50.5", "50Hz")
+  with_tool(() => {
+    outcome = run_command("--spike-window 100ms --mains {value} survey.csv")
+    expect outcome.exit_code == 2 and outcome.stdout == ""
+    expect outcome.stderr.contains("--mains")
+  })
+}
+
+test "the warning about the off delay goes by the longer window" with scenarios {
+  with_tool(() => {
+    expect run_command("--spike-window 375ms --mains 60 survey.csv").stderr
+      == "wavesplit: the off delay of 400ms is inside the spike window; raise --off-delay\n"
+    expect run_command("--spike-window 374.999ms --mains 60 survey.csv").stderr == ""
+  })
 }

@@ -4,6 +4,9 @@ import ./samples { Millivolts, Sample, times_rise }
 
 pub type Mains = Int where it == 50 or it == 60, "has to be 50 or 60"
 
+// How far back a smoothed potential may reach, and so how late it may show an edge.
+pub const lag = 25ms
+
 fn period_of(mains: Mains) -> Duration {
   if mains == 50 { 20ms } else { 16_667us }
 }

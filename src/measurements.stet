@@ -1,6 +1,7 @@
 // Takes each cycle's two readings from a record, and judges whether they can be trusted.
 
 import ./levels { HalfMicrovolts, in_half_microvolts, is_in_spike, level_of, step_of }
+import ./mains { Mains, lag, smooth }
 import ./samples { Millivolts, Sample, times_rise }
 import ./splitter { Cycle, are_apart, find_cycles }
 
@@ -9,6 +10,14 @@ pub data Settings {
   off_delay: Duration,           // how long after its edge the routine aims to take an off reading
   off_period: Duration? = none,  // how long the interrupter is set to stay off
   min_step: Millivolts? = none,  // the least step that a real cycle has
+  mains: Mains? = none,          // the frequency of the hum to smooth away
+}
+
+// The spike window that's used. A smoothed reading reaches back in time, so it has to wait longer.
+pub fn Settings.window(self) -> Duration {
+  claim result == @spike_window + (if @mains is none { 0ms } else { 25ms })
+
+  if @mains is none { @spike_window } else { @spike_window + lag }
 }
 
 // The switch itself came just before its edge's sample, so the true delay is never shorter.
@@ -70,7 +79,7 @@ spec fn is_mistimed(record: [Sample], cycle: Cycle, setting: Duration) -> Bool {
 // Whether a cycle is rejected for the first reason that applies, and accepted if none does.
 spec fn is_fair(verdict: Verdict, record: [Sample], cycle: Cycle, settings: Settings) -> Bool {
   if not cycle.lies_in(0, record.size) { return false }
-  window = settings.spike_window
+  window = settings.window()
   on_period = record[cycle.start..cycle.off_edge]
   off_period = record[cycle.off_edge..cycle.next_edge]
   step = step_of(on_period, off_period, window)
@@ -100,7 +109,7 @@ fn judge(record: [Sample], cycle: Cycle, settings: Settings) -> Verdict {
   require cycle.lies_in(0, record.size)
   claim is_fair(result, record, cycle, settings)
 
-  spike_window = settings.spike_window
+  spike_window = settings.window()
   (on, off) = (record[cycle.on], record[cycle.off])
   on_period = record[cycle.start..cycle.off_edge]
   off_period = record[cycle.off_edge..cycle.next_edge]
@@ -184,7 +193,8 @@ pub spec fn Measurement.is_judged_by(self, window: Duration) -> Bool {
   (@verdict is :off_in_spike | :on_in_spike) == (@off.delay <= window or @on.delay <= window)
 }
 
-pub fn measure_record(record: [Sample], settings: Settings) -> List<Measurement> {
+// The record is the one that was logged, or the smoothed one.
+fn measure_cycles(record: [Sample], settings: Settings) -> List<Measurement> {
   proved require times_rise(record)
 
   // Each cycle that the routine found in this record is measured once, in order.
@@ -193,7 +203,7 @@ pub fn measure_record(record: [Sample], settings: Settings) -> List<Measurement>
     and result.size == cycles.size
     and every i, cycle in cycles { describes(result[i], record, cycle, settings) }
 
-  claim every measured in result { measured.is_judged_by(settings.spike_window) }
+  claim every measured in result { measured.is_judged_by(settings.window()) }
 
   // The samples that are counted are just those in a cycle, so one that the routine skips shows.
   claim last find_cycles returned cycles
@@ -204,12 +214,12 @@ pub fn measure_record(record: [Sample], settings: Settings) -> List<Measurement>
   claim every measured in result { measured.on.delay > 0s and measured.off.delay > 0s }
   claim every i in 1..result.size { result[i - 1].off_edge_time < result[i].off_edge_time }
 
-  // An accepted off potential was really logged, after the spike had passed.
+  // An accepted off potential is really in the record, after the spike had passed.
   claim every measured in result {
     if measured.is_accepted() {
       any sample in record {
         sample.potential == measured.off.potential
-          and sample.time - measured.off_edge_time > settings.spike_window
+          and sample.time - measured.off_edge_time > settings.window()
       }
     }
   }
@@ -217,4 +227,25 @@ pub fn measure_record(record: [Sample], settings: Settings) -> List<Measurement>
   found = find_cycles(record, settings.off_delay)
   proof lengths_add_up(found, record.size)
   found.map(cycle => measure(record, cycle, settings))
+}
+
+pub fn measure_record(logged: [Sample], settings: Settings) -> List<Measurement> {
+  proved require times_rise(logged)
+
+  // Everything comes from the smoothed potentials if there's a frequency, and else from the log.
+  claim before measure_cycles(record, used) {
+    used == settings and match settings.mains {
+      some(mains) => record == smooth(logged, mains)
+      none => record == logged
+    }
+  }
+
+  claim last measure_cycles returned cycles and result == cycles
+  claim every measured in result { measured.is_judged_by(settings.window()) }
+  claim result.sum(measured => measured.sample_count) <= logged.size
+
+  match settings.mains {
+    some(mains) => measure_cycles(smooth(logged, mains), settings)
+    none => measure_cycles(logged, settings)
+  }
 }

@@ -1,6 +1,7 @@
 // Lays out the report as plain text.
 
 import unicode
+import ./mains { Mains }
 import ./measurements { Measurement }
 import ./station { Station }
 
@@ -170,20 +171,31 @@ fn station_section(stations: [Station]) -> Section {
   }
 }
 
-fn totals(stations: [Station], spike_window: Duration) -> Text {
+fn describe_survey(spike_window: Duration, mains: Mains?) -> Text {
+  spec window = milliseconds(spike_window)
+  claim match mains {
+    some(hertz) => result == "a spike window of {window} ms and {hertz} Hz mains"
+    none => result == "a spike window of {window} ms"
+  }
+
+  ending = mains.map(hertz => " and {hertz} Hz mains") else ""
+  "a spike window of {milliseconds(spike_window)} ms{ending}"
+}
+
+fn totals(stations: [Station], spike_window: Duration, mains: Mains?) -> Text {
   spec all_accepted =
     stations.sum(station => station.cycles.count(cycle => cycle.verdict is :accepted))
   spec all_rejected = stations.sum(station => count_rejected(station.cycles))
   claim result
-    == "{all_accepted} accepted, {all_rejected} rejected, with a spike window of {milliseconds(spike_window)} ms\n"
+    == "{all_accepted} accepted, {all_rejected} rejected, with {describe_survey(spike_window, mains)}\n"
 
   accepted = stations.sum(station => station.summary.accepted)
   rejected = stations.sum(station => station.summary.rejected)
   prove accepted == all_accepted and rejected == all_rejected
-  "{accepted} accepted, {rejected} rejected, with a spike window of {milliseconds(spike_window)} ms\n"
+  "{accepted} accepted, {rejected} rejected, with {describe_survey(spike_window, mains)}\n"
 }
 
-pub fn format(stations: [Station], spike_window: Duration) -> Text {
+pub fn format(stations: [Station], spike_window: Duration, mains: Mains?) -> Text {
   claim result
     == cycle_section(stations).format()
       + "\n"
@@ -191,12 +203,12 @@ pub fn format(stations: [Station], spike_window: Duration) -> Text {
       + "\n"
       + station_section(stations).format()
       + "\n"
-      + totals(stations, spike_window)
+      + totals(stations, spike_window, mains)
 
   [
     cycle_section(stations).format(),
     rejected_section(stations).format(),
     station_section(stations).format(),
-    totals(stations, spike_window),
+    totals(stations, spike_window, mains),
   ].join("\n")
 }

@@ -102,7 +102,7 @@ pub fn Station.new(name: Str, samples: [Sample], settings: Settings) -> Station 
   claim result.cycles == measure_record.calls.flat_map(call => call.result else [])
 
   // Whatever the routine answered, every cycle with a reading in this window is rejected.
-  claim every cycle in result.cycles { cycle.is_judged_by(settings.spike_window) }
+  claim every cycle in result.cycles { cycle.is_judged_by(settings.window()) }
 
   records = split_at_pauses(samples)
   var cycles = List<Measurement>()
