@@ -829,6 +829,65 @@ test "the spike window is 25 ms longer, under hum of several volts" with scenari
   )
 }
 
+test "a dropped sample just before a reading rejects it, and so does a slow log" with scenarios {
+  millivolts = with_hum(square([100, 60, 100, 60, 100, 60, 30]), [13, 15, -13, -15])
+  quick = log_rows("TS-1", millivolts, 5)
+    .replace("TS-1,1500,-887.000\n", "")
+    .replace("TS-1,1900,-1137.000\n", "")
+  expect_output(
+    quick + log_rows("TS-2", with_hum(square([30, 10, 30, 10, 10]), [13]), 100),
+    "--spike-window 100ms --off-delay 200ms --mains 50",
+    """
+      Cycles
+      station  cycle  off edge ms      on mV    off mV  off delay ms  result
+      TS-1         1          510  -1150.000  -900.000           200  accepted
+      TS-1         2         1310  -1150.000  -903.250           200  rejected
+      TS-1         3         2110  -1150.000  -900.000           200  accepted
+      TS-2         1         3000  -1137.000  -887.000           200  rejected
+      TS-2         2         7000  -1137.000  -887.000           200  rejected
+
+      Rejected cycles
+      station  cycle  off edge ms  reason
+      TS-1         2         1310  samples too far apart
+      TS-2         1         3000  samples too far apart
+      TS-2         2         7000  samples too far apart
+
+      Stations
+      station  records  in cycles  accepted  rejected  mean on mV  mean off mV
+      TS-1           1        93%         2         1   -1150.000     -900.000
+      TS-2           1        87%         0         2         n/a          n/a
+
+      2 accepted, 3 rejected, with a spike window of 125 ms and 50 Hz mains
+
+      """,
+  )
+}
+
+test "a reading too near the end of its period is rejected" with scenarios {
+  expect_output(
+    log_rows("TS-1", with_hum(square([80, 20, 80, 16, 80, 20, 40]), [193, 229, -193, -229]), 5),
+    "--spike-window 20ms --mains 50",
+    """
+      Cycles
+      station  cycle  off edge ms      on mV    off mV  off delay ms  result
+      TS-1         1          410  -1150.000  -900.000            70  accepted
+      TS-1         2          910  -1150.000  -900.000            55  rejected
+      TS-1         3         1390  -1150.000  -900.000            70  accepted
+
+      Rejected cycles
+      station  cycle  off edge ms  reason
+      TS-1         2          910  period too short
+
+      Stations
+      station  records  in cycles  accepted  rejected  mean on mV  mean off mV
+      TS-1           1        87%         2         1   -1150.000     -900.000
+
+      2 accepted, 1 rejected, with a spike window of 45 ms and 50 Hz mains
+
+      """,
+  )
+}
+
 test "the older reasons to reject apply to the smoothed potentials" with scenarios {
   var millivolts = square([100, 60, 100, 60, 100, 90, 100, 60, 30])
   for at in 298..303 { millivolts[at] = 0 }

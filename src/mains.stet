@@ -4,8 +4,16 @@ import ./samples { Millivolts, Sample, times_rise }
 
 pub type Mains = Int where it == 50 or it == 60, "has to be 50 or 60"
 
-// How far back a smoothed potential may reach, and so how late it may show an edge.
+// A line across a longer gap doesn't follow the hum.
+const longest_gap = 5ms
+
+// How far back a smoothed potential may reach, and so how late it may show an edge. That's the
+// longer mains period, and the gap that it starts in.
 pub const lag = 25ms
+
+spec fn length_of(mains: Mains) -> Duration {
+  if mains == 60 { 16.667ms } else { 20ms }
+}
 
 fn period_of(mains: Mains) -> Duration {
   if mains == 50 { 20ms } else { 16_667us }
@@ -64,4 +72,31 @@ pub fn smooth(record: [Sample], mains: Mains) -> List<Sample> {
   }
 
   smoothed
+}
+
+// The first sample that's in the mains period ending at `end`, and not at its very start.
+fn first_inside(record: [Sample], end: Duration, mains: Mains) -> Int {
+  record.partition_point(sample => end - sample.time >= period_of(mains))
+}
+
+// Whether a gap of over 5 ms overlaps the mains period that ends at `end`, and doesn't just touch
+// it.
+pub spec fn is_sparse(record: [Sample], end: Duration, mains: Mains) -> Bool {
+  any at in 1..record.size {
+    record[at].time - record[at - 1].time > 5ms
+      and record[at - 1].time < end
+      and end - record[at].time < length_of(mains)
+  }
+}
+
+pub fn has_long_gap(record: [Sample], end: Duration, mains: Mains) -> Bool {
+  proved require times_rise(record)
+  claim result == is_sparse(record, end, mains)
+
+  for at in max(first_inside(record, end, mains), 1)..record.size {
+    if record[at - 1].time >= end { break }
+    if record[at].time - record[at - 1].time > longest_gap { return true }
+  }
+
+  false
 }

@@ -1,7 +1,7 @@
 // Takes each cycle's two readings from a record, and judges whether they can be trusted.
 
 import ./levels { HalfMicrovolts, in_half_microvolts, is_in_spike, level_of, step_of }
-import ./mains { Mains, lag, smooth }
+import ./mains { Mains, has_long_gap, is_sparse, lag, smooth }
 import ./samples { Millivolts, Sample, times_rise }
 import ./splitter { Cycle, are_apart, find_cycles }
 
@@ -27,6 +27,8 @@ pub type Verdict =
   | accepted
   | off_in_spike
   | on_in_spike
+  | too_far_apart
+  | period_too_short
   | wrong_off_period(length: Duration)
   | step_too_small
   | off_wild
@@ -77,7 +79,13 @@ spec fn is_mistimed(record: [Sample], cycle: Cycle, setting: Duration) -> Bool {
 }
 
 // Whether a cycle is rejected for the first reason that applies, and accepted if none does.
-spec fn is_fair(verdict: Verdict, record: [Sample], cycle: Cycle, settings: Settings) -> Bool {
+spec fn is_fair(
+  verdict: Verdict,
+  logged: [Sample],
+  record: [Sample],
+  cycle: Cycle,
+  settings: Settings,
+) -> Bool {
   if not cycle.lies_in(0, record.size) { return false }
   window = settings.window()
   on_period = record[cycle.start..cycle.off_edge]
@@ -87,8 +95,16 @@ spec fn is_fair(verdict: Verdict, record: [Sample], cycle: Cycle, settings: Sett
   // Each of these includes those above it.
   off_is_clear = record[cycle.off].time - off_period[0].time > window
   are_clear = off_is_clear and record[cycle.on].time - on_period[0].time > window
+  are_dense = are_clear
+    and not (settings.mains is some(mains)
+      and (is_sparse(logged, record[cycle.on].time, mains)
+        or is_sparse(logged, record[cycle.off].time, mains)))
+  are_early = are_dense
+    and (settings.mains is none
+      or (record[cycle.off_edge].time - record[cycle.on].time > 25ms
+        and record[cycle.next_edge].time - record[cycle.off].time > 25ms))
   is_timely =
-    are_clear and not (settings.off_period is some(setting) and is_mistimed(record, cycle, setting))
+    are_early and not (settings.off_period is some(setting) and is_mistimed(record, cycle, setting))
   is_large = is_timely and not (settings.min_step is some(least) and step < 2 * least.units)
   off_is_sound = is_large and not strays(record[cycle.off], off_period, step, window)
   are_sound = off_is_sound and not strays(record[cycle.on], on_period, step, window)
@@ -96,8 +112,10 @@ spec fn is_fair(verdict: Verdict, record: [Sample], cycle: Cycle, settings: Sett
   match verdict {
     :off_in_spike => not off_is_clear
     :on_in_spike => off_is_clear and not are_clear
+    :too_far_apart => are_clear and not are_dense
+    :period_too_short => are_dense and not are_early
     :wrong_off_period(length) =>
-      are_clear and not is_timely and length == record[cycle.next_edge].time - off_period[0].time
+      are_early and not is_timely and length == record[cycle.next_edge].time - off_period[0].time
     :step_too_small => is_timely and not is_large
     :off_wild => is_large and not off_is_sound
     :on_wild => off_is_sound and not are_sound
@@ -105,9 +123,10 @@ spec fn is_fair(verdict: Verdict, record: [Sample], cycle: Cycle, settings: Sett
   }
 }
 
-fn judge(record: [Sample], cycle: Cycle, settings: Settings) -> Verdict {
+fn judge(logged: [Sample], record: [Sample], cycle: Cycle, settings: Settings) -> Verdict {
+  proved require times_rise(logged)
   require cycle.lies_in(0, record.size)
-  claim is_fair(result, record, cycle, settings)
+  claim is_fair(result, logged, record, cycle, settings)
 
   spike_window = settings.window()
   (on, off) = (record[cycle.on], record[cycle.off])
@@ -115,6 +134,16 @@ fn judge(record: [Sample], cycle: Cycle, settings: Settings) -> Verdict {
   off_period = record[cycle.off_edge..cycle.next_edge]
   if is_in_spike(off.time - off_period[0].time, spike_window) { return :off_in_spike }
   if is_in_spike(on.time - on_period[0].time, spike_window) { return :on_in_spike }
+
+  if settings.mains is some(mains) {
+    if has_long_gap(logged, on.time, mains) or has_long_gap(logged, off.time, mains) {
+      return :too_far_apart
+    }
+
+    // The switch that ends a period may have come this long before its edge.
+    time_left = min(off_period[0].time - on.time, record[cycle.next_edge].time - off.time)
+    if time_left <= lag { return :period_too_short }
+  }
 
   if settings.off_period is some(setting) {
     length = record[cycle.next_edge].time - record[cycle.off_edge].time
@@ -132,7 +161,8 @@ fn judge(record: [Sample], cycle: Cycle, settings: Settings) -> Verdict {
   :accepted
 }
 
-fn measure(record: [Sample], cycle: Cycle, settings: Settings) -> Measurement {
+fn measure(logged: [Sample], record: [Sample], cycle: Cycle, settings: Settings) -> Measurement {
+  proved require times_rise(logged)
   require cycle.lies_in(0, record.size)
 
   Measurement {
@@ -140,13 +170,14 @@ fn measure(record: [Sample], cycle: Cycle, settings: Settings) -> Measurement {
     sample_count: cycle.next_edge - cycle.start,
     on: reading(record[cycle.on], record[cycle.start]),
     off: reading(record[cycle.off], record[cycle.off_edge]),
-    verdict: judge(record, cycle, settings),
+    verdict: judge(logged, record, cycle, settings),
   }
 }
 
 // What a cycle's measurement has to say, in terms of the record alone.
 spec fn describes(
   measured: Measurement,
+  logged: [Sample],
   record: [Sample],
   cycle: Cycle,
   settings: Settings,
@@ -159,7 +190,7 @@ spec fn describes(
     and measured.sample_count == cycle.next_edge - cycle.start
     and measured.on == Reading { potential: record[cycle.on].potential, delay: on_delay }
     and measured.off == Reading { potential: record[cycle.off].potential, delay: off_delay }
-    and is_fair(measured.verdict, record, cycle, settings)
+    and is_fair(measured.verdict, logged, record, cycle, settings)
 }
 
 spec fn is_in_a_cycle(cycles: [Cycle], at: Int) -> Bool {
@@ -193,15 +224,15 @@ pub spec fn Measurement.is_judged_by(self, window: Duration) -> Bool {
   (@verdict is :off_in_spike | :on_in_spike) == (@off.delay <= window or @on.delay <= window)
 }
 
-// The record is the one that was logged, or the smoothed one.
-fn measure_cycles(record: [Sample], settings: Settings) -> List<Measurement> {
-  proved require times_rise(record)
+// The cycles come from `record`, which is either `logged` itself or its smoothed samples.
+fn measure_cycles(logged: [Sample], record: [Sample], settings: Settings) -> List<Measurement> {
+  proved require times_rise(logged), times_rise(record)
 
   // Each cycle that the routine found in this record is measured once, in order.
   claim before find_cycles(given, off_delay) { given == record and off_delay == settings.off_delay }
   claim last find_cycles returned cycles
     and result.size == cycles.size
-    and every i, cycle in cycles { describes(result[i], record, cycle, settings) }
+    and every i, cycle in cycles { describes(result[i], logged, record, cycle, settings) }
 
   claim every measured in result { measured.is_judged_by(settings.window()) }
 
@@ -226,15 +257,15 @@ fn measure_cycles(record: [Sample], settings: Settings) -> List<Measurement> {
 
   found = find_cycles(record, settings.off_delay)
   proof lengths_add_up(found, record.size)
-  found.map(cycle => measure(record, cycle, settings))
+  found.map(cycle => measure(logged, record, cycle, settings))
 }
 
 pub fn measure_record(logged: [Sample], settings: Settings) -> List<Measurement> {
   proved require times_rise(logged)
 
   // Everything comes from the smoothed potentials if there's a frequency, and else from the log.
-  claim before measure_cycles(record, used) {
-    used == settings and match settings.mains {
+  claim before measure_cycles(given, record, used) {
+    given == logged and used == settings and match settings.mains {
       some(mains) => record == smooth(logged, mains)
       none => record == logged
     }
@@ -245,7 +276,7 @@ pub fn measure_record(logged: [Sample], settings: Settings) -> List<Measurement>
   claim result.sum(measured => measured.sample_count) <= logged.size
 
   match settings.mains {
-    some(mains) => measure_cycles(smooth(logged, mains), settings)
-    none => measure_cycles(logged, settings)
+    some(mains) => measure_cycles(logged, smooth(logged, mains), settings)
+    none => measure_cycles(logged, logged, settings)
   }
 }

@@ -91,3 +91,55 @@ test "an off period is allowed the longer of the gaps before its edges, to the m
   expect verdict_of(record, 1_144_444us, none) == :accepted
   expect verdict_of(record, 1_144_445us, none) == :wrong_off_period(1010ms)
 }
+
+// One sample every millisecond, so that an index is a time. A smoothed edge is 10 ms after its
+// switch.
+fn quick(periods: [Int]) -> List<Sample> {
+  sampled(interrupted(periods)).map(sample => Sample { ..sample, time: sample.time / 10 })
+}
+
+// Drops the samples between two times, in milliseconds.
+fn with_gap(record: [Sample], from: Int, to: Int) -> List<Sample> {
+  record.filter(sample => not (from * 1ms < sample.time < to * 1ms))
+}
+
+fn smoothed_verdict(
+  record: [Sample],
+  spike_window: Duration = 0ms,
+  off_period: Duration? = none,
+) -> Verdict {
+  settings = Settings { spike_window, off_delay: 200ms, off_period, mains: 50 }
+  [cycle] = measure_record(record, settings) else panic("the record has one cycle")
+  cycle.verdict
+}
+
+test "a gap counts if it's over 5 ms, and does more than touch the off reading's mains period" {
+  // The period is from 690 to 710 ms.
+  (from, to, verdict) = each(
+    (684, 690, Verdict.accepted),
+    (685, 691, Verdict.too_far_apart),
+    (695, 700, Verdict.accepted),
+    (704, 710, Verdict.too_far_apart),
+    (710, 716, Verdict.accepted),
+  )
+
+  expect smoothed_verdict(with_gap(quick([500, 400, 100]), from, to)) == verdict
+}
+
+test "so does one in the on reading's" {
+  expect smoothed_verdict(with_gap(quick([500, 400, 100]), 375, 381)) == :too_far_apart
+}
+
+test "either reading has to be over 25 ms before the edge that ends its period" {
+  expect smoothed_verdict(quick([500, 97, 100])) == :period_too_short
+  expect smoothed_verdict(quick([500, 98, 100])) == :accepted
+  expect smoothed_verdict(quick([107, 400, 100])) == :period_too_short
+  expect smoothed_verdict(quick([108, 400, 100])) == :accepted
+}
+
+test "the reasons that come with --mains follow the spike window, and are ahead of the others" {
+  record = quick([500, 80, 100])
+  expect smoothed_verdict(record, 0ms, 1s) == :period_too_short
+  expect smoothed_verdict(with_gap(record, 375, 381), 0ms, 1s) == :too_far_apart
+  expect smoothed_verdict(with_gap(record, 375, 381), 100ms, 1s) == :off_in_spike
+}
