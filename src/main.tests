@@ -755,8 +755,8 @@ test "hum doesn't make an off reading pass the criterion" with scenarios {
       none
 
       Stations
-      station  records  in cycles  accepted  rejected  mean on mV  mean off mV
-      TS-1           1        90%         2         0   -1150.000     -830.000
+      station  records  in cycles  accepted  rejected  mean on mV  mean off mV  ac mV
+      TS-1           1        90%         2         0   -1150.000     -830.000     28
 
       2 accepted, 0 rejected, with a spike window of 125 ms and 50 Hz mains
 
@@ -795,9 +795,9 @@ test "a 60 Hz period needn't start on a sample" with scenarios {
       none
 
       Stations
-      station  records  in cycles  accepted  rejected  mean on mV  mean off mV
-      TS-1           1        91%         2         0   -1150.230     -897.595
-      TS-2           1         0%         0         0         n/a          n/a
+      station  records  in cycles  accepted  rejected  mean on mV  mean off mV  ac mV
+      TS-1           1        91%         2         0   -1150.230     -897.595    385
+      TS-2           1         0%         0         0         n/a          n/a    n/a
 
       2 accepted, 0 rejected, with a spike window of 125 ms and 60 Hz mains
 
@@ -820,8 +820,8 @@ test "the spike window is 25 ms longer, under hum of several volts" with scenari
       TS-1         1          510  off sample 145 ms after its edge
 
       Stations
-      station  records  in cycles  accepted  rejected  mean on mV  mean off mV
-      TS-1           1        89%         1         1   -1150.000     -900.000
+      station  records  in cycles  accepted  rejected  mean on mV  mean off mV  ac mV
+      TS-1           1        89%         1         1   -1150.000     -900.000   3535
 
       1 accepted, 1 rejected, with a spike window of 145 ms and 50 Hz mains
 
@@ -853,9 +853,9 @@ test "a dropped sample just before a reading rejects it, and so does a slow log"
       TS-2         2         7000  samples too far apart
 
       Stations
-      station  records  in cycles  accepted  rejected  mean on mV  mean off mV
-      TS-1           1        93%         2         1   -1150.000     -900.000
-      TS-2           1        87%         0         2         n/a          n/a
+      station  records  in cycles  accepted  rejected  mean on mV  mean off mV  ac mV
+      TS-1           1        93%         2         1   -1150.000     -900.000     14
+      TS-2           1        87%         0         2         n/a          n/a    n/a
 
       2 accepted, 3 rejected, with a spike window of 125 ms and 50 Hz mains
 
@@ -879,8 +879,8 @@ test "a reading too near the end of its period is rejected" with scenarios {
       TS-1         2          910  period too short
 
       Stations
-      station  records  in cycles  accepted  rejected  mean on mV  mean off mV
-      TS-1           1        87%         2         1   -1150.000     -900.000
+      station  records  in cycles  accepted  rejected  mean on mV  mean off mV  ac mV
+      TS-1           1        87%         2         1   -1150.000     -900.000    212
 
       2 accepted, 1 rejected, with a spike window of 45 ms and 50 Hz mains
 
@@ -908,8 +908,8 @@ test "the older reasons to reject apply to the smoothed potentials" with scenari
       TS-1         3         2110  off period of 450 ms
 
       Stations
-      station  records  in cycles  accepted  rejected  mean on mV  mean off mV
-      TS-1           1        95%         2         2   -1150.000     -900.000
+      station  records  in cycles  accepted  rejected  mean on mV  mean off mV  ac mV
+      TS-1           1        95%         2         2   -1150.000     -900.000    212
 
       2 accepted, 2 rejected, with a spike window of 125 ms and 50 Hz mains
 
@@ -917,10 +917,10 @@ test "the older reasons to reject apply to the smoothed potentials" with scenari
   )
 }
 
-test "each record is smoothed alone" with scenarios {
+test "each record is smoothed alone, and they share one AC voltage" with scenarios {
   first = with_hum(square([100, 60, 30]), [64, 76, -64, -76])
   lower = square([100, 60, 30]).map(level => if level == -900 { -1000 } else { level - 250 })
-  second = with_hum(lower, [387, 459, -387, -459])
+  second = with_hum(lower, [451, 535, -451, -535])
   expect_output(
     log_rows("TS-1", first, 5) + log_rows("TS-1", second, 5, start_ms: 60_000),
     "--spike-window 100ms --off-delay 200ms --mains 50",
@@ -934,8 +934,8 @@ test "each record is smoothed alone" with scenarios {
       none
 
       Stations
-      station  records  in cycles  accepted  rejected  mean on mV  mean off mV
-      TS-1           2        83%         2         0   -1275.000     -950.000
+      station  records  in cycles  accepted  rejected  mean on mV  mean off mV  ac mV
+      TS-1           2        83%         2         0   -1275.000     -950.000    353
 
       2 accepted, 0 rejected, with a spike window of 125 ms and 50 Hz mains
 

@@ -100,3 +100,18 @@ pub fn has_long_gap(record: [Sample], end: Duration, mains: Mains) -> Bool {
 
   false
 }
+
+// The potentials in the mains period that ends at `end`, but for one at its very start.
+pub spec fn potentials_in(record: [Sample], end: Duration, mains: Mains) -> [Millivolts] {
+  record
+    .filter(sample => sample.time <= end and end - sample.time < length_of(mains))
+    .map(sample => sample.potential)
+}
+
+pub fn potentials_until(record: [Sample], end: Duration, mains: Mains) -> List<Millivolts> {
+  proved require times_rise(record)
+  claim result == potentials_in(record, end, mains)
+
+  until_end = record[..record.partition_point(sample => sample.time <= end)]
+  until_end[first_inside(until_end, end, mains)..].map(sample => sample.potential)
+}

@@ -1,7 +1,7 @@
 // Takes each cycle's two readings from a record, and judges whether they can be trusted.
 
 import ./levels { HalfMicrovolts, in_half_microvolts, is_in_spike, level_of, step_of }
-import ./mains { Mains, has_long_gap, is_sparse, lag, smooth }
+import ./mains { Mains, has_long_gap, is_sparse, lag, potentials_in, potentials_until, smooth }
 import ./samples { Millivolts, Sample, times_rise }
 import ./splitter { Cycle, are_apart, find_cycles }
 
@@ -40,6 +40,7 @@ pub data Measurement {
   on: Reading,
   off: Reading,
   verdict: Verdict,
+  behind_off: List<Millivolts> = [],  // what was logged in the off reading's mains period
 }
 
 pub fn Measurement.is_accepted(self) -> Bool { @verdict is :accepted }
@@ -171,6 +172,10 @@ fn measure(logged: [Sample], record: [Sample], cycle: Cycle, settings: Settings)
     on: reading(record[cycle.on], record[cycle.start]),
     off: reading(record[cycle.off], record[cycle.off_edge]),
     verdict: judge(logged, record, cycle, settings),
+    behind_off: match settings.mains {
+      some(mains) => potentials_until(logged, record[cycle.off].time, mains)
+      none => []
+    },
   }
 }
 
@@ -191,6 +196,10 @@ spec fn describes(
     and measured.on == Reading { potential: record[cycle.on].potential, delay: on_delay }
     and measured.off == Reading { potential: record[cycle.off].potential, delay: off_delay }
     and is_fair(measured.verdict, logged, record, cycle, settings)
+    and match settings.mains {
+      some(mains) => measured.behind_off == potentials_in(logged, record[cycle.off].time, mains)
+      none => measured.behind_off.is_empty()
+    }
 }
 
 spec fn is_in_a_cycle(cycles: [Cycle], at: Int) -> Bool {

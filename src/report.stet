@@ -4,6 +4,7 @@ import unicode
 import ./mains { Mains }
 import ./measurements { Measurement }
 import ./station { Station }
+import ./summary { ac_voltage }
 
 type Milliseconds = Decimal(3)
 type Row = List<Text>
@@ -114,8 +115,8 @@ fn rejected_rows(station: Station) -> List<Row> {
   rows
 }
 
-fn station_row(station: Station) -> Row {
-  claim result.size == 7
+fn station_row(station: Station, shows_ac: Bool) -> Row {
+  claim result.size == (if shows_ac { 8 } else { 7 })
     and result[0] == station.name
     and result[1] == "{station.record_count}"
     and result[2] == "{station.percent_in_cycles()}%"
@@ -126,8 +127,15 @@ fn station_row(station: Station) -> Row {
     none => result[5] == "n/a" and result[6] == "n/a"
   }
 
+  claim if shows_ac {
+    match ac_voltage(station.cycles) {
+      some(ac) => result[7] == "{ac}"
+      none => result[7] == "n/a"
+    }
+  }
+
   summary = station.summary
-  [
+  var row: Row = [
     station.name,
     "{station.record_count}",
     "{station.percent_in_cycles()}%",
@@ -136,6 +144,12 @@ fn station_row(station: Station) -> Row {
     summary.averages.map(mean => "{mean.on}") else "n/a",
     summary.averages.map(mean => "{mean.off}") else "n/a",
   ]
+
+  if shows_ac {
+    row.push(ac_voltage(station.cycles).map(ac => "{ac}") else "n/a")
+  }
+
+  row
 }
 
 fn cycle_section(stations: [Station]) -> Section {
@@ -162,16 +176,19 @@ fn rejected_section(stations: [Station]) -> Section {
   }
 }
 
-fn station_section(stations: [Station]) -> Section {
-  claim result.rows.size > 0 and result.rows[1..] == stations.map(station => station_row(station))
+fn station_section(stations: [Station], shows_ac: Bool) -> Section {
+  claim result.rows.size > 0
+    and result.rows[1..] == stations.map(station => station_row(station, shows_ac))
 
-  names: Row = [
+  var names: Row = [
     "station", "records", "in cycles", "accepted", "rejected", "mean on mV", "mean off mV",
   ]
+  if shows_ac { names.push("ac mV") }
+
   Section {
     title: "Stations",
-    rows: [names] + stations.map(station => station_row(station)),
-    alignments: [:left, :right, :right, :right, :right, :right, :right],
+    rows: [names] + stations.map(station => station_row(station, shows_ac)),
+    alignments: [:left, :right, :right, :right, :right, :right, :right, :right],
   }
 }
 
@@ -205,14 +222,14 @@ pub fn format(stations: [Station], spike_window: Duration, mains: Mains?) -> Tex
       + "\n"
       + rejected_section(stations).format()
       + "\n"
-      + station_section(stations).format()
+      + station_section(stations, mains is not none).format()
       + "\n"
       + totals(stations, spike_window, mains)
 
   [
     cycle_section(stations).format(),
     rejected_section(stations).format(),
-    station_section(stations).format(),
+    station_section(stations, mains is not none).format(),
     totals(stations, spike_window, mains),
   ].join("\n")
 }

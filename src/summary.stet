@@ -1,5 +1,6 @@
 // Counts a station's cycles, and averages the accepted ones.
 
+import big { Integer, Nat }
 import ./measurements { Measurement }
 import ./samples { Millivolts }
 
@@ -49,4 +50,44 @@ pub proof fn rejected_cycles_move_no_average(cycles: [Measurement]) {
   require cycles.size <= Size.max_items()  // That's as many as any list holds.
   claim summarize(cycles).averages
     == summarize(cycles.filter(cycle => cycle.verdict is :accepted)).averages
+}
+
+// To the nearest millivolt, with halves up. One square alone can overflow an i128.
+fn root_mean_square(microvolts: [i128]) -> Int {
+  require not microvolts.is_empty()
+
+  var squares = Nat.zero()
+  for value in microvolts {
+    squares = squares.add(Integer.from_i128(value).magnitude.pow(2))
+  }
+
+  // The root is found in half millivolts and rounded down, so an odd one rounds up.
+  scale = Nat.from_u64(u64(microvolts.size)).mul(Nat.from_u64(500 * 500))
+  mean_square = squares.div_rem(scale) else panic("there's a value")
+  halves = mean_square.quotient.sqrt().to_u64() else panic("a root is no larger than its values")
+  Int(halves + 1) / 2
+}
+
+// How far the logged samples behind an off reading are from it, in microvolts.
+fn ripple(cycle: Measurement) -> List<i128> {
+  claim result.size == cycle.behind_off.size
+  claim every i, logged in cycle.behind_off {
+    result[i] == logged.units - cycle.off.potential.units
+  }
+
+  cycle.behind_off.map(logged => i128(logged.units) - cycle.off.potential.units)
+}
+
+// The AC voltage in whole millivolts, over all the accepted cycles together.
+pub fn ac_voltage(cycles: [Measurement]) -> Int? {
+  spec kept = cycles.filter(cycle => cycle.verdict is :accepted).flat_map(cycle => ripple(cycle))
+  claim if result is some(ac) {
+    not kept.is_empty() and ac == root_mean_square(kept)
+  } else {
+    kept.is_empty()
+  }
+
+  microvolts = cycles.filter(cycle => cycle.is_accepted()).flat_map(cycle => ripple(cycle))
+  if microvolts.is_empty() { return none }
+  root_mean_square(microvolts)
 }

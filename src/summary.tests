@@ -36,3 +36,27 @@ test "the largest potentials don't overflow" {
   extreme = Millivolts.units(each(Int.min_value(), Int.max_value()))
   expect mean([extreme, extreme, extreme]) == extreme
 }
+
+test "the AC voltage pools the samples of the accepted cycles, each about its own off reading" {
+  few = Measurement { ..cycle(-1200, -900), behind_off: [-800] }
+  many = Measurement { ..cycle(-1300, -1000), behind_off: [-1000, -1000, -1000] }
+  rejected = Measurement { ..cycle(-1200, -900, :off_wild), behind_off: [5000] }
+  expect ac_voltage([few, rejected, many]) == 50
+  expect ac_voltage([rejected]) is none and ac_voltage([]) is none
+}
+
+test "the AC voltage is rounded to a millivolt, with halves up" {
+  expect root_mean_square([0]) == 0 and root_mean_square([499]) == 0
+  expect root_mean_square([-500]) == 1 and root_mean_square([2500, -2500]) == 3
+  expect root_mean_square([2500, -2499]) == 2
+
+  widest = i128(Int.max_value()) - Int.min_value()
+  expect root_mean_square([widest, -widest]) == 18_446_744_073_709_552
+}
+
+test "the AC voltage is within half a millivolt of the exact root" (first: i32, others: List<i32>) {
+  microvolts = ([first] + others).map(value => i128(value))
+  (root, squares) = (i128(root_mean_square(microvolts)), microvolts.sum(value => value * value))
+  (low, high) = (max(1000 * root - 500, 0), 1000 * root + 500)
+  expect low * low * microvolts.size <= squares < high * high * microvolts.size
+}
