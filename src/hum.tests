@@ -1,0 +1,110 @@
+// Holds --mains to its promises, on made-up logs. What's right comes from the interrupter's
+// schedule.
+import math { tau }
+import random
+import ./mains { Mains }
+import ./measurements { Settings, measure_record }
+import ./samples { Millivolts, Sample }
+
+type Length = Int where 60 <= it <= 700  // of a period, in milliseconds
+type Schedule = List<(Length, Length)> where it.size <= 3
+type Step = Int where 6 <= it <= 1000
+type Spike = Int where 0 <= it <= 400  // in percent of the step
+
+// The times of the switches. The log starts in an on period, and ends 200 ms into another.
+fn switches_of(schedule: [(Length, Length)]) -> List<Duration> {
+  var switches: List<Duration> = [0ms]
+  for (on, off) in schedule {
+    for length in [on, off] { switches.push(switches[switches.size - 1] + length * 1ms) }
+  }
+
+  switches
+}
+
+// Off is -900 mV. Each sample overshoots by `spike` until `spike_time` after its switch, inclusive.
+fn interrupted(
+  switches: [Duration],
+  times: [Duration],
+  step: Step,
+  spike: Spike,
+  spike_time: Duration,
+) -> List<Sample> {
+  times.map(time => {
+    period = switches.count(switch => switch <= time) - 1
+    overshoot = if period > 0 and time - switches[period] <= spike_time {
+      10 * spike * step
+    } else {
+      0
+    }
+
+    below_off = if period % 2 == 0 { 1000 * step + overshoot } else { -overshoot }
+    Sample { time, potential: Millivolts.units(-900_000 - below_off) }
+  })
+}
+
+fn with_hum(record: [Sample], mains: Mains, microvolts: Int, phase: u8) -> List<Sample> {
+  record.map(sample => {
+    angle = tau * (F64(mains) * sample.time.float_seconds() + F64(phase) / 256.0)
+    hum = (F64(microvolts) * angle.sin()).round().to_int() else panic("the hum is finite")
+    Sample { ..sample, potential: sample.potential + Millivolts.units(hum) }
+  })
+}
+
+type EvenGap = Int where 50 <= it <= 1000  // in microseconds
+type Strength = Int where 0 <= it <= 2000  // in percent of the step
+
+test "hum of up to twenty steps neither hides nor makes a cycle, and under a thousandth is left" (
+  schedule: Schedule,
+  drawn_gap: EvenGap,
+  step: Step,
+  spike: Spike,
+  strength: Strength,
+  phase: u8,
+  mains: Mains,
+) {
+  (gap, hum) = each((drawn_gap * 1us, 10 * strength * step), (1ms, 20_000 * step))
+  switches = switches_of(schedule.map(((on, off)) => (max(on, 150), max(off, 150))))
+  times = List.filled_by((switches[switches.size - 1] + 200ms) / gap, i => i * gap)
+  record = with_hum(interrupted(switches, times, step, spike, 10ms), mains, hum, phase)
+
+  cycles = measure_record(record, Settings { spike_window: 10ms, off_delay: 60ms, mains })
+  expect cycles.size == schedule.size
+  for i, cycle in cycles {
+    expect cycle.is_accepted() and 0ms <= cycle.off_edge_time - switches[2 * i + 1] <= 25ms
+
+    // The log and the smoothing each round by up to half a microvolt.
+    expect 1000 * ((cycle.off.potential.units + 900_000).abs() - 1) < max(hum, 1)
+    expect 1000 * ((cycle.on.potential.units + 900_000 + 1000 * step).abs() - 1) < max(hum, 1)
+  }
+}
+
+type Window = Int where 0 <= it <= 60
+type Margin = Int where 0 <= it <= 40
+type LongestGap = Int where 500 <= it <= 6000  // in microseconds
+
+// Each sample in the window, or in another period, is off its level, so any share would show.
+test "an accepted reading has no share of the spike or of another period, on an uneven clock" (
+  schedule: Schedule,
+  step: Step,
+  spike: Spike,
+  window: Window,
+  margin: Margin,
+  longest: LongestGap,
+  seed: u8,
+  mains: Mains,
+) {
+  shrink = each(1, 5)
+  switches =
+    switches_of(schedule.map(((on, off)) => (60 + (on - 60) / shrink, 60 + (off - 60) / shrink)))
+  var rng = random.new(seed), times = List<Duration>(), time = 0ms
+  while time < switches[switches.size - 1] + 200ms {
+    times.push(time)
+    time += rng.between(longest / 2, longest) * 1us
+  }
+
+  settings = Settings { spike_window: window * 1ms, off_delay: (window + margin) * 1ms, mains }
+  record = interrupted(switches, times, step, spike, settings.spike_window)
+  for cycle in measure_record(record, settings).filter(cycle => cycle.is_accepted()) {
+    expect (cycle.on.potential, cycle.off.potential) == (Millivolts(-900 - step), Millivolts(-900))
+  }
+}
