@@ -1,7 +1,14 @@
 # Notes
 
 ## Open questions about the spec
-None.
+- **May a gap beside an edge reject a cycle?** The ticket's two new reasons let it through. But hum
+  gets through a gap and moves the edge, and the spike or the next period then has a share in an
+  accepted reading, against rule 16. One gap of 22 ms put a reading out by 87 mV. So rule 3 has a last
+  reason, also listed as `samples too far apart`. It needs a gap of over 5 ms, and a reading that's
+  near the end of the spike window or of its period. It can reject a reading that was sound.
+  Shorter gaps under strong hum can move an edge too. That's the uneven clock, and isn't caught.
+- **Does rule 17 hold for a step of just 5 mV?** It can't quite: the few microvolts of hum that are
+  left can tip a step that's at the routine's very limit. Lowering the limit would only move that.
 
 ## Rules that always hold
 1. Every sample that the C routine points to is inside the record.
@@ -15,6 +22,7 @@ None.
    - Its off period doesn't fit `--off-period`, if that's given.
    - Its step is under `--min-step`, if that's given.
    - Its off reading is wild, or else its on reading is.
+   - With `--mains`, gaps leave it in doubt that either reading is clear of its period's switches.
 4. A station's averages come from all of its accepted cycles, and from nothing else. A station
    without any has no average.
 5. Every cycle found is reported, and counted once, as accepted or as rejected.

@@ -2,7 +2,7 @@
 // schedule.
 import math { tau }
 import random
-import ./mains { Mains }
+import ./mains { Mains, smooth }
 import ./measurements { Settings, measure_record }
 import ./samples { Millivolts, Sample }
 
@@ -107,4 +107,60 @@ test "an accepted reading has no share of the spike or of another period, on an 
   for cycle in measure_record(record, settings).filter(cycle => cycle.is_accepted()) {
     expect (cycle.on.potential, cycle.off.potential) == (Millivolts(-900 - step), Millivolts(-900))
   }
+}
+
+// Logs one cycle every millisecond, but for the gaps, with 2 V of hum on a step of 250 mV. The
+// spike lasts 15 ms. Returns how far each accepted off reading is from what it would be if the
+// interrupter had stayed off.
+fn off_errors(
+  off_ms: Int,
+  gaps: [(Int, Int)],
+  off_delay: Duration,
+  mains: Mains,
+  phase: u8,
+) -> List<Int> {
+  times = List
+    .filled_by(off_ms + 350, i => i * 1ms)
+    .filter(time => not gaps.any(((from, to)) => from * 1ms < time < to * 1ms))
+  record = interrupted([0ms, 200ms, (200 + off_ms) * 1ms], times, 250, each(0, 200), 15ms)
+  off = times.map(time => Sample { time, potential: -900 })
+  still = smooth(with_hum(off, mains, 2_000_000, phase), mains)
+
+  settings = Settings { spike_window: 15ms, off_delay, mains }
+  measure_record(with_hum(record, mains, 2_000_000, phase), settings)
+    .filter(cycle => cycle.is_accepted())
+    .map(cycle => {
+      time = cycle.off_edge_time + cycle.off.delay
+      truth = still.first_where(sample => sample.time == time) else panic("a reading is a sample")
+      cycle.off.potential.units - truth.potential.units
+    })
+}
+
+test "a gap that makes an edge early or late lets no spike or other period into a reading" {
+  (off_ms, gap, off_delay) = each((125, (165, 187), 45ms), (76, (284, 302), 400ms))
+  expect off_errors(off_ms, [gap], off_delay, 50, u8(16 * each(0..16))).all(error => error == 0)
+}
+
+test "a gap beside an edge costs nothing if the reading is well clear of it" {
+  gap = each((165, 187), (195, 215), (495, 515))
+  expect off_errors(300, [gap], 100ms, 50, u8(16 * each(0..16))) == [0]
+}
+
+type ShortOff = Int where 70 <= it <= 140
+type Offset = Int where -50 <= it <= 20
+
+// 1 ms is no gap. One of 2 to 5 ms is an uneven clock, which README.md gives as a limit.
+type Dropout = Int where 1 <= it <= 45 and not (2 <= it <= 5)
+
+test "no long gap beside either edge lets a spike or another period into a reading" (
+  off_ms: ShortOff,
+  first: (Offset, Dropout),
+  second: (Offset, Dropout),
+  mains: Mains,
+  phase: u8,
+) {
+  gaps = [(200, first), (200 + off_ms, second)].map(
+    ((switch, (offset, length))) => (switch + offset, switch + offset + length)
+  )
+  expect off_errors(off_ms, gaps, each(45ms, 400ms), mains, phase).all(error => error == 0)
 }

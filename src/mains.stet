@@ -115,3 +115,40 @@ pub fn potentials_until(record: [Sample], end: Duration, mains: Mains) -> List<M
   until_end = record[..record.partition_point(sample => sample.time <= end)]
   until_end[first_inside(until_end, end, mains)..].map(sample => sample.potential)
 }
+
+// Hum gets through a long gap, and can then make an edge early or late. But a sample whose mains
+// period has no such gap shows the true level. So one that's over `window` before the reading shows
+// that the spike has passed, and one a mains period after it that the next switch hasn't come.
+pub fn is_vouched_for(
+  logged: [Sample],
+  period: [Sample],
+  reading: Duration,
+  window: Duration,
+  mains: Mains,
+) -> Bool {
+  proved require times_rise(logged)
+  claim result == has_witnesses(logged, period, reading, window, mains)
+
+  period.any(
+    sample => reading - sample.time > window and not has_long_gap(logged, sample.time, mains)
+  )
+    and period.any(
+      sample => sample.time - reading >= period_of(mains)
+        and not has_long_gap(logged, sample.time, mains)
+    )
+}
+
+pub spec fn has_witnesses(
+  logged: [Sample],
+  period: [Sample],
+  reading: Duration,
+  window: Duration,
+  mains: Mains,
+) -> Bool {
+  (any early in period {
+    reading - early.time > window and not is_sparse(logged, early.time, mains)
+  })
+    and any late in period {
+      late.time - reading >= length_of(mains) and not is_sparse(logged, late.time, mains)
+    }
+}

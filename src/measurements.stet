@@ -1,7 +1,10 @@
 // Takes each cycle's two readings from a record, and judges whether they can be trusted.
 
 import ./levels { HalfMicrovolts, in_half_microvolts, is_in_spike, level_of, step_of }
-import ./mains { Mains, has_long_gap, is_sparse, lag, potentials_in, potentials_until, smooth }
+import ./mains {
+  Mains, has_long_gap, has_witnesses, is_sparse, is_vouched_for, lag, potentials_in,
+  potentials_until, smooth,
+}
 import ./samples { Millivolts, Sample, times_rise }
 import ./splitter { Cycle, are_apart, find_cycles }
 
@@ -109,18 +112,22 @@ spec fn is_fair(
   is_large = is_timely and not (settings.min_step is some(least) and step < 2 * least.units)
   off_is_sound = is_large and not strays(record[cycle.off], off_period, step, window)
   are_sound = off_is_sound and not strays(record[cycle.on], on_period, step, window)
+  are_placed = are_sound
+    and not (settings.mains is some(mains)
+      and not (has_witnesses(logged, on_period, record[cycle.on].time, window, mains)
+        and has_witnesses(logged, off_period, record[cycle.off].time, window, mains)))
 
   match verdict {
     :off_in_spike => not off_is_clear
     :on_in_spike => off_is_clear and not are_clear
-    :too_far_apart => are_clear and not are_dense
+    :too_far_apart => (are_clear and not are_dense) or (are_sound and not are_placed)
     :period_too_short => are_dense and not are_early
     :wrong_off_period(length) =>
       are_early and not is_timely and length == record[cycle.next_edge].time - off_period[0].time
     :step_too_small => is_timely and not is_large
     :off_wild => is_large and not off_is_sound
     :on_wild => off_is_sound and not are_sound
-    :accepted => are_sound
+    :accepted => are_placed
   }
 }
 
@@ -159,6 +166,15 @@ fn judge(logged: [Sample], record: [Sample], cycle: Cycle, settings: Settings) -
 
   if is_wild(off, off_period, step, spike_window) { return :off_wild }
   if is_wild(on, on_period, step, spike_window) { return :on_wild }
+
+  // This comes last, so that it changes no other reason.
+  if settings.mains is some(mains) {
+    if not is_vouched_for(logged, on_period, on.time, spike_window, mains)
+        or not is_vouched_for(logged, off_period, off.time, spike_window, mains) {
+      return :too_far_apart
+    }
+  }
+
   :accepted
 }
 
