@@ -19,7 +19,67 @@ fn period_of(mains: Mains) -> Duration {
   if mains == 50 { 20ms } else { 16_667us }
 }
 
-// Twice the area under the line between two samples, in microvolts times microseconds.
+// Twice the area under the line that starts at a sample, in microvolts times microseconds.
+spec fn area_after(record: [Sample], at: Int) -> Int {
+  if not (0 <= at < record.size - 1) { return 0 }
+  (from, to) = (record[at], record[at + 1])
+  (from.potential.units + to.potential.units) * (to.time.micros() - from.time.micros())
+}
+
+// Whether `value` is the nearest whole number to a fraction, or the even one of two.
+spec fn is_rounded(value: Int, top: Int, bottom: Int) -> Bool {
+  error = 2 * (value * bottom - top)
+  -bottom < error < bottom or (value % 2 == 0 and -bottom <= error <= bottom)
+}
+
+// Whether `value` is the mean over a period that starts `width` before the end of a line, if `rest`
+// is twice the area from there on. Both sides of the fraction are multiplied by the line's gap.
+spec fn is_mean(
+  value: Int,
+  before: Sample,
+  after: Sample,
+  width: Int,
+  rest: Int,
+  period: Int,
+) -> Bool {
+  gap = after.time.micros() - before.time.micros()
+  at_start = before.potential.units * width + after.potential.units * (gap - width)
+  is_rounded(value, (at_start + after.potential.units * gap) * width + rest * gap, 2 * period * gap)
+}
+
+// Whether a sample is the smoothed one for `record[at]`. Its period starts on the line that ends
+// at `record[inside]`, so no sample before that line has a share.
+spec fn is_smoothed(sample: Sample, record: [Sample], at: Int, mains: Mains) -> Bool {
+  if not (0 <= at < record.size) { return false }
+  period = length_of(mains).micros()
+  start = record[at].time.micros() - period
+  sample.time == record[at].time and any inside in 1..at + 1 {
+    record[inside - 1].time.micros() <= start < record[inside].time.micros()
+      and is_mean(
+        sample.potential.units,
+        record[inside - 1],
+        record[inside],
+        record[inside].time.micros() - start,
+        range_list(inside, at).sum(from => area_after(record, from)),
+        period,
+      )
+  }
+}
+
+// Ties lie at whole numbers, so any fraction that's taken from `whole` rounds as a half would.
+proof fn fraction_rounds_as_half(value: Int, whole: Int, remainder: Int, gap: Int, period: Int) {
+  require 0 <= remainder < gap, period > 0
+  require is_rounded(value, 2 * whole - (if remainder == 0 { 0 } else { 1 }), 4 * period)
+  claim is_rounded(value, whole * gap - remainder, 2 * period * gap)
+
+  error = 2 * period * value - whole
+  prove value * (2 * period * gap) - (whole * gap - remainder) == error * gap + remainder
+  prove -period <= error <= period
+  prove -period * gap <= error * gap <= period * gap
+  prove if error < period { error * gap + gap <= period * gap }
+  prove if error > -period { error * gap > -period * gap }
+}
+
 fn trapezoid(from: Sample, to: Sample) -> i128 {
   (i128(from.potential.units) + to.potential.units) * (to.time.micros() - from.time.micros())
 }
@@ -34,6 +94,7 @@ fn mean(
   period: Duration,
 ) -> Millivolts {
   require before.time < after.time, period > 0s
+  claim is_mean(result.units, before, after, width.micros(), rest, period.micros())
 
   // The line's share is a rectangle less a triangle, and only the triangle can have a fraction.
   gap = after.time.micros() - before.time.micros()
@@ -43,13 +104,31 @@ fn mean(
 
   // Any fraction rounds as a half would. Multiplying through by the gap instead could overflow.
   halves = 2 * (rest + rectangle - triangle) - (if triangle * gap == scaled { 0 } else { 1 })
-  Millivolts.units(Int(halves.div_round(4 * period.micros(), :half_even) else never))
+  rounded = halves.div_round(4 * period.micros(), :half_even) else never
+
+  spec whole = rest + rectangle - triangle
+  spec remainder = scaled - triangle * gap
+  proof fraction_rounds_as_half(rounded, whole, remainder, gap, period.micros())
+  spec at_start =
+    before.potential.units * width.micros() + after.potential.units * (gap - width.micros())
+  prove whole * gap - remainder
+    == (at_start + after.potential.units * gap) * width.micros() + rest * gap
+  Millivolts.units(Int(rounded))
 }
 
 // Gives each sample the mean over the mains period that ends at it, with the samples joined by
 // straight lines. Those that are less than a period after the first are left out.
 pub fn smooth(record: [Sample], mains: Mains) -> List<Sample> {
   proved require times_rise(record)
+
+  spec lead = record.size - result.size
+  claim result.size <= record.size
+  claim every at, sample in record {
+    (at < lead) == (sample.time - record[0].time < length_of(mains))
+  }
+
+  claim every i, sample in result { is_smoothed(sample, record, lead + i, mains) }
+  claim times_rise(result)
 
   period = period_of(mains)
   var smoothed = List<Sample>()
@@ -58,9 +137,33 @@ pub fn smooth(record: [Sample], mains: Mains) -> List<Sample> {
   // The first sample after the period's start, and the sum of the trapezoids from it to the end.
   var inside = 0, area: i128 = 0
   for at in 1..record.size {
+    invariant 0 <= inside < at and smoothed.size < at
+    invariant area == range_list(inside, at - 1).sum(from => area_after(record, from))
+    invariant if inside == 0 {
+      smoothed.is_empty()
+    } else {
+      record[at - 1].time - record[inside - 1].time >= period
+    }
+
+    invariant every i in 0..min(at, record.size) {
+      (i < at - smoothed.size) == (record[i].time - record[0].time < period)
+    }
+
+    invariant every i, sample in smoothed {
+      is_smoothed(sample, record, at - smoothed.size + i, mains)
+    }
+
     time = record[at].time
     area += trapezoid(record[at - 1], record[at])
     while time - record[inside].time >= period {
+      invariant 0 <= inside <= at
+      invariant area == range_list(inside, at).sum(from => area_after(record, from))
+      invariant if inside == 0 {
+        smoothed.is_empty()
+      } else {
+        time - record[inside - 1].time >= period
+      }
+
       area -= trapezoid(record[inside], record[inside + 1])
       inside += 1
     }
@@ -151,4 +254,12 @@ pub spec fn has_witnesses(
     and any late in period {
       late.time - reading >= length_of(mains) and not is_sparse(logged, late.time, mains)
     }
+}
+
+// Whether a sample is in the mains period that ends at `end`, or starts a line that reaches into
+// it.
+pub spec fn has_share(record: [Sample], at: Int, end: Duration, mains: Mains) -> Bool {
+  0 <= at < record.size
+    and record[at].time <= end
+    and end - record[min(at + 1, record.size - 1)].time < length_of(mains)
 }

@@ -2,7 +2,7 @@
 
 import ./levels { HalfMicrovolts, in_half_microvolts, is_in_spike, level_of, step_of }
 import ./mains {
-  Mains, has_long_gap, has_witnesses, is_sparse, is_vouched_for, lag, potentials_in,
+  Mains, has_long_gap, has_share, has_witnesses, is_sparse, is_vouched_for, lag, potentials_in,
   potentials_until, smooth,
 }
 import ./samples { Millivolts, Sample, times_rise }
@@ -131,10 +131,37 @@ spec fn is_fair(
   }
 }
 
+// Whether every logged sample with a share in a smoothed reading is past the spike window that was
+// given, and over 25 ms before the edge that ends its period.
+spec fn is_unmixed(
+  logged: [Sample],
+  edge: Sample,
+  taken: Sample,
+  next_edge: Sample,
+  settings: Settings,
+) -> Bool {
+  mains = settings.mains else return true
+  every at, sample in logged {
+    if has_share(logged, at, taken.time, mains) {
+      sample.time - edge.time > settings.spike_window and next_edge.time - sample.time > 25ms
+    }
+  }
+}
+
 fn judge(logged: [Sample], record: [Sample], cycle: Cycle, settings: Settings) -> Verdict {
   proved require times_rise(logged)
   require cycle.lies_in(0, record.size)
   claim is_fair(result, logged, record, cycle, settings)
+  claim if result is :accepted {
+    is_unmixed(logged, record[cycle.start], record[cycle.on], record[cycle.off_edge], settings)
+      and is_unmixed(
+        logged,
+        record[cycle.off_edge],
+        record[cycle.off],
+        record[cycle.next_edge],
+        settings,
+      )
+  }
 
   spike_window = settings.window()
   (on, off) = (record[cycle.on], record[cycle.off])
