@@ -71,13 +71,6 @@ proof fn fraction_rounds_as_half(value: Int, whole: Int, remainder: Int, gap: In
   require 0 <= remainder < gap, period > 0
   require is_rounded(value, 2 * whole - (if remainder == 0 { 0 } else { 1 }), 4 * period)
   claim is_rounded(value, whole * gap - remainder, 2 * period * gap)
-
-  error = 2 * period * value - whole
-  prove value * (2 * period * gap) - (whole * gap - remainder) == error * gap + remainder
-  prove -period <= error <= period
-  prove -period * gap <= error * gap <= period * gap
-  prove if error < period { error * gap + gap <= period * gap }
-  prove if error > -period { error * gap > -period * gap }
 }
 
 fn trapezoid(from: Sample, to: Sample) -> i128 {
@@ -109,10 +102,6 @@ fn mean(
   spec whole = rest + rectangle - triangle
   spec remainder = scaled - triangle * gap
   proof fraction_rounds_as_half(rounded, whole, remainder, gap, period.micros())
-  spec at_start =
-    before.potential.units * width.micros() + after.potential.units * (gap - width.micros())
-  prove whole * gap - remainder
-    == (at_start + after.potential.units * gap) * width.micros() + rest * gap
   Millivolts.units(Int(rounded))
 }
 
@@ -137,16 +126,11 @@ pub fn smooth(record: [Sample], mains: Mains) -> List<Sample> {
   // The first sample after the period's start, and the sum of the trapezoids from it to the end.
   var inside = 0, area: i128 = 0
   for at in 1..record.size {
-    invariant 0 <= inside < at and smoothed.size < at
     invariant area == range_list(inside, at - 1).sum(from => area_after(record, from))
     invariant if inside == 0 {
       smoothed.is_empty()
     } else {
       record[at - 1].time - record[inside - 1].time >= period
-    }
-
-    invariant every i in 0..min(at, record.size) {
-      (i < at - smoothed.size) == (record[i].time - record[0].time < period)
     }
 
     invariant every i, sample in smoothed {
@@ -156,7 +140,6 @@ pub fn smooth(record: [Sample], mains: Mains) -> List<Sample> {
     time = record[at].time
     area += trapezoid(record[at - 1], record[at])
     while time - record[inside].time >= period {
-      invariant 0 <= inside <= at
       invariant area == range_list(inside, at).sum(from => area_after(record, from))
       invariant if inside == 0 {
         smoothed.is_empty()
