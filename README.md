@@ -40,6 +40,7 @@ Each station's times have to rise.
   that a real cycle has, in millivolts, such as 20 or 12.5. Each may be given alone, and has to be
   above zero. **Give both.** Without them, a slipped lead or any sudden jump of 5 mV can be accepted
   as a cycle. They never change which cycles are found, or their readings.
+- `--mains` is 50 or 60, and takes hum at that frequency out of the readings. See "Mains hum".
 - `records` counts a station's unbroken runs of logging, and `in cycles` is the share of its samples
   that lie in a cycle. A low share means that the interrupter stood still, or that noise or fast
   wander hid the step. Only whole cycles count, so a little is left over at each record's ends.
@@ -54,11 +55,18 @@ clear sample, less the level at its on period's last sample. The first reason th
 
 1. `off sample 100 ms after its edge`, or `on sample 60 ms into its period`. The reading is inside
    the spike window.
-2. `off period of 600 ms`. The time from the off edge to the next edge differs from `--off-period` by
+2. `samples too far apart`, only with `--mains`. A gap of over 5 ms overlaps either reading's mains
+   period. Touching it at one end doesn't count.
+3. `period too short`, only with `--mains`. Either reading is 25 ms or less before the edge that ends
+   its period.
+4. `off period of 600 ms`. The time from the off edge to the next edge differs from `--off-period` by
    more than a tenth of that, plus the longer of the sample gaps just before those two edges.
-3. `step too small`. The step is under `--min-step`.
-4. `off sample is wild`, and then `on sample is wild`. The reading is more than half of the step from
+5. `step too small`. The step is under `--min-step`.
+6. `off sample is wild`, and then `on sample is wild`. The reading is more than half of the step from
    the level at it. This needs no option.
+7. `samples too far apart` again, only with `--mains`. Hum gets through a gap, and can move an edge.
+   So each reading's own period needs two samples with no such gap in their mains periods: one more
+   than the spike window before the reading, and one at least a mains period after it.
 
 A rejected cycle keeps its number and its logged readings, and counts toward `in cycles`.
 
@@ -72,10 +80,39 @@ A rejected cycle keeps its number and its logged readings, and counts toward `in
 - **A lost cycle is better than a false one,** since `in cycles` shows the loss. So a short, slow and
   noisy record may lose some, above all if its off periods are two samples at one a second.
 
+## Mains hum
+**Give `--mains` beside a power line, or wherever the log shows hum, and log 1,000 samples a second.**
+A GPS-timed interrupter meets the hum at the same phase in every cycle, so it doesn't average out.
+40 mV of it can make an off potential of -830 mV read -853, and a little more can hide every cycle.
+
+A *mains period* is 20 ms at 50 Hz, and 16.667 ms at 60 Hz. Each sample is replaced by the mean over
+the mains period that ends at it, with the logged samples joined by straight lines. Edges, readings,
+levels, steps and means all come from those smoothed potentials. Wander is still uncorrected.
+
+- An edge may be up to 25 ms after its switch.
+- A reading reaches back in time, so the spike window is 25 ms longer than you gave, wherever it's
+  used. The report's last line gives the longer one. Keep the off delay above that.
+- Each record is smoothed alone. Its first mains period is in no cycle, but counts in the total for
+  `in cycles`.
+- The Stations table gains `ac mV`, the AC voltage. It's the root mean square of the logged samples
+  in each accepted off reading's mains period, each less that reading, to the nearest millivolt.
+- A log of under 200 samples a second has its cycles listed and rejected.
+
+From 1,000 evenly spaced samples a second, steady hum of up to twenty times the step neither hides
+nor makes a cycle, and under a thousandth of it is left in a reading. That much can still tip a cycle
+that's at a limit, such as the least step of 5 mV. These aren't caught, and give no warning:
+
+- **The wrong frequency** leaves up to a fifth of the hum. Mains that's 0.1 Hz out leaves 0.2%.
+- **A slower clock** leaves more. Of 60 Hz hum, 0.5% is left at 250 samples a second, and 1.5% at 200.
+- **So does an uneven clock.** At 1,000 a second, one dropped sample leaves up to 0.4%, and a gap of
+  5 ms up to 8%. With strong hum that can also move an edge, and so let the spike or the next period
+  into a reading.
+- **A brief slip is diluted** until it isn't wild. One of 900 mV for 1 ms moves a reading by 45 mV at
+  50 Hz, and that's accepted on a step of 250 mV.
+
 ## Wander
 Earth currents and stray currents move the on and off levels together. The routine follows that, and
-takes only a sudden step for a switch. The readings are still the logged samples, uncorrected. There
-are two limits:
+takes only a sudden step for a switch. The readings aren't corrected for it. There are two limits:
 
 - **The levels may wander by up to a tenth of the step each second,** however far. With a step of
   100 mV, that's 10 mV a second. Faster wander may cost cycles, and `in cycles` shows that. Even
@@ -84,7 +121,8 @@ are two limits:
   second, or a few samples, so log at least four samples a second where there's stray current.
 
 ## How far to trust it
-Nothing is proved about the C routine. It runs in a sandbox, and its answers are checked.
+Nothing is proved about the C routine. It runs in a sandbox, and its answers are checked. With
+`--mains`, the potentials and samples that it's given and checked against are the smoothed ones.
 
 **Checked on every call of the routine:**
 - Each index is inside the record, each reading is after its own edge and before the next, and no two
@@ -105,12 +143,19 @@ Nothing is proved about the C routine. It runs in a sandbox, and its answers are
 - Each row that the CSV reader gives adds one sample, and each station's times rise. If reading fails
   anywhere, nothing is printed, and the exit code isn't 0.
 - A station's records are all of its samples, cut at each pause and nowhere else.
+- With `--mains`, each smoothed potential is the exact mean over its mains period, to the nearest
+  microvolt, and only a record's first mains period has none. Without it, nothing is smoothed.
 - The routine is given each record, and asked for cycles until it has no more. Every answer that
   passes the checks is one of the station's cycles, and no other is. A flat cycle with a step of 5 mV
   or more always passes the check of its potentials.
 - Each cycle is measured once, from the very samples that the routine chose.
-- A cycle is rejected for the first of the four reasons above that applies, by the options that were
+- A cycle is rejected for the first of the reasons above that applies, by the options that were
   given, and is accepted exactly when none does. Its levels and its step are exact.
+- With `--mains`, each logged sample with a share in an accepted reading is later than its period's
+  edge by more than the spike window that you gave, and over 25 ms before the next edge. That those
+  edges are near enough to the real switches is only tested.
+- `ac mV` comes from just the accepted cycles, and just the samples in their off readings' mains
+  periods. Taking the root mean square is only tested.
 - `--off-period` and `--min-step` play no part in what the routine is asked, in which of its answers
   are kept, or in their readings.
 - A station's means are those of its accepted cycles, to the nearest microvolt. Rejected cycles can't
@@ -127,6 +172,9 @@ Nothing is proved about the C routine. It runs in a sandbox, and its answers are
   Some combine steps of 10 mV to 1 V, polarisation of up to 20% of the step, spikes of 400%, noise
   and hum of 5% each, and samples up to a fifth of a gap early or late. Others have a burst of strong
   hum, an interrupter that starts late and stops early, or a sample partway through each edge.
+- That hum of up to twenty times the step neither hides nor makes a cycle with `--mains`, and how much
+  of it is left, from 1,000 to 20,000 samples a second. Also that no spike or other period gets into
+  an accepted reading, on an uneven clock with no hum, or with hum and long gaps beside the edges.
 - That steady noise and wander make no cycle, and that the check of the potentials keeps real ones
   that aren't flat. Its eighth of the step is only tested too.
 - That the routine stays inside its memory, on uneven and extreme times. test/memory.sh does that
@@ -164,6 +212,8 @@ These lose cycles, or misplace an edge:
   a level. An edge is then misplaced, and the cycle rejected, if the spike window covers the spike.
   Spikes of ten times the step can hide every short off period.
 - A burst of hum of half the step or more costs the cycles in it, and perhaps those within 4 s.
+- With `--mains`, a period of barely over 50 ms can be lost, and so can a record's first cycle if its
+  on period is under 70 ms.
 - If the step changes suddenly, as when a rectifier is adjusted, up to a minute's cycles may be lost.
 - In a record of a few seconds, wander near the limit now and then has its one short off period taken
   for a spike, and the cycle is lost.
