@@ -1,20 +1,16 @@
 # Notes
 
 ## Open questions about the spec
-- **May a gap beside an edge reject a cycle?** The ticket's two new reasons let it through. But hum
-  gets through a gap and moves the edge, and the spike or the next period then has a share in an
-  accepted reading, against rule 16. One gap of 22 ms put a reading out by 87 mV. So rule 3 has a last
-  reason, also listed as `samples too far apart`. It needs a gap of over 5 ms, and a reading that's
-  near the end of the spike window or of its period. It can reject a reading that was sound.
-  Shorter gaps under strong hum can move an edge too. That's the uneven clock, and isn't caught.
-- **Does rule 17 hold for a step of just 5 mV?** It can't quite: the few microvolts of hum that are
-  left can tip a step that's at the routine's very limit. Lowering the limit would only move that.
+- **Should `--keep` overrule the spike window?** The ticket makes no exception. But SPEC.md says that
+  a cycle whose off sample is inside the window never enters an average, and the ticket doesn't lift
+  that, or rule 16. So both stand, and such a `--keep` can't be carried out (rule 20). Without
+  `--mains`, neither covers an on reading in the window, so that cycle can be kept.
 
 ## Rules that always hold
 1. Every sample that the C routine points to is inside the record.
 2. An off reading is taken after its own switch-off edge, and before the next edge.
 3. A cycle is rejected for the first of these that applies, and accepted if none does. README.md
-   defines them.
+   defines them. Only `--keep` can overrule that.
    - Its off reading or its on reading is inside the spike window, whose very end is inside it.
      With `--mains`, the window is 25 ms longer than was given, here and wherever else it's used.
    - With `--mains`, a gap of over 5 ms overlaps either reading's mains period.
@@ -23,6 +19,7 @@
    - Its step is under `--min-step`, if that's given.
    - Its off reading is wild, or else its on reading is.
    - With `--mains`, gaps leave it in doubt that either reading is clear of its period's switches.
+     So a gap beside an edge may reject a cycle, even one whose readings were sound.
 4. A station's averages come from all of its accepted cycles, and from nothing else. A station
    without any has no average.
 5. Every cycle found is reported, and counted once, as accepted or as rejected.
@@ -42,11 +39,17 @@
 14. A log of under four samples a second is reported on, and never refused.
 15. A lost cycle is better than a false one.
 16. With `--mains`, no sample from inside the spike window that was given, or from outside the
-    reading's own on or off period, has any share in an accepted reading.
+    reading's own on or off period, has any share in an accepted reading, or in a kept one.
 17. With `--mains`, from 1,000 evenly spaced samples a second, a steady sine wave at that frequency,
     of up to twenty times the step, neither hides nor makes a cycle. Rounding aside, under a
-    thousandth of it is left in a reading.
+    thousandth of it is left in a reading. That much may tip a step that's at the limit of 5 mV.
 18. Without `--mains`, nothing is smoothed, and neither the report nor its speed depends on it.
+19. A kept cycle is counted once, as accepted, and is marked as kept.
+20. A cycle whose off reading is inside the spike window never enters an average, so it can't be
+    kept. Nor can one that may break rule 16, whichever reason it's listed for.
+21. `--keep` never changes which cycles are found, their numbers, their readings, or the result of a
+    cycle that it doesn't name. Without it, no cycle is kept.
+22. If any `--keep` can't be carried out, there's no report.
 
 ## Other rules that a user would notice
 - A cycle is an on period, an off period and the next switch-on edge. An off period that either end
@@ -92,4 +95,6 @@
 - Columns may come in any order and any case, and others are ignored, but no two may have the same
   name. A log with no samples is invalid.
 - Times are rounded to a microsecond, and potentials and means to a microvolt, with ties to even.
+- The number in a `--keep` is digits alone, with no sign or space. A value of the wrong form is refused
+  before the log is read, so it exits with 2 even if the log is invalid. Only one bad value is named.
 - If the off delay is inside the spike window, a warning on standard error follows the report.
