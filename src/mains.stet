@@ -246,3 +246,14 @@ pub spec fn has_share(record: [Sample], at: Int, end: Duration, mains: Mains) ->
     and record[at].time <= end
     and end - record[min(at + 1, record.size - 1)].time < length_of(mains)
 }
+
+// How long before `end` the earliest sample with a share was logged. A long gap makes that more
+// than `lag`.
+pub fn reach(record: [Sample], end: Duration, mains: Mains) -> Duration {
+  proved require times_rise(record)
+  claim every at, sample in record {
+    if has_share(record, at, end, mains) { end - sample.time <= result }
+  }
+
+  end - record[max(first_inside(record, end, mains), 1) - 1].time
+}

@@ -3,7 +3,7 @@
 import ./levels { HalfMicrovolts, in_half_microvolts, is_in_spike, level_of, step_of }
 import ./mains {
   Mains, has_long_gap, has_share, has_witnesses, is_sparse, is_vouched_for, lag, potentials_in,
-  potentials_until, smooth,
+  potentials_until, reach, smooth,
 }
 import ./samples { Millivolts, Sample, times_rise }
 import ./splitter { Cycle, are_apart, find_cycles }
@@ -44,6 +44,7 @@ pub data Measurement {
   off: Reading,
   verdict: Verdict,
   behind_off: List<Millivolts> = [],  // what was logged in the off reading's mains period
+  may_be_mixed: Bool = false,  // whether a spike or another period may have a share in a reading
 }
 
 pub fn Measurement.is_accepted(self) -> Bool { @verdict is :accepted }
@@ -205,6 +206,33 @@ fn judge(logged: [Sample], record: [Sample], cycle: Cycle, settings: Settings) -
   :accepted
 }
 
+// Whether a smoothed reading is sure to come from its own period alone, past the spike window.
+fn is_surely_unmixed(
+  logged: [Sample],
+  period: [Sample],
+  taken: Sample,
+  next_edge: Sample,
+  settings: Settings,
+) -> Bool {
+  proved require times_rise(logged)
+
+  mains = settings.mains else return true
+  window = settings.spike_window + max(lag, reach(logged, taken.time, mains))
+  next_edge.time - taken.time > lag and is_vouched_for(logged, period, taken.time, window, mains)
+}
+
+// A verdict can't say this, since it only gives the first reason that applies.
+fn may_be_mixed(logged: [Sample], record: [Sample], cycle: Cycle, settings: Settings) -> Bool {
+  proved require times_rise(logged)
+  require cycle.lies_in(0, record.size)
+
+  (on, off) = (record[cycle.on], record[cycle.off])
+  on_period = record[cycle.start..cycle.off_edge]
+  off_period = record[cycle.off_edge..cycle.next_edge]
+  not is_surely_unmixed(logged, on_period, on, record[cycle.off_edge], settings)
+    or not is_surely_unmixed(logged, off_period, off, record[cycle.next_edge], settings)
+}
+
 fn measure(logged: [Sample], record: [Sample], cycle: Cycle, settings: Settings) -> Measurement {
   proved require times_rise(logged)
   require cycle.lies_in(0, record.size)
@@ -219,6 +247,7 @@ fn measure(logged: [Sample], record: [Sample], cycle: Cycle, settings: Settings)
       some(mains) => potentials_until(logged, record[cycle.off].time, mains)
       none => []
     },
+    may_be_mixed: may_be_mixed(logged, record, cycle, settings),
   }
 }
 

@@ -103,14 +103,22 @@ fn with_gap(record: [Sample], from: Int, to: Int) -> List<Sample> {
   record.filter(sample => not (from * 1ms < sample.time < to * 1ms))
 }
 
+fn smoothed_cycle(
+  record: [Sample],
+  spike_window: Duration,
+  off_period: Duration? = none,
+) -> Measurement {
+  settings = Settings { spike_window, off_delay: 200ms, off_period, mains: 50 }
+  [cycle] = measure_record(record, settings) else panic("the record has one cycle")
+  cycle
+}
+
 fn smoothed_verdict(
   record: [Sample],
   spike_window: Duration = 0ms,
   off_period: Duration? = none,
 ) -> Verdict {
-  settings = Settings { spike_window, off_delay: 200ms, off_period, mains: 50 }
-  [cycle] = measure_record(record, settings) else panic("the record has one cycle")
-  cycle.verdict
+  smoothed_cycle(record, spike_window, off_period).verdict
 }
 
 test "a gap counts if it's over 5 ms, and does more than touch the off reading's mains period" {
@@ -142,4 +150,36 @@ test "the reasons that come with --mains follow the spike window, and are ahead 
   expect smoothed_verdict(record, 0ms, 1s) == :period_too_short
   expect smoothed_verdict(with_gap(record, 375, 381), 0ms, 1s) == :too_far_apart
   expect smoothed_verdict(with_gap(record, 375, 381), 100ms, 1s) == :off_in_spike
+}
+
+test "a smoothed reading may be mixed if it's too near either end of its period" {
+  (on, off, window, verdict) = each(
+    (500, 97, 0ms, Verdict.period_too_short),
+    (500, 98, 0ms, Verdict.accepted),
+    (107, 400, 0ms, Verdict.period_too_short),
+    (108, 400, 0ms, Verdict.accepted),
+    (200, 400, 116ms, Verdict.on_in_spike),
+    (200, 400, 116ms - 1us, Verdict.accepted),
+  )
+
+  cycle = smoothed_cycle(quick([on, off, 100]), window)
+  expect cycle.verdict == verdict and cycle.may_be_mixed == (verdict is not :accepted)
+}
+
+test "a gap behind a reading only mixes it if the gap starts inside the spike window" {
+  // The edges are at 20 and 210 ms, and each gap ends about 10 ms before a reading.
+  (edge, window, gap_ends) = each((20, 110, 160), (210, 110, 350))
+  late_by = each(0, 1)
+  record = with_gap(quick([200, 400, 100]), edge + window + late_by, gap_ends)
+  settings = Settings { spike_window: window * 1ms, off_delay: 150ms, mains: 50 }
+  [cycle] = measure_record(record, settings) else panic("the record has one cycle")
+  expect cycle.verdict == :too_far_apart and cycle.may_be_mixed == (late_by == 0)
+}
+
+test "a gap beside an edge may mix a reading, though the cycle is listed for another reason" {
+  whole = smoothed_cycle(quick([500, 400, 100]), 170ms, 1s)
+  expect whole.verdict is :wrong_off_period(_) and not whole.may_be_mixed
+
+  gapped = smoothed_cycle(with_gap(quick([500, 400, 100]), 502, 508), 170ms, 1s)
+  expect gapped.verdict is :wrong_off_period(_) and gapped.may_be_mixed
 }
