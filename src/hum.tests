@@ -3,7 +3,7 @@
 import math { tau }
 import random
 import ./mains { Mains, smooth }
-import ./measurements { Settings, measure_record }
+import ./measurements { Measurement, Settings, measure_record }
 import ./samples { Millivolts, Sample }
 
 type Length = Int where 60 <= it <= 700  // of a period, in milliseconds
@@ -82,8 +82,10 @@ type Window = Int where 0 <= it <= 60
 type Margin = Int where 0 <= it <= 40
 type LongestGap = Int where 500 <= it <= 6000  // in microseconds
 
+fn may_be_averaged(cycle: Measurement) -> Bool { cycle.is_accepted() or cycle.can_be_kept() }
+
 // Each sample in the window, or in another period, is off its level, so any share would show.
-test "an accepted reading has no share of the spike or of another period, on an uneven clock" (
+test "an averaged reading has no share of the spike or of another period, on an uneven clock" (
   schedule: Schedule,
   step: Step,
   spike: Spike,
@@ -104,14 +106,14 @@ test "an accepted reading has no share of the spike or of another period, on an 
 
   settings = Settings { spike_window: window * 1ms, off_delay: (window + margin) * 1ms, mains }
   record = interrupted(switches, times, step, spike, settings.spike_window)
-  for cycle in measure_record(record, settings).filter(cycle => cycle.is_accepted()) {
+  for cycle in measure_record(record, settings).filter(may_be_averaged) {
     expect (cycle.on.potential, cycle.off.potential) == (Millivolts(-900 - step), Millivolts(-900))
   }
 }
 
 // Logs one cycle every millisecond, but for the gaps, with 2 V of hum on a step of 250 mV. The
-// spike lasts 15 ms. Returns how far each accepted off reading is from what it would be if the
-// interrupter had stayed off.
+// spike lasts 15 ms. Returns how far each off reading that may be averaged is from what it would be
+// if the interrupter had stayed off.
 fn off_errors(
   off_ms: Int,
   gaps: [(Int, Int)],
@@ -128,7 +130,7 @@ fn off_errors(
 
   settings = Settings { spike_window: 15ms, off_delay, mains }
   measure_record(with_hum(record, mains, 2_000_000, phase), settings)
-    .filter(cycle => cycle.is_accepted())
+    .filter(may_be_averaged)
     .map(cycle => {
       time = cycle.off_edge_time + cycle.off.delay
       truth = still.first_where(sample => sample.time == time) else panic("a reading is a sample")

@@ -28,6 +28,7 @@ pub data Reading { potential: Millivolts, delay: Duration }
 
 pub type Verdict =
   | accepted
+  | kept  // rejected, but then kept by hand
   | off_in_spike
   | on_in_spike
   | too_far_apart
@@ -47,7 +48,15 @@ pub data Measurement {
   may_be_mixed: Bool = false,  // whether a spike or another period may have a share in a reading
 }
 
-pub fn Measurement.is_accepted(self) -> Bool { @verdict is :accepted }
+// A kept cycle counts as accepted.
+pub fn Measurement.is_accepted(self) -> Bool { @verdict is :accepted | :kept }
+
+// Whether the cycle is rejected, and that may be overruled.
+pub fn Measurement.can_be_kept(self) -> Bool {
+  claim result == (@verdict is not :accepted | :kept | :off_in_spike and not @may_be_mixed)
+
+  not @is_accepted() and @verdict is not :off_in_spike and not @may_be_mixed
+}
 
 fn reading(sample: Sample, edge: Sample) -> Reading {
   Reading { potential: sample.potential, delay: sample.time - edge.time }
@@ -129,6 +138,7 @@ spec fn is_fair(
     :off_wild => is_large and not off_is_sound
     :on_wild => off_is_sound and not are_sound
     :accepted => are_placed
+    :kept => false
   }
 }
 

@@ -33,14 +33,19 @@ spec fn shows_cycle(row: [Text], name: Str, index: Int, cycle: Measurement) -> B
     and row[3] == "{cycle.on.potential}"
     and row[4] == "{cycle.off.potential}"
     and row[5] == milliseconds(cycle.off.delay)
-    and row[6] == (if cycle.verdict is :accepted { "accepted" } else { "rejected" })
+    and row[6] == match cycle.verdict {
+      :accepted => "accepted"
+      :kept => "kept"
+      else => "rejected"
+    }
 }
 
 fn cycle_rows(station: Station) -> List<Row> {
-  // Each cycle has one row, and as many say "accepted" as the station counts.
+  // Each cycle has one row, and as many say "accepted" or "kept" as the station counts.
   claim result.size == station.cycles.size
   claim every i, cycle in station.cycles { shows_cycle(result[i], station.name, i, cycle) }
-  claim result.count(row => row.last() == "accepted") == station.summary.accepted
+  claim result.count(row => row.last() == "accepted" or row.last() == "kept")
+    == station.summary.accepted
 
   var rows = List<Row>()
   for i, cycle in station.cycles {
@@ -51,7 +56,11 @@ fn cycle_rows(station: Station) -> List<Row> {
       "{cycle.on.potential}",
       "{cycle.off.potential}",
       milliseconds(cycle.off.delay),
-      if cycle.is_accepted() { "accepted" } else { "rejected" },
+      match cycle.verdict {
+        :accepted => "accepted"
+        :kept => "kept"
+        else => "rejected"
+      },
     ])
   }
 
@@ -64,7 +73,7 @@ spec fn shows_rejection(row: [Text], name: Str, index: Int, cycle: Measurement) 
     and row[1] == "{index + 1}"
     and row[2] == milliseconds(cycle.off_edge_time)
     and match cycle.verdict {
-      :accepted => false
+      :accepted | :kept => false
       :off_in_spike => row[3] == "off sample {milliseconds(cycle.off.delay)} ms after its edge"
       :on_in_spike => row[3] == "on sample {milliseconds(cycle.on.delay)} ms into its period"
       :too_far_apart => row[3] == "samples too far apart"
@@ -77,13 +86,13 @@ spec fn shows_rejection(row: [Text], name: Str, index: Int, cycle: Measurement) 
 }
 
 spec fn count_rejected(cycles: [Measurement]) -> Int {
-  cycles.count(cycle => cycle.verdict is not :accepted)
+  cycles.count(cycle => cycle.verdict is not :accepted | :kept)
 }
 
 spec fn lists_rejected(rows: [Row], name: Str, cycles: [Measurement]) -> Bool {
   every i, cycle in cycles {
     at = count_rejected(cycles[..i])
-    cycle.verdict is :accepted
+    cycle.verdict is :accepted | :kept
       or (0 <= at < rows.size and shows_rejection(rows[at], name, i, cycle))
   }
 }
@@ -98,7 +107,7 @@ fn rejected_rows(station: Station) -> List<Row> {
     invariant rows.size == count_rejected(station.cycles[..i])
 
     reason = match cycle.verdict {
-      :accepted => continue
+      :accepted | :kept => continue
       :off_in_spike => "off sample {milliseconds(cycle.off.delay)} ms after its edge"
       :on_in_spike => "on sample {milliseconds(cycle.on.delay)} ms into its period"
       :too_far_apart => "samples too far apart"
@@ -205,7 +214,7 @@ fn describe_survey(spike_window: Duration, mains: Mains?) -> Text {
 
 fn totals(stations: [Station], spike_window: Duration, mains: Mains?) -> Text {
   spec all_accepted =
-    stations.sum(station => station.cycles.count(cycle => cycle.verdict is :accepted))
+    stations.sum(station => station.cycles.count(cycle => cycle.verdict is :accepted | :kept))
   spec all_rejected = stations.sum(station => count_rejected(station.cycles))
   claim result
     == "{all_accepted} accepted, {all_rejected} rejected, with {describe_survey(spike_window, mains)}\n"

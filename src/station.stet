@@ -121,6 +121,17 @@ pub fn Station.new(name: Str, samples: [Sample], settings: Settings) -> Station 
   }
 }
 
+// Overrules the rejections of the cycles with these numbers, which count from 1, where it may.
+pub fn Station.with_kept(self, numbers: [Int]) -> Station {
+  var cycles = List<Measurement>()
+  for i, cycle in @cycles {
+    is_kept = cycle.can_be_kept() and numbers.has(i + 1)
+    cycles.push(Measurement { ..cycle, verdict: if is_kept { :kept } else { cycle.verdict } })
+  }
+
+  Station { ..self, summary: summarize(cycles), cycles }
+}
+
 // How much of the log lies in a cycle, rounded down. A low share means that the interrupter stood
 // still, or that the routine couldn't tell on from off.
 pub fn Station.percent_in_cycles(self) -> Int {

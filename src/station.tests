@@ -91,3 +91,13 @@ test "a sample that's a fifth of a gap late, or a dropped one on a real clock, i
   expect record_sizes([0, 120, 180, 320, 400, 500]) == [6]
   expect record_sizes([0, 101, 200, 401, 500, 600]) == [6]
 }
+
+test "a kept cycle is averaged once, but an off reading in the spike never is" {
+  samples = sampled(interrupted([300, 100, 300, 9, 300, 200, 300, 200, 50], spike: 400))
+  station =
+    Station("TS-1", samples, Settings { ..settings, off_period: 1s }).with_kept([3, 1, 2, 3])
+  expect station.cycles.map(cycle => cycle.verdict)
+    == [:accepted, :off_in_spike, :kept, :wrong_off_period(2s)]
+  expect station.summary
+    == Summary { accepted: 2, rejected: 2, averages: Averages { on: -1200, off: -900 } }
+}

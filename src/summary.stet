@@ -22,14 +22,14 @@ fn mean(potentials: [Millivolts]) -> Millivolts {
 }
 
 pub fn summarize(cycles: [Measurement]) -> Summary {
-  spec kept = cycles.filter(cycle => cycle.verdict is :accepted)
-  claim result.accepted == kept.size
-  claim result.rejected == cycles.count(cycle => cycle.verdict is not :accepted)
+  spec counted = cycles.filter(cycle => cycle.verdict is :accepted | :kept)
+  claim result.accepted == counted.size
+  claim result.rejected == cycles.count(cycle => cycle.verdict is not :accepted | :kept)
   claim result.accepted + result.rejected == cycles.size
-  claim (result.averages is none) == kept.is_empty()
+  claim (result.averages is none) == counted.is_empty()
   claim if result.averages is some(averages) {
-    is_mean(averages.on, kept.sum(cycle => cycle.on.potential.units), kept.size)
-      and is_mean(averages.off, kept.sum(cycle => cycle.off.potential.units), kept.size)
+    is_mean(averages.on, counted.sum(cycle => cycle.on.potential.units), counted.size)
+      and is_mean(averages.off, counted.sum(cycle => cycle.off.potential.units), counted.size)
   }
 
   accepted = cycles.filter(cycle => cycle.is_accepted())
@@ -49,7 +49,7 @@ pub fn summarize(cycles: [Measurement]) -> Summary {
 pub proof fn rejected_cycles_move_no_average(cycles: [Measurement]) {
   require cycles.size <= Size.max_items()  // That's as many as any list holds.
   claim summarize(cycles).averages
-    == summarize(cycles.filter(cycle => cycle.verdict is :accepted)).averages
+    == summarize(cycles.filter(cycle => cycle.verdict is :accepted | :kept)).averages
 }
 
 // To the nearest millivolt, with halves up. One square alone can overflow an i128.
@@ -80,11 +80,12 @@ fn ripple(cycle: Measurement) -> List<i128> {
 
 // The AC voltage in whole millivolts, over all the accepted cycles together.
 pub fn ac_voltage(cycles: [Measurement]) -> Int? {
-  spec kept = cycles.filter(cycle => cycle.verdict is :accepted).flat_map(cycle => ripple(cycle))
+  spec counted =
+    cycles.filter(cycle => cycle.verdict is :accepted | :kept).flat_map(cycle => ripple(cycle))
   claim if result is some(ac) {
-    not kept.is_empty() and ac == root_mean_square(kept)
+    not counted.is_empty() and ac == root_mean_square(counted)
   } else {
-    kept.is_empty()
+    counted.is_empty()
   }
 
   microvolts = cycles.filter(cycle => cycle.is_accepted()).flat_map(cycle => ripple(cycle))

@@ -60,3 +60,13 @@ test "the AC voltage is within half a millivolt of the exact root" (first: i32, 
   (low, high) = (max(1000 * root - 500, 0), 1000 * root + 500)
   expect low * low * microvolts.size <= squares < high * high * microvolts.size
 }
+
+test "a kept cycle counts as accepted, in the means and in the AC voltage" {
+  cycles = [
+    Measurement { ..cycle(-1200, -900), behind_off: [-900, -900, -900] },
+    Measurement { ..cycle(-1300, -1000, :kept), behind_off: [-900] },
+  ]
+  expect summarize(cycles)
+    == Summary { accepted: 2, rejected: 0, averages: Averages { on: -1250, off: -950 } }
+  expect ac_voltage(cycles) == 50
+}
