@@ -1,11 +1,12 @@
 // wavesplit --spike-window TIME [--off-delay TIME] [--off-period TIME] [--min-step MV]
-//   [--mains HZ] [FILE]
+//   [--mains HZ] [--keep STATION:CYCLE]... [FILE]
 //
 // Reads a survey's log, and prints its cycles, the rejected ones, and each station's averages.
 import cli
 import csv
 import io
 import system
+import ./keep
 import ./mains { Mains }
 import ./measurements { Settings }
 import ./report
@@ -32,6 +33,7 @@ data Options {
   off_period: OffPeriod?,    // reject a cycle that isn't off for about this long, such as 1s
   min_step: Step?,           // reject a cycle whose step is under this many millivolts, such as 20
   mains: Mains?,             // take out hum at this frequency, which is 50 or 60
+  keep: List<cli.AnyText>,   // overrule a cycle's rejection, such as TS-101:2
 }
 
 Options is cli.Cli {
@@ -40,13 +42,18 @@ Options is cli.Cli {
   off_delay as "--off-delay TIME",
   off_period as "--off-period TIME",
   min_step as "--min-step MV",
-  mains as "--mains HZ"
+  mains as "--mains HZ",
+  keep as "--keep STATION:CYCLE"
 }
 
 type Failure { exit_code: u8, message: Text }
 
 fn invalid_log(line: Int, message: Str) -> Failure {
   Failure { exit_code: 1, message: "line {line}: {message}" }
+}
+
+fn bad_keep(error: keep.BadKeep) -> Failure {
+  Failure { exit_code: 2, message: "--keep \"{error.value}\": {error.problem.message}" }
 }
 
 // Reads standard input if there's no file.
@@ -97,7 +104,7 @@ fn run(options: Options) {
 
   claim if succeeds {
     window = options.spike_window + (if options.mains is none { 0ms } else { 25ms })
-    last read_stations returned stations
+    last keep.apply returned stations
       and io.printed() == report.format(stations, window, options.mains).bytes
   }
 
@@ -109,7 +116,9 @@ fn run(options: Options) {
     mains: options.mains,
   }
 
-  stations = read_stations(options.file, settings)
+  requests = options.keep.map(value => keep.parse(value.text())) catch e { fail bad_keep(e) }
+  judged = read_stations(options.file, settings)
+  stations = keep.apply(judged, requests) catch e { fail bad_keep(e) }
   io.with_stdout(
     print => print(report.format(stations, settings.window(), settings.mains))
   ) catch e {

@@ -959,3 +959,222 @@ test "the warning about the off delay goes by the longer window" with scenarios 
     expect run_command("--spike-window 374.999ms --mains 60 survey.csv").stderr == ""
   })
 }
+
+// Each level is held for its period's number of samples.
+fn held(levels: [Millivolts], periods: [Int]) -> List<Millivolts> {
+  var millivolts = List<Millivolts>()
+  for i, level in levels { millivolts.grow_by(periods[i], level) }
+  millivolts
+}
+
+// The second and fourth off periods run long.
+fn resetting_log() -> Text {
+  levels: List<Millivolts> = [-1180, -910, -1183, -904, -1181, -911, -1180, -908, -1180]
+  log_rows("TS-101", held(levels, [15, 10, 15, 15, 15, 10, 15, 14, 6]), 100)
+}
+
+test "a kept cycle is marked, counted and averaged, and isn't listed as rejected" with scenarios {
+  expect_output(
+    resetting_log(),
+    "--spike-window 200ms --off-period 1s --keep TS-101:2",
+    """
+      Cycles
+      station  cycle  off edge ms      on mV    off mV  off delay ms  result
+      TS-101       1         1500  -1180.000  -910.000           400  accepted
+      TS-101       2         4000  -1183.000  -904.000           400  kept
+      TS-101       3         7000  -1181.000  -911.000           400  accepted
+      TS-101       4         9500  -1180.000  -908.000           400  rejected
+
+      Rejected cycles
+      station  cycle  off edge ms  reason
+      TS-101       4         9500  off period of 1400 ms
+
+      Stations
+      station  records  in cycles  accepted  rejected  mean on mV  mean off mV
+      TS-101         1        94%         3         1   -1181.333     -908.333
+
+      3 accepted, 1 rejected, with a spike window of 200 ms
+
+      """,
+  )
+}
+
+test "a kept cycle's number runs on through its own station's records" with scenarios {
+  first = held([-885, -870, -885.2, -870.4, -885.2], [15, 10, 15, 10, 6])
+  second = held([-885, -869.5, -885], [15, 10, 6])
+  other = held([-876, -862, -876, -862.2, -876], [15, 10, 15, 10, 6])
+  expect_output(
+    log_rows("TS-7", first, 100)
+      + log_rows("TS-7", second, 100, start_ms: 60_000)
+      + log_rows("TS-8", other, 100),
+    "--spike-window 200ms --min-step 20 --keep TS-7:3 --keep TS-7:1",
+    """
+      Cycles
+      station  cycle  off edge ms     on mV    off mV  off delay ms  result
+      TS-7         1         1500  -885.000  -870.000           400  kept
+      TS-7         2         4000  -885.200  -870.400           400  rejected
+      TS-7         3        61500  -885.000  -869.500           400  kept
+      TS-8         1         1500  -876.000  -862.000           400  rejected
+      TS-8         2         4000  -876.000  -862.200           400  rejected
+
+      Rejected cycles
+      station  cycle  off edge ms  reason
+      TS-7         2         4000  step too small
+      TS-8         1         1500  step too small
+      TS-8         2         4000  step too small
+
+      Stations
+      station  records  in cycles  accepted  rejected  mean on mV  mean off mV
+      TS-7           2        86%         2         1    -885.000     -869.750
+      TS-8           1        89%         0         2         n/a          n/a
+
+      2 accepted, 3 rejected, with a spike window of 200 ms
+
+      """,
+  )
+}
+
+test "a wild reading can be kept" with scenarios {
+  var millivolts = held([-1150, -900, -1150, -901, -1150, -902, -1150], [15, 10, 15, 10, 15, 10, 6])
+  millivolts[44] = -770
+  millivolts[69] = -760
+  expect_output(
+    log_rows("TS-9", millivolts, 100),
+    "--spike-window 200ms --keep TS-9:2",
+    """
+      Cycles
+      station  cycle  off edge ms      on mV    off mV  off delay ms  result
+      TS-9         1         1500  -1150.000  -900.000           400  accepted
+      TS-9         2         4000  -1150.000  -770.000           400  kept
+      TS-9         3         6500  -1150.000  -760.000           400  rejected
+
+      Rejected cycles
+      station  cycle  off edge ms  reason
+      TS-9         3         6500  off sample is wild
+
+      Stations
+      station  records  in cycles  accepted  rejected  mean on mV  mean off mV
+      TS-9           1        92%         2         1   -1150.000     -835.000
+
+      2 accepted, 1 rejected, with a spike window of 200 ms
+
+      """,
+  )
+}
+
+test "naming an accepted cycle changes nothing, and nor does naming one again" with scenarios {
+  expect_output(
+    log_rows("KP 12:400", held([-1100, -880, -1101, -875, -1101], [15, 10, 15, 15, 6]), 100),
+    "--spike-window 200ms --off-period 1s --keep 'KP 12:400:2' --keep 'KP 12:400:1' --keep ' KP 12:400 :2'",
+    """
+      Cycles
+      station    cycle  off edge ms      on mV    off mV  off delay ms  result
+      KP 12:400      1         1500  -1100.000  -880.000           400  accepted
+      KP 12:400      2         4000  -1101.000  -875.000           400  kept
+
+      Rejected cycles
+      none
+
+      Stations
+      station    records  in cycles  accepted  rejected  mean on mV  mean off mV
+      KP 12:400        1        90%         2         0   -1100.500     -877.500
+
+      2 accepted, 0 rejected, with a spike window of 200 ms
+
+      """,
+  )
+}
+
+test "a kept cycle gives its station an AC voltage" with scenarios {
+  half_wave: List<Millivolts> = [0, 30.9, 58.8, 80.9, 95.1, 100, 95.1, 80.9, 58.8, 30.9]
+  hum = half_wave + half_wave.map(height => -height)
+  level = held([-915, -900, -915, -900, -915], [300, 250, 300, 250, 120])
+  expect_output(
+    log_rows("A", List.filled_by(level.size, i => level[i] + hum[i % hum.size]), 1),
+    "--spike-window 80ms --off-delay 150ms --min-step 20 --mains 50 --keep A:2",
+    """
+      Cycles
+      station  cycle  off edge ms     on mV    off mV  off delay ms  result
+      A            1          310  -915.000  -900.000           150  rejected
+      A            2          860  -915.000  -900.000           150  kept
+
+      Rejected cycles
+      station  cycle  off edge ms  reason
+      A            1          310  step too small
+
+      Stations
+      station  records  in cycles  accepted  rejected  mean on mV  mean off mV  ac mV
+      A              1        89%         1         1    -915.000     -900.000     71
+
+      1 accepted, 1 rejected, with a spike window of 105 ms and 50 Hz mains
+
+      """,
+  )
+}
+
+fn refusal(value: Str, why: Str) -> CommandResult {
+  CommandResult { exit_code: 2, stderr: "wavesplit: --keep \"{value}\": {why}\n" }
+}
+
+test "one bad --keep gives no report, and its message has the value and the reason" with scenarios {
+  (value, why) = each(
+    ("TS-101", "it needs a colon, as in TS-101:2"),
+    (" :2", "the station is blank"),
+    ("TS-101:0", "the cycle isn't a whole number from 1 up, or is too large"),
+    ("ts-101:2", "the log has no such station"),
+    ("-north:2", "the log has no such station"),
+    ("TS-101:5", "the station has no such cycle"),
+  )
+
+  options = "--spike-window 200ms --off-period 1s {each("", "--keep TS-101:2")} --keep '{value}'"
+  with_tool(() => {
+    expect run_command(options, input: header + resetting_log()) == refusal(value, why)
+  })
+}
+
+test "an invalid log still exits with 1, whichever cycle is named" with scenarios {
+  value = each("TS-1:4", "TS-1:9", "TS-9:1")
+  with_tool(() => {
+    outcome = run_command("--spike-window 120ms --keep {value}", input: survey() + "TS-1,0,-900")
+    expect outcome.exit_code == 1 and outcome.stdout == ""
+  })
+}
+
+test "an off reading in the spike window can't be kept, but an on reading can" with scenarios {
+  with_tool(() => {
+    expect run_command("--spike-window 120ms --keep TS-1:2 survey.csv") == refusal(
+      "TS-1:2",
+      "its off sample is inside the spike window, so it can't enter an average",
+    )
+
+    report = run_command("--spike-window 120ms --keep TS-1:4 survey.csv").stdout
+    expect report.contains("10390  -1270.000  -900.000           400  kept\n")
+    expect report.contains("3         1   -1223.333     -898.000\n")
+  })
+}
+
+test "with --mains, a reading that may have a share of a spike or another period can't be kept"
+    with scenarios {
+  (on, off, gap_ms, reason) = each(
+    (12, 80, 5, "ms into its period"),
+    (80, 16, 5, "period too short"),
+    (30, 10, 100, "samples too far apart"),
+  )
+
+  log = header + log_rows("A", square([80, 40, on, off, 40]), gap_ms)
+  why = "with --mains, a sample from the spike window or another period may be in its readings"
+  with_tool(() => {
+    expect run_command("--spike-window 20ms --mains 50", input: log).stdout.contains(reason)
+    expect run_command("--spike-window 20ms --mains 50 --keep A:2", input: log)
+      == refusal("A:2", why)
+  })
+}
+
+test "a dropped sample that's well clear of both switches can be overruled" with scenarios {
+  log = header + log_rows("A", square([100, 100, 30]), 5).replace("A,700,-900.000\n", "")
+  options = "--spike-window 100ms --off-delay 200ms --mains 50"
+  with_tool(() => {
+    expect run_command(options, input: log).stdout.contains("samples too far apart")
+    expect run_command("{options} --keep A:1", input: log).stdout.contains("200  kept\n")
+  })
+}
