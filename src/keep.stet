@@ -27,8 +27,20 @@ pub fn parse(value: Str) -> Request {
   Request { value, station, number }
 }
 
+spec fn is_possible(stations: [Station], request: Request) -> Bool {
+  stations.first_where(found => found.name == request.station) is some(station)
+    and 1 <= request.number <= station.cycles.size
+    and not station.cycles[request.number - 1].is_barred()
+}
+
+spec fn is_named(requests: [Request], name: Str, number: Int) -> Bool {
+  any request in requests { request.station == name and request.number == number }
+}
+
 // Why a request can't be carried out, if it can't.
 fn obstacle(stations: [Station], request: Request) -> Problem? {
+  claim (result is none) == is_possible(stations, request)
+
   station = stations.first_where(found => found.name == request.station) else return :no_station
   if not (1 <= request.number <= station.cycles.size) { return :no_cycle }
   cycle = station.cycles[request.number - 1]
@@ -37,10 +49,27 @@ fn obstacle(stations: [Station], request: Request) -> Problem? {
 }
 
 fn numbers_at(name: Str, requests: [Request]) -> List<Int> {
+  claim every number: Int { result.has(number) == is_named(requests, name, number) }
+
   requests.filter(request => request.station == name).map(request => request.number)
 }
 
 pub fn apply(take stations: List<Station>, requests: [Request]) -> List<Station> {
+  claim succeeds == every request in requests { is_possible(old stations, request) }
+  claim if requests.is_empty() { succeeds and result == old stations }
+
+  // Just the named cycles change, and only from rejected to kept.
+  claim if succeeds {
+    result.size == (old stations).size and every at, station in old stations {
+      result[at].has_same_log(station) and every i, cycle in station.cycles {
+        result[at].cycles[i].follows_from(
+          cycle,
+          is_named(requests, station.name, i + 1) and not cycle.is_barred(),
+        )
+      }
+    }
+  }
+
   if requests.is_empty() { return stations }
   for request in requests {
     if obstacle(stations, request) is some(problem) {

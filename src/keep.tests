@@ -22,7 +22,7 @@ table Shape    | on: Int | off: Int {
   off_in_spike | 300     | 9
 }
 
-// Each cycle, and whether it's named.
+// Each cycle, and whether it's chosen to be kept.
 type Choices = List<(Shape, Bool)> where it.size <= 5
 
 test "just the named cycles change, unless one has its off reading in the spike" (
@@ -33,8 +33,8 @@ test "just the named cycles change, unless one has its off reading in the spike"
   stations = ["a", "A"].map(name => Station(name, samples, settings))
 
   var requests = List<Request>()
-  for i, (_, is_named) in choices {
-    if is_named { requests.push(parse("A:{i + 1}")) }
+  for i, (_, is_chosen) in choices {
+    if is_chosen { requests.push(parse("A:{i + 1}")) }
   }
 
   if each(false, true) { requests.append(requests.reversed()) }
@@ -45,10 +45,11 @@ test "just the named cycles change, unless one has its off reading in the spike"
 
   [other, named] = apply(stations, requests) else panic("there are two stations")
   expect other == stations[0] and named.cycles.size == choices.size
-  expect named.summary.accepted == choices.count(((shape, is_named)) => is_named or shape is :sound)
-  for i, (shape, is_named) in choices {
+  expect named.summary.accepted
+    == choices.count(((shape, is_chosen)) => is_chosen or shape is :sound)
+  for i, (shape, is_chosen) in choices {
     judged = stations[1].cycles[i]
-    is_kept = is_named and shape is not :sound
+    is_kept = is_chosen and shape is not :sound
     expect named.cycles[i]
       == if is_kept { Measurement { ..judged, verdict: :kept } } else { judged }
   }

@@ -56,6 +56,13 @@ fn bad_keep(error: keep.BadKeep) -> Failure {
   Failure { exit_code: 2, message: "--keep \"{error.value}\": {error.problem.message}" }
 }
 
+// Whether every cycle with its off reading inside the window is rejected for that.
+spec fn reject_spikes(stations: [Station], window: Duration) -> Bool {
+  every station in stations {
+    every cycle in station.cycles { cycle.off.delay > window or cycle.verdict is :off_in_spike }
+  }
+}
+
 // Reads standard input if there's no file.
 fn read_stations(file: cli.File?, settings: Settings) -> List<Station> {
   // The whole input is parsed, and each station in it is assessed once, from its own samples.
@@ -77,6 +84,8 @@ fn read_stations(file: cli.File?, settings: Settings) -> List<Station> {
       and Station.new.calls.size == logs.size
       and every i, call in Station.new.calls { call.result == result[i] }
   }
+
+  claim if succeeds { reject_spikes(result, settings.window()) }
 
   bytes = io.reader_or_stdin(file?.path()).read_all() catch e {
     fail Failure { exit_code: 2, message: "{e}" }
@@ -102,8 +111,21 @@ fn run(options: Options) {
       and settings.mains == options.mains
   }
 
+  // Each --keep is applied to the stations as they were read.
+  claim before keep.apply(judged, requests) {
+    last read_stations returned stations
+      and judged == stations
+      and requests.size == options.keep.size
+      and every i, value in options.keep { requests[i] == keep.parse(value.text()) }
+  }
+
+  // No --keep gets an off reading from the spike window into the report's averages.
+  spec window = options.spike_window + (if options.mains is none { 0ms } else { 25ms })
   claim if succeeds {
-    window = options.spike_window + (if options.mains is none { 0ms } else { 25ms })
+    last keep.apply returned stations and reject_spikes(stations, window)
+  }
+
+  claim if succeeds {
     last keep.apply returned stations
       and io.printed() == report.format(stations, window, options.mains).bytes
   }
@@ -142,6 +164,7 @@ fn main() -> u8 {
       and used.off_period == given.off_period
       and used.min_step == given.min_step
       and used.mains == given.mains
+      and used.keep == given.keep
   }
 
   claim if run failed _ { result != 0 }

@@ -53,9 +53,21 @@ pub fn Measurement.is_accepted(self) -> Bool { @verdict is :accepted | :kept }
 
 // Whether the cycle is rejected, and that may be overruled.
 pub fn Measurement.can_be_kept(self) -> Bool {
-  claim result == (@verdict is not :accepted | :kept | :off_in_spike and not @may_be_mixed)
-
   not @is_accepted() and @verdict is not :off_in_spike and not @may_be_mixed
+}
+
+// Whether this is `judged`, with nothing changed but that it's kept if it was rejected and named.
+pub spec fn Measurement.follows_from(self, judged: Measurement, is_named: Bool) -> Bool {
+  if is_named and judged.verdict is not :accepted {
+    self == Measurement { ..judged, verdict: :kept }
+  } else {
+    self == judged
+  }
+}
+
+// Whether the cycle may never enter an average, even by hand.
+pub spec fn Measurement.is_barred(self) -> Bool {
+  @verdict is :off_in_spike or (@may_be_mixed and @verdict is not :accepted | :kept)
 }
 
 fn reading(sample: Sample, edge: Sample) -> Reading {
@@ -159,20 +171,18 @@ spec fn is_unmixed(
   }
 }
 
+spec fn are_unmixed(logged: [Sample], record: [Sample], cycle: Cycle, settings: Settings) -> Bool {
+  if not cycle.lies_in(0, record.size) { return false }
+  off_edge = record[cycle.off_edge]
+  is_unmixed(logged, record[cycle.start], record[cycle.on], off_edge, settings)
+    and is_unmixed(logged, off_edge, record[cycle.off], record[cycle.next_edge], settings)
+}
+
 fn judge(logged: [Sample], record: [Sample], cycle: Cycle, settings: Settings) -> Verdict {
   proved require times_rise(logged)
   require cycle.lies_in(0, record.size)
   claim is_fair(result, logged, record, cycle, settings)
-  claim if result is :accepted {
-    is_unmixed(logged, record[cycle.start], record[cycle.on], record[cycle.off_edge], settings)
-      and is_unmixed(
-        logged,
-        record[cycle.off_edge],
-        record[cycle.off],
-        record[cycle.next_edge],
-        settings,
-      )
-  }
+  claim if result is :accepted { are_unmixed(logged, record, cycle, settings) }
 
   spike_window = settings.window()
   (on, off) = (record[cycle.on], record[cycle.off])
@@ -224,7 +234,15 @@ fn is_surely_unmixed(
   next_edge: Sample,
   settings: Settings,
 ) -> Bool {
-  proved require times_rise(logged)
+  proved require times_rise(logged), times_rise(period)
+  require not period.is_empty()
+  claim if result { is_unmixed(logged, period[0], taken, next_edge, settings) }
+  claim match settings.mains {
+    some(mains) => if result {
+      has_witnesses(logged, period, taken.time, settings.window(), mains)
+    }
+    none => result
+  }
 
   mains = settings.mains else return true
   window = settings.spike_window + max(lag, reach(logged, taken.time, mains))
@@ -233,8 +251,13 @@ fn is_surely_unmixed(
 
 // A verdict can't say this, since it only gives the first reason that applies.
 fn may_be_mixed(logged: [Sample], record: [Sample], cycle: Cycle, settings: Settings) -> Bool {
-  proved require times_rise(logged)
+  proved require times_rise(logged), times_rise(record)
   require cycle.lies_in(0, record.size)
+  claim if result {
+    settings.mains is not none
+  } else {
+    are_unmixed(logged, record, cycle, settings)
+  }
 
   (on, off) = (record[cycle.on], record[cycle.off])
   on_period = record[cycle.start..cycle.off_edge]
@@ -244,7 +267,7 @@ fn may_be_mixed(logged: [Sample], record: [Sample], cycle: Cycle, settings: Sett
 }
 
 fn measure(logged: [Sample], record: [Sample], cycle: Cycle, settings: Settings) -> Measurement {
-  proved require times_rise(logged)
+  proved require times_rise(logged), times_rise(record)
   require cycle.lies_in(0, record.size)
 
   Measurement {
@@ -278,9 +301,10 @@ spec fn describes(
     and measured.on == Reading { potential: record[cycle.on].potential, delay: on_delay }
     and measured.off == Reading { potential: record[cycle.off].potential, delay: off_delay }
     and is_fair(measured.verdict, logged, record, cycle, settings)
+    and (measured.may_be_mixed or are_unmixed(logged, record, cycle, settings))
     and match settings.mains {
       some(mains) => measured.behind_off == potentials_in(logged, record[cycle.off].time, mains)
-      none => measured.behind_off.is_empty()
+      none => measured.behind_off.is_empty() and not measured.may_be_mixed
     }
 }
 
@@ -310,9 +334,11 @@ proof fn lengths_add_up(cycles: [Cycle], end: Int) {
   }
 }
 
-// Whether a cycle is rejected for the spike window exactly if one of its readings is inside it.
+// Whether a cycle is rejected for the spike window exactly if one of its readings is inside it,
+// and for its off reading exactly if that is.
 pub spec fn Measurement.is_judged_by(self, window: Duration) -> Bool {
   (@verdict is :off_in_spike | :on_in_spike) == (@off.delay <= window or @on.delay <= window)
+    and (@verdict is :off_in_spike) == (@off.delay <= window)
 }
 
 // The cycles come from `record`, which is either `logged` itself or its smoothed samples.

@@ -121,8 +121,20 @@ pub fn Station.new(name: Str, samples: [Sample], settings: Settings) -> Station 
   }
 }
 
+pub spec fn Station.has_same_log(self, other: Station) -> Bool {
+  @name == other.name
+    and @sample_count == other.sample_count
+    and @record_count == other.record_count
+    and @cycles.size == other.cycles.size
+}
+
 // Overrules the rejections of the cycles with these numbers, which count from 1, where it may.
 pub fn Station.with_kept(self, numbers: [Int]) -> Station {
+  claim result.has_same_log(self)
+  claim every i, cycle in @cycles {
+    result.cycles[i].follows_from(cycle, numbers.has(i + 1) and not cycle.is_barred())
+  }
+
   var cycles = List<Measurement>()
   for i, cycle in @cycles {
     is_kept = cycle.can_be_kept() and numbers.has(i + 1)
