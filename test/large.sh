@@ -14,7 +14,9 @@ awk 'BEGIN {
     print "near," t "," level
     print "far," t "," level / 2
   }
-}' | "$PROGRAM" --spike-window 200ms --off-period 500ms --min-step 150 > report
+}' > log
+options='--spike-window 200ms --off-period 500ms --min-step 150'
+cat log | "$PROGRAM" $options > report
 
 cat > expected <<'END'
 station  records  in cycles  accepted  rejected  mean on mV  mean off mV
@@ -26,3 +28,17 @@ END
 tail -n 5 report | diff expected -
 test "$(grep -c 'off sample 74 ms after its edge' report)" = 200
 test "$(grep -c 'off sample is wild' report)" = 200
+
+# Keeping one station's 100 slips moves its mean, and leaves the other's alone.
+keeps=$(awk 'BEGIN { for (cycle = 5; cycle < 1000; cycle += 10) print "--keep near:" cycle }')
+"$PROGRAM" $options $keeps log > report
+
+cat > expected <<'END'
+station  records  in cycles  accepted  rejected  mean on mV  mean off mV
+near           1        99%       900       100   -1200.000     -800.000
+far            1        99%       800       200    -600.000     -450.000
+
+1700 accepted, 300 rejected, with a spike window of 200 ms
+END
+tail -n 5 report | diff expected -
+test "$(grep -c ' kept$' report)" = 100
