@@ -41,6 +41,7 @@ Each station's times have to rise.
   above zero. **Give both.** Without them, a slipped lead or any sudden jump of 5 mV can be accepted
   as a cycle. They never change which cycles are found, or their readings.
 - `--mains` is 50 or 60, and takes hum at that frequency out of the readings. See "Mains hum".
+- `--keep STATION:CYCLE` overrules that cycle's rejection. See "Keeping a cycle by hand".
 - `records` counts a station's unbroken runs of logging, and `in cycles` is the share of its samples
   that lie in a cycle. A low share means that the interrupter stood still, or that noise or fast
   wander hid the step. Only whole cycles count, so a little is left over at each record's ends.
@@ -69,6 +70,27 @@ clear sample, less the level at its on period's last sample. The first reason th
    than the spike window before the reading, and one at least a mains period after it.
 
 A rejected cycle keeps its number and its logged readings, and counts toward `in cycles`.
+
+## Keeping a cycle by hand
+If you've looked at the trace and trust a rejected cycle, name it, as in `--keep TS-7:3`. Give the
+option once for each cycle. The number is the one in the `cycle` column, and follows the last colon.
+The name is trimmed, and case matters.
+
+A kept cycle has `kept` in the `result` column, and leaves the list of rejected cycles. It counts as
+accepted in its station's counts, means and `ac mV`, and in the last line. Naming an accepted cycle,
+or naming one again, changes nothing.
+
+**Two kinds of cycle can't be kept:**
+- One whose off sample is inside the spike window, since that never enters an average. If the trace
+  shows that the spike was over, give a shorter `--spike-window`.
+- With `--mains`, one where a sample from the spike window or from another period may have a share
+  in either reading. That's so if reason 1, 3 or 7 applies, even if the cycle is listed for another,
+  and so for any log of under 200 samples a second. Reason 2 can be overruled if the gap is well clear
+  of the switch: reason 7's earlier sample also has to be more than your `--spike-window` before the
+  first sample with a share in the reading.
+
+If you name such a cycle, or one that the log doesn't have, or the value has the wrong form, there's
+no report. The exit code is 2, and the message gives the value and says why.
 
 ## Setting up a survey
 - **Set the off delay longer than the interrupters' spread.** If they're out of step, the off edge is
@@ -139,7 +161,8 @@ Nothing is proved about the C routine. It runs in a sandbox, and its answers are
   depolarisation has lifted it by an eighth of the step. Nothing is checked between the off reading
   and the next edge, and no check can tell that the routine skipped a cycle.
 
-**Proved,** whatever the routine answers, for a run that ends with a report:
+**Proved,** whatever the routine answers, for a run that ends with a report. A kept cycle counts as
+accepted here, unless it's mentioned:
 - Each row that the CSV reader gives adds one sample, and each station's times rise. If reading fails
   anywhere, nothing is printed, and the exit code isn't 0.
 - A station's records are all of its samples, cut at each pause and nowhere else.
@@ -149,15 +172,19 @@ Nothing is proved about the C routine. It runs in a sandbox, and its answers are
   passes the checks is one of the station's cycles, and no other is. A flat cycle with a step of 5 mV
   or more always passes the check of its potentials.
 - Each cycle is measured once, from the very samples that the routine chose.
-- A cycle is rejected for the first of the reasons above that applies, by the options that were
-  given, and is accepted exactly when none does. Its levels and its step are exact.
+- Unless it's kept, a cycle is rejected for the first of the reasons above that applies, by the
+  options that were given, and is accepted exactly when none does. Its levels and its step are exact.
+- `--keep` changes only the result of a cycle that it names, and only from rejected to kept. A kept
+  cycle is counted once, and its row says `kept`.
+- A cycle whose off sample is inside the spike window is never kept. Without `--mains`, any other
+  rejected cycle is kept if it's named. That one can be kept with `--mains` is only tested.
 - With `--mains`, each logged sample with a share in an accepted reading is later than its period's
   edge by more than the spike window that you gave, and over 25 ms before the next edge. That those
   edges are near enough to the real switches is only tested.
 - `ac mV` comes from just the accepted cycles, and just the samples in their off readings' mains
   periods. Taking the root mean square is only tested.
 - `--off-period` and `--min-step` play no part in what the routine is asked, in which of its answers
-  are kept, or in their readings.
+  are cycles, or in their readings.
 - A station's means are those of its accepted cycles, to the nearest microvolt. Rejected cycles can't
   move them, and a station with no accepted cycle has none.
 - A station's two counts are the numbers of its accepted and its rejected cycles.
@@ -180,7 +207,8 @@ Nothing is proved about the C routine. It runs in a sandbox, and its answers are
 - That the routine stays inside its memory, on uneven and extreme times. test/memory.sh does that
   with the C compiler's sanitizers, and is skipped where there are none.
 - That the log is the file that was named, reading a row's cells as a station, a time and a
-  potential, and the report's headings, layout and way of writing a time.
+  potential, reading a `--keep` as a station and a number, the message for a bad one, and the
+  report's headings, layout and way of writing a time.
 
 **Known to go wrong,** on made-up waveforms. These give a wrong average with no warning:
 - A slip that fills most of a second around a reading, or half of the samples that give its level,
