@@ -146,6 +146,11 @@ takes only a sudden step for a switch. The readings aren't corrected for it. The
 Nothing is proved about the C routine. It runs in a sandbox, and its answers are checked. With
 `--mains`, the potentials and samples that it's given and checked against are the smoothed ones.
 
+**The checks and proofs below go by the edges that the routine reports.** That those are the real
+switches, and that it finds them all, is only tested. If it misplaces an edge, a reading from a spike
+or from the next period can be accepted. If it misses a cycle, `in cycles` may not show the loss.
+REVIEWS.md has logs on which each of those happens.
+
 **Checked on every call of the routine:**
 - Each index is inside the record, each reading is after its own edge and before the next, and no two
   cycles overlap. If an answer breaks that, the program stops and prints no report.
@@ -161,37 +166,41 @@ Nothing is proved about the C routine. It runs in a sandbox, and its answers are
   depolarisation has lifted it by an eighth of the step. Nothing is checked between the off reading
   and the next edge, and no check can tell that the routine skipped a cycle.
 
-**Proved,** whatever the routine answers, for a run that ends with a report. A kept cycle counts as
-accepted here, unless it's mentioned:
-- Each row that the CSV reader gives adds one sample, and each station's times rise. If reading fails
-  anywhere, nothing is printed, and the exit code isn't 0.
+**Proved,** whatever the routine answers. If the log can't be read in full, there's no report, and
+the exit code isn't 0. The rest holds whenever there is a report. A kept cycle counts as accepted,
+except where a rule names it.
+
+*From the log to cycles*
+- Each row that's read adds one sample, and each station's times rise.
 - A station's records are all of its samples, cut at each pause and nowhere else.
 - With `--mains`, each smoothed potential is the exact mean over its mains period, to the nearest
-  microvolt, and only a record's first mains period has none. Without it, nothing is smoothed.
-- The routine is given each record, and asked for cycles until it has no more. Every answer that
-  passes the checks is one of the station's cycles, and no other is. A flat cycle with a step of 5 mV
-  or more always passes the check of its potentials.
+  microvolt. Only a record's first mains period is left out. Without `--mains`, nothing is smoothed.
+- The routine is given each record, and asked for cycles until it has no more. A station's cycles are
+  exactly the answers that pass the checks above. The check of the potentials never throws out a flat
+  cycle with a step of 5 mV or more.
 - Each cycle is measured once, from the very samples that the routine chose.
-- Unless it's kept, a cycle is rejected for the first of the reasons above that applies, by the
-  options that were given, and is accepted exactly when none does. Its levels and its step are exact.
+- `--off-period` and `--min-step` play no part in finding cycles, or in their readings.
+
+*Accepting, rejecting and keeping*
+- A cycle that isn't kept is rejected for the first reason in "Why a cycle is rejected" that applies,
+  and accepted if none does. Its levels and its step are worked out exactly.
+- A cycle whose off sample is inside the spike window is never accepted or kept.
+- With `--mains`, an accepted reading is smoothed only from samples that are past the spike window
+  that you gave, and over 25 ms before the next edge.
 - `--keep` changes only the result of a cycle that it names, and only from rejected to kept. A kept
   cycle is counted once, and its row says `kept`.
-- A cycle whose off sample is inside the spike window is never kept. Without `--mains`, any other
-  rejected cycle is kept if it's named. That one can be kept with `--mains` is only tested.
-- With `--mains`, each logged sample with a share in an accepted reading is later than its period's
-  edge by more than the spike window that you gave, and over 25 ms before the next edge. That those
-  edges are near enough to the real switches is only tested.
-- `ac mV` comes from just the accepted cycles, and just the samples in their off readings' mains
-  periods. Taking the root mean square is only tested.
-- `--off-period` and `--min-step` play no part in what the routine is asked, in which of its answers
-  are cycles, or in their readings.
+- Without `--mains`, any rejected cycle can be kept, unless its off sample is inside the spike window.
+  With `--mains`, it's only tested that some can be kept.
+
+*The report*
 - A station's means are those of its accepted cycles, to the nearest microvolt. Rejected cycles can't
-  move them, and a station with no accepted cycle has none.
+  move them, and a station with no accepted cycle has no means.
 - A station's two counts are the numbers of its accepted and its rejected cycles.
-- `in cycles` is the share of a station's samples that lie in one of its cycles, rounded down. So a
-  skipped cycle doesn't count toward it, unless the routine took it for part of another's period.
-- What's printed has a row for each cycle, one with its reason for each rejected cycle, and one for
-  each station, in order and with their own figures. The totals are those of all the stations.
+- `in cycles` is the share of a station's samples that lie in one of its reported cycles, rounded down.
+- `ac mV` comes from just the samples in the mains periods of the accepted off readings. Taking their
+  root mean square is only tested.
+- Each cycle has a row, each rejected cycle has another with its reason, and each station has one.
+  The rows are in order, and have the right figures. The totals cover all of the stations.
 
 **Only tested:**
 - That the routine finds every cycle, at its true edges, and chooses the samples as NOTES.md says.
@@ -199,6 +208,7 @@ accepted here, unless it's mentioned:
   Some combine steps of 10 mV to 1 V, polarisation of up to 20% of the step, spikes of 400%, noise
   and hum of 5% each, and samples up to a fifth of a gap early or late. Others have a burst of strong
   hum, an interrupter that starts late and stops early, or a sample partway through each edge.
+  Ringing aside, their spikes all overshoot the step, and none kicks against it.
 - That hum of up to twenty times the step neither hides nor makes a cycle with `--mains`, and how much
   of it is left, from 1,000 to 20,000 samples a second. Also that no spike or other period gets into
   an accepted reading, on an uneven clock with no hum, or with hum and long gaps beside the edges.
@@ -206,9 +216,10 @@ accepted here, unless it's mentioned:
   that aren't flat. Its eighth of the step is only tested too.
 - That the routine stays inside its memory, on uneven and extreme times. test/memory.sh does that
   with the C compiler's sanitizers, and is skipped where there are none.
-- That the log is the file that was named, reading a row's cells as a station, a time and a
-  potential, reading a `--keep` as a station and a number, the message for a bad one, and the
-  report's headings, layout and way of writing a time.
+- That a valid log with valid options gets a report at all.
+- Reading the options, such as a `--keep`'s station and number, and the message for a bad one.
+- That the log is the file that was named, and reading each row as a station, a time and a potential.
+- The report's headings, its layout, and how it writes a time.
 
 **Known to go wrong,** on made-up waveforms. These give a wrong average with no warning:
 - A slip that fills most of a second around a reading, or half of the samples that give its level,
