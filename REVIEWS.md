@@ -113,3 +113,101 @@ off potential is -870 mV, there are two or three cycles, and there's no warning.
 - **Does strong depolarisation matter?** With a sudden step of 30 mV, and up to 60 mV more with a time
   constant of 1 s, a clean log of 3 s on and 1 s off gave no cycles. `in cycles` shows the loss. With
   0.2 s off and no `--off-period`, readings from the next on period were accepted.
+
+## 2027-01-07, a second review, of commit 535632f
+The code is as it was for the review above, so those four bugs are still open. This one looked
+elsewhere, and found four more, again all in which cycles and readings come out of a waveform.
+
+**What I tried,** all through the built program:
+- About 60,000 drawn logs, each held to its true switches. They had leads that were off at either end,
+  an adjusted rectifier, a jump in both levels, a stuck interrupter, overrange values, a slow filter, a
+  growing step, spikes on one edge only, and wander at the limit with 23 kinds of cycle. With
+  `--mains`, they had harmonics and rectifier ripple, at up to 2,000 samples a second.
+- A logger whose rate changes within a record, and off periods of two to four samples.
+- The log and the program through links, pipes, closed streams, a folder, and the report as input. Odd
+  line ends, quotes, extra columns, decimal commas, UTF-16, and ties in rounding. I found no bug there.
+- One record of 43 million samples, which is 12 hours at 1,000 a second. It took 17 s and 3 GB.
+
+The inputs use the function `log` from the review above.
+
+### Bug 5. If the logger speeds up at each switch, the off reading is taken too early, and accepted
+The interrupter is 3 s on and 1 s off, and a second one switches off 300 ms late. The logger takes 1,000
+samples a second for 300 ms after each switch, and 20 a second otherwise. That's all one record.
+
+```sh
+log g 13000 'x = t % 4000; v = x < 3000 ? -1170 : x < 3300 ? -970 : -870
+  g = x % 3000 < 300 ? 1 : 50' |
+  tmp/main --spike-window 200ms --off-period 1s --min-step 20
+```
+
+- **Right:** -870 mV at an off delay of 400 ms, as with a steady `g = 1` or `g = 50`. NOTES.md takes
+  the first sample that's the off delay after its edge, unless that's over three quarters through the
+  period, which here is 750 ms. The off delay is longer than the interrupters' spread, as README.md asks.
+- **Seen:** 3 accepted at an off delay of 234 ms, a mean off of **-970.000**, and no warning.
+
+With no late interrupter, and `g = x % 3000 < 150 ? 1 : 20`, each cycle of a clean log is rejected
+instead, for an off sample 136 ms after its edge.
+
+### Bug 6. If the leads go on after the logger starts, an on reading can come from an off period
+The log is clean, with 2 s on, 2 s off and a step of 30 mV. It reads 0 mV for its first 2 s.
+
+```sh
+log 100 61000 'v = (t + 1000) % 4000 < 2000 ? -900 : -870; if (t < 2000) v = 0' |
+  tmp/main --spike-window 200ms --off-period 2s --min-step 20
+```
+
+- **Right:** 14 cycles and a mean on of -900 mV. NOTES.md's rule 8 has each reading come from its own
+  period. If any cycles are lost, `in cycles` shows it.
+- **Seen:** cycle 1 is accepted with **-870.000 both on and off**, and the mean on is -897.273. The
+  three cycles before it are missing, and `in cycles` is 93%, which is more than 11 cycles can fill.
+
+This is rare. It came up in 6 of 1,000 drawn logs whose leads went on late.
+
+### Bug 7. Two seconds with the leads off, at either end, lose all of a short station's cycles
+The log is clean, with 3 s on, 1 s off and a step of 100 mV. The surveyor unclips the leads, and stops
+the logger 2 s later.
+
+```sh
+log 10 23000 'v = t % 4000 < 3000 ? -970 : -870; if (t >= 21000) v = 0' |
+  tmp/main --spike-window 200ms --off-period 1s --min-step 20
+```
+
+- **Right:** 5 accepted and a mean off of -870 mV, as without those 2 s, which touch none of the five.
+  README.md puts a low `in cycles` down to a still interrupter, noise or wander, and this has none.
+- **Seen:** **no cycles**, no average, and `in cycles` is 0%.
+
+It's the same with `log 10 21000` and `if (t < 2000) v = 0`. Of 2,000 drawn logs with the leads off for
+0.3 to 5 s at one end, 740 lost sound cycles. Bug 2 is much like it, but takes a slip during the log.
+
+### Bug 8. A spike as large as the step hides every off period of two samples
+The interrupter is 0.8 s on and 0.2 s off, and there are ten samples a second. The first sample of each
+off period overshoots by the step of 100 mV, and the second is sound.
+
+```sh
+log 100 61000 'x = t % 1000; v = x < 800 ? -970 : x == 800 ? -770 : -870' |
+  tmp/main --spike-window 50ms --off-period 200ms --min-step 20
+```
+
+- **Right:** 60 accepted at -870 mV, as with an overshoot of 50 mV. The window covers the spike, and the
+  log has over four samples a second. README.md warns of this only at one sample a second, or for
+  spikes of ten times the step. Where a spike fills most of a period, it promises a rejected cycle.
+- **Seen:** **0 accepted and 0 rejected**, no average, and `in cycles` is 0%.
+
+The same goes for 4.5 s on and 0.5 s off at four samples a second. Three samples in the period are enough.
+
+### For the owner to decide
+These are known gaps or look deliberate, but could hurt. I tried each, and the list above has none of them.
+
+- **Should a short dropout end a record?** At ten samples a second, two dropped samples late in each off
+  period of 1 s lost all 10 cycles. So did the logger of bug 5, if its slower rate was ten a second.
+  `records` and `in cycles` show it.
+- **Should an adjusted rectifier show in `in cycles`?** A step that fell from 300 to 90 mV cost 14 of 99
+  cycles, as README.md allows, but the share stayed at 99%.
+- **Should a large, flat spike cost every cycle?** One of four times the step, for 150 ms of a 500 ms off
+  period, had all 41 rejected, though the window covered it. README.md only warns of one that lasts
+  300 ms, or fills most of its period.
+- **Does rule 9 hold with a spike?** NOTES.md says always, and README.md says not if little of a period
+  is at its level. With one of an off period's four samples in a spike, at 20 a second, wander at the
+  limit lost all 10 cycles. With no wander, all were accepted.
+- **Should a cell be allowed to span lines?** A ditto mark, `"`, in a column of notes makes one row of
+  each two. That's valid CSV, but half of the samples went with no warning.
