@@ -1178,3 +1178,33 @@ test "a dropped sample that's well clear of both switches can be overruled" with
     expect run_command("{options} --keep A:1", input: log).stdout.contains("200  kept\n")
   })
 }
+
+test "a logger that speeds up at each switch is still read at the off delay" with scenarios {
+  var rows = "", time = 0
+  while time < 9000 {
+    phase = time % 4000
+    rows.add("A,{time},{if phase < 3000 { -1170 } else if phase < 3300 { -970 } else { -870 }}\n")
+    time += if phase % 3000 < 300 { 2 } else { 50 }
+  }
+
+  expect_output(
+    rows,
+    "--spike-window 200ms --off-period 1000ms --min-step 20",
+    """
+      Cycles
+      station  cycle  off edge ms      on mV    off mV  off delay ms  result
+      A            1         3000  -1170.000  -870.000           400  accepted
+      A            2         7000  -1170.000  -870.000           400  accepted
+
+      Rejected cycles
+      none
+
+      Stations
+      station  records  in cycles  accepted  rejected  mean on mV  mean off mV
+      A              1        81%         2         0   -1170.000     -870.000
+
+      2 accepted, 0 rejected, with a spike window of 200 ms
+
+      """,
+  )
+}
