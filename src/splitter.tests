@@ -413,6 +413,41 @@ test "the edges are where the interrupter switched, on an uneven clock" (
   expect switches_of(find_cycles(record, 400ms)) == expected
 }
 
+// The last of these times that's within three quarters of their span, but never the first.
+fn three_quarters_through(times: [Duration]) -> Duration {
+  span = times[times.size - 1] - times[0]
+  times[max(1, times.count(time => 4 * (time - times[0]) <= 3 * span) - 1)]
+}
+
+// Some samples at one rate.
+data Pace { gap_us: PaceGap, count: PaceCount }
+type PaceGap = Int where 500 <= it <= 50_000
+type PaceCount = Int where 1 <= it <= 300
+type Paces = List<Pace> where it.size > 0
+type OffDelay = Int where 1 <= it <= 1000
+
+test "both readings go by time, however the logger's rate changes" (
+  paces: Paces,
+  delay_ms: OffDelay,
+) {
+  (on, off) = each((3s, 1s), (800ms, 200ms))
+  gaps = paces.flat_map(pace => List.filled(pace.count, pace.gap_us * 1us))
+  var record = List<Sample>(), time = 0s
+  while time < 2 * on + off {
+    record.push(Sample { time, potential: if on <= time < on + off { -900 } else { -1200 } })
+    time += gaps[record.size % gaps.size]
+  }
+
+  times = record.map(sample => sample.time)
+  off_times = times.filter(at => on <= at < on + off)
+  latest = three_quarters_through(off_times)
+  wanted = off_times.first_where(at => at - off_times[0] >= delay_ms * 1ms or at == latest)
+
+  [cycle] = find_cycles(record, delay_ms * 1ms) else panic("the record has one cycle")
+  expect record[cycle.on].time == three_quarters_through(times.filter(at => at < on))
+  expect record[cycle.off].time == wanted
+}
+
 // A passing train's 16.7 Hz, at twice the step, in the samples `from..end`.
 fn with_train(millivolts: [Int], from: Int, end: Int) -> List<Int> {
   List.filled_by(millivolts.size, i => {
