@@ -62,6 +62,9 @@
   since it may hide a switch.
 - The on reading is three quarters of the way through its period. The off reading is the first
   sample that's at least the off delay after its edge, but no later than three quarters through.
+- Three quarters through goes by time, in the part of the period that the reading may come from. It's
+  the last sample within three quarters of the time from that part's first sample to its last. If
+  that's the first, the second is taken.
 - A record's first sample counts as a switch-on edge, and so does the end of a glitch or of fast
   wander in an on period. A glitch in an off period ends the part that the reading may come from.
 - With `--mains`, it's a record's first smoothed sample that counts as that edge.

@@ -939,15 +939,18 @@ void ws_close(ws_waveform *waveform) {
   free(waveform);
 }
 
-/* The latest sample of a run that is worth reading: three quarters of the way through, since the
- * last few may be on the slope of the next edge. It is never the run's first. */
-static size_t latest_reading(const run *period) {
-  size_t length = period->last - period->first;
-  return length < 2 ? period->last : period->first + length * 3 / 4;
+/* The latest sample of a run that is worth reading: the last within three quarters of its time,
+ * since those after it may be on the slope of the next edge. It is never the run's first. */
+static size_t latest_reading(const int64_t *times, const run *period) {
+  int64_t quarter = (times[period->last] - times[period->first] + 3) / 4;
+  size_t at = period->last;
+
+  while (at > period->first + 1 && times[period->last] - times[at] < quarter) at--;
+  return at;
 }
 
 static size_t off_reading(const ws_waveform *waveform, const run *off, int64_t off_delay) {
-  size_t at = off->first + 1, latest = latest_reading(off);
+  size_t at = off->first + 1, latest = latest_reading(waveform->times, off);
   while (at < latest && waveform->times[at] - waveform->times[off->first] < off_delay) at++;
   return at;
 }
@@ -965,7 +968,7 @@ int ws_next_cycle(const ws_waveform *waveform, size_t from, size_t end, int64_t 
       if (on.state == ON && off.state != OFF) off = next;
     } else if (next.state == ON && off.state == OFF) {
       cycle->start = on.first;
-      cycle->on = latest_reading(&on);
+      cycle->on = latest_reading(waveform->times, &on);
       cycle->off_edge = off.first;
       cycle->off = off_reading(waveform, &off, off_delay);
       cycle->next_edge = next.first;

@@ -122,9 +122,9 @@ fn off_errors(
   phase: u8,
 ) -> List<Int> {
   times = List
-    .filled_by(off_ms + 350, i => i * 1ms)
+    .filled_by(off_ms + 450, i => (i - 100) * 1ms)
     .filter(time => not gaps.any(((from, to)) => from * 1ms < time < to * 1ms))
-  record = interrupted([0ms, 200ms, (200 + off_ms) * 1ms], times, 250, each(0, 200), 15ms)
+  record = interrupted([-100ms, 200ms, (200 + off_ms) * 1ms], times, 250, each(0, 200), 15ms)
   off = times.map(time => Sample { time, potential: -900 })
   still = smooth(with_hum(off, mains, 2_000_000, phase), mains)
 
