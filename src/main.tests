@@ -1208,3 +1208,56 @@ test "a logger that speeds up at each switch is still read at the off delay" wit
       """,
   )
 }
+
+test "a slip just before the switch-off doesn't get the spike accepted" with scenarios {
+  levels: List<Millivolts> = [-1170, 0, -780, -870, -1170, -780, -870, -1170]
+  expect_output(
+    log_rows("A", held(levels, [11, 1, 2, 2, 12, 2, 2, 8]), 250),
+    "--spike-window 300ms --off-period 1000ms --min-step 20",
+    """
+      Cycles
+      station  cycle  off edge ms      on mV    off mV  off delay ms  result
+      A            1         2750  -1170.000  -780.000           500  rejected
+      A            2         7000  -1170.000  -870.000           500  accepted
+
+      Rejected cycles
+      station  cycle  off edge ms  reason
+      A            1         2750  off period of 1250 ms
+
+      Stations
+      station  records  in cycles  accepted  rejected  mean on mV  mean off mV
+      A              1        80%         1         1   -1170.000     -870.000
+
+      1 accepted, 1 rejected, with a spike window of 300 ms
+
+      """,
+  )
+}
+
+test "an off reading has to be more than the window after the latest time for its switch"
+    with scenarios {
+  levels: List<Millivolts> = [-1170, 0, -780, -870, -1170]
+  expect_output(
+    log_rows("A", held(levels, [295, 5, 30, 70, 50]))
+      + log_rows("B", held(levels, [296, 4, 30, 70, 50])),
+    "--spike-window 350ms --off-period 1000ms --min-step 20",
+    """
+      Cycles
+      station  cycle  off edge ms      on mV    off mV  off delay ms  result
+      A            1         2950  -1170.000  -870.000           400  rejected
+      B            1         2960  -1170.000  -870.000           400  accepted
+
+      Rejected cycles
+      station  cycle  off edge ms  reason
+      A            1         2950  off period of 1050 ms
+
+      Stations
+      station  records  in cycles  accepted  rejected  mean on mV  mean off mV
+      A              1        88%         0         1         n/a          n/a
+      B              1        88%         1         0   -1170.000     -870.000
+
+      1 accepted, 1 rejected, with a spike window of 350 ms
+
+      """,
+  )
+}
