@@ -15,7 +15,8 @@
      With `--mains`, the window is 25 ms longer than was given, here and wherever else it's used.
    - With `--mains`, a gap of over 5 ms overlaps either reading's mains period.
    - With `--mains`, either reading is 25 ms or less before the edge that ends its period.
-   - Its off period doesn't fit `--off-period`, if that's given.
+   - Its off period doesn't fit `--off-period`, if that's given. Nor does it fit if the off reading
+     is inside the spike window of a switch that came that long before the next edge.
    - Its step is under `--min-step`, if that's given.
    - Its off reading is wild, or else its on reading is.
    - With `--mains`, gaps leave it in doubt that either reading is clear of its period's switches.

@@ -61,7 +61,12 @@ clear sample, less the level at its on period's last sample. The first reason th
 3. `period too short`, only with `--mains`. Either reading is 25 ms or less before the edge that ends
    its period.
 4. `off period of 600 ms`. The time from the off edge to the next edge differs from `--off-period` by
-   more than a tenth of that, plus the longer of the sample gaps just before those two edges.
+   more than a tenth of that, plus the longer of the sample gaps just before those two edges. Or
+   else the off reading may be in the spike. A slip just before the switch-off makes the edge early,
+   so the switch may have come as late as `--off-period` before the next edge. The reading has to be
+   more than the spike window after that time. That costs some sound cycles, such as one that's off
+   for 1200 ms in place of 1 s, read at 400 ms with a window of 200 ms. **Without `--off-period`, such
+   a slip isn't caught.**
 5. `step too small`. The step is under `--min-step`.
 6. `off sample is wild`, and then `on sample is wild`. The reading is more than half of the step from
    the level at it. This needs no option.

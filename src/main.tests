@@ -531,7 +531,7 @@ test "a slip in an on period is rejected for its length" with scenarios {
   )
 }
 
-test "an off period may be out by a tenth and one gap, and the spike window is named first"
+test "an off period may be out by a tenth and one gap, unless its reading may be in the spike"
     with scenarios {
   millivolts = square([30, 10, 30, 8, 30, 7, 30, 12, 30, 13, 30, 3, 30, 10, 10])
   expect_report(
@@ -545,7 +545,7 @@ test "an off period may be out by a tenth and one gap, and the spike window is n
       TS-4         1         3000  -1150.000  -900.000           400  accepted
       TS-4         2         7000  -1150.000  -900.000           400  accepted
       TS-4         3        10800  -1150.000  -900.000           400  rejected
-      TS-4         4        14500  -1150.000  -900.000           400  accepted
+      TS-4         4        14500  -1150.000  -900.000           400  rejected
       TS-4         5        18700  -1150.000  -900.000           400  rejected
       TS-4         6        23000  -1150.000  -900.000           100  rejected
       TS-4         7        26300  -1150.000  -900.000           400  accepted
@@ -553,14 +553,15 @@ test "an off period may be out by a tenth and one gap, and the spike window is n
       Rejected cycles
       station  cycle  off edge ms  reason
       TS-4         3        10800  off period of 700 ms
+      TS-4         4        14500  off period of 1200 ms
       TS-4         5        18700  off period of 1300 ms
       TS-4         6        23000  off sample 100 ms after its edge
 
       Stations
       station  records  in cycles  accepted  rejected  mean on mV  mean off mV
-      TS-4           1        96%         4         3   -1150.000     -900.000
+      TS-4           1        96%         3         4   -1150.000     -900.000
 
-      4 accepted, 3 rejected, with a spike window of 200 ms
+      3 accepted, 4 rejected, with a spike window of 200 ms
 
       """,
   )
@@ -664,7 +665,10 @@ test "each option rejects just the jumps that don't fit it, and changes nothing 
   var cycles = List<Text>(), rejected = List<Text>(), edge = 0
   for i, length in jumps {
     edge += 3000
-    reason: Text? = if has_period and 10 * ((100 * length - off_ms).abs() - 100) > off_ms {
+    delay = min(400, (length - 1) * 3 / 4 * 100)
+    excess = 100 * length - off_ms
+    reason: Text? = if has_period
+        and (10 * (excess.abs() - 100) > off_ms or delay <= excess + 200) {
       "off period of {100 * length} ms"
     } else if has_step and 10 * height < least {
       "step too small"
@@ -672,7 +676,7 @@ test "each option rejects just the jumps that don't fit it, and changes nothing 
       none
     }
 
-    readings = "-1000.000 {height - 1000}.000 {min(400, (length - 1) * 3 / 4 * 100)}"
+    readings = "-1000.000 {height - 1000}.000 {delay}"
     cycles.push(
       "A {i + 1} {edge} {readings} {if reason is none { "accepted" } else { "rejected" }}"
     )
@@ -1260,4 +1264,13 @@ test "an off reading has to be more than the window after the latest time for it
 
       """,
   )
+}
+
+test "a cycle whose switch may have come late can be kept" with scenarios {
+  log = header + log_rows("A", square([30, 12, 10]), 100)
+  options = "--spike-window 200ms --off-period 1s"
+  with_tool(() => {
+    expect run_command(options, input: log).stdout.contains("off period of 1200 ms")
+    expect run_command("{options} --keep A:1", input: log).stdout.contains("400  kept\n")
+  })
 }

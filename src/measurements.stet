@@ -23,7 +23,7 @@ pub fn Settings.window(self) -> Duration {
   if @mains is none { @spike_window } else { @spike_window + lag }
 }
 
-// The switch itself came just before its edge's sample, so the true delay is never shorter.
+// The delay counts from the edge's sample, and not from the switch itself.
 pub data Reading { potential: Millivolts, delay: Duration }
 
 pub type Verdict =
@@ -82,6 +82,17 @@ fn fits(length: Duration, gap: Duration, setting: Duration) -> Bool {
   10 * (error - gap.micros()) <= setting.micros()
 }
 
+// A slip just before the switch-off makes its edge early, so this times it from the next edge.
+fn clears_latest_switch(
+  off: Sample,
+  next_edge: Sample,
+  setting: Duration,
+  window: Duration,
+) -> Bool {
+  time_left = i128(next_edge.time.micros()) - off.time.micros()
+  setting.micros() - time_left > window.micros()
+}
+
 fn is_wild(sample: Sample, period: [Sample], step: HalfMicrovolts, spike_window: Duration) -> Bool {
   level = levels.level_at(period, sample.time, spike_window)
   2 * (in_half_microvolts(sample.potential) - level).abs() > step
@@ -102,6 +113,19 @@ spec fn is_mistimed(record: [Sample], cycle: Cycle, setting: Duration) -> Bool {
     allowed = setting.micros() + 10 * (record[edge].time - record[edge - 1].time).micros()
     not (-allowed <= 10 * excess <= allowed)
   })
+}
+
+// Whether the off reading is inside the window of a switch that came `setting` before the next
+// edge.
+spec fn may_be_in_spike(
+  record: [Sample],
+  cycle: Cycle,
+  setting: Duration,
+  window: Duration,
+) -> Bool {
+  if not cycle.lies_in(0, record.size) { return false }
+  latest_switch = record[cycle.next_edge].time.micros() - setting.micros()
+  record[cycle.off].time.micros() <= latest_switch + window.micros()
 }
 
 // Whether a cycle is rejected for the first reason that applies, and accepted if none does.
@@ -129,8 +153,9 @@ spec fn is_fair(
     and (settings.mains is none
       or (record[cycle.off_edge].time - record[cycle.on].time > 25ms
         and record[cycle.next_edge].time - record[cycle.off].time > 25ms))
-  is_timely =
-    are_early and not (settings.off_period is some(setting) and is_mistimed(record, cycle, setting))
+  is_timely = are_early
+    and not (settings.off_period is some(setting)
+      and (is_mistimed(record, cycle, setting) or may_be_in_spike(record, cycle, setting, window)))
   is_large = is_timely and not (settings.min_step is some(least) and step < 2 * least.units)
   off_is_sound = is_large and not strays(record[cycle.off], off_period, step, window)
   are_sound = off_is_sound and not strays(record[cycle.on], on_period, step, window)
@@ -204,7 +229,10 @@ fn judge(logged: [Sample], record: [Sample], cycle: Cycle, settings: Settings) -
   if settings.off_period is some(setting) {
     length = record[cycle.next_edge].time - record[cycle.off_edge].time
     gap = max(gap_before(record, cycle.off_edge), gap_before(record, cycle.next_edge))
-    if not fits(length, gap, setting) { return :wrong_off_period(length) }
+    if not fits(length, gap, setting)
+        or not clears_latest_switch(off, record[cycle.next_edge], setting, spike_window) {
+      return :wrong_off_period(length)
+    }
   }
 
   step = levels.step_between(on_period, off_period, spike_window)

@@ -152,6 +152,13 @@ test "the reasons that come with --mains follow the spike window, and are ahead 
   expect smoothed_verdict(with_gap(record, 375, 381), 100ms, 1s) == :off_in_spike
 }
 
+test "the latest time for the switch goes by the longer window, to the microsecond" {
+  // The reading is 210 ms before the next edge.
+  record = quick([500, 410, 100])
+  expect smoothed_verdict(record, 165ms - 1us, 400ms) == :accepted
+  expect smoothed_verdict(record, 165ms, 400ms) == :wrong_off_period(410ms)
+}
+
 test "a smoothed reading may be mixed if it's too near either end of its period" {
   (on, off, window, verdict) = each(
     (500, 97, 0ms, Verdict.period_too_short),
