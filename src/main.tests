@@ -1274,3 +1274,64 @@ test "a cycle whose switch may have come late can be kept" with scenarios {
     expect run_command("{options} --keep A:1", input: log).stdout.contains("400  kept\n")
   })
 }
+
+// 0.8 s on and 0.2 s off. For 80 ms after each switch, the spike kicks against the step.
+fn kicked_log(gap_ms: Int, end_ms: Int) -> Text {
+  millivolts = List.filled_by(end_ms / gap_ms, i => match i * gap_ms % 1000 {
+    0..=79 if i * gap_ms >= 1000 => -740
+    800..=879 => -1300
+    880..=999 => -870
+    else => -1170
+  })
+
+  log_rows("A", millivolts, gap_ms)
+}
+
+test "an off reading isn't taken from the next switch-on's kick" with scenarios {
+  expect_output(
+    kicked_log(5, 3500),
+    "--spike-window 80ms --off-period 200ms --min-step 20",
+    """
+      Cycles
+      station  cycle  off edge ms      on mV    off mV  off delay ms  result
+      A            1          880  -1170.000  -870.000            85  accepted
+      A            2         1880  -1170.000  -870.000            85  accepted
+      A            3         2880  -1170.000  -870.000            85  accepted
+
+      Rejected cycles
+      none
+
+      Stations
+      station  records  in cycles  accepted  rejected  mean on mV  mean off mV
+      A              1        88%         3         0   -1170.000     -870.000
+
+      3 accepted, 0 rejected, with a spike window of 80 ms
+
+      """,
+  )
+}
+
+test "a reading from before a kick is still judged by the spike window" with scenarios {
+  expect_output(
+    kicked_log(10, 2500),
+    "--spike-window 100ms --off-period 200ms --min-step 20",
+    """
+      Cycles
+      station  cycle  off edge ms      on mV    off mV  off delay ms  result
+      A            1          880  -1170.000  -870.000            80  rejected
+      A            2         1880  -1170.000  -870.000            80  rejected
+
+      Rejected cycles
+      station  cycle  off edge ms  reason
+      A            1          880  off sample 80 ms after its edge
+      A            2         1880  off sample 80 ms after its edge
+
+      Stations
+      station  records  in cycles  accepted  rejected  mean on mV  mean off mV
+      A              1        83%         0         2         n/a          n/a
+
+      0 accepted, 2 rejected, with a spike window of 100 ms
+
+      """,
+  )
+}
