@@ -51,6 +51,10 @@
 21. `--keep` never changes which cycles are found, their numbers, their readings, or the result of a
     cycle that it doesn't name. Without it, no cycle is kept.
 22. If any `--keep` can't be carried out, there's no report.
+23. Within README.md's limits, each accepted reading comes from its own period, clear of the real
+    switches' spikes.
+24. A kick of a third of the step or more ends the part of a period that its reading may come from. It
+    moves no edge.
 
 ## Other rules that a user would notice
 - A cycle is an on period, an off period and the next switch-on edge. An off period that either end
@@ -69,6 +73,7 @@
 - A record's first sample counts as a switch-on edge, and so does the end of a glitch or of fast
   wander in an on period. A glitch in an off period ends the part that the reading may come from.
 - With `--mains`, it's a record's first smoothed sample that counts as that edge.
+- A kick's samples still count toward the level of the period that they end.
 - If both readings are in the window, the cycle is listed for its off reading.
 - `--min-step` takes up to three decimal places. Levels and steps are compared exactly, unrounded.
 - If a cycle's step is below zero, any off reading is wild.

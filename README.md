@@ -99,13 +99,31 @@ no report. The exit code is 2, and the message gives the value and says why.
 
 ## Setting up a survey
 - **Set the off delay longer than the interrupters' spread.** If they're out of step, the off edge is
-  the change that crosses halfway, and a rectifier may still be on after it.
+  the change that crosses halfway, and a rectifier may still be on after it. Keep the spread under
+  half of the off period too, or the late change can be taken for a kick, and the reading come before it.
 - **Log at least four samples a second.** A slower log is reported on, and never refused, but wander
   may then make a cycle or cost one.
 - **A change that takes over about a second is wander.** One sample partway through an edge is fine,
   down to one sample a second. But at two a second or fewer, an edge with two makes no cycle.
 - **A lost cycle is better than a false one,** since `in cycles` shows the loss. So a short, slow and
   noisy record may lose some, above all if its off periods are two samples at one a second.
+
+## Spikes that kick against the step
+Such a spike keeps the potential on its old side, so the edge is late, and the period before it ends
+in the *kick*. A kick that goes a third of the step or more beyond the level ends the part of that
+period that its reading may come from. The edge stays late, and the spike window counts from it. A
+period with only one sample before its kick is in no cycle. A kick that's larger than the step can
+make a sound reading wild.
+
+**These kicks aren't seen.** One that fills under a quarter of its period is harmless, since the last
+quarter isn't read, unless the period has just two samples. A longer one can be read, and accepted.
+- **A kick of under a third of the step,** which moves the reading by its own height. With `--mains`,
+  it's the smoothed height that counts, and that's lower if the kick is brief or decays fast.
+- A kick that fills half of its period, or that fills over a quarter and lasts 200 ms or more. It looks
+  like a second interrupter that's late. It's still seen if it lasts up to 2 s, and a kick at least
+  half as long was seen at the switch before.
+- A kick that seems to rest at the old level for 50 ms on its way down. That looks like a slip. At 20
+  samples a second or fewer, it takes only one sample.
 
 ## Mains hum
 **Give `--mains` beside a power line, or wherever the log shows hum, and log 1,000 samples a second.**
@@ -213,7 +231,7 @@ except where a rule names it.
   Some combine steps of 10 mV to 1 V, polarisation of up to 20% of the step, spikes of 400%, noise
   and hum of 5% each, and samples up to a fifth of a gap early or late. Others have a burst of strong
   hum, an interrupter that starts late and stops early, or a sample partway through each edge.
-  Ringing aside, their spikes all overshoot the step, and none kicks against it.
+  Others again have a logger whose rate changes, or flat or decaying kicks.
 - That hum of up to twenty times the step neither hides nor makes a cycle with `--mains`, and how much
   of it is left, from 1,000 to 20,000 samples a second. Also that no spike or other period gets into
   an accepted reading, on an uneven clock with no hum, or with hum and long gaps beside the edges.

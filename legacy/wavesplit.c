@@ -7,7 +7,10 @@
  * the run that follows is marked as unknown.
  *
  * In a slow log, a sample that was caught partway through an edge would pass for noise, or make the
- * edge look gradual. So before anything else, each such sample is moved to one of the levels. */
+ * edge look gradual. So before anything else, each such sample is moved to one of the levels.
+ *
+ * A spike that kicks against the step keeps the potential on its old side, so the edge is late and
+ * the run before it ends in the kick. Those samples keep their marks, but are never read. */
 #include "wavesplit.h"
 
 #include <math.h>
@@ -88,7 +91,16 @@
 /* A step that is measured under wander is less exact, so it is rounded to a millivolt. */
 #define MIN_WANDERING_STEP (MIN_STEP - 500)
 
+/* A kick is measured from the level in the KICK_LEVEL_TIME before it. A slower log uses
+ * EDGE_SAMPLES, as far as MAX_KICK_LEVEL_TIME allows. Smoothing over a mains period spreads a
+ * kick's rise over up to MAX_KICK_RISE. These are all in microseconds. */
+#define KICK_LEVEL_TIME 100000
+#define MAX_KICK_LEVEL_TIME 1500000
+#define MAX_KICK_RISE 25000
+#define MAX_LONE_KICK 200000
+
 enum state { UNKNOWN, ON, OFF };
+enum fault { SOUND, KICK };
 
 /* The mean is the better guess at a threshold when spikes are long, since those of the two edges
  * cancel. But if one period is much the longer, the mean is lost in that period's noise. */
@@ -97,14 +109,14 @@ enum guess { MEAN, MIDRANGE };
 struct ws_waveform {
   size_t count;
   int64_t *times;
-  unsigned char *states;
+  unsigned char *states, *faults;
 };
 
 /* Consecutive samples of a record, with their marks. */
 typedef struct {
   size_t count;
   const int64_t *times, *potentials;
-  unsigned char *states;
+  unsigned char *states, *faults;
 } span;
 
 typedef struct {
@@ -130,7 +142,8 @@ typedef struct {
 } anchor;
 
 static span part_of(span whole, size_t first, size_t end) {
-  return (span){end - first, whole.times + first, whole.potentials + first, whole.states + first};
+  return (span){end - first, whole.times + first, whole.potentials + first, whole.states + first,
+                whole.faults + first};
 }
 
 /* The first sample that is `time` or more after `first`, or the span's count if there is none. */
@@ -747,6 +760,138 @@ static void unmark_doubtful_changes(span record, const float *steps) {
   }
 }
 
+/* How far a potential is beyond the level of this state, away from the other level. */
+static double height_of(double potential, double level, enum state state) {
+  return state == OFF ? potential - level : level - potential;
+}
+
+/* The level of some samples in one state: the potential that has this share of them on its inner
+ * side, toward the other level. */
+static double inner_level(span samples, enum state state, double share) {
+  double sorted[9];
+  size_t most = sizeof sorted / sizeof *sorted;
+  size_t taken = sort_some(samples.potentials, samples.count, sorted, most);
+  size_t place = (size_t)(share * (taken - 1));
+  return sorted[state == OFF ? place : taken - 1 - place];
+}
+
+/* The first sample from `first` on that is at most `time` before the one `at`. */
+static size_t index_before(const int64_t *times, size_t first, size_t at, int64_t time) {
+  size_t end = at;
+
+  while (first < end) {
+    size_t middle = (first + end) / 2;
+    if (times[at] - times[middle] > time) first = middle + 1;
+    else end = middle;
+  }
+
+  return first;
+}
+
+/* The level of a period just before one of its samples, which can't be its first. */
+static double level_before(span record, run period, size_t at) {
+  size_t first = index_before(record.times, period.first, at - 1, KICK_LEVEL_TIME);
+
+  while (first > period.first && at - first < EDGE_SAMPLES &&
+         record.times[at] - record.times[first - 1] <= MAX_KICK_LEVEL_TIME) {
+    first--;
+  }
+
+  /* Of two samples the later is the level, since the earlier may be on the period's own edge. */
+  if ((at - first) % 2 == 0) first++;
+  return inner_level(part_of(record, first, at), period.state, 0.5);
+}
+
+/* Whether the potential leaves its level `at` a sample, but comes back and holds there until the
+ * period ends. After a kick it only passes through. */
+static int comes_back(span record, run period, size_t at, double slack) {
+  double level = level_before(record, period, at);
+  size_t end = period.last + 1, middle;
+
+  while (at < end && height_of((double)record.potentials[at], level, period.state) >= slack) at++;
+  middle = (at + end) / 2;
+  return record.times[end] - record.times[at] >= MIN_HOLD &&
+         fabs(median(record.potentials + middle, end - middle) - level) < slack;
+}
+
+/* The level of the run that follows a period, or INFINITY if it isn't the other level. */
+static double level_after(span record, run period, run next) {
+  span samples = part_of(record, next.first, next.last + 1);
+
+  if (!is_change(period, next)) return INFINITY;
+  return inner_level(part_of(samples, 0, index_after(samples, 0, MAX_SPIKE / 2)), next.state, 0.25);
+}
+
+/* A switch that comes in two stages has the same shape as a long kick, so this limits how much of a
+ * period's `length` a kick may fill. It may fill more if the switch before it kicked too. But past
+ * three quarters, it outlasts the reading's delay, so the spike window rejects that reading. */
+static double longest_kick(double length, double last_kick) {
+  double alone = fmax(length / 4, fmin(length / 2, MAX_LONE_KICK) - 1);
+  return fmin(fmax(alone, 2 * last_kick), fmin(0.75 * length, MAX_SPIKE));
+}
+
+/* The last sample of a period that is high enough for a kick, whichever of the others is its level.
+ * That saves finding the level at each one. It is the period's first if there is none. */
+static size_t last_high_sample(span record, run period, double step, double next_level) {
+  double innermost = (double)record.potentials[period.first];
+  size_t found = period.first, i;
+
+  for (i = period.first + 1; i <= period.last; i++) {
+    double height = height_of((double)record.potentials[i], innermost, period.state);
+    if (height < 0) innermost = (double)record.potentials[i];
+    if (3 * height >= step || 3 * height >= fabs(innermost - next_level)) found = i;
+  }
+
+  return found;
+}
+
+/* The first sample of the kick that ends a period, or the one after the period if there is none. A
+ * kick goes a third of the step beyond the level, or more. `last_kick` is how long the one before
+ * the period lasted. */
+static size_t find_kick(span record, run period, run next, double step, int64_t last_kick) {
+  const int64_t *times = record.times;
+  size_t end = period.last + 1, kick = end, at;
+  double longest = longest_kick(times[end] - times[period.first], last_kick);
+  double next_level = level_after(record, period, next), level = 0;
+
+  for (at = last_high_sample(record, period, step, next_level); at > period.first; at--) {
+    double earlier = level_before(record, period, at), height, own_step;
+
+    /* From inside a kick, the innermost level that's seen is the true one. */
+    if (kick == end || height_of(earlier, level, period.state) < 0) level = earlier;
+    height = height_of((double)record.potentials[at], level, period.state);
+
+    /* Long kicks sway a level, and so make `step` too large. But this switch's own step is noisier,
+     * so a brief kick only goes by it if it's much smaller. */
+    own_step = fmin(step, fabs(level - next_level));
+    if (4 * (end - at) < end - period.first && own_step > (1 - LEVEL_SLACK) * step) own_step = step;
+
+    if (3 * height >= own_step) kick = at;
+    if (kick < end ? 6 * height < own_step : times[end] - times[at] > longest) break;
+  }
+
+  if (kick == end || times[end] - times[kick] > longest) return end;
+  if (comes_back(record, period, kick, LEVEL_SLACK * step)) return end;
+
+  /* The last quarter before a kick is never read. If that can't cover its rise, that counts too. */
+  return times[kick] - times[period.first] < 4 * MAX_KICK_RISE ? at + 1 : kick;
+}
+
+static void mark_kicks(span record, const float *steps) {
+  run period, next;
+  int64_t last_kick = 0;
+  size_t at = 0;
+
+  if (!next_steady_run(record.times, record.states, &at, record.count, &period)) return;
+  for (; next_steady_run(record.times, record.states, &at, record.count, &next); period = next) {
+    size_t end = period.last + 1, kick = end;
+    if (period.state != UNKNOWN) kick = find_kick(record, period, next, steps[end - 1], last_kick);
+
+    memset(record.faults + kick, KICK, end - kick);
+    last_kick = record.times[end] - record.times[kick];
+  }
+}
+
 /* Marks a part of the record by the levels of the samples `around` it, and writes their step for
  * each of its samples. It does neither unless those levels show more switches than the ones that
  * the part was marked by. Returns 0 if memory runs out. */
@@ -793,6 +938,7 @@ static int mark_states(span record) {
 
   if (!steps) return 0;
   memset(record.states, UNKNOWN, count);
+  memset(record.faults, SOUND, count);
   for (; before.end < count; before = next) {
     next = (part){before.end, index_after(record, before.end, MIN_STRETCH), 0};
     if (next.end < count && record.times[count - 1] - record.times[next.end] < MIN_STRETCH) {
@@ -807,6 +953,7 @@ static int mark_states(span record) {
   }
 
   unmark_doubtful_changes(record, steps);
+  mark_kicks(record, steps);
   free(steps);
   return 1;
 }
@@ -923,8 +1070,9 @@ ws_waveform *ws_open(const int64_t *times, const int64_t *potentials, size_t cou
   waveform->count = count;
   waveform->times = malloc(count * sizeof *times);
   waveform->states = malloc(count);
-  if (!waveform->times || !waveform->states ||
-      !mark_record((span){count, times, potentials, waveform->states})) {
+  waveform->faults = malloc(count);
+  if (!waveform->times || !waveform->states || !waveform->faults ||
+      !mark_record((span){count, times, potentials, waveform->states, waveform->faults})) {
     ws_close(waveform);
     return NULL;
   }
@@ -936,7 +1084,14 @@ ws_waveform *ws_open(const int64_t *times, const int64_t *potentials, size_t cou
 void ws_close(ws_waveform *waveform) {
   free(waveform->times);
   free(waveform->states);
+  free(waveform->faults);
   free(waveform);
+}
+
+/* Ends a run before its kick, and returns whether that leaves a sample to read after the edge. */
+static int drop_kick(const unsigned char *faults, run *period) {
+  while (period->last > period->first && faults[period->last] == KICK) period->last--;
+  return period->last > period->first;
 }
 
 /* The latest sample of a run that is worth reading: the last within three quarters of its time,
@@ -966,7 +1121,8 @@ int ws_next_cycle(const ws_waveform *waveform, size_t from, size_t end, int64_t 
   while (next_steady_run(waveform->times, waveform->states, &from, end, &next)) {
     if (next.state == OFF) {
       if (on.state == ON && off.state != OFF) off = next;
-    } else if (next.state == ON && off.state == OFF) {
+    } else if (next.state == ON && off.state == OFF && drop_kick(waveform->faults, &on) &&
+               drop_kick(waveform->faults, &off)) {
       cycle->start = on.first;
       cycle->on = latest_reading(waveform->times, &on);
       cycle->off_edge = off.first;

@@ -3,6 +3,8 @@
 import ./mains { Mains }
 import ./measurements { Settings, measure_record }
 import ./samples { Millivolts, Sample }
+import ./splitter { find_cycles }
+import ./waves { sampled }
 
 table Logger | gap: Duration | mains: Mains? {
   european   | 1ms           | 50
@@ -85,4 +87,58 @@ test "nor does a kick that decays" (site: Site) {
 test "a kick of twice the step that decays in 30 ms costs no cycle, with --mains or without" {
   site = Site { on_ms: 800, off_ms: 200, step: 300, height: 100, share: 40 }
   expect site.count_sound(each(Logger.all), 80ms, time => 200.0 * (F64(-time) / 30.0).exp()) == 3
+}
+
+fn held(levels: [(Int, Int)], gap: Duration) -> List<Sample> {
+  sampled(levels.flat_map(((level, count)) => List.filled(count, level)))
+    .map(sample => Sample { ..sample, time: sample.time / 10ms * gap })
+}
+
+test "a kick counts from exactly a third of the step" {
+  (height, on, off) = each((100, 38, 68), (99, 44, 74))
+  levels = [(-1170, 52), (-1170 - height, 8), (-870, 12), (-870 + height, 8), (-1170, 50)]
+  expect find_cycles(held(levels, 10ms), 400ms).map(cycle => (cycle.on, cycle.off)) == [(on, off)]
+}
+
+test "a period with only one sample before its kick has no reading, and so is in no cycle" {
+  cycle: List<(Int, Int)> = [(-1170, 17), (-1300, 1), (-870, 1), (-740, 1)]
+  expect find_cycles(held(cycle + cycle + [(-1170, 17)], 250ms), 400ms) == []
+}
+
+test "but a sample partway through the switch-off doesn't make the next one a kick" {
+  cycle: List<(Int, Int)> = [(-1170, 18), (-960, 1), (-870, 1)]
+  found = find_cycles(held(cycle + cycle + [(-1170, 18)], 250ms), 400ms)
+  expect found.map(taken => taken.off) == [19, 39]
+}
+
+test "a slip is no kick if the level comes back before the edge" {
+  record = held([(-1170, 12), (-870, 2), (0, 1), (-870, 1), (-1170, 12)], 250ms)
+  cycles = measure_record(record, Settings { spike_window: 200ms, off_delay: 400ms })
+  expect cycles.map(cycle => cycle.verdict) == [:off_wild]
+}
+
+type Lateness = Int where 10 <= it <= 390
+type Stage = Int where 5 <= it <= 45  // in percent of the step
+
+test "nor is a second interrupter that's late, at one switch or both" (
+  late_ms: Lateness,
+  stage: Stage,
+) {
+  (late, late_on) = (late_ms / 10, each(0, late_ms / 10))
+  cycle: List<(Int, Int)> = [
+    (-1170 + 3 * stage, late_on),
+    (-1170, 300 - late_on),
+    (-870 - 3 * stage, late),
+    (-870, 100 - late),
+  ]
+
+  record = held(cycle + cycle + cycle[..2], 10ms)
+  found = find_cycles(record, 400ms)
+  expect found.map(taken => taken.off) == [340, 740]
+  expect found.all(taken => record[taken.on].potential == -1170)
+}
+
+test "a kick counts at the switch-on alone" {
+  found = find_cycles(held([(-1170, 80), (-870, 12), (-740, 8), (-1170, 80)], 10ms), 400ms)
+  expect found.map(cycle => cycle.off) == [88]
 }
