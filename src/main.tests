@@ -1335,3 +1335,55 @@ test "a reading from before a kick is still judged by the spike window" with sce
       """,
   )
 }
+
+// 3 s on at -970 mV, and 1 s off at -870, except that it reads `slip_mv` from one time up to
+// another.
+fn slipping_log(gap_ms: Int, end_ms: Int, from_ms: Int, until_ms: Int, slip_mv: Int) -> Text {
+  millivolts = List.filled_by(end_ms / gap_ms, i => {
+    time = i * gap_ms
+    if from_ms <= time < until_ms { slip_mv } else if time % 4000 < 3000 { -970 } else { -870 }
+  })
+
+  log_rows("A", millivolts, gap_ms)
+}
+
+test "leads that are off at either end of a short log cost none of its cycles" with scenarios {
+  (end_ms, from_ms, until_ms, slip_mv, percent) = each(
+    (23_000, 21_000, 23_000, 0, 86),
+    (21_000, 0, 2000, 0, 85),
+    (23_000, 20_500, 22_000, -3000, 86),
+  )
+
+  expect_output(
+    slipping_log(100, end_ms, from_ms, until_ms, slip_mv),
+    "--spike-window 200ms --off-period 1000ms --min-step 20",
+    """
+      Cycles
+      station  cycle  off edge ms     on mV    off mV  off delay ms  result
+      A            1         3000  -970.000  -870.000           400  accepted
+      A            2         7000  -970.000  -870.000           400  accepted
+      A            3        11000  -970.000  -870.000           400  accepted
+      A            4        15000  -970.000  -870.000           400  accepted
+      A            5        19000  -970.000  -870.000           400  accepted
+
+      Rejected cycles
+      none
+
+      Stations
+      station  records  in cycles  accepted  rejected  mean on mV  mean off mV
+      A              1        {percent}%         5         0    -970.000     -870.000
+
+      5 accepted, 0 rejected, with a spike window of 200 ms
+
+      """,
+  )
+}
+
+test "one slip costs only the cycles that it touches" with scenarios {
+  (end_ms, until_ms, accepted) = each((122_000, 7800, 29), (30_000, 7800, 6), (30_000, 8300, 6))
+  log = header + slipping_log(10, end_ms, 7300, until_ms, 0)
+  with_tool(() => {
+    report = run_command("--spike-window 200ms --off-period 1s --min-step 20", input: log).stdout
+    expect report.contains("-970.000     -870.000\n\n{accepted} accepted")
+  })
+}
