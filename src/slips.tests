@@ -1,5 +1,7 @@
 // Tries logs in which the leads come off. What's right comes from the interrupter's schedule.
-import ./measurements { Settings, measure_record }
+import random
+import ./mains { Mains }
+import ./measurements { Measurement, Settings, measure_record }
 import ./samples { Millivolts, Sample }
 
 type Step = Int where 20 <= it <= 1000
@@ -44,4 +46,85 @@ test "no slip just before a switch-off gets a reading from its spike accepted" (
   for cycle in measure_record(with_slips(record, [slip]), settings) {
     if cycle.is_accepted() { expect cycle.off.potential == -870 }
   }
+}
+
+table Rig  | gap: Duration | on: Duration | off: Duration | mains: Mains? {
+  common   | 100ms         | 3s           | 1s            | none
+  dense    | 10ms          | 3s           | 1s            | none
+  quick    | 10ms          | 800ms        | 200ms         | none
+  even     | 100ms         | 2s           | 2s            | none
+  resting  | 50ms          | 1s           | 3s            | none
+  slow     | 250ms         | 12s          | 3s            | none
+  smoothed | 5ms           | 1600ms       | 400ms         | 50
+}
+
+type CycleCount = Int where 4 <= it <= 20
+type Spike = Int where 0 <= it <= 400
+type Noise = Int where 0 <= it <= 5
+
+// The spike and the noise are in percent of the step. The spike is a switch's first sample.
+data Site { rig: Rig, step: Step, cycle_count: CycleCount, spike: Spike, noise: Noise, seed: u8 }
+
+fn Site.period(self) -> Duration { @rig.on + @rig.off }
+
+// There's room for two slips, as well as the cycles.
+fn Site.length(self) -> Duration { @cycle_count * @period() + 10s }
+
+fn Site.record(self) -> List<Sample> {
+  var rng = random.new(@seed)
+  List.filled_by(@length() / @rig.gap, i => {
+    phase = i * @rig.gap.ms() % @period().ms()
+    spike = if phase == 0 or phase == @rig.on.ms() { @spike } else { 0 }
+    percent = if phase < @rig.on.ms() { -100 - spike } else { spike }
+    tenths = 10 * percent + rng.between(-10 * @noise, 10 * @noise)
+    Sample { time: i * @rig.gap, potential: Millivolts.units(tenths * @step - 870_000) }
+  })
+}
+
+fn Site.accepted(self, slips: [Slip]) -> List<Measurement> {
+  settings = Settings {
+    spike_window: 100ms,
+    off_delay: 400ms,
+    off_period: @rig.off,
+    min_step: 15,
+    mains: @rig.mains,
+  }
+
+  measure_record(with_slips(@record(), slips), settings).filter(cycle => cycle.is_accepted())
+}
+
+// A cycle runs until its next switch-on has held.
+fn Site.expect_untouched_cycles(self, slips: [Slip]) {
+  accepted = @accepted(slips)
+  for i in 0..(@length() - 500ms) / @period() {
+    (start, end) = (i * @period(), (i + 1) * @period() + 75ms + @rig.gap)
+    if slips.any(slip => slip.from <= end and start < slip.end) { continue }
+    expect accepted.any(cycle => 0ms <= cycle.off_edge_time - (start + @rig.on) <= 25ms)
+  }
+}
+
+type SlipLength = Int where 1 <= it <= 5000    // in milliseconds
+type Distance = Int where 150 <= it <= 10_000  // beyond the nearer level, in percent of the step
+type Place = Int where 0 <= it <= 1000         // in thousandths of the log
+
+data Mishap { length_ms: SlipLength, distance: Distance, is_negative: Bool }
+
+fn Site.slip(self, mishap: Mishap, place: Place) -> Slip {
+  from = (@length() - mishap.length_ms * 1ms) * place / 1000
+  percent = if mishap.is_negative { -100 - mishap.distance } else { mishap.distance }
+  potential = Millivolts.units(10 * percent * @step - 870_000)
+  Slip { from, end: from + mishap.length_ms * 1ms, potential }
+}
+
+test "leads that are off for up to 5 s cost no cycle that they don't touch" (
+  site: Site,
+  mishap: Mishap,
+  place: Place,
+) {
+  length_ms = each(mishap.length_ms, 5000)
+  site.expect_untouched_cycles([site.slip(Mishap { ..mishap, length_ms }, each(0, place, 1000))])
+}
+
+test "nor do leads that are off at both ends of a log" (site: Site, first: Mishap, last: Mishap) {
+  site.expect_untouched_cycles([site.slip(first, 0), site.slip(each(first, last), 1000)])
 }
