@@ -55,6 +55,7 @@
     switches' spikes.
 24. A kick of a third of the step or more ends the part of a period that its reading may come from. It
     moves no edge.
+25. Within README.md's limits, leads that are off for up to 5 s cost no cycle that they don't touch.
 
 ## Other rules that a user would notice
 - A cycle is an on period, an off period and the next switch-on edge. An off period that either end
@@ -73,6 +74,7 @@
 - A record's first sample counts as a switch-on edge, and so does the end of a glitch or of fast
   wander in an on period. A glitch in an off period ends the part that the reading may come from.
 - With `--mains`, it's a record's first smoothed sample that counts as that edge.
+- A slip that's left out begins no new record, but the first sample after it counts as an edge too.
 - A kick's samples still count toward the level of the period that they end.
 - If both readings are in the window, the cycle is listed for its off reading.
 - `--min-step` takes up to three decimal places. Levels and steps are compared exactly, unrounded.

@@ -125,6 +125,30 @@ quarter isn't read, unless the period has just two samples. A longer one can be 
 - A kick that seems to rest at the old level for 50 ms on its way down. That looks like a slip. At 20
   samples a second or fewer, it takes only one sample.
 
+## Slipped leads
+Leads that are off for up to 5 s cost no cycle that they don't touch. A cycle runs from its switch-on
+until the next one has held for 50 ms. One that a slip touches may be rejected or left out.
+
+**The rule is that a slip is what hides cycles.** If the potential jumps to an extreme for up to 5 s,
+and the log shows more cycles without that part, the part is in no cycle. What's on each side of it is
+then searched as if it were a record of its own. A slip can't be told from switching, and may still
+cost up to a minute's cycles, unless all of these hold:
+
+- The step is 20 mV or more, and each period lasts 200 ms or more. There are at least four samples a
+  second, and three in an on period.
+- The slip goes one and a half steps or more beyond the levels. If they wander, it has to clear all
+  that they reach within two minutes of it, by as much again as they span.
+- Within a minute of it, there's a whole cycle that no slip touches, and one for each slip. Slips to a
+  more negative potential fill under half of the record.
+- There are at most 12 slips in three minutes, and they don't come at even intervals of 35 s or less.
+  Slips that near each other go to about the same potential.
+
+Even so, a few drawn logs lose a cycle: about 1 in 200 with spikes, polarisation and noise, and 1 in 70
+with wander at the limit too. Most have only one untouched cycle, a large flat spike, or that wander.
+
+The rule can also misfire. If a record has only one or two cycles, and as many smaller jumps of 16 mV
+or more between them, its real off periods may be taken for slips.
+
 ## Mains hum
 **Give `--mains` beside a power line, or wherever the log shows hum, and log 1,000 samples a second.**
 A GPS-timed interrupter meets the hum at the same phase in every cycle, so it doesn't average out.
@@ -235,6 +259,7 @@ except where a rule names it.
 - That hum of up to twenty times the step neither hides nor makes a cycle with `--mains`, and how much
   of it is left, from 1,000 to 20,000 samples a second. Also that no spike or other period gets into
   an accepted reading, on an uneven clock with no hum, or with hum and long gaps beside the edges.
+- That a slip of up to 5 s, anywhere in a log or at both ends, costs no cycle that it doesn't touch.
 - That steady noise and wander make no cycle, and that the check of the potentials keeps real ones
   that aren't flat. Its eighth of the step is only tested too.
 - That the routine stays inside its memory, on uneven and extreme times. test/memory.sh does that

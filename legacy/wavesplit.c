@@ -10,7 +10,10 @@
  * edge look gradual. So before anything else, each such sample is moved to one of the levels.
  *
  * A spike that kicks against the step keeps the potential on its old side, so the edge is late and
- * the run before it ends in the kick. Those samples keep their marks, but are never read. */
+ * the run before it ends in the kick. Those samples keep their marks, but are never read.
+ *
+ * A slipped lead can be taken for one of the levels, and so hide the real ones. If the record shows
+ * more cycles without it, it is cut out, and the pieces on its two sides are marked afresh. */
 #include "wavesplit.h"
 
 #include <math.h>
@@ -99,8 +102,25 @@
 #define MAX_KICK_RISE 25000
 #define MAX_LONE_KICK 200000
 
+/* A slip lasts up to MAX_SLIP, which is 5 s and some room for smoothing. Spikes may go further than
+ * it does, but don't stay there for LONG_SLIP_HOLD. Both times are in microseconds. Up to MAX_SLIPS
+ * that are near each other are cut out together. */
+#define MAX_SLIP 5250000
+#define LONG_SLIP_HOLD 200000
+#define MAX_SLIPS 12
+#define MAX_CUT_DEPTH 8
+
+/* Cutting out a real period can leave flicker, hum or a spike that passes for a cycle. So only a
+ * plain cycle shows that a cut was right. These come from trials on logs with no slip. */
+#define MIN_PLAIN_STEP 16000.0  /* microvolts */
+#define MIN_PLAIN_PERIOD 150000 /* microseconds */
+#define MAX_PLAIN_SHARE 0.9     /* of a slip's jump */
+
 enum state { UNKNOWN, ON, OFF };
 enum fault { SOUND, KICK };
+
+/* How much a cycle says for a cut. One whose on period the cut leaves short only breaks a tie. */
+enum score { DOUBTFUL = -4, CUT_SHORT = 1, PLAIN = 4 };
 
 /* The mean is the better guess at a threshold when spikes are long, since those of the two edges
  * cancel. But if one period is much the longer, the mean is lost in that period's noise. */
@@ -140,6 +160,14 @@ typedef struct {
   size_t middle; /* an index into the stretch */
   double held;   /* the share of the window that is spent at its rarer level */
 } anchor;
+
+/* The parts of a span that may be slips, in order. */
+typedef struct {
+  size_t count;
+  int inside; /* how many of them reach neither end of the span */
+  double least_jump;
+  part items[MAX_SLIPS];
+} slip_list;
 
 static span part_of(span whole, size_t first, size_t end) {
   return (span){end - first, whole.times + first, whole.potentials + first, whole.states + first,
@@ -1063,6 +1091,211 @@ static int mark_record(span record) {
   return is_marked;
 }
 
+/* The piece of a span before one of its slips, or after them all if `place` is their count. */
+static span piece_of(span whole, const slip_list *slips, size_t place) {
+  return part_of(whole, place == 0 ? 0 : slips->items[place - 1].end,
+                 place == slips->count ? whole.count : slips->items[place].first);
+}
+
+/* About the furthest that the potential goes on one state's side, and then stays for `hold`. */
+static double furthest_held(span samples, enum state side, int64_t hold) {
+  double furthest = side == OFF ? -INFINITY : INFINITY, innermost = 0;
+  size_t first = 0, i;
+
+  for (i = 0; i < samples.count; i++) {
+    double potential = (double)samples.potentials[i];
+    if (height_of(potential, furthest, side) <= 0) {
+      first = i + 1;
+      continue;
+    }
+
+    if (i == first || height_of(potential, innermost, side) < 0) innermost = potential;
+    if (samples.times[i] - samples.times[first] >= hold) {
+      furthest = innermost;
+      first = i + 1;
+    }
+  }
+
+  return furthest;
+}
+
+/* How far the potential jumps as a slip begins or ends, whichever is more. */
+static double jump_of(span near, run slip) {
+  run before = {0, slip.first - 1, UNKNOWN}, after = {slip.last + 1, near.count - 1, slip.state};
+
+  return fmax(slip.first == 0 ? 0 : change_between(near, before, slip, 1),
+              after.first == near.count ? 0 : -change_between(near, slip, after, 1));
+}
+
+/* Whether three slips or more inside a span come as evenly as switches do, and as often. */
+static int are_regular(span near, const slip_list *slips) {
+  const part *inside = slips->items + (slips->items[0].first == 0);
+  double least = INFINITY, most = 0;
+  int i;
+
+  for (i = 1; i < slips->inside; i++) {
+    double interval = (double)(near.times[inside[i].first] - near.times[inside[i - 1].first]);
+    least = fmin(least, interval);
+    most = fmax(most, interval);
+  }
+
+  return slips->inside >= 3 && most <= fmin(1.1 * least, MIN_STRETCH + MAX_SLIP);
+}
+
+/* Lists the parts of a span that stay for `hold` in the last third of the way from `base` to
+ * `furthest`. Returns whether there are some, and they are few, brief, sudden and irregular. */
+static int list_slips(span near, double base, double furthest, int64_t hold, slip_list *slips) {
+  double bound = furthest - (furthest - base) / 3;
+  enum state side = furthest > base ? OFF : ON;
+  size_t slipped = 0, first, end;
+
+  *slips = (slip_list){.least_jump = INFINITY};
+  for (first = 0; first < near.count; first = end + 1) {
+    end = first;
+    while (end < near.count && height_of((double)near.potentials[end], bound, side) > 0) end++;
+    if (end == first || near.times[end - 1] - near.times[first] < hold) continue;
+
+    if (slips->count == MAX_SLIPS || near.times[end - 1] - near.times[first] > MAX_SLIP) return 0;
+    slips->inside += first > 0 && end < near.count;
+    slips->items[slips->count++] = (part){first, end, 0};
+    slips->least_jump = fmin(slips->least_jump, jump_of(near, (run){first, end - 1, side}));
+    slipped += end - first;
+  }
+
+  /* What is more negative for most of the time is the on level. */
+  if (slips->count == 0 || (side == ON && 2 * slipped > near.count)) return 0;
+  return !are_regular(near, slips) && 2 * slips->least_jump >= fabs(furthest - base);
+}
+
+static int is_plain_on_period(span piece, run on) {
+  return on.last + 1 - on.first >= EDGE_SAMPLES &&
+         piece.times[on.last] - piece.times[on.first] >= MIN_PLAIN_PERIOD;
+}
+
+static enum score score_cycle(span piece, run on, run off, run next, double least_jump) {
+  double step = fmin(change_between(piece, on, off, 4), change_between(piece, off, next, 4));
+
+  if (step < MIN_PLAIN_STEP || step > MAX_PLAIN_SHARE * least_jump) return DOUBTFUL;
+  if (piece.times[next.first] - piece.times[off.first] < MIN_PLAIN_PERIOD) return DOUBTFUL;
+  if (is_plain_on_period(piece, on) && is_plain_on_period(piece, next)) return PLAIN;
+  if (piece.times[on.first] - piece.times[0] < MIN_HOLD) return CUT_SHORT;
+  return piece.times[piece.count - 1] - piece.times[next.last] < MIN_HOLD ? CUT_SHORT : DOUBTFUL;
+}
+
+/* How well a marked span shows an interrupter between its slips. */
+static long score_cycles(span near, const slip_list *slips) {
+  size_t place, at;
+  long score = 0;
+
+  for (place = 0; place <= slips->count; place++) {
+    span piece = piece_of(near, slips, place);
+    run on = {0, 0, UNKNOWN}, off = on, next;
+    for (at = 0; next_steady_run(piece.times, piece.states, &at, piece.count, &next); off = next) {
+      if (on.state == ON && off.state == OFF && next.state == ON) {
+        score += score_cycle(piece, on, off, next, slips->least_jump);
+      }
+
+      on = off;
+    }
+  }
+
+  return score;
+}
+
+static int mark_around_slips(span record, int depth);
+
+/* Writes the score that a span would have if it were cut at these slips. Leaves its marks as they
+ * are, and returns 0 if memory runs out. */
+static int try_cutting(span near, const slip_list *slips, int depth, long *score) {
+  size_t place;
+  int is_marked = 1;
+
+  near.states = calloc(2, near.count);
+  if (!near.states) return 0;
+  near.faults = near.states + near.count;
+  for (place = 0; is_marked && place <= slips->count; place++) {
+    span piece = piece_of(near, slips, place);
+    int64_t hold = 2 * MIN_HOLD;
+    double range = furthest_held(piece, OFF, hold) - furthest_held(piece, ON, hold);
+
+    /* A flat piece has no plain cycle. Skipping it saves time where real periods are tried. */
+    if (range >= MIN_PLAIN_STEP / 2) is_marked = mark_around_slips(piece, depth);
+  }
+
+  if (is_marked) *score = score_cycles(near, slips);
+  free(near.states);
+  return is_marked;
+}
+
+/* Lists the slips that hide the most cycles of a marked span, or none if no cycle is hidden.
+ * Returns 0 if memory runs out. */
+static int find_hiding_slips(span near, int depth, slip_list *found) {
+  double low = furthest_held(near, ON, LONG_SLIP_HOLD);
+  double high = furthest_held(near, OFF, LONG_SLIP_HOLD);
+  long best = 0, score;
+  enum state side;
+  int is_brief;
+
+  found->count = 0;
+  for (side = ON; side <= OFF && isfinite(low); side++) {
+    double base = side == OFF ? low : high, tried = base, furthest = side == OFF ? high : low;
+
+    for (is_brief = 0; is_brief <= 1; is_brief++) {
+      int64_t hold = is_brief ? MIN_HOLD : LONG_SLIP_HOLD;
+      slip_list slips;
+
+      if (is_brief) furthest = furthest_held(near, side, hold);
+
+      /* What is little further than the last try would give the same cut. */
+      if (height_of(furthest, tried, side) < fmax(MIN_PLAIN_STEP, fabs(tried - base) / 2)) continue;
+      if (!list_slips(near, base, furthest, hold, &slips)) continue;
+      tried = furthest;
+
+      /* A slip to another potential may hide the same cycles, so a trial may cut once more. */
+      if (!try_cutting(near, &slips, depth > 1 && !is_brief, &score)) return 0;
+
+      /* Each cut inside the span may have cost a real cycle, so it has to show as many. */
+      if (score < PLAIN || score < PLAIN * slips.inside) continue;
+      if (score > best && score > score_cycles(near, &slips)) {
+        best = score;
+        *found = slips;
+      }
+    }
+  }
+
+  return 1;
+}
+
+/* Marks a record, but leaves each slip that hides a cycle unknown. The pieces between those are
+ * marked as records of their own, and may be cut in turn, `depth` times in all. Returns 0 if memory
+ * runs out. */
+static int mark_around_slips(span record, int depth) {
+  size_t done = 0, first, end, i;
+
+  if (record.count == 0) return 1;
+  if (!mark_record(record)) return 0;
+  for (first = 0; depth > 0 && first < record.count; first = end) {
+    size_t from = index_before(record.times, done, first, SWITCHING_REACH);
+    span near;
+    slip_list slips;
+
+    end = index_after(record, first, SWITCHING_REACH);
+    near = part_of(record, from, index_after(record, end - 1, SWITCHING_REACH));
+    if (!find_hiding_slips(near, depth, &slips)) return 0;
+    for (i = 0; i < slips.count; i++) {
+      size_t slip = from + slips.items[i].first;
+      if (!mark_around_slips(part_of(record, done, slip), depth - 1)) return 0;
+      done = from + slips.items[i].end;
+      memset(record.states + slip, UNKNOWN, done - slip);
+
+      /* The marks near here are out of date, so any slip there is left to the next piece. */
+      end = index_after(record, done, 2 * SWITCHING_REACH);
+    }
+  }
+
+  return done == 0 || mark_around_slips(part_of(record, done, record.count), depth - 1);
+}
+
 ws_waveform *ws_open(const int64_t *times, const int64_t *potentials, size_t count) {
   ws_waveform *waveform = calloc(1, sizeof *waveform);
   if (!waveform || count == 0) return waveform;
@@ -1072,7 +1305,8 @@ ws_waveform *ws_open(const int64_t *times, const int64_t *potentials, size_t cou
   waveform->states = malloc(count);
   waveform->faults = malloc(count);
   if (!waveform->times || !waveform->states || !waveform->faults ||
-      !mark_record((span){count, times, potentials, waveform->states, waveform->faults})) {
+      !mark_around_slips((span){count, times, potentials, waveform->states, waveform->faults},
+                         MAX_CUT_DEPTH)) {
     ws_close(waveform);
     return NULL;
   }

@@ -128,3 +128,33 @@ test "leads that are off for up to 5 s cost no cycle that they don't touch" (
 test "nor do leads that are off at both ends of a log" (site: Site, first: Mishap, last: Mishap) {
   site.expect_untouched_cycles([site.slip(first, 0), site.slip(each(first, last), 1000)])
 }
+
+test "nor does a loose clip, which slips again and again" {
+  site = Site { rig: :common, step: each(100, 300), cycle_count: 20, spike: 0, noise: 2, seed: 0 }
+  site.expect_untouched_cycles([7300ms, 21s, 26s, 58s, 71s, 80s].map(from => Slip {
+    from,
+    end: from + 2s,
+    potential: 0,
+  }))
+}
+
+test "a short log's off periods aren't taken for slips, though a coarse logger flickers" {
+  length = each(6s, 10s, 14s)
+  record = List.filled_by(length / 10ms, i => Sample {
+    time: i * 10ms,
+    potential: Millivolts((if i % 400 < 300 { -1170 } else { -870 }) + 5 * (i / 30 % 2)),
+  })
+
+  cycles = measure_record(record, Settings { spike_window: 200ms, off_delay: 400ms })
+  expect cycles.map(cycle => cycle.off_edge_time) == List.filled_by(length / 4s, i => 3s + i * 4s)
+}
+
+test "nor are regular ones, though another line's quicker interrupter shows between them" {
+  record = List.filled_by(6200, i => Sample {
+    time: i * 10ms,
+    potential: Millivolts((if i % 1500 < 1200 { -1170 } else { -870 }) + 20 * (i % 100 / 80)),
+  })
+
+  cycles = measure_record(record, Settings { spike_window: 200ms, off_delay: 400ms })
+  expect cycles.map(cycle => cycle.off_edge_time) == [12s, 27s, 42s, 57s]
+}

@@ -5,7 +5,8 @@
 
 #include "wavesplit.h"
 
-#define RECORDS 20000
+#define RECORDS 26000
+#define SLIPPED_RECORDS 6000
 #define MAX_SAMPLES 1500
 #define LATEST ((int64_t)1 << 61) /* further from 0 than any time that the reader accepts */
 #define COUNT_OF(array) (sizeof array / sizeof *array)
@@ -75,6 +76,19 @@ static void draw_potentials(int64_t *potentials, size_t count) {
   }
 }
 
+/* Leads that are off for a while, perhaps at an end of the record, or again and again. */
+static void draw_slips(int64_t *potentials, size_t count) {
+  static const int64_t readings[] = {1000000, -2000000, INT64_MAX, INT64_MIN};
+  size_t slips = below(below(4) ? 3 : 16), kinds = 1 + below(COUNT_OF(readings)), end, length;
+
+  while (slips-- > 0) {
+    int64_t reading = readings[below(kinds)];
+    for (length = 1 + below(40), end = below(count + length); length > 0 && end > 0; length--) {
+      if (--end < count) potentials[end] = reading;
+    }
+  }
+}
+
 static int lies_in(ws_cycle cycle, size_t from, size_t end) {
   return from <= cycle.start && cycle.start < cycle.on && cycle.on < cycle.off_edge &&
          cycle.off_edge < cycle.off && cycle.off < cycle.next_edge && cycle.next_edge < end;
@@ -99,6 +113,7 @@ int main(void) {
     potentials = malloc(count * sizeof *potentials);
     for (i = 0; i < count; i++) times[i] = drawn[i];
     draw_potentials(potentials, count);
+    if (record >= RECORDS - SLIPPED_RECORDS) draw_slips(potentials, count);
     waveform = ws_open(times, potentials, count);
     free(times);
     free(potentials);
