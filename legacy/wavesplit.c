@@ -884,6 +884,7 @@ static size_t find_kick(span record, run period, run next, double step, int64_t 
 
   for (at = last_high_sample(record, period, step, next_level); at > period.first; at--) {
     double earlier = level_before(record, period, at), height, own_step;
+    int is_brief = end - at < EDGE_SAMPLES || times[end] - times[at] < MIN_HOLD;
 
     /* From inside a kick, the innermost level that's seen is the true one. */
     if (kick == end || height_of(earlier, level, period.state) < 0) level = earlier;
@@ -892,10 +893,11 @@ static size_t find_kick(span record, run period, run next, double step, int64_t 
     /* Long kicks sway a level, and so make `step` too large. But this switch's own step is noisier,
      * so a brief kick only goes by it if it's much smaller. */
     own_step = fmin(step, fabs(level - next_level));
-    if (4 * (end - at) < end - period.first && own_step > (1 - LEVEL_SLACK) * step) own_step = step;
+    if (is_brief && own_step > (1 - LEVEL_SLACK) * step) own_step = step;
 
+    /* Noise may take some of a kick below that height, so the search goes on down to half of it. */
     if (3 * height >= own_step) kick = at;
-    if (kick < end ? 6 * height < own_step : times[end] - times[at] > longest) break;
+    else if (times[end] - times[at] > longest || (kick < end && 6 * height < own_step)) break;
   }
 
   if (kick == end || times[end] - times[kick] > longest) return end;

@@ -89,6 +89,16 @@ test "a kick of twice the step that decays in 30 ms costs no cycle, with --mains
   expect site.count_sound(each(Logger.all), 80ms, time => 200.0 * (F64(-time) / 30.0).exp()) == 3
 }
 
+test "a large kick isn't run together with the slow recovery from the one before" {
+  site = Site { on_ms: 272, off_ms: 190, step: 20, height: 294, share: 57 }
+  expect site.count_sound(:common, 108ms, time => 394.0 * (F64(10 - time) / 36.0).exp()) == 0
+}
+
+test "a kick of just over a third is seen, though filling half of the off period sways its level" {
+  site = Site { on_ms: 820, off_ms: 410, step: 20, height: 34, share: 50 }
+  expect site.count_sound(:american, 205ms, time => if time < 205 { 134.0 } else { 0.0 }) == 0
+}
+
 fn held(levels: [(Int, Int)], gap: Duration) -> List<Sample> {
   sampled(levels.flat_map(((level, count)) => List.filled(count, level)))
     .map(sample => Sample { ..sample, time: sample.time / 10ms * gap })
