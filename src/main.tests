@@ -1387,3 +1387,13 @@ test "one slip costs only the cycles that it touches" with scenarios {
     expect report.contains("-970.000     -870.000\n\n{accepted} accepted")
   })
 }
+
+test "a slip isn't averaged, though it's as long as an off period" with scenarios {
+  var millivolts = square(seven_cycles)
+  for at in 90..100 { millivolts[at] = 0 }
+  log = header + log_rows("A", millivolts, 100)
+  with_tool(() => {
+    report = run_command("--spike-window 200ms --off-period 1s --min-step 20", input: log).stdout
+    expect report.contains("-1150.000     -900.000\n\n7 accepted")
+  })
+}
