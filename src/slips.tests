@@ -138,6 +138,17 @@ test "nor does a loose clip, which slips again and again" {
   }))
 }
 
+test "no slip gets into an accepted reading" (site: Site, mishap: Mishap, place: Place) {
+  length_ms = each(mishap.length_ms, site.rig.off.ms(), site.rig.off.ms() / 2)
+
+  // Smoothing dilutes either end of a slip until it isn't wild, as README.md says.
+  most = 10 * (site.noise + (if site.rig.mains is none { 0 } else { 100 })) * site.step
+  for cycle in site.accepted([site.slip(Mishap { ..mishap, length_ms }, place)]) {
+    expect (cycle.off.potential.units + 870_000).abs() <= most
+    expect (cycle.on.potential.units + 870_000 + 1000 * site.step).abs() <= most
+  }
+}
+
 test "a short log's off periods aren't taken for slips, though a coarse logger flickers" {
   length = each(6s, 10s, 14s)
   record = List.filled_by(length / 10ms, i => Sample {
