@@ -18,7 +18,7 @@
    - Its off period doesn't fit `--off-period`, if that's given. Nor does it fit if the off reading
      is inside the spike window of a switch that came that long before the next edge.
    - Its step is under `--min-step`, if that's given.
-   - Its off reading is wild, or else its on reading is.
+   - Its off reading is wild, or else its on reading is. A reading in a slip counts as wild.
    - With `--mains`, gaps leave it in doubt that either reading is clear of its period's switches.
      So a gap beside an edge may reject a cycle, even one whose readings were sound.
 4. A station's averages come from all of its accepted cycles, and from nothing else. A station

@@ -69,7 +69,8 @@ clear sample, less the level at its on period's last sample. The first reason th
    a slip isn't caught.**
 5. `step too small`. The step is under `--min-step`.
 6. `off sample is wild`, and then `on sample is wild`. The reading is more than half of the step from
-   the level at it. This needs no option.
+   the level at it. Or else it's in a slip: more than a whole step beyond the two levels that the
+   routine found for its 30 s, with wander taken away. This needs no option.
 7. `samples too far apart` again, only with `--mains`. Hum gets through a gap, and can move an edge.
    So each reading's own period needs two samples with no such gap in their mains periods: one more
    than the spike window before the reading, and one at least a mains period after it.
@@ -230,7 +231,8 @@ except where a rule names it.
 
 *Accepting, rejecting and keeping*
 - A cycle that isn't kept is rejected for the first reason in "Why a cycle is rejected" that applies,
-  and accepted if none does. Its levels and its step are worked out exactly.
+  and accepted if none does. Its levels and its step are worked out exactly. Whether a reading is in
+  a slip is the routine's word, and is only tested.
 - A cycle whose off sample is inside the spike window is never accepted or kept.
 - With `--mains`, an accepted reading is smoothed only from samples that are past the spike window
   that you gave, and over 25 ms before the next edge.
@@ -260,6 +262,7 @@ except where a rule names it.
   of it is left, from 1,000 to 20,000 samples a second. Also that no spike or other period gets into
   an accepted reading, on an uneven clock with no hum, or with hum and long gaps beside the edges.
 - That a slip of up to 5 s, anywhere in a log or at both ends, costs no cycle that it doesn't touch.
+  Also that it's never an accepted reading, and that one just before a switch-off lets no spike in.
 - That steady noise and wander make no cycle, and that the check of the potentials keeps real ones
   that aren't flat. Its eighth of the step is only tested too.
 - That the routine stays inside its memory, on uneven and extreme times. test/memory.sh does that
@@ -271,13 +274,14 @@ except where a rule names it.
 
 **Known to go wrong,** on made-up waveforms. These give a wrong average with no warning:
 - A slip that fills most of a second around a reading, or half of the samples that give its level,
-  becomes that level, and so isn't wild. Nor is a reading that's out by half of the step or less.
-- A slow log has few samples for a level. With two, a slip has to be over twice the step to be sure
-  of being wild. With one, as where samples are over a second apart, no slip is.
+  becomes that level. In a slow log, one sample can do that. It's then only wild if it's over a step
+  beyond the levels. No reading is wild for being out by half of the step or less.
 - A slip just before an edge that has a partway sample can make that sample a reading.
-- A slip in an on period, or a burst of noise in a quiet log, makes a cycle that's accepted if it
-  happens to fit both options. Without them that's common, and so are cycles from wander, if the
-  logger rounds to 5 mV or more.
+- A slip in an on period can make a cycle that's accepted, if it happens to fit both options. It has
+  to be within a step of the off level, or be taken for that level, as where its 30 s has no whole
+  off period. So can a burst of noise in a quiet log. Without the options that's common, and so are
+  cycles from wander, if the logger rounds to 5 mV or more.
+- A slip that hides a switch can leave a reading in that switch's spike.
 - At one sample a second, steady noise makes a cycle about once in 100 hours of logging, and more
   often in a slower log.
 - Below four samples a second, wander that turns every 2 or 3 s can make a cycle.

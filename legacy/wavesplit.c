@@ -117,7 +117,7 @@
 #define MAX_PLAIN_SHARE 0.9     /* of a slip's jump */
 
 enum state { UNKNOWN, ON, OFF };
-enum fault { SOUND, KICK };
+enum fault { SOUND, KICK, SLIPPED };
 
 /* How much a cycle says for a cut. One whose on period the cut leaves short only breaks a tie. */
 enum score { DOUBTFUL = -4, CUT_SHORT = 1, PLAIN = 4 };
@@ -722,12 +722,12 @@ static int may_hide_off_period(span stretch, const double *sorted, levels at) {
          count_switches(stretch, at.step) == 1;
 }
 
-/* Marks a stretch of one sample or more by its own two levels, and returns their step. Returns 0
- * if there aren't two. `work` has room for four times the stretch's samples. */
-static double mark_stretch(span stretch, double *work) {
+/* Marks a stretch of one sample or more by its own two levels, and returns those, with a step of 0
+ * if there aren't two. Writes the `steadied` potentials that they are the levels of. `work` has room
+ * for three times the stretch's samples. */
+static levels mark_stretch(span stretch, double *work, double *steadied) {
   size_t count = stretch.count, i;
-  double *steadied = work + 3 * count;
-  levels fixed, moving;
+  levels fixed, moving, none = {0, 0};
   int has_fixed;
 
   for (i = 0; i < count; i++) work[i] = steadied[i] = (double)stretch.potentials[i];
@@ -741,24 +741,24 @@ static double mark_stretch(span stretch, double *work) {
     mark(stretch, fixed);
     if (levels_hold_still(stretch, fixed) && share_held(stretch, fixed.step) > 0 &&
         !may_hide_off_period(stretch, work, fixed)) {
-      return fixed.step >= MIN_STEP ? fixed.step : 0;
+      return fixed.step >= MIN_STEP ? fixed : none;
     }
   }
 
   if (remove_wander(stretch, work, steadied, &moving) &&
       beats_chance(steadied, count, moving, MIN_MOVING_EVIDENCE)) {
     mark_steadied(stretch, steadied, moving);
-    return moving.step;
+    return moving;
   }
 
   /* Long spikes can hide the levels from every window, though the whole stretch shows them. */
   if (has_fixed && fixed.step >= MIN_STEP) {
     for (i = 0; i < count; i++) steadied[i] = (double)stretch.potentials[i];
     mark_steadied(stretch, steadied, fixed);
-    return fixed.step;
+    return fixed;
   }
 
-  return 0;
+  return none;
 }
 
 /* Whether no level holds between two runs for so long that a switch could be hidden there. */
@@ -927,19 +927,23 @@ static void mark_kicks(span record, const float *steps) {
  * the part was marked by. Returns 0 if memory runs out. */
 static int mark_part(span record, part *marked, part around, float *steps) {
   span stretch = part_of(record, around.first, around.end);
-  double *work = malloc(4 * stretch.count * sizeof *work + stretch.count), step;
+  double *work = malloc(4 * stretch.count * sizeof *work + stretch.count), *steadied;
+  levels found;
   size_t switches, i;
 
   if (!work) return 0;
   stretch.states = (unsigned char *)(work + 4 * stretch.count);
-  step = mark_stretch(stretch, work);
-  switches = step == 0 ? 0 : count_switches(stretch, step);
+  steadied = work + 3 * stretch.count;
+  found = mark_stretch(stretch, work, steadied);
+  switches = found.step == 0 ? 0 : count_switches(stretch, found.step);
 
   if (switches > marked->switches) {
     marked->switches = switches;
     for (i = marked->first; i < marked->end; i++) {
+      double offset = offset_of(steadied[i - around.first], found);
       record.states[i] = stretch.states[i - around.first];
-      steps[i] = (float)step;
+      record.faults[i] = fabs(offset) > found.step ? SLIPPED : SOUND;
+      steps[i] = (float)found.step;
     }
   }
 
@@ -1364,6 +1368,8 @@ int ws_next_cycle(const ws_waveform *waveform, size_t from, size_t end, int64_t 
       cycle->off_edge = off.first;
       cycle->off = off_reading(waveform, &off, off_delay);
       cycle->next_edge = next.first;
+      cycle->on_slipped = waveform->faults[cycle->on] == SLIPPED;
+      cycle->off_slipped = waveform->faults[cycle->off] == SLIPPED;
       return 1;
     } else {
       on = next;

@@ -17,6 +17,7 @@ typedef struct {
   size_t off_edge;
   size_t off;
   size_t next_edge;
+  int on_slipped, off_slipped; /* whether that reading is over a step beyond the two levels */
 } ws_cycle;
 
 /* Keeps no pointer to either array. Returns NULL if memory runs out. */

@@ -10,6 +10,8 @@ pub data Cycle {
   off_edge: Int,
   off: Int,
   next_edge: Int,
+  on_slipped: Bool = false,  // whether that reading is over a step beyond the routine's two levels
+  off_slipped: Bool = false,
 }
 
 // Whether the indices are all in `from..end`, with each reading between its own two edges.
