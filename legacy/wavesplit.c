@@ -164,7 +164,7 @@ typedef struct {
 /* The parts of a span that may be slips, in order. */
 typedef struct {
   size_t count;
-  int inside; /* how many of them reach neither end of the span */
+  int cost; /* how many cycles a cut would lose, if they are really periods */
   double least_jump;
   part items[MAX_SLIPS];
 } slip_list;
@@ -723,8 +723,8 @@ static int may_hide_off_period(span stretch, const double *sorted, levels at) {
 }
 
 /* Marks a stretch of one sample or more by its own two levels, and returns those, with a step of 0
- * if there aren't two. Writes the `steadied` potentials that they are the levels of. `work` has room
- * for three times the stretch's samples. */
+ * if there aren't two. Writes the `steadied` potentials that they are the levels of. `work` has
+ * room for three times the stretch's samples. */
 static levels mark_stretch(span stretch, double *work, double *steadied) {
   size_t count = stretch.count, i;
   levels fixed, moving, none = {0, 0};
@@ -1125,27 +1125,33 @@ static double furthest_held(span samples, enum state side, int64_t hold) {
   return furthest;
 }
 
+/* How much of a change comes at once, and outlasts any spike. */
+static double lasting_change(span samples, run before, run after) {
+  return fmin(change_between(samples, before, after, 1), change_between(samples, before, after, 4));
+}
+
 /* How far the potential jumps as a slip begins or ends, whichever is more. */
 static double jump_of(span near, run slip) {
-  run before = {0, slip.first - 1, UNKNOWN}, after = {slip.last + 1, near.count - 1, slip.state};
+  enum state other = slip.state == ON ? OFF : ON;
+  run before = {0, slip.first - 1, other}, after = {slip.last + 1, near.count - 1, other};
 
-  return fmax(slip.first == 0 ? 0 : change_between(near, before, slip, 1),
-              after.first == near.count ? 0 : -change_between(near, slip, after, 1));
+  return fmax(slip.first == 0 ? 0 : lasting_change(near, before, slip),
+              after.first == near.count ? 0 : lasting_change(near, slip, after));
 }
 
 /* Whether three slips or more inside a span come as evenly as switches do, and as often. */
-static int are_regular(span near, const slip_list *slips) {
+static int are_regular(span near, const slip_list *slips, int inside_count) {
   const part *inside = slips->items + (slips->items[0].first == 0);
   double least = INFINITY, most = 0;
   int i;
 
-  for (i = 1; i < slips->inside; i++) {
+  for (i = 1; i < inside_count; i++) {
     double interval = (double)(near.times[inside[i].first] - near.times[inside[i - 1].first]);
     least = fmin(least, interval);
     most = fmax(most, interval);
   }
 
-  return slips->inside >= 3 && most <= fmin(1.1 * least, MIN_STRETCH + MAX_SLIP);
+  return inside_count >= 3 && most <= fmin(1.1 * least, MIN_STRETCH + MAX_SLIP);
 }
 
 /* Lists the parts of a span that stay for `hold` in the last third of the way from `base` to
@@ -1154,6 +1160,7 @@ static int list_slips(span near, double base, double furthest, int64_t hold, sli
   double bound = furthest - (furthest - base) / 3;
   enum state side = furthest > base ? OFF : ON;
   size_t slipped = 0, first, end;
+  int inside_count = 0;
 
   *slips = (slip_list){.least_jump = INFINITY};
   for (first = 0; first < near.count; first = end + 1) {
@@ -1162,15 +1169,20 @@ static int list_slips(span near, double base, double furthest, int64_t hold, sli
     if (end == first || near.times[end - 1] - near.times[first] < hold) continue;
 
     if (slips->count == MAX_SLIPS || near.times[end - 1] - near.times[first] > MAX_SLIP) return 0;
-    slips->inside += first > 0 && end < near.count;
+    inside_count += first > 0 && end < near.count;
     slips->items[slips->count++] = (part){first, end, 0};
     slips->least_jump = fmin(slips->least_jump, jump_of(near, (run){first, end - 1, side}));
     slipped += end - first;
   }
 
-  /* What is more negative for most of the time is the on level. */
-  if (slips->count == 0 || (side == ON && 2 * slipped > near.count)) return 0;
-  return !are_regular(near, slips) && 2 * slips->least_jump >= fabs(furthest - base);
+  /* An off period at an end is in no cycle. But what is more negative for most of the time is
+   * likely to be the on level. */
+  slips->cost = side == ON && 2 * slipped > near.count ? (int)slips->count : inside_count;
+  if (slips->count == 0 || are_regular(near, slips, inside_count)) return 0;
+
+  /* A slip jumps most of its way. `base` may be another slip, so the median will do instead. */
+  return slips->least_jump >= fabs(furthest - base) / 2 ||
+         slips->least_jump >= 0.8 * fabs(furthest - median(near.potentials, near.count));
 }
 
 static int is_plain_on_period(span piece, run on) {
@@ -1259,9 +1271,7 @@ static int find_hiding_slips(span near, int depth, slip_list *found) {
 
       /* A slip to another potential may hide the same cycles, so a trial may cut once more. */
       if (!try_cutting(near, &slips, depth > 1 && !is_brief, &score)) return 0;
-
-      /* Each cut inside the span may have cost a real cycle, so it has to show as many. */
-      if (score < PLAIN || score < PLAIN * slips.inside) continue;
+      if (score < PLAIN || score < PLAIN * slips.cost) continue;
       if (score > best && score > score_cycles(near, &slips)) {
         best = score;
         *found = slips;

@@ -129,6 +129,19 @@ test "nor do leads that are off at both ends of a log" (site: Site, first: Misha
   site.expect_untouched_cycles([site.slip(first, 0), site.slip(each(first, last), 1000)])
 }
 
+test "even if they read more negative than the on level, for most of the log" {
+  site = Site { rig: :smoothed, step: 20, cycle_count: 4, spike: 0, noise: 0, seed: 0 }
+  mishap = Mishap { length_ms: 4506, distance: 150, is_negative: true }
+  site.expect_untouched_cycles([site.slip(mishap, 0), site.slip(mishap, 1000)])
+}
+
+test "or if they go about as far to one side at the start as to the other at the end" {
+  site = Site { rig: :even, step: 20, cycle_count: 4, spike: 0, noise: 0, seed: 0 }
+  first = Mishap { length_ms: 1801, distance: 348, is_negative: false }
+  last = Mishap { length_ms: 3900, distance: 411, is_negative: true }
+  site.expect_untouched_cycles([site.slip(first, 0), site.slip(last, 1000)])
+}
+
 test "nor does a loose clip, which slips again and again" {
   site = Site { rig: :common, step: each(100, 300), cycle_count: 20, spike: 0, noise: 2, seed: 0 }
   site.expect_untouched_cycles([7300ms, 21s, 26s, 58s, 71s, 80s].map(from => Slip {
