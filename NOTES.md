@@ -1,10 +1,9 @@
 # Notes
 
 ## Open questions about the spec
-- **Should `--keep` overrule the spike window?** The ticket makes no exception. But SPEC.md says that
-  a cycle whose off sample is inside the window never enters an average, and the ticket doesn't lift
-  that, or rule 16. So both stand, and such a `--keep` can't be carried out (rule 20). Without
-  `--mains`, neither covers an on reading in the window, so that cycle can be kept.
+- **Is a late step in an off period a kick, or a second interrupter?** They have the same shape. It's
+  taken for a kick if it's brief, by README.md's limits. So with 200 ms off, a second interrupter that
+  makes a quarter of the step and is 120 ms late gets the reading taken before it switches.
 
 ## Rules that always hold
 1. Every sample that the C routine points to is inside the record.
@@ -31,7 +30,8 @@
    own period.
 9. From four samples a second, wander of up to a tenth of the step each second, however far it goes,
    changes neither which cycles are found nor which are accepted. But it may tip a cycle that's near
-   the limit on its off period, its step or a wild reading.
+   the limit on its off period, its step or a wild reading. And it can cost cycles if spikes, ringing
+   or noise leave little of each period at its level.
 10. A reading is the logged sample, or with `--mains` that sample's smoothed potential. It has no
     correction for wander.
 11. `--off-period` and `--min-step` never change which cycles are found, or their readings.
@@ -40,7 +40,9 @@
 14. A log of under four samples a second is reported on, and never refused.
 15. A lost cycle is better than a false one.
 16. With `--mains`, no sample from inside the spike window that was given, or from outside the
-    reading's own on or off period, has any share in an accepted reading, or in a kept one.
+    reading's own on or off period, has any share in an accepted reading, or in a kept one. But
+    strong hum on an uneven clock can move an edge, and so let such a sample in. So can a kick or a
+    slip that's outside README.md's limits.
 17. With `--mains`, from 1,000 evenly spaced samples a second, a steady sine wave at that frequency,
     of up to twenty times the step, neither hides nor makes a cycle. Rounding aside, under a
     thousandth of it is left in a reading. That much may tip a step that's at the limit of 5 mV.

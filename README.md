@@ -38,8 +38,8 @@ Each station's times have to rise.
   It takes the reading sooner in a short off period. Keep it longer than the spike window.
 - `--off-period` is how long the interrupter is set to stay off, and `--min-step` is the least step
   that a real cycle has, in millivolts, such as 20 or 12.5. Each may be given alone, and has to be
-  above zero. **Give both.** Without them, a slipped lead or any sudden jump of 5 mV can be accepted
-  as a cycle. They never change which cycles are found, or their readings.
+  above zero. **Give both.** Without them, a slipped lead can get a spike accepted, and any sudden jump
+  of 5 mV can pass for a cycle. They never change which cycles are found, or their readings.
 - `--mains` is 50 or 60, and takes hum at that frequency out of the readings. See "Mains hum".
 - `--keep STATION:CYCLE` overrules that cycle's rejection. See "Keeping a cycle by hand".
 - `records` counts a station's unbroken runs of logging, and `in cycles` is the share of its samples
@@ -101,7 +101,8 @@ no report. The exit code is 2, and the message gives the value and says why.
 ## Setting up a survey
 - **Set the off delay longer than the interrupters' spread.** If they're out of step, the off edge is
   the change that crosses halfway, and a rectifier may still be on after it. Keep the spread under
-  half of the off period too, or the late change can be taken for a kick, and the reading come before it.
+  half of the off period too. A later change can be taken for a kick, and the reading then comes from
+  before it.
 - **Log at least four samples a second.** A slower log is reported on, and never refused, but wander
   may then make a cycle or cost one.
 - **A change that takes over about a second is wander.** One sample partway through an edge is fine,
@@ -114,12 +115,15 @@ Such a spike keeps the potential on its old side, so the edge is late, and the p
 in the *kick*. A kick that goes a third of the step or more beyond the level ends the part of that
 period that its reading may come from. The edge stays late, and the spike window counts from it. A
 period with only one sample before its kick is in no cycle. A kick that's larger than the step can
-make a sound reading wild.
+make a sound reading wild. Noise of over a tenth of the step can pass for a kick, and so make a reading
+earlier.
 
 **These kicks aren't seen.** One that fills under a quarter of its period is harmless, since the last
-quarter isn't read, unless the period has just two samples. A longer one can be read, and accepted.
-- **A kick of under a third of the step,** which moves the reading by its own height. With `--mains`,
-  it's the smoothed height that counts, and that's lower if the kick is brief or decays fast.
+quarter isn't read, unless the period has just two samples or the record's start cuts it. A longer one
+can be read, and accepted.
+- **A kick of under a third of the step.** It moves the reading by its own height, or by up to half of
+  the step the other way as it decays. With `--mains`, it's the smoothed kick that counts, which is up
+  to 20 ms longer, and lower if it's brief or decays fast.
 - A kick that fills half of its period, or that fills over a quarter and lasts 200 ms or more. It looks
   like a second interrupter that's late. It's still seen if it lasts up to 2 s, and a kick at least
   half as long was seen at the switch before.
@@ -139,16 +143,16 @@ cost up to a minute's cycles, unless all of these hold:
   second, and three in an on period.
 - The slip goes one and a half steps or more beyond the levels. If they wander, it has to clear all
   that they reach within two minutes of it, by as much again as they span.
-- Within a minute of it, there's a whole cycle that no slip touches, and one for each slip. Slips to a
-  more negative potential fill under half of the record.
+- Within a minute of it, there's a whole cycle that no slip touches, and one for each slip. Such a
+  cycle needs 200 ms and three samples of an on period on each side.
 - There are at most 12 slips in three minutes, and they don't come at even intervals of 35 s or less.
-  Slips that near each other go to about the same potential.
+  Slips that are so near each other go to about the same potential.
 
-Even so, a few drawn logs lose a cycle: about 1 in 200 with spikes, polarisation and noise, and 1 in 70
+Even so, a few drawn logs lose a cycle: about 1 in 150 with spikes, polarisation and noise, and 1 in 60
 with wander at the limit too. Most have only one untouched cycle, a large flat spike, or that wander.
 
-The rule can also misfire. If a record has only one or two cycles, and as many smaller jumps of 16 mV
-or more between them, its real off periods may be taken for slips.
+The rule can also misfire. If a record has only one or two cycles, or a few uneven ones, and as many
+smaller jumps of 16 mV or more between them, its real off periods may be taken for slips.
 
 ## Mains hum
 **Give `--mains` beside a power line, or wherever the log shows hum, and log 1,000 samples a second.**
@@ -197,7 +201,7 @@ Nothing is proved about the C routine. It runs in a sandbox, and its answers are
 **The checks and proofs below go by the edges that the routine reports.** That those are the real
 switches, and that it finds them all, is only tested. If it misplaces an edge, a reading from a spike
 or from the next period can be accepted. If it misses a cycle, `in cycles` may not show the loss.
-REVIEWS.md has logs on which each of those happens.
+The limits above, and "Known to go wrong" below, say when that happens.
 
 **Checked on every call of the routine:**
 - Each index is inside the record, each reading is after its own edge and before the next, and no two
@@ -292,8 +296,13 @@ except where a rule names it.
 These lose cycles, or misplace an edge:
 - Wander within the limit can cost cycles if spikes, ringing or noise leave little of each period at
   its level. At one sample a second, with all the faults above, under 1 record in 100 loses some, and
-  more do with more noise. If such a log's off periods have only two samples, a spike often hides
-  them, and noise or polarisation may hide a short record's.
+  more do with more noise. If such a log's off periods have only two samples, noise or polarisation
+  may hide a short record's.
+- **A spike can hide off periods of two samples,** at any rate. One as large as the step hides them all.
+  Log at least three samples in each.
+- **A logger's 5 mV flicker can hide brief off periods,** such as 0.2 s in every 10 s, however large the
+  step. The flicker is listed in their place, so `in cycles` doesn't show the loss.
+- **Periods of 30 s or more can be lost,** even in a clean log. `in cycles` shows that.
 - In a slow log, a sample partway through each edge can still cost cycles: under wander near the
   limit, under strong polarisation, or if there's only one cycle and it's noisy or in a long record.
 - At one sample a second, a slip may cost the cycles in its 30 s.

@@ -1,4 +1,6 @@
 # Reviews
+Bugs 1 to 3 and 5 to 7 below have since been fixed, within README.md's limits. The owner chose to leave
+bugs 4 and 8, and README.md warns of them.
 
 ## 2027-01-07, of commit 98cc591
 Four bugs were found, all in which cycles and readings come out of a waveform. None was found in
