@@ -245,6 +245,15 @@ test "wander alone makes no cycle, however fast" (rig: Rig, legs: Legs, speed: S
   expect find_cycles(with_wander(millivolts, rig.gap, legs, speed), 400ms) == []
 }
 
+test "a slope isn't a switch, though only its end is in the part that has levels" {
+  legs = [(0, 14), (4, 2), (0, 30), (0, 23), (-4, 2)].map(((percent, seconds)) => Leg {
+    percent,
+    seconds,
+  })
+
+  expect find_cycles(with_wander(List.filled(700, -900), 100ms, legs), 400ms) == []
+}
+
 test "a quick sawtooth in a slow log isn't a switch" {
   legs = [9, -7, 2].map(percent => Leg { percent, seconds: 2 })
   expect find_cycles(with_wander(List.filled(280, -900), 250ms, legs, speed: 2), 400ms) == []
