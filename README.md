@@ -288,8 +288,6 @@ except where a rule names it.
 - A slip that hides a switch can leave a reading in that switch's spike.
 - At one sample a second, steady noise makes a cycle about once in 100 hours of logging, and more
   often in a slower log.
-- Rarely, a brief slope in a log that's otherwise perfectly still makes a cycle with a step of a few
-  millivolts. `--min-step` rejects it.
 - Below four samples a second, wander that turns every 2 or 3 s can make a cycle.
 - If the interrupters are out of step by more than the off delay, the off reading may be taken
   while a rectifier is still on.

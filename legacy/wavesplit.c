@@ -779,6 +779,9 @@ static void unmark_doubtful_changes(span record, const float *steps) {
     if (is_long_ringing(record, before, next)) {
       memset(record.states + before.last + 1, UNKNOWN, next.first - before.last - 1);
     }
+
+    /* A run that begins where the levels do may be the end of a slope, so look further back. */
+    if (before.first > 0 && steps[before.first - 1] == 0) before.first = 0;
     if (is_gradual_change(record, before, next, steps[next.first])) {
       int has_new_levels = steps[next.first] != steps[before.last];
       memset(record.states + next.first, UNKNOWN, has_new_levels ? 1 : next.last + 1 - next.first);
