@@ -1,69 +1,39 @@
 # Notes
 
-## Open questions about the spec
-- **Is a late step in an off period a kick, or a second interrupter?** They have the same shape. It's
-  taken for a kick if it's brief, by README.md's limits. So with 200 ms off, a second interrupter that
-  makes a quarter of the step and is 120 ms late gets the reading taken before it switches.
-
 ## Rules that always hold
-1. Every sample that the C routine points to is inside the record.
-2. An off reading is taken after its own switch-off edge, and before the next edge.
-3. A cycle is rejected for the first of these that applies, and accepted if none does. README.md
-   defines them. Only `--keep` can overrule that.
-   - Its off reading or its on reading is inside the spike window, whose very end is inside it.
-     With `--mains`, the window is 25 ms longer than was given, here and wherever else it's used.
-   - With `--mains`, a gap of over 5 ms overlaps either reading's mains period.
-   - With `--mains`, either reading is 25 ms or less before the edge that ends its period.
-   - Its off period doesn't fit `--off-period`, if that's given. Nor does it fit if the off reading
-     is inside the spike window of a switch that came that long before the next edge.
-   - Its step is under `--min-step`, if that's given.
-   - Its off reading is wild, or else its on reading is. A reading in a slip counts as wild.
-   - With `--mains`, gaps leave it in doubt that either reading is clear of its period's switches.
-     So a gap beside an edge may reject a cycle, even one whose readings were sound.
-4. A station's averages come from all of its accepted cycles, and from nothing else. A station
+1. Every sample that the C routine points to is inside the record. An off reading is taken after its
+   own switch-off edge, and before the next edge.
+2. A cycle is rejected for the first of README.md's reasons that applies, and accepted if none does.
+   Only `--keep` can overrule that.
+3. A station's averages come from all of its accepted cycles, and from nothing else. A station
    without any has no average.
-5. Every cycle found is reported, and counted once, as accepted or as rejected.
-6. A log that can't be read in full gives an error, and no report.
-7. The more negative level is on. A log taken with the leads swapped has to be negated first.
-8. A switch is a sudden step, and wander is never an edge. From four samples a second, and within the
-   limits that README.md gives, each reported edge is a real switch, and each reading comes from its
-   own period.
-9. From four samples a second, wander of up to a tenth of the step each second, however far it goes,
-   changes neither which cycles are found nor which are accepted. But it may tip a cycle that's near
-   the limit on its off period, its step or a wild reading. And it can cost cycles if spikes, ringing
-   or noise leave little of each period at its level.
-10. A reading is the logged sample, or with `--mains` that sample's smoothed potential. It has no
-    correction for wander.
-11. `--off-period` and `--min-step` never change which cycles are found, or their readings.
-12. With interrupters out of step, the off edge is the change that crosses halfway.
-13. A change that takes over about a second is wander.
-14. A log of under four samples a second is reported on, and never refused.
-15. A lost cycle is better than a false one.
-16. With `--mains`, no sample from inside the spike window that was given, or from outside the
-    reading's own on or off period, has any share in an accepted reading, or in a kept one. But
-    strong hum on an uneven clock can move an edge, and so let such a sample in. So can a kick or a
-    slip that's outside README.md's limits.
-17. With `--mains`, from 1,000 evenly spaced samples a second, a steady sine wave at that frequency,
-    of up to twenty times the step, neither hides nor makes a cycle. Rounding aside, under a
-    thousandth of it is left in a reading. That much may tip a step that's at the limit of 5 mV.
-18. Without `--mains`, nothing is smoothed, and neither the report nor its speed depends on it.
-19. A kept cycle is counted once, as accepted, and is marked as kept.
-20. A cycle whose off reading is inside the spike window never enters an average, so it can't be
-    kept. Nor can one that may break rule 16, whichever reason it's listed for.
-21. `--keep` never changes which cycles are found, their numbers, their readings, or the result of a
-    cycle that it doesn't name. Without it, no cycle is kept.
-22. If any `--keep` can't be carried out, there's no report.
-23. Within README.md's limits, each accepted reading comes from its own period, clear of the real
-    switches' spikes.
-24. A kick of a third of the step or more ends the part of a period that its reading may come from. It
-    moves no edge.
-25. Within README.md's limits, leads that are off for up to 5 s cost no cycle that they don't touch.
+4. Every cycle found is reported, and counted once, as accepted or as rejected.
+5. A log that can't be read in full gives an error, and no report. No log is refused for being slow.
+6. A reading is the logged sample, or with `--mains` that sample's smoothed potential. It has no
+   correction for wander.
+7. Within README.md's limits, each reported edge is a real switch, and each reading comes from its
+   own period, before any kick. An accepted reading is also clear of the real switches' spikes. With
+   `--mains`, no sample from the spike window that was given, or from another period, has any share
+   in an accepted reading, or in a kept one.
+8. `--off-period`, `--min-step` and `--keep` never change which cycles are found, their numbers or
+   their readings.
+9. `--keep` changes only the result of a rejected cycle that it names, which is then marked as kept
+   and counted as accepted. It can't keep a cycle whose off reading is inside the spike window, since
+   that never enters an average, or one that may break rule 7's promise for `--mains`. If any `--keep`
+   can't be carried out, there's no report.
+10. A switch is a sudden step between two levels, of which the more negative is on. A change that
+    takes over about a second is wander, and is never an edge. With interrupters out of step, the off
+    edge is the change that crosses halfway.
+11. Within README.md's limits, wander of up to a tenth of the step each second, however far it goes,
+    changes neither which cycles are found nor which are accepted.
+12. With `--mains`, and within README.md's limits, steady hum of up to twenty times the step neither
+    hides nor makes a cycle. Rounding aside, under a thousandth of it is left in a reading.
+13. Within README.md's limits, leads that are off for up to 5 s cost no cycle that they don't touch.
+14. A lost cycle is better than a false one.
 
 ## Other rules that a user would notice
 - A cycle is an on period, an off period and the next switch-on edge. An off period that either end
   of a record cuts isn't a cycle, so it's neither accepted nor rejected.
-- An answer of the C routine that fails README.md's check of the potentials isn't a cycle either, so
-  it's neither accepted nor rejected.
 - A level has to hold for 50 ms, and so for two samples, to be a period. Anything shorter is ringing
   or a glitch. An edge is the first sample that holds, and delays count from there.
 - Ringing or hum that lets no level hold for over 500 ms, and over four samples, is in no cycle,
@@ -77,8 +47,8 @@
   wander in an on period. A glitch in an off period ends the part that the reading may come from.
 - With `--mains`, it's a record's first smoothed sample that counts as that edge.
 - A slip that's left out begins no new record, but the first sample after it counts as an edge too.
-- A kick's samples still count toward the level of the period that they end.
-- If both readings are in the window, the cycle is listed for its off reading.
+- Finding a kick moves no edge, and its samples still count toward the level of the period that
+  they end.
 - `--min-step` takes up to three decimal places. Levels and steps are compared exactly, unrounded.
 - If a cycle's step is below zero, any off reading is wild.
 - The two levels are found afresh for every 30 s. Such a stretch has no cycles unless they're 5 mV

@@ -55,7 +55,7 @@ it, inclusive, and clear of the spike window. A cycle's *step* is the level at i
 clear sample, less the level at its on period's last sample. The first reason that applies is listed:
 
 1. `off sample 100 ms after its edge`, or `on sample 60 ms into its period`. The reading is inside
-   the spike window.
+   the spike window, whose very end is inside it.
 2. `samples too far apart`, only with `--mains`. A gap of over 5 ms overlaps either reading's mains
    period. Touching it at one end doesn't count.
 3. `period too short`, only with `--mains`. Either reading is 25 ms or less before the edge that ends
@@ -206,7 +206,8 @@ The limits above, and "Known to go wrong" below, say when that happens.
 **Checked on every call of the routine:**
 - Each index is inside the record, each reading is after its own edge and before the next, and no two
   cycles overlap. If an answer breaks that, the program stops and prints no report.
-- The potentials bear the answer out. If they don't, it's no cycle, and `in cycles` is lower.
+- The potentials bear the answer out. If they don't, it's no cycle, so it's neither accepted nor
+  rejected, and `in cycles` is lower.
   - From the off edge to the off reading, every sample is at least 1 mV, and about an eighth of the
     step, less negative than the level before the edge. That level is taken from half of the samples
     in the last 400 ms.
@@ -291,6 +292,9 @@ except where a rule names it.
 - Below four samples a second, wander that turns every 2 or 3 s can make a cycle.
 - If the interrupters are out of step by more than the off delay, the off reading may be taken
   while a rectifier is still on.
+- A second interrupter that's briefly late counts as a kick, so the reading comes from before it. With
+  200 ms off and a window of 50 ms, one that's 120 ms late gets -910 mV accepted for -830.
+- A log taken with the leads swapped has to be negated first, or its on and off readings change places.
 - A logger that takes about one sample in each cycle can show a slow cycle that isn't there.
 
 These lose cycles, or misplace an edge:
@@ -305,6 +309,8 @@ These lose cycles, or misplace an edge:
 - **Periods of 30 s or more can be lost,** even in a clean log. `in cycles` shows that.
 - In a slow log, a sample partway through each edge can still cost cycles: under wander near the
   limit, under strong polarisation, or if there's only one cycle and it's noisy or in a long record.
+- With 12 s on, 3 s off and the leads off for the first 2.75 s, a switch-off at 14,900 ms is listed
+  at 15,000.
 - At one sample a second, a slip may cost the cycles in its 30 s.
 - An edge can move by a sample, if that sample is near halfway between the levels. That takes a
   sloped edge with noise, or polarisation as large as the sudden step.

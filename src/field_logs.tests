@@ -126,8 +126,8 @@ test "nor does it at one sample a second, with polarisation and an uneven clock"
   rig = each(Rig.one_a_second, Rig.sparse)
   slow = Site { ..site, rig, spike: 0, noise: 0, hum: 0 }
 
-  // Rule 9 doesn't hold at this rate. Wander that turns every 2 s can make the step look too small,
-  // and so cost a record its only cycle.
+  // The rule on wander only holds from four samples a second. At this rate, wander that turns every
+  // 2 s can make the step look too small, and so cost a record its only cycle.
   is_lost = slow.cycle_count == 1 and find_cycles(slow.record(legs), 400ms) == []
   expect_every_cycle(slow, if is_lost { no_wander } else { legs })
 }
