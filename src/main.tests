@@ -1397,3 +1397,192 @@ test "a slip isn't averaged, though it's as long as an off period" with scenario
     expect report.contains("-1150.000     -900.000\n\n7 accepted")
   })
 }
+
+test "a spreadsheet's export is reported, with its own columns and its stations mixed"
+    with scenarios {
+  north = held([-1180.5, -911.25, -1180.5, -911.25, -1180.5], [15, 10, 15, 10, 5])
+  other = held([-1040, -836, -1040, -836, -1040], [12, 10, 15, 10, 8])
+  var export = "Potential_mV,Note,TIME_MS,Station\r\n"
+  for i in 0..north.size {
+    export.add("{north[i]},wet,{100 * i},\" TS 2, north \"\r\n")
+    export.add("{other[i]},wet,{100 * i},\" TS 1 \"\r\n")
+  }
+
+  report = """
+    Cycles
+    station      cycle  off edge ms      on mV    off mV  off delay ms  result
+    TS 2, north      1         1500  -1180.500  -911.250           400  accepted
+    TS 2, north      2         4000  -1180.500  -911.250           400  accepted
+    TS 1             1         1200  -1040.000  -836.000           400  accepted
+    TS 1             2         3700  -1040.000  -836.000           400  accepted
+
+    Rejected cycles
+    none
+
+    Stations
+    station      records  in cycles  accepted  rejected  mean on mV  mean off mV
+    TS 2, north        1        90%         2         0   -1180.500     -911.250
+    TS 1               1        85%         2         0   -1040.000     -836.000
+
+    4 accepted, 0 rejected, with a spike window of 200 ms
+
+    """
+
+  scenarios.run(main, autostart: false, files: [("export.csv", export)], () => {
+    expect run_command("--spike-window 200ms export.csv") == CommandResult { stdout: report }
+  })
+}
+
+test "a repeated time gives no report, though a whole cycle came before it" with scenarios {
+  log = header + log_rows("A", square([15, 10, 5]), 100) + "A,2900,-1150\n"
+  message = "wavesplit: line 32: the time isn't later than this station's last one\n"
+  with_tool(() => {
+    expect run_command("--spike-window 200ms", input: log)
+      == CommandResult { exit_code: 1, stderr: message }
+  })
+}
+
+// The second and third on periods are short, and so is the fourth off period.
+fn hurried_log() -> Text {
+  levels: List<Millivolts> = [-1150, -900, -1156, -902, -1158, -904, -1150, -900, -1150]
+  log_rows("A", held(levels, [30, 10, 4, 10, 4, 10, 30, 3, 10]), 100)
+}
+
+test "a kept on reading from the spike window enters the average" with scenarios {
+  expect_output(
+    hurried_log(),
+    "--spike-window 200ms --keep A:2",
+    """
+      Cycles
+      station  cycle  off edge ms      on mV    off mV  off delay ms  result
+      A            1         3000  -1150.000  -900.000           400  accepted
+      A            2         4400  -1156.000  -902.000           400  kept
+      A            3         5800  -1158.000  -904.000           400  rejected
+      A            4         9800  -1150.000  -900.000           100  rejected
+
+      Rejected cycles
+      station  cycle  off edge ms  reason
+      A            3         5800  on sample 200 ms into its period
+      A            4         9800  off sample 100 ms after its edge
+
+      Stations
+      station  records  in cycles  accepted  rejected  mean on mV  mean off mV
+      A              1        90%         2         2   -1153.000     -901.000
+
+      2 accepted, 2 rejected, with a spike window of 200 ms
+
+      """,
+  )
+}
+
+test "keeping an off reading from the spike window gives no report, even after a good --keep"
+    with scenarios {
+  with_tool(() => {
+    expect run_command("--spike-window 200ms --keep A:2 --keep A:4", input: header + hurried_log())
+      == refusal("A:4", "its off sample is inside the spike window, so it can't enter an average")
+  })
+}
+
+// Two stations at 1,000 samples a second. A has a gap of 6 ms just before its off edge.
+fn gapped_log() -> Text {
+  millivolts = square([500, 400, 100])
+  log_rows("A", millivolts[..503], 1)
+    + log_rows("A", millivolts[508..], 1, start_ms: 508)
+    + log_rows("B", millivolts, 1)
+}
+
+test "a gap beside an edge rejects a cycle whose reading is barely past the window" with scenarios {
+  expect_output(
+    gapped_log(),
+    "--spike-window 170ms --off-delay 200ms --mains 50",
+    """
+      Cycles
+      station  cycle  off edge ms      on mV    off mV  off delay ms  result
+      A            1          510  -1150.000  -900.000           200  rejected
+      B            1          510  -1150.000  -900.000           200  accepted
+
+      Rejected cycles
+      station  cycle  off edge ms  reason
+      A            1          510  samples too far apart
+
+      Stations
+      station  records  in cycles  accepted  rejected  mean on mV  mean off mV  ac mV
+      A              1        88%         0         1         n/a          n/a    n/a
+      B              1        89%         1         0   -1150.000     -900.000      0
+
+      1 accepted, 1 rejected, with a spike window of 195 ms and 50 Hz mains
+
+      """,
+  )
+}
+
+test "a gap beside an edge bars keeping a cycle that's listed for another reason" with scenarios {
+  options = "--spike-window 170ms --off-delay 200ms --mains 50 --min-step 300"
+  why = "with --mains, a sample from the spike window or another period may be in its readings"
+  with_tool(() => {
+    expect run_command("{options} --keep B:1 --keep A:1", input: header + gapped_log())
+      == refusal("A:1", why)
+  })
+}
+
+test "a slip in mid-log is in no cycle, and the share in cycles shows the loss" with scenarios {
+  expect_output(
+    slipping_log(100, 30_000, 7300, 8300, 0),
+    "--spike-window 200ms --off-period 1s --min-step 20",
+    """
+      Cycles
+      station  cycle  off edge ms     on mV    off mV  off delay ms  result
+      A            1         3000  -970.000  -870.000           400  accepted
+      A            2        11000  -970.000  -870.000           400  accepted
+      A            3        15000  -970.000  -870.000           400  accepted
+      A            4        19000  -970.000  -870.000           400  accepted
+      A            5        23000  -970.000  -870.000           400  accepted
+      A            6        27000  -970.000  -870.000           400  accepted
+
+      Rejected cycles
+      none
+
+      Stations
+      station  records  in cycles  accepted  rejected  mean on mV  mean off mV
+      A              1        79%         6         0    -970.000     -870.000
+
+      6 accepted, 0 rejected, with a spike window of 200 ms
+
+      """,
+  )
+}
+
+// 0.8 s on and 0.2 s off. A quarter of each switch-off comes this many samples late.
+fn late_log(station: Str, late: Int) -> Text {
+  cycle = held([-1150, -910, -830], [80, late, 20 - late])
+  log_rows(station, cycle + cycle + cycle[..50])
+}
+
+test "a second interrupter counts as a kick if it's late by over half of a short off period"
+    with scenarios {
+  expect_output(
+    late_log("A", 9) + late_log("B", 12),
+    "--spike-window 100ms --off-period 200ms --min-step 20",
+    """
+      Cycles
+      station  cycle  off edge ms      on mV    off mV  off delay ms  result
+      A            1          800  -1150.000  -830.000           140  accepted
+      A            2         1800  -1150.000  -830.000           140  accepted
+      B            1          800  -1150.000  -910.000            80  rejected
+      B            2         1800  -1150.000  -910.000            80  rejected
+
+      Rejected cycles
+      station  cycle  off edge ms  reason
+      B            1          800  off sample 80 ms after its edge
+      B            2         1800  off sample 80 ms after its edge
+
+      Stations
+      station  records  in cycles  accepted  rejected  mean on mV  mean off mV
+      A              1        80%         2         0   -1150.000     -830.000
+      B              1        80%         0         2         n/a          n/a
+
+      2 accepted, 2 rejected, with a spike window of 100 ms
+
+      """,
+  )
+}
