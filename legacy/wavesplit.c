@@ -20,8 +20,9 @@
 #include <stdlib.h>
 #include <string.h>
 
+#include "runs.h"
+
 #define MIN_STEP 5000.0      /* microvolts between the two levels */
-#define MIN_HOLD 50000       /* microseconds; a shorter run is ringing or noise */
 #define MIN_STRETCH 30000000 /* microseconds; long enough to hold both levels */
 #define MAX_ROUNDS 32
 
@@ -40,19 +41,6 @@
 #define MIN_EVIDENCE 8.0
 #define MIN_MOVING_EVIDENCE 12.0 /* Levels that may move fit noise more easily. */
 #define RUN_COST 1.5
-
-/* The potential beside an edge is the median over EDGE_TIME. In a slower log it is the median of
- * EDGE_SAMPLES, as far as MAX_EDGE_TIME allows. Both times are in microseconds. A switch moves that
- * potential by MIN_EDGE_SHARE of the step, even if it takes a few samples. */
-#define EDGE_TIME 200000
-#define EDGE_SAMPLES 3
-#define MAX_EDGE_TIME 400000
-#define MIN_EDGE_SHARE 0.4
-
-/* Samples further apart than SLOW_GAP microseconds span enough time for a quick swell to make that
- * share, so more is asked of them. */
-#define SLOW_GAP 150000
-#define SLOW_EDGE_SHARE 0.5
 
 /* The samples on either side of a partway one may be this many microseconds apart. That allows for
  * one sample a second, on an uneven clock. */
@@ -116,9 +104,6 @@
 #define MIN_PLAIN_PERIOD 150000 /* microseconds */
 #define MAX_PLAIN_SHARE 0.9     /* of a slip's jump */
 
-enum state { UNKNOWN, ON, OFF };
-enum fault { SOUND, KICK, SLIPPED };
-
 /* How much a cycle says for a cut. One whose on period the cut leaves short only breaks a tie. */
 enum score { DOUBTFUL = -4, CUT_SHORT = 1, PLAIN = 4 };
 
@@ -131,18 +116,6 @@ struct ws_waveform {
   int64_t *times;
   unsigned char *states, *faults;
 };
-
-/* Consecutive samples of a record, with their marks. */
-typedef struct {
-  size_t count;
-  const int64_t *times, *potentials;
-  unsigned char *states, *faults;
-} span;
-
-typedef struct {
-  size_t first, last;
-  enum state state;
-} run;
 
 /* The samples of a record from `first` up to `end`, and how many switches their levels showed. */
 typedef struct {
@@ -169,45 +142,9 @@ typedef struct {
   part items[MAX_SLIPS];
 } slip_list;
 
-static span part_of(span whole, size_t first, size_t end) {
-  return (span){end - first, whole.times + first, whole.potentials + first, whole.states + first,
-                whole.faults + first};
-}
-
-/* The first sample that is `time` or more after `first`, or the span's count if there is none. */
-static size_t index_after(span samples, size_t first, int64_t time) {
-  size_t end = first;
-  while (end < samples.count && samples.times[end] - samples.times[first] < time) end++;
-  return end;
-}
-
-/* This runs for every sample, and fmin and fmax are calls. */
-static double limit(double value, double most) {
-  return value < -most ? -most : value > most ? most : value;
-}
-
 static int compare_doubles(const void *a, const void *b) {
   double x = *(const double *)a, y = *(const double *)b;
   return (x > y) - (x < y);
-}
-
-/* Sorts up to `most` of the potentials, taken at even intervals, and returns how many it took. */
-static size_t sort_some(const int64_t *potentials, size_t count, double *sorted, size_t most) {
-  size_t taken = count < most ? count : most, i, at;
-
-  for (i = 0; i < taken; i++) {
-    double potential = (double)potentials[i * count / taken];
-    for (at = i; at > 0 && sorted[at - 1] > potential; at--) sorted[at] = sorted[at - 1];
-    sorted[at] = potential;
-  }
-
-  return taken;
-}
-
-static double median(const int64_t *potentials, size_t count) {
-  double sorted[32];
-  size_t taken = sort_some(potentials, count, sorted, sizeof sorted / sizeof *sorted);
-  return (sorted[(taken - 1) / 2] + sorted[taken / 2]) / 2;
 }
 
 /* Protection current makes the pipe more negative, so low is on. */
@@ -314,82 +251,6 @@ static void mark(span samples, levels at) {
   for (i = 0; i < samples.count; i++) {
     samples.states[i] = state_of((double)samples.potentials[i], at);
   }
-}
-
-/* Finds the next run that holds for MIN_HOLD, and so has two samples or more, and moves `at` past
- * it. An unknown run counts however short it is, so that no cycle spans one. Returns 0 if there is
- * none. */
-static int next_steady_run(const int64_t *times, const unsigned char *states, size_t *at,
-                           size_t end, run *found) {
-  while (*at < end) {
-    found->first = *at;
-    found->state = (enum state)states[*at];
-    while (*at < end && states[*at] == found->state) ++*at;
-    found->last = *at - 1;
-    if (found->state == UNKNOWN) return 1;
-    if (times[found->last] - times[found->first] >= MIN_HOLD) return 1;
-  }
-
-  return 0;
-}
-
-/* Whether a sample is beside an edge, if it is `place` samples and `time` away from it. */
-static int is_beside_edge(size_t place, int64_t time, int reach) {
-  return time <= EDGE_TIME * reach ||
-         (place < (size_t)(EDGE_SAMPLES * reach) && time <= MAX_EDGE_TIME * reach);
-}
-
-/* How far the potential moves toward the new level, from the end of one run to the start of the
- * next. A `reach` above 1 looks that many times as far into both. */
-static double change_between(span samples, run before, run after, int reach) {
-  const int64_t *times = samples.times;
-  size_t tail = 1, head = 1;
-  double rise;
-
-  while (tail <= before.last - before.first &&
-         is_beside_edge(tail, times[before.last] - times[before.last - tail], reach)) {
-    tail++;
-  }
-  while (head <= after.last - after.first &&
-         is_beside_edge(head, times[after.first + head] - times[after.first], reach)) {
-    head++;
-  }
-
-  rise = median(samples.potentials + after.first, head) -
-         median(samples.potentials + before.last + 1 - tail, tail);
-  return after.state == OFF ? rise : -rise;
-}
-
-static int is_change(run before, run after) {
-  return before.state != UNKNOWN && after.state != UNKNOWN && before.state != after.state;
-}
-
-/* Whether two runs differ in state with no switch between them. A switch makes much of its step at
- * once, and then stops. Wander makes little of it, or else goes on at the same pace. */
-static int is_gradual_change(span samples, run before, run after, double step) {
-  double share = MIN_EDGE_SHARE;
-
-  if (!is_change(before, after)) return 0;
-  if (samples.times[after.first] - samples.times[after.first - 1] > SLOW_GAP) {
-    share = SLOW_EDGE_SHARE;
-  }
-
-  return change_between(samples, before, after, 1) <
-         share * fmax(step, change_between(samples, before, after, 4));
-}
-
-/* The share of a marked span that is spent at its rarer level, or 0 if any change is gradual. */
-static double share_held(span samples, double step) {
-  run before = {0, 0, UNKNOWN}, next;
-  size_t held[] = {0, 0, 0}, at = 0;
-
-  while (next_steady_run(samples.times, samples.states, &at, samples.count, &next)) {
-    if (is_gradual_change(samples, before, next, step)) return 0;
-    held[next.state] += next.last - next.first;
-    before = next;
-  }
-
-  return (double)(held[ON] < held[OFF] ? held[ON] : held[OFF]) / samples.count;
 }
 
 /* Whether a stretch has no part in which most samples lie to one side of their level. Noise lies to
@@ -700,19 +561,6 @@ static void mark_steadied(span stretch, const double *steadied, levels at) {
   }
 }
 
-/* How many times a marked span changes suddenly from one level to the other. */
-static size_t count_switches(span samples, double step) {
-  run before = {0, 0, UNKNOWN}, next;
-  size_t count = 0, at = 0;
-
-  while (next_steady_run(samples.times, samples.states, &at, samples.count, &next)) {
-    count += is_change(before, next) && !is_gradual_change(samples, before, next, step);
-    before = next;
-  }
-
-  return count;
-}
-
 /* Whether a marked stretch's two levels may both be the on level, before and after some wander. It
  * then shows a single switch, and the real off period lies far above, like a long spike. */
 static int may_hide_off_period(span stretch, const double *sorted, levels at) {
@@ -791,11 +639,6 @@ static void unmark_doubtful_changes(span record, const float *steps) {
   }
 }
 
-/* How far a potential is beyond the level of this state, away from the other level. */
-static double height_of(double potential, double level, enum state state) {
-  return state == OFF ? potential - level : level - potential;
-}
-
 /* The level of some samples in one state: the potential that has this share of them on its inner
  * side, toward the other level. */
 static double inner_level(span samples, enum state state, double share) {
@@ -804,19 +647,6 @@ static double inner_level(span samples, enum state state, double share) {
   size_t taken = sort_some(samples.potentials, samples.count, sorted, most);
   size_t place = (size_t)(share * (taken - 1));
   return sorted[state == OFF ? place : taken - 1 - place];
-}
-
-/* The first sample from `first` on that is at most `time` before the one `at`. */
-static size_t index_before(const int64_t *times, size_t first, size_t at, int64_t time) {
-  size_t end = at;
-
-  while (first < end) {
-    size_t middle = (first + end) / 2;
-    if (times[at] - times[middle] > time) first = middle + 1;
-    else end = middle;
-  }
-
-  return first;
 }
 
 /* The level of a period just before one of its samples, which can't be its first. */

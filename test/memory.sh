@@ -13,5 +13,5 @@ if ! { sanitized probe.c -o probe && ./probe; } > probe.log 2>&1; then
   exit 0
 fi
 
-sanitized -I"$tests/../legacy" "$tests/memory.c" "$tests/../legacy/wavesplit.c" -lm -o memory
+sanitized -I"$tests/../legacy" "$tests/memory.c" "$tests"/../legacy/*.c -lm -o memory
 ./memory
