@@ -20,27 +20,14 @@
 #include <stdlib.h>
 #include <string.h>
 
+#include "levels.h"
 #include "runs.h"
 
-#define MIN_STEP 5000.0      /* microvolts between the two levels */
 #define MIN_STRETCH 30000000 /* microseconds; long enough to hold both levels */
-#define MAX_ROUNDS 32
 
 /* Runs that don't hold are ringing, unless they go on for longer than both of these. */
 #define MAX_RINGING 500000 /* microseconds */
 #define MIN_RINGING_SAMPLES 4
-
-/* The step has to be this many times the median distance from a sample to its level. With no
- * interrupter, plain noise gives about 3.5, a steady drift 4, and mains hum 6. */
-#define MIN_CONTRAST 8.0
-
-/* Among fewer samples than FEW_SAMPLES, noise can have that contrast by chance, so the levels also
- * need evidence. MIN_EVIDENCE is a natural logarithm of odds. It and RUN_COST come from trials on
- * Gaussian noise. Raising either loses real cycles in short, slow and noisy records. */
-#define FEW_SAMPLES 200
-#define MIN_EVIDENCE 8.0
-#define MIN_MOVING_EVIDENCE 12.0 /* Levels that may move fit noise more easily. */
-#define RUN_COST 1.5
 
 /* The samples on either side of a partway one may be this many microseconds apart. That allows for
  * one sample a second, on an uneven clock. */
@@ -79,9 +66,6 @@
 #define MAX_STRAY 400000
 #define MIN_STRAY_SAMPLES 4
 
-/* A step that is measured under wander is less exact, so it is rounded to a millivolt. */
-#define MIN_WANDERING_STEP (MIN_STEP - 500)
-
 /* A kick is measured from the level in the KICK_LEVEL_TIME before it. A slower log uses
  * EDGE_SAMPLES, as far as MAX_KICK_LEVEL_TIME allows. Smoothing over a mains period spreads a
  * kick's rise over up to MAX_KICK_RISE. These are all in microseconds. */
@@ -107,10 +91,6 @@
 /* How much a cycle says for a cut. One whose on period the cut leaves short only breaks a tie. */
 enum score { DOUBTFUL = -4, CUT_SHORT = 1, PLAIN = 4 };
 
-/* The mean is the better guess at a threshold when spikes are long, since those of the two edges
- * cancel. But if one period is much the longer, the mean is lost in that period's noise. */
-enum guess { MEAN, MIDRANGE };
-
 struct ws_waveform {
   size_t count;
   int64_t *times;
@@ -121,11 +101,6 @@ struct ws_waveform {
 typedef struct {
   size_t first, end, switches;
 } part;
-
-/* The potential halfway between on and off, and the distance from one to the other. */
-typedef struct {
-  double threshold, step;
-} levels;
 
 /* A window that has a switch in it. */
 typedef struct {
@@ -141,117 +116,6 @@ typedef struct {
   double least_jump;
   part items[MAX_SLIPS];
 } slip_list;
-
-static int compare_doubles(const void *a, const void *b) {
-  double x = *(const double *)a, y = *(const double *)b;
-  return (x > y) - (x < y);
-}
-
-/* Protection current makes the pipe more negative, so low is on. */
-static enum state state_of(double potential, levels at) {
-  return potential <= at.threshold ? ON : OFF;
-}
-
-/* How far a potential is above the nearer of the two levels. */
-static double offset_of(double potential, levels at) {
-  return potential - at.threshold + (state_of(potential, at) == ON ? at.step : -at.step) / 2;
-}
-
-/* Whether the step is large enough, and most of the potentials are close to their level. */
-static int are_distinct(const double *potentials, size_t count, levels at, double contrast) {
-  size_t close = 0, i;
-
-  for (i = 0; i < count; i++) {
-    if (fabs(offset_of(potentials[i], at)) <= at.step / contrast) close++;
-  }
-
-  return at.step >= MIN_WANDERING_STEP && close > count / 2;
-}
-
-static levels levels_at(double low, double high) {
-  levels at = {(low + high) / 2, high - low};
-  return at;
-}
-
-/* Halfway between the values a little below the median and a little above it. */
-static double broad_median(const double *sorted, size_t count) {
-  return (sorted[count * 7 / 16] + sorted[count * 9 / 16]) / 2;
-}
-
-/* Moves a guess at the threshold to halfway between the medians on its two sides, until it stays
- * put. Returns whether those medians are two distinct levels. */
-static int settle_levels(const double *sorted, size_t count, double guess, double contrast,
-                         levels *found) {
-  size_t below = 0;
-  int round;
-
-  for (round = 0; round < MAX_ROUNDS; round++) {
-    below = 0;
-    while (below < count && sorted[below] <= guess) below++;
-    if (below == 0 || below == count) return 0;
-
-    *found = levels_at(sorted[below / 2], sorted[below + (count - below) / 2]);
-    if (guess == found->threshold) break;
-    guess = found->threshold;
-  }
-
-  if (are_distinct(sorted, count, *found, contrast)) return 1;
-
-  /* Hum can put half the samples well above their level and half well below. A median is then in
-   * one of those halves, and the level is between them. */
-  *found = levels_at(broad_median(sorted, below), broad_median(sorted + below, count - below));
-  return are_distinct(sorted, count, *found, contrast);
-}
-
-/* Finds two levels from a first guess at the threshold, and returns 0 if that leads to none. */
-static int find_levels(const double *sorted, size_t count, enum guess guess, double contrast,
-                       levels *found) {
-  /* The extremes are spikes. Even the smallest window may have one. */
-  size_t trimmed = count < MIN_WINDOW_SAMPLES ? 0 : count < 50 ? 1 : count / 50, i;
-  double threshold = (sorted[trimmed] + sorted[count - 1 - trimmed]) / 2, total = 0;
-
-  if (guess == MEAN) {
-    for (i = trimmed; i < count - trimmed; i++) total += sorted[i];
-    threshold = total / (count - 2 * trimmed);
-  }
-
-  return settle_levels(sorted, count, threshold, contrast, found);
-}
-
-/* Whether two levels explain the potentials too well to be chance. Each sample is evidence if it is
- * much closer to its level than to the mean. Each run at one level counts against that, since any
- * noise fits two levels if it may change between them at will. Ignores a NAN. */
-static int beats_chance(const double *potentials, size_t count, levels at, double needed) {
-  double used = 0, sum = 0, squares = 0, misfit = 0, runs = 1, spread;
-  size_t known = 0, i;
-
-  for (i = 0; i < count && known < FEW_SAMPLES; i++) known += !isnan(potentials[i]);
-  if (known == FEW_SAMPLES) return 1;
-
-  for (i = 0; i < count; i++) {
-    double height = potentials[i] - at.threshold, offset = offset_of(potentials[i], at);
-    if (isnan(height)) continue;
-    if (i > 0 && state_of(potentials[i], at) != state_of(potentials[i - 1], at)) runs++;
-
-    /* A sample that is far from both levels is a spike, and says nothing of them. */
-    if (fabs(offset) > at.step / 2) continue;
-    used++;
-    sum += height;
-    squares += height * height;
-    misfit += offset * offset;
-  }
-
-  if (misfit == 0) return 1;
-  spread = squares - sum * sum / used;
-  return used / 2 * log(spread / misfit) - RUN_COST * runs * (1 + log(count / runs)) > needed;
-}
-
-static void mark(span samples, levels at) {
-  size_t i;
-  for (i = 0; i < samples.count; i++) {
-    samples.states[i] = state_of((double)samples.potentials[i], at);
-  }
-}
 
 /* Whether a stretch has no part in which most samples lie to one side of their level. Noise lies to
  * both sides, and a spike is too brief. */
@@ -341,7 +205,7 @@ static double find_switch(span window, levels *found) {
   for (guess = MEAN; guess <= MIDRANGE; guess++) {
     double held;
     if (!find_levels(sorted, taken, guess, MIN_WINDOW_CONTRAST, found)) continue;
-    mark(window, *found);
+    mark_by_threshold(window, *found);
     held = share_held(window, found->step);
     if (held == 0) continue;
     if (sorted[taken - 1] - sorted[0] > 3 * found->step && may_be_one_level(window, found->step)) {
@@ -516,7 +380,7 @@ static int remove_wander(span stretch, double *work, double *steadied, levels *f
     sorted[kept++] = steadied[i];
   }
 
-  qsort(sorted, kept, sizeof *sorted, compare_doubles);
+  sort_all(sorted, kept);
   return settle_levels(sorted, kept, 0, MIN_CONTRAST, found);
 }
 
@@ -579,14 +443,14 @@ static levels mark_stretch(span stretch, double *work, double *steadied) {
   int has_fixed;
 
   for (i = 0; i < count; i++) work[i] = steadied[i] = (double)stretch.potentials[i];
-  qsort(work, count, sizeof *work, compare_doubles);
+  sort_all(work, count);
   has_fixed = find_levels(work, count, MEAN, MIN_CONTRAST, &fixed) ||
               find_levels(work, count, MIDRANGE, MIN_CONTRAST, &fixed);
   has_fixed = has_fixed && beats_chance(steadied, count, fixed, MIN_EVIDENCE);
 
   /* Levels that hold still are known exactly, and following them would only add error. */
   if (has_fixed) {
-    mark(stretch, fixed);
+    mark_by_threshold(stretch, fixed);
     if (levels_hold_still(stretch, fixed) && share_held(stretch, fixed.step) > 0 &&
         !may_hide_off_period(stretch, work, fixed)) {
       return fixed.step >= MIN_STEP ? fixed : none;
