@@ -4,6 +4,9 @@
 
 #include "span.h"
 
+/* The levels are found afresh for each stretch of a record, which is long enough to hold both. */
+#define MIN_STRETCH 30000000 /* microseconds */
+
 #define MIN_STEP 5000.0 /* microvolts between the two levels */
 
 /* A step that is measured under wander is less exact, so it is rounded to a millivolt. */

@@ -20,10 +20,16 @@
 #include <stdlib.h>
 #include <string.h>
 
+#include "anchors.h"
 #include "levels.h"
 #include "runs.h"
 
-#define MIN_STRETCH 30000000 /* microseconds; long enough to hold both levels */
+/* The levels have moved if over MAX_SIDE_SHARE of the samples in any STILL_TIME lie to one side of
+ * theirs, by more than STILL_SLACK of the step. That is tried every STILL_HOP. */
+#define STILL_TIME 2000000 /* microseconds */
+#define STILL_HOP 500000   /* microseconds */
+#define STILL_SLACK (1.0 / 32)
+#define MAX_SIDE_SHARE 0.7
 
 /* Runs that don't hold are ringing, unless they go on for longer than both of these. */
 #define MAX_RINGING 500000 /* microseconds */
@@ -40,19 +46,6 @@
 #define MIN_EDGES 4
 #define LEVEL_SLACK (1.0 / 6)
 #define LONE_CYCLE_SLACK (1.0 / 16)
-
-/* A window is short enough that wander of a tenth of the step each second can't mix the two levels
- * in it. That wander does blur them, so less contrast is asked of a window. */
-#define WINDOW 4000000 /* microseconds */
-#define MIN_WINDOW_SAMPLES 6
-#define MIN_WINDOW_CONTRAST 6.0
-#define WINDOW_HOP 1000000 /* microseconds */
-#define MAX_WINDOWS (2 * MIN_STRETCH / WINDOW_HOP) /* The last stretch may take in another. */
-
-/* Wander within the limit can't move a window's levels faster than this, in the window's own steps
- * each second, or change that step by more than this share. More is a spike or noise. */
-#define MAX_WINDOW_PACE 0.15
-#define MAX_WINDOW_SHARE 0.45
 
 /* The fastest wander that is followed, in steps each second. It leaves room above the tenth that is
  * promised, since spikes and noise hold the following back. */
@@ -102,13 +95,6 @@ typedef struct {
   size_t first, end, switches;
 } part;
 
-/* A window that has a switch in it. */
-typedef struct {
-  levels found;
-  size_t middle; /* an index into the stretch */
-  double held;   /* the share of the window that is spent at its rarer level */
-} anchor;
-
 /* The parts of a span that may be slips, in order. */
 typedef struct {
   size_t count;
@@ -122,178 +108,19 @@ typedef struct {
 static int levels_hold_still(span stretch, levels at) {
   size_t first, end = 0, i;
 
-  for (first = 0; end < stretch.count; first = index_after(stretch, first, WINDOW_HOP / 2)) {
+  for (first = 0; end < stretch.count; first = index_after(stretch, first, STILL_HOP)) {
     size_t above = 0, below = 0;
-    end = index_after(stretch, first, WINDOW / 2);
+    end = index_after(stretch, first, STILL_TIME);
     for (i = first; i < end; i++) {
       double offset = offset_of((double)stretch.potentials[i], at);
-      if (offset > at.step / 32) above++;
-      if (offset < -at.step / 32) below++;
+      if (offset > STILL_SLACK * at.step) above++;
+      if (offset < -STILL_SLACK * at.step) below++;
     }
 
-    if ((above > below ? above : below) > 0.7 * (end - first)) return 0;
+    if ((above > below ? above : below) > MAX_SIDE_SHARE * (end - first)) return 0;
   }
 
   return 1;
-}
-
-/* How fast the potential moves within a run, in microvolts each second, or 0 if the run is too
- * short to tell. The first sample is left out, since it may be a spike. */
-static double pace_in(span samples, run period) {
-  size_t half = (period.last - period.first) / 2;
-  size_t early = period.first + 1, late = period.last + 1 - half;
-
-  if (half == 0) return 0;
-  return (median(samples.potentials + late, half) - median(samples.potentials + early, half)) /
-         ((double)(samples.times[late] - samples.times[early]) / 1e6);
-}
-
-/* How many seconds later a marked window's off samples are than its on samples, on average. */
-static double time_between_levels(span window) {
-  double on_time = 0, off_time = 0;
-  size_t off_count = 0, i;
-
-  for (i = 0; i < window.count; i++) {
-    double time = (double)(window.times[i] - window.times[0]);
-    if (window.states[i] == OFF) {
-      off_time += time;
-      off_count++;
-    } else {
-      on_time += time;
-    }
-  }
-
-  return (off_time / off_count - on_time / (window.count - off_count)) / 1e6;
-}
-
-/* How much of a marked window's step is really wander. Its two levels are seen at different times,
- * which in a slow log are seconds apart. The longest run shows how fast they move meanwhile. */
-static double wander_in_step(span window, double step) {
-  run longest = {0, 0, UNKNOWN}, next;
-  size_t at = 0;
-  double pace;
-
-  while (next_steady_run(window.times, window.states, &at, window.count, &next)) {
-    if (next.last - next.first > longest.last - longest.first) longest = next;
-  }
-
-  pace = limit(pace_in(window, longest), MAX_WINDOW_PACE * step);
-  return limit(pace * time_between_levels(window), MAX_WINDOW_SHARE * step);
-}
-
-/* Whether a long run slopes enough to make most of a marked window's step. The two levels may then
- * be the same one, before and after a short period that was taken for a spike. */
-static int may_be_one_level(span window, double step) {
-  double apart = time_between_levels(window);
-  size_t at = 0;
-  run next;
-
-  while (next_steady_run(window.times, window.states, &at, window.count, &next)) {
-    if (next.last - next.first < window.count / 3) continue;
-    if (pace_in(window, next) * apart > 0.6 * step) return 1;
-  }
-
-  return 0;
-}
-
-/* Finds a window's levels, and returns their share_held, or 0 if the window has no switch. */
-static double find_switch(span window, levels *found) {
-  double sorted[256];
-  size_t taken = sort_some(window.potentials, window.count, sorted, sizeof sorted / sizeof *sorted);
-  enum guess guess;
-
-  for (guess = MEAN; guess <= MIDRANGE; guess++) {
-    double held;
-    if (!find_levels(sorted, taken, guess, MIN_WINDOW_CONTRAST, found)) continue;
-    mark_by_threshold(window, *found);
-    held = share_held(window, found->step);
-    if (held == 0) continue;
-    if (sorted[taken - 1] - sorted[0] > 3 * found->step && may_be_one_level(window, found->step)) {
-      continue;
-    }
-
-    found->step -= wander_in_step(window, found->step);
-    return held;
-  }
-
-  return 0;
-}
-
-/* Lists the windows that have a switch in them, and returns how many there are. It leaves the
- * stretch's marks in any state. */
-static size_t find_anchors(span stretch, anchor *anchors) {
-  size_t count = 0, first, end = 0;
-
-  for (first = 0; end < stretch.count; first = index_after(stretch, first, WINDOW_HOP)) {
-    anchor next;
-    end = index_after(stretch, first, WINDOW);
-    while (end < stretch.count && end - first < MIN_WINDOW_SAMPLES) end++;
-
-    next.middle = (first + end) / 2;
-    next.held = find_switch(part_of(stretch, first, end), &next.found);
-    if (next.held > 0) anchors[count++] = next;
-  }
-
-  return count;
-}
-
-/* A window can mistake a spike for a level, which is then brief, or noise for a step, which is then
- * small. Either has little say in what the step is. A level that lasts an eighth of the window
- * counts in full, or noise, which splits evenly, would outweigh a short off period. */
-static double weight_of(anchor window) { return fmin(window.held, 0.125) * window.found.step; }
-
-/* The weighted median of the steps of one anchor or more. */
-static double median_step(const anchor *anchors, size_t count) {
-  double least = INFINITY;
-  size_t i, other;
-
-  for (i = 0; i < count; i++) {
-    double step = anchors[i].found.step, balance = 0;
-    for (other = 0; other < count; other++) {
-      balance += (anchors[other].found.step <= step ? 1 : -1) * weight_of(anchors[other]);
-    }
-
-    if (balance >= 0) least = fmin(least, step);
-  }
-
-  return least;
-}
-
-/* Wander that turns can make one window's step too large, and another's too small. */
-static int has_step(anchor window, double step) {
-  return 0.6 * step <= window.found.step && window.found.step <= 1.6 * step;
-}
-
-/* The mean of the steps that are like the median. Wander adds to the step at one edge what it takes
- * away at the next, so the median itself won't do. */
-static double usual_step(const anchor *anchors, size_t count) {
-  double middle = median_step(anchors, count), total = 0, held = 0;
-  size_t i;
-
-  for (i = 0; i < count; i++) {
-    if (!has_step(anchors[i], middle)) continue;
-    total += anchors[i].held * anchors[i].found.step;
-    held += anchors[i].held;
-  }
-
-  return total / held;
-}
-
-/* Writes the threshold at the middle of each anchor that shows the step well, and NAN elsewhere. */
-static void place_anchors(const anchor *anchors, size_t count, double step, span stretch,
-                          double *anchored) {
-  double best = 0;
-  size_t i;
-
-  for (i = 0; i < stretch.count; i++) anchored[i] = NAN;
-  for (i = 0; i < count; i++) {
-    if (has_step(anchors[i], step)) best = fmax(best, anchors[i].held);
-  }
-  for (i = 0; i < count; i++) {
-    if (has_step(anchors[i], step) && anchors[i].held >= 0.4 * best) {
-      anchored[anchors[i].middle] = anchors[i].found.threshold;
-    }
-  }
 }
 
 /* Goes through a stretch in one direction, and moves the levels a little toward each sample. Writes
