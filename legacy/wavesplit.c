@@ -20,9 +20,9 @@
 #include <stdlib.h>
 #include <string.h>
 
-#include "anchors.h"
 #include "levels.h"
 #include "runs.h"
+#include "wander.h"
 
 /* The levels have moved if over MAX_SIDE_SHARE of the samples in any STILL_TIME lie to one side of
  * theirs, by more than STILL_SLACK of the step. That is tried every STILL_HOP. */
@@ -30,6 +30,12 @@
 #define STILL_HOP 500000   /* microseconds */
 #define STILL_SLACK (1.0 / 32)
 #define MAX_SIDE_SHARE 0.7
+
+/* What lies over MIN_HIDDEN_HEIGHT steps above the threshold may be an off period, if it has one
+ * sample in HIDDEN_RATIO, and that comes to MIN_HIDDEN_SAMPLES. */
+#define MIN_HIDDEN_HEIGHT 2
+#define HIDDEN_RATIO 16
+#define MIN_HIDDEN_SAMPLES 4
 
 /* Runs that don't hold are ringing, unless they go on for longer than both of these. */
 #define MAX_RINGING 500000 /* microseconds */
@@ -47,25 +53,22 @@
 #define LEVEL_SLACK (1.0 / 6)
 #define LONE_CYCLE_SLACK (1.0 / 16)
 
-/* The fastest wander that is followed, in steps each second. It leaves room above the tenth that is
- * promised, since spikes and noise hold the following back. */
-#define MAX_WANDER 0.25
-#define SMOOTHING 0.1    /* seconds */
-#define MAX_PAIR_GAP 0.4 /* seconds */
-
-/* How long the potential may be away from its level, in microseconds: just after an edge, and at
- * any other time. In a slow log, the second also takes more than MIN_STRAY_SAMPLES. */
-#define MAX_SPIKE 2000000
-#define MAX_STRAY 400000
-#define MIN_STRAY_SAMPLES 4
-
 /* A kick is measured from the level in the KICK_LEVEL_TIME before it. A slower log uses
  * EDGE_SAMPLES, as far as MAX_KICK_LEVEL_TIME allows. Smoothing over a mains period spreads a
  * kick's rise over up to MAX_KICK_RISE. These are all in microseconds. */
 #define KICK_LEVEL_TIME 100000
 #define MAX_KICK_LEVEL_TIME 1500000
 #define MAX_KICK_RISE 25000
+
+/* No kick lasts over MAX_KICK. One that is under MAX_LONE_KICK may fill more of its period. Both
+ * are in microseconds. */
+#define MAX_KICK 2000000
 #define MAX_LONE_KICK 200000
+
+/* The level after a kick comes from the next run's first NEXT_LEVEL_TIME. That may start with a
+ * spike, so it is the potential with only NEXT_LEVEL_SHARE of those samples on its inner side. */
+#define NEXT_LEVEL_TIME 1000000 /* microseconds */
+#define NEXT_LEVEL_SHARE 0.25
 
 /* A slip lasts up to MAX_SLIP, which is 5 s and some room for smoothing. Spikes may go further than
  * it does, but don't stay there for LONG_SLIP_HOLD. Both times are in microseconds. Up to MAX_SLIPS
@@ -123,141 +126,13 @@ static int levels_hold_still(span stretch, levels at) {
   return 1;
 }
 
-/* Goes through a stretch in one direction, and moves the levels a little toward each sample. Writes
- * the threshold that each sample met, and leaves `at` where the levels ended. */
-static void follow(span stretch, const double *anchored, int is_backward, levels *at,
-                   double *thresholds) {
-  size_t done, previous = is_backward ? stretch.count - 1 : 0;
-  double last_offset = 0;
-
-  for (done = 0; done < stretch.count; done++) {
-    size_t i = is_backward ? stretch.count - 1 - done : done;
-    double seconds = fabs((double)(stretch.times[i] - stretch.times[previous])) / 1e6;
-    double most = MAX_WANDER * at->step * seconds, offset;
-
-    /* Faster wander can leave on taken for off, until an anchor shows where the levels went. */
-    if (fabs(anchored[i] - at->threshold) > at->step / 2) at->threshold = anchored[i];
-    thresholds[i] = at->threshold;
-
-    /* A sample that is far from both levels is a spike, and says nothing of them. */
-    offset = offset_of((double)stretch.potentials[i], *at);
-    if (fabs(offset) <= at->step / 2) {
-      /* In a log that is quick enough to afford the lag, two offsets are averaged. Otherwise hum
-       * that alternates would move the levels away from each next sample. */
-      double pull = seconds < MAX_PAIR_GAP ? (offset + last_offset) / 2 : offset;
-      at->threshold += limit(pull * seconds / (seconds + SMOOTHING), most);
-      last_offset = offset;
-    }
-
-    previous = i;
-  }
-}
-
-/* Copies the potentials, but where one overshoots a sudden change, writes the next in its place. */
-static void flatten_spikes(span stretch, double step, int64_t *flattened) {
-  const int64_t *potentials = stretch.potentials;
-  size_t i;
-
-  memcpy(flattened, potentials, stretch.count * sizeof *flattened);
-  for (i = 1; i + 1 < stretch.count; i++) {
-    double rise = (double)potentials[i + 1] - (double)flattened[i - 1];
-    double excess = (double)potentials[i] - (double)potentials[i + 1];
-    if (fabs(rise) > MIN_EDGE_SHARE * step && (rise > 0 ? excess : -excess) > step / 6) {
-      flattened[i] = potentials[i + 1];
-    }
-  }
-}
-
-/* Writes each potential with its wander taken away, or NAN where the wander was too fast to follow,
- * and finds the levels of those. Returns 0 if there aren't two. `work` has room for three times the
- * stretch's samples. */
-static int remove_wander(span stretch, double *work, double *steadied, levels *found) {
-  size_t count = stretch.count, anchor_count, kept = 0, i;
-  double *anchored = work, *forward = work + count, *backward = work + 2 * count, *sorted = work;
-  anchor anchors[MAX_WINDOWS];
-  int64_t flattened[FEW_SAMPLES];
-  levels at;
-
-  anchor_count = find_anchors(stretch, anchors);
-
-  /* Among few samples, one spike can sway a window's levels, or make a pass lose them. The rough
-   * step is enough to tell the spikes by, and the rest of the work is done without them. */
-  if (anchor_count > 0 && count < FEW_SAMPLES) {
-    flatten_spikes(stretch, usual_step(anchors, anchor_count), flattened);
-    stretch.potentials = flattened;
-    anchor_count = find_anchors(stretch, anchors);
-  }
-
-  if (anchor_count == 0) return 0;
-  at = anchors[0].found;
-  at.step = usual_step(anchors, anchor_count);
-  place_anchors(anchors, anchor_count, at.step, stretch, anchored);
-
-  /* Each pass starts where the last one ended, so the first only finds where to start. */
-  follow(stretch, anchored, 0, &at, forward);
-  follow(stretch, anchored, 1, &at, backward);
-  follow(stretch, anchored, 0, &at, forward);
-
-  /* A pass lags behind the wander, and errs after each edge if the step is a little off. The two
-   * directions do so in opposite ways, so their mean is true, unless one is a whole step out. */
-  for (i = 0; i < count; i++) {
-    steadied[i] = NAN;
-    if (fabs(forward[i] - backward[i]) > 0.6 * at.step) continue;
-    steadied[i] = (double)stretch.potentials[i] - (forward[i] + backward[i]) / 2;
-    sorted[kept++] = steadied[i];
-  }
-
-  sort_all(sorted, kept);
-  return settle_levels(sorted, kept, 0, MIN_CONTRAST, found);
-}
-
-/* Marks a stretch by its steadied potentials. Where those stray from their level for longer than a
- * glitch, and not in the spike after an edge, the wander got away and a switch could be missed or
- * misplaced. So that part is unknown, from a little before it shows. */
-static void mark_steadied(span stretch, const double *steadied, levels at) {
-  size_t edge = 0, doubted = 0, i;
-  double stray_time = 0; /* the time away from the levels, less the time at them */
-  int in_spike = 0;
-
-  for (i = 0; i < stretch.count; i++) {
-    size_t previous = i == 0 ? 0 : i - 1;
-    enum state state = state_of(steadied[i], at);
-    double gap = fmin(stretch.times[i] - stretch.times[previous], MAX_STRAY / MIN_STRAY_SAMPLES);
-    int is_away = isnan(steadied[i]) || fabs(offset_of(steadied[i], at)) > at.step / 4;
-    int overshoots = fabs(steadied[i] - at.threshold) > at.step / 2;
-
-    stretch.states[i] = isnan(steadied[i]) ? UNKNOWN : state;
-    if (i == 0 || state != state_of(steadied[previous], at)) {
-      /* A spike dies away, so what lasts all through a longer period is wander. */
-      if (in_spike && stretch.times[i] - stretch.times[edge] > 2 * MAX_STRAY) {
-        memset(stretch.states + edge, UNKNOWN, i - edge);
-      }
-
-      edge = i;
-      in_spike = 1;
-    }
-
-    in_spike = in_spike && is_away && stretch.times[i] - stretch.times[edge] <= MAX_SPIKE;
-    if (in_spike && overshoots) continue;
-
-    stray_time += is_away ? gap : -gap;
-    if (stray_time > MAX_STRAY) {
-      memset(stretch.states + doubted, UNKNOWN, i + 1 - doubted);
-      stray_time = MAX_STRAY;
-      doubted = i;
-    } else if (stray_time <= 0) {
-      stray_time = 0;
-      while (stretch.times[i] - stretch.times[doubted] > MAX_STRAY) doubted++;
-    }
-  }
-}
-
 /* Whether a marked stretch's two levels may both be the on level, before and after some wander. It
  * then shows a single switch, and the real off period lies far above, like a long spike. */
 static int may_hide_off_period(span stretch, const double *sorted, levels at) {
-  size_t high = stretch.count / 16;
+  size_t high = stretch.count / HIDDEN_RATIO;
 
-  return high >= MIN_STRAY_SAMPLES && sorted[stretch.count - high] > at.threshold + 2 * at.step &&
+  return high >= MIN_HIDDEN_SAMPLES &&
+         sorted[stretch.count - high] > at.threshold + MIN_HIDDEN_HEIGHT * at.step &&
          count_switches(stretch, at.step) == 1;
 }
 
@@ -371,7 +246,8 @@ static double level_after(span record, run period, run next) {
   span samples = part_of(record, next.first, next.last + 1);
 
   if (!is_change(period, next)) return INFINITY;
-  return inner_level(part_of(samples, 0, index_after(samples, 0, MAX_SPIKE / 2)), next.state, 0.25);
+  samples = part_of(samples, 0, index_after(samples, 0, NEXT_LEVEL_TIME));
+  return inner_level(samples, next.state, NEXT_LEVEL_SHARE);
 }
 
 /* A switch that comes in two stages has the same shape as a long kick, so this limits how much of a
@@ -379,7 +255,7 @@ static double level_after(span record, run period, run next) {
  * three quarters, it outlasts the reading's delay, so the spike window rejects that reading. */
 static double longest_kick(double length, double last_kick) {
   double alone = fmax(length / 4, fmin(length / 2, MAX_LONE_KICK) - 1);
-  return fmin(fmax(alone, 2 * last_kick), fmin(0.75 * length, MAX_SPIKE));
+  return fmin(fmax(alone, 2 * last_kick), fmin(0.75 * length, MAX_KICK));
 }
 
 /* The last sample of a period that is high enough for a kick, whichever of the others is its level.

@@ -1,0 +1,18 @@
+/* Wander moves both levels together. This follows it from one anchor to the next, and takes it
+ * away, which leaves the steadied potentials. */
+#ifndef WANDER_H
+#define WANDER_H
+
+#include "levels.h"
+
+/* Writes each potential with its wander taken away, or NAN where the wander was too fast to follow,
+ * and finds the levels of those. Returns 0 if there aren't two. `work` has room for three times the
+ * stretch's samples. */
+int remove_wander(span stretch, double *work, double *steadied, levels *found);
+
+/* Marks a stretch by its steadied potentials. Where those stray from their level for longer than a
+ * glitch, and not in the spike after an edge, the wander got away and a switch could be missed or
+ * misplaced. So that part is unknown, from a little before it shows. */
+void mark_steadied(span stretch, const double *steadied, levels at);
+
+#endif
