@@ -22,6 +22,7 @@
 
 #include "levels.h"
 #include "runs.h"
+#include "stages.h"
 #include "wander.h"
 
 /* The levels have moved if over MAX_SIDE_SHARE of the samples in any STILL_TIME lie to one side of
@@ -37,39 +38,6 @@
 #define HIDDEN_RATIO 16
 #define MIN_HIDDEN_SAMPLES 4
 
-/* Runs that don't hold are ringing, unless they go on for longer than both of these. */
-#define MAX_RINGING 500000 /* microseconds */
-#define MIN_RINGING_SAMPLES 4
-
-/* The samples on either side of a partway one may be this many microseconds apart. That allows for
- * one sample a second, on an uneven clock. */
-#define MAX_PARTWAY_SPAN 2500000
-
-/* A sample is only taken to be partway if the record switches near it: MIN_EDGES times, with levels
- * that hold to LEVEL_SLACK of the step. A record that is all within that reach may have just one
- * cycle, if it is cleaner. Loosening these makes cycles from drifting noise, and from wander. */
-#define SWITCHING_REACH 60000000 /* microseconds */
-#define MIN_EDGES 4
-#define LEVEL_SLACK (1.0 / 6)
-#define LONE_CYCLE_SLACK (1.0 / 16)
-
-/* A kick is measured from the level in the KICK_LEVEL_TIME before it. A slower log uses
- * EDGE_SAMPLES, as far as MAX_KICK_LEVEL_TIME allows. Smoothing over a mains period spreads a
- * kick's rise over up to MAX_KICK_RISE. These are all in microseconds. */
-#define KICK_LEVEL_TIME 100000
-#define MAX_KICK_LEVEL_TIME 1500000
-#define MAX_KICK_RISE 25000
-
-/* No kick lasts over MAX_KICK. One that is under MAX_LONE_KICK may fill more of its period. Both
- * are in microseconds. */
-#define MAX_KICK 2000000
-#define MAX_LONE_KICK 200000
-
-/* The level after a kick comes from the next run's first NEXT_LEVEL_TIME. That may start with a
- * spike, so it is the potential with only NEXT_LEVEL_SHARE of those samples on its inner side. */
-#define NEXT_LEVEL_TIME 1000000 /* microseconds */
-#define NEXT_LEVEL_SHARE 0.25
-
 /* A slip lasts up to MAX_SLIP, which is 5 s and some room for smoothing. Spikes may go further than
  * it does, but don't stay there for LONG_SLIP_HOLD. Both times are in microseconds. Up to MAX_SLIPS
  * that are near each other are cut out together. */
@@ -77,6 +45,9 @@
 #define LONG_SLIP_HOLD 200000
 #define MAX_SLIPS 12
 #define MAX_CUT_DEPTH 8
+
+/* A record is searched this many microseconds at a time, along with as much again on each side. */
+#define SLIP_REACH 60000000
 
 /* Cutting out a real period can leave flicker, hum or a spike that passes for a cycle. So only a
  * plain cycle shows that a cut was right. These come from trials on logs with no slip. */
@@ -175,153 +146,6 @@ static levels mark_stretch(span stretch, double *work, double *steadied) {
   return none;
 }
 
-/* Whether no level holds between two runs for so long that a switch could be hidden there. */
-static int is_long_ringing(span record, run before, run after) {
-  return after.first > before.last + 1 + MIN_RINGING_SAMPLES &&
-         record.times[after.first] - record.times[before.last + 1] > MAX_RINGING;
-}
-
-/* Leaves only those changes of state that are one switch at a known time.
- *
- * A run that was reached gradually may well be the same period as the run before it. Where the two
- * were marked by different levels, that is the cause, and the later run only lacks an edge. */
-static void unmark_doubtful_changes(span record, const float *steps) {
-  run before = {0, 0, UNKNOWN}, next;
-  size_t at = 0;
-
-  while (next_steady_run(record.times, record.states, &at, record.count, &next)) {
-    if (is_long_ringing(record, before, next)) {
-      memset(record.states + before.last + 1, UNKNOWN, next.first - before.last - 1);
-    }
-
-    /* A run that begins where the levels do may be the end of a slope, so look further back. */
-    if (before.first > 0 && steps[before.first - 1] == 0) before.first = 0;
-    if (is_gradual_change(record, before, next, steps[next.first])) {
-      int has_new_levels = steps[next.first] != steps[before.last];
-      memset(record.states + next.first, UNKNOWN, has_new_levels ? 1 : next.last + 1 - next.first);
-    }
-
-    before = next;
-  }
-}
-
-/* The level of some samples in one state: the potential that has this share of them on its inner
- * side, toward the other level. */
-static double inner_level(span samples, enum state state, double share) {
-  double sorted[9];
-  size_t most = sizeof sorted / sizeof *sorted;
-  size_t taken = sort_some(samples.potentials, samples.count, sorted, most);
-  size_t place = (size_t)(share * (taken - 1));
-  return sorted[state == OFF ? place : taken - 1 - place];
-}
-
-/* The level of a period just before one of its samples, which can't be its first. */
-static double level_before(span record, run period, size_t at) {
-  size_t first = index_before(record.times, period.first, at - 1, KICK_LEVEL_TIME);
-
-  while (first > period.first && at - first < EDGE_SAMPLES &&
-         record.times[at] - record.times[first - 1] <= MAX_KICK_LEVEL_TIME) {
-    first--;
-  }
-
-  /* Of two samples the later is the level, since the earlier may be on the period's own edge. */
-  if ((at - first) % 2 == 0) first++;
-  return inner_level(part_of(record, first, at), period.state, 0.5);
-}
-
-/* Whether the potential leaves its level `at` a sample, but comes back and holds there until the
- * period ends. After a kick it only passes through. */
-static int comes_back(span record, run period, size_t at, double slack) {
-  double level = level_before(record, period, at);
-  size_t end = period.last + 1, middle;
-
-  while (at < end && height_of((double)record.potentials[at], level, period.state) >= slack) at++;
-  middle = (at + end) / 2;
-  return record.times[end] - record.times[at] >= MIN_HOLD &&
-         fabs(median(record.potentials + middle, end - middle) - level) < slack;
-}
-
-/* The level of the run that follows a period, or INFINITY if it isn't the other level. */
-static double level_after(span record, run period, run next) {
-  span samples = part_of(record, next.first, next.last + 1);
-
-  if (!is_change(period, next)) return INFINITY;
-  samples = part_of(samples, 0, index_after(samples, 0, NEXT_LEVEL_TIME));
-  return inner_level(samples, next.state, NEXT_LEVEL_SHARE);
-}
-
-/* A switch that comes in two stages has the same shape as a long kick, so this limits how much of a
- * period's `length` a kick may fill. It may fill more if the switch before it kicked too. But past
- * three quarters, it outlasts the reading's delay, so the spike window rejects that reading. */
-static double longest_kick(double length, double last_kick) {
-  double alone = fmax(length / 4, fmin(length / 2, MAX_LONE_KICK) - 1);
-  return fmin(fmax(alone, 2 * last_kick), fmin(0.75 * length, MAX_KICK));
-}
-
-/* The last sample of a period that is high enough for a kick, whichever of the others is its level.
- * That saves finding the level at each one. It is the period's first if there is none. */
-static size_t last_high_sample(span record, run period, double step, double next_level) {
-  double innermost = (double)record.potentials[period.first];
-  size_t found = period.first, i;
-
-  for (i = period.first + 1; i <= period.last; i++) {
-    double height = height_of((double)record.potentials[i], innermost, period.state);
-    if (height < 0) innermost = (double)record.potentials[i];
-    if (3 * height >= step || 3 * height >= fabs(innermost - next_level)) found = i;
-  }
-
-  return found;
-}
-
-/* The first sample of the kick that ends a period, or the one after the period if there is none. A
- * kick goes a third of the step beyond the level, or more. `last_kick` is how long the one before
- * the period lasted. */
-static size_t find_kick(span record, run period, run next, double step, int64_t last_kick) {
-  const int64_t *times = record.times;
-  size_t end = period.last + 1, kick = end, at;
-  double longest = longest_kick(times[end] - times[period.first], last_kick);
-  double next_level = level_after(record, period, next), level = 0;
-
-  for (at = last_high_sample(record, period, step, next_level); at > period.first; at--) {
-    double earlier = level_before(record, period, at), height, own_step;
-    int is_brief = end - at < EDGE_SAMPLES || times[end] - times[at] < MIN_HOLD;
-
-    /* From inside a kick, the innermost level that's seen is the true one. */
-    if (kick == end || height_of(earlier, level, period.state) < 0) level = earlier;
-    height = height_of((double)record.potentials[at], level, period.state);
-
-    /* Long kicks sway a level, and so make `step` too large. But this switch's own step is noisier,
-     * so a brief kick only goes by it if it's much smaller. */
-    own_step = fmin(step, fabs(level - next_level));
-    if (is_brief && own_step > (1 - LEVEL_SLACK) * step) own_step = step;
-
-    /* Noise may take some of a kick below that height, so the search goes on down to half of it. */
-    if (3 * height >= own_step) kick = at;
-    else if (times[end] - times[at] > longest || (kick < end && 6 * height < own_step)) break;
-  }
-
-  if (kick == end || times[end] - times[kick] > longest) return end;
-  if (comes_back(record, period, kick, LEVEL_SLACK * step)) return end;
-
-  /* The last quarter before a kick is never read. If that can't cover its rise, that counts too. */
-  return times[kick] - times[period.first] < 4 * MAX_KICK_RISE ? at + 1 : kick;
-}
-
-static void mark_kicks(span record, const float *steps) {
-  run period, next;
-  int64_t last_kick = 0;
-  size_t at = 0;
-
-  if (!next_steady_run(record.times, record.states, &at, record.count, &period)) return;
-  for (; next_steady_run(record.times, record.states, &at, record.count, &next); period = next) {
-    size_t end = period.last + 1, kick = end;
-    if (period.state != UNKNOWN) kick = find_kick(record, period, next, steps[end - 1], last_kick);
-
-    memset(record.faults + kick, KICK, end - kick);
-    last_kick = record.times[end] - record.times[kick];
-  }
-}
-
 /* Marks a part of the record by the levels of the samples `around` it, and writes their step for
  * each of its samples. It does neither unless those levels show more switches than the ones that
  * the part was marked by. Returns 0 if memory runs out. */
@@ -390,98 +214,6 @@ static int mark_states(span record) {
   mark_kicks(record, steps);
   free(steps);
   return 1;
-}
-
-/* How far the potential rises from one sample to another, or 0 if either is outside the span. */
-static double rise_between(span samples, size_t from, size_t to) {
-  if (from >= samples.count || to >= samples.count) return 0;
-  return (double)samples.potentials[to] - (double)samples.potentials[from];
-}
-
-static int is_near(double value, double wanted, double slack) {
-  return fabs(value - wanted) <= slack;
-}
-
-/* Whether a span mostly stays level, but for `least` edges of about this step. Those go up and down
- * by turns, and take one gap or two. Any other movement has to be made up for by more edges. */
-static int is_switching(span samples, double step, double slack, size_t least) {
-  size_t level = 0, edges = 0, others = 0, i;
-  double last_edge = 0;
-
-  for (i = 0; i + 1 < samples.count; i++) {
-    double rise = rise_between(samples, i, i + 1), longer = rise_between(samples, i, i + 2);
-
-    if (fabs(rise) <= slack * step) {
-      level++;
-      continue;
-    }
-    if (is_near(fabs(longer), step, 2 * slack * step)) {
-      rise = longer;
-      i++;
-    }
-    if (is_near(fabs(rise), step, 2 * slack * step) && rise * last_edge <= 0) {
-      last_edge = rise;
-      edges++;
-    } else {
-      others++;
-    }
-  }
-
-  return level >= edges && edges >= least + 2 * others;
-}
-
-static int is_switching_near(span record, size_t at, double step) {
-  size_t first = at, end = index_after(record, at, SWITCHING_REACH);
-
-  while (first > 0 && record.times[at] - record.times[first - 1] < SWITCHING_REACH) first--;
-  return is_switching(part_of(record, first, end), step, LEVEL_SLACK, MIN_EDGES) ||
-         (end - first == record.count && is_switching(record, step, LONE_CYCLE_SLACK, 2));
-}
-
-/* Whether the potential stays level, next to a step of this size, from a sample to the next. */
-static int is_level(span record, size_t at, double step) {
-  return is_near(rise_between(record, at, at + 1), 0, LEVEL_SLACK * fabs(step));
-}
-
-/* Whether a sample is about halfway between its neighbors. */
-static int is_halfway(span record, size_t at) {
-  double rise = rise_between(record, at - 1, at + 1);
-  return is_near(rise_between(record, at - 1, at), rise / 2, fabs(rise) / 4);
-}
-
-/* Whether a sample is all that shows a period's level, with a halfway one on each side of it. */
-static int is_lone_sample(span record, size_t at) {
-  double step = rise_between(record, at - 2, at);
-
-  return at + 2 < record.count && is_halfway(record, at - 1) && is_halfway(record, at + 1) &&
-         is_near(rise_between(record, at + 2, at), step, 2 * LEVEL_SLACK * fabs(step)) &&
-         is_level(record, at + 2, step);
-}
-
-/* Copies the potentials, but where a slow log has one partway through an edge, writes the nearer of
- * its neighbors in its place. Both of those beside a lone sample join that sample's period, so that
- * it holds, and so that the lone sample is its reading. */
-static void sharpen_edges(span record, int64_t *sharpened) {
-  const int64_t *potentials = record.potentials;
-  size_t i;
-
-  memcpy(sharpened, potentials, record.count * sizeof *sharpened);
-  for (i = 1; i + 1 < record.count; i++) {
-    int64_t time = record.times[i + 1] - record.times[i - 1];
-    double rise = rise_between(record, i - 1, i + 1), step = fabs(rise), share;
-
-    if (time <= 2 * SLOW_GAP || time > MAX_PARTWAY_SPAN || step < MIN_STEP) continue;
-    share = rise_between(record, i - 1, i) / rise;
-    if (share <= LEVEL_SLACK || share >= 1 - LEVEL_SLACK) continue;
-    if (!is_level(record, i - 2, step) || !is_switching_near(record, i, step)) continue;
-
-    if (is_level(record, i + 1, step)) {
-      /* Exactly halfway is on, as it is in state_of. */
-      sharpened[i] = potentials[share < 0.5 || (share == 0.5 && rise > 0) ? i - 1 : i + 1];
-    } else if (is_lone_sample(record, i + 1)) {
-      sharpened[i] = sharpened[i + 2] = potentials[i + 1];
-    }
-  }
 }
 
 /* Returns 0 if memory runs out. */
@@ -691,12 +423,12 @@ static int mark_around_slips(span record, int depth) {
   if (record.count == 0) return 1;
   if (!mark_record(record)) return 0;
   for (first = 0; depth > 0 && first < record.count; first = end) {
-    size_t from = index_before(record.times, done, first, SWITCHING_REACH);
+    size_t from = index_before(record.times, done, first, SLIP_REACH);
     span near;
     slip_list slips;
 
-    end = index_after(record, first, SWITCHING_REACH);
-    near = part_of(record, from, index_after(record, end - 1, SWITCHING_REACH));
+    end = index_after(record, first, SLIP_REACH);
+    near = part_of(record, from, index_after(record, end - 1, SLIP_REACH));
     if (!find_hiding_slips(near, depth, &slips)) return 0;
     for (i = 0; i < slips.count; i++) {
       size_t slip = from + slips.items[i].first;
@@ -705,7 +437,7 @@ static int mark_around_slips(span record, int depth) {
       memset(record.states + slip, UNKNOWN, done - slip);
 
       /* The marks near here are out of date, so any slip there is left to the next piece. */
-      end = index_after(record, done, 2 * SWITCHING_REACH);
+      end = index_after(record, done, 2 * SLIP_REACH);
     }
   }
 
