@@ -15,6 +15,11 @@ typedef struct {
   unsigned char *states, *faults;
 } span;
 
+/* The samples of a span from `first` up to `end`. */
+typedef struct {
+  size_t first, end;
+} range;
+
 static inline span part_of(span whole, size_t first, size_t end) {
   return (span){end - first, whole.times + first, whole.potentials + first, whole.states + first,
                 whole.faults + first};

@@ -8,10 +8,18 @@
  * the nearer of its neighbors in its place. */
 void sharpen_edges(span record, int64_t *sharpened);
 
+/* 2. stretches.c marks each sample as on, off or unknown. Where it finds two levels, it writes their
+ * step in `steps`, which has to start as zeros. Returns 0 if memory runs out. */
+int mark_stretches(span record, float *steps);
+
 /* 3. doubts.c leaves only those changes of state that are one switch at a known time. */
 void unmark_doubtful_changes(span record, const float *steps);
 
 /* 4. kicks.c gives the fault KICK to a period's last samples, if they are the next one's spike. */
 void mark_kicks(span record, const float *steps);
+
+/* Runs stages 1 to 4 on one sample or more, whatever marks they had. It is in wavesplit.c, and
+ * returns 0 if memory runs out. */
+int mark_uncut(span record);
 
 #endif

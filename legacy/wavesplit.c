@@ -23,20 +23,6 @@
 #include "levels.h"
 #include "runs.h"
 #include "stages.h"
-#include "wander.h"
-
-/* The levels have moved if over MAX_SIDE_SHARE of the samples in any STILL_TIME lie to one side of
- * theirs, by more than STILL_SLACK of the step. That is tried every STILL_HOP. */
-#define STILL_TIME 2000000 /* microseconds */
-#define STILL_HOP 500000   /* microseconds */
-#define STILL_SLACK (1.0 / 32)
-#define MAX_SIDE_SHARE 0.7
-
-/* What lies over MIN_HIDDEN_HEIGHT steps above the threshold may be an off period, if it has one
- * sample in HIDDEN_RATIO, and that comes to MIN_HIDDEN_SAMPLES. */
-#define MIN_HIDDEN_HEIGHT 2
-#define HIDDEN_RATIO 16
-#define MIN_HIDDEN_SAMPLES 4
 
 /* A slip lasts up to MAX_SLIP, which is 5 s and some room for smoothing. Spikes may go further than
  * it does, but don't stay there for LONG_SLIP_HOLD. Both times are in microseconds. Up to MAX_SLIPS
@@ -64,169 +50,32 @@ struct ws_waveform {
   unsigned char *states, *faults;
 };
 
-/* The samples of a record from `first` up to `end`, and how many switches their levels showed. */
-typedef struct {
-  size_t first, end, switches;
-} part;
-
 /* The parts of a span that may be slips, in order. */
 typedef struct {
   size_t count;
   int cost; /* how many cycles a cut would lose, if they are really periods */
   double least_jump;
-  part items[MAX_SLIPS];
+  range items[MAX_SLIPS];
 } slip_list;
 
-/* Whether a stretch has no part in which most samples lie to one side of their level. Noise lies to
- * both sides, and a spike is too brief. */
-static int levels_hold_still(span stretch, levels at) {
-  size_t first, end = 0, i;
-
-  for (first = 0; end < stretch.count; first = index_after(stretch, first, STILL_HOP)) {
-    size_t above = 0, below = 0;
-    end = index_after(stretch, first, STILL_TIME);
-    for (i = first; i < end; i++) {
-      double offset = offset_of((double)stretch.potentials[i], at);
-      if (offset > STILL_SLACK * at.step) above++;
-      if (offset < -STILL_SLACK * at.step) below++;
-    }
-
-    if ((above > below ? above : below) > MAX_SIDE_SHARE * (end - first)) return 0;
-  }
-
-  return 1;
-}
-
-/* Whether a marked stretch's two levels may both be the on level, before and after some wander. It
- * then shows a single switch, and the real off period lies far above, like a long spike. */
-static int may_hide_off_period(span stretch, const double *sorted, levels at) {
-  size_t high = stretch.count / HIDDEN_RATIO;
-
-  return high >= MIN_HIDDEN_SAMPLES &&
-         sorted[stretch.count - high] > at.threshold + MIN_HIDDEN_HEIGHT * at.step &&
-         count_switches(stretch, at.step) == 1;
-}
-
-/* Marks a stretch of one sample or more by its own two levels, and returns those, with a step of 0
- * if there aren't two. Writes the `steadied` potentials that they are the levels of. `work` has
- * room for three times the stretch's samples. */
-static levels mark_stretch(span stretch, double *work, double *steadied) {
-  size_t count = stretch.count, i;
-  levels fixed, moving, none = {0, 0};
-  int has_fixed;
-
-  for (i = 0; i < count; i++) work[i] = steadied[i] = (double)stretch.potentials[i];
-  sort_all(work, count);
-  has_fixed = find_levels(work, count, MEAN, MIN_CONTRAST, &fixed) ||
-              find_levels(work, count, MIDRANGE, MIN_CONTRAST, &fixed);
-  has_fixed = has_fixed && beats_chance(steadied, count, fixed, MIN_EVIDENCE);
-
-  /* Levels that hold still are known exactly, and following them would only add error. */
-  if (has_fixed) {
-    mark_by_threshold(stretch, fixed);
-    if (levels_hold_still(stretch, fixed) && share_held(stretch, fixed.step) > 0 &&
-        !may_hide_off_period(stretch, work, fixed)) {
-      return fixed.step >= MIN_STEP ? fixed : none;
-    }
-  }
-
-  if (remove_wander(stretch, work, steadied, &moving) &&
-      beats_chance(steadied, count, moving, MIN_MOVING_EVIDENCE)) {
-    mark_steadied(stretch, steadied, moving);
-    return moving;
-  }
-
-  /* Long spikes can hide the levels from every window, though the whole stretch shows them. */
-  if (has_fixed && fixed.step >= MIN_STEP) {
-    for (i = 0; i < count; i++) steadied[i] = (double)stretch.potentials[i];
-    mark_steadied(stretch, steadied, fixed);
-    return fixed;
-  }
-
-  return none;
-}
-
-/* Marks a part of the record by the levels of the samples `around` it, and writes their step for
- * each of its samples. It does neither unless those levels show more switches than the ones that
- * the part was marked by. Returns 0 if memory runs out. */
-static int mark_part(span record, part *marked, part around, float *steps) {
-  span stretch = part_of(record, around.first, around.end);
-  double *work = malloc(4 * stretch.count * sizeof *work + stretch.count), *steadied;
-  levels found;
-  size_t switches, i;
-
-  if (!work) return 0;
-  stretch.states = (unsigned char *)(work + 4 * stretch.count);
-  steadied = work + 3 * stretch.count;
-  found = mark_stretch(stretch, work, steadied);
-  switches = found.step == 0 ? 0 : count_switches(stretch, found.step);
-
-  if (switches > marked->switches) {
-    marked->switches = switches;
-    for (i = marked->first; i < marked->end; i++) {
-      double offset = offset_of(steadied[i - around.first], found);
-      record.states[i] = stretch.states[i - around.first];
-      record.faults[i] = fabs(offset) > found.step ? SLIPPED : SOUND;
-      steps[i] = (float)found.step;
-    }
-  }
-
-  free(work);
-  return 1;
-}
-
-/* Where the switching starts or stops, a cycle may reach into a stretch that has no whole period,
- * and so shows its levels poorly or not at all. The nearer half of that stretch is marked again, by
- * the samples on both sides of the border. Returns 0 if memory runs out. */
-static int mark_border(span record, part before, part after, float *steps) {
-  part *weaker = before.switches < after.switches ? &before : &after;
-
-  if (before.switches == after.switches || weaker->switches >= 2) return 1;
-  before.first = index_after(part_of(record, 0, before.end), before.first, MIN_STRETCH / 2);
-  after.end = index_after(record, after.first, MIN_STRETCH / 2);
-  return mark_part(record, weaker, (part){before.first, after.end, 0}, steps);
-}
-
-/* The step can change, so the levels are found afresh for each stretch. The last stretch takes in
- * whatever is too short to be one. Returns 0 if memory runs out. */
-static int mark_states(span record) {
-  size_t count = record.count;
-  float *steps = calloc(count, sizeof *steps);
-  part before = {0, 0, 0}, next;
-
-  if (!steps) return 0;
-  memset(record.states, UNKNOWN, count);
-  memset(record.faults, SOUND, count);
-  for (; before.end < count; before = next) {
-    next = (part){before.end, index_after(record, before.end, MIN_STRETCH), 0};
-    if (next.end < count && record.times[count - 1] - record.times[next.end] < MIN_STRETCH) {
-      next.end = count;
-    }
-
-    if (!mark_part(record, &next, next, steps) ||
-        (next.first > 0 && !mark_border(record, before, next, steps))) {
-      free(steps);
-      return 0;
-    }
-  }
-
-  unmark_doubtful_changes(record, steps);
-  mark_kicks(record, steps);
-  free(steps);
-  return 1;
-}
-
-/* Returns 0 if memory runs out. */
-static int mark_record(span record) {
+int mark_uncut(span record) {
   int64_t *sharpened = malloc(record.count * sizeof *sharpened);
-  int is_marked;
+  float *steps = calloc(record.count, sizeof *steps);
+  int has_memory = sharpened && steps;
 
-  if (!sharpened) return 0;
-  sharpen_edges(record, sharpened);
-  record.potentials = sharpened;
-  is_marked = mark_states(record);
+  if (has_memory) {
+    sharpen_edges(record, sharpened);
+    record.potentials = sharpened;
+    has_memory = mark_stretches(record, steps);
+  }
+  if (has_memory) {
+    unmark_doubtful_changes(record, steps);
+    mark_kicks(record, steps);
+  }
+
+  free(steps);
   free(sharpened);
-  return is_marked;
+  return has_memory;
 }
 
 /* The piece of a span before one of its slips, or after them all if `place` is their count. */
@@ -273,7 +122,7 @@ static double jump_of(span near, run slip) {
 
 /* Whether three slips or more inside a span come as evenly as switches do, and as often. */
 static int are_regular(span near, const slip_list *slips, int inside_count) {
-  const part *inside = slips->items + (slips->items[0].first == 0);
+  const range *inside = slips->items + (slips->items[0].first == 0);
   double least = INFINITY, most = 0;
   int i;
 
@@ -302,7 +151,7 @@ static int list_slips(span near, double base, double furthest, int64_t hold, sli
 
     if (slips->count == MAX_SLIPS || near.times[end - 1] - near.times[first] > MAX_SLIP) return 0;
     inside_count += first > 0 && end < near.count;
-    slips->items[slips->count++] = (part){first, end, 0};
+    slips->items[slips->count++] = (range){first, end};
     slips->least_jump = fmin(slips->least_jump, jump_of(near, (run){first, end - 1, side}));
     slipped += end - first;
   }
@@ -421,7 +270,7 @@ static int mark_around_slips(span record, int depth) {
   size_t done = 0, first, end, i;
 
   if (record.count == 0) return 1;
-  if (!mark_record(record)) return 0;
+  if (!mark_uncut(record)) return 0;
   for (first = 0; depth > 0 && first < record.count; first = end) {
     size_t from = index_before(record.times, done, first, SLIP_REACH);
     span near;
