@@ -58,29 +58,29 @@ static int may_hide_off_period(span stretch, const double *sorted, levels at) {
 }
 
 /* Marks a stretch of one sample or more by its own two levels, and returns those, with a step of 0
- * if there aren't two. Writes the `steadied` potentials that they are the levels of. `work` has
- * room for three times the stretch's samples. */
-static levels mark_by_own_levels(span stretch, double *work, double *steadied) {
+ * if there aren't two. Leaves the potentials that they are the levels of in `work.steadied`. */
+static levels mark_by_own_levels(span stretch, workspace work) {
+  double *sorted = work.sorted, *steadied = work.steadied;
   size_t count = stretch.count, i;
   levels fixed, moving, none = {0, 0};
   int has_fixed;
 
-  for (i = 0; i < count; i++) work[i] = steadied[i] = (double)stretch.potentials[i];
-  sort_all(work, count);
-  has_fixed = find_levels(work, count, MEAN, MIN_CONTRAST, &fixed) ||
-              find_levels(work, count, MIDRANGE, MIN_CONTRAST, &fixed);
+  for (i = 0; i < count; i++) sorted[i] = steadied[i] = (double)stretch.potentials[i];
+  sort_all(sorted, count);
+  has_fixed = find_levels(sorted, count, MEAN, MIN_CONTRAST, &fixed) ||
+              find_levels(sorted, count, MIDRANGE, MIN_CONTRAST, &fixed);
   has_fixed = has_fixed && beats_chance(steadied, count, fixed, MIN_EVIDENCE);
 
   /* Levels that hold still are known exactly, and following them would only add error. */
   if (has_fixed) {
     mark_by_threshold(stretch, fixed);
     if (levels_hold_still(stretch, fixed) && share_held(stretch, fixed.step) > 0 &&
-        !may_hide_off_period(stretch, work, fixed)) {
+        !may_hide_off_period(stretch, sorted, fixed)) {
       return fixed.step >= MIN_STEP ? fixed : none;
     }
   }
 
-  if (remove_wander(stretch, work, steadied, &moving) &&
+  if (remove_wander(stretch, work, &moving) &&
       beats_chance(steadied, count, moving, MIN_MOVING_EVIDENCE)) {
     mark_steadied(stretch, steadied, moving);
     return moving;
@@ -96,54 +96,80 @@ static levels mark_by_own_levels(span stretch, double *work, double *steadied) {
   return none;
 }
 
+static void free_workspace(workspace work) {
+  free(work.sorted);
+  free(work.steadied);
+  free(work.anchored);
+  free(work.forward);
+  free(work.backward);
+  free(work.states);
+}
+
+/* One workspace serves all of a record's stretches, since fresh memory is slow. Returns 0 if memory
+ * runs out. */
+static int make_room(workspace *work, size_t count) {
+  if (count <= work->capacity) return 1;
+
+  free_workspace(*work);
+  work->capacity = count;
+  work->sorted = malloc(count * sizeof(double));
+  work->steadied = malloc(count * sizeof(double));
+  work->anchored = malloc(count * sizeof(double));
+  work->forward = malloc(count * sizeof(double));
+  work->backward = malloc(count * sizeof(double));
+  work->states = malloc(count);
+  return work->sorted && work->steadied && work->anchored && work->forward && work->backward &&
+         work->states;
+}
+
 /* Marks a part of the record by the levels of the samples `around` it, and writes their step for
  * each of its samples. It does neither unless those levels show more switches than the ones that
  * the part was marked by. Returns 0 if memory runs out. */
-static int take_better_levels(span record, part *marked, range around, float *steps) {
+static int take_better_levels(span record, part *marked, range around, float *steps,
+                              workspace *work) {
   span stretch = part_of(record, around.first, around.end);
-  double *work = malloc(4 * stretch.count * sizeof *work + stretch.count), *steadied;
   levels found;
   size_t switches, i;
 
-  if (!work) return 0;
-  stretch.states = (unsigned char *)(work + 4 * stretch.count);
-  steadied = work + 3 * stretch.count;
-  found = mark_by_own_levels(stretch, work, steadied);
+  if (!make_room(work, stretch.count)) return 0;
+  stretch.states = work->states;
+  found = mark_by_own_levels(stretch, *work);
   switches = found.step == 0 ? 0 : count_switches(stretch, found.step);
 
   if (switches > marked->switches) {
     marked->switches = switches;
     for (i = marked->first; i < marked->end; i++) {
-      double offset = offset_of(steadied[i - around.first], found);
+      double offset = offset_of(work->steadied[i - around.first], found);
       record.states[i] = stretch.states[i - around.first];
       record.faults[i] = fabs(offset) > found.step ? SLIPPED : SOUND;
       steps[i] = (float)found.step;
     }
   }
 
-  free(work);
   return 1;
 }
 
 /* Where the switching starts or stops, a cycle may reach into a stretch that has no whole period,
  * and so shows its levels poorly or not at all. The nearer half of that stretch is marked again, by
  * the samples on both sides of the border. Returns 0 if memory runs out. */
-static int revisit_border(span record, part before, part after, float *steps) {
+static int revisit_border(span record, part before, part after, float *steps, workspace *work) {
   part *weaker = before.switches < after.switches ? &before : &after;
 
   if (before.switches == after.switches || weaker->switches >= 2) return 1;
   before.first = index_after(part_of(record, 0, before.end), before.first, MIN_STRETCH / 2);
   after.end = index_after(record, after.first, MIN_STRETCH / 2);
-  return take_better_levels(record, weaker, (range){before.first, after.end}, steps);
+  return take_better_levels(record, weaker, (range){before.first, after.end}, steps, work);
 }
 
 int mark_stretches(span record, float *steps) {
   size_t count = record.count;
   part before = {0, 0, 0}, next;
+  workspace work = {0};
+  int has_memory = 1;
 
   memset(record.states, UNKNOWN, count);
   memset(record.faults, SOUND, count);
-  for (; before.end < count; before = next) {
+  for (; has_memory && before.end < count; before = next) {
     next = (part){before.end, index_after(record, before.end, MIN_STRETCH), 0};
 
     /* The last stretch takes in whatever is too short to be one. */
@@ -151,9 +177,10 @@ int mark_stretches(span record, float *steps) {
       next.end = count;
     }
 
-    if (!take_better_levels(record, &next, (range){next.first, next.end}, steps)) return 0;
-    if (next.first > 0 && !revisit_border(record, before, next, steps)) return 0;
+    has_memory = take_better_levels(record, &next, (range){next.first, next.end}, steps, &work) &&
+                 (next.first == 0 || revisit_border(record, before, next, steps, &work));
   }
 
-  return 1;
+  free_workspace(work);
+  return has_memory;
 }

@@ -67,9 +67,8 @@ static void flatten_spikes(span stretch, double step, int64_t *flattened) {
   }
 }
 
-int remove_wander(span stretch, double *work, double *steadied, levels *found) {
+int remove_wander(span stretch, workspace work, levels *found) {
   size_t count = stretch.count, anchor_count, kept = 0, i;
-  double *anchored = work, *forward = work + count, *backward = work + 2 * count, *sorted = work;
   anchor anchors[MAX_WINDOWS];
   int64_t flattened[FEW_SAMPLES];
   levels at;
@@ -87,24 +86,26 @@ int remove_wander(span stretch, double *work, double *steadied, levels *found) {
   if (anchor_count == 0) return 0;
   at = anchors[0].found;
   at.step = usual_step(anchors, anchor_count);
-  place_anchors(anchors, anchor_count, at.step, stretch, anchored);
+  place_anchors(anchors, anchor_count, at.step, stretch, work.anchored);
 
   /* Each pass starts where the last one ended, so the first only finds where to start. */
-  follow(stretch, anchored, 0, &at, forward);
-  follow(stretch, anchored, 1, &at, backward);
-  follow(stretch, anchored, 0, &at, forward);
+  follow(stretch, work.anchored, 0, &at, work.forward);
+  follow(stretch, work.anchored, 1, &at, work.backward);
+  follow(stretch, work.anchored, 0, &at, work.forward);
 
   /* A pass lags behind the wander, and errs after each edge if the step is a little off. The two
    * directions do so in opposite ways, so their mean is true, unless one is a whole step out. */
   for (i = 0; i < count; i++) {
-    steadied[i] = NAN;
-    if (fabs(forward[i] - backward[i]) > MAX_PASS_SPREAD * at.step) continue;
-    steadied[i] = (double)stretch.potentials[i] - (forward[i] + backward[i]) / 2;
-    sorted[kept++] = steadied[i];
+    double forward = work.forward[i], backward = work.backward[i];
+
+    work.steadied[i] = NAN;
+    if (fabs(forward - backward) > MAX_PASS_SPREAD * at.step) continue;
+    work.steadied[i] = (double)stretch.potentials[i] - (forward + backward) / 2;
+    work.sorted[kept++] = work.steadied[i];
   }
 
-  sort_all(sorted, kept);
-  return settle_levels(sorted, kept, 0, MIN_CONTRAST, found);
+  sort_all(work.sorted, kept);
+  return settle_levels(work.sorted, kept, 0, MIN_CONTRAST, found);
 }
 
 void mark_steadied(span stretch, const double *steadied, levels at) {

@@ -215,10 +215,10 @@ static int try_cutting(span near, const slip_list *slips, int depth, long *score
   for (place = 0; is_marked && place <= slips->count; place++) {
     span piece = piece_of(near, slips, place);
     int64_t hold = 2 * MIN_HOLD;
-    double range = furthest_held(piece, OFF, hold) - furthest_held(piece, ON, hold);
+    double spread = furthest_held(piece, OFF, hold) - furthest_held(piece, ON, hold);
 
     /* A flat piece has no plain cycle. Skipping it saves time where real periods are tried. */
-    if (range >= MIN_PLAIN_STEP / 2) is_marked = mark_around_slips(piece, depth);
+    if (spread >= MIN_PLAIN_STEP / 2) is_marked = mark_around_slips(piece, depth);
   }
 
   if (is_marked) *score = score_cycles(near, slips);
