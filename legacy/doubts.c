@@ -15,6 +15,19 @@ static int is_long_ringing(span record, run before, run after) {
          record.times[after.first] - record.times[before.last + 1] > MAX_RINGING;
 }
 
+/* A run that begins where the levels do may be only the end of a slope. So the change from it is
+ * judged by the samples before it as well, though they have no marks. */
+static int is_reached_gradually(span record, run before, run next, const float *steps) {
+  int begins_levels = before.first > 0 && steps[before.first - 1] == 0;
+  change moved = {
+    .before = {begins_levels ? 0 : before.first, before.last + 1},
+    .after = {next.first, next.last + 1},
+    .to = next.state,
+  };
+
+  return is_gradual(record, moved, steps[next.first]);
+}
+
 /* A run that was reached gradually may well be the same period as the run before it. Where the two
  * were marked by different levels, that is the cause, and the later run only lacks an edge. */
 void unmark_doubtful_changes(span record, const float *steps) {
@@ -26,9 +39,7 @@ void unmark_doubtful_changes(span record, const float *steps) {
       memset(record.states + before.last + 1, UNKNOWN, next.first - before.last - 1);
     }
 
-    /* A run that begins where the levels do may be the end of a slope, so look further back. */
-    if (before.first > 0 && steps[before.first - 1] == 0) before.first = 0;
-    if (is_gradual_change(record, before, next, steps[next.first])) {
+    if (is_change(before, next) && is_reached_gradually(record, before, next, steps)) {
       int has_new_levels = steps[next.first] != steps[before.last];
       memset(record.states + next.first, UNKNOWN, has_new_levels ? 1 : next.last + 1 - next.first);
     }

@@ -22,39 +22,31 @@ static int is_beside_edge(size_t place, int64_t time, int reach) {
          (place < (size_t)(EDGE_SAMPLES * reach) && time <= MAX_EDGE_TIME * reach);
 }
 
-double change_between(span samples, run before, run after, int reach) {
+double size_of_change(span samples, change moved, enum reach reach) {
   const int64_t *times = samples.times;
-  size_t tail = 1, head = 1;
+  size_t last = moved.before.end - 1, first = moved.after.first, tail = 1, head = 1;
   double rise;
 
-  while (tail <= before.last - before.first &&
-         is_beside_edge(tail, times[before.last] - times[before.last - tail], reach)) {
+  while (tail <= last - moved.before.first &&
+         is_beside_edge(tail, times[last] - times[last - tail], reach)) {
     tail++;
   }
-  while (head <= after.last - after.first &&
-         is_beside_edge(head, times[after.first + head] - times[after.first], reach)) {
+  while (head < moved.after.end - first &&
+         is_beside_edge(head, times[first + head] - times[first], reach)) {
     head++;
   }
 
-  rise = median(samples.potentials + after.first, head) -
-         median(samples.potentials + before.last + 1 - tail, tail);
-  return after.state == OFF ? rise : -rise;
+  rise = median(samples.potentials + first, head) -
+         median(samples.potentials + last + 1 - tail, tail);
+  return moved.to == OFF ? rise : -rise;
 }
 
-int is_change(run before, run after) {
-  return before.state != UNKNOWN && after.state != UNKNOWN && before.state != after.state;
-}
+int is_gradual(span samples, change moved, double step) {
+  int64_t gap = samples.times[moved.after.first] - samples.times[moved.after.first - 1];
+  double share = gap > SLOW_GAP ? SLOW_EDGE_SHARE : MIN_EDGE_SHARE;
 
-int is_gradual_change(span samples, run before, run after, double step) {
-  double share = MIN_EDGE_SHARE;
-
-  if (!is_change(before, after)) return 0;
-  if (samples.times[after.first] - samples.times[after.first - 1] > SLOW_GAP) {
-    share = SLOW_EDGE_SHARE;
-  }
-
-  return change_between(samples, before, after, 1) <
-         share * fmax(step, change_between(samples, before, after, 4));
+  return size_of_change(samples, moved, BESIDE_EDGE) <
+         share * fmax(step, size_of_change(samples, moved, PAST_SPIKE));
 }
 
 double share_held(span samples, double step) {
@@ -62,7 +54,10 @@ double share_held(span samples, double step) {
   size_t held[] = {0, 0, 0}, at = 0;
 
   while (next_steady_run(samples.times, samples.states, &at, samples.count, &next)) {
-    if (is_gradual_change(samples, before, next, step)) return 0;
+    if (is_change(before, next) && is_gradual(samples, change_between(before, next), step)) {
+      return 0;
+    }
+
     held[next.state] += next.last - next.first;
     before = next;
   }
@@ -75,7 +70,7 @@ size_t count_switches(span samples, double step) {
   size_t count = 0, at = 0;
 
   while (next_steady_run(samples.times, samples.states, &at, samples.count, &next)) {
-    count += is_change(before, next) && !is_gradual_change(samples, before, next, step);
+    count += is_change(before, next) && !is_gradual(samples, change_between(before, next), step);
     before = next;
   }
 

@@ -24,21 +24,35 @@ typedef struct {
   enum state state;
 } run;
 
+/* A move to the state `to`, with the samples that may show the potential on each side of it. */
+typedef struct {
+  range before, after;
+  enum state to;
+} change;
+
+/* How far a change is measured on each side, as a multiple of what is beside an edge. */
+enum reach { BESIDE_EDGE = 1, PAST_SPIKE = 4 };
+
+static inline int is_change(run before, run after) {
+  return before.state != UNKNOWN && after.state != UNKNOWN && before.state != after.state;
+}
+
+static inline change change_between(run before, run after) {
+  return (change){{before.first, before.last + 1}, {after.first, after.last + 1}, after.state};
+}
+
 /* Finds the next run that holds for MIN_HOLD, and so has two samples or more, and moves `at` past
  * it. An unknown run counts however short it is, so that no cycle spans one. Returns 0 if there is
  * none. */
 int next_steady_run(const int64_t *times, const unsigned char *states, size_t *at,
                     size_t end, run *found);
 
-/* How far the potential moves toward the new level, from the end of one run to the start of the
- * next. A `reach` above 1 looks that many times as far into both. */
-double change_between(span samples, run before, run after, int reach);
+/* How far the potential moves toward the new level. */
+double size_of_change(span samples, change moved, enum reach reach);
 
-int is_change(run before, run after);
-
-/* Whether two runs differ in state with no switch between them. A switch makes much of its step at
- * once, and then stops. Wander makes little of it, or else goes on at the same pace. */
-int is_gradual_change(span samples, run before, run after, double step);
+/* Whether a change is no switch. A switch makes much of its step at once, and then stops. Wander
+ * makes little of it, or else goes on at the same pace. */
+int is_gradual(span samples, change moved, double step);
 
 /* The share of a marked span that is spent at its rarer level, or 0 if any change is gradual. */
 double share_held(span samples, double step);

@@ -107,17 +107,18 @@ static double furthest_held(span samples, enum state side, int64_t hold) {
 }
 
 /* How much of a change comes at once, and outlasts any spike. */
-static double lasting_change(span samples, run before, run after) {
-  return fmin(change_between(samples, before, after, 1), change_between(samples, before, after, 4));
+static double lasting_size(span samples, change moved) {
+  return fmin(size_of_change(samples, moved, BESIDE_EDGE),
+              size_of_change(samples, moved, PAST_SPIKE));
 }
 
-/* How far the potential jumps as a slip begins or ends, whichever is more. */
-static double jump_of(span near, run slip) {
-  enum state other = slip.state == ON ? OFF : ON;
-  run before = {0, slip.first - 1, other}, after = {slip.last + 1, near.count - 1, other};
+/* How far the potential jumps as a slip to one state's side begins or ends, whichever is more. */
+static double jump_of(span near, range slip, enum state side) {
+  change out = {{0, slip.first}, slip, side};
+  change back = {slip, {slip.end, near.count}, side == ON ? OFF : ON};
 
-  return fmax(slip.first == 0 ? 0 : lasting_change(near, before, slip),
-              after.first == near.count ? 0 : lasting_change(near, slip, after));
+  return fmax(slip.first == 0 ? 0 : lasting_size(near, out),
+              slip.end == near.count ? 0 : lasting_size(near, back));
 }
 
 /* Whether three slips or more inside a span come as evenly as switches do, and as often. */
@@ -152,7 +153,7 @@ static int list_slips(span near, double base, double furthest, int64_t hold, sli
     if (slips->count == MAX_SLIPS || near.times[end - 1] - near.times[first] > MAX_SLIP) return 0;
     inside_count += first > 0 && end < near.count;
     slips->items[slips->count++] = (range){first, end};
-    slips->least_jump = fmin(slips->least_jump, jump_of(near, (run){first, end - 1, side}));
+    slips->least_jump = fmin(slips->least_jump, jump_of(near, (range){first, end}, side));
     slipped += end - first;
   }
 
@@ -172,7 +173,8 @@ static int is_plain_on_period(span piece, run on) {
 }
 
 static enum score score_cycle(span piece, run on, run off, run next, double least_jump) {
-  double step = fmin(change_between(piece, on, off, 4), change_between(piece, off, next, 4));
+  double step = fmin(size_of_change(piece, change_between(on, off), PAST_SPIKE),
+                     size_of_change(piece, change_between(off, next), PAST_SPIKE));
 
   if (step < MIN_PLAIN_STEP || step > MAX_PLAIN_SHARE * least_jump) return DOUBTFUL;
   if (piece.times[next.first] - piece.times[off.first] < MIN_PLAIN_PERIOD) return DOUBTFUL;
