@@ -6,7 +6,12 @@
 #include <stdint.h>
 
 enum state { UNKNOWN, ON, OFF };
-enum fault { SOUND, KICK, SLIPPED };
+
+enum fault {
+  SOUND,
+  KICK,   /* part of the next period's spike, and so never read */
+  OUTLIER /* over a step beyond the two levels, with the wander taken away */
+};
 
 /* Consecutive samples of a record, with their marks. */
 typedef struct {

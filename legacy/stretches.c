@@ -141,7 +141,7 @@ static int take_better_levels(span record, part *marked, range around, float *st
     for (i = marked->first; i < marked->end; i++) {
       double offset = offset_of(work->steadied[i - around.first], found);
       record.states[i] = stretch.states[i - around.first];
-      record.faults[i] = fabs(offset) > found.step ? SLIPPED : SOUND;
+      record.faults[i] = fabs(offset) > found.step ? OUTLIER : SOUND;
       steps[i] = (float)found.step;
     }
   }

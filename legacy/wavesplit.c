@@ -361,8 +361,8 @@ int ws_next_cycle(const ws_waveform *waveform, size_t from, size_t end, int64_t 
       cycle->off_edge = off.first;
       cycle->off = off_reading(waveform, &off, off_delay);
       cycle->next_edge = next.first;
-      cycle->on_slipped = waveform->faults[cycle->on] == SLIPPED;
-      cycle->off_slipped = waveform->faults[cycle->off] == SLIPPED;
+      cycle->on_is_outlier = waveform->faults[cycle->on] == OUTLIER;
+      cycle->off_is_outlier = waveform->faults[cycle->off] == OUTLIER;
       return 1;
     } else {
       on = next;

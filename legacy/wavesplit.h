@@ -10,14 +10,18 @@
 
 typedef struct ws_waveform ws_waveform;
 
-/* Sample indices, in rising order. An edge is the first sample that holds at the new level. */
+/* Sample indices, in rising order. An edge is the first sample that holds at the new level.
+ *
+ * `start` begins the last unbroken part of the on period, and counts as its edge. It is the
+ * switch-on edge, unless the record starts later than that, or the period has a glitch, a slip or
+ * fast wander in it. It is then the record's first sample, or the first one after that break. */
 typedef struct {
-  size_t start; /* the switch-on edge, or the first sample if the edge came before it */
+  size_t start;
   size_t on;
   size_t off_edge;
   size_t off;
   size_t next_edge;
-  int on_slipped, off_slipped; /* whether that reading is over a step beyond the two levels */
+  int on_is_outlier, off_is_outlier; /* whether that reading is over a step beyond the two levels */
 } ws_cycle;
 
 /* Keeps no pointer to either array. Returns NULL if memory runs out. */

@@ -157,10 +157,12 @@ spec fn is_fair(
     and not (settings.off_period is some(setting)
       and (is_mistimed(record, cycle, setting) or may_be_in_spike(record, cycle, setting, window)))
   is_large = is_timely and not (settings.min_step is some(least) and step < 2 * least.units)
-  off_is_sound =
-    is_large and not cycle.off_slipped and not strays(record[cycle.off], off_period, step, window)
-  are_sound =
-    off_is_sound and not cycle.on_slipped and not strays(record[cycle.on], on_period, step, window)
+  off_is_sound = is_large
+    and not cycle.off_is_outlier
+    and not strays(record[cycle.off], off_period, step, window)
+  are_sound = off_is_sound
+    and not cycle.on_is_outlier
+    and not strays(record[cycle.on], on_period, step, window)
   are_placed = are_sound
     and not (settings.mains is some(mains)
       and not (has_witnesses(logged, on_period, record[cycle.on].time, window, mains)
@@ -242,9 +244,9 @@ fn judge(logged: [Sample], record: [Sample], cycle: Cycle, settings: Settings) -
     return :step_too_small
   }
 
-  // A long slip is its own level, so only the routine's levels can show it.
-  if cycle.off_slipped or is_wild(off, off_period, step, spike_window) { return :off_wild }
-  if cycle.on_slipped or is_wild(on, on_period, step, spike_window) { return :on_wild }
+  // A long run of outliers is its own level, so only the routine's levels can show it.
+  if cycle.off_is_outlier or is_wild(off, off_period, step, spike_window) { return :off_wild }
+  if cycle.on_is_outlier or is_wild(on, on_period, step, spike_window) { return :on_wild }
 
   // This comes last, so that it changes no other reason.
   if settings.mains is some(mains) {

@@ -28,8 +28,8 @@ static CycleOrNone splitter_Waveform_next_cycle(Waveform *self, int64_t from, in
     .off_edge = found.off_edge,
     .off = found.off,
     .next_edge = found.next_edge,
-    .on_slipped = found.on_slipped,
-    .off_slipped = found.off_slipped,
+    .on_is_outlier = found.on_is_outlier,
+    .off_is_outlier = found.off_is_outlier,
   };
   return (CycleOrNone){.is_some = true, .value = cycle};
 }

@@ -4,14 +4,18 @@ import ./edge_check { is_borne_out, shows_switches }
 import ./samples { Sample, times_rise }
 
 // Indices into a record. An edge is the first sample that holds at the new level.
+//
+// `start` begins the last unbroken part of the on period, and counts as its edge. It's the
+// switch-on edge, unless the record starts later than that, or the period has a glitch, a slip or
+// fast wander in it. It's then the record's first sample, or the first one after that break.
 pub data Cycle {
-  start: Int,  // the switch-on edge, or the record's first sample if the edge came before it
+  start: Int,
   on: Int,
   off_edge: Int,
   off: Int,
   next_edge: Int,
-  on_slipped: Bool = false,  // whether that reading is over a step beyond the routine's two levels
-  off_slipped: Bool = false,
+  on_is_outlier: Bool = false,  // whether that reading is over a step beyond the two levels
+  off_is_outlier: Bool = false,
 }
 
 // Whether the indices are all in `from..end`, with each reading between its own two edges.
