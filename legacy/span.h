@@ -9,8 +9,9 @@ enum state { UNKNOWN, ON, OFF };
 
 enum fault {
   SOUND,
-  KICK,   /* part of the next period's spike, and so never read */
-  OUTLIER /* over a step beyond the two levels, with the wander taken away */
+  KICK,    /* part of the next period's spike, and so never read */
+  OUTLIER, /* over a step beyond the two levels, with the wander taken away */
+  SLIP     /* cut out, and so in no cycle */
 };
 
 /* Consecutive samples of a record, with their marks. */

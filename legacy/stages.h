@@ -22,4 +22,8 @@ void mark_kicks(span record, const float *steps);
  * returns 0 if memory runs out. */
 int mark_uncut(span record);
 
+/* 5. slips.c cuts out each slip that hides a cycle of a marked record, and runs mark_uncut again on
+ * the pieces that are left. Returns 0 if memory runs out. */
+int cut_out_slips(span record);
+
 #endif

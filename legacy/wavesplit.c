@@ -20,13 +20,8 @@
 #include <stdlib.h>
 #include <string.h>
 
-#include "cuts.h"
 #include "runs.h"
 #include "stages.h"
-
-/* A record is searched this many microseconds at a time, along with as much again on each side. */
-#define SLIP_REACH 60000000
-#define MAX_CUT_DEPTH 8
 
 struct ws_waveform {
   size_t count;
@@ -54,90 +49,19 @@ int mark_uncut(span record) {
   return has_memory;
 }
 
-static int mark_around_slips(span record, int depth);
-
-/* Writes the score that a span would have if it were cut at these slips. Leaves its marks as they
- * are, and returns 0 if memory runs out. */
-static int try_cutting(span near, const cut *slips, int depth, long *score) {
-  size_t place;
-  int is_marked = 1;
-
-  near.states = calloc(2, near.count);
-  if (!near.states) return 0;
-  near.faults = near.states + near.count;
-  for (place = 0; is_marked && place <= slips->count; place++) {
-    span piece = piece_of(near, slips, place);
-
-    /* A flat piece has no plain cycle. Skipping it saves time where real periods are tried. */
-    if (!is_flat(piece)) is_marked = mark_around_slips(piece, depth);
-  }
-
-  if (is_marked) *score = score_cycles(near, slips);
-  free(near.states);
-  return is_marked;
-}
-
-/* Lists the slips that hide the most cycles of a marked span, or none if no cycle is hidden.
- * Returns 0 if memory runs out. */
-static int find_hiding_slips(span near, int depth, cut *found) {
-  cut cuts[MAX_CUTS];
-  size_t count = propose_cuts(near, cuts), i;
-  long best = 0, score;
-
-  found->count = 0;
-  for (i = 0; i < count; i++) {
-    /* A slip to another potential may hide the same cycles, so a trial may cut once more. */
-    if (!try_cutting(near, &cuts[i], depth > 1 && !cuts[i].is_brief, &score)) return 0;
-    if (covers_cost(score, &cuts[i]) && score > best && score > score_cycles(near, &cuts[i])) {
-      best = score;
-      *found = cuts[i];
-    }
-  }
-
-  return 1;
-}
-
-/* Marks a record, but leaves each slip that hides a cycle unknown. The pieces between those are
- * marked as records of their own, and may be cut in turn, `depth` times in all. Returns 0 if memory
- * runs out. */
-static int mark_around_slips(span record, int depth) {
-  size_t done = 0, first, end, i;
-
-  if (record.count == 0) return 1;
-  if (!mark_uncut(record)) return 0;
-  for (first = 0; depth > 0 && first < record.count; first = end) {
-    size_t from = index_before(record.times, done, first, SLIP_REACH);
-    span near;
-    cut slips;
-
-    end = index_after(record, first, SLIP_REACH);
-    near = part_of(record, from, index_after(record, end - 1, SLIP_REACH));
-    if (!find_hiding_slips(near, depth, &slips)) return 0;
-    for (i = 0; i < slips.count; i++) {
-      size_t slip = from + slips.slips[i].first;
-      if (!mark_around_slips(part_of(record, done, slip), depth - 1)) return 0;
-      done = from + slips.slips[i].end;
-      memset(record.states + slip, UNKNOWN, done - slip);
-
-      /* The marks near here are out of date, so any slip there is left to the next piece. */
-      end = index_after(record, done, 2 * SLIP_REACH);
-    }
-  }
-
-  return done == 0 || mark_around_slips(part_of(record, done, record.count), depth - 1);
-}
-
 ws_waveform *ws_open(const int64_t *times, const int64_t *potentials, size_t count) {
   ws_waveform *waveform = calloc(1, sizeof *waveform);
+  span record;
+
   if (!waveform || count == 0) return waveform;
 
   waveform->count = count;
   waveform->times = malloc(count * sizeof *times);
   waveform->states = malloc(count);
   waveform->faults = malloc(count);
-  if (!waveform->times || !waveform->states || !waveform->faults ||
-      !mark_around_slips((span){count, times, potentials, waveform->states, waveform->faults},
-                         MAX_CUT_DEPTH)) {
+  record = (span){count, times, potentials, waveform->states, waveform->faults};
+  if (!waveform->times || !waveform->states || !waveform->faults || !mark_uncut(record) ||
+      !cut_out_slips(record)) {
     ws_close(waveform);
     return NULL;
   }
