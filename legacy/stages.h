@@ -3,6 +3,7 @@
 #define STAGES_H
 
 #include "span.h"
+#include "wavesplit.h"
 
 /* 1. partway.c copies the potentials, but where a slow log has one partway through an edge, writes
  * the nearer of its neighbors in its place. */
@@ -25,5 +26,9 @@ int mark_uncut(span record);
 /* 5. slips.c cuts out each slip that hides a cycle of a marked record, and runs mark_uncut again on
  * the pieces that are left. Returns 0 if memory runs out. */
 int cut_out_slips(span record);
+
+/* 6. cycles.c reads one cycle off the finished marks, as ws_next_cycle describes. */
+int read_cycle(const int64_t *times, const unsigned char *states, const unsigned char *faults,
+               size_t from, size_t end, int64_t off_delay, ws_cycle *cycle);
 
 #endif

@@ -1,8 +1,8 @@
 // The C side of splitter.stet, which passes each call on to the older routine.
 // files: legacy
-// cc: -Ilegacy legacy/anchors.c legacy/cuts.c legacy/doubts.c legacy/kicks.c legacy/levels.c
-// cc: legacy/partway.c legacy/runs.c legacy/slips.c legacy/span.c legacy/stretches.c
-// cc: legacy/wander.c legacy/wavesplit.c -lm
+// cc: -Ilegacy legacy/anchors.c legacy/cuts.c legacy/cycles.c legacy/doubts.c legacy/kicks.c
+// cc: legacy/levels.c legacy/partway.c legacy/runs.c legacy/slips.c legacy/span.c
+// cc: legacy/stretches.c legacy/wander.c legacy/wavesplit.c -lm
 #include <stdio.h>
 #include <stdlib.h>
 #include "stet.h"
