@@ -1,8 +1,14 @@
 #include "span.h"
 
 size_t index_after(span samples, size_t first, int64_t time) {
-  size_t end = first;
-  while (end < samples.count && samples.times[end] - samples.times[first] < time) end++;
+  size_t low = first, end = samples.count;
+
+  while (low < end) {
+    size_t middle = (low + end) / 2;
+    if (samples.times[middle] - samples.times[first] < time) low = middle + 1;
+    else end = middle;
+  }
+
   return end;
 }
 

@@ -9,8 +9,8 @@
  * the nearer of its neighbors in its place. */
 void sharpen_edges(span record, int64_t *sharpened);
 
-/* 2. stretches.c marks each sample as on, off or unknown. Where it finds two levels, it writes their
- * step in `steps`, which has to start as zeros. Returns 0 if memory runs out. */
+/* 2. stretches.c marks each sample as on, off or unknown. Where it finds two levels, it writes
+ * their step in `steps`, which has to start as zeros. Returns 0 if memory runs out. */
 int mark_stretches(span record, float *steps);
 
 /* 3. doubts.c leaves only those changes of state that are one switch at a known time. */
