@@ -1,6 +1,7 @@
 // Reads the values of --keep, and carries them out.
 
 import unicode
+import ./keep_rules { can_be_kept, follows_from, is_barred }
 import ./station { Station }
 
 // `value` is what the user typed.
@@ -30,7 +31,7 @@ pub fn parse(value: Str) -> Request {
 spec fn is_possible(stations: [Station], request: Request) -> Bool {
   stations.first_where(found => found.name == request.station) is some(station)
     and 1 <= request.number <= station.cycles.size
-    and not station.cycles[request.number - 1].is_barred()
+    and not is_barred(station.cycles[request.number - 1])
 }
 
 spec fn is_named(requests: [Request], name: Str, number: Int) -> Bool {
@@ -44,7 +45,7 @@ fn obstacle(stations: [Station], request: Request) -> Problem? {
   station = stations.first_where(found => found.name == request.station) else return :no_station
   if not (1 <= request.number <= station.cycles.size) { return :no_cycle }
   cycle = station.cycles[request.number - 1]
-  if cycle.is_accepted() or cycle.can_be_kept() { return none }
+  if cycle.is_accepted() or can_be_kept(cycle) { return none }
   if cycle.verdict is :off_in_spike { :off_in_spike } else { :may_be_mixed }
 }
 
@@ -62,9 +63,10 @@ pub fn apply(take stations: List<Station>, requests: [Request]) -> List<Station>
   claim if succeeds {
     result.size == (old stations).size and every at, station in old stations {
       result[at].has_same_log(station) and every i, cycle in station.cycles {
-        result[at].cycles[i].follows_from(
+        follows_from(
+          result[at].cycles[i],
           cycle,
-          is_named(requests, station.name, i + 1) and not cycle.is_barred(),
+          is_named(requests, station.name, i + 1) and not is_barred(cycle),
         )
       }
     }

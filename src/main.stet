@@ -8,11 +8,11 @@ import io
 import system
 import ./keep
 import ./mains { Mains }
-import ./measurements { Settings }
 import ./report
 import ./samples { Millivolts }
 import ./station { Station }
 import ./survey_log
+import ./survey_settings
 
 // A log that can't be read in full gives no report.
 claim before io.with_stdout(_) {
@@ -64,7 +64,7 @@ spec fn reject_spikes(stations: [Station], window: Duration) -> Bool {
 }
 
 // Reads standard input if there's no file.
-fn read_stations(file: cli.File?, settings: Settings) -> List<Station> {
+fn read_stations(file: cli.File?, settings: survey_settings.Settings) -> List<Station> {
   // The whole input is parsed, and each station in it is assessed once, from its own samples.
   claim before survey_log.parse(text) {
     last io.Reader.read_all returned bytes and text.bytes == bytes
@@ -130,7 +130,7 @@ fn run(options: Options) {
       and io.printed() == report.format(stations, window, options.mains).bytes
   }
 
-  settings = Settings {
+  settings = survey_settings.Settings {
     spike_window: options.spike_window,
     off_delay: options.off_delay,
     off_period: options.off_period,

@@ -7,21 +7,7 @@ import ./mains {
 }
 import ./samples { Millivolts, Sample, times_rise }
 import ./splitter { Cycle, are_apart, find_cycles }
-
-pub data Settings {
-  spike_window: Duration,        // how long after an edge the samples are worthless
-  off_delay: Duration,           // how long after its edge the routine aims to take an off reading
-  off_period: Duration? = none,  // how long the interrupter is set to stay off
-  min_step: Millivolts? = none,  // the least step that a real cycle has
-  mains: Mains? = none,          // the frequency of the hum to smooth away
-}
-
-// The spike window that's used. A smoothed reading reaches back in time, so it has to wait longer.
-pub fn Settings.window(self) -> Duration {
-  claim result == @spike_window + (if @mains is none { 0ms } else { 25ms })
-
-  if @mains is none { @spike_window } else { @spike_window + lag }
-}
+import ./survey_settings
 
 // The delay counts from the edge's sample, and not from the switch itself.
 pub data Reading { potential: Millivolts, delay: Duration }
@@ -50,25 +36,6 @@ pub data Measurement {
 
 // A kept cycle counts as accepted.
 pub fn Measurement.is_accepted(self) -> Bool { @verdict is :accepted | :kept }
-
-// Whether the cycle is rejected, and that may be overruled.
-pub fn Measurement.can_be_kept(self) -> Bool {
-  not @is_accepted() and @verdict is not :off_in_spike and not @may_be_mixed
-}
-
-// Whether this is `judged`, with nothing changed but that it's kept if it was rejected and named.
-pub spec fn Measurement.follows_from(self, judged: Measurement, is_named: Bool) -> Bool {
-  if is_named and judged.verdict is not :accepted {
-    self == Measurement { ..judged, verdict: :kept }
-  } else {
-    self == judged
-  }
-}
-
-// Whether the cycle may never enter an average, even by hand.
-pub spec fn Measurement.is_barred(self) -> Bool {
-  @verdict is :off_in_spike or (@may_be_mixed and @verdict is not :accepted | :kept)
-}
 
 fn reading(sample: Sample, edge: Sample) -> Reading {
   Reading { potential: sample.potential, delay: sample.time - edge.time }
@@ -134,7 +101,7 @@ spec fn is_fair(
   logged: [Sample],
   record: [Sample],
   cycle: Cycle,
-  settings: Settings,
+  settings: survey_settings.Settings,
 ) -> Bool {
   if not cycle.lies_in(0, record.size) { return false }
   window = settings.window()
@@ -190,7 +157,7 @@ spec fn is_unmixed(
   edge: Sample,
   taken: Sample,
   next_edge: Sample,
-  settings: Settings,
+  settings: survey_settings.Settings,
 ) -> Bool {
   mains = settings.mains else return true
   every at, sample in logged {
@@ -200,14 +167,24 @@ spec fn is_unmixed(
   }
 }
 
-spec fn are_unmixed(logged: [Sample], record: [Sample], cycle: Cycle, settings: Settings) -> Bool {
+spec fn are_unmixed(
+  logged: [Sample],
+  record: [Sample],
+  cycle: Cycle,
+  settings: survey_settings.Settings,
+) -> Bool {
   if not cycle.lies_in(0, record.size) { return false }
   off_edge = record[cycle.off_edge]
   is_unmixed(logged, record[cycle.start], record[cycle.on], off_edge, settings)
     and is_unmixed(logged, off_edge, record[cycle.off], record[cycle.next_edge], settings)
 }
 
-fn judge(logged: [Sample], record: [Sample], cycle: Cycle, settings: Settings) -> Verdict {
+fn judge(
+  logged: [Sample],
+  record: [Sample],
+  cycle: Cycle,
+  settings: survey_settings.Settings,
+) -> Verdict {
   proved require times_rise(logged)
   require cycle.lies_in(0, record.size)
   claim is_fair(result, logged, record, cycle, settings)
@@ -265,7 +242,7 @@ fn is_surely_unmixed(
   period: [Sample],
   taken: Sample,
   next_edge: Sample,
-  settings: Settings,
+  settings: survey_settings.Settings,
 ) -> Bool {
   proved require times_rise(logged), times_rise(period)
   require not period.is_empty()
@@ -283,7 +260,12 @@ fn is_surely_unmixed(
 }
 
 // A verdict can't say this, since it only gives the first reason that applies.
-fn may_be_mixed(logged: [Sample], record: [Sample], cycle: Cycle, settings: Settings) -> Bool {
+fn may_be_mixed(
+  logged: [Sample],
+  record: [Sample],
+  cycle: Cycle,
+  settings: survey_settings.Settings,
+) -> Bool {
   proved require times_rise(logged), times_rise(record)
   require cycle.lies_in(0, record.size)
   claim if result {
@@ -299,7 +281,12 @@ fn may_be_mixed(logged: [Sample], record: [Sample], cycle: Cycle, settings: Sett
     or not is_surely_unmixed(logged, off_period, off, record[cycle.next_edge], settings)
 }
 
-fn measure(logged: [Sample], record: [Sample], cycle: Cycle, settings: Settings) -> Measurement {
+fn measure(
+  logged: [Sample],
+  record: [Sample],
+  cycle: Cycle,
+  settings: survey_settings.Settings,
+) -> Measurement {
   proved require times_rise(logged), times_rise(record)
   require cycle.lies_in(0, record.size)
 
@@ -323,7 +310,7 @@ spec fn describes(
   logged: [Sample],
   record: [Sample],
   cycle: Cycle,
-  settings: Settings,
+  settings: survey_settings.Settings,
 ) -> Bool {
   if not cycle.lies_in(0, record.size) { return false }
   on_delay = record[cycle.on].time - record[cycle.start].time
@@ -375,7 +362,11 @@ pub spec fn Measurement.is_judged_by(self, window: Duration) -> Bool {
 }
 
 // The cycles come from `record`, which is either `logged` itself or its smoothed samples.
-fn measure_cycles(logged: [Sample], record: [Sample], settings: Settings) -> List<Measurement> {
+fn measure_cycles(
+  logged: [Sample],
+  record: [Sample],
+  settings: survey_settings.Settings,
+) -> List<Measurement> {
   proved require times_rise(logged), times_rise(record)
 
   // Each cycle that the routine found in this record is measured once, in order.
@@ -410,7 +401,7 @@ fn measure_cycles(logged: [Sample], record: [Sample], settings: Settings) -> Lis
   found.map(cycle => measure(logged, record, cycle, settings))
 }
 
-pub fn measure_record(logged: [Sample], settings: Settings) -> List<Measurement> {
+pub fn measure_record(logged: [Sample], settings: survey_settings.Settings) -> List<Measurement> {
   proved require times_rise(logged)
 
   // Everything comes from the smoothed potentials if there's a frequency, and else from the log.

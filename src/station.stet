@@ -1,8 +1,10 @@
 // Works out all that the report says about one test station.
 
-import ./measurements { Measurement, Settings, measure_record }
+import ./keep_rules { can_be_kept, follows_from, is_barred }
+import ./measurements { Measurement, measure_record }
 import ./samples { Sample, times_rise }
 import ./summary { Summary, summarize }
+import ./survey_settings
 
 // A gap this short can't hide a period, since the routine needs a level to hold for as long.
 const harmless_gap = 50ms
@@ -84,7 +86,7 @@ fn split_at_pauses(samples: [Sample]) -> List<[Sample]> {
   records
 }
 
-pub fn Station.new(name: Str, samples: [Sample], settings: Settings) -> Station {
+pub fn Station.new(name: Str, samples: [Sample], settings: survey_settings.Settings) -> Station {
   proved require times_rise(samples)
 
   claim result.name == name and result.sample_count == samples.size
@@ -132,12 +134,12 @@ pub spec fn Station.has_same_log(self, other: Station) -> Bool {
 pub fn Station.with_kept(self, numbers: [Int]) -> Station {
   claim result.has_same_log(self)
   claim every i, cycle in @cycles {
-    result.cycles[i].follows_from(cycle, numbers.has(i + 1) and not cycle.is_barred())
+    follows_from(result.cycles[i], cycle, numbers.has(i + 1) and not is_barred(cycle))
   }
 
   var cycles = List<Measurement>()
   for i, cycle in @cycles {
-    is_kept = cycle.can_be_kept() and numbers.has(i + 1)
+    is_kept = can_be_kept(cycle) and numbers.has(i + 1)
     cycles.push(Measurement { ..cycle, verdict: if is_kept { :kept } else { cycle.verdict } })
   }
 
