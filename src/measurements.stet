@@ -17,12 +17,13 @@ pub type Verdict =
   | kept  // rejected, but then kept by hand
   | off_in_spike
   | on_in_spike
-  | too_far_apart
+  | gap_at_reading
   | period_too_short
   | wrong_off_period(length: Duration)
   | step_too_small
   | off_wild
   | on_wild
+  | gap_beside_edge
 
 pub data Measurement {
   off_edge_time: Duration,
@@ -138,13 +139,14 @@ spec fn is_fair(
   match verdict {
     :off_in_spike => not off_is_clear
     :on_in_spike => off_is_clear and not are_clear
-    :too_far_apart => (are_clear and not are_dense) or (are_sound and not are_placed)
+    :gap_at_reading => are_clear and not are_dense
     :period_too_short => are_dense and not are_early
     :wrong_off_period(length) =>
       are_early and not is_timely and length == record[cycle.next_edge].time - off_period[0].time
     :step_too_small => is_timely and not is_large
     :off_wild => is_large and not off_is_sound
     :on_wild => off_is_sound and not are_sound
+    :gap_beside_edge => are_sound and not are_placed
     :accepted => are_placed
     :kept => false
   }
@@ -199,7 +201,7 @@ fn judge(
 
   if settings.mains is some(mains) {
     if has_long_gap(logged, on.time, mains) or has_long_gap(logged, off.time, mains) {
-      return :too_far_apart
+      return :gap_at_reading
     }
 
     // The switch that ends a period may have come this long before its edge.
@@ -229,7 +231,7 @@ fn judge(
   if settings.mains is some(mains) {
     if not is_vouched_for(logged, on_period, on.time, spike_window, mains)
         or not is_vouched_for(logged, off_period, off.time, spike_window, mains) {
-      return :too_far_apart
+      return :gap_beside_edge
     }
   }
 

@@ -136,17 +136,17 @@ test "a gap counts if it's over 5 ms, and does more than touch the off reading's
   // The period is from 690 to 710 ms.
   (from, to, verdict) = each(
     (684, 690, Verdict.accepted),
-    (685, 691, Verdict.too_far_apart),
+    (685, 691, Verdict.gap_at_reading),
     (695, 700, Verdict.accepted),
-    (704, 710, Verdict.too_far_apart),
+    (704, 710, Verdict.gap_at_reading),
     (710, 716, Verdict.accepted),
   )
 
   expect smoothed_verdict(with_gap(quick([500, 400, 100]), from, to)) == verdict
 }
 
-test "so does one in the on reading's" {
-  expect smoothed_verdict(with_gap(quick([500, 400, 100]), 375, 381)) == :too_far_apart
+test "a long gap in the on reading's mains period rejects the cycle" {
+  expect smoothed_verdict(with_gap(quick([500, 400, 100]), 375, 381)) == :gap_at_reading
 }
 
 test "either reading has to be over 25 ms before the edge that ends its period" {
@@ -159,7 +159,7 @@ test "either reading has to be over 25 ms before the edge that ends its period" 
 test "the reasons that come with --mains follow the spike window, and are ahead of the others" {
   record = quick([500, 80, 100])
   expect smoothed_verdict(record, 0ms, 1s) == :period_too_short
-  expect smoothed_verdict(with_gap(record, 375, 381), 0ms, 1s) == :too_far_apart
+  expect smoothed_verdict(with_gap(record, 375, 381), 0ms, 1s) == :gap_at_reading
   expect smoothed_verdict(with_gap(record, 375, 381), 100ms, 1s) == :off_in_spike
 }
 
@@ -191,7 +191,11 @@ test "a gap behind a reading only mixes it if the gap starts inside the spike wi
   record = with_gap(quick([200, 400, 100]), edge + window + late_by, gap_ends)
   settings = survey_settings.Settings { spike_window: window * 1ms, off_delay: 150ms, mains: 50 }
   [cycle] = measure_record(record, settings) else panic("the record has one cycle")
-  expect cycle.verdict == :too_far_apart and cycle.may_be_mixed == (late_by == 0)
+  expect cycle.verdict == :gap_at_reading and cycle.may_be_mixed == (late_by == 0)
+}
+
+test "a gap beside an edge has a verdict of its own, if no other reason applies" {
+  expect smoothed_verdict(with_gap(quick([500, 400, 100]), 502, 508), 170ms) == :gap_beside_edge
 }
 
 test "a gap beside an edge may mix a reading, though the cycle is listed for another reason" {

@@ -76,7 +76,7 @@ spec fn shows_rejection(row: [Text], name: Str, index: Int, cycle: Measurement) 
       :accepted | :kept => false
       :off_in_spike => row[3] == "off sample {milliseconds(cycle.off.delay)} ms after its edge"
       :on_in_spike => row[3] == "on sample {milliseconds(cycle.on.delay)} ms into its period"
-      :too_far_apart => row[3] == "samples too far apart"
+      :gap_at_reading | :gap_beside_edge => row[3] == "samples too far apart"
       :period_too_short => row[3] == "period too short"
       :wrong_off_period(length) => row[3] == "off period of {milliseconds(length)} ms"
       :step_too_small => row[3] == "step too small"
@@ -110,7 +110,7 @@ fn rejected_rows(station: Station) -> List<Row> {
       :accepted | :kept => continue
       :off_in_spike => "off sample {milliseconds(cycle.off.delay)} ms after its edge"
       :on_in_spike => "on sample {milliseconds(cycle.on.delay)} ms into its period"
-      :too_far_apart => "samples too far apart"
+      :gap_at_reading | :gap_beside_edge => "samples too far apart"
       :period_too_short => "period too short"
       :wrong_off_period(length) => "off period of {milliseconds(length)} ms"
       :step_too_small => "step too small"
