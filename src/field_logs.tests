@@ -5,7 +5,7 @@ import random
 import ./samples { Millivolts, Sample }
 import ./splitter { Cycle, find_cycles }
 import ./station { Station }
-import ./survey_settings
+import ./survey_settings { Settings }
 
 // A logger and an interrupter. The periods are in samples.
 table Rig        | gap: Duration | on: Size | off: Size {
@@ -225,8 +225,7 @@ test "a station that was logged without a pause has every cycle, however uneven 
   }
 
   record = clean.record(no_wander)
-  station =
-    Station("TS-1", record, survey_settings.Settings { spike_window: 200ms, off_delay: 400ms })
+  station = Station("TS-1", record, Settings { spike_window: 200ms, off_delay: 400ms })
   expect station.cycles.map(cycle => cycle.off_edge_time)
     == clean.switches().map(((_, off_edge, _)) => record[off_edge].time)
   expect station.record_count == 1

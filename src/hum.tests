@@ -6,7 +6,7 @@ import ./keep_rules { can_be_kept }
 import ./mains { Mains, smooth }
 import ./measurements { Measurement, measure_record }
 import ./samples { Millivolts, Sample }
-import ./survey_settings
+import ./survey_settings { Settings }
 
 type Length = Int where 60 <= it <= 700  // of a period, in milliseconds
 type Schedule = List<(Length, Length)> where it.size <= 3
@@ -69,8 +69,7 @@ test "hum of up to twenty steps neither hides nor makes a cycle, and under a tho
   times = List.filled_by((switches[switches.size - 1] + 200ms) / gap, i => i * gap)
   record = with_hum(interrupted(switches, times, step, spike, 10ms), mains, hum, phase)
 
-  cycles =
-    measure_record(record, survey_settings.Settings { spike_window: 10ms, off_delay: 60ms, mains })
+  cycles = measure_record(record, Settings { spike_window: 10ms, off_delay: 60ms, mains })
   expect cycles.size == schedule.size
   for i, cycle in cycles {
     expect cycle.is_accepted() and 0ms <= cycle.off_edge_time - switches[2 * i + 1] <= 25ms
@@ -107,11 +106,7 @@ test "an averaged reading has no share of the spike or of another period, on an 
     time += rng.between(longest / 2, longest) * 1us
   }
 
-  settings = survey_settings.Settings {
-    spike_window: window * 1ms,
-    off_delay: (window + margin) * 1ms,
-    mains,
-  }
+  settings = Settings { spike_window: window * 1ms, off_delay: (window + margin) * 1ms, mains }
 
   record = interrupted(switches, times, step, spike, settings.spike_window)
   for cycle in measure_record(record, settings).filter(may_be_averaged) {
@@ -136,7 +131,7 @@ fn off_errors(
   off = times.map(time => Sample { time, potential: -900 })
   still = smooth(with_hum(off, mains, 2_000_000, phase), mains)
 
-  settings = survey_settings.Settings { spike_window: 15ms, off_delay, mains }
+  settings = Settings { spike_window: 15ms, off_delay, mains }
   measure_record(with_hum(record, mains, 2_000_000, phase), settings)
     .filter(may_be_averaged)
     .map(cycle => {

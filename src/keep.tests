@@ -1,6 +1,6 @@
 import ./measurements { Measurement }
 import ./waves { interrupted, sampled }
-import ./survey_settings
+import ./survey_settings { Settings }
 
 test "the number follows the last colon, and the name is trimmed as the log's is" {
   value = "\u{a0}KP 12:400 :02"
@@ -30,7 +30,7 @@ test "just the named cycles change, unless one has its off reading in the spike"
   choices: Choices,
 ) {
   samples = sampled(interrupted(choices.flat_map(((shape, _)) => [shape.on, shape.off]) + [50]))
-  settings = survey_settings.Settings { spike_window: 200ms, off_delay: 400ms, off_period: 1s }
+  settings = Settings { spike_window: 200ms, off_delay: 400ms, off_period: 1s }
   stations = ["a", "A"].map(name => Station(name, samples, settings))
 
   var requests = List<Request>()

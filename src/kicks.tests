@@ -5,7 +5,7 @@ import ./measurements { measure_record }
 import ./samples { Millivolts, Sample }
 import ./splitter { find_cycles }
 import ./waves { sampled }
-import ./survey_settings
+import ./survey_settings { Settings }
 
 table Logger | gap: Duration | mains: Mains? {
   european   | 1ms           | 50
@@ -49,7 +49,7 @@ fn Site.record(self, gap: Duration, kick: fn(Int) -> F64) -> List<Sample> {
 // Returns how many cycles are accepted.
 fn Site.count_sound(self, logger: Logger, spike_window: Duration, kick: fn(Int) -> F64) -> Int {
   record = @record(logger.gap, kick)
-  settings = survey_settings.Settings { spike_window, off_delay: 1h, mains: logger.mains }
+  settings = Settings { spike_window, off_delay: 1h, mains: logger.mains }
   accepted = measure_record(record, settings).filter(cycle => cycle.is_accepted())
   left = kick(spike_window.ms()) * F64(10 * @step)
   for cycle in accepted {
@@ -124,8 +124,7 @@ test "but a sample partway through the switch-off doesn't make the next one a ki
 
 test "a slip is no kick if the level comes back before the edge" {
   record = held([(-1170, 12), (-870, 2), (0, 1), (-870, 1), (-1170, 12)], 250ms)
-  cycles =
-    measure_record(record, survey_settings.Settings { spike_window: 200ms, off_delay: 400ms })
+  cycles = measure_record(record, Settings { spike_window: 200ms, off_delay: 400ms })
   expect cycles.map(cycle => cycle.verdict) == [:off_wild]
 }
 

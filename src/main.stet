@@ -12,7 +12,7 @@ import ./report
 import ./samples { Millivolts }
 import ./station { Station }
 import ./survey_log
-import ./survey_settings
+import ./survey_settings { Settings }
 
 // A log that can't be read in full gives no report.
 claim before io.with_stdout(_) {
@@ -64,7 +64,7 @@ spec fn reject_spikes(stations: [Station], window: Duration) -> Bool {
 }
 
 // Reads standard input if there's no file.
-fn read_stations(file: cli.File?, settings: survey_settings.Settings) -> List<Station> {
+fn read_stations(file: cli.File?, settings: Settings) -> List<Station> {
   // The whole input is parsed, and each station in it is assessed once, from its own samples.
   claim before survey_log.parse(text) {
     last io.Reader.read_all returned bytes and text.bytes == bytes
@@ -130,7 +130,7 @@ fn run(options: Options) {
       and io.printed() == report.format(stations, window, options.mains).bytes
   }
 
-  settings = survey_settings.Settings {
+  settings = Settings {
     spike_window: options.spike_window,
     off_delay: options.off_delay,
     off_period: options.off_period,

@@ -7,7 +7,7 @@ import ./mains {
 }
 import ./samples { Millivolts, Sample, times_rise }
 import ./splitter { Cycle, are_apart, find_cycles }
-import ./survey_settings
+import ./survey_settings { Settings }
 
 // The delay counts from the edge's sample, and not from the switch itself.
 pub data Reading { potential: Millivolts, delay: Duration }
@@ -102,7 +102,7 @@ spec fn is_fair(
   logged: [Sample],
   record: [Sample],
   cycle: Cycle,
-  settings: survey_settings.Settings,
+  settings: Settings,
 ) -> Bool {
   if not cycle.lies_in(0, record.size) { return false }
   window = settings.window()
@@ -159,7 +159,7 @@ spec fn is_unmixed(
   edge: Sample,
   taken: Sample,
   next_edge: Sample,
-  settings: survey_settings.Settings,
+  settings: Settings,
 ) -> Bool {
   mains = settings.mains else return true
   every at, sample in logged {
@@ -169,24 +169,14 @@ spec fn is_unmixed(
   }
 }
 
-spec fn are_unmixed(
-  logged: [Sample],
-  record: [Sample],
-  cycle: Cycle,
-  settings: survey_settings.Settings,
-) -> Bool {
+spec fn are_unmixed(logged: [Sample], record: [Sample], cycle: Cycle, settings: Settings) -> Bool {
   if not cycle.lies_in(0, record.size) { return false }
   off_edge = record[cycle.off_edge]
   is_unmixed(logged, record[cycle.start], record[cycle.on], off_edge, settings)
     and is_unmixed(logged, off_edge, record[cycle.off], record[cycle.next_edge], settings)
 }
 
-fn judge(
-  logged: [Sample],
-  record: [Sample],
-  cycle: Cycle,
-  settings: survey_settings.Settings,
-) -> Verdict {
+fn judge(logged: [Sample], record: [Sample], cycle: Cycle, settings: Settings) -> Verdict {
   proved require times_rise(logged)
   require cycle.lies_in(0, record.size)
   claim is_fair(result, logged, record, cycle, settings)
@@ -244,7 +234,7 @@ fn is_surely_unmixed(
   period: [Sample],
   taken: Sample,
   next_edge: Sample,
-  settings: survey_settings.Settings,
+  settings: Settings,
 ) -> Bool {
   proved require times_rise(logged), times_rise(period)
   require not period.is_empty()
@@ -262,12 +252,7 @@ fn is_surely_unmixed(
 }
 
 // A verdict can't say this, since it only gives the first reason that applies.
-fn may_be_mixed(
-  logged: [Sample],
-  record: [Sample],
-  cycle: Cycle,
-  settings: survey_settings.Settings,
-) -> Bool {
+fn may_be_mixed(logged: [Sample], record: [Sample], cycle: Cycle, settings: Settings) -> Bool {
   proved require times_rise(logged), times_rise(record)
   require cycle.lies_in(0, record.size)
   claim if result {
@@ -283,12 +268,7 @@ fn may_be_mixed(
     or not is_surely_unmixed(logged, off_period, off, record[cycle.next_edge], settings)
 }
 
-fn measure(
-  logged: [Sample],
-  record: [Sample],
-  cycle: Cycle,
-  settings: survey_settings.Settings,
-) -> Measurement {
+fn measure(logged: [Sample], record: [Sample], cycle: Cycle, settings: Settings) -> Measurement {
   proved require times_rise(logged), times_rise(record)
   require cycle.lies_in(0, record.size)
 
@@ -312,7 +292,7 @@ spec fn describes(
   logged: [Sample],
   record: [Sample],
   cycle: Cycle,
-  settings: survey_settings.Settings,
+  settings: Settings,
 ) -> Bool {
   if not cycle.lies_in(0, record.size) { return false }
   on_delay = record[cycle.on].time - record[cycle.start].time
@@ -364,11 +344,7 @@ pub spec fn Measurement.is_judged_by(self, window: Duration) -> Bool {
 }
 
 // The cycles come from `record`, which is either `logged` itself or its smoothed samples.
-fn measure_cycles(
-  logged: [Sample],
-  record: [Sample],
-  settings: survey_settings.Settings,
-) -> List<Measurement> {
+fn measure_cycles(logged: [Sample], record: [Sample], settings: Settings) -> List<Measurement> {
   proved require times_rise(logged), times_rise(record)
 
   // Each cycle that the routine found in this record is measured once, in order.
@@ -403,7 +379,7 @@ fn measure_cycles(
   found.map(cycle => measure(logged, record, cycle, settings))
 }
 
-pub fn measure_record(logged: [Sample], settings: survey_settings.Settings) -> List<Measurement> {
+pub fn measure_record(logged: [Sample], settings: Settings) -> List<Measurement> {
   proved require times_rise(logged)
 
   // Everything comes from the smoothed potentials if there's a frequency, and else from the log.

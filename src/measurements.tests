@@ -1,33 +1,30 @@
 import ./waves { interrupted, sampled }
-import ./survey_settings
+import ./survey_settings { Settings }
 
 fn verdicts(periods: [Int], spike_window: Duration) -> List<Verdict> {
-  measure_record(sampled(interrupted(periods)), survey_settings.Settings {
-    spike_window,
-    off_delay: 400ms,
-  }).map(measured => measured.verdict)
+  measure_record(sampled(interrupted(periods)), Settings { spike_window, off_delay: 400ms })
+    .map(measured => measured.verdict)
 }
 
 test "a short off period's reading is in the spike, and is rejected" {
   record = sampled(interrupted([300, 100, 300, 9, 50], spike: 400))
   on = Reading { potential: -1200, delay: 2240ms }
-  expect measure_record(record, survey_settings.Settings { spike_window: 200ms, off_delay: 400ms })
-    == [
-      Measurement {
-        off_edge_time: 3s,
-        sample_count: 400,
-        on,
-        off: Reading { potential: -900, delay: 400ms },
-        verdict: :accepted,
-      },
-      Measurement {
-        off_edge_time: 7s,
-        sample_count: 309,
-        on,
-        off: Reading { potential: -830, delay: 60ms },
-        verdict: :off_in_spike,
-      },
-    ]
+  expect measure_record(record, Settings { spike_window: 200ms, off_delay: 400ms }) == [
+    Measurement {
+      off_edge_time: 3s,
+      sample_count: 400,
+      on,
+      off: Reading { potential: -900, delay: 400ms },
+      verdict: :accepted,
+    },
+    Measurement {
+      off_edge_time: 7s,
+      sample_count: 309,
+      on,
+      off: Reading { potential: -830, delay: 60ms },
+      verdict: :off_in_spike,
+    },
+  ]
 }
 
 test "the window includes its last instant" {
@@ -60,8 +57,7 @@ test "whatever is logged in place of a reading, what's averaged is within half a
   at = each(624, 740)  // The second cycle's readings.
   record[at].potential = each(record[at].potential + Millivolts(slip), anything)
 
-  cycles =
-    measure_record(record, survey_settings.Settings { spike_window: 100ms, off_delay: 400ms })
+  cycles = measure_record(record, Settings { spike_window: 100ms, off_delay: 400ms })
   expect cycles.count(cycle => cycle.is_accepted()) >= 2
   for cycle in cycles {
     is_sound = -1350 <= cycle.on.potential <= -1050 and -1050 <= cycle.off.potential <= -750
@@ -70,12 +66,7 @@ test "whatever is logged in place of a reading, what's averaged is within half a
 }
 
 fn verdict_of(record: [Sample], off_period: Duration?, min_step: Millivolts?) -> Verdict {
-  settings = survey_settings.Settings {
-    spike_window: 200ms,
-    off_delay: 400ms,
-    off_period,
-    min_step,
-  }
+  settings = Settings { spike_window: 200ms, off_delay: 400ms, off_period, min_step }
 
   [cycle] = measure_record(record, settings) else panic("the record has one cycle")
   cycle.verdict
@@ -119,7 +110,7 @@ fn smoothed_cycle(
   spike_window: Duration,
   off_period: Duration? = none,
 ) -> Measurement {
-  settings = survey_settings.Settings { spike_window, off_delay: 200ms, off_period, mains: 50 }
+  settings = Settings { spike_window, off_delay: 200ms, off_period, mains: 50 }
   [cycle] = measure_record(record, settings) else panic("the record has one cycle")
   cycle
 }
@@ -189,7 +180,7 @@ test "a gap behind a reading only mixes it if the gap starts inside the spike wi
   (edge, window, gap_ends) = each((20, 110, 160), (210, 110, 350))
   late_by = each(0, 1)
   record = with_gap(quick([200, 400, 100]), edge + window + late_by, gap_ends)
-  settings = survey_settings.Settings { spike_window: window * 1ms, off_delay: 150ms, mains: 50 }
+  settings = Settings { spike_window: window * 1ms, off_delay: 150ms, mains: 50 }
   [cycle] = measure_record(record, settings) else panic("the record has one cycle")
   expect cycle.verdict == :gap_at_reading and cycle.may_be_mixed == (late_by == 0)
 }

@@ -3,7 +3,7 @@ import random
 import ./mains { Mains }
 import ./measurements { Measurement, measure_record }
 import ./samples { Millivolts, Sample }
-import ./survey_settings
+import ./survey_settings { Settings }
 
 type Step = Int where 20 <= it <= 1000
 
@@ -36,7 +36,7 @@ test "no slip just before a switch-off gets a reading from its spike accepted" (
     Sample { time: i * gap, potential: Millivolts.units(10 * step * percent - 870_000) }
   })
 
-  settings = survey_settings.Settings {
+  settings = Settings {
     spike_window: window * 1ms,
     off_delay: (window + margin) * 1ms,
     off_period: 1s,
@@ -83,7 +83,7 @@ fn Site.record(self) -> List<Sample> {
 }
 
 fn Site.accepted(self, slips: [Slip]) -> List<Measurement> {
-  settings = survey_settings.Settings {
+  settings = Settings {
     spike_window: 100ms,
     off_delay: 400ms,
     off_period: @rig.off,
@@ -170,8 +170,7 @@ test "a short log's off periods aren't taken for slips, though a coarse logger f
     potential: Millivolts((if i % 400 < 300 { -1170 } else { -870 }) + 5 * (i / 30 % 2)),
   })
 
-  cycles =
-    measure_record(record, survey_settings.Settings { spike_window: 200ms, off_delay: 400ms })
+  cycles = measure_record(record, Settings { spike_window: 200ms, off_delay: 400ms })
   expect cycles.map(cycle => cycle.off_edge_time) == List.filled_by(length / 4s, i => 3s + i * 4s)
 }
 
@@ -181,7 +180,6 @@ test "nor are regular ones, though another line's quicker interrupter shows betw
     potential: Millivolts((if i % 1500 < 1200 { -1170 } else { -870 }) + 20 * (i % 100 / 80)),
   })
 
-  cycles =
-    measure_record(record, survey_settings.Settings { spike_window: 200ms, off_delay: 400ms })
+  cycles = measure_record(record, Settings { spike_window: 200ms, off_delay: 400ms })
   expect cycles.map(cycle => cycle.off_edge_time) == [12s, 27s, 42s, 57s]
 }

@@ -4,7 +4,7 @@ import ./keep_rules { can_be_kept, follows_from, is_barred }
 import ./measurements { Measurement, measure_record }
 import ./samples { Sample, times_rise }
 import ./summary { Summary, summarize }
-import ./survey_settings
+import ./survey_settings { Settings }
 
 // A gap this short can't hide a period, since the routine needs a level to hold for as long.
 const harmless_gap = 50ms
@@ -86,7 +86,7 @@ fn split_at_pauses(samples: [Sample]) -> List<[Sample]> {
   records
 }
 
-pub fn Station.new(name: Str, samples: [Sample], settings: survey_settings.Settings) -> Station {
+pub fn Station.new(name: Str, samples: [Sample], settings: Settings) -> Station {
   proved require times_rise(samples)
 
   claim result.name == name and result.sample_count == samples.size

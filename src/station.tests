@@ -1,8 +1,8 @@
 import ./summary { Averages }
 import ./waves { interrupted, sampled }
-import ./survey_settings
+import ./survey_settings { Settings }
 
-const settings = survey_settings.Settings { spike_window: 200ms, off_delay: 400ms }
+const settings = Settings { spike_window: 200ms, off_delay: 400ms }
 
 fn record_sizes(milliseconds: [Int]) -> List<Int> {
   samples = milliseconds.map(time => Sample { time: time * 1ms, potential: 0 })
@@ -78,10 +78,7 @@ test "a station matches a model of its interrupter" (
   }
 
   samples = sampled(millivolts + List.filled(6, -1200))
-  found = Station("TS-1", samples, survey_settings.Settings {
-    ..settings,
-    spike_window: window * 1ms,
-  }).summary
+  found = Station("TS-1", samples, Settings { ..settings, spike_window: window * 1ms }).summary
 
   expect found.accepted == kept.size and found.rejected == schedule.size - kept.size
   expect (found.averages is none) == kept.is_empty()
@@ -99,8 +96,8 @@ test "a sample that's a fifth of a gap late, or a dropped one on a real clock, i
 
 test "a kept cycle is averaged once, but an off reading in the spike never is" {
   samples = sampled(interrupted([300, 100, 300, 9, 300, 200, 300, 200, 50], spike: 400))
-  station = Station("TS-1", samples, survey_settings.Settings { ..settings, off_period: 1s })
-    .with_kept([3, 1, 2, 3])
+  station =
+    Station("TS-1", samples, Settings { ..settings, off_period: 1s }).with_kept([3, 1, 2, 3])
   expect station.cycles.map(cycle => cycle.verdict)
     == [:accepted, :off_in_spike, :kept, :wrong_off_period(2s)]
   expect station.summary
