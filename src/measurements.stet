@@ -5,6 +5,7 @@ import ./mains {
   Mains, has_long_gap, has_share, has_witnesses, is_sparse, is_vouched_for, lag, potentials_in,
   potentials_until, reach, smooth,
 }
+import ./periods { Period, periods_of }
 import ./samples { Millivolts, Sample, times_rise }
 import ./splitter { Cycle, are_apart, find_cycles }
 import ./survey_settings { Settings }
@@ -38,11 +39,9 @@ pub data Measurement {
 // A kept cycle counts as accepted.
 pub fn Measurement.is_accepted(self) -> Bool { @verdict is :accepted | :kept }
 
-fn reading(sample: Sample, edge: Sample) -> Reading {
-  Reading { potential: sample.potential, delay: sample.time - edge.time }
+fn reading_of(period: Period) -> Reading {
+  Reading { potential: period.reading.potential, delay: period.delay() }
 }
-
-fn gap_before(record: [Sample], at: Int) -> Duration { record[at].time - record[at - 1].time }
 
 // Each switch came at some time in the gap before its edge, so a length may be out by that much.
 fn fits(length: Duration, gap: Duration, setting: Duration) -> Bool {
@@ -51,19 +50,17 @@ fn fits(length: Duration, gap: Duration, setting: Duration) -> Bool {
 }
 
 // A slip just before the switch-off makes its edge early, so this times it from the next edge.
-fn clears_latest_switch(
-  off: Sample,
-  next_edge: Sample,
-  setting: Duration,
-  window: Duration,
-) -> Bool {
-  time_left = i128(next_edge.time.micros()) - off.time.micros()
+fn clears_latest_switch(off: Period, setting: Duration, window: Duration) -> Bool {
+  time_left = i128(off.next_edge.time.micros()) - off.reading.time.micros()
   setting.micros() - time_left > window.micros()
 }
 
-fn is_wild(sample: Sample, period: [Sample], step: HalfMicrovolts, spike_window: Duration) -> Bool {
-  level = levels.level_at(period, sample.time, spike_window)
-  2 * (in_half_microvolts(sample.potential) - level).abs() > step
+fn is_wild(period: Period, step: HalfMicrovolts, window: Duration) -> Bool {
+  // A long run of outliers is its own level, so only the routine's levels can show it.
+  if period.is_outlier { return true }
+
+  level = levels.level_at(period.samples, period.reading.time, window)
+  2 * (in_half_microvolts(period.reading.potential) - level).abs() > step
 }
 
 // Whether a sample is more than half of the step from the level at it.
@@ -177,112 +174,107 @@ spec fn are_unmixed(logged: [Sample], record: [Sample], cycle: Cycle, settings: 
 }
 
 fn judge(logged: [Sample], record: [Sample], cycle: Cycle, settings: Settings) -> Verdict {
-  proved require times_rise(logged)
+  proved require times_rise(logged), times_rise(record)
   require cycle.lies_in(0, record.size)
   claim is_fair(result, logged, record, cycle, settings)
   claim if result is :accepted { are_unmixed(logged, record, cycle, settings) }
 
-  spike_window = settings.window()
-  (on, off) = (record[cycle.on], record[cycle.off])
-  on_period = record[cycle.start..cycle.off_edge]
-  off_period = record[cycle.off_edge..cycle.next_edge]
-  if is_in_spike(off.time - off_period[0].time, spike_window) { return :off_in_spike }
-  if is_in_spike(on.time - on_period[0].time, spike_window) { return :on_in_spike }
+  (on, off) = periods_of(record, cycle)
+  window = settings.window()
+  if is_in_spike(off.delay(), window) { return :off_in_spike }
+  if is_in_spike(on.delay(), window) { return :on_in_spike }
 
   if settings.mains is some(mains) {
-    if has_long_gap(logged, on.time, mains) or has_long_gap(logged, off.time, mains) {
+    if [on, off].any(period => has_long_gap(logged, period.reading.time, mains)) {
       return :gap_at_reading
     }
 
-    // The switch that ends a period may have come this long before its edge.
-    time_left = min(off_period[0].time - on.time, record[cycle.next_edge].time - off.time)
-    if time_left <= lag { return :period_too_short }
+    if [on, off].any(ends_too_soon) { return :period_too_short }
   }
 
   if settings.off_period is some(setting) {
-    length = record[cycle.next_edge].time - record[cycle.off_edge].time
-    gap = max(gap_before(record, cycle.off_edge), gap_before(record, cycle.next_edge))
-    if not fits(length, gap, setting)
-        or not clears_latest_switch(off, record[cycle.next_edge], setting, spike_window) {
-      return :wrong_off_period(length)
+    gap = max(on.last_gap(), off.last_gap())
+    if not fits(off.length(), gap, setting) or not clears_latest_switch(off, setting, window) {
+      return :wrong_off_period(off.length())
     }
   }
 
-  step = levels.step_between(on_period, off_period, spike_window)
+  step = levels.step_between(on.samples, off.samples, window)
   if settings.min_step is some(least) and step < in_half_microvolts(least) {
     return :step_too_small
   }
 
-  // A long run of outliers is its own level, so only the routine's levels can show it.
-  if cycle.off_is_outlier or is_wild(off, off_period, step, spike_window) { return :off_wild }
-  if cycle.on_is_outlier or is_wild(on, on_period, step, spike_window) { return :on_wild }
+  if is_wild(off, step, window) { return :off_wild }
+  if is_wild(on, step, window) { return :on_wild }
 
-  // This comes last, so that it changes no other reason.
-  if settings.mains is some(mains) {
-    if not is_vouched_for(logged, on_period, on.time, spike_window, mains)
-        or not is_vouched_for(logged, off_period, off.time, spike_window, mains) {
-      return :gap_beside_edge
-    }
-  }
+  // Every other way for a reading to be mixed has its own reason above.
+  if may_be_mixed(logged, on, off, settings) { :gap_beside_edge } else { :accepted }
+}
 
-  :accepted
+// Smoothing may show the switch that ends a period as much as `lag` late.
+fn ends_too_soon(period: Period) -> Bool { period.time_left() <= lag }
+
+// How long after its switch a smoothed reading has to be. That's the survey's usual window, unless
+// a long gap makes the reading reach further back. Such a cycle is rejected for the gap, so the
+// longer window only decides whether it can be kept.
+fn window_at(logged: [Sample], time: Duration, settings: Settings, mains: Mains) -> Duration {
+  proved require times_rise(logged)
+
+  if not has_long_gap(logged, time, mains) { return settings.window() }
+  settings.spike_window + max(lag, reach(logged, time, mains))
 }
 
 // Whether a smoothed reading is sure to come from its own period alone, past the spike window.
-fn is_surely_unmixed(
-  logged: [Sample],
-  period: [Sample],
-  taken: Sample,
-  next_edge: Sample,
-  settings: Settings,
-) -> Bool {
-  proved require times_rise(logged), times_rise(period)
-  require not period.is_empty()
-  claim if result { is_unmixed(logged, period[0], taken, next_edge, settings) }
+fn is_surely_unmixed(logged: [Sample], period: Period, settings: Settings) -> Bool {
+  proved require times_rise(logged), times_rise(period.samples)
+  claim if result {
+    is_unmixed(logged, period.edge(), period.reading, period.next_edge, settings)
+  }
+
   claim match settings.mains {
     some(mains) => if result {
-      has_witnesses(logged, period, taken.time, settings.window(), mains)
+      has_witnesses(logged, period.samples, period.reading.time, settings.window(), mains)
     }
     none => result
   }
 
   mains = settings.mains else return true
-  window = settings.spike_window + max(lag, reach(logged, taken.time, mains))
-  next_edge.time - taken.time > lag and is_vouched_for(logged, period, taken.time, window, mains)
+  time = period.reading.time
+  window = window_at(logged, time, settings, mains)
+  not ends_too_soon(period) and is_vouched_for(logged, period.samples, time, window, mains)
 }
 
-// A verdict can't say this, since it only gives the first reason that applies.
-fn may_be_mixed(logged: [Sample], record: [Sample], cycle: Cycle, settings: Settings) -> Bool {
-  proved require times_rise(logged), times_rise(record)
-  require cycle.lies_in(0, record.size)
+// Whether a spike or another period may have a share in either of a cycle's readings.
+fn may_be_mixed(logged: [Sample], on: Period, off: Period, settings: Settings) -> Bool {
+  proved require times_rise(logged), times_rise(on.samples), times_rise(off.samples)
   claim if result {
     settings.mains is not none
   } else {
-    are_unmixed(logged, record, cycle, settings)
+    is_unmixed(logged, on.edge(), on.reading, on.next_edge, settings)
+      and is_unmixed(logged, off.edge(), off.reading, off.next_edge, settings)
   }
 
-  (on, off) = (record[cycle.on], record[cycle.off])
-  on_period = record[cycle.start..cycle.off_edge]
-  off_period = record[cycle.off_edge..cycle.next_edge]
-  not is_surely_unmixed(logged, on_period, on, record[cycle.off_edge], settings)
-    or not is_surely_unmixed(logged, off_period, off, record[cycle.next_edge], settings)
+  not (is_surely_unmixed(logged, on, settings) and is_surely_unmixed(logged, off, settings))
 }
 
 fn measure(logged: [Sample], record: [Sample], cycle: Cycle, settings: Settings) -> Measurement {
   proved require times_rise(logged), times_rise(record)
   require cycle.lies_in(0, record.size)
 
+  (on, off) = periods_of(record, cycle)
+  verdict = judge(logged, record, cycle, settings)
   Measurement {
-    off_edge_time: record[cycle.off_edge].time,
+    off_edge_time: off.edge().time,
     sample_count: cycle.next_edge - cycle.start,
-    on: reading(record[cycle.on], record[cycle.start]),
-    off: reading(record[cycle.off], record[cycle.off_edge]),
-    verdict: judge(logged, record, cycle, settings),
+    on: reading_of(on),
+    off: reading_of(off),
+    verdict,
     behind_off: match settings.mains {
-      some(mains) => potentials_until(logged, record[cycle.off].time, mains)
+      some(mains) => potentials_until(logged, off.reading.time, mains)
       none => []
     },
-    may_be_mixed: may_be_mixed(logged, record, cycle, settings),
+    // A rejection only gives the first reason that applies, and so leaves this open.
+    may_be_mixed: verdict is not :accepted and may_be_mixed(logged, on, off, settings),
   }
 }
 
