@@ -1,7 +1,7 @@
 import ./waves { interrupted, sampled }
 import ./survey_settings { Settings }
 
-fn verdicts(periods: [Int], spike_window: Duration) -> List<Verdict> {
+fn verdicts_in(periods: [Int], spike_window: Duration) -> List<Verdict> {
   measure_record(sampled(interrupted(periods)), Settings { spike_window, off_delay: 400ms })
     .map(measured => measured.verdict)
 }
@@ -28,22 +28,22 @@ test "a short off period's reading is in the spike, and is rejected" {
 }
 
 test "the window includes its last instant" {
-  expect verdicts([300, 100, 50], 400ms - 1us) == [:accepted]
-  expect verdicts([300, 100, 50], 400ms) == [:off_in_spike]
+  expect verdicts_in([300, 100, 50], 400ms - 1us) == [:accepted]
+  expect verdicts_in([300, 100, 50], 400ms) == [:off_in_spike]
 }
 
 test "a window of zero rejects nothing, and a huge one everything" {
-  expect verdicts([6, 6, 6], 0ms) == [:accepted]
-  expect verdicts([300, 100, 50], 1_000_000h) == [:off_in_spike]
+  expect verdicts_in([6, 6, 6], 0ms) == [:accepted]
+  expect verdicts_in([300, 100, 50], 1_000_000h) == [:off_in_spike]
 }
 
 test "an on reading in the spike is rejected too, but the off reading is named first" {
-  expect verdicts([300, 100, 10, 100, 10, 10, 50], 200ms)
+  expect verdicts_in([300, 100, 10, 100, 10, 10, 50], 200ms)
     == [:accepted, :on_in_spike, :off_in_spike]
 }
 
 test "a record may have begun just after a switch, so its start counts as an edge" {
-  expect verdicts([20, 100, 50], 200ms) == [:on_in_spike]
+  expect verdicts_in([20, 100, 50], 200ms) == [:on_in_spike]
 }
 
 // In millivolts. Any potential at all is tried too.

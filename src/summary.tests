@@ -1,4 +1,5 @@
-import ./measurements { Reading, Verdict }
+import ./measurements { Reading }
+import ./verdicts { Verdict }
 
 fn cycle(on: Millivolts, off: Millivolts, verdict: Verdict = :accepted) -> Measurement {
   Measurement {
