@@ -132,20 +132,10 @@ fn with_swell(millivolts: [Int], peak: Int, height: Int) -> List<Int> {
   )
 }
 
-fn expect_output(rows: Str, options: Str, expected: Str) {
+fn expect_report(rows: Str, options: Str, expected: Str) {
   with_tool(() => {
     expect run_command(options, input: header + rows) == CommandResult { stdout: expected }
   })
-}
-
-fn expect_report<T: Shown>(
-  station: Str,
-  gap_ms: Int,
-  millivolts: [T],
-  options: Str,
-  expected: Str,
-) {
-  expect_output(log_rows(station, millivolts, gap_ms), options, expected)
 }
 
 const seven_cycles: List<Int> = [30, 10, 30, 10, 30, 10, 30, 10, 30, 10, 30, 10, 30, 10, 10]
@@ -153,9 +143,7 @@ const seven_cycles: List<Int> = [30, 10, 30, 10, 30, 10, 30, 10, 30, 10, 30, 10,
 test "an on level that wanders up isn't a switch-off" with scenarios {
   millivolts = with_swell(switched(seven_cycles, []), peak: 180, height: 60)
   expect_report(
-    "TS-1",
-    100,
-    millivolts,
+    log_rows("TS-1", millivolts, 100),
     "--spike-window 200ms",
     """
       Cycles
@@ -184,9 +172,7 @@ test "an on level that wanders up isn't a switch-off" with scenarios {
 test "an off level that wanders down doesn't hide its cycle" with scenarios {
   millivolts = with_swell(switched(seven_cycles, []), peak: 195, height: -65)
   expect_report(
-    "TS-2",
-    100,
-    millivolts,
+    log_rows("TS-2", millivolts, 100),
     "--spike-window 200ms",
     """
       Cycles
@@ -216,9 +202,7 @@ test "wander doesn't get a cycle past the spike window" with scenarios {
   periods = [30, 10, 30, 10, 30, 10, 30, 10, 30, 3, 30, 10, 30, 10, 17]
   millivolts = with_swell(switched(periods, [120, 60, 20]), peak: 193, height: 60)
   expect_report(
-    "TS-3",
-    100,
-    millivolts,
+    log_rows("TS-3", millivolts, 100),
     "--spike-window 200ms",
     """
       Cycles
@@ -248,9 +232,7 @@ test "wander doesn't get a cycle past the spike window" with scenarios {
 test "wander with no interrupter makes no cycle" with scenarios {
   millivolts = with_swell(List.filled(290, -900), peak: 150, height: 70).map(mv => min(mv, -860))
   expect_report(
-    "TS-4",
-    100,
-    millivolts,
+    log_rows("TS-4", millivolts, 100),
     "--spike-window 200ms",
     """
       Cycles
@@ -306,9 +288,7 @@ const swinging_log = """
 test "long cycles are found under wander that's larger than the step" with scenarios {
   millivolts = swinging_log.words().list()
   expect_report(
-    "TS-5",
-    250,
-    millivolts,
+    log_rows("TS-5", millivolts, 250),
     "--spike-window 300ms",
     """
       Cycles
@@ -337,9 +317,7 @@ test "a spike's recovery isn't an edge, though it's sudden and larger than the s
     with scenarios {
   millivolts = switched([60, 20, 60, 20, 60, 20, 20], [600, 200, 60, 15])
   expect_report(
-    "TS-6",
-    50,
-    millivolts,
+    log_rows("TS-6", millivolts, 50),
     "--spike-window 200ms",
     """
       Cycles
@@ -431,9 +409,7 @@ test "a lead that slips on an off reading doesn't move the average" with scenari
   var millivolts = square(seven_cycles)
   millivolts[114] = 0
   expect_report(
-    "TS-1",
-    100,
-    millivolts,
+    log_rows("TS-1", millivolts, 100),
     "--spike-window 200ms",
     """
       Cycles
@@ -467,9 +443,7 @@ test "a reading is wild only if it's over half of the step from its level" with 
   millivolts[181] = -1275.1
   millivolts[261] = -1275
   expect_report(
-    "TS-2",
-    100,
-    millivolts,
+    log_rows("TS-2", millivolts, 100),
     "--spike-window 200ms",
     """
       Cycles
@@ -501,9 +475,7 @@ test "a slip in an on period is rejected for its length" with scenarios {
   var millivolts = square(seven_cycles)
   for at in 90..96 { millivolts[at] = 0 }
   expect_report(
-    "TS-3",
-    100,
-    millivolts,
+    log_rows("TS-3", millivolts, 100),
     "--spike-window 200ms --off-period 1s",
     """
       Cycles
@@ -535,9 +507,7 @@ test "an off period may be out by a tenth and one gap, unless its reading may be
     with scenarios {
   millivolts = square([30, 10, 30, 8, 30, 7, 30, 12, 30, 13, 30, 3, 30, 10, 10])
   expect_report(
-    "TS-4",
-    100,
-    millivolts,
+    log_rows("TS-4", millivolts, 100),
     "--spike-window 200ms --off-period 1s",
     """
       Cycles
@@ -570,7 +540,7 @@ test "an off period may be out by a tenth and one gap, unless its reading may be
 test "a coarse logger's jumps are too small, and a step of just the minimum isn't" with scenarios {
   coarse = square([30, 15, 30, 25, 10]).map(level => if level == -900 { -1000 } else { -1005 })
   real = square([30, 10, 30, 10, 10]).map(level => if level == -900 { -900 } else { -920 })
-  expect_output(
+  expect_report(
     log_rows("TS-5", coarse, 100) + log_rows("TS-6", real, 100),
     "--spike-window 200ms --min-step 20",
     """
@@ -602,9 +572,7 @@ test "the step is taken at the edge, so wander between the readings doesn't shri
   level = switched([108, 12, 108, 12, 108, 12, 8], [])
   millivolts = List.filled_by(level.size, i => Millivolts(level[i]) - Millivolts.units(2250 * i))
   expect_report(
-    "TS-8",
-    250,
-    millivolts,
+    log_rows("TS-8", millivolts, 250),
     "--spike-window 200ms --off-period 3s --min-step 50",
     """
       Cycles
@@ -710,9 +678,7 @@ const halfway_log = """
 
 test "a sample near halfway through each edge costs a slow log no cycle" with scenarios {
   expect_report(
-    "TS-7",
-    1000,
-    halfway_log.words().list(),
+    log_rows("TS-7", halfway_log.words().list(), 1000),
     "--spike-window 200ms",
     """
       Cycles
@@ -746,7 +712,7 @@ fn with_hum(millivolts: [Millivolts], hum: [Int]) -> List<Millivolts> {
 
 test "hum doesn't make an off reading pass the criterion" with scenarios {
   millivolts = square([140, 60, 140, 60, 40]).map(level => if level == -900 { -830 } else { level })
-  expect_output(
+  expect_report(
     log_rows("TS-1", with_hum(millivolts, [-23, 33, 23, -33]), 5),
     "--spike-window 100ms --off-delay 200ms --mains 50",
     """
@@ -785,7 +751,7 @@ test "a 60 Hz period needn't start on a sample" with scenarios {
     for at in edge + 8..edge + 15 { millivolts[at] += Millivolts(spike) }
   }
 
-  expect_output(
+  expect_report(
     log_rows("TS-1", with_hum(millivolts, first_hum), 4)
       + log_rows("TS-2", with_hum(square([150]), second_hum), 4),
     "--spike-window 100ms --mains 60",
@@ -810,7 +776,7 @@ test "a 60 Hz period needn't start on a sample" with scenarios {
 }
 
 test "the spike window is 25 ms longer, under hum of several volts" with scenarios {
-  expect_output(
+  expect_report(
     log_rows("TS-1", with_hum(square([100, 40, 100, 42, 30]), [3221, 3824, -3221, -3824]), 5),
     "--spike-window 120ms --mains 50",
     """
@@ -838,7 +804,7 @@ test "a dropped sample just before a reading rejects it, and so does a slow log"
   quick = log_rows("TS-1", millivolts, 5)
     .replace("TS-1,1500,-887.000\n", "")
     .replace("TS-1,1900,-1137.000\n", "")
-  expect_output(
+  expect_report(
     quick + log_rows("TS-2", with_hum(square([30, 10, 30, 10, 10]), [13]), 100),
     "--spike-window 100ms --off-delay 200ms --mains 50",
     """
@@ -868,7 +834,7 @@ test "a dropped sample just before a reading rejects it, and so does a slow log"
 }
 
 test "a reading too near the end of its period is rejected" with scenarios {
-  expect_output(
+  expect_report(
     log_rows("TS-1", with_hum(square([80, 20, 80, 16, 80, 20, 40]), [193, 229, -193, -229]), 5),
     "--spike-window 20ms --mains 50",
     """
@@ -895,7 +861,7 @@ test "a reading too near the end of its period is rejected" with scenarios {
 test "the older reasons to reject apply to the smoothed potentials" with scenarios {
   var millivolts = square([100, 60, 100, 60, 100, 90, 100, 60, 30])
   for at in 298..303 { millivolts[at] = 0 }
-  expect_output(
+  expect_report(
     log_rows("TS-1", with_hum(millivolts, [193, 229, -193, -229]), 5),
     "--spike-window 100ms --off-delay 200ms --off-period 300ms --min-step 100 --mains 50",
     """
@@ -925,7 +891,7 @@ test "each record is smoothed alone, and they share one AC voltage" with scenari
   first = with_hum(square([100, 60, 30]), [64, 76, -64, -76])
   lower = square([100, 60, 30]).map(level => if level == -900 { -1000 } else { level - 250 })
   second = with_hum(lower, [451, 535, -451, -535])
-  expect_output(
+  expect_report(
     log_rows("TS-1", first, 5) + log_rows("TS-1", second, 5, start_ms: 60_000),
     "--spike-window 100ms --off-delay 200ms --mains 50",
     """
@@ -978,7 +944,7 @@ fn resetting_log() -> Text {
 }
 
 test "a kept cycle is marked, counted and averaged, and isn't listed as rejected" with scenarios {
-  expect_output(
+  expect_report(
     resetting_log(),
     "--spike-window 200ms --off-period 1s --keep TS-101:2",
     """
@@ -1007,7 +973,7 @@ test "a kept cycle's number runs on through its own station's records" with scen
   first = held([-885, -870, -885.2, -870.4, -885.2], [15, 10, 15, 10, 6])
   second = held([-885, -869.5, -885], [15, 10, 6])
   other = held([-876, -862, -876, -862.2, -876], [15, 10, 15, 10, 6])
-  expect_output(
+  expect_report(
     log_rows("TS-7", first, 100)
       + log_rows("TS-7", second, 100, start_ms: 60_000)
       + log_rows("TS-8", other, 100),
@@ -1042,7 +1008,7 @@ test "a wild reading can be kept" with scenarios {
   var millivolts = held([-1150, -900, -1150, -901, -1150, -902, -1150], [15, 10, 15, 10, 15, 10, 6])
   millivolts[44] = -770
   millivolts[69] = -760
-  expect_output(
+  expect_report(
     log_rows("TS-9", millivolts, 100),
     "--spike-window 200ms --keep TS-9:2",
     """
@@ -1067,7 +1033,7 @@ test "a wild reading can be kept" with scenarios {
 }
 
 test "naming an accepted cycle changes nothing, and nor does naming one again" with scenarios {
-  expect_output(
+  expect_report(
     log_rows("KP 12:400", held([-1100, -880, -1101, -875, -1101], [15, 10, 15, 15, 6]), 100),
     "--spike-window 200ms --off-period 1s --keep 'KP 12:400:2' --keep 'KP 12:400:1' --keep ' KP 12:400 :2'",
     """
@@ -1093,7 +1059,7 @@ test "a kept cycle gives its station an AC voltage" with scenarios {
   half_wave: List<Millivolts> = [0, 30.9, 58.8, 80.9, 95.1, 100, 95.1, 80.9, 58.8, 30.9]
   hum = half_wave + half_wave.map(height => -height)
   level = held([-915, -900, -915, -900, -915], [300, 250, 300, 250, 120])
-  expect_output(
+  expect_report(
     log_rows("A", List.filled_by(level.size, i => level[i] + hum[i % hum.size]), 1),
     "--spike-window 80ms --off-delay 150ms --min-step 20 --mains 50 --keep A:2",
     """
@@ -1191,7 +1157,7 @@ test "a logger that speeds up at each switch is still read at the off delay" wit
     time += if phase % 3000 < 300 { 2 } else { 50 }
   }
 
-  expect_output(
+  expect_report(
     rows,
     "--spike-window 200ms --off-period 1000ms --min-step 20",
     """
@@ -1215,7 +1181,7 @@ test "a logger that speeds up at each switch is still read at the off delay" wit
 
 test "a slip just before the switch-off doesn't get the spike accepted" with scenarios {
   levels: List<Millivolts> = [-1170, 0, -780, -870, -1170, -780, -870, -1170]
-  expect_output(
+  expect_report(
     log_rows("A", held(levels, [11, 1, 2, 2, 12, 2, 2, 8]), 250),
     "--spike-window 300ms --off-period 1000ms --min-step 20",
     """
@@ -1241,7 +1207,7 @@ test "a slip just before the switch-off doesn't get the spike accepted" with sce
 test "an off reading has to be more than the window after the latest time for its switch"
     with scenarios {
   levels: List<Millivolts> = [-1170, 0, -780, -870, -1170]
-  expect_output(
+  expect_report(
     log_rows("A", held(levels, [295, 5, 30, 70, 50]))
       + log_rows("B", held(levels, [296, 4, 30, 70, 50])),
     "--spike-window 350ms --off-period 1000ms --min-step 20",
@@ -1288,7 +1254,7 @@ fn kicked_log(gap_ms: Int, end_ms: Int) -> Text {
 }
 
 test "an off reading isn't taken from the next switch-on's kick" with scenarios {
-  expect_output(
+  expect_report(
     kicked_log(5, 3500),
     "--spike-window 80ms --off-period 200ms --min-step 20",
     """
@@ -1312,7 +1278,7 @@ test "an off reading isn't taken from the next switch-on's kick" with scenarios 
 }
 
 test "a reading from before a kick is still judged by the spike window" with scenarios {
-  expect_output(
+  expect_report(
     kicked_log(10, 2500),
     "--spike-window 100ms --off-period 200ms --min-step 20",
     """
@@ -1354,7 +1320,7 @@ test "leads that are off at either end of a short log cost none of its cycles" w
     (23_000, 20_500, 22_000, -3000, 86),
   )
 
-  expect_output(
+  expect_report(
     slipping_log(100, end_ms, from_ms, until_ms, slip_mv),
     "--spike-window 200ms --off-period 1000ms --min-step 20",
     """
@@ -1449,7 +1415,7 @@ fn hurried_log() -> Text {
 }
 
 test "a kept on reading from the spike window enters the average" with scenarios {
-  expect_output(
+  expect_report(
     hurried_log(),
     "--spike-window 200ms --keep A:2",
     """
@@ -1492,7 +1458,7 @@ fn gapped_log() -> Text {
 }
 
 test "a gap beside an edge rejects a cycle whose reading is barely past the window" with scenarios {
-  expect_output(
+  expect_report(
     gapped_log(),
     "--spike-window 170ms --off-delay 200ms --mains 50",
     """
@@ -1526,7 +1492,7 @@ test "a gap beside an edge bars keeping a cycle that's listed for another reason
 }
 
 test "a slip in mid-log is in no cycle, and the share in cycles shows the loss" with scenarios {
-  expect_output(
+  expect_report(
     slipping_log(100, 30_000, 7300, 8300, 0),
     "--spike-window 200ms --off-period 1s --min-step 20",
     """
@@ -1560,7 +1526,7 @@ fn late_log(station: Str, late: Int) -> Text {
 
 test "a second interrupter counts as a kick if it's late by over half of a short off period"
     with scenarios {
-  expect_output(
+  expect_report(
     late_log("A", 9) + late_log("B", 12),
     "--spike-window 100ms --off-period 200ms --min-step 20",
     """
