@@ -1,13 +1,13 @@
 import ./samples { Millivolts }
 import ./splitter { Splitter, find_cycles }
-import ./waves { interrupted, sampled }
+import ./made_up/waves { decaying, interrupted, sampled }
 
 const right = Cycle { start: 0, on: 224, off_edge: 300, off: 320, next_edge: 330 }
 
 // The levels move by `pace` microvolts a sample, so 300 is the limit of a tenth of the step a
 // second.
 fn two_cycles(spike: Int, pace: Int) -> List<Sample> {
-  still = sampled(interrupted([300, 30, 300, 30, 50], spike))
+  still = sampled(interrupted([300, 30, 300, 30, 50], spike: decaying(spike)))
   List.filled_by(still.size, i => Sample {
     ..still[i],
     potential: still[i].potential + Millivolts.units(pace * i),

@@ -3,6 +3,7 @@
 import math { tau }
 import random
 import ./keep_rules { can_be_kept }
+import ./made_up/waves { Site, Spike, even_times }
 import ./mains { Mains, smooth }
 import ./measurements { Measurement, measure_record }
 import ./samples { Millivolts, Sample }
@@ -11,37 +12,11 @@ import ./survey_settings { Settings }
 type Length = Int where 60 <= it <= 700  // of a period, in milliseconds
 type Schedule = List<(Length, Length)> where it.size <= 3
 type Step = Int where 6 <= it <= 1000
-type Spike = Int where 0 <= it <= 400  // in percent of the step
 
-// The times of the switches. The log starts in an on period, and ends 200 ms into another.
-fn switches_of(schedule: [(Length, Length)]) -> List<Duration> {
-  var switches: List<Duration> = [0ms]
-  for (on, off) in schedule {
-    for length in [on, off] { switches.push(switches[switches.size - 1] + length * 1ms) }
-  }
-
-  switches
-}
-
-// Off is -900 mV. Each sample overshoots by `spike` until `spike_time` after its switch, inclusive.
-fn interrupted(
-  switches: [Duration],
-  times: [Duration],
-  step: Step,
-  spike: Spike,
-  spike_time: Duration,
-) -> List<Sample> {
-  times.map(time => {
-    period = switches.count(switch => switch <= time) - 1
-    overshoot = if period > 0 and time - switches[period] <= spike_time {
-      10 * spike * step
-    } else {
-      0
-    }
-
-    below_off = if period % 2 == 0 { 1000 * step + overshoot } else { -overshoot }
-    Sample { time, potential: Millivolts.units(-900_000 - below_off) }
-  })
+// Off is -900 mV. The log starts in an on period, and ends 200 ms into another.
+fn site_of(schedule: [(Int, Int)], step: Step) -> Site {
+  periods = schedule.flat_map(((on, off)) => [on * 1ms, off * 1ms]) + [200ms]
+  Site { periods, on: Millivolts(-900 - step), off: -900 }
 }
 
 fn with_hum(record: [Sample], mains: Mains, microvolts: Int, phase: u8) -> List<Sample> {
@@ -65,14 +40,14 @@ test "hum of up to twenty steps neither hides nor makes a cycle, and under a tho
   mains: Mains,
 ) {
   (gap, hum) = each((drawn_gap * 1us, 10 * strength * step), (1ms, 20_000 * step))
-  switches = switches_of(schedule.map(((on, off)) => (max(on, 150), max(off, 150))))
-  times = List.filled_by((switches[switches.size - 1] + 200ms) / gap, i => i * gap)
-  record = with_hum(interrupted(switches, times, step, spike, 10ms), mains, hum, phase)
+  site = site_of(schedule.map(((on, off)) => (max(Int(on), 150), max(Int(off), 150))), step)
+  times = even_times(site.length(), gap)
+  record = with_hum(site.spiked_record(times, spike, 10ms), mains, hum, phase)
 
   cycles = measure_record(record, Settings { spike_window: 10ms, off_delay: 60ms, mains })
   expect cycles.size == schedule.size
   for i, cycle in cycles {
-    expect cycle.is_accepted() and 0ms <= cycle.off_edge_time - switches[2 * i + 1] <= 25ms
+    expect cycle.is_accepted() and 0ms <= cycle.off_edge_time - site.starts()[2 * i + 1] <= 25ms
 
     // The log and the smoothing each round by up to half a microvolt.
     expect 1000 * ((cycle.off.potential.units + 900_000).abs() - 1) < max(hum, 1)
@@ -98,17 +73,17 @@ test "an averaged reading has no share of the spike or of another period, on an 
   mains: Mains,
 ) {
   shrink = each(1, 5)
-  switches =
-    switches_of(schedule.map(((on, off)) => (60 + (on - 60) / shrink, 60 + (off - 60) / shrink)))
+  site =
+    site_of(schedule.map(((on, off)) => (60 + (on - 60) / shrink, 60 + (off - 60) / shrink)), step)
   var rng = random.new(seed), times = List<Duration>(), time = 0ms
-  while time < switches[switches.size - 1] + 200ms {
+  while time < site.length() {
     times.push(time)
     time += rng.between(longest / 2, longest) * 1us
   }
 
   settings = Settings { spike_window: window * 1ms, off_delay: (window + margin) * 1ms, mains }
 
-  record = interrupted(switches, times, step, spike, settings.spike_window)
+  record = site.spiked_record(times, spike, settings.spike_window)
   for cycle in measure_record(record, settings).filter(may_be_averaged) {
     expect (cycle.on.potential, cycle.off.potential) == (Millivolts(-900 - step), Millivolts(-900))
   }
@@ -127,7 +102,7 @@ fn off_errors(
   times = List
     .filled_by(off_ms + 450, i => (i - 100) * 1ms)
     .filter(time => not gaps.any(((from, to)) => from * 1ms < time < to * 1ms))
-  record = interrupted([-100ms, 200ms, (200 + off_ms) * 1ms], times, 250, each(0, 200), 15ms)
+  record = site_of([(200, off_ms)], 250).spiked_record(times, each(0, 200), 15ms)
   off = times.map(time => Sample { time, potential: -900 })
   still = smooth(with_hum(off, mains, 2_000_000, phase), mains)
 

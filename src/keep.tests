@@ -1,5 +1,5 @@
 import ./measurements { Measurement }
-import ./waves { interrupted, sampled }
+import ./made_up/waves { interrupted, sampled }
 import ./survey_settings { Settings }
 
 test "the number follows the last colon, and the name is trimmed as the log's is" {

@@ -4,7 +4,7 @@ import ./mains { Mains }
 import ./measurements { measure_record }
 import ./samples { Millivolts, Sample }
 import ./splitter { find_cycles }
-import ./waves { sampled }
+import ./made_up/waves { held, sampled }
 import ./survey_settings { Settings }
 
 table Logger | gap: Duration | mains: Mains? {
@@ -100,30 +100,32 @@ test "a kick of just over a third is seen, though filling half of the off period
   expect site.count_sound(:american, 205ms, time => if time < 205 { 134.0 } else { 0.0 }) == 0
 }
 
-fn held(levels: [(Int, Int)], gap: Duration) -> List<Sample> {
-  sampled(levels.flat_map(((level, count)) => List.filled(count, level)))
-    .map(sample => Sample { ..sample, time: sample.time / 10ms * gap })
-}
-
 test "a kick counts from exactly a third of the step" {
-  (height, on, off) = each((100, 38, 68), (99, 44, 74))
-  levels = [(-1170, 52), (-1170 - height, 8), (-870, 12), (-870 + height, 8), (-1170, 50)]
-  expect find_cycles(held(levels, 10ms), 400ms).map(cycle => (cycle.on, cycle.off)) == [(on, off)]
+  (height, on, off) = each((Millivolts(100), 38, 68), (Millivolts(99), 44, 74))
+  levels: List<(Millivolts, Int)> = [
+    (-1170, 52),
+    (-1170 - height, 8),
+    (-870, 12),
+    (-870 + height, 8),
+    (-1170, 50),
+  ]
+  expect find_cycles(sampled(held(levels)), 400ms).map(cycle => (cycle.on, cycle.off))
+    == [(on, off)]
 }
 
 test "a period with only one sample before its kick has no reading, and so is in no cycle" {
-  cycle: List<(Int, Int)> = [(-1170, 17), (-1300, 1), (-870, 1), (-740, 1)]
-  expect find_cycles(held(cycle + cycle + [(-1170, 17)], 250ms), 400ms) == []
+  cycle: List<(Millivolts, Int)> = [(-1170, 17), (-1300, 1), (-870, 1), (-740, 1)]
+  expect find_cycles(sampled(held(cycle + cycle + [(-1170, 17)]), 250ms), 400ms) == []
 }
 
 test "but a sample partway through the switch-off doesn't make the next one a kick" {
-  cycle: List<(Int, Int)> = [(-1170, 18), (-960, 1), (-870, 1)]
-  found = find_cycles(held(cycle + cycle + [(-1170, 18)], 250ms), 400ms)
+  cycle: List<(Millivolts, Int)> = [(-1170, 18), (-960, 1), (-870, 1)]
+  found = find_cycles(sampled(held(cycle + cycle + [(-1170, 18)]), 250ms), 400ms)
   expect found.map(taken => taken.off) == [19, 39]
 }
 
 test "a slip is no kick if the level comes back before the edge" {
-  record = held([(-1170, 12), (-870, 2), (0, 1), (-870, 1), (-1170, 12)], 250ms)
+  record = sampled(held([(-1170, 12), (-870, 2), (0, 1), (-870, 1), (-1170, 12)]), 250ms)
   cycles = measure_record(record, Settings { spike_window: 200ms, off_delay: 400ms })
   expect cycles.map(cycle => cycle.verdict) == [:off_wild]
 }
@@ -136,20 +138,20 @@ test "nor is a second interrupter that's late, at one switch or both" (
   stage: Stage,
 ) {
   (late, late_on) = (late_ms / 10, each(0, late_ms / 10))
-  cycle: List<(Int, Int)> = [
-    (-1170 + 3 * stage, late_on),
+  cycle: List<(Millivolts, Int)> = [
+    (Millivolts(-1170 + 3 * stage), late_on),
     (-1170, 300 - late_on),
-    (-870 - 3 * stage, late),
+    (Millivolts(-870 - 3 * stage), late),
     (-870, 100 - late),
   ]
 
-  record = held(cycle + cycle + cycle[..2], 10ms)
+  record = sampled(held(cycle + cycle + cycle[..2]))
   found = find_cycles(record, 400ms)
   expect found.map(taken => taken.off) == [340, 740]
   expect found.all(taken => record[taken.on].potential == -1170)
 }
 
 test "a kick counts at the switch-on alone" {
-  found = find_cycles(held([(-1170, 80), (-870, 12), (-740, 8), (-1170, 80)], 10ms), 400ms)
+  found = find_cycles(sampled(held([(-1170, 80), (-870, 12), (-740, 8), (-1170, 80)])), 400ms)
   expect found.map(cycle => cycle.off) == [88]
 }

@@ -1,10 +1,7 @@
+import ./made_up/waves { sampled }
+
 // A period whose edge is at 10 s.
-fn period(gap: Duration, millivolts: [Int]) -> List<Sample> {
-  List.filled_by(millivolts.size, i => Sample {
-    time: 10s + i * gap,
-    potential: Millivolts(millivolts[i]),
-  })
-}
+fn period(gap: Duration, millivolts: [Millivolts]) -> List<Sample> { sampled(millivolts, gap, 10s) }
 
 test "the median of an even number is exactly the mean of the middle two" {
   expect median([7]) == 14 and median([9, -50, 2]) == 4 and median([2, 90, -50, 1]) == 3
@@ -14,7 +11,7 @@ test "the median of an even number is exactly the mean of the middle two" {
 }
 
 test "a level takes in the samples that are just a second away, and no others" {
-  millivolts = [500, 100, 1, 2, 3, 4, 50, 600]
+  millivolts: List<Millivolts> = [500, 100, 1, 2, 3, 4, 50, 600]
   expect level_at(period(500ms, millivolts), 12s, 0s) == in_half_microvolts(3)
   expect level_at(period(1s, millivolts), 11s, 0s) == in_half_microvolts(50.5)
   expect level_at(period(1s, millivolts), 17s, 0s) == in_half_microvolts(325)

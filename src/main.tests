@@ -1,21 +1,29 @@
 // These tests run the real main on a simulated machine, with the real C routine.
 import server/scenarios { CommandResult, run_command, start_command }
-import ./samples { Millivolts }
-import ./waves { interrupted }
+import ./samples { Millivolts, Sample }
+import ./made_up/waves {
+  Site, decaying, even_times, held, interrupted, listed, sampled, seven_cycles, steady_periods,
+}
 
 const header = "station,time_ms,potential_mv\n"
 
-fn log_rows<T: Shown>(station: Str, millivolts: [T], gap_ms: Int = 10, start_ms: Int = 0) -> Text {
-  List
-    .filled_by(millivolts.size, i => "{station},{start_ms + i * gap_ms},{millivolts[i]}\n")
+// The times have to be whole milliseconds.
+fn log_rows(station: Str, record: [Sample]) -> Text {
+  record
+    .map(
+      sample => "{station},{sample.time.ms()},{sample.potential.text().without_trailing_zeros()}\n"
+    )
     .join("")
 }
 
 fn survey() -> Text {
   header
-    + log_rows("TS-1", interrupted([300, 100, 300, 9, 300, 20, 10, 100, 50], spike: 400))
-    + log_rows("TS-2", interrupted([300, 9, 50], spike: 400))
-    + log_rows("TS-3", interrupted([100]))
+    + log_rows(
+      "TS-1",
+      sampled(interrupted([300, 100, 300, 9, 300, 20, 10, 100, 50], spike: decaying(400))),
+    )
+    + log_rows("TS-2", sampled(interrupted([300, 9, 50], spike: decaying(400))))
+    + log_rows("TS-3", sampled(interrupted([100])))
 }
 
 fn with_tool(scene: fn()) {
@@ -111,24 +119,11 @@ test "a reader that goes away ends the tool with 141" with scenarios {
   })
 }
 
-// On is -1000 mV, and off is -900 mV. The samples after each edge overshoot by `spike`.
-fn switched(periods: [Int], spike: [Int]) -> List<Int> {
-  var millivolts = List<Int>()
-  for i, length in periods {
-    for at in 0..length {
-      overshoot = if i == 0 { 0 } else { spike.get(at) else 0 }
-      millivolts.push(if i % 2 == 0 { -1000 - overshoot } else { -900 + overshoot })
-    }
-  }
-
-  millivolts
-}
-
 // Moves the levels by 1 mV a sample, until they're out by `height` at sample `peak`, and then back.
-fn with_swell(millivolts: [Int], peak: Int, height: Int) -> List<Int> {
+fn with_swell(millivolts: [Millivolts], peak: Int, height: Int) -> List<Millivolts> {
   List.filled_by(
     millivolts.size,
-    i => millivolts[i] + height.sign() * max(0, height.abs() - (i - peak).abs()),
+    i => millivolts[i] + Millivolts(height.sign() * max(0, height.abs() - (i - peak).abs())),
   )
 }
 
@@ -138,12 +133,10 @@ fn expect_report(rows: Str, options: Str, expected: Str) {
   })
 }
 
-const seven_cycles: List<Int> = [30, 10, 30, 10, 30, 10, 30, 10, 30, 10, 30, 10, 30, 10, 10]
-
 test "an on level that wanders up isn't a switch-off" with scenarios {
-  millivolts = with_swell(switched(seven_cycles, []), peak: 180, height: 60)
+  millivolts = with_swell(interrupted(seven_cycles, on: -1000), peak: 180, height: 60)
   expect_report(
-    log_rows("TS-1", millivolts, 100),
+    log_rows("TS-1", sampled(millivolts, 100ms)),
     "--spike-window 200ms",
     """
       Cycles
@@ -170,9 +163,9 @@ test "an on level that wanders up isn't a switch-off" with scenarios {
 }
 
 test "an off level that wanders down doesn't hide its cycle" with scenarios {
-  millivolts = with_swell(switched(seven_cycles, []), peak: 195, height: -65)
+  millivolts = with_swell(interrupted(seven_cycles, on: -1000), peak: 195, height: -65)
   expect_report(
-    log_rows("TS-2", millivolts, 100),
+    log_rows("TS-2", sampled(millivolts, 100ms)),
     "--spike-window 200ms",
     """
       Cycles
@@ -200,9 +193,10 @@ test "an off level that wanders down doesn't hide its cycle" with scenarios {
 
 test "wander doesn't get a cycle past the spike window" with scenarios {
   periods = [30, 10, 30, 10, 30, 10, 30, 10, 30, 3, 30, 10, 30, 10, 17]
-  millivolts = with_swell(switched(periods, [120, 60, 20]), peak: 193, height: 60)
+  millivolts =
+    with_swell(interrupted(periods, on: -1000, spike: [120, 60, 20]), peak: 193, height: 60)
   expect_report(
-    log_rows("TS-3", millivolts, 100),
+    log_rows("TS-3", sampled(millivolts, 100ms)),
     "--spike-window 200ms",
     """
       Cycles
@@ -230,9 +224,9 @@ test "wander doesn't get a cycle past the spike window" with scenarios {
 }
 
 test "wander with no interrupter makes no cycle" with scenarios {
-  millivolts = with_swell(List.filled(290, -900), peak: 150, height: 70).map(mv => min(mv, -860))
+  millivolts = with_swell(held([(-900, 290)]), peak: 150, height: 70).map(mv => min(mv, -860))
   expect_report(
-    log_rows("TS-4", millivolts, 100),
+    log_rows("TS-4", sampled(millivolts, 100ms)),
     "--spike-window 200ms",
     """
       Cycles
@@ -286,9 +280,9 @@ const swinging_log = """
   """
 
 test "long cycles are found under wander that's larger than the step" with scenarios {
-  millivolts = swinging_log.words().list()
+  millivolts = listed(swinging_log)
   expect_report(
-    log_rows("TS-5", millivolts, 250),
+    log_rows("TS-5", sampled(millivolts, 250ms)),
     "--spike-window 300ms",
     """
       Cycles
@@ -315,9 +309,9 @@ test "long cycles are found under wander that's larger than the step" with scena
 
 test "a spike's recovery isn't an edge, though it's sudden and larger than the step"
     with scenarios {
-  millivolts = switched([60, 20, 60, 20, 60, 20, 20], [600, 200, 60, 15])
+  millivolts = interrupted([60, 20, 60, 20, 60, 20, 20], on: -1000, spike: [600, 200, 60, 15])
   expect_report(
-    log_rows("TS-6", millivolts, 50),
+    log_rows("TS-6", sampled(millivolts, 50ms)),
     "--spike-window 200ms",
     """
       Cycles
@@ -400,16 +394,11 @@ test "the earliest and latest times, and the largest potentials, are read" with 
   })
 }
 
-// On is -1150 mV, and off is -900 mV.
-fn square(periods: [Int]) -> List<Millivolts> {
-  switched(periods, []).map(level => Millivolts(if level == -900 { -900 } else { -1150 }))
-}
-
 test "a lead that slips on an off reading doesn't move the average" with scenarios {
-  var millivolts = square(seven_cycles)
+  var millivolts = interrupted(seven_cycles, on: -1150)
   millivolts[114] = 0
   expect_report(
-    log_rows("TS-1", millivolts, 100),
+    log_rows("TS-1", sampled(millivolts, 100ms)),
     "--spike-window 200ms",
     """
       Cycles
@@ -437,13 +426,13 @@ test "a lead that slips on an off reading doesn't move the average" with scenari
 }
 
 test "a reading is wild only if it's over half of the step from its level" with scenarios {
-  var millivolts = square(seven_cycles)
+  var millivolts = interrupted(seven_cycles, on: -1150)
   millivolts[34] = -775
   millivolts[114] = -774.9
   millivolts[181] = -1275.1
   millivolts[261] = -1275
   expect_report(
-    log_rows("TS-2", millivolts, 100),
+    log_rows("TS-2", sampled(millivolts, 100ms)),
     "--spike-window 200ms",
     """
       Cycles
@@ -472,10 +461,10 @@ test "a reading is wild only if it's over half of the step from its level" with 
 }
 
 test "a slip in an on period is rejected for its length" with scenarios {
-  var millivolts = square(seven_cycles)
+  var millivolts = interrupted(seven_cycles, on: -1150)
   for at in 90..96 { millivolts[at] = 0 }
   expect_report(
-    log_rows("TS-3", millivolts, 100),
+    log_rows("TS-3", sampled(millivolts, 100ms)),
     "--spike-window 200ms --off-period 1s",
     """
       Cycles
@@ -505,9 +494,9 @@ test "a slip in an on period is rejected for its length" with scenarios {
 
 test "an off period may be out by a tenth and one gap, unless its reading may be in the spike"
     with scenarios {
-  millivolts = square([30, 10, 30, 8, 30, 7, 30, 12, 30, 13, 30, 3, 30, 10, 10])
+  millivolts = interrupted([30, 10, 30, 8, 30, 7, 30, 12, 30, 13, 30, 3, 30, 10, 10], on: -1150)
   expect_report(
-    log_rows("TS-4", millivolts, 100),
+    log_rows("TS-4", sampled(millivolts, 100ms)),
     "--spike-window 200ms --off-period 1s",
     """
       Cycles
@@ -538,10 +527,10 @@ test "an off period may be out by a tenth and one gap, unless its reading may be
 }
 
 test "a coarse logger's jumps are too small, and a step of just the minimum isn't" with scenarios {
-  coarse = square([30, 15, 30, 25, 10]).map(level => if level == -900 { -1000 } else { -1005 })
-  real = square([30, 10, 30, 10, 10]).map(level => if level == -900 { -900 } else { -920 })
+  coarse = interrupted([30, 15, 30, 25, 10], on: -1005, off: -1000)
+  real = interrupted([30, 10, 30, 10, 10], on: -920)
   expect_report(
-    log_rows("TS-5", coarse, 100) + log_rows("TS-6", real, 100),
+    log_rows("TS-5", sampled(coarse, 100ms)) + log_rows("TS-6", sampled(real, 100ms)),
     "--spike-window 200ms --min-step 20",
     """
       Cycles
@@ -569,10 +558,10 @@ test "a coarse logger's jumps are too small, and a step of just the minimum isn'
 
 test "the step is taken at the edge, so wander between the readings doesn't shrink it"
     with scenarios {
-  level = switched([108, 12, 108, 12, 108, 12, 8], [])
-  millivolts = List.filled_by(level.size, i => Millivolts(level[i]) - Millivolts.units(2250 * i))
+  level = interrupted([108, 12, 108, 12, 108, 12, 8], on: -1000)
+  millivolts = List.filled_by(level.size, i => level[i] - Millivolts.units(2250 * i))
   expect_report(
-    log_rows("TS-8", millivolts, 250),
+    log_rows("TS-8", sampled(millivolts, 250ms)),
     "--spike-window 200ms --off-period 3s --min-step 50",
     """
       Cycles
@@ -624,8 +613,8 @@ test "each option rejects just the jumps that don't fit it, and changes nothing 
   off_ms: OffSetting,
   least: LeastStep,
 ) with scenarios {
-  millivolts = switched(jumps.flat_map(length => [30, Int(length)]) + [10], [])
-    .map(level => if level == -900 { height - 1000 } else { level })
+  periods = jumps.flat_map(length => [30, Int(length)]) + [10]
+  millivolts = interrupted(periods, on: -1000, off: Millivolts(height - 1000))
   (has_period, has_step) = (each(false, true), each(false, true))
   options = (if has_period { " --off-period {off_ms}ms" } else { "" })
     + (if has_step { " --min-step {least / 10}.{least % 10}" } else { "" })
@@ -653,7 +642,7 @@ test "each option rejects just the jumps that don't fit it, and changes nothing 
   }
 
   with_tool(() => {
-    log = header + log_rows("A", millivolts, 100)
+    log = header + log_rows("A", sampled(millivolts, 100ms))
     report = run_command("--spike-window 200ms{options}", input: log).stdout
     lines = report.lines().map(line => line.words().list().join(" "))
     rows = lines.filter(line => line.starts_with("A "))
@@ -678,7 +667,7 @@ const halfway_log = """
 
 test "a sample near halfway through each edge costs a slow log no cycle" with scenarios {
   expect_report(
-    log_rows("TS-7", halfway_log.words().list(), 1000),
+    log_rows("TS-7", sampled(listed(halfway_log), 1s)),
     "--spike-window 200ms",
     """
       Cycles
@@ -711,9 +700,9 @@ fn with_hum(millivolts: [Millivolts], hum: [Int]) -> List<Millivolts> {
 }
 
 test "hum doesn't make an off reading pass the criterion" with scenarios {
-  millivolts = square([140, 60, 140, 60, 40]).map(level => if level == -900 { -830 } else { level })
+  millivolts = interrupted([140, 60, 140, 60, 40], on: -1150, off: -830)
   expect_report(
-    log_rows("TS-1", with_hum(millivolts, [-23, 33, 23, -33]), 5),
+    log_rows("TS-1", sampled(with_hum(millivolts, [-23, 33, 23, -33]), 5ms)),
     "--spike-window 100ms --off-delay 200ms --mains 50",
     """
       Cycles
@@ -746,14 +735,14 @@ const second_hum: List<Int> = [
 ]
 
 test "a 60 Hz period needn't start on a sample" with scenarios {
-  var millivolts = square([100, 50, 100, 50, 25])
+  var millivolts = interrupted([100, 50, 100, 50, 25], on: -1150)
   for (edge, spike) in [(100, 200), (150, -200), (250, 200), (300, -200)] {
     for at in edge + 8..edge + 15 { millivolts[at] += Millivolts(spike) }
   }
 
   expect_report(
-    log_rows("TS-1", with_hum(millivolts, first_hum), 4)
-      + log_rows("TS-2", with_hum(square([150]), second_hum), 4),
+    log_rows("TS-1", sampled(with_hum(millivolts, first_hum), 4ms))
+      + log_rows("TS-2", sampled(with_hum(interrupted([150], on: -1150), second_hum), 4ms)),
     "--spike-window 100ms --mains 60",
     """
       Cycles
@@ -777,7 +766,13 @@ test "a 60 Hz period needn't start on a sample" with scenarios {
 
 test "the spike window is 25 ms longer, under hum of several volts" with scenarios {
   expect_report(
-    log_rows("TS-1", with_hum(square([100, 40, 100, 42, 30]), [3221, 3824, -3221, -3824]), 5),
+    log_rows(
+      "TS-1",
+      sampled(
+        with_hum(interrupted([100, 40, 100, 42, 30], on: -1150), [3221, 3824, -3221, -3824]),
+        5ms,
+      ),
+    ),
     "--spike-window 120ms --mains 50",
     """
       Cycles
@@ -800,12 +795,15 @@ test "the spike window is 25 ms longer, under hum of several volts" with scenari
 }
 
 test "a dropped sample just before a reading rejects it, and so does a slow log" with scenarios {
-  millivolts = with_hum(square([100, 60, 100, 60, 100, 60, 30]), [13, 15, -13, -15])
-  quick = log_rows("TS-1", millivolts, 5)
-    .replace("TS-1,1500,-887.000\n", "")
-    .replace("TS-1,1900,-1137.000\n", "")
+  millivolts = with_hum(interrupted([100, 60, 100, 60, 100, 60, 30], on: -1150), [13, 15, -13, -15])
+  quick = log_rows("TS-1", sampled(millivolts, 5ms))
+    .replace("TS-1,1500,-887\n", "")
+    .replace("TS-1,1900,-1137\n", "")
   expect_report(
-    quick + log_rows("TS-2", with_hum(square([30, 10, 30, 10, 10]), [13]), 100),
+    quick + log_rows(
+      "TS-2",
+      sampled(with_hum(interrupted([30, 10, 30, 10, 10], on: -1150), [13]), 100ms),
+    ),
     "--spike-window 100ms --off-delay 200ms --mains 50",
     """
       Cycles
@@ -835,7 +833,13 @@ test "a dropped sample just before a reading rejects it, and so does a slow log"
 
 test "a reading too near the end of its period is rejected" with scenarios {
   expect_report(
-    log_rows("TS-1", with_hum(square([80, 20, 80, 16, 80, 20, 40]), [193, 229, -193, -229]), 5),
+    log_rows(
+      "TS-1",
+      sampled(
+        with_hum(interrupted([80, 20, 80, 16, 80, 20, 40], on: -1150), [193, 229, -193, -229]),
+        5ms,
+      ),
+    ),
     "--spike-window 20ms --mains 50",
     """
       Cycles
@@ -859,10 +863,10 @@ test "a reading too near the end of its period is rejected" with scenarios {
 }
 
 test "the older reasons to reject apply to the smoothed potentials" with scenarios {
-  var millivolts = square([100, 60, 100, 60, 100, 90, 100, 60, 30])
+  var millivolts = interrupted([100, 60, 100, 60, 100, 90, 100, 60, 30], on: -1150)
   for at in 298..303 { millivolts[at] = 0 }
   expect_report(
-    log_rows("TS-1", with_hum(millivolts, [193, 229, -193, -229]), 5),
+    log_rows("TS-1", sampled(with_hum(millivolts, [193, 229, -193, -229]), 5ms)),
     "--spike-window 100ms --off-delay 200ms --off-period 300ms --min-step 100 --mains 50",
     """
       Cycles
@@ -888,11 +892,11 @@ test "the older reasons to reject apply to the smoothed potentials" with scenari
 }
 
 test "each record is smoothed alone, and they share one AC voltage" with scenarios {
-  first = with_hum(square([100, 60, 30]), [64, 76, -64, -76])
-  lower = square([100, 60, 30]).map(level => if level == -900 { -1000 } else { level - 250 })
+  first = with_hum(interrupted([100, 60, 30], on: -1150), [64, 76, -64, -76])
+  lower = interrupted([100, 60, 30], on: -1400, off: -1000)
   second = with_hum(lower, [451, 535, -451, -535])
   expect_report(
-    log_rows("TS-1", first, 5) + log_rows("TS-1", second, 5, start_ms: 60_000),
+    log_rows("TS-1", sampled(first, 5ms)) + log_rows("TS-1", sampled(second, 5ms, start: 1m)),
     "--spike-window 100ms --off-delay 200ms --mains 50",
     """
       Cycles
@@ -930,17 +934,25 @@ test "the warning about the off delay goes by the longer window" with scenarios 
   })
 }
 
-// Each level is held for its period's number of samples.
-fn held(levels: [Millivolts], periods: [Int]) -> List<Millivolts> {
-  var millivolts = List<Millivolts>()
-  for i, level in levels { millivolts.grow_by(periods[i], level) }
-  millivolts
-}
-
 // The second and fourth off periods run long.
 fn resetting_log() -> Text {
-  levels: List<Millivolts> = [-1180, -910, -1183, -904, -1181, -911, -1180, -908, -1180]
-  log_rows("TS-101", held(levels, [15, 10, 15, 15, 15, 10, 15, 14, 6]), 100)
+  log_rows(
+    "TS-101",
+    sampled(
+      held([
+        (-1180, 15),
+        (-910, 10),
+        (-1183, 15),
+        (-904, 15),
+        (-1181, 15),
+        (-911, 10),
+        (-1180, 15),
+        (-908, 14),
+        (-1180, 6),
+      ]),
+      100ms,
+    ),
+  )
 }
 
 test "a kept cycle is marked, counted and averaged, and isn't listed as rejected" with scenarios {
@@ -970,13 +982,13 @@ test "a kept cycle is marked, counted and averaged, and isn't listed as rejected
 }
 
 test "a kept cycle's number runs on through its own station's records" with scenarios {
-  first = held([-885, -870, -885.2, -870.4, -885.2], [15, 10, 15, 10, 6])
-  second = held([-885, -869.5, -885], [15, 10, 6])
-  other = held([-876, -862, -876, -862.2, -876], [15, 10, 15, 10, 6])
+  first = held([(-885, 15), (-870, 10), (-885.2, 15), (-870.4, 10), (-885.2, 6)])
+  second = held([(-885, 15), (-869.5, 10), (-885, 6)])
+  other = held([(-876, 15), (-862, 10), (-876, 15), (-862.2, 10), (-876, 6)])
   expect_report(
-    log_rows("TS-7", first, 100)
-      + log_rows("TS-7", second, 100, start_ms: 60_000)
-      + log_rows("TS-8", other, 100),
+    log_rows("TS-7", sampled(first, 100ms))
+      + log_rows("TS-7", sampled(second, 100ms, start: 1m))
+      + log_rows("TS-8", sampled(other, 100ms)),
     "--spike-window 200ms --min-step 20 --keep TS-7:3 --keep TS-7:1",
     """
       Cycles
@@ -1005,11 +1017,12 @@ test "a kept cycle's number runs on through its own station's records" with scen
 }
 
 test "a wild reading can be kept" with scenarios {
-  var millivolts = held([-1150, -900, -1150, -901, -1150, -902, -1150], [15, 10, 15, 10, 15, 10, 6])
+  var millivolts =
+    held([(-1150, 15), (-900, 10), (-1150, 15), (-901, 10), (-1150, 15), (-902, 10), (-1150, 6)])
   millivolts[44] = -770
   millivolts[69] = -760
   expect_report(
-    log_rows("TS-9", millivolts, 100),
+    log_rows("TS-9", sampled(millivolts, 100ms)),
     "--spike-window 200ms --keep TS-9:2",
     """
       Cycles
@@ -1034,7 +1047,10 @@ test "a wild reading can be kept" with scenarios {
 
 test "naming an accepted cycle changes nothing, and nor does naming one again" with scenarios {
   expect_report(
-    log_rows("KP 12:400", held([-1100, -880, -1101, -875, -1101], [15, 10, 15, 15, 6]), 100),
+    log_rows(
+      "KP 12:400",
+      sampled(held([(-1100, 15), (-880, 10), (-1101, 15), (-875, 15), (-1101, 6)]), 100ms),
+    ),
     "--spike-window 200ms --off-period 1s --keep 'KP 12:400:2' --keep 'KP 12:400:1' --keep ' KP 12:400 :2'",
     """
       Cycles
@@ -1058,9 +1074,9 @@ test "naming an accepted cycle changes nothing, and nor does naming one again" w
 test "a kept cycle gives its station an AC voltage" with scenarios {
   half_wave: List<Millivolts> = [0, 30.9, 58.8, 80.9, 95.1, 100, 95.1, 80.9, 58.8, 30.9]
   hum = half_wave + half_wave.map(height => -height)
-  level = held([-915, -900, -915, -900, -915], [300, 250, 300, 250, 120])
+  level = held([(-915, 300), (-900, 250), (-915, 300), (-900, 250), (-915, 120)])
   expect_report(
-    log_rows("A", List.filled_by(level.size, i => level[i] + hum[i % hum.size]), 1),
+    log_rows("A", sampled(List.filled_by(level.size, i => level[i] + hum[i % hum.size]), 1ms)),
     "--spike-window 80ms --off-delay 150ms --min-step 20 --mains 50 --keep A:2",
     """
       Cycles
@@ -1125,13 +1141,13 @@ test "an off reading in the spike window can't be kept, but an on reading can" w
 
 test "with --mains, a reading that may have a share of a spike or another period can't be kept"
     with scenarios {
-  (on, off, gap_ms, reason) = each(
-    (12, 80, 5, "ms into its period"),
-    (80, 16, 5, "period too short"),
-    (30, 10, 100, "samples too far apart"),
+  (on, off, gap, reason) = each(
+    (12, 80, 5ms, "ms into its period"),
+    (80, 16, 5ms, "period too short"),
+    (30, 10, 100ms, "samples too far apart"),
   )
 
-  log = header + log_rows("A", square([80, 40, on, off, 40]), gap_ms)
+  log = header + log_rows("A", sampled(interrupted([80, 40, on, off, 40], on: -1150), gap))
   why = "with --mains, a sample from the spike window or another period may be in its readings"
   with_tool(() => {
     expect run_command("--spike-window 20ms --mains 50", input: log).stdout.contains(reason)
@@ -1141,7 +1157,8 @@ test "with --mains, a reading that may have a share of a spike or another period
 }
 
 test "a dropped sample that's well clear of both switches can be overruled" with scenarios {
-  log = header + log_rows("A", square([100, 100, 30]), 5).replace("A,700,-900.000\n", "")
+  log = header + log_rows("A", sampled(interrupted([100, 100, 30], on: -1150), 5ms))
+    .replace("A,700,-900\n", "")
   options = "--spike-window 100ms --off-delay 200ms --mains 50"
   with_tool(() => {
     expect run_command(options, input: log).stdout.contains("samples too far apart")
@@ -1180,9 +1197,23 @@ test "a logger that speeds up at each switch is still read at the off delay" wit
 }
 
 test "a slip just before the switch-off doesn't get the spike accepted" with scenarios {
-  levels: List<Millivolts> = [-1170, 0, -780, -870, -1170, -780, -870, -1170]
   expect_report(
-    log_rows("A", held(levels, [11, 1, 2, 2, 12, 2, 2, 8]), 250),
+    log_rows(
+      "A",
+      sampled(
+        held([
+          (-1170, 11),
+          (0, 1),
+          (-780, 2),
+          (-870, 2),
+          (-1170, 12),
+          (-780, 2),
+          (-870, 2),
+          (-1170, 8),
+        ]),
+        250ms,
+      ),
+    ),
     "--spike-window 300ms --off-period 1000ms --min-step 20",
     """
       Cycles
@@ -1206,10 +1237,9 @@ test "a slip just before the switch-off doesn't get the spike accepted" with sce
 
 test "an off reading has to be more than the window after the latest time for its switch"
     with scenarios {
-  levels: List<Millivolts> = [-1170, 0, -780, -870, -1170]
   expect_report(
-    log_rows("A", held(levels, [295, 5, 30, 70, 50]))
-      + log_rows("B", held(levels, [296, 4, 30, 70, 50])),
+    log_rows("A", sampled(held([(-1170, 295), (0, 5), (-780, 30), (-870, 70), (-1170, 50)])))
+      + log_rows("B", sampled(held([(-1170, 296), (0, 4), (-780, 30), (-870, 70), (-1170, 50)]))),
     "--spike-window 350ms --off-period 1000ms --min-step 20",
     """
       Cycles
@@ -1233,7 +1263,7 @@ test "an off reading has to be more than the window after the latest time for it
 }
 
 test "a cycle whose switch may have come late can be kept" with scenarios {
-  log = header + log_rows("A", square([30, 12, 10]), 100)
+  log = header + log_rows("A", sampled(interrupted([30, 12, 10], on: -1150), 100ms))
   options = "--spike-window 200ms --off-period 1s"
   with_tool(() => {
     expect run_command(options, input: log).stdout.contains("off period of 1200 ms")
@@ -1242,20 +1272,14 @@ test "a cycle whose switch may have come late can be kept" with scenarios {
 }
 
 // 0.8 s on and 0.2 s off. For 80 ms after each switch, the spike kicks against the step.
-fn kicked_log(gap_ms: Int, end_ms: Int) -> Text {
-  millivolts = List.filled_by(end_ms / gap_ms, i => match i * gap_ms % 1000 {
-    0..=79 if i * gap_ms >= 1000 => -740
-    800..=879 => -1300
-    880..=999 => -870
-    else => -1170
-  })
-
-  log_rows("A", millivolts, gap_ms)
+fn kicked_rows(gap: Duration, length: Duration) -> Text {
+  site = Site { periods: steady_periods(3, 800, 200).map(ms => ms * 1ms), on: -1170, off: -870 }
+  log_rows("A", site.record(even_times(length, gap), delay => if delay < 80ms { -430 } else { 0 }))
 }
 
 test "an off reading isn't taken from the next switch-on's kick" with scenarios {
   expect_report(
-    kicked_log(5, 3500),
+    kicked_rows(5ms, 3500ms),
     "--spike-window 80ms --off-period 200ms --min-step 20",
     """
       Cycles
@@ -1279,7 +1303,7 @@ test "an off reading isn't taken from the next switch-on's kick" with scenarios 
 
 test "a reading from before a kick is still judged by the spike window" with scenarios {
   expect_report(
-    kicked_log(10, 2500),
+    kicked_rows(10ms, 2500ms),
     "--spike-window 100ms --off-period 200ms --min-step 20",
     """
       Cycles
@@ -1307,10 +1331,12 @@ test "a reading from before a kick is still judged by the spike window" with sce
 fn slipping_log(gap_ms: Int, end_ms: Int, from_ms: Int, until_ms: Int, slip_mv: Int) -> Text {
   millivolts = List.filled_by(end_ms / gap_ms, i => {
     time = i * gap_ms
-    if from_ms <= time < until_ms { slip_mv } else if time % 4000 < 3000 { -970 } else { -870 }
+    Millivolts(
+      if from_ms <= time < until_ms { slip_mv } else if time % 4000 < 3000 { -970 } else { -870 }
+    )
   })
 
-  log_rows("A", millivolts, gap_ms)
+  log_rows("A", sampled(millivolts, gap_ms * 1ms))
 }
 
 test "leads that are off at either end of a short log cost none of its cycles" with scenarios {
@@ -1355,9 +1381,9 @@ test "one slip costs only the cycles that it touches" with scenarios {
 }
 
 test "a slip isn't averaged, though it's as long as an off period" with scenarios {
-  var millivolts = square(seven_cycles)
+  var millivolts = interrupted(seven_cycles, on: -1150)
   for at in 90..100 { millivolts[at] = 0 }
-  log = header + log_rows("A", millivolts, 100)
+  log = header + log_rows("A", sampled(millivolts, 100ms))
   with_tool(() => {
     report = run_command("--spike-window 200ms --off-period 1s --min-step 20", input: log).stdout
     expect report.contains("-1150.000     -900.000\n\n7 accepted")
@@ -1366,8 +1392,8 @@ test "a slip isn't averaged, though it's as long as an off period" with scenario
 
 test "a spreadsheet's export is reported, with its own columns and its stations mixed"
     with scenarios {
-  north = held([-1180.5, -911.25, -1180.5, -911.25, -1180.5], [15, 10, 15, 10, 5])
-  other = held([-1040, -836, -1040, -836, -1040], [12, 10, 15, 10, 8])
+  north = held([(-1180.5, 15), (-911.25, 10), (-1180.5, 15), (-911.25, 10), (-1180.5, 5)])
+  other = held([(-1040, 12), (-836, 10), (-1040, 15), (-836, 10), (-1040, 8)])
   var export = "Potential_mV,Note,TIME_MS,Station\r\n"
   for i in 0..north.size {
     export.add("{north[i]},wet,{100 * i},\" TS 2, north \"\r\n")
@@ -1400,7 +1426,9 @@ test "a spreadsheet's export is reported, with its own columns and its stations 
 }
 
 test "a repeated time gives no report, though a whole cycle came before it" with scenarios {
-  log = header + log_rows("A", square([15, 10, 5]), 100) + "A,2900,-1150\n"
+  log = header
+    + log_rows("A", sampled(interrupted([15, 10, 5], on: -1150), 100ms))
+    + "A,2900,-1150\n"
   message = "wavesplit: line 32: the time isn't later than this station's last one\n"
   with_tool(() => {
     expect run_command("--spike-window 200ms", input: log)
@@ -1410,8 +1438,23 @@ test "a repeated time gives no report, though a whole cycle came before it" with
 
 // The second and third on periods are short, and so is the fourth off period.
 fn hurried_log() -> Text {
-  levels: List<Millivolts> = [-1150, -900, -1156, -902, -1158, -904, -1150, -900, -1150]
-  log_rows("A", held(levels, [30, 10, 4, 10, 4, 10, 30, 3, 10]), 100)
+  log_rows(
+    "A",
+    sampled(
+      held([
+        (-1150, 30),
+        (-900, 10),
+        (-1156, 4),
+        (-902, 10),
+        (-1158, 4),
+        (-904, 10),
+        (-1150, 30),
+        (-900, 3),
+        (-1150, 10),
+      ]),
+      100ms,
+    ),
+  )
 }
 
 test "a kept on reading from the spike window enters the average" with scenarios {
@@ -1451,10 +1494,10 @@ test "keeping an off reading from the spike window gives no report, even after a
 
 // Two stations at 1,000 samples a second. A has a gap of 6 ms just before its off edge.
 fn gapped_log() -> Text {
-  millivolts = square([500, 400, 100])
-  log_rows("A", millivolts[..503], 1)
-    + log_rows("A", millivolts[508..], 1, start_ms: 508)
-    + log_rows("B", millivolts, 1)
+  millivolts = interrupted([500, 400, 100], on: -1150)
+  log_rows("A", sampled(millivolts[..503], 1ms))
+    + log_rows("A", sampled(millivolts[508..], 1ms, start: 508ms))
+    + log_rows("B", sampled(millivolts, 1ms))
 }
 
 test "a gap beside an edge rejects a cycle whose reading is barely past the window" with scenarios {
@@ -1520,8 +1563,8 @@ test "a slip in mid-log is in no cycle, and the share in cycles shows the loss" 
 
 // 0.8 s on and 0.2 s off. A quarter of each switch-off comes this many samples late.
 fn late_log(station: Str, late: Int) -> Text {
-  cycle = held([-1150, -910, -830], [80, late, 20 - late])
-  log_rows(station, cycle + cycle + cycle[..50])
+  cycle = held([(-1150, 80), (-910, late), (-830, 20 - late)])
+  log_rows(station, sampled(cycle + cycle + cycle[..50]))
 }
 
 test "a second interrupter counts as a kick if it's late by over half of a short off period"

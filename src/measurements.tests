@@ -1,4 +1,4 @@
-import ./waves { interrupted, sampled }
+import ./made_up/waves { decaying, interrupted, sampled }
 import ./survey_settings { Settings }
 
 fn verdicts_in(periods: [Int], spike_window: Duration) -> List<Verdict> {
@@ -7,7 +7,7 @@ fn verdicts_in(periods: [Int], spike_window: Duration) -> List<Verdict> {
 }
 
 test "a short off period's reading is in the spike, and is rejected" {
-  record = sampled(interrupted([300, 100, 300, 9, 50], spike: 400))
+  record = sampled(interrupted([300, 100, 300, 9, 50], spike: decaying(400)))
   on = Reading { potential: -1200, delay: 2240ms }
   expect measure_record(record, Settings { spike_window: 200ms, off_delay: 400ms }) == [
     Measurement {
@@ -96,9 +96,7 @@ test "an off period is allowed the longer of the gaps before its edges, to the m
 
 // One sample every millisecond, so that an index is a time. A smoothed edge is 10 ms after its
 // switch.
-fn quick(periods: [Int]) -> List<Sample> {
-  sampled(interrupted(periods)).map(sample => Sample { ..sample, time: sample.time / 10 })
-}
+fn quick(periods: [Int]) -> List<Sample> { sampled(interrupted(periods), 1ms) }
 
 // Drops the samples between two times, in milliseconds.
 fn with_gap(record: [Sample], from: Int, to: Int) -> List<Sample> {

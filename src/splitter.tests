@@ -4,18 +4,21 @@ import random
 import sim
 import tasks
 import ./samples { Millivolts }
-import ./waves { interrupted, sampled }
+import ./made_up/waves { decaying, held, interrupted, sampled, steady_periods }
 
-fn cycles_in(millivolts: [Int]) -> List<Cycle> { find_cycles(sampled(millivolts), 400ms) }
-fn off_edges(millivolts: [Int]) -> List<Int> { cycles_in(millivolts).map(cycle => cycle.off_edge) }
+fn cycles_in(millivolts: [Millivolts]) -> List<Cycle> { find_cycles(sampled(millivolts), 400ms) }
 
-fn with_noise(millivolts: [Int], seed: u8, peak: Int) -> List<Int> {
+fn off_edges(millivolts: [Millivolts]) -> List<Int> {
+  cycles_in(millivolts).map(cycle => cycle.off_edge)
+}
+
+fn with_noise(millivolts: [Millivolts], seed: u8, peak: Int) -> List<Millivolts> {
   var rng = random.new(seed)
-  millivolts.map(level => level + rng.below(2 * peak + 1) - peak)
+  millivolts.map(level => level + Millivolts(rng.below(2 * peak + 1) - peak))
 }
 
 test "each whole cycle is found, even under a spike far larger than the step" {
-  expect cycles_in(interrupted([300, 100, 300, 100, 50], spike: each(0, 400, 3000))) == [
+  expect cycles_in(interrupted([300, 100, 300, 100, 50], spike: decaying(each(0, 400, 3000)))) == [
     Cycle { start: 0, on: 224, off_edge: 300, off: 340, next_edge: 400 },
     Cycle { start: 400, on: 624, off_edge: 700, off: 740, next_edge: 800 },
   ]
@@ -32,8 +35,7 @@ test "an off period that either end of the record cuts isn't a cycle" {
 
 test "an off period needs two samples, so that one can come after the edge" {
   length = each(1, 2)
-  record =
-    sampled(interrupted([6, length, 6])).map(sample => Sample { ..sample, time: sample.time * 50 })
+  record = sampled(interrupted([6, length, 6]), 500ms)
   expected: List<Int> = if length == 2 { [7] } else { [] }
   expect find_cycles(record, 400ms).map(cycle => cycle.off) == expected
 }
@@ -54,37 +56,34 @@ test "noise doesn't move the edges, whichever period is longer" (seed: u8) {
 }
 
 test "a record with no interrupter has no cycles" (seed: u8) {
-  expect cycles_in(List.filled(each(0, 1, 2, 1000), -1000)) == []
-  expect cycles_in(with_noise(List.filled(1000, -1000), seed, 100)) == []
-  expect cycles_in(List.filled_by(1000, i => -1000 + (i % 200 - 100).abs())) == []
+  expect cycles_in(held([(-1000, each(0, 1, 2, 1000))])) == []
+  expect cycles_in(with_noise(held([(-1000, 1000)]), seed, 100)) == []
+  expect cycles_in(List.filled_by(1000, i => Millivolts(-1000 + (i % 200 - 100).abs()))) == []
 }
 
 test "a step has to be 5 mV" {
   step = each(4, 5)
-  millivolts = interrupted([300, 100, 50]).map(level => if level == -900 { step } else { 0 })
+  millivolts = interrupted([300, 100, 50], on: 0, off: Millivolts(step))
   expect cycles_in(millivolts).size == step - 4
 }
 
-fn steady_cycles(count: Size) -> List<Int> {
-  interrupted(List.filled_by(2 * count + 1, i => if i % 2 == 0 { 300 } else { 100 }))
-}
-
 test "levels that drift by more than the step are followed" {
-  millivolts = steady_cycles(100)
+  millivolts = interrupted(steady_periods(100))
   direction = each(1, -1)
-  drifting = List.filled_by(millivolts.size, i => millivolts[i] + direction * i / 50)
+  drifting = List.filled_by(millivolts.size, i => millivolts[i] + Millivolts(direction * i / 50))
   expect off_edges(drifting) == List.filled_by(100, i => 300 + 400 * i)
 }
 
 test "no cycle spans a stretch in which the interrupter stood still" {
-  millivolts = steady_cycles(7) + List.filled(5900, -900) + steady_cycles(8)
+  millivolts =
+    interrupted(steady_periods(7)) + held([(-900, 5900)]) + interrupted(steady_periods(8))
   expect off_edges(millivolts)
     == List.filled_by(7, i => 300 + 400 * i) + List.filled_by(8, i => 9300 + 400 * i)
 }
 
 test "a change of threshold between two stretches isn't an edge" {
   // From 28 s on, the old on level is the new off level. Nothing switches at 30 s.
-  before = steady_cycles(7)[..3000]
+  before = interrupted(steady_periods(7))[..3000]
   after = interrupted([0, 100, 300, 100, 300, 100, 2200]).map(level => level - 300)
   expect off_edges(before + after) == List.filled_by(7, i => 300 + 400 * i) + [3400, 3800]
 }
@@ -107,8 +106,7 @@ test "the routine keeps its contract on any potentials" (
   runs: List<(Millivolts, Period)>,
   off_delay: Duration,
 ) {
-  potentials = runs.flat_map(((potential, length)) => List.filled(length - 5, potential))
-  record = List.filled_by(potentials.size, i => Sample { time: i * 50ms, potential: potentials[i] })
+  record = sampled(held(runs.map(((potential, length)) => (potential, length - 5))), 50ms)
   expect find_cycles(record, off_delay).all(cycle => cycle.lies_in(0, record.size))
 }
 
@@ -124,7 +122,7 @@ test "a wrong answer from the routine panics" {
     )
   )
   sim.allow_panics(1)
-  expect tasks.isolated(() => cycles_in(List.filled(10, -1000))) fails tasks.StopReport {
+  expect tasks.isolated(() => cycles_in(held([(-1000, 10)]))) fails tasks.StopReport {
     reason: :panic,
     ..,
   }
@@ -152,14 +150,17 @@ fn Recording.periods(self) -> List<Int> {
 }
 
 // What would be logged with no wander. The step is 300 mV.
-fn Recording.millivolts(self) -> List<Int> {
+fn Recording.millivolts(self) -> List<Millivolts> {
   plain = interrupted(@periods())
   earlier = List.filled(2, plain[0]) + plain
   match @flaw {
     :clean => plain
-    :spike => interrupted(@periods(), spike: 400)
+    :spike => interrupted(@periods(), spike: decaying(400))
     :ringing => List.filled_by(plain.size, i => plain[i] + earlier[i] - earlier[i + 1])
-    :sloped_edges => List.filled_by(plain.size, i => (plain[i] + earlier[i] + earlier[i + 1]) / 3)
+    :sloped_edges => List.filled_by(
+      plain.size,
+      i => Millivolts.units((plain[i] + earlier[i] + earlier[i + 1]).units / 3),
+    )
     :glitch => List.filled_by(plain.size, i => {
       is_glitch = i % (@rig.on + @rig.off) == (if @starts_off { @rig.off } else { 0 }) + @rig.on / 2
       if is_glitch { -900 } else { plain[i] }
@@ -186,12 +187,17 @@ type Seconds = Int where 2 <= it <= 30
 type Legs = List<Leg> where it.size > 0
 
 // The legs repeat for as long as the record lasts, `speed` times as fast as they say.
-fn with_wander(millivolts: [Int], gap: Duration, legs: [Leg], speed: Int = 1) -> List<Sample> {
+fn with_wander(
+  millivolts: [Millivolts],
+  gap: Duration,
+  legs: [Leg],
+  speed: Int = 1,
+) -> List<Sample> {
   paces = legs.flat_map(leg => List.filled(leg.seconds, Int(leg.percent)))
   var record = List<Sample>(), microvolts = 0
   for i, level in millivolts {
     time = i * gap
-    record.push(Sample { time, potential: Millivolts(level) + Millivolts.units(microvolts) })
+    record.push(Sample { time, potential: level + Millivolts.units(microvolts) })
     microvolts += 3 * speed * paces[time.ms() / 1000 % paces.size] * gap.ms()
   }
 
@@ -241,7 +247,7 @@ test "a burst of faster wander may cost cycles, but is no edge and hides none" {
 type Speed = Int where 1 <= it <= 5
 
 test "wander alone makes no cycle, however fast" (rig: Rig, legs: Legs, speed: Speed) {
-  millivolts = List.filled(70_000 / rig.gap.ms(), -900)
+  millivolts = held([(-900, 70_000 / rig.gap.ms())])
   expect find_cycles(with_wander(millivolts, rig.gap, legs, speed), 400ms) == []
 }
 
@@ -251,29 +257,26 @@ test "a slope isn't a switch, though only its end is in the part that has levels
     seconds,
   })
 
-  expect find_cycles(with_wander(List.filled(700, -900), 100ms, legs), 400ms) == []
+  expect find_cycles(with_wander(held([(-900, 700)]), 100ms, legs), 400ms) == []
 }
 
 test "a quick sawtooth in a slow log isn't a switch" {
   legs = [9, -7, 2].map(percent => Leg { percent, seconds: 2 })
-  expect find_cycles(with_wander(List.filled(280, -900), 250ms, legs, speed: 2), 400ms) == []
+  expect find_cycles(with_wander(held([(-900, 280)]), 250ms, legs, speed: 2), 400ms) == []
 }
 
 test "an edge may take five samples, but a slope that takes two seconds is wander" {
   (length, expected) = each((5, 1), (20, 0))
-  slope = List.filled_by(length, i => -1200 + 300 * (i + 1) / length)
-  millivolts = List.filled(60, -1200)
-    + slope
-    + List.filled(60, -900)
-    + slope.reversed()
-    + List.filled(60, -1200)
-  record = sampled(millivolts).map(sample => Sample { ..sample, time: sample.time * 10 })
+  slope = List.filled_by(length, i => Millivolts(-1200 + 300 * (i + 1) / length))
+  millivolts =
+    held([(-1200, 60)]) + slope + held([(-900, 60)]) + slope.reversed() + held([(-1200, 60)])
+  record = sampled(millivolts, 100ms)
   expect find_cycles(record, 400ms).size == expected
 }
 
 test "a step has to be 5 mV under wander too" {
   (step, direction) = (each(4, 5), each(1, -1))
-  record = sampled(steady_cycles(10).map(level => if level == -900 { step } else { 0 }))
+  record = sampled(interrupted(steady_periods(10), on: 0, off: Millivolts(step)))
   wandering = record.map(sample => Sample {
     ..sample,
     potential: sample.potential + Millivolts.units(direction * step * sample.time.ms() / 10),
@@ -322,7 +325,7 @@ test "an interrupter is still found under that noise" (seed: u8) {
   record = noise_alone(levels.size, gap, seed)
   switched = List.filled_by(levels.size, i => Sample {
     ..record[i],
-    potential: record[i].potential + Millivolts(levels[i] + 900),
+    potential: record[i].potential + levels[i] + 900,
   })
 
   expect find_cycles(switched, 400ms).map(cycle => cycle.off_edge)
@@ -338,7 +341,7 @@ test "a swell isn't a switch at four samples a second or more" {
     Leg { percent: 0, seconds: 30 },
   ]
 
-  expect find_cycles(with_wander(List.filled(70_000 / gap.ms(), -900), gap, legs, speed: 3), 400ms)
+  expect find_cycles(with_wander(held([(-900, 70_000 / gap.ms())]), gap, legs, speed: 3), 400ms)
     == []
 }
 
@@ -458,21 +461,23 @@ test "both readings go by time, however the logger's rate changes" (
 }
 
 // A passing train's 16.7 Hz, at twice the step, in the samples `from..end`.
-fn with_train(millivolts: [Int], from: Int, end: Int) -> List<Int> {
+fn with_train(millivolts: [Millivolts], from: Int, end: Int) -> List<Millivolts> {
   List.filled_by(millivolts.size, i => {
     hum = (600.0 * (tau * 0.167 * F64(i)).sin()).round().to_int() else panic("finite")
-    millivolts[i] + (if from <= i < end { hum } else { 0 })
+    millivolts[i] + (if from <= i < end { Millivolts(hum) } else { 0 })
   })
 }
 
 test "the end of a burst of hum isn't a switch-off edge" {
   // The burst hides the switch-offs at 3 s and 7 s, and ends at 7.3 s.
-  expect off_edges(with_train(steady_cycles(7), 250, 730)) == [1100, 1500, 1900, 2300, 2700]
+  expect off_edges(with_train(interrupted(steady_periods(7)), 250, 730))
+    == [1100, 1500, 1900, 2300, 2700]
 }
 
 test "no cycle spans a burst of hum that hides another" {
   // The burst lasts from the first off period until the third on period.
-  expect off_edges(with_train(steady_cycles(7), 360, 850)) == [1100, 1500, 1900, 2300, 2700]
+  expect off_edges(with_train(interrupted(steady_periods(7)), 360, 850))
+    == [1100, 1500, 1900, 2300, 2700]
 }
 
 table Supply | hertz: F64 {
@@ -487,11 +492,12 @@ type HumPeak = Int where 150 <= it <= 1500
 type HumStart = Int where 0 <= it <= 4000
 type HumLength = Int where 1 <= it <= 800
 
-fn with_hum(millivolts: [Int], hum: Hum) -> List<Int> {
+fn with_hum(millivolts: [Millivolts], hum: Hum) -> List<Millivolts> {
   List.filled_by(millivolts.size, i => {
     swing = F64(hum.peak_mv) * (tau * hum.supply.hertz * F64(i) / 100.0 + 1.0).sin()
     is_humming = hum.from <= i < hum.from + hum.length
-    millivolts[i] + (if is_humming { swing.round().to_int() else panic("finite") } else { 0 })
+    millivolts[i]
+      + Millivolts(if is_humming { swing.round().to_int() else panic("finite") } else { 0 })
   })
 }
 
@@ -500,7 +506,7 @@ test "under any burst of hum, each cycle is one of the interrupter's, to about h
 ) {
   (on, off, count) = each((80, 20, 50), (300, 100, 12), (100, 300, 12), (1200, 300, 3))
   period = on + off
-  plain = interrupted(List.filled_by(2 * count + 1, i => if i % 2 == 0 { on } else { off }))
+  plain = interrupted(steady_periods(count, on, off))
   found = cycles_in(with_hum(plain, hum))
   for cycle in found {
     start = cycle.on / period * period
@@ -517,8 +523,8 @@ test "under any burst of hum, each cycle is one of the interrupter's, to about h
 }
 
 // Seven cycles, with the current left on for this many samples before them and after them.
-fn cycles_between(lead: Int, tail: Int) -> List<Int> {
-  List.filled(lead, -1200) + steady_cycles(7) + List.filled(tail, -1200)
+fn cycles_between(lead: Int, tail: Int) -> List<Millivolts> {
+  held([(-1200, lead)]) + interrupted(steady_periods(7)) + held([(-1200, tail)])
 }
 
 test "an interrupter that starts late has its first cycle, with a settled on reading" {
@@ -535,8 +541,8 @@ test "an interrupter that stops early has its last cycle" {
 }
 
 // What the same logger records while the current stays on.
-fn Recording.idle(self, count: Size) -> List<Int> {
-  with_noise(List.filled(count, -1200), @seed, if @flaw is :noise { 30 } else { 0 })
+fn Recording.idle(self, count: Size) -> List<Millivolts> {
+  with_noise(held([(-1200, count)]), @seed, if @flaw is :noise { 30 } else { 0 })
 }
 
 // A number of samples.
@@ -562,7 +568,7 @@ test "how long the current stays on, before the cycles and after, changes none o
 }
 
 test "a jump of stray current, long before the interrupter starts, doesn't cost the first cycle" {
-  millivolts = List.filled(1000, -1250) + cycles_between(2500, 0)
+  millivolts = held([(-1250, 1000)]) + cycles_between(2500, 0)
   expect off_edges(millivolts) == List.filled_by(7, i => 3800 + 400 * i)
 }
 
@@ -588,8 +594,7 @@ test "noise and wander together make no cycle" {
       seconds: rng.between(2, 30),
     })
 
-    millivolts =
-      with_noise(List.filled(30_000 / gap.ms(), -900), u8.wrap(seed), rng.between(15, 40))
+    millivolts = with_noise(held([(-900, 30_000 / gap.ms())]), u8.wrap(seed), rng.between(15, 40))
     if find_cycles(with_wander(millivolts, gap, legs), 400ms) != [] { fooled.push(seed) }
   }
 
@@ -612,13 +617,14 @@ type Progress = Int where 30 <= it <= 70
 type Progresses = List<Progress> where it.size > 0
 
 // The first sample of each period is caught partway through its edge. The progresses repeat.
-fn SlowRig.millivolts(self, cycle_count: Int, progresses: [Progress]) -> List<Int> {
-  periods = List.filled_by(2 * cycle_count + 1, i => if i % 2 == 0 { @on } else { @off })
+fn SlowRig.millivolts(self, cycle_count: Int, progresses: [Progress]) -> List<Millivolts> {
+  periods = steady_periods(cycle_count, @on, @off)
   var millivolts = interrupted(periods), edge = 0
   for i in 0..2 * cycle_count {
     edge += periods[i]
+    progress = progresses[i % progresses.size]
     (before, after) = (millivolts[edge - 1], millivolts[edge])
-    millivolts[edge] = before + (after - before) * progresses[i % progresses.size] / 100
+    millivolts[edge] = before + Millivolts.units((after - before).units * progress / 100)
   }
 
   millivolts

@@ -1,5 +1,6 @@
+import ./samples { Millivolts }
 import ./summary { Averages }
-import ./waves { interrupted, sampled }
+import ./made_up/waves { decaying, held, interrupted, sampled, steady_periods }
 import ./survey_settings { Settings }
 
 const settings = Settings { spike_window: 200ms, off_delay: 400ms }
@@ -35,7 +36,7 @@ test "every sample is in one record" (gaps: List<u8>) {
 
 test "a pause doesn't make a later edge's spike look like a settled reading" {
   // The log stops 100 ms after the edge at 7 s, and goes on 10 ms after the one at 11 s.
-  whole = sampled(interrupted([300, 100, 300, 100, 300, 100, 300, 100, 50], spike: 400))
+  whole = sampled(interrupted([300, 100, 300, 100, 300, 100, 300, 100, 50], spike: decaying(400)))
   station = Station("TS-1", whole[..710] + whole[1101..], settings)
   expect station.record_count == 2
   expect station.cycles.map(cycle => cycle.off_edge_time) == [3s, 15s]
@@ -44,15 +45,15 @@ test "a pause doesn't make a later edge's spike look like a settled reading" {
 }
 
 test "a stretch that couldn't be split shows in the share of the log that's in cycles" {
-  clear = interrupted(List.filled_by(15, i => if i % 2 == 0 { 300 } else { 100 }))
-  station = Station("TS-1", sampled(clear + List.filled(3900, -1000)), settings)
+  clear = interrupted(steady_periods(7))
+  station = Station("TS-1", sampled(clear + held([(-1000, 3900)])), settings)
   expect station.cycles.size == 7 and station.percent_in_cycles() == 40
 }
 
 test "cycles that are lost to fast wander show in that share too" {
   // Both levels fall by twice the step each second, from 13 s to 27 s.
-  level = interrupted(List.filled_by(21, i => if i % 2 == 0 { 300 } else { 100 }))
-  falling = List.filled_by(level.size, i => level[i] - 6 * (i - 1300).clamp(0, 1400))
+  level = interrupted(steady_periods(10))
+  falling = List.filled_by(level.size, i => level[i] - Millivolts(6 * (i - 1300).clamp(0, 1400)))
   station = Station("TS-1", sampled(falling), settings)
   expect station.cycles.all(cycle => cycle.off_edge_time.ms() % 4000 == 3000)
   expect station.cycles.all(cycle => not (13s < cycle.off_edge_time < 27s))
@@ -67,17 +68,19 @@ test "a station matches a model of its interrupter" (
   schedule: List<(Period, Period)>,
   window: Window,
 ) {
-  var millivolts = List<Int>(), kept = List<Int>()
+  var millivolts = List<Millivolts>(), kept = List<Int>()
   for i, (on, off) in schedule {
     level = i % 7  // Cycles differ, so that averaging the wrong ones would show.
-    millivolts.append(List.filled(on, -1200 - level) + List.filled(off, -900 + 2 * level))
+    millivolts.append(
+      interrupted([on, off], Millivolts(-1200 - level), Millivolts(-900 + 2 * level))
+    )
 
     on_delay = (on - 1) * 3 / 4 * 10
     off_delay = min(400, (off - 1) * 3 / 4 * 10)
     if on_delay > window and off_delay > window { kept.push(level) }
   }
 
-  samples = sampled(millivolts + List.filled(6, -1200))
+  samples = sampled(millivolts + held([(-1200, 6)]))
   found = Station("TS-1", samples, Settings { ..settings, spike_window: window * 1ms }).summary
 
   expect found.accepted == kept.size and found.rejected == schedule.size - kept.size
@@ -95,7 +98,7 @@ test "a sample that's a fifth of a gap late, or a dropped one on a real clock, i
 }
 
 test "a kept cycle is averaged once, but an off reading in the spike never is" {
-  samples = sampled(interrupted([300, 100, 300, 9, 300, 200, 300, 200, 50], spike: 400))
+  samples = sampled(interrupted([300, 100, 300, 9, 300, 200, 300, 200, 50], spike: decaying(400)))
   station =
     Station("TS-1", samples, Settings { ..settings, off_period: 1s }).with_kept([3, 1, 2, 3])
   expect station.cycles.map(cycle => cycle.verdict)
