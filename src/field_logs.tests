@@ -2,6 +2,7 @@
 // right always comes from the interrupter's schedule.
 import math { tau }
 import random
+import ./made_up/faults { Hum, with_hum }
 import ./samples { Millivolts, Sample }
 import ./splitter { Cycle, find_cycles }
 import ./station { Station }
@@ -199,11 +200,7 @@ test "hum of a tenth of the step, at half the logger's rate, doesn't hide the le
 
   (percent, seconds) = (each(0, 3, 10), each(7, 30))
   plain = site.record([Leg { percent, seconds }, Leg { percent: -percent, seconds }])
-  humming = List.filled_by(plain.size, i => Sample {
-    ..plain[i],
-    potential: plain[i].potential + Millivolts(if i % 2 == 0 { 10 } else { -10 }),
-  })
-
+  humming = with_hum(plain, Hum { hertz: 50.0, peak: 10, phase: tau / 4.0 })
   expect edges_of(find_cycles(humming, 400ms)) == site.switches()
 }
 

@@ -3,6 +3,7 @@
 import math { tau }
 import random
 import ./keep_rules { can_be_kept }
+import ./made_up/faults { Hum, with_hum }
 import ./made_up/waves { Site, Spike, even_times }
 import ./mains { Mains, smooth }
 import ./measurements { Measurement, measure_record }
@@ -19,12 +20,9 @@ fn site_of(schedule: [(Int, Int)], step: Step) -> Site {
   Site { periods, on: Millivolts(-900 - step), off: -900 }
 }
 
-fn with_hum(record: [Sample], mains: Mains, microvolts: Int, phase: u8) -> List<Sample> {
-  record.map(sample => {
-    angle = tau * (F64(mains) * sample.time.float_seconds() + F64(phase) / 256.0)
-    hum = (F64(microvolts) * angle.sin()).round().to_int() else panic("the hum is finite")
-    Sample { ..sample, potential: sample.potential + Millivolts.units(hum) }
-  })
+// The phase is in 256ths of a turn.
+fn mains_hum(mains: Mains, peak: Millivolts, phase: u8) -> Hum {
+  Hum { hertz: F64(mains), peak, phase: tau * F64(phase) / 256.0, resolution: 0.001 }
 }
 
 type EvenGap = Int where 50 <= it <= 1000  // in microseconds
@@ -42,7 +40,8 @@ test "hum of up to twenty steps neither hides nor makes a cycle, and under a tho
   (gap, hum) = each((drawn_gap * 1us, 10 * strength * step), (1ms, 20_000 * step))
   site = site_of(schedule.map(((on, off)) => (max(Int(on), 150), max(Int(off), 150))), step)
   times = even_times(site.length(), gap)
-  record = with_hum(site.spiked_record(times, spike, 10ms), mains, hum, phase)
+  record =
+    with_hum(site.spiked_record(times, spike, 10ms), mains_hum(mains, Millivolts.units(hum), phase))
 
   cycles = measure_record(record, Settings { spike_window: 10ms, off_delay: 60ms, mains })
   expect cycles.size == schedule.size
@@ -99,21 +98,23 @@ fn off_errors(
   mains: Mains,
   phase: u8,
 ) -> List<Int> {
+  // The switch-off is at 200 ms, and a gap may open as early as 150. Starting at -100 ms puts the
+  // on reading, three quarters through its period, well before that, so that the gap only bears on
+  // the off reading.
   times = List
     .filled_by(off_ms + 450, i => (i - 100) * 1ms)
     .filter(time => not gaps.any(((from, to)) => from * 1ms < time < to * 1ms))
   record = site_of([(200, off_ms)], 250).spiked_record(times, each(0, 200), 15ms)
   off = times.map(time => Sample { time, potential: -900 })
-  still = smooth(with_hum(off, mains, 2_000_000, phase), mains)
+  hum = mains_hum(mains, 2000, phase)
+  still = smooth(with_hum(off, hum), mains)
 
   settings = Settings { spike_window: 15ms, off_delay, mains }
-  measure_record(with_hum(record, mains, 2_000_000, phase), settings)
-    .filter(may_be_averaged)
-    .map(cycle => {
-      time = cycle.off_edge_time + cycle.off.delay
-      truth = still.first_where(sample => sample.time == time) else panic("a reading is a sample")
-      cycle.off.potential.units - truth.potential.units
-    })
+  measure_record(with_hum(record, hum), settings).filter(may_be_averaged).map(cycle => {
+    time = cycle.off_edge_time + cycle.off.delay
+    truth = still.first_where(sample => sample.time == time) else panic("a reading is a sample")
+    cycle.off.potential.units - truth.potential.units
+  })
 }
 
 test "a gap that makes an edge early or late lets no spike or other period into a reading" {

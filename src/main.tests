@@ -1,6 +1,7 @@
 // These tests run the real main on a simulated machine, with the real C routine.
 import server/scenarios { CommandResult, run_command, start_command }
 import ./samples { Millivolts, Sample }
+import ./made_up/faults { Hum, Slip, with_gap, with_hum, with_slips }
 import ./made_up/waves {
   Site, decaying, even_times, held, interrupted, listed, sampled, seven_cycles, steady_periods,
 }
@@ -694,15 +695,16 @@ test "a sample near halfway through each edge costs a slow log no cycle" with sc
   )
 }
 
-// The hum repeats for as long as the log lasts.
-fn with_hum(millivolts: [Millivolts], hum: [Int]) -> List<Millivolts> {
-  List.filled_by(millivolts.size, i => millivolts[i] + Millivolts(hum[i % hum.size]))
+// 200 samples a second, under 50 Hz hum.
+fn humming(millivolts: [Millivolts], peak: Millivolts, start: Duration = 0s) -> List<Sample> {
+  with_hum(sampled(millivolts, 5ms, start), Hum { hertz: 50.0, peak, phase: 0.7 })
 }
 
 test "hum doesn't make an off reading pass the criterion" with scenarios {
   millivolts = interrupted([140, 60, 140, 60, 40], on: -1150, off: -830)
+  hum = Hum { hertz: 50.0, peak: 40, phase: -0.6 }
   expect_report(
-    log_rows("TS-1", sampled(with_hum(millivolts, [-23, 33, 23, -33]), 5ms)),
+    log_rows("TS-1", with_hum(sampled(millivolts, 5ms), hum)),
     "--spike-window 100ms --off-delay 200ms --mains 50",
     """
       Cycles
@@ -723,26 +725,16 @@ test "hum doesn't make an off reading pass the criterion" with scenarios {
   )
 }
 
-// 500 mV at 60 Hz, logged every 4 ms at two stations.
-const first_hum: List<Int> = [
-  322, 402, -272, -436, 217, 463, -159, -483, 98, 495, -36, -500, -27, 497, 89, -485, -150, 466,
-  209, -440, -264, 407, 315, -367, -361,
-]
-
-const second_hum: List<Int> = [
-  472, 552, -122, -286, 367, 613, -9, -333, 248, 645, 114, -350, 123, 647, 239, -335, 0, 616, 359,
-  -290, -114, 557, 465, -217, -211,
-]
-
 test "a 60 Hz period needn't start on a sample" with scenarios {
   var millivolts = interrupted([100, 50, 100, 50, 25], on: -1150)
   for (edge, spike) in [(100, 200), (150, -200), (250, 200), (300, -200)] {
     for at in edge + 8..edge + 15 { millivolts[at] += Millivolts(spike) }
   }
 
+  hum = Hum { hertz: 60.0, peak: 500, phase: 0.7 }
   expect_report(
-    log_rows("TS-1", sampled(with_hum(millivolts, first_hum), 4ms))
-      + log_rows("TS-2", sampled(with_hum(interrupted([150], on: -1150), second_hum), 4ms)),
+    log_rows("TS-1", with_hum(sampled(millivolts, 4ms), hum))
+      + log_rows("TS-2", with_hum(sampled(held([(-1000, 150)]), 4ms), hum)),
     "--spike-window 100ms --mains 60",
     """
       Cycles
@@ -766,13 +758,7 @@ test "a 60 Hz period needn't start on a sample" with scenarios {
 
 test "the spike window is 25 ms longer, under hum of several volts" with scenarios {
   expect_report(
-    log_rows(
-      "TS-1",
-      sampled(
-        with_hum(interrupted([100, 40, 100, 42, 30], on: -1150), [3221, 3824, -3221, -3824]),
-        5ms,
-      ),
-    ),
+    log_rows("TS-1", humming(interrupted([100, 40, 100, 42, 30], on: -1150), peak: 5000)),
     "--spike-window 120ms --mains 50",
     """
       Cycles
@@ -795,15 +781,12 @@ test "the spike window is 25 ms longer, under hum of several volts" with scenari
 }
 
 test "a dropped sample just before a reading rejects it, and so does a slow log" with scenarios {
-  millivolts = with_hum(interrupted([100, 60, 100, 60, 100, 60, 30], on: -1150), [13, 15, -13, -15])
-  quick = log_rows("TS-1", sampled(millivolts, 5ms))
-    .replace("TS-1,1500,-887\n", "")
-    .replace("TS-1,1900,-1137\n", "")
+  whole = humming(interrupted([100, 60, 100, 60, 100, 60, 30], on: -1150), peak: 20)
+  quick = with_gap(with_gap(whole, 1495, 1505), 1895, 1905)
+  slow = sampled(interrupted([30, 10, 30, 10, 10], on: -1150), 100ms)
   expect_report(
-    quick + log_rows(
-      "TS-2",
-      sampled(with_hum(interrupted([30, 10, 30, 10, 10], on: -1150), [13]), 100ms),
-    ),
+    log_rows("TS-1", quick)
+      + log_rows("TS-2", with_hum(slow, Hum { hertz: 50.0, peak: 20, phase: 0.7 })),
     "--spike-window 100ms --off-delay 200ms --mains 50",
     """
       Cycles
@@ -833,13 +816,7 @@ test "a dropped sample just before a reading rejects it, and so does a slow log"
 
 test "a reading too near the end of its period is rejected" with scenarios {
   expect_report(
-    log_rows(
-      "TS-1",
-      sampled(
-        with_hum(interrupted([80, 20, 80, 16, 80, 20, 40], on: -1150), [193, 229, -193, -229]),
-        5ms,
-      ),
-    ),
+    log_rows("TS-1", humming(interrupted([80, 20, 80, 16, 80, 20, 40], on: -1150), peak: 300)),
     "--spike-window 20ms --mains 50",
     """
       Cycles
@@ -866,7 +843,7 @@ test "the older reasons to reject apply to the smoothed potentials" with scenari
   var millivolts = interrupted([100, 60, 100, 60, 100, 90, 100, 60, 30], on: -1150)
   for at in 298..303 { millivolts[at] = 0 }
   expect_report(
-    log_rows("TS-1", sampled(with_hum(millivolts, [193, 229, -193, -229]), 5ms)),
+    log_rows("TS-1", humming(millivolts, peak: 300)),
     "--spike-window 100ms --off-delay 200ms --off-period 300ms --min-step 100 --mains 50",
     """
       Cycles
@@ -892,11 +869,10 @@ test "the older reasons to reject apply to the smoothed potentials" with scenari
 }
 
 test "each record is smoothed alone, and they share one AC voltage" with scenarios {
-  first = with_hum(interrupted([100, 60, 30], on: -1150), [64, 76, -64, -76])
-  lower = interrupted([100, 60, 30], on: -1400, off: -1000)
-  second = with_hum(lower, [451, 535, -451, -535])
+  first = humming(interrupted([100, 60, 30], on: -1150), peak: 100)
+  second = humming(interrupted([100, 60, 30], on: -1400, off: -1000), peak: 700, start: 1m)
   expect_report(
-    log_rows("TS-1", sampled(first, 5ms)) + log_rows("TS-1", sampled(second, 5ms, start: 1m)),
+    log_rows("TS-1", first + second),
     "--spike-window 100ms --off-delay 200ms --mains 50",
     """
       Cycles
@@ -1072,11 +1048,9 @@ test "naming an accepted cycle changes nothing, and nor does naming one again" w
 }
 
 test "a kept cycle gives its station an AC voltage" with scenarios {
-  half_wave: List<Millivolts> = [0, 30.9, 58.8, 80.9, 95.1, 100, 95.1, 80.9, 58.8, 30.9]
-  hum = half_wave + half_wave.map(height => -height)
-  level = held([(-915, 300), (-900, 250), (-915, 300), (-900, 250), (-915, 120)])
+  level = sampled(interrupted([300, 250, 300, 250, 120], on: -915), 1ms)
   expect_report(
-    log_rows("A", sampled(List.filled_by(level.size, i => level[i] + hum[i % hum.size]), 1ms)),
+    log_rows("A", with_hum(level, Hum { hertz: 50.0, peak: 100, resolution: 0.1 })),
     "--spike-window 80ms --off-delay 150ms --min-step 20 --mains 50 --keep A:2",
     """
       Cycles
@@ -1272,14 +1246,14 @@ test "a cycle whose switch may have come late can be kept" with scenarios {
 }
 
 // 0.8 s on and 0.2 s off. For 80 ms after each switch, the spike kicks against the step.
-fn kicked_rows(gap: Duration, length: Duration) -> Text {
+fn kicked_log(gap: Duration, length: Duration) -> Text {
   site = Site { periods: steady_periods(3, 800, 200).map(ms => ms * 1ms), on: -1170, off: -870 }
   log_rows("A", site.record(even_times(length, gap), delay => if delay < 80ms { -430 } else { 0 }))
 }
 
 test "an off reading isn't taken from the next switch-on's kick" with scenarios {
   expect_report(
-    kicked_rows(5ms, 3500ms),
+    kicked_log(5ms, 3500ms),
     "--spike-window 80ms --off-period 200ms --min-step 20",
     """
       Cycles
@@ -1303,7 +1277,7 @@ test "an off reading isn't taken from the next switch-on's kick" with scenarios 
 
 test "a reading from before a kick is still judged by the spike window" with scenarios {
   expect_report(
-    kicked_rows(10ms, 2500ms),
+    kicked_log(10ms, 2500ms),
     "--spike-window 100ms --off-period 200ms --min-step 20",
     """
       Cycles
@@ -1326,28 +1300,22 @@ test "a reading from before a kick is still judged by the spike window" with sce
   )
 }
 
-// 3 s on at -970 mV, and 1 s off at -870, except that it reads `slip_mv` from one time up to
-// another.
-fn slipping_log(gap_ms: Int, end_ms: Int, from_ms: Int, until_ms: Int, slip_mv: Int) -> Text {
-  millivolts = List.filled_by(end_ms / gap_ms, i => {
-    time = i * gap_ms
-    Millivolts(
-      if from_ms <= time < until_ms { slip_mv } else if time % 4000 < 3000 { -970 } else { -870 }
-    )
-  })
-
-  log_rows("A", sampled(millivolts, gap_ms * 1ms))
+// 3 s on at -970 mV, and 1 s off at -870, but for one slip.
+fn slipping_log(gap: Duration, length: Duration, slip: Slip) -> Text {
+  periods = steady_periods(length / 4s + 1, 3s / gap, 1s / gap)
+  record = sampled(interrupted(periods, on: -970, off: -870)[..length / gap], gap)
+  log_rows("A", with_slips(record, [slip]))
 }
 
 test "leads that are off at either end of a short log cost none of its cycles" with scenarios {
-  (end_ms, from_ms, until_ms, slip_mv, percent) = each(
-    (23_000, 21_000, 23_000, 0, 86),
-    (21_000, 0, 2000, 0, 85),
-    (23_000, 20_500, 22_000, -3000, 86),
+  (length, slip, percent) = each(
+    (23s, Slip { from: 21s, end: 23s, potential: 0 }, 86),
+    (21s, Slip { from: 0s, end: 2s, potential: 0 }, 85),
+    (23s, Slip { from: 20.5s, end: 22s, potential: -3000 }, 86),
   )
 
   expect_report(
-    slipping_log(100, end_ms, from_ms, until_ms, slip_mv),
+    slipping_log(100ms, length, slip),
     "--spike-window 200ms --off-period 1000ms --min-step 20",
     """
       Cycles
@@ -1372,8 +1340,8 @@ test "leads that are off at either end of a short log cost none of its cycles" w
 }
 
 test "one slip costs only the cycles that it touches" with scenarios {
-  (end_ms, until_ms, accepted) = each((122_000, 7800, 29), (30_000, 7800, 6), (30_000, 8300, 6))
-  log = header + slipping_log(10, end_ms, 7300, until_ms, 0)
+  (length, end, accepted) = each((122s, 7800ms, 29), (30s, 7800ms, 6), (30s, 8300ms, 6))
+  log = header + slipping_log(10ms, length, Slip { from: 7300ms, end, potential: 0 })
   with_tool(() => {
     report = run_command("--spike-window 200ms --off-period 1s --min-step 20", input: log).stdout
     expect report.contains("-970.000     -870.000\n\n{accepted} accepted")
@@ -1494,10 +1462,8 @@ test "keeping an off reading from the spike window gives no report, even after a
 
 // Two stations at 1,000 samples a second. A has a gap of 6 ms just before its off edge.
 fn gapped_log() -> Text {
-  millivolts = interrupted([500, 400, 100], on: -1150)
-  log_rows("A", sampled(millivolts[..503], 1ms))
-    + log_rows("A", sampled(millivolts[508..], 1ms, start: 508ms))
-    + log_rows("B", sampled(millivolts, 1ms))
+  record = sampled(interrupted([500, 400, 100], on: -1150), 1ms)
+  log_rows("A", with_gap(record, 502, 508)) + log_rows("B", record)
 }
 
 test "a gap beside an edge rejects a cycle whose reading is barely past the window" with scenarios {
@@ -1536,7 +1502,7 @@ test "a gap beside an edge bars keeping a cycle that's listed for another reason
 
 test "a slip in mid-log is in no cycle, and the share in cycles shows the loss" with scenarios {
   expect_report(
-    slipping_log(100, 30_000, 7300, 8300, 0),
+    slipping_log(100ms, 30s, Slip { from: 7300ms, end: 8300ms, potential: 0 }),
     "--spike-window 200ms --off-period 1s --min-step 20",
     """
       Cycles

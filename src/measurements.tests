@@ -1,3 +1,4 @@
+import ./made_up/faults { with_gap }
 import ./made_up/waves { decaying, interrupted, sampled }
 import ./survey_settings { Settings }
 
@@ -97,11 +98,6 @@ test "an off period is allowed the longer of the gaps before its edges, to the m
 // One sample every millisecond, so that an index is a time. A smoothed edge is 10 ms after its
 // switch.
 fn quick(periods: [Int]) -> List<Sample> { sampled(interrupted(periods), 1ms) }
-
-// Drops the samples between two times, in milliseconds.
-fn with_gap(record: [Sample], from: Int, to: Int) -> List<Sample> {
-  record.filter(sample => not (from * 1ms < sample.time < to * 1ms))
-}
 
 fn smoothed_cycle(
   record: [Sample],

@@ -1,21 +1,12 @@
 // Tries logs in which the leads come off. What's right comes from the interrupter's schedule.
 import random
+import ./made_up/faults { Slip, with_slips }
 import ./mains { Mains }
 import ./measurements { Measurement, measure_record }
 import ./samples { Millivolts, Sample }
 import ./survey_settings { Settings }
 
 type Step = Int where 20 <= it <= 1000
-
-// The log reads `potential` from one time up to the other.
-data Slip { from: Duration, end: Duration, potential: Millivolts }
-
-fn with_slips(record: [Sample], slips: [Slip]) -> List<Sample> {
-  record.map(sample => {
-    slip = slips.first_where(slip => slip.from <= sample.time < slip.end)
-    Sample { ..sample, potential: slip?.potential else sample.potential }
-  })
-}
 
 type Lead = Int where 1 <= it <= 600      // in milliseconds
 type Window = Int where 0 <= it <= 450    // in milliseconds

@@ -1,9 +1,9 @@
 // These tests call the real C routine, in its sandbox.
-import math { tau }
 import random
 import sim
 import tasks
 import ./samples { Millivolts }
+import ./made_up/faults { Hum, with_hum }
 import ./made_up/waves { decaying, held, interrupted, sampled, steady_periods }
 
 fn cycles_in(millivolts: [Millivolts]) -> List<Cycle> { find_cycles(sampled(millivolts), 400ms) }
@@ -460,24 +460,21 @@ test "both readings go by time, however the logger's rate changes" (
   expect record[cycle.off].time == wanted
 }
 
-// A passing train's 16.7 Hz, at twice the step, in the samples `from..end`.
-fn with_train(millivolts: [Millivolts], from: Int, end: Int) -> List<Millivolts> {
-  List.filled_by(millivolts.size, i => {
-    hum = (600.0 * (tau * 0.167 * F64(i)).sin()).round().to_int() else panic("finite")
-    millivolts[i] + (if from <= i < end { Millivolts(hum) } else { 0 })
-  })
+// Seven cycles, with a passing train's hum at twice the step from one time up to another.
+fn off_edges_beside_train(from: Duration, end: Duration) -> List<Int> {
+  hum = Hum { hertz: 16.7, peak: 600, burst: (from, end) }
+  record = with_hum(sampled(interrupted(steady_periods(7))), hum)
+  find_cycles(record, 400ms).map(cycle => cycle.off_edge)
 }
 
 test "the end of a burst of hum isn't a switch-off edge" {
   // The burst hides the switch-offs at 3 s and 7 s, and ends at 7.3 s.
-  expect off_edges(with_train(interrupted(steady_periods(7)), 250, 730))
-    == [1100, 1500, 1900, 2300, 2700]
+  expect off_edges_beside_train(2500ms, 7300ms) == [1100, 1500, 1900, 2300, 2700]
 }
 
 test "no cycle spans a burst of hum that hides another" {
   // The burst lasts from the first off period until the third on period.
-  expect off_edges(with_train(interrupted(steady_periods(7)), 360, 850))
-    == [1100, 1500, 1900, 2300, 2700]
+  expect off_edges_beside_train(3600ms, 8500ms) == [1100, 1500, 1900, 2300, 2700]
 }
 
 table Supply | hertz: F64 {
@@ -487,27 +484,23 @@ table Supply | hertz: F64 {
 }
 
 // Hum that comes and goes. `from` and `length` are in samples of 10 ms.
-data Hum { supply: Supply, peak_mv: HumPeak, from: HumStart, length: HumLength }
+data HumBurst { supply: Supply, peak_mv: HumPeak, from: HumStart, length: HumLength }
 type HumPeak = Int where 150 <= it <= 1500
 type HumStart = Int where 0 <= it <= 4000
 type HumLength = Int where 1 <= it <= 800
 
-fn with_hum(millivolts: [Millivolts], hum: Hum) -> List<Millivolts> {
-  List.filled_by(millivolts.size, i => {
-    swing = F64(hum.peak_mv) * (tau * hum.supply.hertz * F64(i) / 100.0 + 1.0).sin()
-    is_humming = hum.from <= i < hum.from + hum.length
-    millivolts[i]
-      + Millivolts(if is_humming { swing.round().to_int() else panic("finite") } else { 0 })
-  })
+fn HumBurst.hum(self) -> Hum {
+  burst = (@from * 10ms, (@from + @length) * 10ms)
+  Hum { hertz: @supply.hertz, peak: Millivolts(@peak_mv), phase: 1.0, burst }
 }
 
 test "under any burst of hum, each cycle is one of the interrupter's, to about half a second" (
-  hum: Hum,
+  hum: HumBurst,
 ) {
   (on, off, count) = each((80, 20, 50), (300, 100, 12), (100, 300, 12), (1200, 300, 3))
   period = on + off
   plain = interrupted(steady_periods(count, on, off))
-  found = cycles_in(with_hum(plain, hum))
+  found = find_cycles(with_hum(sampled(plain), hum.hum()), 400ms)
   for cycle in found {
     start = cycle.on / period * period
     expect (cycle.off_edge - (start + on)).abs() <= 55
