@@ -2,40 +2,28 @@
 // right always comes from the interrupter's schedule.
 import math { tau }
 import random
-import ./made_up/faults { Hum, with_hum }
+import ./made_up/faults { Hum, Leg, Legs, no_wander, paces_of, with_hum }
+import ./made_up/rigs { CycleCount, Rig }
+import ./made_up/waves { Spike, interrupted, scheduled_edges }
+import ./mains { Mains }
 import ./samples { Millivolts, Sample }
-import ./splitter { Cycle, find_cycles }
+import ./splitter { edges_of, find_cycles }
 import ./station { Station }
 import ./survey_settings { Settings }
 
-// A logger and an interrupter. The periods are in samples.
-table Rig        | gap: Duration | on: Size | off: Size {
-  quick          | 10ms          | 160      | 40
-  common         | 100ms         | 30       | 10
-  resting        | 50ms          | 20       | 60
-  four_a_second  | 250ms         | 48       | 12
-  three_a_second | 333ms         | 24       | 6
-  two_a_second   | 500ms         | 8        | 4
-  one_a_second   | 1s            | 12       | 3
-  sparse         | 1s            | 8        | 4
-}
-
-table Mains | hertz: F64 {
-  european  | 50.0
-  american  | 60.0
-}
+type FieldRig = Rig
+  where it is :quick | :common | :resting | :four_a_second | :three_a_second | :middling
+    | :one_a_second | :sparse
 
 type Step = Int where 10 <= it <= 1000
-type CycleCount = Int where 1 <= it <= 12
 type Polarisation = Int where 0 <= it <= 20
-type Spike = Int where 0 <= it <= 400
 type Ripple = Int where 0 <= it <= 5
 type Jitter = Int where 0 <= it <= 20
 type Lag = Int where 300 <= it <= 3000
 
 // The faults are in percent of the step, except for the jitter, which is in percent of the gap.
 data Site {
-  rig: Rig,
+  rig: FieldRig,
   step_mv: Step = 100,
   cycle_count: CycleCount = 12,
   starts_off: Bool = false,
@@ -45,54 +33,36 @@ data Site {
   spike: Spike = 0,
   noise: Ripple = 0,
   hum: Ripple = 0,
-  mains: Mains = :european,
+  mains: Mains = 50,
   jitter: Jitter = 0,
   seed: u8 = 0,
 }
 
-// A time in which both levels move at one pace, which is in percent of the step each second.
-data Leg { percent: Pace, seconds: Seconds }
-type Pace = Int where -10 <= it <= 10
-type Seconds = Int where 2 <= it <= 30
-type Legs = List<Leg> where it.size > 0
-
-const no_wander: List<Leg> = [Leg { percent: 0, seconds: 30 }]
-
-fn Site.lead(self) -> Int {
-  if @starts_off { @rig.off } else { 0 }
-}
-
-fn Site.period(self) -> Int { @rig.on + @rig.off }
-fn Site.is_on(self, at: Int) -> Bool { at >= @lead() and (at - @lead()) % @period() < @rig.on }
-
-fn Site.switches(self) -> List<(Int, Int, Int)> {
-  List.filled_by(@cycle_count, i => {
-    start = @lead() + i * @period()
-    (start, start + @rig.on, start + @period())
-  })
-}
+fn Site.periods(self) -> List<Int> { @rig.periods(@cycle_count, @starts_off) }
+fn Site.switches(self) -> List<(Int, Int, Int)> { scheduled_edges(@periods()) }
 
 // The legs repeat for as long as the record lasts.
 fn Site.record(self, legs: [Leg]) -> List<Sample> {
-  paces = legs.flat_map(leg => List.filled(leg.seconds, F64(leg.percent)))
+  paces = paces_of(legs)
+  states = interrupted(@periods(), on: -1, off: 0).map(level => level < 0)
   var rng = random.new(@seed), record = List<Sample>()
   phase = tau * rng.float()
   var earlier = 0s, spike = 0.0, wander = 0.0, polarised = if @starts_off { 0.0 } else { 1.0 }
-  for i in 0..@lead() + @cycle_count * @period() + @rig.on {
+  for i, is_on in states {
     time =
       i * @rig.gap + (if i == 0 { 0s } else { @rig.gap * rng.between(-@jitter, @jitter) / 100 })
     seconds = (time - earlier).float_seconds()
     earlier = time
 
-    (is_on, was_on) = (@is_on(i), @is_on(max(i - 1, 0)))
+    was_on = states[max(i - 1, 0)]
     target = if was_on { 1.0 } else { 0.0 }
     polarised = target + (polarised - target) * (-seconds * 1000.0 / F64(@polarisation_ms)).exp()
     spike = if is_on == was_on { spike * (-seconds / 0.04).exp() } else { F64(@spike) }
-    wander += paces[time.ms() / 1000 % paces.size] * seconds
+    wander += F64(paces[time.ms() / 1000 % paces.size]) * seconds
 
     percent = (if is_on { -100.0 - spike } else { spike })
       - F64(@polarisation) * polarised
-      + F64(@hum) * (tau * @mains.hertz * time.float_seconds() + phase).sin()
+      + F64(@hum) * (tau * F64(@mains) * time.float_seconds() + phase).sin()
       + F64(@noise) * (2.0 * rng.float() - 1.0)
       + wander
     microvolts = (10.0 * percent * F64(@step_mv)).to_int() else panic("the potential is finite")
@@ -105,10 +75,6 @@ fn Site.record(self, legs: [Leg]) -> List<Sample> {
   record
 }
 
-fn edges_of(cycles: [Cycle]) -> List<(Int, Int, Int)> {
-  cycles.map(cycle => (cycle.start, cycle.off_edge, cycle.next_edge))
-}
-
 fn expect_every_cycle(site: Site, legs: [Leg]) {
   still = find_cycles(site.record(no_wander), 400ms)
   expect edges_of(still) == site.switches()
@@ -116,7 +82,7 @@ fn expect_every_cycle(site: Site, legs: [Leg]) {
 }
 
 test "wander within the limit changes nothing, with every fault at once" (site: Site, legs: Legs) {
-  rig = each(Rig.all.filter(rig => rig.gap < 1s))
+  rig = each(Rig.all.filter(rig => FieldRig.of(rig) is not none and rig.gap < 1s))
   expect_every_cycle(Site { ..site, rig }, legs)
 }
 
@@ -150,7 +116,7 @@ test "a spike in a slow log isn't taken for a level, under a steady slope" {
 }
 
 // A site with every fault drawn from its whole range, and wander that's often at the limit.
-fn rough_site(rig: Rig, seed: Int) -> (Site, List<Leg>) {
+fn rough_site(rig: FieldRig, seed: Int) -> (Site, List<Leg>) {
   var rng = random.new(u64(seed))
   site = Site {
     rig,
@@ -173,7 +139,7 @@ fn rough_site(rig: Rig, seed: Int) -> (Site, List<Leg>) {
   (site, legs)
 }
 
-// These logs do lose cycles, though the wander is within the limit, as NOTES.md says.
+// These logs do lose cycles, though the wander is within the limit, as README.md says.
 test "at one sample a second, with every fault, each edge is real and few cycles are lost" {
   rig = each(Rig.one_a_second, Rig.sparse)
   var found = 0

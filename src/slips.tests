@@ -1,7 +1,8 @@
 // Tries logs in which the leads come off. What's right comes from the interrupter's schedule.
 import random
 import ./made_up/faults { Slip, with_slips }
-import ./mains { Mains }
+import ./made_up/rigs { Rig }
+import ./made_up/waves { Spike }
 import ./measurements { Measurement, measure_record }
 import ./samples { Millivolts, Sample }
 import ./survey_settings { Settings }
@@ -40,34 +41,31 @@ test "no slip just before a switch-off gets a reading from its spike accepted" (
   }
 }
 
-table Rig  | gap: Duration | on: Duration | off: Duration | mains: Mains? {
-  common   | 100ms         | 3s           | 1s            | none
-  dense    | 10ms          | 3s           | 1s            | none
-  quick    | 10ms          | 800ms        | 200ms         | none
-  even     | 100ms         | 2s           | 2s            | none
-  resting  | 50ms          | 1s           | 3s            | none
-  slow     | 250ms         | 12s          | 3s            | none
-  smoothed | 5ms           | 1600ms       | 400ms         | 50
-}
+type SlipRig = Rig
+  where it is :common | :dense | :fast | :even | :resting | :four_a_second | :smoothed
 
 type CycleCount = Int where 4 <= it <= 20
-type Spike = Int where 0 <= it <= 400
 type Noise = Int where 0 <= it <= 5
 
 // The spike and the noise are in percent of the step. The spike is a switch's first sample.
-data Site { rig: Rig, step: Step, cycle_count: CycleCount, spike: Spike, noise: Noise, seed: u8 }
-
-fn Site.period(self) -> Duration { @rig.on + @rig.off }
+data Site {
+  rig: SlipRig,
+  step: Step,
+  cycle_count: CycleCount,
+  spike: Spike,
+  noise: Noise,
+  seed: u8,
+}
 
 // There's room for two slips, as well as the cycles.
-fn Site.length(self) -> Duration { @cycle_count * @period() + 10s }
+fn Site.length(self) -> Duration { @cycle_count * @rig.cycle_time() + 10s }
 
 fn Site.record(self) -> List<Sample> {
   var rng = random.new(@seed)
   List.filled_by(@length() / @rig.gap, i => {
-    phase = i * @rig.gap.ms() % @period().ms()
-    spike = if phase == 0 or phase == @rig.on.ms() { @spike } else { 0 }
-    percent = if phase < @rig.on.ms() { -100 - spike } else { spike }
+    phase = i * @rig.gap.ms() % @rig.cycle_time().ms()
+    spike = if phase == 0 or phase == @rig.on_time().ms() { @spike } else { 0 }
+    percent = if phase < @rig.on_time().ms() { -100 - spike } else { spike }
     tenths = 10 * percent + rng.between(-10 * @noise, 10 * @noise)
     Sample { time: i * @rig.gap, potential: Millivolts.units(tenths * @step - 870_000) }
   })
@@ -77,7 +75,7 @@ fn Site.accepted(self, slips: [Slip]) -> List<Measurement> {
   settings = Settings {
     spike_window: 100ms,
     off_delay: 400ms,
-    off_period: @rig.off,
+    off_period: @rig.off_time(),
     min_step: 15,
     mains: @rig.mains,
   }
@@ -88,10 +86,10 @@ fn Site.accepted(self, slips: [Slip]) -> List<Measurement> {
 // A cycle runs until its next switch-on has held.
 fn Site.expect_untouched_cycles(self, slips: [Slip]) {
   accepted = @accepted(slips)
-  for i in 0..(@length() - 500ms) / @period() {
-    (start, end) = (i * @period(), (i + 1) * @period() + 75ms + @rig.gap)
+  for i in 0..(@length() - 500ms) / @rig.cycle_time() {
+    (start, end) = (i * @rig.cycle_time(), (i + 1) * @rig.cycle_time() + 75ms + @rig.gap)
     if slips.any(slip => slip.from <= end and start < slip.end) { continue }
-    expect accepted.any(cycle => 0ms <= cycle.off_edge_time - (start + @rig.on) <= 25ms)
+    expect accepted.any(cycle => 0ms <= cycle.off_edge_time - (start + @rig.on_time()) <= 25ms)
   }
 }
 
@@ -144,7 +142,7 @@ test "nor does a loose clip, which slips again and again" {
 }
 
 test "no slip gets into an accepted reading" (site: Site, mishap: Mishap, place: Place) {
-  length_ms = each(mishap.length_ms, site.rig.off.ms(), site.rig.off.ms() / 2)
+  length_ms = each(mishap.length_ms, site.rig.off_time().ms(), site.rig.off_time().ms() / 2)
 
   // Smoothing dilutes either end of a slip until it isn't wild, as README.md says.
   most = 10 * (site.noise + (if site.rig.mains is none { 0 } else { 100 })) * site.step

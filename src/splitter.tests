@@ -3,8 +3,9 @@ import random
 import sim
 import tasks
 import ./samples { Millivolts }
-import ./made_up/faults { Hum, with_hum }
-import ./made_up/waves { decaying, held, interrupted, sampled, steady_periods }
+import ./made_up/faults { Hum, Leg, Legs, with_hum, with_noise, with_wander }
+import ./made_up/rigs { CycleCount, Rig }
+import ./made_up/waves { decaying, held, interrupted, sampled, scheduled_edges, steady_periods }
 
 fn cycles_in(millivolts: [Millivolts]) -> List<Cycle> { find_cycles(sampled(millivolts), 400ms) }
 
@@ -12,9 +13,12 @@ fn off_edges(millivolts: [Millivolts]) -> List<Int> {
   cycles_in(millivolts).map(cycle => cycle.off_edge)
 }
 
-fn with_noise(millivolts: [Millivolts], seed: u8, peak: Int) -> List<Millivolts> {
-  var rng = random.new(seed)
-  millivolts.map(level => level + Millivolts(rng.below(2 * peak + 1) - peak))
+pub fn edges_of(cycles: [Cycle]) -> List<(Int, Int, Int)> {
+  cycles.map(cycle => (cycle.start, cycle.off_edge, cycle.next_edge))
+}
+
+pub fn switches_of(cycles: [Cycle]) -> List<(Int, Int)> {
+  cycles.map(cycle => (cycle.off_edge, cycle.next_edge))
 }
 
 test "each whole cycle is found, even under a spike far larger than the step" {
@@ -90,16 +94,14 @@ test "a change of threshold between two stretches isn't an edge" {
 
 type Period = Int where 6 <= it <= 60
 
-test "the edges are where the interrupter switched" (pairs: List<(Period, Period)>) {
-  var periods = List<Int>(), expected = List<(Int, Int, Int)>(), at = 0
-  for (on, off) in pairs {
-    periods.extend([on, off])
-    expected.push((at, at + on, at + on + off))
-    at += on + off
-  }
+// Each pair is a cycle's on and off periods. A short on period ends the last.
+fn periods_from(pairs: [(Period, Period)]) -> List<Int> {
+  pairs.flat_map(((on, off)) => [Int(on), Int(off)]) + [6]
+}
 
-  found = cycles_in(interrupted(periods + [6]))
-  expect found.map(cycle => (cycle.start, cycle.off_edge, cycle.next_edge)) == expected
+test "the edges are where the interrupter switched" (pairs: List<(Period, Period)>) {
+  periods = periods_from(pairs)
+  expect edges_of(cycles_in(interrupted(periods))) == scheduled_edges(periods)
 }
 
 test "the routine keeps its contract on any potentials" (
@@ -128,26 +130,14 @@ test "a wrong answer from the routine panics" {
   }
 }
 
-// A logger and an interrupter. The periods are in samples.
-table Rig | gap: Duration | on: Size | off: Size {
-  fast    | 10ms          | 80       | 20
-  brisk   | 20ms          | 80       | 20
-  common  | 100ms         | 30       | 10
-  dense   | 10ms          | 300      | 100
-  resting | 50ms          | 20       | 60
-  slow    | 250ms         | 48       | 12
-  even    | 100ms         | 100      | 100
-}
+type FlawedRig = Rig
+  where it is :fast | :brisk | :common | :dense | :resting | :four_a_second | :long_even
 
 type Flaw = clean | spike | ringing | sloped_edges | glitch | noise
 
-data Recording { rig: Rig, flaw: Flaw, starts_off: Bool, cycle_count: CycleCount, seed: u8 }
-type CycleCount = Int where 1 <= it <= 12
+data Recording { rig: FlawedRig, flaw: Flaw, starts_off: Bool, cycle_count: CycleCount, seed: u8 }
 
-fn Recording.periods(self) -> List<Int> {
-  lead: List<Int> = if @starts_off { [0, @rig.off] } else { [] }
-  lead + List.filled_by(2 * @cycle_count + 1, i => if i % 2 == 0 { @rig.on } else { @rig.off })
-}
+fn Recording.periods(self) -> List<Int> { @rig.periods(@cycle_count, @starts_off) }
 
 // What would be logged with no wander. The step is 300 mV.
 fn Recording.millivolts(self) -> List<Millivolts> {
@@ -173,39 +163,7 @@ fn Recording.millivolts(self) -> List<Millivolts> {
 fn Recording.switches(self) -> List<(Int, Int)> {
   // A sloped edge is past halfway at its second sample, and ringing has ended by its third.
   settling = if @flaw is :sloped_edges { 1 } else if @flaw is :ringing { 2 } else { 0 }
-  first = (if @starts_off { @rig.off } else { 0 }) + settling
-  List.filled_by(@cycle_count, i => {
-    start = first + i * (@rig.on + @rig.off)
-    (start + @rig.on, start + @rig.on + @rig.off)
-  })
-}
-
-// A time in which both levels move at one pace, which is in percent of the step each second.
-data Leg { percent: Percent, seconds: Seconds }
-type Percent = Int where -10 <= it <= 10
-type Seconds = Int where 2 <= it <= 30
-type Legs = List<Leg> where it.size > 0
-
-// The legs repeat for as long as the record lasts, `speed` times as fast as they say.
-fn with_wander(
-  millivolts: [Millivolts],
-  gap: Duration,
-  legs: [Leg],
-  speed: Int = 1,
-) -> List<Sample> {
-  paces = legs.flat_map(leg => List.filled(leg.seconds, Int(leg.percent)))
-  var record = List<Sample>(), microvolts = 0
-  for i, level in millivolts {
-    time = i * gap
-    record.push(Sample { time, potential: level + Millivolts.units(microvolts) })
-    microvolts += 3 * speed * paces[time.ms() / 1000 % paces.size] * gap.ms()
-  }
-
-  record
-}
-
-fn switches_of(cycles: [Cycle]) -> List<(Int, Int)> {
-  cycles.map(cycle => (cycle.off_edge, cycle.next_edge))
+  scheduled_edges(@periods()).map(((_, off, on)) => (off + settling, on + settling))
 }
 
 test "wander within the limit changes no cycle, no edge and no choice of sample" (
@@ -246,7 +204,7 @@ test "a burst of faster wander may cost cycles, but is no edge and hides none" {
 
 type Speed = Int where 1 <= it <= 5
 
-test "wander alone makes no cycle, however fast" (rig: Rig, legs: Legs, speed: Speed) {
+test "wander alone makes no cycle, however fast" (rig: FlawedRig, legs: Legs, speed: Speed) {
   millivolts = held([(-900, 70_000 / rig.gap.ms())])
   expect find_cycles(with_wander(millivolts, rig.gap, legs, speed), 400ms) == []
 }
@@ -348,7 +306,7 @@ test "a swell isn't a switch at four samples a second or more" {
 test "an edge of three samples is still a switch at three samples a second or more" {
   gap = each(100ms, 200ms, 250ms, 333ms)
   recording = Recording {
-    rig: :slow,
+    rig: :four_a_second,
     flaw: :sloped_edges,
     starts_off: false,
     cycle_count: 3,
@@ -408,21 +366,15 @@ test "the edges are where the interrupter switched, on an uneven clock" (
   pairs: List<(Period, Period)>,
   ticks: List<Tick>,
 ) {
-  var periods = List<Int>(), expected = List<(Int, Int)>(), at = 0
-  for (on, off) in pairs {
-    periods.extend([on, off])
-    expected.push((at + on, at + on + off))
-    at += on + off
-  }
-
+  periods = periods_from(pairs)
   gaps = ticks.map(tick => tick * 1ms) + [20ms]
-  var record = sampled(interrupted(periods + [6])), time = -10s
+  var record = sampled(interrupted(periods)), time = -10s
   for i in 0..record.size {
     time += gaps[i % gaps.size]
     record[i].time = time
   }
 
-  expect switches_of(find_cycles(record, 400ms)) == expected
+  expect edges_of(find_cycles(record, 400ms)) == scheduled_edges(periods)
 }
 
 // The last of these times that's within three quarters of their span, but never the first.
@@ -566,7 +518,14 @@ test "a jump of stray current, long before the interrupter starts, doesn't cost 
 }
 
 test "noise under wander makes no cycle, where the levels can be followed in only a few samples" {
-  recording = Recording { rig: :even, flaw: :noise, starts_off: false, cycle_count: 3, seed: 63 }
+  recording = Recording {
+    rig: :long_even,
+    flaw: :noise,
+    starts_off: false,
+    cycle_count: 3,
+    seed: 63,
+  }
+
   legs = [
     Leg { percent: 0, seconds: 6 },
     Leg { percent: 7, seconds: 20 },
@@ -594,24 +553,23 @@ test "noise and wander together make no cycle" {
   expect fooled == []
 }
 
-// A slow logger and an interrupter. The periods are in samples.
-table SlowRig  | gap: Duration | on: Size | off: Size {
-  one_a_second | 1s            | 12       | 3
-  sparse       | 1s            | 8        | 4
-  brief        | 1s            | 8        | 2
-  two_a_second | 500ms         | 24       | 6
-  long         | 500ms         | 54       | 6
-  short        | 500ms         | 6        | 2
-  hurried      | 250ms         | 6        | 3
-}
+const slow_rigs: List<Rig> = [
+  :one_a_second,
+  :sparse,
+  :brief,
+  :two_a_second,
+  :long,
+  :short,
+  :hurried,
+]
 
 // How far through its edge a sample is, in percent.
 type Progress = Int where 30 <= it <= 70
 type Progresses = List<Progress> where it.size > 0
 
 // The first sample of each period is caught partway through its edge. The progresses repeat.
-fn SlowRig.millivolts(self, cycle_count: Int, progresses: [Progress]) -> List<Millivolts> {
-  periods = steady_periods(cycle_count, @on, @off)
+fn caught_partway(rig: Rig, cycle_count: Int, progresses: [Progress]) -> List<Millivolts> {
+  periods = rig.periods(cycle_count)
   var millivolts = interrupted(periods), edge = 0
   for i in 0..2 * cycle_count {
     edge += periods[i]
@@ -629,10 +587,10 @@ test "a sample partway through each edge costs no cycle, and is never a reading"
   legs: Legs,
   seed: u8,
 ) {
-  rig = each(SlowRig.all)
+  rig = each(slow_rigs)
 
   // The noise is 1% of the step. Several cycles also get wander, of up to 2.5% in each gap.
-  millivolts = with_noise(rig.millivolts(cycle_count, progresses), seed, 3)
+  millivolts = with_noise(caught_partway(rig, cycle_count, progresses), seed, 3)
   slowed = legs.map(leg => Leg { ..leg, percent: leg.percent * 250 / rig.gap.ms() })
   record = with_wander(millivolts, rig.gap, slowed, speed: if cycle_count > 1 { 1 } else { 0 })
 

@@ -89,3 +89,15 @@ pub const seven_cycles: List<Int> = [30, 10, 30, 10, 30, 10, 30, 10, 30, 10, 30,
 pub fn listed(text: Str) -> List<Millivolts> {
   text.words().map(word => Millivolts.read(word) else panic("each word is a number"))
 }
+
+// Where each whole cycle starts, switches off and ends, from the periods alone.
+pub fn scheduled_edges(periods: [Int]) -> List<(Int, Int, Int)> {
+  var edges = List<(Int, Int, Int)>(), start = 0
+  for i in 0..periods.size - 2 by 2 {
+    (on, off) = (periods[i], periods[i + 1])
+    if on > 0 { edges.push((start, start + on, start + on + off)) }
+    start += on + off
+  }
+
+  edges
+}
