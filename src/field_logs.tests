@@ -22,7 +22,7 @@ type Jitter = Int where 0 <= it <= 20
 type Lag = Int where 300 <= it <= 3000
 
 // The faults are in percent of the step, except for the jitter, which is in percent of the gap.
-data Site {
+data FieldLog {
   rig: FieldRig,
   step_mv: Step = 100,
   cycle_count: CycleCount = 12,
@@ -38,11 +38,11 @@ data Site {
   seed: u8 = 0,
 }
 
-fn Site.periods(self) -> List<Int> { @rig.periods(@cycle_count, @starts_off) }
-fn Site.switches(self) -> List<(Int, Int, Int)> { scheduled_edges(@periods()) }
+fn FieldLog.periods(self) -> List<Int> { @rig.periods(@cycle_count, @starts_off) }
+fn FieldLog.switches(self) -> List<(Int, Int, Int)> { scheduled_edges(@periods()) }
 
 // The legs repeat for as long as the record lasts.
-fn Site.record(self, legs: [Leg]) -> List<Sample> {
+fn FieldLog.record(self, legs: [Leg]) -> List<Sample> {
   paces = paces_of(legs)
   states = interrupted(@periods(), on: -1, off: 0).map(level => level < 0)
   var rng = random.new(@seed), record = List<Sample>()
@@ -75,23 +75,26 @@ fn Site.record(self, legs: [Leg]) -> List<Sample> {
   record
 }
 
-fn expect_every_cycle(site: Site, legs: [Leg]) {
-  still = find_cycles(site.record(no_wander), 400ms)
-  expect edges_of(still) == site.switches()
-  expect find_cycles(site.record(legs), 400ms) == still
+fn expect_every_cycle(log: FieldLog, legs: [Leg]) {
+  still = find_cycles(log.record(no_wander), 400ms)
+  expect edges_of(still) == log.switches()
+  expect find_cycles(log.record(legs), 400ms) == still
 }
 
-test "wander within the limit changes nothing, with every fault at once" (site: Site, legs: Legs) {
+test "wander within the limit changes nothing, with every fault at once" (
+  log: FieldLog,
+  legs: Legs,
+) {
   rig = each(Rig.all.filter(rig => FieldRig.of(rig) is not none and rig.gap < 1s))
-  expect_every_cycle(Site { ..site, rig }, legs)
+  expect_every_cycle(FieldLog { ..log, rig }, legs)
 }
 
 test "nor does it at one sample a second, with polarisation and an uneven clock" (
-  site: Site,
+  log: FieldLog,
   legs: Legs,
 ) {
   rig = each(Rig.one_a_second, Rig.sparse)
-  slow = Site { ..site, rig, spike: 0, noise: 0, hum: 0 }
+  slow = FieldLog { ..log, rig, spike: 0, noise: 0, hum: 0 }
 
   // The rule on wander only holds from four samples a second. At this rate, wander that turns every
   // 2 s can make the step look too small, and so cost a record its only cycle.
@@ -100,25 +103,25 @@ test "nor does it at one sample a second, with polarisation and an uneven clock"
 }
 
 test "a steady slope in a slow log isn't counted as part of the step" {
-  site = Site {
+  log = FieldLog {
     rig: each(Rig.one_a_second, Rig.sparse),
     starts_off: each(false, true),
     jitter: each(0, 1, 20),
     seed: 2,
   }
 
-  expect_every_cycle(site, [Leg { percent: each(10, -10), seconds: 2 }])
+  expect_every_cycle(log, [Leg { percent: each(10, -10), seconds: 2 }])
 }
 
 test "a spike in a slow log isn't taken for a level, under a steady slope" {
-  site = Site { rig: each(Rig.one_a_second, Rig.sparse), spike: each(150, 400) }
-  expect_every_cycle(site, [Leg { percent: each(10, -10), seconds: 2 }])
+  log = FieldLog { rig: each(Rig.one_a_second, Rig.sparse), spike: each(150, 400) }
+  expect_every_cycle(log, [Leg { percent: each(10, -10), seconds: 2 }])
 }
 
-// A site with every fault drawn from its whole range, and wander that's often at the limit.
-fn rough_site(rig: FieldRig, seed: Int) -> (Site, List<Leg>) {
+// A log with every fault drawn from its whole range, and wander that's often at the limit.
+fn rough_log(rig: FieldRig, seed: Int) -> (FieldLog, List<Leg>) {
   var rng = random.new(u64(seed))
-  site = Site {
+  log = FieldLog {
     rig,
     step_mv: rng.between(10, 1000),
     starts_off: rng.chance(0.5),
@@ -136,7 +139,7 @@ fn rough_site(rig: FieldRig, seed: Int) -> (Site, List<Leg>) {
     seconds: rng.between(2, 30),
   })
 
-  (site, legs)
+  (log, legs)
 }
 
 // These logs do lose cycles, though the wander is within the limit, as README.md says.
@@ -144,9 +147,9 @@ test "at one sample a second, with every fault, each edge is real and few cycles
   rig = each(Rig.one_a_second, Rig.sparse)
   var found = 0
   for seed in 0..200 {
-    (site, legs) = rough_site(rig, seed)
-    for cycle in find_cycles(site.record(legs), 400ms) {
-      expect site.switches().any(((start, off_edge, next_edge)) => {
+    (log, legs) = rough_log(rig, seed)
+    for cycle in find_cycles(log.record(legs), 400ms) {
+      expect log.switches().any(((start, off_edge, next_edge)) => {
         start <= cycle.start and (cycle.off_edge, cycle.next_edge) == (off_edge, next_edge)
       })
 
@@ -159,32 +162,39 @@ test "at one sample a second, with every fault, each edge is real and few cycles
 
 // At these rates, 50 Hz puts the samples above and below their level by turns.
 test "hum of a tenth of the step, at half the logger's rate, doesn't hide the levels" {
-  site = Site {
+  log = FieldLog {
     rig: each(Rig.quick, Rig.resting, Rig.four_a_second),
     starts_off: each(false, true),
   }
 
   (percent, seconds) = (each(0, 3, 10), each(7, 30))
-  plain = site.record([Leg { percent, seconds }, Leg { percent: -percent, seconds }])
+  plain = log.record([Leg { percent, seconds }, Leg { percent: -percent, seconds }])
   humming = with_hum(plain, Hum { hertz: 50.0, peak: 10, phase: tau / 4.0 })
-  expect edges_of(find_cycles(humming, 400ms)) == site.switches()
+  expect edges_of(find_cycles(humming, 400ms)) == log.switches()
 }
 
 test "a slope isn't taken for the step, and a short record's only off period for its spike" {
-  site = Site { rig: :quick, step_mv: 29, cycle_count: 1, polarisation: 13, polarisation_ms: 336 }
-  expect_every_cycle(site, [Leg { percent: 8, seconds: 2 }])
+  log = FieldLog {
+    rig: :quick,
+    step_mv: 29,
+    cycle_count: 1,
+    polarisation: 13,
+    polarisation_ms: 336,
+  }
+
+  expect_every_cycle(log, [Leg { percent: 8, seconds: 2 }])
 }
 
 test "a station that was logged without a pause has every cycle, however uneven its clock" (
-  site: Site,
+  log: FieldLog,
 ) {
-  clean = Site {
-    ..site,
+  clean = FieldLog {
+    ..log,
     polarisation: 0,
     spike: 0,
     noise: 0,
     hum: 0,
-    jitter: each(site.jitter, 20),
+    jitter: each(log.jitter, 20),
   }
 
   record = clean.record(no_wander)

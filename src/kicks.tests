@@ -4,7 +4,7 @@ import ./mains { Mains }
 import ./measurements { measure_record }
 import ./samples { Millivolts, Sample }
 import ./splitter { find_cycles }
-import ./made_up/waves { held, sampled }
+import ./made_up/waves { Site, even_times, held, sampled, steady_periods }
 import ./survey_settings { Settings }
 
 table Logger | gap: Duration | mains: Mains? {
@@ -19,35 +19,32 @@ type Step = Int where 20 <= it <= 1000
 type Height = Int where 34 <= it <= 300  // beyond the old level, in percent of the step
 type Share = Int where 15 <= it <= 70    // of the shorter period, in percent
 
-data Site { on_ms: Length, off_ms: Length, step: Step, height: Height, share: Share }
+data KickedLog { on_ms: Length, off_ms: Length, step: Step, height: Height, share: Share }
 
 // A kick that filled much of both periods would look like a second interrupter that's late.
-fn Site.kick_ms(self) -> Int {
+fn KickedLog.kick_ms(self) -> Int {
   min(min(@on_ms, @off_ms) * @share / 100, max(@on_ms / 4, min(@on_ms * 2 / 5, 190)))
 }
 
 // Three cycles, with off at -870 mV. `kick` gives the percent of the step by which the potential
 // is short of its new level, some milliseconds after a switch.
-fn Site.record(self, gap: Duration, kick: fn(Int) -> F64) -> List<Sample> {
-  period = @on_ms + @off_ms
-  List.filled_by((3 * period + @on_ms) / gap.ms(), i => {
-    (time, phase) = (i * gap.ms(), i * gap.ms() % period)
-    percent = if phase >= @on_ms {
-      -kick(phase - @on_ms)
-    } else if time >= period {
-      kick(phase) - 100.0
-    } else {
-      -100.0
-    }
-
-    microvolts = (10.0 * percent * F64(@step)).round().to_int() else panic("the kick is finite")
-    Sample { time: i * gap, potential: Millivolts.units(microvolts - 870_000) }
+fn KickedLog.record(self, gap: Duration, kick: fn(Int) -> F64) -> List<Sample> {
+  periods = steady_periods(3, @on_ms, @off_ms).map(length => length * 1ms)
+  site = Site { periods, on: Millivolts(-870 - @step), off: -870 }
+  site.record(even_times(site.length(), gap), delay => {
+    short = (10.0 * kick(delay.ms()) * F64(@step)).round().to_int() else panic("the kick is finite")
+    Millivolts.units(-short)
   })
 }
 
 // Expects each accepted reading to come from its own period alone, past the real switch's spike.
 // Returns how many cycles are accepted.
-fn Site.count_sound(self, logger: Logger, spike_window: Duration, kick: fn(Int) -> F64) -> Int {
+fn KickedLog.count_sound(
+  self,
+  logger: Logger,
+  spike_window: Duration,
+  kick: fn(Int) -> F64,
+) -> Int {
   record = @record(logger.gap, kick)
   settings = Settings { spike_window, off_delay: 1h, mains: logger.mains }
   accepted = measure_record(record, settings).filter(cycle => cycle.is_accepted())
@@ -62,42 +59,44 @@ fn Site.count_sound(self, logger: Logger, spike_window: Duration, kick: fn(Int) 
   accepted.size
 }
 
-test "no flat kick gets into an accepted reading, and a modest one costs no cycle" (site: Site) {
+test "no flat kick gets into an accepted reading, and a modest one costs no cycle" (
+  log: KickedLog,
+) {
   logger = each(Logger.all)
-  count = site.count_sound(logger, site.kick_ms() * 1ms, time => if time < site.kick_ms() {
-    F64(100 + site.height)
+  count = log.count_sound(logger, log.kick_ms() * 1ms, time => if time < log.kick_ms() {
+    F64(100 + log.height)
   } else {
     0.0
   })
 
-  if site.share <= 25 and site.height <= 90 { expect count == 3 }
+  if log.share <= 25 and log.height <= 90 { expect count == 3 }
 }
 
-test "nor does a kick that decays" (site: Site) {
+test "nor does a kick that decays" (log: KickedLog) {
   logger = each(Logger.all)
 
   // It still has its height after 10 ms, so smoothing leaves it that high.
-  lag = F64(site.kick_ms()) / 3.0
-  _ = site.count_sound(
+  lag = F64(log.kick_ms()) / 3.0
+  _ = log.count_sound(
     logger,
-    site.kick_ms() * 1ms,
-    time => F64(100 + site.height) * (F64(10 - time) / lag).exp(),
+    log.kick_ms() * 1ms,
+    time => F64(100 + log.height) * (F64(10 - time) / lag).exp(),
   )
 }
 
 test "a kick of twice the step that decays in 30 ms costs no cycle, with --mains or without" {
-  site = Site { on_ms: 800, off_ms: 200, step: 300, height: 100, share: 40 }
-  expect site.count_sound(each(Logger.all), 80ms, time => 200.0 * (F64(-time) / 30.0).exp()) == 3
+  log = KickedLog { on_ms: 800, off_ms: 200, step: 300, height: 100, share: 40 }
+  expect log.count_sound(each(Logger.all), 80ms, time => 200.0 * (F64(-time) / 30.0).exp()) == 3
 }
 
 test "a large kick isn't run together with the slow recovery from the one before" {
-  site = Site { on_ms: 272, off_ms: 190, step: 20, height: 294, share: 57 }
-  expect site.count_sound(:common, 108ms, time => 394.0 * (F64(10 - time) / 36.0).exp()) == 0
+  log = KickedLog { on_ms: 272, off_ms: 190, step: 20, height: 294, share: 57 }
+  expect log.count_sound(:common, 108ms, time => 394.0 * (F64(10 - time) / 36.0).exp()) == 0
 }
 
 test "a kick of just over a third is seen, though filling half of the off period sways its level" {
-  site = Site { on_ms: 820, off_ms: 410, step: 20, height: 34, share: 50 }
-  expect site.count_sound(:american, 205ms, time => if time < 205 { 134.0 } else { 0.0 }) == 0
+  log = KickedLog { on_ms: 820, off_ms: 410, step: 20, height: 34, share: 50 }
+  expect log.count_sound(:american, 205ms, time => if time < 205 { 134.0 } else { 0.0 }) == 0
 }
 
 test "a kick counts from exactly a third of the step" {

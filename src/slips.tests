@@ -2,7 +2,7 @@
 import random
 import ./made_up/faults { Slip, with_slips }
 import ./made_up/rigs { Rig }
-import ./made_up/waves { Spike }
+import ./made_up/waves { Site, Spike, even_times }
 import ./measurements { Measurement, measure_record }
 import ./samples { Millivolts, Sample }
 import ./survey_settings { Settings }
@@ -22,11 +22,11 @@ test "no slip just before a switch-off gets a reading from its spike accepted" (
   overshoot: Overshoot,
 ) {
   gap = each(2ms, 10ms, 100ms, 250ms)
-  record = List.filled_by(10s / gap, i => {
-    since_switch = (i * gap.ms()) % 4000 - 3000
-    percent = if since_switch < 0 { -100 } else if since_switch <= window { overshoot } else { 0 }
-    Sample { time: i * gap, potential: Millivolts.units(10 * step * percent - 870_000) }
-  })
+  site = Site { periods: [3s, 1s, 3s, 1s, 2s], on: Millivolts(-870 - step), off: -870 }
+
+  // Only the switch-offs have a spike.
+  record = site.spiked_record(even_times(site.length(), gap), overshoot, window * 1ms)
+    .map(sample => Sample { ..sample, potential: max(sample.potential, site.on) })
 
   settings = Settings {
     spike_window: window * 1ms,
@@ -48,7 +48,7 @@ type CycleCount = Int where 4 <= it <= 20
 type Noise = Int where 0 <= it <= 5
 
 // The spike and the noise are in percent of the step. The spike is a switch's first sample.
-data Site {
+data NoisyLog {
   rig: SlipRig,
   step: Step,
   cycle_count: CycleCount,
@@ -58,20 +58,25 @@ data Site {
 }
 
 // There's room for two slips, as well as the cycles.
-fn Site.length(self) -> Duration { @cycle_count * @rig.cycle_time() + 10s }
+fn NoisyLog.length(self) -> Duration { @cycle_count * @rig.cycle_time() + 10s }
 
-fn Site.record(self) -> List<Sample> {
+// It starts on a switch-on, so its very first sample has a spike.
+fn NoisyLog.record(self) -> List<Sample> {
+  counts = [0, 0] + @rig.periods(@length() / @rig.cycle_time() + 1)
+  site = Site {
+    periods: counts.map(count => count * @rig.gap),
+    on: Millivolts(-870 - @step),
+    off: -870,
+  }
+
   var rng = random.new(@seed)
-  List.filled_by(@length() / @rig.gap, i => {
-    phase = i * @rig.gap.ms() % @rig.cycle_time().ms()
-    spike = if phase == 0 or phase == @rig.on_time().ms() { @spike } else { 0 }
-    percent = if phase < @rig.on_time().ms() { -100 - spike } else { spike }
-    tenths = 10 * percent + rng.between(-10 * @noise, 10 * @noise)
-    Sample { time: i * @rig.gap, potential: Millivolts.units(tenths * @step - 870_000) }
+  site.spiked_record(even_times(@length(), @rig.gap), @spike, 0s).map(sample => {
+    noise = Millivolts.units(rng.between(-10 * @noise, 10 * @noise) * @step)
+    Sample { ..sample, potential: sample.potential + noise }
   })
 }
 
-fn Site.accepted(self, slips: [Slip]) -> List<Measurement> {
+fn NoisyLog.accepted(self, slips: [Slip]) -> List<Measurement> {
   settings = Settings {
     spike_window: 100ms,
     off_delay: 400ms,
@@ -84,7 +89,7 @@ fn Site.accepted(self, slips: [Slip]) -> List<Measurement> {
 }
 
 // A cycle runs until its next switch-on has held.
-fn Site.expect_untouched_cycles(self, slips: [Slip]) {
+fn NoisyLog.expect_untouched_cycles(self, slips: [Slip]) {
   accepted = @accepted(slips)
   for i in 0..(@length() - 500ms) / @rig.cycle_time() {
     (start, end) = (i * @rig.cycle_time(), (i + 1) * @rig.cycle_time() + 75ms + @rig.gap)
@@ -99,7 +104,7 @@ type Place = Int where 0 <= it <= 1000         // in thousandths of the log
 
 data Mishap { length_ms: SlipLength, distance: Distance, is_negative: Bool }
 
-fn Site.slip(self, mishap: Mishap, place: Place) -> Slip {
+fn NoisyLog.slip(self, mishap: Mishap, place: Place) -> Slip {
   from = (@length() - mishap.length_ms * 1ms) * place / 1000
   percent = if mishap.is_negative { -100 - mishap.distance } else { mishap.distance }
   potential = Millivolts.units(10 * percent * @step - 870_000)
@@ -107,48 +112,60 @@ fn Site.slip(self, mishap: Mishap, place: Place) -> Slip {
 }
 
 test "leads that are off for up to 5 s cost no cycle that they don't touch" (
-  site: Site,
+  log: NoisyLog,
   mishap: Mishap,
   place: Place,
 ) {
   length_ms = each(mishap.length_ms, 5000)
-  site.expect_untouched_cycles([site.slip(Mishap { ..mishap, length_ms }, each(0, place, 1000))])
+  log.expect_untouched_cycles([log.slip(Mishap { ..mishap, length_ms }, each(0, place, 1000))])
 }
 
-test "nor do leads that are off at both ends of a log" (site: Site, first: Mishap, last: Mishap) {
-  site.expect_untouched_cycles([site.slip(first, 0), site.slip(each(first, last), 1000)])
+test "nor do leads that are off at both ends of a log" (
+  log: NoisyLog,
+  first: Mishap,
+  last: Mishap,
+) {
+  log.expect_untouched_cycles([log.slip(first, 0), log.slip(each(first, last), 1000)])
 }
 
 test "even if they read more negative than the on level, for most of the log" {
-  site = Site { rig: :smoothed, step: 20, cycle_count: 4, spike: 0, noise: 0, seed: 0 }
+  log = NoisyLog { rig: :smoothed, step: 20, cycle_count: 4, spike: 0, noise: 0, seed: 0 }
   mishap = Mishap { length_ms: 4506, distance: 150, is_negative: true }
-  site.expect_untouched_cycles([site.slip(mishap, 0), site.slip(mishap, 1000)])
+  log.expect_untouched_cycles([log.slip(mishap, 0), log.slip(mishap, 1000)])
 }
 
 test "or if they go about as far to one side at the start as to the other at the end" {
-  site = Site { rig: :even, step: 20, cycle_count: 4, spike: 0, noise: 0, seed: 0 }
+  log = NoisyLog { rig: :even, step: 20, cycle_count: 4, spike: 0, noise: 0, seed: 0 }
   first = Mishap { length_ms: 1801, distance: 348, is_negative: false }
   last = Mishap { length_ms: 3900, distance: 411, is_negative: true }
-  site.expect_untouched_cycles([site.slip(first, 0), site.slip(last, 1000)])
+  log.expect_untouched_cycles([log.slip(first, 0), log.slip(last, 1000)])
 }
 
 test "nor does a loose clip, which slips again and again" {
-  site = Site { rig: :common, step: each(100, 300), cycle_count: 20, spike: 0, noise: 2, seed: 0 }
-  site.expect_untouched_cycles([7300ms, 21s, 26s, 58s, 71s, 80s].map(from => Slip {
+  log = NoisyLog {
+    rig: :common,
+    step: each(100, 300),
+    cycle_count: 20,
+    spike: 0,
+    noise: 2,
+    seed: 0,
+  }
+
+  log.expect_untouched_cycles([7300ms, 21s, 26s, 58s, 71s, 80s].map(from => Slip {
     from,
     end: from + 2s,
     potential: 0,
   }))
 }
 
-test "no slip gets into an accepted reading" (site: Site, mishap: Mishap, place: Place) {
-  length_ms = each(mishap.length_ms, site.rig.off_time().ms(), site.rig.off_time().ms() / 2)
+test "no slip gets into an accepted reading" (log: NoisyLog, mishap: Mishap, place: Place) {
+  length_ms = each(mishap.length_ms, log.rig.off_time().ms(), log.rig.off_time().ms() / 2)
 
   // Smoothing dilutes either end of a slip until it isn't wild, as README.md says.
-  most = 10 * (site.noise + (if site.rig.mains is none { 0 } else { 100 })) * site.step
-  for cycle in site.accepted([site.slip(Mishap { ..mishap, length_ms }, place)]) {
+  most = 10 * (log.noise + (if log.rig.mains is none { 0 } else { 100 })) * log.step
+  for cycle in log.accepted([log.slip(Mishap { ..mishap, length_ms }, place)]) {
     expect (cycle.off.potential.units + 870_000).abs() <= most
-    expect (cycle.on.potential.units + 870_000 + 1000 * site.step).abs() <= most
+    expect (cycle.on.potential.units + 870_000 + 1000 * log.step).abs() <= most
   }
 }
 

@@ -4,6 +4,7 @@ import sim
 import tasks
 import ./samples { Millivolts }
 import ./made_up/faults { Hum, Leg, Legs, with_hum, with_noise, with_wander }
+import ./made_up/flawed_logs { Flaw, FlawedLog, FlawedRig }
 import ./made_up/rigs { CycleCount, Rig }
 import ./made_up/waves { decaying, held, interrupted, sampled, scheduled_edges, steady_periods }
 
@@ -130,54 +131,18 @@ test "a wrong answer from the routine panics" {
   }
 }
 
-type FlawedRig = Rig
-  where it is :fast | :brisk | :common | :dense | :resting | :four_a_second | :long_even
-
-type Flaw = clean | spike | ringing | sloped_edges | glitch | noise
-
-data Recording { rig: FlawedRig, flaw: Flaw, starts_off: Bool, cycle_count: CycleCount, seed: u8 }
-
-fn Recording.periods(self) -> List<Int> { @rig.periods(@cycle_count, @starts_off) }
-
-// What would be logged with no wander. The step is 300 mV.
-fn Recording.millivolts(self) -> List<Millivolts> {
-  plain = interrupted(@periods())
-  earlier = List.filled(2, plain[0]) + plain
-  match @flaw {
-    :clean => plain
-    :spike => interrupted(@periods(), spike: decaying(400))
-    :ringing => List.filled_by(plain.size, i => plain[i] + earlier[i] - earlier[i + 1])
-    :sloped_edges => List.filled_by(
-      plain.size,
-      i => Millivolts.units((plain[i] + earlier[i] + earlier[i + 1]).units / 3),
-    )
-    :glitch => List.filled_by(plain.size, i => {
-      is_glitch = i % (@rig.on + @rig.off) == (if @starts_off { @rig.off } else { 0 }) + @rig.on / 2
-      if is_glitch { -900 } else { plain[i] }
-    })
-    :noise => with_noise(plain, @seed, 30)
-  }
-}
-
-// The edges of each whole cycle, from the interrupter's schedule alone.
-fn Recording.switches(self) -> List<(Int, Int)> {
-  // A sloped edge is past halfway at its second sample, and ringing has ended by its third.
-  settling = if @flaw is :sloped_edges { 1 } else if @flaw is :ringing { 2 } else { 0 }
-  scheduled_edges(@periods()).map(((_, off, on)) => (off + settling, on + settling))
-}
-
 test "wander within the limit changes no cycle, no edge and no choice of sample" (
-  recording: Recording,
+  log: FlawedLog,
   legs: Legs,
 ) {
-  millivolts = recording.millivolts()
-  still = find_cycles(with_wander(millivolts, recording.rig.gap, legs, speed: 0), 400ms)
-  expect switches_of(still) == recording.switches()
-  expect find_cycles(with_wander(millivolts, recording.rig.gap, legs), 400ms) == still
+  millivolts = log.millivolts()
+  still = find_cycles(with_wander(millivolts, log.rig.gap, legs, speed: 0), 400ms)
+  expect switches_of(still) == log.switches()
+  expect find_cycles(with_wander(millivolts, log.rig.gap, legs), 400ms) == still
 }
 
 test "a burst of faster wander may cost cycles, but is no edge and hides none" {
-  recording = Recording {
+  log = FlawedLog {
     rig: each(Rig.common, Rig.dense, Rig.resting),
     flaw: each(Flaw.clean, Flaw.spike),
     starts_off: false,
@@ -193,13 +158,13 @@ test "a burst of faster wander may cost cycles, but is no edge and hides none" {
     Leg { percent: 0, seconds: 30 },
   ]
 
-  record = with_wander(recording.millivolts(), recording.rig.gap, legs, speed: each(3, 5))
+  record = with_wander(log.millivolts(), log.rig.gap, legs, speed: each(3, 5))
   found = switches_of(find_cycles(record, 400ms))
-  expect found.all(edges => recording.switches().has(edges))
+  expect found.all(edges => log.switches().has(edges))
 
   // The cycles of the first and last 12 s are well clear of the burst.
-  expect found.first_items(3) == recording.switches().first_items(3)
-  expect found.last_items(3) == recording.switches().last_items(3)
+  expect found.first_items(3) == log.switches().first_items(3)
+  expect found.last_items(3) == log.switches().last_items(3)
 }
 
 type Speed = Int where 1 <= it <= 5
@@ -244,9 +209,9 @@ test "a step has to be 5 mV under wander too" {
 }
 
 test "noise under wander that's too fast to follow doesn't move an edge" {
-  recording = Recording { rig: :dense, flaw: :noise, starts_off: true, cycle_count: 7, seed: 0 }
-  record = with_wander(recording.millivolts(), 10ms, [Leg { percent: 7, seconds: 2 }], speed: 5)
-  expect switches_of(find_cycles(record, 400ms)).all(edges => recording.switches().has(edges))
+  log = FlawedLog { rig: :dense, flaw: :noise, starts_off: true, cycle_count: 7, seed: 0 }
+  record = with_wander(log.millivolts(), 10ms, [Leg { percent: 7, seconds: 2 }], speed: 5)
+  expect switches_of(find_cycles(record, 400ms)).all(edges => log.switches().has(edges))
 }
 
 fn noise_alone(count: Size, gap: Duration, seed: Int) -> List<Sample> {
@@ -305,7 +270,7 @@ test "a swell isn't a switch at four samples a second or more" {
 
 test "an edge of three samples is still a switch at three samples a second or more" {
   gap = each(100ms, 200ms, 250ms, 333ms)
-  recording = Recording {
+  log = FlawedLog {
     rig: :four_a_second,
     flaw: :sloped_edges,
     starts_off: false,
@@ -313,8 +278,8 @@ test "an edge of three samples is still a switch at three samples a second or mo
     seed: 0,
   }
 
-  record = with_wander(recording.millivolts(), gap, [Leg { percent: 0, seconds: 2 }])
-  expect switches_of(find_cycles(record, 400ms)) == recording.switches()
+  record = with_wander(log.millivolts(), gap, [Leg { percent: 0, seconds: 2 }])
+  expect switches_of(find_cycles(record, 400ms)) == log.switches()
 }
 
 // Gaps at each of the routine's own limits, and far to either side of them.
@@ -485,20 +450,15 @@ test "an interrupter that stops early has its last cycle" {
   expect off_edges(cycles_between(200, 3000)) == List.filled_by(7, i => 500 + 400 * i)
 }
 
-// What the same logger records while the current stays on.
-fn Recording.idle(self, count: Size) -> List<Millivolts> {
-  with_noise(held([(-1200, count)]), @seed, if @flaw is :noise { 30 } else { 0 })
-}
-
 // A number of samples.
 type Shift = Int where -60 <= it <= 60
 
 test "how long the current stays on, before the cycles and after, changes none of them" (
-  recording: Recording,
+  log: FlawedLog,
   legs: Legs,
   shift: Shift,
 ) {
-  running = Recording { ..recording, starts_off: false, cycle_count: max(recording.cycle_count, 3) }
+  running = FlawedLog { ..log, starts_off: false, cycle_count: max(log.cycle_count, 3) }
   (switches, half_minute) = (running.switches(), 30_000 / running.rig.gap.ms())
 
   // The first switch or the last comes near a whole number of half minutes.
@@ -518,20 +478,14 @@ test "a jump of stray current, long before the interrupter starts, doesn't cost 
 }
 
 test "noise under wander makes no cycle, where the levels can be followed in only a few samples" {
-  recording = Recording {
-    rig: :long_even,
-    flaw: :noise,
-    starts_off: false,
-    cycle_count: 3,
-    seed: 63,
-  }
+  log = FlawedLog { rig: :long_even, flaw: :noise, starts_off: false, cycle_count: 3, seed: 63 }
 
   legs = [
     Leg { percent: 0, seconds: 6 },
     Leg { percent: 7, seconds: 20 },
     Leg { percent: 0, seconds: 4 },
   ]
-  idle = recording.millivolts()[600..] + recording.idle(200)
+  idle = log.millivolts()[600..] + log.idle(200)
   expect find_cycles(with_wander(idle, 100ms, legs), 400ms) == []
 }
 
@@ -622,8 +576,8 @@ test "noise that drifts in a slow log seldom makes a cycle" {
 }
 
 test "the on level, before and after some wander, isn't taken for both levels" {
-  recording = Recording { rig: :common, flaw: :spike, starts_off: false, cycle_count: 1, seed: 0 }
+  log = FlawedLog { rig: :common, flaw: :spike, starts_off: false, cycle_count: 1, seed: 0 }
   legs = [0, -7, -9].map(percent => Leg { percent, seconds: 2 })
-  record = with_wander(recording.millivolts(), 100ms, legs)
-  expect switches_of(find_cycles(record, 400ms)) == recording.switches()
+  record = with_wander(log.millivolts(), 100ms, legs)
+  expect switches_of(find_cycles(record, 400ms)) == log.switches()
 }
