@@ -1,15 +1,14 @@
 // These tests run the real main on a simulated machine, with the real C routine.
 import server/scenarios { CommandResult, run_command, start_command }
+import ./made_up/faults { Hum, with_hum }
+import ./by_subject/hum { gapped_log }
+import ./made_up/waves { decaying, held, interrupted, listed, sampled, seven_cycles }
 import ./samples { Millivolts, Sample }
-import ./made_up/faults { Hum, Slip, with_gap, with_hum, with_slips }
-import ./made_up/waves {
-  Site, decaying, even_times, held, interrupted, listed, sampled, seven_cycles, steady_periods,
-}
 
-const header = "station,time_ms,potential_mv\n"
+pub const header = "station,time_ms,potential_mv\n"
 
 // The times have to be whole milliseconds.
-fn log_rows(station: Str, record: [Sample]) -> Text {
+pub fn log_rows(station: Str, record: [Sample]) -> Text {
   record
     .map(
       sample => "{station},{sample.time.ms()},{sample.potential.text().without_trailing_zeros()}\n"
@@ -17,7 +16,7 @@ fn log_rows(station: Str, record: [Sample]) -> Text {
     .join("")
 }
 
-fn survey() -> Text {
+pub fn survey() -> Text {
   header
     + log_rows(
       "TS-1",
@@ -27,7 +26,7 @@ fn survey() -> Text {
     + log_rows("TS-3", sampled(interrupted([100])))
 }
 
-fn with_tool(scene: fn()) {
+pub fn with_tool(scene: fn()) {
   scenarios.run(main, autostart: false, files: [("survey.csv", survey())], scene)
 }
 
@@ -128,7 +127,7 @@ fn with_swell(millivolts: [Millivolts], peak: Int, height: Int) -> List<Millivol
   )
 }
 
-fn expect_report(rows: Str, options: Str, expected: Str) {
+pub fn expect_report(rows: Str, options: Str, expected: Str) {
   with_tool(() => {
     expect run_command(options, input: header + rows) == CommandResult { stdout: expected }
   })
@@ -395,37 +394,6 @@ test "the earliest and latest times, and the largest potentials, are read" with 
   })
 }
 
-test "a lead that slips on an off reading doesn't move the average" with scenarios {
-  var millivolts = interrupted(seven_cycles, on: -1150)
-  millivolts[114] = 0
-  expect_report(
-    log_rows("TS-1", sampled(millivolts, 100ms)),
-    "--spike-window 200ms",
-    """
-      Cycles
-      station  cycle  off edge ms      on mV    off mV  off delay ms  result
-      TS-1         1         3000  -1150.000  -900.000           400  accepted
-      TS-1         2         7000  -1150.000  -900.000           400  accepted
-      TS-1         3        11000  -1150.000     0.000           400  rejected
-      TS-1         4        15000  -1150.000  -900.000           400  accepted
-      TS-1         5        19000  -1150.000  -900.000           400  accepted
-      TS-1         6        23000  -1150.000  -900.000           400  accepted
-      TS-1         7        27000  -1150.000  -900.000           400  accepted
-
-      Rejected cycles
-      station  cycle  off edge ms  reason
-      TS-1         3        11000  off sample is wild
-
-      Stations
-      station  records  in cycles  accepted  rejected  mean on mV  mean off mV
-      TS-1           1        96%         6         1   -1150.000     -900.000
-
-      6 accepted, 1 rejected, with a spike window of 200 ms
-
-      """,
-  )
-}
-
 test "a reading is wild only if it's over half of the step from its level" with scenarios {
   var millivolts = interrupted(seven_cycles, on: -1150)
   millivolts[34] = -775
@@ -456,38 +424,6 @@ test "a reading is wild only if it's over half of the step from its level" with 
       TS-2           1        96%         5         2   -1175.000     -875.000
 
       5 accepted, 2 rejected, with a spike window of 200 ms
-
-      """,
-  )
-}
-
-test "a slip in an on period is rejected for its length" with scenarios {
-  var millivolts = interrupted(seven_cycles, on: -1150)
-  for at in 90..96 { millivolts[at] = 0 }
-  expect_report(
-    log_rows("TS-3", sampled(millivolts, 100ms)),
-    "--spike-window 200ms --off-period 1s",
-    """
-      Cycles
-      station  cycle  off edge ms      on mV    off mV  off delay ms  result
-      TS-3         1         3000  -1150.000  -900.000           400  accepted
-      TS-3         2         7000  -1150.000  -900.000           400  accepted
-      TS-3         3         9000  -1150.000     0.000           300  rejected
-      TS-3         4        11000  -1150.000  -900.000           400  accepted
-      TS-3         5        15000  -1150.000  -900.000           400  accepted
-      TS-3         6        19000  -1150.000  -900.000           400  accepted
-      TS-3         7        23000  -1150.000  -900.000           400  accepted
-      TS-3         8        27000  -1150.000  -900.000           400  accepted
-
-      Rejected cycles
-      station  cycle  off edge ms  reason
-      TS-3         3         9000  off period of 600 ms
-
-      Stations
-      station  records  in cycles  accepted  rejected  mean on mV  mean off mV
-      TS-3           1        96%         7         1   -1150.000     -900.000
-
-      7 accepted, 1 rejected, with a spike window of 200 ms
 
       """,
   )
@@ -690,204 +626,6 @@ test "a sample near halfway through each edge costs a slow log no cycle" with sc
       TS-7           1        96%         8         0   -1150.488     -900.350
 
       8 accepted, 0 rejected, with a spike window of 200 ms
-
-      """,
-  )
-}
-
-// 200 samples a second, under 50 Hz hum.
-fn humming(millivolts: [Millivolts], peak: Millivolts, start: Duration = 0s) -> List<Sample> {
-  with_hum(sampled(millivolts, 5ms, start), Hum { hertz: 50.0, peak, phase: 0.7 })
-}
-
-test "hum doesn't make an off reading pass the criterion" with scenarios {
-  millivolts = interrupted([140, 60, 140, 60, 40], on: -1150, off: -830)
-  hum = Hum { hertz: 50.0, peak: 40, phase: -0.6 }
-  expect_report(
-    log_rows("TS-1", with_hum(sampled(millivolts, 5ms), hum)),
-    "--spike-window 100ms --off-delay 200ms --mains 50",
-    """
-      Cycles
-      station  cycle  off edge ms      on mV    off mV  off delay ms  result
-      TS-1         1          710  -1150.000  -830.000           200  accepted
-      TS-1         2         1710  -1150.000  -830.000           200  accepted
-
-      Rejected cycles
-      none
-
-      Stations
-      station  records  in cycles  accepted  rejected  mean on mV  mean off mV  ac mV
-      TS-1           1        90%         2         0   -1150.000     -830.000     28
-
-      2 accepted, 0 rejected, with a spike window of 125 ms and 50 Hz mains
-
-      """,
-  )
-}
-
-test "a 60 Hz period needn't start on a sample" with scenarios {
-  var millivolts = interrupted([100, 50, 100, 50, 25], on: -1150)
-  for (edge, spike) in [(100, 200), (150, -200), (250, 200), (300, -200)] {
-    for at in edge + 8..edge + 15 { millivolts[at] += Millivolts(spike) }
-  }
-
-  hum = Hum { hertz: 60.0, peak: 500, phase: 0.7 }
-  expect_report(
-    log_rows("TS-1", with_hum(sampled(millivolts, 4ms), hum))
-      + log_rows("TS-2", with_hum(sampled(held([(-1000, 150)]), 4ms), hum)),
-    "--spike-window 100ms --mains 60",
-    """
-      Cycles
-      station  cycle  off edge ms      on mV    off mV  off delay ms  result
-      TS-1         1          408  -1151.972  -897.595           144  accepted
-      TS-1         2         1008  -1148.487  -897.595           144  accepted
-
-      Rejected cycles
-      none
-
-      Stations
-      station  records  in cycles  accepted  rejected  mean on mV  mean off mV  ac mV
-      TS-1           1        91%         2         0   -1150.230     -897.595    385
-      TS-2           1         0%         0         0         n/a          n/a    n/a
-
-      2 accepted, 0 rejected, with a spike window of 125 ms and 60 Hz mains
-
-      """,
-  )
-}
-
-test "the spike window is 25 ms longer, under hum of several volts" with scenarios {
-  expect_report(
-    log_rows("TS-1", humming(interrupted([100, 40, 100, 42, 30], on: -1150), peak: 5000)),
-    "--spike-window 120ms --mains 50",
-    """
-      Cycles
-      station  cycle  off edge ms      on mV    off mV  off delay ms  result
-      TS-1         1          510  -1150.000  -900.000           145  rejected
-      TS-1         2         1210  -1150.000  -900.000           150  accepted
-
-      Rejected cycles
-      station  cycle  off edge ms  reason
-      TS-1         1          510  off sample 145 ms after its edge
-
-      Stations
-      station  records  in cycles  accepted  rejected  mean on mV  mean off mV  ac mV
-      TS-1           1        89%         1         1   -1150.000     -900.000   3535
-
-      1 accepted, 1 rejected, with a spike window of 145 ms and 50 Hz mains
-
-      """,
-  )
-}
-
-test "a dropped sample just before a reading rejects it, and so does a slow log" with scenarios {
-  whole = humming(interrupted([100, 60, 100, 60, 100, 60, 30], on: -1150), peak: 20)
-  quick = with_gap(with_gap(whole, 1495, 1505), 1895, 1905)
-  slow = sampled(interrupted([30, 10, 30, 10, 10], on: -1150), 100ms)
-  expect_report(
-    log_rows("TS-1", quick)
-      + log_rows("TS-2", with_hum(slow, Hum { hertz: 50.0, peak: 20, phase: 0.7 })),
-    "--spike-window 100ms --off-delay 200ms --mains 50",
-    """
-      Cycles
-      station  cycle  off edge ms      on mV    off mV  off delay ms  result
-      TS-1         1          510  -1150.000  -900.000           200  accepted
-      TS-1         2         1310  -1150.000  -903.250           200  rejected
-      TS-1         3         2110  -1150.000  -900.000           200  accepted
-      TS-2         1         3000  -1137.000  -887.000           200  rejected
-      TS-2         2         7000  -1137.000  -887.000           200  rejected
-
-      Rejected cycles
-      station  cycle  off edge ms  reason
-      TS-1         2         1310  samples too far apart
-      TS-2         1         3000  samples too far apart
-      TS-2         2         7000  samples too far apart
-
-      Stations
-      station  records  in cycles  accepted  rejected  mean on mV  mean off mV  ac mV
-      TS-1           1        93%         2         1   -1150.000     -900.000     14
-      TS-2           1        87%         0         2         n/a          n/a    n/a
-
-      2 accepted, 3 rejected, with a spike window of 125 ms and 50 Hz mains
-
-      """,
-  )
-}
-
-test "a reading too near the end of its period is rejected" with scenarios {
-  expect_report(
-    log_rows("TS-1", humming(interrupted([80, 20, 80, 16, 80, 20, 40], on: -1150), peak: 300)),
-    "--spike-window 20ms --mains 50",
-    """
-      Cycles
-      station  cycle  off edge ms      on mV    off mV  off delay ms  result
-      TS-1         1          410  -1150.000  -900.000            70  accepted
-      TS-1         2          910  -1150.000  -900.000            55  rejected
-      TS-1         3         1390  -1150.000  -900.000            70  accepted
-
-      Rejected cycles
-      station  cycle  off edge ms  reason
-      TS-1         2          910  period too short
-
-      Stations
-      station  records  in cycles  accepted  rejected  mean on mV  mean off mV  ac mV
-      TS-1           1        87%         2         1   -1150.000     -900.000    212
-
-      2 accepted, 1 rejected, with a spike window of 45 ms and 50 Hz mains
-
-      """,
-  )
-}
-
-test "the older reasons to reject apply to the smoothed potentials" with scenarios {
-  var millivolts = interrupted([100, 60, 100, 60, 100, 90, 100, 60, 30], on: -1150)
-  for at in 298..303 { millivolts[at] = 0 }
-  expect_report(
-    log_rows("TS-1", humming(millivolts, peak: 300)),
-    "--spike-window 100ms --off-delay 200ms --off-period 300ms --min-step 100 --mains 50",
-    """
-      Cycles
-      station  cycle  off edge ms      on mV    off mV  off delay ms  result
-      TS-1         1          510  -1150.000  -900.000           200  accepted
-      TS-1         2         1310  -1150.000     0.000           200  rejected
-      TS-1         3         2110  -1150.000  -900.000           200  rejected
-      TS-1         4         3060  -1150.000  -900.000           200  accepted
-
-      Rejected cycles
-      station  cycle  off edge ms  reason
-      TS-1         2         1310  off sample is wild
-      TS-1         3         2110  off period of 450 ms
-
-      Stations
-      station  records  in cycles  accepted  rejected  mean on mV  mean off mV  ac mV
-      TS-1           1        95%         2         2   -1150.000     -900.000    212
-
-      2 accepted, 2 rejected, with a spike window of 125 ms and 50 Hz mains
-
-      """,
-  )
-}
-
-test "each record is smoothed alone, and they share one AC voltage" with scenarios {
-  first = humming(interrupted([100, 60, 30], on: -1150), peak: 100)
-  second = humming(interrupted([100, 60, 30], on: -1400, off: -1000), peak: 700, start: 1m)
-  expect_report(
-    log_rows("TS-1", first + second),
-    "--spike-window 100ms --off-delay 200ms --mains 50",
-    """
-      Cycles
-      station  cycle  off edge ms      on mV     off mV  off delay ms  result
-      TS-1         1          510  -1150.000   -900.000           200  accepted
-      TS-1         2        60510  -1400.000  -1000.000           200  accepted
-
-      Rejected cycles
-      none
-
-      Stations
-      station  records  in cycles  accepted  rejected  mean on mV  mean off mV  ac mV
-      TS-1           2        83%         2         0   -1275.000     -950.000    353
-
-      2 accepted, 0 rejected, with a spike window of 125 ms and 50 Hz mains
 
       """,
   )
@@ -1170,45 +908,6 @@ test "a logger that speeds up at each switch is still read at the off delay" wit
   )
 }
 
-test "a slip just before the switch-off doesn't get the spike accepted" with scenarios {
-  expect_report(
-    log_rows(
-      "A",
-      sampled(
-        held([
-          (-1170, 11),
-          (0, 1),
-          (-780, 2),
-          (-870, 2),
-          (-1170, 12),
-          (-780, 2),
-          (-870, 2),
-          (-1170, 8),
-        ]),
-        250ms,
-      ),
-    ),
-    "--spike-window 300ms --off-period 1000ms --min-step 20",
-    """
-      Cycles
-      station  cycle  off edge ms      on mV    off mV  off delay ms  result
-      A            1         2750  -1170.000  -780.000           500  rejected
-      A            2         7000  -1170.000  -870.000           500  accepted
-
-      Rejected cycles
-      station  cycle  off edge ms  reason
-      A            1         2750  off period of 1250 ms
-
-      Stations
-      station  records  in cycles  accepted  rejected  mean on mV  mean off mV
-      A              1        80%         1         1   -1170.000     -870.000
-
-      1 accepted, 1 rejected, with a spike window of 300 ms
-
-      """,
-  )
-}
-
 test "an off reading has to be more than the window after the latest time for its switch"
     with scenarios {
   expect_report(
@@ -1242,119 +941,6 @@ test "a cycle whose switch may have come late can be kept" with scenarios {
   with_tool(() => {
     expect run_command(options, input: log).stdout.contains("off period of 1200 ms")
     expect run_command("{options} --keep A:1", input: log).stdout.contains("400  kept\n")
-  })
-}
-
-// 0.8 s on and 0.2 s off. For 80 ms after each switch, the spike kicks against the step.
-fn kicked_log(gap: Duration, length: Duration) -> Text {
-  site = Site { periods: steady_periods(3, 800, 200).map(ms => ms * 1ms), on: -1170, off: -870 }
-  log_rows("A", site.record(even_times(length, gap), delay => if delay < 80ms { -430 } else { 0 }))
-}
-
-test "an off reading isn't taken from the next switch-on's kick" with scenarios {
-  expect_report(
-    kicked_log(5ms, 3500ms),
-    "--spike-window 80ms --off-period 200ms --min-step 20",
-    """
-      Cycles
-      station  cycle  off edge ms      on mV    off mV  off delay ms  result
-      A            1          880  -1170.000  -870.000            85  accepted
-      A            2         1880  -1170.000  -870.000            85  accepted
-      A            3         2880  -1170.000  -870.000            85  accepted
-
-      Rejected cycles
-      none
-
-      Stations
-      station  records  in cycles  accepted  rejected  mean on mV  mean off mV
-      A              1        88%         3         0   -1170.000     -870.000
-
-      3 accepted, 0 rejected, with a spike window of 80 ms
-
-      """,
-  )
-}
-
-test "a reading from before a kick is still judged by the spike window" with scenarios {
-  expect_report(
-    kicked_log(10ms, 2500ms),
-    "--spike-window 100ms --off-period 200ms --min-step 20",
-    """
-      Cycles
-      station  cycle  off edge ms      on mV    off mV  off delay ms  result
-      A            1          880  -1170.000  -870.000            80  rejected
-      A            2         1880  -1170.000  -870.000            80  rejected
-
-      Rejected cycles
-      station  cycle  off edge ms  reason
-      A            1          880  off sample 80 ms after its edge
-      A            2         1880  off sample 80 ms after its edge
-
-      Stations
-      station  records  in cycles  accepted  rejected  mean on mV  mean off mV
-      A              1        83%         0         2         n/a          n/a
-
-      0 accepted, 2 rejected, with a spike window of 100 ms
-
-      """,
-  )
-}
-
-// 3 s on at -970 mV, and 1 s off at -870, but for one slip.
-fn slipping_log(gap: Duration, length: Duration, slip: Slip) -> Text {
-  periods = steady_periods(length / 4s + 1, 3s / gap, 1s / gap)
-  record = sampled(interrupted(periods, on: -970, off: -870)[..length / gap], gap)
-  log_rows("A", with_slips(record, [slip]))
-}
-
-test "leads that are off at either end of a short log cost none of its cycles" with scenarios {
-  (length, slip, percent) = each(
-    (23s, Slip { from: 21s, end: 23s, potential: 0 }, 86),
-    (21s, Slip { from: 0s, end: 2s, potential: 0 }, 85),
-    (23s, Slip { from: 20.5s, end: 22s, potential: -3000 }, 86),
-  )
-
-  expect_report(
-    slipping_log(100ms, length, slip),
-    "--spike-window 200ms --off-period 1000ms --min-step 20",
-    """
-      Cycles
-      station  cycle  off edge ms     on mV    off mV  off delay ms  result
-      A            1         3000  -970.000  -870.000           400  accepted
-      A            2         7000  -970.000  -870.000           400  accepted
-      A            3        11000  -970.000  -870.000           400  accepted
-      A            4        15000  -970.000  -870.000           400  accepted
-      A            5        19000  -970.000  -870.000           400  accepted
-
-      Rejected cycles
-      none
-
-      Stations
-      station  records  in cycles  accepted  rejected  mean on mV  mean off mV
-      A              1        {percent}%         5         0    -970.000     -870.000
-
-      5 accepted, 0 rejected, with a spike window of 200 ms
-
-      """,
-  )
-}
-
-test "one slip costs only the cycles that it touches" with scenarios {
-  (length, end, accepted) = each((122s, 7800ms, 29), (30s, 7800ms, 6), (30s, 8300ms, 6))
-  log = header + slipping_log(10ms, length, Slip { from: 7300ms, end, potential: 0 })
-  with_tool(() => {
-    report = run_command("--spike-window 200ms --off-period 1s --min-step 20", input: log).stdout
-    expect report.contains("-970.000     -870.000\n\n{accepted} accepted")
-  })
-}
-
-test "a slip isn't averaged, though it's as long as an off period" with scenarios {
-  var millivolts = interrupted(seven_cycles, on: -1150)
-  for at in 90..100 { millivolts[at] = 0 }
-  log = header + log_rows("A", sampled(millivolts, 100ms))
-  with_tool(() => {
-    report = run_command("--spike-window 200ms --off-period 1s --min-step 20", input: log).stdout
-    expect report.contains("-1150.000     -900.000\n\n7 accepted")
   })
 }
 
@@ -1460,37 +1046,6 @@ test "keeping an off reading from the spike window gives no report, even after a
   })
 }
 
-// Two stations at 1,000 samples a second. A has a gap of 6 ms just before its off edge.
-fn gapped_log() -> Text {
-  record = sampled(interrupted([500, 400, 100], on: -1150), 1ms)
-  log_rows("A", with_gap(record, 502, 508)) + log_rows("B", record)
-}
-
-test "a gap beside an edge rejects a cycle whose reading is barely past the window" with scenarios {
-  expect_report(
-    gapped_log(),
-    "--spike-window 170ms --off-delay 200ms --mains 50",
-    """
-      Cycles
-      station  cycle  off edge ms      on mV    off mV  off delay ms  result
-      A            1          510  -1150.000  -900.000           200  rejected
-      B            1          510  -1150.000  -900.000           200  accepted
-
-      Rejected cycles
-      station  cycle  off edge ms  reason
-      A            1          510  samples too far apart
-
-      Stations
-      station  records  in cycles  accepted  rejected  mean on mV  mean off mV  ac mV
-      A              1        88%         0         1         n/a          n/a    n/a
-      B              1        89%         1         0   -1150.000     -900.000      0
-
-      1 accepted, 1 rejected, with a spike window of 195 ms and 50 Hz mains
-
-      """,
-  )
-}
-
 test "a gap beside an edge bars keeping a cycle that's listed for another reason" with scenarios {
   options = "--spike-window 170ms --off-delay 200ms --mains 50 --min-step 300"
   why = "with --mains, a sample from the spike window or another period may be in its readings"
@@ -1498,66 +1053,4 @@ test "a gap beside an edge bars keeping a cycle that's listed for another reason
     expect run_command("{options} --keep B:1 --keep A:1", input: header + gapped_log())
       == refusal("A:1", why)
   })
-}
-
-test "a slip in mid-log is in no cycle, and the share in cycles shows the loss" with scenarios {
-  expect_report(
-    slipping_log(100ms, 30s, Slip { from: 7300ms, end: 8300ms, potential: 0 }),
-    "--spike-window 200ms --off-period 1s --min-step 20",
-    """
-      Cycles
-      station  cycle  off edge ms     on mV    off mV  off delay ms  result
-      A            1         3000  -970.000  -870.000           400  accepted
-      A            2        11000  -970.000  -870.000           400  accepted
-      A            3        15000  -970.000  -870.000           400  accepted
-      A            4        19000  -970.000  -870.000           400  accepted
-      A            5        23000  -970.000  -870.000           400  accepted
-      A            6        27000  -970.000  -870.000           400  accepted
-
-      Rejected cycles
-      none
-
-      Stations
-      station  records  in cycles  accepted  rejected  mean on mV  mean off mV
-      A              1        79%         6         0    -970.000     -870.000
-
-      6 accepted, 0 rejected, with a spike window of 200 ms
-
-      """,
-  )
-}
-
-// 0.8 s on and 0.2 s off. A quarter of each switch-off comes this many samples late.
-fn late_log(station: Str, late: Int) -> Text {
-  cycle = held([(-1150, 80), (-910, late), (-830, 20 - late)])
-  log_rows(station, sampled(cycle + cycle + cycle[..50]))
-}
-
-test "a second interrupter counts as a kick if it's late by over half of a short off period"
-    with scenarios {
-  expect_report(
-    late_log("A", 9) + late_log("B", 12),
-    "--spike-window 100ms --off-period 200ms --min-step 20",
-    """
-      Cycles
-      station  cycle  off edge ms      on mV    off mV  off delay ms  result
-      A            1          800  -1150.000  -830.000           140  accepted
-      A            2         1800  -1150.000  -830.000           140  accepted
-      B            1          800  -1150.000  -910.000            80  rejected
-      B            2         1800  -1150.000  -910.000            80  rejected
-
-      Rejected cycles
-      station  cycle  off edge ms  reason
-      B            1          800  off sample 80 ms after its edge
-      B            2         1800  off sample 80 ms after its edge
-
-      Stations
-      station  records  in cycles  accepted  rejected  mean on mV  mean off mV
-      A              1        80%         2         0   -1150.000     -830.000
-      B              1        80%         0         2         n/a          n/a
-
-      2 accepted, 2 rejected, with a spike window of 100 ms
-
-      """,
-  )
 }

@@ -2,11 +2,11 @@
 import random
 import sim
 import tasks
-import ./samples { Millivolts }
 import ./made_up/faults { Hum, Leg, Legs, with_hum, with_noise, with_wander }
 import ./made_up/flawed_logs { Flaw, FlawedLog, FlawedRig }
 import ./made_up/rigs { CycleCount, Rig }
 import ./made_up/waves { decaying, held, interrupted, sampled, scheduled_edges, steady_periods }
+import ./samples { Millivolts }
 
 fn cycles_in(millivolts: [Millivolts]) -> List<Cycle> { find_cycles(sampled(millivolts), 400ms) }
 

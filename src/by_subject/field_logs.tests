@@ -2,14 +2,14 @@
 // right always comes from the interrupter's schedule.
 import math { tau }
 import random
-import ./made_up/faults { Hum, Leg, Legs, no_wander, paces_of, with_hum }
-import ./made_up/rigs { CycleCount, Rig }
-import ./made_up/waves { Spike, interrupted, scheduled_edges }
-import ./mains { Mains }
-import ./samples { Millivolts, Sample }
-import ./splitter { edges_of, find_cycles }
-import ./station { Station }
-import ./survey_settings { Settings }
+import ../made_up/faults { Hum, Leg, Legs, no_wander, paces_of, with_hum }
+import ../made_up/rigs { CycleCount, Rig }
+import ../made_up/waves { Spike, interrupted, scheduled_edges }
+import ../mains { Mains }
+import ../samples { Millivolts, Sample }
+import ../splitter { edges_of, find_cycles }
+import ../station { Station }
+import ../survey_settings { Settings }
 
 type FieldRig = Rig
   where it is :quick | :common | :resting | :four_a_second | :three_a_second | :middling

@@ -1,11 +1,13 @@
 // Tries logs whose spikes kick against the step. What's right comes from the interrupter's
 // schedule.
-import ./mains { Mains }
-import ./measurements { measure_record }
-import ./samples { Millivolts, Sample }
-import ./splitter { find_cycles }
-import ./made_up/waves { Site, even_times, held, sampled, steady_periods }
-import ./survey_settings { Settings }
+import server/scenarios
+import ../made_up/waves { Site, even_times, held, sampled, steady_periods }
+import ../main { expect_report, log_rows }
+import ../mains { Mains }
+import ../measurements { measure_record }
+import ../samples { Millivolts, Sample }
+import ../splitter { find_cycles }
+import ../survey_settings { Settings }
 
 table Logger | gap: Duration | mains: Mains? {
   european   | 1ms           | 50
@@ -153,4 +155,96 @@ test "nor is a second interrupter that's late, at one switch or both" (
 test "a kick counts at the switch-on alone" {
   found = find_cycles(sampled(held([(-1170, 80), (-870, 12), (-740, 8), (-1170, 80)])), 400ms)
   expect found.map(cycle => cycle.off) == [88]
+}
+
+// ---- Through the command
+
+// 0.8 s on and 0.2 s off. For 80 ms after each switch, the spike kicks against the step.
+fn kicked_log(gap: Duration, length: Duration) -> Text {
+  site = Site { periods: steady_periods(3, 800, 200).map(ms => ms * 1ms), on: -1170, off: -870 }
+  log_rows("A", site.record(even_times(length, gap), delay => if delay < 80ms { -430 } else { 0 }))
+}
+
+test "an off reading isn't taken from the next switch-on's kick" with scenarios {
+  expect_report(
+    kicked_log(5ms, 3500ms),
+    "--spike-window 80ms --off-period 200ms --min-step 20",
+    """
+      Cycles
+      station  cycle  off edge ms      on mV    off mV  off delay ms  result
+      A            1          880  -1170.000  -870.000            85  accepted
+      A            2         1880  -1170.000  -870.000            85  accepted
+      A            3         2880  -1170.000  -870.000            85  accepted
+
+      Rejected cycles
+      none
+
+      Stations
+      station  records  in cycles  accepted  rejected  mean on mV  mean off mV
+      A              1        88%         3         0   -1170.000     -870.000
+
+      3 accepted, 0 rejected, with a spike window of 80 ms
+
+      """,
+  )
+}
+
+test "a reading from before a kick is still judged by the spike window" with scenarios {
+  expect_report(
+    kicked_log(10ms, 2500ms),
+    "--spike-window 100ms --off-period 200ms --min-step 20",
+    """
+      Cycles
+      station  cycle  off edge ms      on mV    off mV  off delay ms  result
+      A            1          880  -1170.000  -870.000            80  rejected
+      A            2         1880  -1170.000  -870.000            80  rejected
+
+      Rejected cycles
+      station  cycle  off edge ms  reason
+      A            1          880  off sample 80 ms after its edge
+      A            2         1880  off sample 80 ms after its edge
+
+      Stations
+      station  records  in cycles  accepted  rejected  mean on mV  mean off mV
+      A              1        83%         0         2         n/a          n/a
+
+      0 accepted, 2 rejected, with a spike window of 100 ms
+
+      """,
+  )
+}
+
+// 0.8 s on and 0.2 s off. A quarter of each switch-off comes this many samples late.
+fn late_log(station: Str, late: Int) -> Text {
+  cycle = held([(-1150, 80), (-910, late), (-830, 20 - late)])
+  log_rows(station, sampled(cycle + cycle + cycle[..50]))
+}
+
+test "a second interrupter counts as a kick if it's late by over half of a short off period"
+    with scenarios {
+  expect_report(
+    late_log("A", 9) + late_log("B", 12),
+    "--spike-window 100ms --off-period 200ms --min-step 20",
+    """
+      Cycles
+      station  cycle  off edge ms      on mV    off mV  off delay ms  result
+      A            1          800  -1150.000  -830.000           140  accepted
+      A            2         1800  -1150.000  -830.000           140  accepted
+      B            1          800  -1150.000  -910.000            80  rejected
+      B            2         1800  -1150.000  -910.000            80  rejected
+
+      Rejected cycles
+      station  cycle  off edge ms  reason
+      B            1          800  off sample 80 ms after its edge
+      B            2         1800  off sample 80 ms after its edge
+
+      Stations
+      station  records  in cycles  accepted  rejected  mean on mV  mean off mV
+      A              1        80%         2         0   -1150.000     -830.000
+      B              1        80%         0         2         n/a          n/a
+
+      2 accepted, 2 rejected, with a spike window of 100 ms
+
+      """,
+  )
 }
