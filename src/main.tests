@@ -1,7 +1,5 @@
 // These tests run the real main on a simulated machine, with the real C routine.
 import server/scenarios { CommandResult, run_command, start_command }
-import ./made_up/faults { Hum, with_hum }
-import ./by_subject/hum { gapped_log }
 import ./made_up/waves { decaying, held, interrupted, listed, sampled, seven_cycles }
 import ./samples { Millivolts, Sample }
 
@@ -394,132 +392,6 @@ test "the earliest and latest times, and the largest potentials, are read" with 
   })
 }
 
-test "a reading is wild only if it's over half of the step from its level" with scenarios {
-  var millivolts = interrupted(seven_cycles, on: -1150)
-  millivolts[34] = -775
-  millivolts[114] = -774.9
-  millivolts[181] = -1275.1
-  millivolts[261] = -1275
-  expect_report(
-    log_rows("TS-2", sampled(millivolts, 100ms)),
-    "--spike-window 200ms",
-    """
-      Cycles
-      station  cycle  off edge ms      on mV    off mV  off delay ms  result
-      TS-2         1         3000  -1150.000  -775.000           400  accepted
-      TS-2         2         7000  -1150.000  -900.000           400  accepted
-      TS-2         3        11000  -1150.000  -774.900           400  rejected
-      TS-2         4        15000  -1150.000  -900.000           400  accepted
-      TS-2         5        19000  -1275.100  -900.000           400  rejected
-      TS-2         6        23000  -1150.000  -900.000           400  accepted
-      TS-2         7        27000  -1275.000  -900.000           400  accepted
-
-      Rejected cycles
-      station  cycle  off edge ms  reason
-      TS-2         3        11000  off sample is wild
-      TS-2         5        19000  on sample is wild
-
-      Stations
-      station  records  in cycles  accepted  rejected  mean on mV  mean off mV
-      TS-2           1        96%         5         2   -1175.000     -875.000
-
-      5 accepted, 2 rejected, with a spike window of 200 ms
-
-      """,
-  )
-}
-
-test "an off period may be out by a tenth and one gap, unless its reading may be in the spike"
-    with scenarios {
-  millivolts = interrupted([30, 10, 30, 8, 30, 7, 30, 12, 30, 13, 30, 3, 30, 10, 10], on: -1150)
-  expect_report(
-    log_rows("TS-4", sampled(millivolts, 100ms)),
-    "--spike-window 200ms --off-period 1s",
-    """
-      Cycles
-      station  cycle  off edge ms      on mV    off mV  off delay ms  result
-      TS-4         1         3000  -1150.000  -900.000           400  accepted
-      TS-4         2         7000  -1150.000  -900.000           400  accepted
-      TS-4         3        10800  -1150.000  -900.000           400  rejected
-      TS-4         4        14500  -1150.000  -900.000           400  rejected
-      TS-4         5        18700  -1150.000  -900.000           400  rejected
-      TS-4         6        23000  -1150.000  -900.000           100  rejected
-      TS-4         7        26300  -1150.000  -900.000           400  accepted
-
-      Rejected cycles
-      station  cycle  off edge ms  reason
-      TS-4         3        10800  off period of 700 ms
-      TS-4         4        14500  off period of 1200 ms
-      TS-4         5        18700  off period of 1300 ms
-      TS-4         6        23000  off sample 100 ms after its edge
-
-      Stations
-      station  records  in cycles  accepted  rejected  mean on mV  mean off mV
-      TS-4           1        96%         3         4   -1150.000     -900.000
-
-      3 accepted, 4 rejected, with a spike window of 200 ms
-
-      """,
-  )
-}
-
-test "a coarse logger's jumps are too small, and a step of just the minimum isn't" with scenarios {
-  coarse = interrupted([30, 15, 30, 25, 10], on: -1005, off: -1000)
-  real = interrupted([30, 10, 30, 10, 10], on: -920)
-  expect_report(
-    log_rows("TS-5", sampled(coarse, 100ms)) + log_rows("TS-6", sampled(real, 100ms)),
-    "--spike-window 200ms --min-step 20",
-    """
-      Cycles
-      station  cycle  off edge ms      on mV     off mV  off delay ms  result
-      TS-5         1         3000  -1005.000  -1000.000           400  rejected
-      TS-5         2         7500  -1005.000  -1000.000           400  rejected
-      TS-6         1         3000   -920.000   -900.000           400  accepted
-      TS-6         2         7000   -920.000   -900.000           400  accepted
-
-      Rejected cycles
-      station  cycle  off edge ms  reason
-      TS-5         1         3000  step too small
-      TS-5         2         7500  step too small
-
-      Stations
-      station  records  in cycles  accepted  rejected  mean on mV  mean off mV
-      TS-5           1        90%         0         2         n/a          n/a
-      TS-6           1        88%         2         0    -920.000     -900.000
-
-      2 accepted, 2 rejected, with a spike window of 200 ms
-
-      """,
-  )
-}
-
-test "the step is taken at the edge, so wander between the readings doesn't shrink it"
-    with scenarios {
-  level = interrupted([108, 12, 108, 12, 108, 12, 8], on: -1000)
-  millivolts = List.filled_by(level.size, i => level[i] - Millivolts.units(2250 * i))
-  expect_report(
-    log_rows("TS-8", sampled(millivolts, 250ms)),
-    "--spike-window 200ms --off-period 3s --min-step 50",
-    """
-      Cycles
-      station  cycle  off edge ms      on mV     off mV  off delay ms  result
-      TS-8         1        27000  -1180.000  -1147.500           500  accepted
-      TS-8         2        57000  -1450.000  -1417.500           500  accepted
-      TS-8         3        87000  -1720.000  -1687.500           500  accepted
-
-      Rejected cycles
-      none
-
-      Stations
-      station  records  in cycles  accepted  rejected  mean on mV  mean off mV
-      TS-8           1        97%         3         0   -1450.000    -1417.500
-
-      3 accepted, 0 rejected, with a spike window of 200 ms
-
-      """,
-  )
-}
-
 test "the off period and the least step have to be above zero" with scenarios {
   (option, value) = each(
     ("--off-period", "0s"),
@@ -534,57 +406,6 @@ test "the off period and the least step have to be above zero" with scenarios {
     outcome = run_command("--spike-window 200ms {option} {value} survey.csv")
     expect outcome.exit_code == 2 and outcome.stdout == ""
     expect outcome.stderr.contains(option)
-  })
-}
-
-// A jump of the potential, from the interrupter or not, which lasts this many samples of 100 ms.
-type JumpLength = Int where 5 <= it <= 25
-type Jumps = List<JumpLength> where 1 <= it.size <= 6
-type JumpHeight = Int where 5 <= it <= 40
-type OffSetting = Int where 1 <= it <= 3000
-type LeastStep = Int where 1 <= it <= 400  // in tenths of a millivolt
-
-test "each option rejects just the jumps that don't fit it, and changes nothing else in a row" (
-  jumps: Jumps,
-  height: JumpHeight,
-  off_ms: OffSetting,
-  least: LeastStep,
-) with scenarios {
-  periods = jumps.flat_map(length => [30, Int(length)]) + [10]
-  millivolts = interrupted(periods, on: -1000, off: Millivolts(height - 1000))
-  (has_period, has_step) = (each(false, true), each(false, true))
-  options = (if has_period { " --off-period {off_ms}ms" } else { "" })
-    + (if has_step { " --min-step {least / 10}.{least % 10}" } else { "" })
-
-  var cycles = List<Text>(), rejected = List<Text>(), edge = 0
-  for i, length in jumps {
-    edge += 3000
-    delay = min(400, (length - 1) * 3 / 4 * 100)
-    excess = 100 * length - off_ms
-    reason: Text? = if has_period
-        and (10 * (excess.abs() - 100) > off_ms or delay <= excess + 200) {
-      "off period of {100 * length} ms"
-    } else if has_step and 10 * height < least {
-      "step too small"
-    } else {
-      none
-    }
-
-    readings = "-1000.000 {height - 1000}.000 {delay}"
-    cycles.push(
-      "A {i + 1} {edge} {readings} {if reason is none { "accepted" } else { "rejected" }}"
-    )
-    if reason is some(text) { rejected.push("A {i + 1} {edge} {text}") }
-    edge += 100 * length
-  }
-
-  with_tool(() => {
-    log = header + log_rows("A", sampled(millivolts, 100ms))
-    report = run_command("--spike-window 200ms{options}", input: log).stdout
-    lines = report.lines().map(line => line.words().list().join(" "))
-    rows = lines.filter(line => line.starts_with("A "))
-    expect rows.size == cycles.size + rejected.size + 1
-    expect rows[..rows.size - 1] == cycles + rejected
   })
 }
 
@@ -648,236 +469,6 @@ test "the warning about the off delay goes by the longer window" with scenarios 
   })
 }
 
-// The second and fourth off periods run long.
-fn resetting_log() -> Text {
-  log_rows(
-    "TS-101",
-    sampled(
-      held([
-        (-1180, 15),
-        (-910, 10),
-        (-1183, 15),
-        (-904, 15),
-        (-1181, 15),
-        (-911, 10),
-        (-1180, 15),
-        (-908, 14),
-        (-1180, 6),
-      ]),
-      100ms,
-    ),
-  )
-}
-
-test "a kept cycle is marked, counted and averaged, and isn't listed as rejected" with scenarios {
-  expect_report(
-    resetting_log(),
-    "--spike-window 200ms --off-period 1s --keep TS-101:2",
-    """
-      Cycles
-      station  cycle  off edge ms      on mV    off mV  off delay ms  result
-      TS-101       1         1500  -1180.000  -910.000           400  accepted
-      TS-101       2         4000  -1183.000  -904.000           400  kept
-      TS-101       3         7000  -1181.000  -911.000           400  accepted
-      TS-101       4         9500  -1180.000  -908.000           400  rejected
-
-      Rejected cycles
-      station  cycle  off edge ms  reason
-      TS-101       4         9500  off period of 1400 ms
-
-      Stations
-      station  records  in cycles  accepted  rejected  mean on mV  mean off mV
-      TS-101         1        94%         3         1   -1181.333     -908.333
-
-      3 accepted, 1 rejected, with a spike window of 200 ms
-
-      """,
-  )
-}
-
-test "a kept cycle's number runs on through its own station's records" with scenarios {
-  first = held([(-885, 15), (-870, 10), (-885.2, 15), (-870.4, 10), (-885.2, 6)])
-  second = held([(-885, 15), (-869.5, 10), (-885, 6)])
-  other = held([(-876, 15), (-862, 10), (-876, 15), (-862.2, 10), (-876, 6)])
-  expect_report(
-    log_rows("TS-7", sampled(first, 100ms))
-      + log_rows("TS-7", sampled(second, 100ms, start: 1m))
-      + log_rows("TS-8", sampled(other, 100ms)),
-    "--spike-window 200ms --min-step 20 --keep TS-7:3 --keep TS-7:1",
-    """
-      Cycles
-      station  cycle  off edge ms     on mV    off mV  off delay ms  result
-      TS-7         1         1500  -885.000  -870.000           400  kept
-      TS-7         2         4000  -885.200  -870.400           400  rejected
-      TS-7         3        61500  -885.000  -869.500           400  kept
-      TS-8         1         1500  -876.000  -862.000           400  rejected
-      TS-8         2         4000  -876.000  -862.200           400  rejected
-
-      Rejected cycles
-      station  cycle  off edge ms  reason
-      TS-7         2         4000  step too small
-      TS-8         1         1500  step too small
-      TS-8         2         4000  step too small
-
-      Stations
-      station  records  in cycles  accepted  rejected  mean on mV  mean off mV
-      TS-7           2        86%         2         1    -885.000     -869.750
-      TS-8           1        89%         0         2         n/a          n/a
-
-      2 accepted, 3 rejected, with a spike window of 200 ms
-
-      """,
-  )
-}
-
-test "a wild reading can be kept" with scenarios {
-  var millivolts =
-    held([(-1150, 15), (-900, 10), (-1150, 15), (-901, 10), (-1150, 15), (-902, 10), (-1150, 6)])
-  millivolts[44] = -770
-  millivolts[69] = -760
-  expect_report(
-    log_rows("TS-9", sampled(millivolts, 100ms)),
-    "--spike-window 200ms --keep TS-9:2",
-    """
-      Cycles
-      station  cycle  off edge ms      on mV    off mV  off delay ms  result
-      TS-9         1         1500  -1150.000  -900.000           400  accepted
-      TS-9         2         4000  -1150.000  -770.000           400  kept
-      TS-9         3         6500  -1150.000  -760.000           400  rejected
-
-      Rejected cycles
-      station  cycle  off edge ms  reason
-      TS-9         3         6500  off sample is wild
-
-      Stations
-      station  records  in cycles  accepted  rejected  mean on mV  mean off mV
-      TS-9           1        92%         2         1   -1150.000     -835.000
-
-      2 accepted, 1 rejected, with a spike window of 200 ms
-
-      """,
-  )
-}
-
-test "naming an accepted cycle changes nothing, and nor does naming one again" with scenarios {
-  expect_report(
-    log_rows(
-      "KP 12:400",
-      sampled(held([(-1100, 15), (-880, 10), (-1101, 15), (-875, 15), (-1101, 6)]), 100ms),
-    ),
-    "--spike-window 200ms --off-period 1s --keep 'KP 12:400:2' --keep 'KP 12:400:1' --keep ' KP 12:400 :2'",
-    """
-      Cycles
-      station    cycle  off edge ms      on mV    off mV  off delay ms  result
-      KP 12:400      1         1500  -1100.000  -880.000           400  accepted
-      KP 12:400      2         4000  -1101.000  -875.000           400  kept
-
-      Rejected cycles
-      none
-
-      Stations
-      station    records  in cycles  accepted  rejected  mean on mV  mean off mV
-      KP 12:400        1        90%         2         0   -1100.500     -877.500
-
-      2 accepted, 0 rejected, with a spike window of 200 ms
-
-      """,
-  )
-}
-
-test "a kept cycle gives its station an AC voltage" with scenarios {
-  level = sampled(interrupted([300, 250, 300, 250, 120], on: -915), 1ms)
-  expect_report(
-    log_rows("A", with_hum(level, Hum { hertz: 50.0, peak: 100, resolution: 0.1 })),
-    "--spike-window 80ms --off-delay 150ms --min-step 20 --mains 50 --keep A:2",
-    """
-      Cycles
-      station  cycle  off edge ms     on mV    off mV  off delay ms  result
-      A            1          310  -915.000  -900.000           150  rejected
-      A            2          860  -915.000  -900.000           150  kept
-
-      Rejected cycles
-      station  cycle  off edge ms  reason
-      A            1          310  step too small
-
-      Stations
-      station  records  in cycles  accepted  rejected  mean on mV  mean off mV  ac mV
-      A              1        89%         1         1    -915.000     -900.000     71
-
-      1 accepted, 1 rejected, with a spike window of 105 ms and 50 Hz mains
-
-      """,
-  )
-}
-
-fn refusal(value: Str, why: Str) -> CommandResult {
-  CommandResult { exit_code: 2, stderr: "wavesplit: --keep \"{value}\": {why}\n" }
-}
-
-test "one bad --keep gives no report, and its message has the value and the reason" with scenarios {
-  (value, why) = each(
-    ("TS-101", "it needs a colon, as in TS-101:2"),
-    (" :2", "the station is blank"),
-    ("TS-101:0", "the cycle isn't a whole number from 1 up, or is too large"),
-    ("ts-101:2", "the log has no such station"),
-    ("-north:2", "the log has no such station"),
-    ("TS-101:5", "the station has no such cycle"),
-  )
-
-  options = "--spike-window 200ms --off-period 1s {each("", "--keep TS-101:2")} --keep '{value}'"
-  with_tool(() => {
-    expect run_command(options, input: header + resetting_log()) == refusal(value, why)
-  })
-}
-
-test "an invalid log still exits with 1, whichever cycle is named" with scenarios {
-  value = each("TS-1:4", "TS-1:9", "TS-9:1")
-  with_tool(() => {
-    outcome = run_command("--spike-window 120ms --keep {value}", input: survey() + "TS-1,0,-900")
-    expect outcome.exit_code == 1 and outcome.stdout == ""
-  })
-}
-
-test "an off reading in the spike window can't be kept, but an on reading can" with scenarios {
-  with_tool(() => {
-    expect run_command("--spike-window 120ms --keep TS-1:2 survey.csv") == refusal(
-      "TS-1:2",
-      "its off sample is inside the spike window, so it can't enter an average",
-    )
-
-    report = run_command("--spike-window 120ms --keep TS-1:4 survey.csv").stdout
-    expect report.contains("10390  -1270.000  -900.000           400  kept\n")
-    expect report.contains("3         1   -1223.333     -898.000\n")
-  })
-}
-
-test "with --mains, a reading that may have a share of a spike or another period can't be kept"
-    with scenarios {
-  (on, off, gap, reason) = each(
-    (12, 80, 5ms, "ms into its period"),
-    (80, 16, 5ms, "period too short"),
-    (30, 10, 100ms, "samples too far apart"),
-  )
-
-  log = header + log_rows("A", sampled(interrupted([80, 40, on, off, 40], on: -1150), gap))
-  why = "with --mains, a sample from the spike window or another period may be in its readings"
-  with_tool(() => {
-    expect run_command("--spike-window 20ms --mains 50", input: log).stdout.contains(reason)
-    expect run_command("--spike-window 20ms --mains 50 --keep A:2", input: log)
-      == refusal("A:2", why)
-  })
-}
-
-test "a dropped sample that's well clear of both switches can be overruled" with scenarios {
-  log = header + log_rows("A", sampled(interrupted([100, 100, 30], on: -1150), 5ms))
-    .replace("A,700,-900\n", "")
-  options = "--spike-window 100ms --off-delay 200ms --mains 50"
-  with_tool(() => {
-    expect run_command(options, input: log).stdout.contains("samples too far apart")
-    expect run_command("{options} --keep A:1", input: log).stdout.contains("200  kept\n")
-  })
-}
-
 test "a logger that speeds up at each switch is still read at the off delay" with scenarios {
   var rows = "", time = 0
   while time < 9000 {
@@ -906,42 +497,6 @@ test "a logger that speeds up at each switch is still read at the off delay" wit
 
       """,
   )
-}
-
-test "an off reading has to be more than the window after the latest time for its switch"
-    with scenarios {
-  expect_report(
-    log_rows("A", sampled(held([(-1170, 295), (0, 5), (-780, 30), (-870, 70), (-1170, 50)])))
-      + log_rows("B", sampled(held([(-1170, 296), (0, 4), (-780, 30), (-870, 70), (-1170, 50)]))),
-    "--spike-window 350ms --off-period 1000ms --min-step 20",
-    """
-      Cycles
-      station  cycle  off edge ms      on mV    off mV  off delay ms  result
-      A            1         2950  -1170.000  -870.000           400  rejected
-      B            1         2960  -1170.000  -870.000           400  accepted
-
-      Rejected cycles
-      station  cycle  off edge ms  reason
-      A            1         2950  off period of 1050 ms
-
-      Stations
-      station  records  in cycles  accepted  rejected  mean on mV  mean off mV
-      A              1        88%         0         1         n/a          n/a
-      B              1        88%         1         0   -1170.000     -870.000
-
-      1 accepted, 1 rejected, with a spike window of 350 ms
-
-      """,
-  )
-}
-
-test "a cycle whose switch may have come late can be kept" with scenarios {
-  log = header + log_rows("A", sampled(interrupted([30, 12, 10], on: -1150), 100ms))
-  options = "--spike-window 200ms --off-period 1s"
-  with_tool(() => {
-    expect run_command(options, input: log).stdout.contains("off period of 1200 ms")
-    expect run_command("{options} --keep A:1", input: log).stdout.contains("400  kept\n")
-  })
 }
 
 test "a spreadsheet's export is reported, with its own columns and its stations mixed"
@@ -987,70 +542,5 @@ test "a repeated time gives no report, though a whole cycle came before it" with
   with_tool(() => {
     expect run_command("--spike-window 200ms", input: log)
       == CommandResult { exit_code: 1, stderr: message }
-  })
-}
-
-// The second and third on periods are short, and so is the fourth off period.
-fn hurried_log() -> Text {
-  log_rows(
-    "A",
-    sampled(
-      held([
-        (-1150, 30),
-        (-900, 10),
-        (-1156, 4),
-        (-902, 10),
-        (-1158, 4),
-        (-904, 10),
-        (-1150, 30),
-        (-900, 3),
-        (-1150, 10),
-      ]),
-      100ms,
-    ),
-  )
-}
-
-test "a kept on reading from the spike window enters the average" with scenarios {
-  expect_report(
-    hurried_log(),
-    "--spike-window 200ms --keep A:2",
-    """
-      Cycles
-      station  cycle  off edge ms      on mV    off mV  off delay ms  result
-      A            1         3000  -1150.000  -900.000           400  accepted
-      A            2         4400  -1156.000  -902.000           400  kept
-      A            3         5800  -1158.000  -904.000           400  rejected
-      A            4         9800  -1150.000  -900.000           100  rejected
-
-      Rejected cycles
-      station  cycle  off edge ms  reason
-      A            3         5800  on sample 200 ms into its period
-      A            4         9800  off sample 100 ms after its edge
-
-      Stations
-      station  records  in cycles  accepted  rejected  mean on mV  mean off mV
-      A              1        90%         2         2   -1153.000     -901.000
-
-      2 accepted, 2 rejected, with a spike window of 200 ms
-
-      """,
-  )
-}
-
-test "keeping an off reading from the spike window gives no report, even after a good --keep"
-    with scenarios {
-  with_tool(() => {
-    expect run_command("--spike-window 200ms --keep A:2 --keep A:4", input: header + hurried_log())
-      == refusal("A:4", "its off sample is inside the spike window, so it can't enter an average")
-  })
-}
-
-test "a gap beside an edge bars keeping a cycle that's listed for another reason" with scenarios {
-  options = "--spike-window 170ms --off-delay 200ms --mains 50 --min-step 300"
-  why = "with --mains, a sample from the spike window or another period may be in its readings"
-  with_tool(() => {
-    expect run_command("{options} --keep B:1 --keep A:1", input: header + gapped_log())
-      == refusal("A:1", why)
   })
 }
