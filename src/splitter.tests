@@ -3,14 +3,16 @@ import random
 import sim
 import tasks
 import ./made_up/faults { Hum, Leg, Legs, with_hum, with_noise, with_wander }
-import ./made_up/flawed_logs { Flaw, FlawedLog, FlawedRig }
+import ./made_up/flawed_logs { FlawedLog }
 import ./made_up/rigs { CycleCount, Rig }
 import ./made_up/waves { decaying, held, interrupted, sampled, scheduled_edges, steady_periods }
 import ./samples { Millivolts }
 
-fn cycles_in(millivolts: [Millivolts]) -> List<Cycle> { find_cycles(sampled(millivolts), 400ms) }
+pub fn cycles_in(millivolts: [Millivolts]) -> List<Cycle> {
+  find_cycles(sampled(millivolts), 400ms)
+}
 
-fn off_edges(millivolts: [Millivolts]) -> List<Int> {
+pub fn off_edges(millivolts: [Millivolts]) -> List<Int> {
   cycles_in(millivolts).map(cycle => cycle.off_edge)
 }
 
@@ -72,13 +74,6 @@ test "a step has to be 5 mV" {
   expect cycles_in(millivolts).size == step - 4
 }
 
-test "levels that drift by more than the step are followed" {
-  millivolts = interrupted(steady_periods(100))
-  direction = each(1, -1)
-  drifting = List.filled_by(millivolts.size, i => millivolts[i] + Millivolts(direction * i / 50))
-  expect off_edges(drifting) == List.filled_by(100, i => 300 + 400 * i)
-}
-
 test "no cycle spans a stretch in which the interrupter stood still" {
   millivolts =
     interrupted(steady_periods(7)) + held([(-900, 5900)]) + interrupted(steady_periods(8))
@@ -131,63 +126,6 @@ test "a wrong answer from the routine panics" {
   }
 }
 
-test "wander within the limit changes no cycle, no edge and no choice of sample" (
-  log: FlawedLog,
-  legs: Legs,
-) {
-  millivolts = log.millivolts()
-  still = find_cycles(with_wander(millivolts, log.rig.gap, legs, speed: 0), 400ms)
-  expect switches_of(still) == log.switches()
-  expect find_cycles(with_wander(millivolts, log.rig.gap, legs), 400ms) == still
-}
-
-test "a burst of faster wander may cost cycles, but is no edge and hides none" {
-  log = FlawedLog {
-    rig: each(Rig.common, Rig.dense, Rig.resting),
-    flaw: each(Flaw.clean, Flaw.spike),
-    starts_off: false,
-    cycle_count: 12,
-    seed: 0,
-  }
-
-  (percent, calm) = (each(10, -10), each(17, 18, 19, 20))
-  legs = [
-    Leg { percent: 0, seconds: calm },
-    Leg { percent, seconds: 4 },
-    Leg { percent: -percent, seconds: 4 },
-    Leg { percent: 0, seconds: 30 },
-  ]
-
-  record = with_wander(log.millivolts(), log.rig.gap, legs, speed: each(3, 5))
-  found = switches_of(find_cycles(record, 400ms))
-  expect found.all(edges => log.switches().has(edges))
-
-  // The cycles of the first and last 12 s are well clear of the burst.
-  expect found.first_items(3) == log.switches().first_items(3)
-  expect found.last_items(3) == log.switches().last_items(3)
-}
-
-type Speed = Int where 1 <= it <= 5
-
-test "wander alone makes no cycle, however fast" (rig: FlawedRig, legs: Legs, speed: Speed) {
-  millivolts = held([(-900, 70_000 / rig.gap.ms())])
-  expect find_cycles(with_wander(millivolts, rig.gap, legs, speed), 400ms) == []
-}
-
-test "a slope isn't a switch, though only its end is in the part that has levels" {
-  legs = [(0, 14), (4, 2), (0, 30), (0, 23), (-4, 2)].map(((percent, seconds)) => Leg {
-    percent,
-    seconds,
-  })
-
-  expect find_cycles(with_wander(held([(-900, 700)]), 100ms, legs), 400ms) == []
-}
-
-test "a quick sawtooth in a slow log isn't a switch" {
-  legs = [9, -7, 2].map(percent => Leg { percent, seconds: 2 })
-  expect find_cycles(with_wander(held([(-900, 280)]), 250ms, legs, speed: 2), 400ms) == []
-}
-
 test "an edge may take five samples, but a slope that takes two seconds is wander" {
   (length, expected) = each((5, 1), (20, 0))
   slope = List.filled_by(length, i => Millivolts(-1200 + 300 * (i + 1) / length))
@@ -195,23 +133,6 @@ test "an edge may take five samples, but a slope that takes two seconds is wande
     held([(-1200, 60)]) + slope + held([(-900, 60)]) + slope.reversed() + held([(-1200, 60)])
   record = sampled(millivolts, 100ms)
   expect find_cycles(record, 400ms).size == expected
-}
-
-test "a step has to be 5 mV under wander too" {
-  (step, direction) = (each(4, 5), each(1, -1))
-  record = sampled(interrupted(steady_periods(10), on: 0, off: Millivolts(step)))
-  wandering = record.map(sample => Sample {
-    ..sample,
-    potential: sample.potential + Millivolts.units(direction * step * sample.time.ms() / 10),
-  })
-
-  expect find_cycles(wandering, 400ms).size == (step - 4) * 10
-}
-
-test "noise under wander that's too fast to follow doesn't move an edge" {
-  log = FlawedLog { rig: :dense, flaw: :noise, starts_off: true, cycle_count: 7, seed: 0 }
-  record = with_wander(log.millivolts(), 10ms, [Leg { percent: 7, seconds: 2 }], speed: 5)
-  expect switches_of(find_cycles(record, 400ms)).all(edges => log.switches().has(edges))
 }
 
 fn noise_alone(count: Size, gap: Duration, seed: Int) -> List<Sample> {
@@ -253,19 +174,6 @@ test "an interrupter is still found under that noise" (seed: u8) {
 
   expect find_cycles(switched, 400ms).map(cycle => cycle.off_edge)
     == [on, 2 * on + off, 3 * on + 2 * off]
-}
-
-test "a swell isn't a switch at four samples a second or more" {
-  gap = each(100ms, 200ms, 250ms)
-  (rise, fall, seconds) = (each(1..=10), each(1..=10), each(2..=5))
-  legs = [
-    Leg { percent: rise, seconds },
-    Leg { percent: -fall, seconds },
-    Leg { percent: 0, seconds: 30 },
-  ]
-
-  expect find_cycles(with_wander(held([(-900, 70_000 / gap.ms())]), gap, legs, speed: 3), 400ms)
-    == []
 }
 
 test "an edge of three samples is still a switch at three samples a second or more" {
@@ -573,11 +481,4 @@ test "noise that drifts in a slow log seldom makes a cycle" {
   }
 
   expect found <= most
-}
-
-test "the on level, before and after some wander, isn't taken for both levels" {
-  log = FlawedLog { rig: :common, flaw: :spike, starts_off: false, cycle_count: 1, seed: 0 }
-  legs = [0, -7, -9].map(percent => Leg { percent, seconds: 2 })
-  record = with_wander(log.millivolts(), 100ms, legs)
-  expect switches_of(find_cycles(record, 400ms)) == log.switches()
 }
