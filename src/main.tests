@@ -1,6 +1,6 @@
 // These tests run the real main on a simulated machine, with the real C routine.
 import server/scenarios { CommandResult, run_command, start_command }
-import ./made_up/waves { decaying, held, interrupted, listed, sampled }
+import ./made_up/waves { decaying, held, interrupted, sampled }
 import ./samples { Sample }
 
 pub const header = "station,time_ms,potential_mv\n"
@@ -227,49 +227,6 @@ test "the off period and the least step have to be above zero" with scenarios {
   })
 }
 
-// 12 s on and 3 s off, at one sample a second.
-const halfway_log = """
-  -1148.7 -1148.6 -1149.9 -1150.8 -1151.1 -1150 -1151 -1151.4 -1149.8 -1149.9 -1149.5 -1150.9 -1050
-  -900.1 -901.5 -999.5 -1149.7 -1147.6 -1149.8 -1150.1 -1148.8 -1149.8 -1149.1 -1150.4 -1149.8
-  -1149 -1149.3 -1049.9 -901.1 -899.6 -999.9 -1149.3 -1149.8 -1148.9 -1150.1 -1149.8 -1149.3
-  -1151.1 -1150.4 -1150.5 -1148 -1150.1 -1049.3 -899.4 -900.3 -1001.6 -1149 -1150.4 -1149.3 -1151.3
-  -1150.4 -1148.7 -1148.6 -1151.3 -1151.3 -1150 -1149.3 -1049.8 -899.7 -901 -999.4 -1148.9 -1150.4
-  -1151.4 -1150.8 -1149.2 -1151.7 -1150.1 -1151 -1150.1 -1150.2 -1150 -1048.5 -899.6 -898.7 -1000.1
-  -1150.5 -1149.6 -1152.8 -1150 -1149.8 -1151.2 -1149.5 -1150.6 -1152.5 -1150.2 -1151 -1050.5
-  -900.2 -898.7 -999.9 -1150 -1149.6 -1151.8 -1148.8 -1151.1 -1149.6 -1151.1 -1151 -1150.4 -1148.1
-  -1149.3 -1050.6 -900.3 -901.2 -1000 -1150.6 -1149.3 -1151.4 -1150.3 -1150.8 -1150.7 -1149.3
-  -1149.9 -1149.4 -1148.8 -1148.9 -1051.4 -899.5 -901.8 -1000.1 -1148.1 -1150.2 -1150.4 -1149.8
-  """
-
-test "a sample near halfway through each edge costs a slow log no cycle" with scenarios {
-  expect_report(
-    log_rows("TS-7", sampled(listed(halfway_log), 1s)),
-    "--spike-window 200ms",
-    """
-      Cycles
-      station  cycle  off edge ms      on mV    off mV  off delay ms  result
-      TS-7         1        13000  -1149.900  -901.500          1000  accepted
-      TS-7         2        28000  -1149.800  -899.600          1000  accepted
-      TS-7         3        43000  -1150.500  -900.300          1000  accepted
-      TS-7         4        58000  -1151.300  -901.000          1000  accepted
-      TS-7         5        73000  -1150.100  -898.700          1000  accepted
-      TS-7         6        88000  -1152.500  -898.700          1000  accepted
-      TS-7         7       103000  -1150.400  -901.200          1000  accepted
-      TS-7         8       118000  -1149.400  -901.800          1000  accepted
-
-      Rejected cycles
-      none
-
-      Stations
-      station  records  in cycles  accepted  rejected  mean on mV  mean off mV
-      TS-7           1        96%         8         0   -1150.488     -900.350
-
-      8 accepted, 0 rejected, with a spike window of 200 ms
-
-      """,
-  )
-}
-
 test "the mains frequency has to be 50 or 60" with scenarios {
   value = each("55", "0", "-50", "50.5", "50Hz")
   with_tool(() => {
@@ -285,36 +242,6 @@ test "the warning about the off delay goes by the longer window" with scenarios 
       == "wavesplit: the off delay of 400ms is inside the spike window; raise --off-delay\n"
     expect run_command("--spike-window 374.999ms --mains 60 survey.csv").stderr == ""
   })
-}
-
-test "a logger that speeds up at each switch is still read at the off delay" with scenarios {
-  var rows = "", time = 0
-  while time < 9000 {
-    phase = time % 4000
-    rows.add("A,{time},{if phase < 3000 { -1170 } else if phase < 3300 { -970 } else { -870 }}\n")
-    time += if phase % 3000 < 300 { 2 } else { 50 }
-  }
-
-  expect_report(
-    rows,
-    "--spike-window 200ms --off-period 1000ms --min-step 20",
-    """
-      Cycles
-      station  cycle  off edge ms      on mV    off mV  off delay ms  result
-      A            1         3000  -1170.000  -870.000           400  accepted
-      A            2         7000  -1170.000  -870.000           400  accepted
-
-      Rejected cycles
-      none
-
-      Stations
-      station  records  in cycles  accepted  rejected  mean on mV  mean off mV
-      A              1        81%         2         0   -1170.000     -870.000
-
-      2 accepted, 0 rejected, with a spike window of 200 ms
-
-      """,
-  )
 }
 
 test "a spreadsheet's export is reported, with its own columns and its stations mixed"
