@@ -1,4 +1,5 @@
-// These tests run the real main on a simulated machine, with the real C routine.
+// These tests run the real main on a simulated machine, with the real C routine. Those on one
+// kind of fault, or on rejecting and keeping, are in by_subject/, and share the helpers here.
 import server/scenarios { CommandResult, run_command, start_command }
 import ./made_up/waves { decaying, held, interrupted, sampled }
 import ./samples { Sample }
@@ -27,6 +28,14 @@ pub fn survey() -> Text {
 pub fn with_tool(scene: fn()) {
   scenarios.run(main, autostart: false, files: [("survey.csv", survey())], scene)
 }
+
+pub fn expect_report(rows: Str, options: Str, expected: Str) {
+  with_tool(() => {
+    expect run_command(options, input: header + rows) == CommandResult { stdout: expected }
+  })
+}
+
+// ---- The report
 
 const expected_report = """
   Cycles
@@ -58,68 +67,6 @@ test "a survey is reported, from a file or from standard input" with scenarios {
     expected = CommandResult { stdout: expected_report }
     expect run_command("--spike-window 120ms survey.csv") == expected
     expect run_command("--spike-window 0.12s", input: survey()) == expected
-  })
-}
-
-test "a window that covers the off delay rejects everything, and says what to do" with scenarios {
-  with_tool(() => {
-    covered = run_command("--spike-window 400ms survey.csv")
-    expect covered.stdout.contains("\n0 accepted, 5 rejected") and covered.exit_code == 0
-    expect covered.stderr
-      == "wavesplit: the off delay of 400ms is inside the spike window; raise --off-delay\n"
-
-    later = run_command("--spike-window 400ms --off-delay 500ms survey.csv")
-    expect later.stdout.contains("\n1 accepted, 4 rejected") and later.stderr == ""
-  })
-}
-
-test "a log that's bad at its very end gives no report" with scenarios {
-  (row, message) = each(
-    ("TS-1,0,-900", "the time isn't later than this station's last one"),
-    ("TS-1,0", "a row has a different number of cells than the header"),
-  )
-
-  with_tool(() => {
-    expect run_command("--spike-window 120ms", input: survey() + row)
-      == CommandResult { exit_code: 1, stderr: "wavesplit: line 1650: {message}\n" }
-  })
-}
-
-test "the window has to be given, with a unit, and not be negative" with scenarios {
-  arguments = each("", "--spike-window 200", "--spike-window=-1ms")
-  with_tool(() => {
-    outcome = run_command("{arguments} survey.csv")
-    expect outcome.exit_code == 2 and outcome.stdout == ""
-    expect outcome.stderr.contains("--spike-window")
-  })
-}
-
-test "a missing file is named" with scenarios {
-  with_tool(() => {
-    expect run_command("--spike-window 120ms x")
-      == CommandResult { exit_code: 2, stderr: "wavesplit: \"x\": no such file or folder\n" }
-  })
-}
-
-test "a station's name can't send codes to the terminal" with scenarios {
-  with_tool(() => {
-    outcome = run_command("--spike-window 120ms", input: "{header}A\u{1b}[2J,0,-900\n")
-    expect outcome.stdout.contains("A\u{fffd}[2J")
-    expect outcome.stdout.starts_with("Cycles\nnone\n\nRejected cycles\nnone\n")
-  })
-}
-
-test "a reader that goes away ends the tool with 141" with scenarios {
-  with_tool(() => {
-    process = start_command("--spike-window 120ms survey.csv")
-    process.close_output()
-    expect process.wait_for_exit(1m) == 141
-  })
-}
-
-pub fn expect_report(rows: Str, options: Str, expected: Str) {
-  with_tool(() => {
-    expect run_command(options, input: header + rows) == CommandResult { stdout: expected }
   })
 }
 
@@ -192,57 +139,23 @@ test "the report matches a model of the survey" (visits: Visits, window: Window)
   })
 }
 
-test "the earliest and latest times, and the largest potentials, are read" with scenarios {
-  rows = [-1, 1].map(sign => {
-    List
-      .filled_by(
-        18,
-        i => "A,{sign * 1_152_921_504_606_000 + 50 * i - 450},{if i / 6 == 1 { 9 } else { -9 }}e15\n",
-      )
-      .join("")
-  })
-
+test "a station's name can't send codes to the terminal" with scenarios {
   with_tool(() => {
-    outcome = run_command("--spike-window 0ms", input: header + rows.join(""))
-    expect outcome.stdout.contains(
-      "-9000000000000000.000  9000000000000000.000\n\n2 accepted, 0 rejected"
-    )
+    outcome = run_command("--spike-window 120ms", input: "{header}A\u{1b}[2J,0,-900\n")
+    expect outcome.stdout.contains("A\u{fffd}[2J")
+    expect outcome.stdout.starts_with("Cycles\nnone\n\nRejected cycles\nnone\n")
   })
 }
 
-test "the off period and the least step have to be above zero" with scenarios {
-  (option, value) = each(
-    ("--off-period", "0s"),
-    ("--off-period", "-1s"),
-    ("--off-period", "1"),
-    ("--min-step", "0"),
-    ("--min-step", "-12.5"),
-    ("--min-step", "20mV"),
-  )
-
+test "a reader that goes away ends the tool with 141" with scenarios {
   with_tool(() => {
-    outcome = run_command("--spike-window 200ms {option} {value} survey.csv")
-    expect outcome.exit_code == 2 and outcome.stdout == ""
-    expect outcome.stderr.contains(option)
+    process = start_command("--spike-window 120ms survey.csv")
+    process.close_output()
+    expect process.wait_for_exit(1m) == 141
   })
 }
 
-test "the mains frequency has to be 50 or 60" with scenarios {
-  value = each("55", "0", "-50", "50.5", "50Hz")
-  with_tool(() => {
-    outcome = run_command("--spike-window 100ms --mains {value} survey.csv")
-    expect outcome.exit_code == 2 and outcome.stdout == ""
-    expect outcome.stderr.contains("--mains")
-  })
-}
-
-test "the warning about the off delay goes by the longer window" with scenarios {
-  with_tool(() => {
-    expect run_command("--spike-window 375ms --mains 60 survey.csv").stderr
-      == "wavesplit: the off delay of 400ms is inside the spike window; raise --off-delay\n"
-    expect run_command("--spike-window 374.999ms --mains 60 survey.csv").stderr == ""
-  })
-}
+// ---- The log
 
 test "a spreadsheet's export is reported, with its own columns and its stations mixed"
     with scenarios {
@@ -279,6 +192,36 @@ test "a spreadsheet's export is reported, with its own columns and its stations 
   })
 }
 
+test "the earliest and latest times, and the largest potentials, are read" with scenarios {
+  rows = [-1, 1].map(sign => {
+    List
+      .filled_by(
+        18,
+        i => "A,{sign * 1_152_921_504_606_000 + 50 * i - 450},{if i / 6 == 1 { 9 } else { -9 }}e15\n",
+      )
+      .join("")
+  })
+
+  with_tool(() => {
+    outcome = run_command("--spike-window 0ms", input: header + rows.join(""))
+    expect outcome.stdout.contains(
+      "-9000000000000000.000  9000000000000000.000\n\n2 accepted, 0 rejected"
+    )
+  })
+}
+
+test "a log that's bad at its very end gives no report" with scenarios {
+  (row, message) = each(
+    ("TS-1,0,-900", "the time isn't later than this station's last one"),
+    ("TS-1,0", "a row has a different number of cells than the header"),
+  )
+
+  with_tool(() => {
+    expect run_command("--spike-window 120ms", input: survey() + row)
+      == CommandResult { exit_code: 1, stderr: "wavesplit: line 1650: {message}\n" }
+  })
+}
+
 test "a repeated time gives no report, though a whole cycle came before it" with scenarios {
   log = header
     + log_rows("A", sampled(interrupted([15, 10, 5], on: -1150), 100ms))
@@ -287,5 +230,69 @@ test "a repeated time gives no report, though a whole cycle came before it" with
   with_tool(() => {
     expect run_command("--spike-window 200ms", input: log)
       == CommandResult { exit_code: 1, stderr: message }
+  })
+}
+
+test "a missing file is named" with scenarios {
+  with_tool(() => {
+    expect run_command("--spike-window 120ms x")
+      == CommandResult { exit_code: 2, stderr: "wavesplit: \"x\": no such file or folder\n" }
+  })
+}
+
+// ---- The options
+
+test "the window has to be given, with a unit, and not be negative" with scenarios {
+  arguments = each("", "--spike-window 200", "--spike-window=-1ms")
+  with_tool(() => {
+    outcome = run_command("{arguments} survey.csv")
+    expect outcome.exit_code == 2 and outcome.stdout == ""
+    expect outcome.stderr.contains("--spike-window")
+  })
+}
+
+test "the off period and the least step have to be above zero" with scenarios {
+  (option, value) = each(
+    ("--off-period", "0s"),
+    ("--off-period", "-1s"),
+    ("--off-period", "1"),
+    ("--min-step", "0"),
+    ("--min-step", "-12.5"),
+    ("--min-step", "20mV"),
+  )
+
+  with_tool(() => {
+    outcome = run_command("--spike-window 200ms {option} {value} survey.csv")
+    expect outcome.exit_code == 2 and outcome.stdout == ""
+    expect outcome.stderr.contains(option)
+  })
+}
+
+test "the mains frequency has to be 50 or 60" with scenarios {
+  value = each("55", "0", "-50", "50.5", "50Hz")
+  with_tool(() => {
+    outcome = run_command("--spike-window 100ms --mains {value} survey.csv")
+    expect outcome.exit_code == 2 and outcome.stdout == ""
+    expect outcome.stderr.contains("--mains")
+  })
+}
+
+test "a window that covers the off delay rejects everything, and says what to do" with scenarios {
+  with_tool(() => {
+    covered = run_command("--spike-window 400ms survey.csv")
+    expect covered.stdout.contains("\n0 accepted, 5 rejected") and covered.exit_code == 0
+    expect covered.stderr
+      == "wavesplit: the off delay of 400ms is inside the spike window; raise --off-delay\n"
+
+    later = run_command("--spike-window 400ms --off-delay 500ms survey.csv")
+    expect later.stdout.contains("\n1 accepted, 4 rejected") and later.stderr == ""
+  })
+}
+
+test "the warning about the off delay goes by the longer window" with scenarios {
+  with_tool(() => {
+    expect run_command("--spike-window 375ms --mains 60 survey.csv").stderr
+      == "wavesplit: the off delay of 400ms is inside the spike window; raise --off-delay\n"
+    expect run_command("--spike-window 374.999ms --mains 60 survey.csv").stderr == ""
   })
 }

@@ -1,4 +1,5 @@
-// These tests call the real C routine, in its sandbox.
+// These tests call the real C routine, in its sandbox. Those on one kind of fault are in
+// by_subject/, and share the helpers here.
 import sim
 import tasks
 import ./made_up/faults { with_noise }
@@ -21,16 +22,13 @@ pub fn switches_of(cycles: [Cycle]) -> List<(Int, Int)> {
   cycles.map(cycle => (cycle.off_edge, cycle.next_edge))
 }
 
+// ---- What makes a cycle
+
 test "each whole cycle is found, even under a spike far larger than the step" {
   expect cycles_in(interrupted([300, 100, 300, 100, 50], spike: decaying(each(0, 400, 3000)))) == [
     Cycle { start: 0, on: 224, off_edge: 300, off: 340, next_edge: 400 },
     Cycle { start: 400, on: 624, off_edge: 700, off: 740, next_edge: 800 },
   ]
-}
-
-test "the off sample is the first at or past the delay, but in the period's first three quarters" {
-  (delay, off) = each((0ms, 301), (100ms, 310), (101ms, 311), (740ms, 374), (1h, 374))
-  expect find_cycles(sampled(interrupted([300, 100, 50])), delay).map(cycle => cycle.off) == [off]
 }
 
 test "an off period that either end of the record cuts isn't a cycle" {
@@ -44,14 +42,10 @@ test "an off period needs two samples, so that one can come after the edge" {
   expect find_cycles(record, 400ms).map(cycle => cycle.off) == expected
 }
 
-test "ringing makes no cycles, and the edge is where it ends" {
-  expect cycles_in(interrupted([300, 2, 2, 2, 2, 100, 3, 3, 100]))
-    == [Cycle { start: 0, on: 224, off_edge: 308, off: 348, next_edge: 414 }]
-}
-
-test "neither reading is taken from a glitch, or across one from the edge" {
-  expect cycles_in(interrupted([224, 1, 75, 39, 2, 59, 50]))
-    == [Cycle { start: 225, on: 280, off_edge: 300, off: 328, next_edge: 400 }]
+test "a step has to be 5 mV" {
+  step = each(4, 5)
+  millivolts = interrupted([300, 100, 50], on: 0, off: Millivolts(step))
+  expect cycles_in(millivolts).size == step - 4
 }
 
 test "a record with no interrupter has no cycles" (seed: u8) {
@@ -60,10 +54,11 @@ test "a record with no interrupter has no cycles" (seed: u8) {
   expect cycles_in(List.filled_by(1000, i => Millivolts(-1000 + (i % 200 - 100).abs()))) == []
 }
 
-test "a step has to be 5 mV" {
-  step = each(4, 5)
-  millivolts = interrupted([300, 100, 50], on: 0, off: Millivolts(step))
-  expect cycles_in(millivolts).size == step - 4
+// ---- Edges
+
+test "ringing makes no cycles, and the edge is where it ends" {
+  expect cycles_in(interrupted([300, 2, 2, 2, 2, 100, 3, 3, 100]))
+    == [Cycle { start: 0, on: 224, off_edge: 308, off: 348, next_edge: 414 }]
 }
 
 test "a change of threshold between two stretches isn't an edge" {
@@ -85,30 +80,43 @@ test "the edges are where the interrupter switched" (pairs: List<(Period, Period
   expect edges_of(cycles_in(interrupted(periods))) == scheduled_edges(periods)
 }
 
+type Tick = Int where 20 <= it <= 140
+
+test "the edges are where the interrupter switched, on an uneven clock" (
+  pairs: List<(Period, Period)>,
+  ticks: List<Tick>,
+) {
+  periods = periods_from(pairs)
+  gaps = ticks.map(tick => tick * 1ms) + [20ms]
+  var record = sampled(interrupted(periods)), time = -10s
+  for i in 0..record.size {
+    time += gaps[i % gaps.size]
+    record[i].time = time
+  }
+
+  expect edges_of(find_cycles(record, 400ms)) == scheduled_edges(periods)
+}
+
+// ---- Readings
+
+test "the off sample is the first at or past the delay, but in the period's first three quarters" {
+  (delay, off) = each((0ms, 301), (100ms, 310), (101ms, 311), (740ms, 374), (1h, 374))
+  expect find_cycles(sampled(interrupted([300, 100, 50])), delay).map(cycle => cycle.off) == [off]
+}
+
+test "neither reading is taken from a glitch, or across one from the edge" {
+  expect cycles_in(interrupted([224, 1, 75, 39, 2, 59, 50]))
+    == [Cycle { start: 225, on: 280, off_edge: 300, off: 328, next_edge: 400 }]
+}
+
+// ---- The routine's contract
+
 test "the routine keeps its contract on any potentials" (
   runs: List<(Millivolts, Period)>,
   off_delay: Duration,
 ) {
   record = sampled(held(runs.map(((potential, length)) => (potential, length - 5))), 50ms)
   expect find_cycles(record, off_delay).all(cycle => cycle.lies_in(0, record.size))
-}
-
-test "a wrong answer from the routine panics" {
-  right = Cycle { start: 0, on: 2, off_edge: 4, off: 6, next_edge: 8 }
-  Splitter.next_cycle.answer_next(
-    each(
-      Cycle { ..right, start: -1 },
-      Cycle { ..right, on: 4 },
-      Cycle { ..right, off: 4 },
-      Cycle { ..right, off: 8 },
-      Cycle { ..right, next_edge: 10 },
-    )
-  )
-  sim.allow_panics(1)
-  expect tasks.isolated(() => cycles_in(held([(-1000, 10)]))) fails tasks.StopReport {
-    reason: :panic,
-    ..,
-  }
 }
 
 // Gaps at each of the routine's own limits, and far to either side of them.
@@ -154,19 +162,20 @@ test "the routine keeps its contract on any rising times, wherever they start" (
   expect propose_cycles(uneven_record(bursts, start), off_delay) == proposed
 }
 
-type Tick = Int where 20 <= it <= 140
-
-test "the edges are where the interrupter switched, on an uneven clock" (
-  pairs: List<(Period, Period)>,
-  ticks: List<Tick>,
-) {
-  periods = periods_from(pairs)
-  gaps = ticks.map(tick => tick * 1ms) + [20ms]
-  var record = sampled(interrupted(periods)), time = -10s
-  for i in 0..record.size {
-    time += gaps[i % gaps.size]
-    record[i].time = time
+test "a wrong answer from the routine panics" {
+  right = Cycle { start: 0, on: 2, off_edge: 4, off: 6, next_edge: 8 }
+  Splitter.next_cycle.answer_next(
+    each(
+      Cycle { ..right, start: -1 },
+      Cycle { ..right, on: 4 },
+      Cycle { ..right, off: 4 },
+      Cycle { ..right, off: 8 },
+      Cycle { ..right, next_edge: 10 },
+    )
+  )
+  sim.allow_panics(1)
+  expect tasks.isolated(() => cycles_in(held([(-1000, 10)]))) fails tasks.StopReport {
+    reason: :panic,
+    ..,
   }
-
-  expect edges_of(find_cycles(record, 400ms)) == scheduled_edges(periods)
 }
