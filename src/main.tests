@@ -289,7 +289,7 @@ test "a window that covers the off delay rejects everything, and says what to do
   })
 }
 
-test "the warning about the off delay goes by the longer window" with scenarios {
+test "with --mains, the warning about the off delay goes by the longer window" with scenarios {
   with_tool(() => {
     expect run_command("--spike-window 375ms --mains 60 survey.csv").stderr
       == "wavesplit: the off delay of 400ms is inside the spike window; raise --off-delay\n"

@@ -134,7 +134,7 @@ test "a long gap in the on reading's mains period rejects the cycle" {
   expect smoothed_verdict(with_gap(quick([500, 400, 100]), 375, 381)) == :gap_at_reading
 }
 
-test "either reading has to be over 25 ms before the edge that ends its period" {
+test "each smoothed reading has to be over 25 ms before the edge that ends its period" {
   expect smoothed_verdict(quick([500, 97, 100])) == :period_too_short
   expect smoothed_verdict(quick([500, 98, 100])) == :accepted
   expect smoothed_verdict(quick([107, 400, 100])) == :period_too_short

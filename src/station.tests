@@ -50,7 +50,7 @@ test "a stretch that couldn't be split shows in the share of the log that's in c
   expect station.cycles.size == 7 and station.percent_in_cycles() == 40
 }
 
-test "cycles that are lost to fast wander show in that share too" {
+test "cycles that are lost to fast wander show in the share that's in cycles" {
   // Both levels fall by twice the step each second, from 13 s to 27 s.
   level = interrupted(steady_periods(10))
   falling = List.filled_by(level.size, i => level[i] - Millivolts(6 * (i - 1300).clamp(0, 1400)))

@@ -89,7 +89,7 @@ test "wander within the limit changes nothing, with every fault at once" (
   expect_every_cycle(FieldLog { ..log, rig }, legs)
 }
 
-test "nor does it at one sample a second, with polarisation and an uneven clock" (
+test "wander changes nothing at one sample a second, with polarisation and an uneven clock" (
   log: FieldLog,
   legs: Legs,
 ) {

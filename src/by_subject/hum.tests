@@ -236,7 +236,7 @@ test "each record is smoothed alone, and they share one AC voltage" with scenari
   )
 }
 
-test "the spike window is 25 ms longer, under hum of several volts" with scenarios {
+test "with --mains, the spike window is 25 ms longer, under hum of several volts" with scenarios {
   expect_report(
     log_rows("TS-1", humming(interrupted([100, 40, 100, 42, 30], on: -1150), peak: 5000)),
     "--spike-window 120ms --mains 50",
@@ -260,7 +260,8 @@ test "the spike window is 25 ms longer, under hum of several volts" with scenari
   )
 }
 
-test "a dropped sample just before a reading rejects it, and so does a slow log" with scenarios {
+test "a dropped sample just before a smoothed reading rejects it, and so does a slow log"
+    with scenarios {
   whole = humming(interrupted([100, 60, 100, 60, 100, 60, 30], on: -1150), peak: 20)
   quick = with_gap(with_gap(whole, 1495, 1505), 1895, 1905)
   slow = sampled(interrupted([30, 10, 30, 10, 10], on: -1150), 100ms)
@@ -325,7 +326,7 @@ test "a gap beside an edge rejects a cycle whose reading is barely past the wind
   )
 }
 
-test "a reading too near the end of its period is rejected" with scenarios {
+test "a smoothed reading too near the end of its period is rejected" with scenarios {
   expect_report(
     log_rows("TS-1", humming(interrupted([80, 20, 80, 16, 80, 20, 40], on: -1150), peak: 300)),
     "--spike-window 20ms --mains 50",
@@ -350,7 +351,7 @@ test "a reading too near the end of its period is rejected" with scenarios {
   )
 }
 
-test "the older reasons to reject apply to the smoothed potentials" with scenarios {
+test "a smoothed cycle is rejected for a wild reading, or for its off period" with scenarios {
   var millivolts = interrupted([100, 60, 100, 60, 100, 90, 100, 60, 30], on: -1150)
   for at in 298..303 { millivolts[at] = 0 }
   expect_report(

@@ -74,7 +74,7 @@ test "no flat kick gets into an accepted reading, and a modest one costs no cycl
   if log.share <= 25 and log.height <= 90 { expect count == 3 }
 }
 
-test "nor does a kick that decays" (log: KickedLog) {
+test "no decaying kick gets into an accepted reading" (log: KickedLog) {
   logger = each(Logger.all)
 
   // It still has its height after 10 ms, so smoothing leaves it that high.
@@ -119,7 +119,7 @@ test "a period with only one sample before its kick has no reading, and so is in
   expect find_cycles(sampled(held(cycle + cycle + [(-1170, 17)]), 250ms), 400ms) == []
 }
 
-test "but a sample partway through the switch-off doesn't make the next one a kick" {
+test "a sample partway through the switch-off doesn't make the next one a kick" {
   cycle: List<(Millivolts, Int)> = [(-1170, 18), (-960, 1), (-870, 1)]
   found = find_cycles(sampled(held(cycle + cycle + [(-1170, 18)]), 250ms), 400ms)
   expect found.map(taken => taken.off) == [19, 39]
@@ -134,7 +134,7 @@ test "a slip is no kick if the level comes back before the edge" {
 type Lateness = Int where 10 <= it <= 390
 type Stage = Int where 5 <= it <= 45  // in percent of the step
 
-test "nor is a second interrupter that's late, at one switch or both" (
+test "a second interrupter that's late is no kick in a long period, at one switch or both" (
   late_ms: Lateness,
   stage: Stage,
 ) {
@@ -152,7 +152,7 @@ test "nor is a second interrupter that's late, at one switch or both" (
   expect found.all(taken => record[taken.on].potential == -1170)
 }
 
-test "a kick counts at the switch-on alone" {
+test "a kick counts even if only the switch-on has one" {
   found = find_cycles(sampled(held([(-1170, 80), (-870, 12), (-740, 8), (-1170, 80)])), 400ms)
   expect found.map(cycle => cycle.off) == [88]
 }

@@ -21,7 +21,7 @@ test "noise doesn't move the edges, whichever period is longer" (seed: u8) {
   expect off_edges(with_noise(interrupted([on, off, on, off, on]), seed, 60)) == [on, 400 + on]
 }
 
-test "an interrupter is still found under that noise" (seed: u8) {
+test "an interrupter is still found under Gaussian noise, in a slow log or a short one" (seed: u8) {
   (gap, on, off) = each((1s, 12, 3), (1s, 8, 4), (2s, 6, 3), (100ms, 8, 2))
   levels = interrupted([on, off, on, off, on, off, on])
   record = noise_alone(levels.size, gap, seed)
@@ -73,7 +73,7 @@ test "noise that drifts in a slow log seldom makes a cycle" {
   expect found <= most
 }
 
-// These logs have fixed seeds too. Each has just too many samples to count as a short one.
+// These logs have fixed seeds. Each has just too many samples to count as a short one.
 test "noise and wander together make no cycle" {
   gap = each(140ms, 125ms, 100ms)
   var fooled = List<Int>()

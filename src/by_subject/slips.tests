@@ -124,7 +124,7 @@ test "leads that are off for up to 5 s cost no cycle that they don't touch" (
   log.expect_untouched_cycles([log.slip(Mishap { ..mishap, length_ms }, each(0, place, 1000))])
 }
 
-test "nor do leads that are off at both ends of a log" (
+test "leads that are off at both ends of a log cost no untouched cycle" (
   log: NoisyLog,
   first: Mishap,
   last: Mishap,
@@ -132,20 +132,20 @@ test "nor do leads that are off at both ends of a log" (
   log.expect_untouched_cycles([log.slip(first, 0), log.slip(each(first, last), 1000)])
 }
 
-test "even if they read more negative than the on level, for most of the log" {
+test "slips that are more negative than on, for most of the log, cost no untouched cycle" {
   log = NoisyLog { rig: :smoothed, step: 20, cycle_count: 4, spike: 0, noise: 0, seed: 0 }
   mishap = Mishap { length_ms: 4506, distance: 150, is_negative: true }
   log.expect_untouched_cycles([log.slip(mishap, 0), log.slip(mishap, 1000)])
 }
 
-test "or if they go about as far to one side at the start as to the other at the end" {
+test "slips that go about as far to opposite sides, at a log's two ends, cost no untouched cycle" {
   log = NoisyLog { rig: :even, step: 20, cycle_count: 4, spike: 0, noise: 0, seed: 0 }
   first = Mishap { length_ms: 1801, distance: 348, is_negative: false }
   last = Mishap { length_ms: 3900, distance: 411, is_negative: true }
   log.expect_untouched_cycles([log.slip(first, 0), log.slip(last, 1000)])
 }
 
-test "nor does a loose clip, which slips again and again" {
+test "a loose clip, which slips again and again, costs no untouched cycle" {
   log = NoisyLog {
     rig: :common,
     step: each(100, 300),
@@ -184,7 +184,7 @@ test "a short log's off periods aren't taken for slips, though a coarse logger f
   expect cycles.map(cycle => cycle.off_edge_time) == List.filled_by(length / 4s, i => 3s + i * 4s)
 }
 
-test "nor are regular ones, though another line's quicker interrupter shows between them" {
+test "regular off periods aren't taken for slips, though a quicker interrupter shows between them" {
   record = List.filled_by(6200, i => Sample {
     time: i * 10ms,
     potential: Millivolts((if i % 1500 < 1200 { -1170 } else { -870 }) + 20 * (i % 100 / 80)),
