@@ -16,11 +16,9 @@ pub fn log_rows(station: Str, record: [Sample]) -> Text {
 }
 
 pub fn survey() -> Text {
+  uneven = interrupted([300, 100, 300, 9, 300, 20, 10, 100, 50], spike: decaying(400))
   header
-    + log_rows(
-      "TS-1",
-      sampled(interrupted([300, 100, 300, 9, 300, 20, 10, 100, 50], spike: decaying(400))),
-    )
+    + log_rows("TS-1", sampled(uneven))
     + log_rows("TS-2", sampled(interrupted([300, 9, 50], spike: decaying(400))))
     + log_rows("TS-3", sampled(interrupted([100])))
 }

@@ -100,9 +100,9 @@ fn off_errors(
   mains: Mains,
   phase: u8,
 ) -> List<Int> {
-  // The switch-off is at 200 ms, and a gap may open as early as 150. Starting at -100 ms puts the
-  // on reading, three quarters through its period, well before that, so that the gap only bears on
-  // the off reading.
+  // The switch-off is at 200 ms, and a gap may open as early as 150. In a log that started at 0,
+  // the on reading would be at about 158 ms, and a gap beside it would reject the cycle whatever
+  // its off reading. Starting at -100 ms moves it clear of the fixed gaps.
   times = List
     .filled_by(off_ms + 450, i => (i - 100) * 1ms)
     .filter(time => not gaps.any(((from, to)) => from * 1ms < time < to * 1ms))

@@ -7,44 +7,16 @@ import ./hum { gapped_log }
 
 // The second and fourth off periods run long.
 fn resetting_log() -> Text {
-  log_rows(
-    "TS-101",
-    sampled(
-      held([
-        (-1180, 15),
-        (-910, 10),
-        (-1183, 15),
-        (-904, 15),
-        (-1181, 15),
-        (-911, 10),
-        (-1180, 15),
-        (-908, 14),
-        (-1180, 6),
-      ]),
-      100ms,
-    ),
-  )
+  first = held([(-1180, 15), (-910, 10), (-1183, 15), (-904, 15)])
+  rest = held([(-1181, 15), (-911, 10), (-1180, 15), (-908, 14), (-1180, 6)])
+  log_rows("TS-101", sampled(first + rest, 100ms))
 }
 
 // The second and third on periods are short, and so is the fourth off period.
 fn hurried_log() -> Text {
-  log_rows(
-    "A",
-    sampled(
-      held([
-        (-1150, 30),
-        (-900, 10),
-        (-1156, 4),
-        (-902, 10),
-        (-1158, 4),
-        (-904, 10),
-        (-1150, 30),
-        (-900, 3),
-        (-1150, 10),
-      ]),
-      100ms,
-    ),
-  )
+  first = held([(-1150, 30), (-900, 10), (-1156, 4), (-902, 10)])
+  rest = held([(-1158, 4), (-904, 10), (-1150, 30), (-900, 3), (-1150, 10)])
+  log_rows("A", sampled(first + rest, 100ms))
 }
 
 // ---- What keeping changes
@@ -136,11 +108,9 @@ test "a kept cycle gives its station an AC voltage" with scenarios {
 }
 
 test "naming an accepted cycle changes nothing, and nor does naming one again" with scenarios {
+  millivolts = held([(-1100, 15), (-880, 10), (-1101, 15), (-875, 15), (-1101, 6)])
   expect_report(
-    log_rows(
-      "KP 12:400",
-      sampled(held([(-1100, 15), (-880, 10), (-1101, 15), (-875, 15), (-1101, 6)]), 100ms),
-    ),
+    log_rows("KP 12:400", sampled(millivolts, 100ms)),
     "--spike-window 200ms --off-period 1s --keep 'KP 12:400:2' --keep 'KP 12:400:1' --keep ' KP 12:400 :2'",
     """
       Cycles

@@ -101,6 +101,8 @@ test "a kick of just over a third is seen, though filling half of the off period
   expect log.count_sound(:american, 205ms, time => if time < 205 { 134.0 } else { 0.0 }) == 0
 }
 
+// ---- What counts as a kick
+
 test "a kick counts from exactly a third of the step" {
   (height, on, off) = each((Millivolts(100), 38, 68), (Millivolts(99), 44, 74))
   levels: List<(Millivolts, Int)> = [

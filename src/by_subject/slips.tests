@@ -13,6 +13,8 @@ import ../survey_settings { Settings }
 
 type Step = Int where 20 <= it <= 1000
 
+// ---- A slip just before a switch-off
+
 type Lead = Int where 1 <= it <= 600      // in milliseconds
 type Window = Int where 0 <= it <= 450    // in milliseconds
 type Margin = Int where 1 <= it <= 300    // in milliseconds
@@ -44,6 +46,8 @@ test "no slip just before a switch-off gets a reading from its spike accepted" (
     if cycle.is_accepted() { expect cycle.off.potential == -870 }
   }
 }
+
+// ---- Slips that hide cycles
 
 type SlipRig = Rig
   where it is :common | :dense | :fast | :even | :resting | :four_a_second | :smoothed
@@ -172,6 +176,8 @@ test "no slip gets into an accepted reading" (log: NoisyLog, mishap: Mishap, pla
     expect (cycle.on.potential.units + 870_000 + 1000 * log.step).abs() <= most
   }
 }
+
+// ---- Periods that are no slips
 
 test "a short log's off periods aren't taken for slips, though a coarse logger flickers" {
   length = each(6s, 10s, 14s)
@@ -345,23 +351,10 @@ test "a lead that slips on an off reading doesn't move the average" with scenari
 }
 
 test "a slip just before the switch-off doesn't get the spike accepted" with scenarios {
+  off = held([(-780, 2), (-870, 2)])
+  millivolts = held([(-1170, 11), (0, 1)]) + off + held([(-1170, 12)]) + off + held([(-1170, 8)])
   expect_report(
-    log_rows(
-      "A",
-      sampled(
-        held([
-          (-1170, 11),
-          (0, 1),
-          (-780, 2),
-          (-870, 2),
-          (-1170, 12),
-          (-780, 2),
-          (-870, 2),
-          (-1170, 8),
-        ]),
-        250ms,
-      ),
-    ),
+    log_rows("A", sampled(millivolts, 250ms)),
     "--spike-window 300ms --off-period 1000ms --min-step 20",
     """
       Cycles
