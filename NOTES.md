@@ -11,7 +11,7 @@
 5. A log that can't be read in full gives an error, and no report. No log is refused for being slow.
 6. A reading is the logged sample, or with `--mains` that sample's smoothed potential. It has no
    correction for wander.
-7. Within README.md's limits, each reported edge is a real switch, and each reading comes from its
+7. Within LIMITS.md's limits, each reported edge is a real switch, and each reading comes from its
    own period, before any kick. An accepted reading is also clear of the real switches' spikes. With
    `--mains`, no sample from the spike window that was given, or from another period, has any share
    in an accepted reading, or in a kept one.
@@ -24,11 +24,11 @@
 10. A switch is a sudden step between two levels, of which the more negative is on. A change that
     takes over about a second is wander, and is never an edge. With interrupters out of step, the off
     edge is the change that crosses halfway.
-11. Within README.md's limits, wander of up to a tenth of the step each second, however far it goes,
+11. Within LIMITS.md's limits, wander of up to a tenth of the step each second, however far it goes,
     changes neither which cycles are found nor which are accepted.
-12. With `--mains`, and within README.md's limits, steady hum of up to twenty times the step neither
+12. With `--mains`, and within LIMITS.md's limits, steady hum of up to twenty times the step neither
     hides nor makes a cycle. Rounding aside, under a thousandth of it is left in a reading.
-13. Within README.md's limits, leads that are off for up to 5 s cost no cycle that they don't touch.
+13. Within LIMITS.md's limits, leads that are off for up to 5 s cost no cycle that they don't touch.
 14. A lost cycle is better than a false one.
 
 ## Other rules that a user would notice
@@ -46,9 +46,33 @@
 - A record's first sample counts as a switch-on edge, and so does the end of a glitch or of fast
   wander in an on period. A glitch in an off period ends the part that the reading may come from.
 - With `--mains`, it's a record's first smoothed sample that counts as that edge.
-- A slip that's left out begins no new record, but the first sample after it counts as an edge too.
-- Finding a kick moves no edge, and its samples still count toward the level of the period that
-  they end.
+- If the potential jumps to an extreme for up to 5 s, and the log shows more cycles without that part,
+  it's left out as a slip. Each side is then searched as if it were a record of its own. The slip begins
+  no new record, but the first sample after it counts as an edge too.
+- A kick that goes a third of the step or more beyond the level ends the part of its period that the
+  reading may come from. The edge stays late, and the spike window counts from it. The kick's samples
+  still count toward the level of the period that they end.
+- The level at a sample is the median of the samples of its own period that are within a second of
+  it, inclusive, and clear of the spike window. A cycle's step is the level at its off period's first
+  clear sample, less the level at its on period's last sample.
+- An outlier goes by the two levels that the routine found for its 30 s, with wander taken away.
+- An answer of the routine is no cycle, and so is neither accepted nor rejected, unless all of these
+  hold. The times are limited because wander may close the step.
+  - From the off edge to the off reading, but for at most 2 s, every sample is at least 1 mV, and about
+    an eighth of the step, less negative than the level before the edge. That level is taken from half
+    of the samples in the last 400 ms.
+  - At the next edge, the potential is more negative than the level before it.
+  - The off reading is less negative than the on reading, if they're within 4 s of each other.
+- A rejected cycle keeps its number and its readings, and counts toward `in cycles`.
+- With `--mains`, each record is smoothed alone, with its samples joined by straight lines. Its first
+  mains period is in no cycle, but counts in the total for `in cycles`.
+- A gap that only touches one end of a mains period doesn't overlap it.
+- README.md's reason 7 applies unless each reading's own period has two samples with no gap of over
+  5 ms in their mains periods. One has to be more than the spike window before the reading, and the
+  other at least a mains period after it. For a cycle to be kept, the earlier one also has to be more
+  than the given `--spike-window` before the first sample with a share in the reading.
+- `ac mV` is the root mean square of the logged samples in each accepted off reading's mains period,
+  each less that reading, to the nearest millivolt.
 - `--min-step` takes up to three decimal places. Levels and steps are compared exactly, unrounded.
 - If a cycle's step is below zero, any off reading is wild.
 - The two levels are found afresh for every 30 s. Such a stretch has no cycles unless they're 5 mV
@@ -78,6 +102,8 @@
 - Columns may come in any order and any case, and others are ignored, but no two may have the same
   name. A log with no samples is invalid.
 - Times are rounded to a microsecond, and potentials and means to a microvolt, with ties to even.
+- A `--keep`'s number follows its last colon. Its name is trimmed, and case matters. Naming an accepted
+  cycle, or naming one again, changes nothing.
 - The number in a `--keep` is digits alone, with no sign or space. A value of the wrong form is refused
   before the log is read, so it exits with 2 even if the log is invalid. Only one bad value is named.
 - If the off delay is inside the spike window, a warning on standard error follows the report.

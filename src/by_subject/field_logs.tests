@@ -142,7 +142,7 @@ fn rough_log(rig: FieldRig, seed: Int) -> (FieldLog, List<Leg>) {
   (log, legs)
 }
 
-// These logs do lose cycles, though the wander is within the limit, as README.md says.
+// These logs do lose cycles, though the wander is within the limit, as LIMITS.md says.
 test "at one sample a second, with every fault, each edge is real and few cycles are lost" {
   rig = each(Rig.one_a_second, Rig.sparse)
   var found = 0

@@ -132,7 +132,7 @@ test "a gap beside an edge costs nothing if the reading is well clear of it" {
 type ShortOff = Int where 70 <= it <= 140
 type Offset = Int where -50 <= it <= 20
 
-// 1 ms is no gap. One of 2 to 5 ms is an uneven clock, which README.md gives as a limit.
+// 1 ms is no gap. One of 2 to 5 ms is an uneven clock, which LIMITS.md gives as a limit.
 type Dropout = Int where 1 <= it <= 45 and not (2 <= it <= 5)
 
 test "no long gap beside either edge lets a spike or another period into a reading" (

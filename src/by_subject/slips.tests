@@ -169,7 +169,7 @@ test "a loose clip, which slips again and again, costs no untouched cycle" {
 test "no slip gets into an accepted reading" (log: NoisyLog, mishap: Mishap, place: Place) {
   length_ms = each(mishap.length_ms, log.rig.off_time().ms(), log.rig.off_time().ms() / 2)
 
-  // Smoothing dilutes either end of a slip until it isn't wild, as README.md says.
+  // Smoothing dilutes either end of a slip until it isn't wild, as LIMITS.md says.
   most = 10 * (log.noise + (if log.rig.mains is none { 0 } else { 100 })) * log.step
   for cycle in log.accepted([log.slip(Mishap { ..mishap, length_ms }, place)]) {
     expect (cycle.off.potential.units + 870_000).abs() <= most
