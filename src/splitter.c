@@ -3,6 +3,9 @@
 // cc: -Ilegacy legacy/anchors.c legacy/cuts.c legacy/cycles.c legacy/doubts.c legacy/kicks.c
 // cc: legacy/levels.c legacy/partway.c legacy/runs.c legacy/slips.c legacy/span.c
 // cc: legacy/stretches.c legacy/wander.c legacy/wavesplit.c -lm
+//
+// The stages call each other's small helpers so often that those have to be inlined across files.
+// cc: -flto
 #include <stdio.h>
 #include <stdlib.h>
 #include "stet.h"
