@@ -23,7 +23,8 @@ one can be read, and accepted.
   longer, and lower if it's brief or decays fast.
 - A kick looks like a late second interrupter if it fills half of its period, or if it fills over a
   quarter and lasts 200 ms or more. It's still seen if it lasts up to 2 s, and a kick at least half as
-  long was seen at the switch before.
+  long was seen at the switch before. With `--mains`, smoothing can stretch a kick of 190 ms that far.
+  After a record's first 600 ms on, one such kick gets -899 mV accepted as the on reading for -890.
 - A kick looks like a slip if it seems to rest at the old level for 50 ms on its way down. At 20
   samples a second or fewer, that takes only one sample.
 
